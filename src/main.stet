@@ -1,0 +1,3 @@
+// fixed: shows which advisories each supported release still lacks a fix for.
+
+fn main() {}

@@ -1,0 +1,100 @@
+// Upstream version numbers, and their order.
+
+// Two spellings of one version, such as 1.2 and v1.2.0, have the same key.
+pub type Version { pub readonly text: Text, key: List<Part> }
+
+// A rank, then a size and a text. Comparing digits by size first orders numbers of any length.
+type Part = (Int, Int, Text)
+
+// What may follow a shared prefix, from earliest to latest: 1.2rc1 < 1.2 < 1.2k < 1.2.1.
+const prerelease_rank = 0
+const end_rank = 1
+const word_rank = 2
+const number_rank = 3
+
+const digits = ascii_set("0123456789")
+const separators = ascii_set(".-_+~")
+const letters = ascii_set_where(c => c is 'a'..='z')
+
+// Returns none for text that has no place in the order, such as "trunk" or a commit's hash.
+pub fn read(text: Str) -> Version? {
+  lowered = text.lower_ascii()
+  plain = lowered.trim_prefix("v")
+  if not (try plain.get(0)).is_digit() or not plain.is_ascii() or is_hash(plain) { return none }
+
+  var key = List<Part>(), at = 0
+  while at < plain.size {
+    start = at
+    if plain[at].is_digit() {
+      at = plain.skip(at, digits)
+      number = plain[plain.skip(start, "0")..at]
+      key.push((number_rank, number.size, number))
+    } else if plain[at].is_letter() {
+      at = plain.skip(at, letters)
+      is_numbered = plain.get(at) is some(next) and next.is_digit()
+      end_numbers(edit key, word_part(plain[start..at], is_numbered))
+    } else {
+      at += 1
+      if not separators.has(plain[start]) { return none }
+
+      // A tilde marks a prerelease, so 2.0~rc1 is 2.0-rc1, and 2.0~git5 comes before both.
+      word = plain[at..plain.skip(at, letters)]
+      if plain[start] == '~' and prerelease_stage(word, true) is none {
+        end_numbers(edit key, (prerelease_rank, 0, ""))
+      }
+    }
+  }
+
+  end_numbers(edit key, (end_rank, 0, ""))
+  Version { text, key }
+}
+
+pub fn Version.is_before(self, other: Version) -> Bool { @key < other.key }
+
+// A date with a letter, such as 20240101a, isn't a hash.
+fn is_hash(text: Str) -> Bool {
+  text.size >= 7
+    and text.bytes.all(c => c.to_digit(16) is not none)
+    and text.bytes[..text.size - 1].any(c => c.is_letter())
+}
+
+// Adds a part that isn't a number. Zeros before it don't count, so that 1.2.0 is 1.2.
+fn end_numbers(edit key: List<Part>, take part: Part) {
+  while key.last() is some(last) and last.0 == number_rank and last.1 == 0 { _ = key.pop() }
+  key.push(part)
+}
+
+fn word_part(word: Str, is_numbered: Bool) -> Part {
+  stage = prerelease_stage(word, is_numbered) else return (word_rank, 0, word)
+  (prerelease_rank, stage, "")
+}
+
+// 1.0a1 is an alpha, but 1.0.2a is a later release than 1.0.2.
+table prerelease_stage(word: Str, is_numbered: Bool) -> Int? {
+  "dev" or "snapshot" | _    => 1
+  "alpha"             | _    => 2
+  "a"                 | true => 2
+  "beta"              | _    => 3
+  "b"                 | true => 3
+  "pre" or "preview"  | _    => 4
+  "rc"                | _    => 5
+  _                   | _    => none
+}
+
+// Returns the upstream version that a package holds: 1.2.11 for 1:1.2.11+dfsg-2+lts1, and 1.2 for
+// 1.3+really1.2-1, which is how a distribution goes back to an older version.
+pub fn upstream_of(package_version: Str) -> Str {
+  (first, after_epoch) = package_version.cut(':')
+  var upstream = (after_epoch else first).cut_last('-').0
+  while upstream.cut_text("really").1 is some(actual) { upstream = actual.trim_chars(separators) }
+  for suffix in [".dfsg", "~dfsg", "-dfsg", ".ds", "~ds", "~deb", "~bpo", "~lts"] {
+    upstream = upstream.cut_text(suffix).0
+  }
+
+  // A word after a plus is the packager's, but a number is upstream's, as in 11.0.2+9.
+  for at in 1..upstream.size {
+    if upstream[at - 1] == '+' and upstream[at].is_letter() { return upstream[..at - 1] }
+  }
+
+  upstream
+}

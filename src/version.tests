@@ -1,0 +1,40 @@
+fn of(text: Str) -> Version { read(text) else panic("that's a version") }
+
+test "versions are in the order that their projects mean" {
+  rising = [
+    "0~git1", "0", "0.0.1", "0.9", "1.0~git5", "1.0.dev1", "1.0a1", "1.0-beta", "1.0b2", "1.0~rc1",
+    "1.0-rc2", "1.0rc10", "1.0", "1.0.1", "1.0.2", "1.0.2a", "1.0.2z", "1.0.2za", "1.2", "1.2p1",
+    "1.2p10", "1.9", "1.10", "2024a", "20240101a", "99999999999999999999999",
+  ]
+  for i, a in rising {
+    for j, b in rising { expect of(a).is_before(of(b)) == (i < j) }
+  }
+}
+
+test "spellings of one version are equal" {
+  (a, b) =
+    each(("1.2", "v1.2.0"), ("1.02", "1.2"), ("2.0.0-RC1", "2.0~rc1"), ("6.9.11-60", "6.9.11.60"))
+  expect of(a).key == of(b).key
+}
+
+test "text that isn't a version is refused" {
+  expect read(each("", "v", "trunk", "1.2 or so", "1.*", "1:2", "3fa9c1d", "1.é")) is none
+}
+
+test "dotted numbers compare as numbers" (a: (u8, u16, u8), b: (u8, u16, u8)) {
+  expect of("{a.0}.{a.1}.{a.2}").is_before(of("{b.0}.{b.1}.{b.2}")) == (a < b)
+}
+
+test "no text makes the readers panic" (text: Text) { _ = read(upstream_of(text)) }
+
+test upstream_of {
+  "1.2"                  => "1.2"
+  "1:1.2.11+dfsg-2+lts1" => "1.2.11"
+  "1.2.11.dfsg-2"        => "1.2.11"
+  "1.2~dfsg1-2"          => "1.2"
+  "2.0~rc1-1"            => "2.0~rc1"
+  "6.9.11-60-1"          => "6.9.11-60"
+  "1.3+really1.2+ds-1"   => "1.2"
+  "11.0.2+9+ds-3"        => "11.0.2+9"
+  "4.1~deb11u1"          => "4.1"
+}
