@@ -1,0 +1,67 @@
+// Advisories, and what a feed's changes make of them.
+import time
+import ./version { Version }
+
+pub type End = unfixed | fixed_in(Version) | last_affected(Version)
+
+// Affected versions of one project. `commits` are upstream's, which a copied fix has to carry.
+pub data Range { project: Text, introduced: Version?, end: End, commits: List<Text> = [] }
+
+pub data Details { summary: Text, aliases: List<Text>, ranges: List<Range> }
+
+pub type State = active(Details) | withdrawn(reason: Text) | unreadable(problem: Text)
+
+// A change gives the advisory's whole new state.
+pub data Change { id: Text, date: time.Date, state: State }
+
+pub data Advisory { id: Text, published: time.Date, changed: time.Date, state: State }
+
+// The key is the id in lower case, so that another spelling can't give a second status.
+pub type Advisories { pub readonly by_id: Map<Text, Advisory> = Map() }
+  claim every key, advisory in @by_id { key == advisory.id.lower_ascii() }
+
+pub fn Advisories.new() -> Advisories { Advisories {} }
+
+pub fn Advisories.apply(edit self, change: Change) {
+  spec key = change.id.lower_ascii()
+
+  // The latest change decides the state, but doesn't restart the age or touch another advisory.
+  claim @by_id.get(key) is some(now)
+    and now.state == change.state
+    and now.published == ((old @by_id).get(key)?.published else change.date)
+  claim every other: Text {
+    if other != key { @by_id.get(other) == (old @by_id).get(other) }
+  }
+
+  published = @by_id.get(change.id.lower_ascii())?.published else change.date
+  advisory = Advisory { id: change.id, published, changed: change.date, state: change.state }
+  @by_id[change.id.lower_ascii()] = advisory
+}
+
+// Returns what a change log may call this advisory, in lower case.
+pub fn Advisory.names(self) -> List<Text> {
+  var names: List<Text> = [@id.lower_ascii()]
+  if @state is :active(details) {
+    names.append(details.aliases.map(alias => alias.lower_ascii()))
+  }
+
+  names
+}
+
+pub fn Range.holds(self, candidate: Version) -> Bool {
+  if @introduced is some(first) and candidate.is_before(first) { return false }
+  match @end {
+    :unfixed => true
+    :fixed_in(fixed) => candidate.is_before(fixed)
+    :last_affected(last) => not last.is_before(candidate)
+  }
+}
+
+pub fn Range.describe(self) -> Text {
+  start = if @introduced is some(first) { "from {first.text}" } else { "all versions" }
+  match @end {
+    :unfixed => start
+    :fixed_in(fixed) => "{start} before {fixed.text}"
+    :last_affected(last) => "{start} through {last.text}"
+  }
+}

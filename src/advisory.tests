@@ -1,0 +1,33 @@
+import ./helpers { date, version_of }
+
+fn held_by(introduced: Version?, end: End) -> Text {
+  range = Range { project: "zlib", introduced, end }
+  candidates: List<Text> = ["1.1", "1.2", "1.9", "1.10~rc1", "1.10", "1.11"]
+  candidates.filter(text => range.holds(version_of(text))).join(" ")
+}
+
+test "a range has its first and last affected versions, but not the fixed one" {
+  (first, end) = (version_of("1.2.0"), version_of("1.10"))
+  expect held_by(first, :fixed_in(end)) == "1.2 1.9 1.10~rc1"
+  expect held_by(first, :last_affected(end)) == "1.2 1.9 1.10~rc1 1.10"
+  expect held_by(first, :unfixed) == "1.2 1.9 1.10~rc1 1.10 1.11"
+  expect held_by(none, :fixed_in(first)) == "1.1"
+}
+
+test "the last change wins, however the id is spelled, and the first gives the age" {
+  details = Details { summary: "overflow", aliases: ["GHSA-abcd"], ranges: [] }
+  var advisories = Advisories()
+  advisories.apply(Change { id: "cve-1", date: date("2026-01-01"), state: :unreadable("no") })
+  advisories.apply(Change {
+    id: "CVE-1",
+    date: date("2026-02-01"),
+    state: :withdrawn("a duplicate"),
+  })
+
+  advisories.apply(Change { id: "CVE-1", date: date("2026-03-01"), state: :active(details) })
+
+  [only] = advisories.by_id.values() else panic("there's one advisory")
+  expect only.state == :active(details)
+  expect (only.published, only.changed) == (date("2026-01-01"), date("2026-03-01"))
+  expect only.names() == ["cve-1", "ghsa-abcd"]
+}
