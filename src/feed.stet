@@ -1,0 +1,91 @@
+// The advisory change feed. README.md has its format.
+import json { Json }
+import time
+import ./advisory { Advisories, Change, Details, End, Range, State }
+import ./service { Service, Unreadable }
+import ./version { Version }
+
+data Page is Json { latest: Size, changes: List<Record> = [] }
+
+// `advisory` is decoded later, so that one bad advisory doesn't cost the whole report.
+data Record is Json {
+  sequence: Size,
+  id: Name,
+  date: time.Date,
+  advisory: json.RawJson?,
+  withdrawn: Text?,
+}
+
+type Name = Text where not it.is_blank(), "can't be blank"
+
+data Body is Json { summary: Text = "", aliases: List<Name> = [], affected: List<Affected> = [] }
+
+data Affected is Json {
+  project: Name,
+  introduced: Text?,
+  fixed: Text?,
+  last_affected: Text?,
+  commits: List<Name> = [],
+}
+
+// Replays every change up to the one that was latest when the first page was sent, so that a feed
+// which keeps growing can't keep the run going. Fails if any of them is missing.
+pub fn read(feed: Service) -> Advisories {
+  var advisories = Advisories(), applied = 0
+  var page = feed.get_json<Page>("/changes?after=0")
+  latest = page.latest
+  loop {
+    before = applied
+    for record in page.changes {
+      if record.sequence > page.latest {
+        fail Unreadable { problem: "change {record.sequence} comes after the latest one" }
+      }
+
+      if record.sequence <= applied { continue }  // Pages may overlap.
+      if record.sequence != applied + 1 { break }
+      advisories.apply(Change { id: record.id.trim(), date: record.date, state: record.state() })
+      applied += 1
+    }
+
+    if applied >= latest { return advisories }
+    if applied == before {
+      fail Unreadable { problem: "change {applied + 1} is missing" }
+    }
+
+    page = feed.get_json<Page>("/changes?after={applied}")
+  }
+}
+
+fn Record.state(self) -> State {
+  if @withdrawn is some(reason) and not reason.is_blank() { return :withdrawn(reason) }
+  raw = @advisory else return :unreadable("its last change has no advisory")
+  body = raw.decode<Body>() catch e { return :unreadable(service.describe(e)) }
+  if body.affected.is_empty() { return :unreadable("it doesn't say what's affected") }
+
+  ranges = body.affected.map(affected => affected.range()) catch e { return :unreadable(e.problem) }
+  :active(Details { summary: body.summary, aliases: body.aliases, ranges })
+}
+
+fn Affected.range(self) -> Range {
+  // By custom "0" means from the start, which takes in a version such as 0~git1.
+  introduced = if @introduced == "0" { none } else { bound(@introduced) }
+  end: End = match (bound(@fixed), bound(@last_affected)) {
+    (none, none) => :unfixed
+    (some(fixed), none) => :fixed_in(fixed)
+    (none, some(last)) => :last_affected(last)
+    (some(_), some(_)) => fail Unreadable { problem: "a range has two ends" }
+  }
+
+  // A range that's backward would otherwise clear every version.
+  range = Range { project: @project.trim(), introduced, end, commits: @commits }
+  if range.introduced is some(first) and not range.holds(first) {
+    fail Unreadable { problem: "no version is in the range {range.describe()}" }
+  }
+
+  range
+}
+
+fn bound(given: Text?) -> Version? {
+  text = try given
+  version.read(text) else fail Unreadable { problem: "\"{text}\" isn't a version" }
+}

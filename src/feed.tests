@@ -1,0 +1,63 @@
+import web
+import ./helpers { date, version_of }
+
+fn page(latest: Int, changes: [Text]) -> Text {
+  "\{\"latest\": {latest}, \"changes\": [{changes.join(",")}]\}"
+}
+
+fn change(sequence: Int, id: Str, rest: Str = `"withdrawn": "a duplicate"`) -> Text {
+  "\{\"sequence\": {sequence}, \"id\": \"{id}\", \"date\": \"2026-03-01\", {rest}\}"
+}
+
+fn read_pages(pages: [Text]) -> Advisories {
+  var http = web.FakeHttp { replies: pages.map(body => web.reply(200, body)) }
+  with Http = edit http { read(service.at("https://feed.example")) }
+}
+
+fn state_of(rest: Str) -> State {
+  read_pages([page(1, [change(1, "CVE-1", rest)])]).by_id.values()[0].state
+}
+
+fn state_with_range(bounds: Str) -> State {
+  state_of("\"advisory\": \{\"affected\": [\{\"project\": \"zlib\", {bounds}\}]\}")
+}
+
+test "pages may overlap, and a feed that grows meanwhile isn't chased" {
+  pages = [page(3, [change(1, "A"), change(2, "B")]), page(9, [change(2, "B"), change(3, "C")])]
+  expect read_pages(pages).by_id.keys() == ["a", "b", "c"]
+  expect read_pages([page(0, [])]).by_id.is_empty()
+}
+
+test "a feed with a gap, or that ends early or stands still, is refused" {
+  first = page(3, [change(1, "A")])
+  second = each(page(3, [change(3, "C")]), page(3, []), page(1, []), first)
+  expect read_pages([first, second]) fails Unreadable { problem: "change 2 is missing" }
+}
+
+test "a page that contradicts itself or can't be read is refused" {
+  body = each(page(0, [change(1, "A")]), page(1, [change(1, " ")]), "\{\}", "<html>")
+  expect read_pages([body]) fails Unreadable { .. }
+}
+
+test "a range is read" {
+  range = Range {
+    project: "zlib",
+    introduced: none,
+    end: :fixed_in(version_of("1.3")),
+    commits: ["abc"],
+  }
+
+  expect state_with_range(`"introduced": "0", "fixed": "1.3", "commits": ["abc"]`)
+    == :active(Details { summary: "", aliases: [], ranges: [range] })
+}
+
+test "an advisory that can't be evaluated is kept, as unreadable" {
+  expect state_with_range(`"fixed": "trunk"`) == :unreadable(`"trunk" isn't a version`)
+  expect state_with_range(`"introduced": "2", "fixed": "1"`)
+    == :unreadable("no version is in the range from 2 before 1")
+  expect state_with_range(`"fixed": "2", "last_affected": "1"`)
+    == :unreadable("a range has two ends")
+  expect state_with_range(`"fixed": 2`) is :unreadable(_)
+  expect state_of(`"advisory": {}`) == :unreadable("it doesn't say what's affected")
+  expect state_of(`"withdrawn": ""`) == :unreadable("its last change has no advisory")
+}
