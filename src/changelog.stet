@@ -1,0 +1,92 @@
+// Splits a change log in Debian's layout into uploads and their items.
+import time
+
+pub data Upload { package: Text, version: Text, date: time.Date }
+
+// Each item is one bullet, with its lines joined by single spaces.
+pub data Entry { upload: Upload, items: List<Text> }
+
+pub data Malformed { problem: Text }
+
+// An entry whose signature hasn't come yet.
+data Draft { package: Text, version: Text, items: List<Text> = [] }
+
+const months: List<Text> = [
+  "jan", "feb", "mar", "apr", "may", "jun", "jul", "aug", "sep", "oct", "nov", "dec",
+]
+
+// Returns the entries that led up to this version, newest first. Later ones aren't published, so
+// they're left out.
+pub fn history_of(package: Str, version: Str, log: Str) -> List<Entry> {
+  claim if succeeds {
+    result.size > 0 and result[0].upload.package == package and result[0].upload.version == version
+  }
+
+  var entries = parse(log)
+  published = entries.find_where(entry => {
+    entry.upload.package == package and entry.upload.version == version
+  }) else fail Malformed { problem: "it has no entry for that version" }
+
+  entries.split_off(published)
+}
+
+// A line that has no place in the layout is refused, since it could be the one that drops a fix.
+fn parse(log: Str) -> List<Entry> {
+  var entries = List<Entry>(), draft: Draft? = none
+  for index, line in log.lines() {
+    if line.is_blank() or line.starts_with("#") { continue }
+
+    edit current = draft else {
+      draft = read_heading(line) else fail malformed(index, "isn't an entry's heading")
+      continue
+    }
+
+    if line.starts_with(" -- ") {
+      date = read_signature(line) else fail malformed(index, "doesn't end with a date")
+      upload = Upload { package: current.package, version: current.version, date }
+      entries.push(Entry { upload, items: current.items })
+      draft = none
+    } else if line[0].is_space() {
+      current.add_line(line.trim())
+    } else {
+      fail malformed(index, "should be indented")
+    }
+  }
+
+  if draft is not none {
+    fail Malformed { problem: "it ends in the middle of an entry" }
+  }
+
+  entries
+}
+
+fn malformed(index: Size, problem: Str) -> Malformed {
+  Malformed { problem: "line {index + 1} {problem}" }
+}
+
+// Reads "zlib (1.2.11-2) stable; urgency=high".
+fn read_heading(line: Str) -> Draft? {
+  (package, some(rest)) = line.cut_text(" (") else return none
+  (version, some(after)) = rest.cut(')') else return none
+  if package.has(' ') or not after.has(';') { return none }
+  Draft { package, version }
+}
+
+// Reads " -- Ann <ann@example.org>  Mon, 04 Jan 2027 10:00:00 +0000".
+fn read_signature(line: Str) -> time.Date? {
+  (weekday, rest) = (try line.cut_last('>').1).cut(',')
+  [day, month_name, year, ..] = (rest else weekday).words().list() else return none
+  month = try months.find(month_name.first_bytes(3).lower_ascii())
+  time.Date.of(try year.to_int(), month + 1, try day.to_int())
+}
+
+fn Draft.add_line(edit self, line: Str) {
+  if not line.starts_with("* ") and not is_author(line) and edit @items.last() is some(item) {
+    item.add(" {line}")
+  } else {
+    @items.push(line.trim_prefix("* ").trim())
+  }
+}
+
+// A line such as "[ Ann ]" heads one person's items.
+fn is_author(line: Str) -> Bool { line.starts_with("[ ") and line.ends_with(" ]") }

@@ -1,0 +1,53 @@
+import ./helpers { date }
+
+const log = """
+  zlib (1.2-3) UNRELEASED; urgency=low
+
+    * Not published yet.
+
+   -- Ann <ann@example.org>  Tue, 05 Jan 2027 10:00:00 +0000
+
+  zlib (1.2-2) stable; urgency=high
+
+    * One item
+      - on two lines.
+    [ Bo ]
+    * Another.
+
+   -- Bo, Jr. <bo@example.org>  Mon,  4 Jan 2027 10:00:00 +0000
+
+  libz (1.2-1) stable; urgency=low
+
+    * Under the old name.
+
+   -- Ann <ann@example.org>  1 March 2020 10:00:00 +0000
+
+  # A comment.
+  """
+
+test "the history starts at the published version" {
+  [newest, oldest] = history_of("zlib", "1.2-2", log.replace("\n", each("\n", "\r\n")))
+    else panic("there are two entries")
+  expect newest.upload == Upload { package: "zlib", version: "1.2-2", date: date("2027-01-04") }
+  expect newest.items == ["One item - on two lines.", "[ Bo ]", "Another."]
+  expect oldest.upload == Upload { package: "libz", version: "1.2-1", date: date("2020-03-01") }
+}
+
+fn problem_in(text: Str) -> Text {
+  _ = history_of("zlib", "1.2-2", text) catch e { return e.problem }
+  "none"
+}
+
+test "a log that's damaged, or is another package's, is refused" {
+  expect problem_in("") == "it has no entry for that version"
+  expect problem_in(log.replace("zlib", "xz")) == "it has no entry for that version"
+  expect problem_in("<html>") == "line 1 isn't an entry's heading"
+  expect problem_in(log.replace("  * Another", "Another")) == "line 12 should be indented"
+  expect problem_in(log.replace("4 Jan", "30 Feb")) == "line 14 doesn't end with a date"
+  expect problem_in(log.cut_text("old name").0) == "it ends in the middle of an entry"
+}
+
+test "no damage makes the reader panic" (position: u16, inserted: Text) {
+  at = Int(position) % log.size
+  _ = problem_in("{log[..at]}{inserted}{log[at + 1..]}")
+}
