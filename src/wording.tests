@@ -1,0 +1,57 @@
+fn item(text: Str) -> Item {
+  ids: List<Text> = ["cve-1", "cve-2", "cve-12", "rhsa-2026:7"]
+  read(text, Set.of(ids))
+}
+
+fn summary(text: Str) -> Text {
+  stated = item(text).statement else return "none"
+  "{stated.action.name} {stated.advisories.join(" ")} in {stated.bundle else "own"}"
+}
+
+test summary {
+  "Fix CVE-1: overflow (a.patch)"                    => "fix cve-1 in own"
+  "Fix CVE-1, CVE-99 and CVE-12 with a.patch."       => "fix cve-1 cve-12 in own"
+  "Restore the fix for RHSA-2026:7: a.patch"         => "fix rhsa-2026:7 in own"
+  "Fix CVE-1 in the bundled ZLib (a.patch)"          => "fix cve-1 in zlib"
+  "Partly fix CVE-1: a.patch"                        => "partial_fix cve-1 in own"
+  "Fix CVE-1 (partially): a.patch"                   => "partial_fix cve-1 in own"
+  "Complete the fix for CVE-1: a partial fix so far" => "completion cve-1 in own"
+  "Drop the fix for CVE-1."                          => "drop cve-1 in own"
+  "Revert the fix for CVE-1, which broke printing"   => "revert cve-1 in own"
+}
+
+test "prose that only looks like a fix is a mention" {
+  prose = item(
+    each(
+      "CVE-1 isn't fixed yet.",
+      "Fix a regression from CVE-1's patch: a.patch",
+      "Fix CVE-1 regression: a.patch",
+      "Fix CVE-1 not-applicable: a.patch",
+      "Fix CVE-2, CVE-1 remains: a.patch",
+      "Fix CVE-1 (vendored zlib): a.patch",
+      "Add a test for CVE-2/CVE-1: a.patch",
+    )
+  )
+  expect prose.statement is none and prose.mentions.has("cve-1")
+}
+
+test "an advisory in the description isn't fixed along with the subject" {
+  text = "Fix CVE-12: a.patch. CVE-1 remains."
+  expect summary(text) == "fix cve-12 in own" and item(text).mentions == ["cve-1"]
+}
+
+test "patches are found, and an id in a patch's name isn't a mention" {
+  refresh = item("Refresh debian/patches/CVE-1.patch, `CVE-2/b.diff` and d/p/C.patch.")
+  expect refresh.patches == ["CVE-1.patch", "CVE-2/b.diff", "C.patch"]
+  expect refresh.mentions.is_empty() and not refresh.removes_patches
+}
+
+test "a patch can be removed without naming its advisory" {
+  expect item(each("Drop a.patch.", "Printing broke, so b.patch reverts a.patch")).removes_patches
+  expect not item("Refresh a.patch to remove fuzz").removes_patches
+}
+
+test "no text makes the reader panic" (text: Text) {
+  _ = item(text)
+  _ = item("Fix {text}")
+}
