@@ -1,0 +1,121 @@
+// What a release ships: each package's own code and each library that it bundles, under every name
+// that an advisory may use for it.
+import json { Json }
+import ./advisory { Range }
+import ./version
+
+pub type Name = Text where not it.is_blank(), "can't be blank"
+
+pub data Rename is Json { from: Name, to: Name }
+
+// A patch that the published package applies, and the upstream commits that it carries.
+pub data Patch is Json { name: Name, commits: List<Name> = [] }
+
+pub data Bundle is Json { project: Name, version: Text?, path: Name? }
+
+pub data LogName is Json { name: Name, version: Name }
+
+pub data Package is Json {
+  name: Name,
+  version: Name,
+  project: Name?,
+  earlier_logs: List<LogName> = [],
+  patches: List<Patch> = [],
+  bundles: List<Bundle> = [],
+}
+
+// One copy of a project's code, which is the package's own if it has no bundle.
+pub data Component {
+  package: Size,  // its position in the release's packages
+  bundle: Bundle?,
+  names: List<Text>,  // in lower case
+  upstream: Text?,
+  has_twin: Bool,  // the package bundles the same project elsewhere too
+}
+
+// A component that an advisory names, and the ranges that it gives for it.
+pub data Match { component: Component, ranges: List<Range> }
+
+pub type Inventory {
+  pub readonly packages: List<Package>,
+  components: List<Component> = [],
+  by_name: Map<Text, List<Size>> = Map(),
+}
+
+// Renames are followed both ways, since an old release keeps a name that advisories have left.
+pub type Renames { neighbors: Map<Text, List<Text>> }
+
+pub fn Renames.new(renames: [Rename]) -> Renames {
+  var neighbors = Map<Text, List<Text>>()
+  for rename in renames {
+    neighbors.get_or_insert(key(rename.from), []).push(key(rename.to))
+    neighbors.get_or_insert(key(rename.to), []).push(key(rename.from))
+  }
+
+  Renames { neighbors }
+}
+
+fn key(name: Str) -> Text { name.trim().lower_ascii() }
+
+// Returns these names, and all that renames lead to from them.
+fn Renames.family(self, names: [Text]) -> List<Text> {
+  var pending = names.map(name => key(name)), family = Set<Text>()
+  while pending.pop() is some(name) {
+    if family.add(name) and @neighbors.get(name) is some(others) { pending.extend(others) }
+  }
+
+  family.keys()
+}
+
+pub fn Inventory.new(packages: [Package], renames: Renames) -> Inventory {
+  var inventory = Inventory { packages }
+  for position, package in packages {
+    var own: List<Text> = [package.name]
+    if package.project is some(project) { own.push(project) }
+    for log in package.earlier_logs { own.push(log.name) }
+    inventory.add(Component {
+      package: position,
+      bundle: none,
+      names: renames.family(own),
+      upstream: version.upstream_of(package.version),
+      has_twin: false,
+    })
+
+    bundled = package.bundles.map(bundle => key(bundle.project))
+    for bundle in package.bundles {
+      names = renames.family([bundle.project])
+      has_twin = bundled.count(project => names.has(project)) > 1
+      upstream = bundle.version
+      inventory.add(Component { package: position, bundle, names, upstream, has_twin })
+    }
+  }
+
+  inventory
+}
+
+fn Inventory.add(edit self, take component: Component) {
+  for name in component.names { @by_name.get_or_insert(name, []).push(@components.size) }
+  @components.push(component)
+}
+
+// Returns each component that these ranges name, once, whatever its version.
+pub fn Inventory.matches(self, ranges: [Range]) -> List<Match> {
+  var found = Map<Size, Match>()
+  for range in ranges {
+    positions = @by_name.get(key(range.project)) else continue
+    for position in positions {
+      edit entry =
+        found.get_or_insert(position, Match { component: @components[position], ranges: [] })
+      entry.ranges.push(range)
+    }
+  }
+
+  found.values()
+}
+
+// Returns the change logs that make up this package's history, newest first.
+pub fn Package.logs(self) -> List<LogName> {
+  var logs: List<LogName> = [LogName { name: @name, version: @version }]
+  logs.extend(@earlier_logs)
+  logs
+}
