@@ -1,9 +1,33 @@
 // Values that the tests of several modules need.
 import time
+import ./changelog { Entry, Upload }
+import ./history
+import ./inventory { Bundle, Component }
 import ./version
 
 pub fn date(text: Str) -> time.Date { time.Date.read(text) else panic("that's a date") }
 
 pub fn version_of(text: Str) -> version.Version {
   version.read(text) else panic("that's a version")
+}
+
+// Returns the history of a package whose uploads 1-1, 1-2 and so on have these items, with "|"
+// between the items of one upload.
+pub fn notes_from(uploads: [Str]) -> List<history.Notes> {
+  var entries = List<Entry>()
+  for index, items in uploads {
+    upload = Upload { package: "viewer", version: "1-{index + 1}", date: date("2026-05-01") }
+    entries.insert(0, Entry { upload, items: items.split('|').map(item => Text(item.trim())) })
+  }
+
+  ids: List<Text> = ["cve-1", "cve-2", "ghsa-1"]
+  history.notes_of(entries, Set.of(ids))
+}
+
+pub fn own_code(upstream: Text? = "1.2") -> Component {
+  Component { package: 0, bundle: none, names: ["zlib"], upstream, has_twin: false }
+}
+
+pub fn bundled(path: Str = "deps/z", has_twin: Bool = false) -> Component {
+  Component { ..own_code(), bundle: Bundle { project: "zlib", version: "1.2", path }, has_twin }
 }

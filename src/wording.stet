@@ -11,6 +11,7 @@ pub data Item {
   statement: Statement?,
   patches: List<Text>,
   removes_patches: Bool,
+  is_revert: Bool,
   mentions: List<Text>,  // advisories that it names outside its statement
 }
 
@@ -55,11 +56,11 @@ pub fn read(text: Str, known: Set<Text>) -> Item {
   }
 
   // The published package shows a removal, however it's worded. It can't show a revert.
-  removes_patches = (words.first() is some(first) and removal_words.has(first))
-    or words.any(word => revert_words.has(word))
+  is_revert = words.any(word => revert_words.has(word))
+  removes_patches = is_revert or (words.first() is some(first) and removal_words.has(first))
 
   patches = words_of(text).filter(word => is_patch(word)).map(word => patch_name(word))
-  Item { statement, patches, removes_patches, mentions }
+  Item { statement, patches, removes_patches, is_revert, mentions }
 }
 
 // Returns a patch's path below the folder that holds all of them.

@@ -1,0 +1,90 @@
+// Picks out the events in a package's history that bear on one advisory in one copy of the code.
+import ./changelog { Entry, Upload }
+import ./inventory { Component }
+import ./wording { Action, Item, Statement }
+
+// The items of one upload that name an advisory or remove a patch.
+pub data Notes { upload: Upload, items: List<Item> }
+
+// A readable history is oldest first.
+pub type History = readable(List<Notes>) | unreadable(problem: Text)
+
+// If an event doesn't name the advisory, it's a drop of just these patches.
+pub data Event { action: Action, upload: Upload, patches: List<Text>, names_advisory: Bool }
+
+type Scope = this_copy | another_copy | ambiguous
+
+// `entries` are newest first, as in a change log.
+pub fn notes_of(entries: [Entry], known: Set<Text>) -> List<Notes> {
+  var history = List<Notes>()
+  for entry in reverse entries {
+    items = entry.items.map(text => wording.read(text, known)).filter(item => matters(item))
+    if not items.is_empty() { history.push(Notes { upload: entry.upload, items }) }
+  }
+
+  history
+}
+
+fn matters(item: Item) -> Bool {
+  item.statement is not none
+    or not item.mentions.is_empty()
+    or (item.removes_patches and not item.patches.is_empty())
+}
+
+// `names` are the advisory's. An upload is published all at once, so the order in which its items
+// were written doesn't count.
+pub fn events_for(history: [Notes], names: [Text], component: Component) -> List<Event> {
+  var events = List<Event>()
+  for notes in history {
+    start = events.size
+    for item in notes.items {
+      action = action_of(item, names, component)
+      if action is some(named) {
+        events.push(Event {
+          action: named,
+          upload: notes.upload,
+          patches: item.patches,
+          names_advisory: true,
+        })
+      }
+
+      if item.removes_patches and action is none | some(:unclear) {
+        events.push(Event {
+          action: :drop,
+          upload: notes.upload,
+          patches: item.patches,
+          names_advisory: false,
+        })
+      }
+    }
+
+    if events.size > start + 1 { events[start..].sort_by(event => Int(event.action)) }
+  }
+
+  events
+}
+
+// Returns what an item does to this advisory's fix in this copy, or none if it's about another.
+fn action_of(item: Item, names: [Text], component: Component) -> Action? {
+  if item.statement is some(stated) and stated.advisories.any(id => names.has(id)) {
+    is_unverifiable = item.patches.is_empty() and stated.action is not :drop | :revert
+    return match scope_of(stated, component) {
+      :another_copy => none
+      :ambiguous => :unclear
+      :this_copy if stated.action is :drop and item.is_revert => :revert
+      :this_copy => if is_unverifiable { :unclear } else { stated.action }
+    }
+  }
+
+  if not item.mentions.any(id => names.has(id)) { return none }
+  if item.is_revert { :revert } else { :unclear }
+}
+
+fn scope_of(stated: Statement, component: Component) -> Scope {
+  label = stated.bundle
+    else return if component.bundle is none { :this_copy } else { :another_copy }
+  bundle = component.bundle else return :another_copy
+  if bundle.path is some(path) and path.lower_ascii() == label { return :this_copy }
+  if not component.names.has(label) { return :another_copy }
+  if component.has_twin { :ambiguous } else { :this_copy }
+}
