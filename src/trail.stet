@@ -1,0 +1,98 @@
+// Follows a fix through a package's uploads, to what the change log says of it now.
+import ./changelog { Upload }
+import ./history { Event }
+
+pub type Stage =
+  | untouched
+  | partial(Upload)
+  | complete
+  | reduced(Upload)  // A completion was dropped, and another can take its place.
+  | dropped(Upload)  // What a completion would build on is gone.
+  | unclear(Upload)
+
+pub data Applied { patch: Text, upload: Upload, is_completion: Bool }
+
+// With no patch, upstream's own fix was taken out in a way that the published package can't show.
+pub data Revert { patch: Text?, upload: Upload }
+
+pub data Trail {
+  stage: Stage = :untouched,
+  applied: List<Applied> = [],
+  reverts: List<Revert> = [],
+}
+
+pub fn follow(events: [Event]) -> Trail {
+  var trail = Trail {}
+  for event in events { trail.step(event) }
+  trail
+}
+
+fn Trail.step(edit self, event: Event) {
+  upload = event.upload
+  match event.action {
+    :fix => {
+      @add(event)
+      @stage = :complete
+    }
+    :partial_fix => {
+      @add(event)
+      if @stage is not :unclear(_) { @stage = :partial(upload) }
+    }
+    :completion => {
+      @add(event)
+      if @stage is not :unclear(_) | :dropped(_) { @stage = :complete }
+    }
+    :drop if not event.names_advisory => @remove(event)
+    :drop => @drop_all(upload)
+    :revert => {
+      @note_reverts(event)
+      @drop_all(upload)
+    }
+    :unclear => {
+      // "Drop a.patch, the CVE-1 fix" is clear enough.
+      is_explained = @stage is :dropped(when) | :reduced(when) and when == upload
+      if not is_explained { @stage = :unclear(upload) }
+    }
+  }
+}
+
+// Earlier patches stay part of the fix until the log drops them, so none can go missing unseen.
+fn Trail.add(edit self, event: Event) {
+  for patch in event.patches {
+    if not @has_patch(patch) {
+      @applied.push(Applied {
+        patch,
+        upload: event.upload,
+        is_completion: event.action is :completion,
+      })
+    }
+  }
+}
+
+pub fn Trail.has_patch(self, patch: Str) -> Bool { @applied.any(it => it.patch == patch) }
+
+fn Trail.remove(edit self, event: Event) {
+  if @applied.any(it => event.patches.has(it.patch) and not it.is_completion) {
+    @stage = :dropped(event.upload)
+  } else if @applied.any(it => event.patches.has(it.patch)) and @stage is :complete | :partial(_) {
+    @stage = :reduced(event.upload)
+  }
+
+  @applied.retain(it => not event.patches.has(it.patch))
+}
+
+fn Trail.drop_all(edit self, upload: Upload) {
+  @applied.clear()
+  @stage = :dropped(upload)
+}
+
+// A patch that a revert names is either part of the fix, or the one that undoes it.
+fn Trail.note_reverts(edit self, event: Event) {
+  if event.patches.is_empty() and @applied.is_empty() {
+    @reverts.push(Revert { patch: none, upload: event.upload })
+  }
+
+  for patch in event.patches {
+    if not @has_patch(patch) { @reverts.push(Revert { patch, upload: event.upload }) }
+  }
+}
