@@ -1,0 +1,93 @@
+// Judges one copy of the code against one advisory.
+import ./advisory { Range }
+import ./changelog { Upload }
+import ./history { History }
+import ./inventory { Match, Patch }
+import ./trail { Applied, Revert, Trail }
+import ./version
+
+pub type Verdict = outside_ranges | fixed(List<Applied>) | open(Lack) | unknown(Doubt)
+
+pub type Lack =
+  | no_fix
+  | partial(Upload)
+  | dropped(Upload)
+  | reverted(Revert)
+  | missing_patch(Applied)
+  | missing_commit(Text)
+
+pub type Doubt = unreadable_history(Text) | unclear_item(Upload) | unreadable_version
+
+// Git's shortest abbreviation of a hash.
+const min_commit_size = 7
+
+// `names` are the advisory's, and `published` are the patches that the package applies today.
+pub fn judge(found: Match, names: [Text], past: History, published: [Patch]) -> Verdict {
+  notes = match past {
+    :unreadable(problem) => return :unknown(:unreadable_history(problem))
+    :readable(notes) => notes
+  }
+
+  followed = trail.follow(history.events_for(notes, names, found.component))
+  upstream = version.read(found.component.upstream else "") else {
+    // A whole fix closes the item whatever the version is.
+    verdict = judge_fix(followed, found.ranges, published)
+    return if verdict is :fixed(_) { verdict } else { :unknown(:unreadable_version) }
+  }
+
+  holding = found.ranges.filter(range => range.holds(upstream))
+  has_upstream_fix = not followed.reverts.any(revert => {
+    revert.patch is none or (revert.patch is some(patch) and is_published(patch, published))
+  })
+
+  if holding.is_empty() and has_upstream_fix { return :outside_ranges }
+  judge_fix(followed, if holding.is_empty() { found.ranges } else { holding }, published)
+}
+
+// Checks what the change log says of a fix against the published package.
+fn judge_fix(followed: Trail, ranges: [Range], published: [Patch]) -> Verdict {
+  for revert in followed.reverts {
+    if revert.patch is some(patch)
+        and is_published(patch, published)
+        and not followed.has_patch(patch) {
+      return :open(:reverted(revert))
+    }
+  }
+
+  match followed.stage {
+    :untouched => return :open(:no_fix)
+    :partial(upload) => return :open(:partial(upload))
+    :dropped(upload) | :reduced(upload) => return :open(:dropped(upload))
+    :unclear(upload) => return :unknown(:unclear_item(upload))
+    :complete => {}
+  }
+
+  if followed.applied.first_where(it => not is_published(it.patch, published)) is some(missing) {
+    return :open(:missing_patch(missing))
+  }
+
+  for range in ranges {
+    if range.commits.first_where(commit => not carries(followed, commit, published))
+        is some(commit) {
+      return :open(:missing_commit(commit))
+    }
+  }
+
+  :fixed(followed.applied)
+}
+
+fn is_published(name: Str, published: [Patch]) -> Bool {
+  published.any(patch => patch.name == name)
+}
+
+// Only the fix's own patches count, since another may carry the commit into another copy.
+fn carries(followed: Trail, commit: Str, published: [Patch]) -> Bool {
+  published.any(patch => {
+    followed.has_patch(patch.name) and patch.commits.any(it => is_same_commit(it, commit))
+  })
+}
+
+fn is_same_commit(a: Str, b: Str) -> Bool {
+  shared = max(min(a.size, b.size), min_commit_size)
+  a.first_bytes(shared).equals_no_case_ascii(b.first_bytes(shared))
+}

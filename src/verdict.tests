@@ -1,0 +1,68 @@
+import ./helpers { bundled, notes_from, own_code, version_of }
+import ./inventory { Component }
+
+// The advisory is fixed upstream in 1.3. Each published patch carries a commit named after it.
+fn verdict(
+  uploads: [Str],
+  patches: Str,
+  component: Component = own_code(),
+  commits: List<Text> = [],
+) -> Verdict {
+  range = Range { project: "zlib", introduced: none, end: :fixed_in(version_of("1.3")), commits }
+  published =
+    patches.words().map(name => Patch { name: "{name}.patch", commits: [name.repeat(40)] })
+  judge(Match { component, ranges: [range] }, ["cve-1"], :readable(notes_from(uploads)), published)
+}
+
+const fix_a = "Fix CVE-1: a.patch"
+const complete_b = "Complete the fix for CVE-1: b.patch"
+
+test "an old version is fixed only while every patch of the fix is published" {
+  expect verdict([], "a") == :open(:no_fix)
+  expect verdict([fix_a, complete_b], "a b") is :fixed([_, _])
+  expect verdict([fix_a, complete_b], "b")
+    is :open(:missing_patch(Applied { patch: "a.patch", .. }))
+  expect verdict(["Partly fix CVE-1: a.patch"], "a") is :open(:partial(_))
+  expect verdict([fix_a, "Drop a.patch"], each("", "a")) is :open(:dropped(_))
+}
+
+test "a commit that the advisory adds reopens the item until the fix carries it" {
+  expect verdict([fix_a], "a", commits: ["AAAAAAA"]) is :fixed(_)
+  expect verdict([fix_a], "a", commits: ["aaa"]) == :open(:missing_commit("aaa"))
+  expect verdict([fix_a], "a b", commits: ["aaaaaaa", "bbbbbbb"])
+    == :open(:missing_commit("bbbbbbb"))
+  expect verdict([fix_a, complete_b], "a b", commits: ["aaaaaaa", "bbbbbbb"]) is :fixed(_)
+}
+
+test "a new version needs no patch, unless upstream's fix was reverted" {
+  newer = own_code("1.3")
+  revert = "Revert the fix for CVE-1: r.patch"
+  expect verdict([fix_a, "Drop a.patch | New release, fixes CVE-1"], "", newer) == :outside_ranges
+  expect verdict([revert], "r", newer) is :open(:reverted(_))
+  expect verdict([revert], "", newer) == :outside_ranges
+  expect verdict(["Revert the fix for CVE-1"], "", newer) is :open(:dropped(_))
+  expect verdict([revert, "Fix CVE-1: a.patch, on top of r.patch"], "a r", newer) is :fixed(_)
+}
+
+test "a restored fix doesn't count while the patch that reverts it is published" {
+  uploads: [Str] = [
+    fix_a,
+    "Revert the fix for CVE-1: r.patch",
+    "Restore the fix for CVE-1: a.patch",
+  ]
+  expect verdict(uploads, "a r") is :open(:reverted(_))
+  expect verdict(uploads, "a") is :fixed(_)
+}
+
+test "a fix for one copy leaves the other open" {
+  expect verdict([fix_a], "a", bundled()) == :open(:no_fix)
+  expect verdict(["Fix CVE-1 in bundled zlib: a.patch"], "a") == :open(:no_fix)
+}
+
+test "what can't be read is unknown" {
+  expect verdict([fix_a, "CVE-1 needs more work"], "a") is :unknown(:unclear_item(_))
+  expect verdict([], "", each(own_code(none), own_code("trunk"))) == :unknown(:unreadable_version)
+  expect verdict([fix_a], "a", own_code(none)) is :fixed(_)
+  expect judge(Match { component: own_code("9"), ranges: [] }, [], :unreadable("gone"), [])
+    == :unknown(:unreadable_history("gone"))
+}
