@@ -1,0 +1,94 @@
+// Gives each advisory its one status in a release.
+import time
+import ./advisory { Advisories, Advisory, Details }
+import ./history { History }
+import ./inventory { Inventory, Match }
+import ./verdict { Verdict }
+
+pub table Status | is_closed: Bool | label: Str {
+  open           | false           | "open"
+  unknown        | false           | "unknown"
+  fixed          | true            | "fixed"
+  not_affected   | true            | "not affected"
+  withdrawn      | true            | "withdrawn"
+}
+
+// `histories` has each package that `packages_to_read` returns.
+pub data Shipped { inventory: Inventory, histories: Map<Size, History> }
+
+pub type Contents = listed(Shipped) | unreadable(problem: Text)
+
+pub data Finding { package: Text, version: Text, found: Match, verdict: Verdict }
+
+// What a status rests on. With no findings, the release doesn't ship the project.
+pub type Basis =
+  | findings(List<Finding>)
+  | withdrawn(reason: Text)
+  | unreadable_advisory(problem: Text)
+  | unreadable_release(problem: Text)
+
+pub data Item { advisory: Advisory, basis: Basis }
+
+pub data Report { release: Text, items: List<Item> }
+
+// Returns the position of each package that holds code which an advisory names.
+pub fn packages_to_read(advisories: Advisories, inventory: Inventory) -> List<Size> {
+  var positions = Set<Size>()
+  for _, each_advisory in advisories.by_id {
+    :active(details) = each_advisory.state else continue
+    for found in inventory.matches(details.ranges) { positions.add(found.component.package) }
+  }
+
+  positions.keys()
+}
+
+pub fn assess(release: Str, advisories: Advisories, contents: Contents) -> Report {
+  items = advisories.by_id.values().map(it => Item { advisory: it, basis: basis_for(it, contents) })
+  Report { release, items }
+}
+
+fn basis_for(subject: Advisory, contents: Contents) -> Basis {
+  match (subject.state, contents) {
+    (:withdrawn(reason), _) => :withdrawn(reason)
+    (:unreadable(problem), _) => :unreadable_advisory(problem)
+    (:active(_), :unreadable(problem)) => :unreadable_release(problem)
+    (:active(details), :listed(shipped)) =>
+      :findings(findings_for(subject.names(), details, shipped))
+  }
+}
+
+fn findings_for(names: [Text], details: Details, shipped: Shipped) -> List<Finding> {
+  shipped.inventory.matches(details.ranges).map(found => {
+    package = shipped.inventory.packages[found.component.package]
+    past = shipped.histories.get(found.component.package)
+      else panic("the history of every package that an advisory names has been asked for")
+    outcome = verdict.judge(found, names, past, package.patches)
+    Finding { package: package.name, version: package.version, found, verdict: outcome }
+  })
+}
+
+pub fn Basis.status(self) -> Status {
+  match self {
+    :withdrawn(_) => :withdrawn
+    :unreadable_advisory(_) | :unreadable_release(_) => :unknown
+    :findings(findings) => {
+      if findings.any(it => it.verdict is :unknown(_)) { return :unknown }
+      if findings.any(it => it.verdict is :open(_)) { return :open }
+      if findings.any(it => it.verdict is :fixed(_)) { :fixed } else { :not_affected }
+    }
+  }
+}
+
+// This is negative if the feed's date is after today.
+pub fn Item.age_in_days(self, today: time.Date) -> Int {
+  time.days_between(@advisory.published, today)
+}
+
+// Returns the items that have this status, oldest first.
+pub fn Report.with_status(self, status: Status) -> List<Item> {
+  @items
+    .filter(item => item.basis.status() == status)
+    .sorted_by(item => (item.advisory.published, item.advisory.id[..]))
+}
+
+pub fn Report.is_clear(self) -> Bool { @items.all(item => item.basis.status().is_closed) }
