@@ -31,3 +31,15 @@ pub fn own_code(upstream: Text? = "1.2") -> Component {
 pub fn bundled(path: Str = "deps/z", has_twin: Bool = false) -> Component {
   Component { ..own_code(), bundle: Bundle { project: "zlib", version: "1.2", path }, has_twin }
 }
+
+// Returns the text of a change log, with uploads as in `notes_from`.
+pub fn log_of(package: Str, upstream: Str, uploads: [Str]) -> Text {
+  var log = ""
+  for index, items in reverse uploads {
+    log.add("{package} ({upstream}-{index + 1}) stable; urgency=high\n\n")
+    for item in items.split('|') { log.add("  * {item.trim()}\n") }
+    log.add("\n -- Ann <ann@example.org>  Fri, 01 May 2026 10:00:00 +0000\n\n")
+  }
+
+  log
+}

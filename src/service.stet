@@ -18,6 +18,16 @@ pub fn Service.get_json<T: Json + Owned>(self, path: Url) -> T {
   json.decode<T>(response.body) catch e { fail Unreadable { problem: describe(e) } }
 }
 
+// Unlike JSON, a text that was cut off may still parse, so the server has to mark its end.
+pub fn Service.get_text(self, path: Url) -> Text {
+  response = @get(path)
+  if response.maybe_truncated {
+    fail Unreadable { problem: "it came with no length, so it may be cut off" }
+  }
+
+  response.body.utf8() else fail Unreadable { problem: "it isn't UTF-8" }
+}
+
 pub fn describe(failure: json.Error) -> Text {
   if failure.path.is_empty() { "{failure.reason}" } else { "{failure.path} {failure.reason}" }
 }

@@ -1,0 +1,87 @@
+// The distribution's package server. README.md has its format.
+import json { Json }
+import tasks
+import time
+import ./advisory { Advisories }
+import ./changelog { Entry }
+import ./history { History }
+import ./inventory { Inventory, LogName, Name, Package, Rename, Renames }
+import ./report { Contents, Shipped }
+import ./service { Service, Unreadable }
+import ./wording
+
+pub data Release is Json { name: Name, supported_until: time.Date? }
+
+pub data Distribution is Json { releases: List<Release>, renames: List<Rename> = [] }
+
+data Listing is Json { packages: List<Package> }
+
+const max_calls_at_once = 8
+
+pub fn distribution(server: Service) -> Distribution {
+  listed = server.get_json<Distribution>("/distribution")
+  var seen = Set<Text>()
+  for release in listed.releases {
+    if not seen.add(release.name) {
+      fail Unreadable { problem: "{release.name} is listed twice" }
+    }
+  }
+
+  listed
+}
+
+pub fn Release.is_supported(self, today: time.Date) -> Bool {
+  today <= (@supported_until else today)
+}
+
+// What can't be read is returned as such, so that the rest of the report still gets made.
+pub fn contents(
+  server: Service,
+  release: Str,
+  renames: Renames,
+  advisories: Advisories,
+) -> Contents {
+  var packages = server.get_json<Listing>("/releases/{release}").packages catch e {
+    return :unreadable(e.problem)
+  }
+
+  // An empty list would close every advisory, and no real release is empty.
+  if packages.is_empty() { return :unreadable("it has no packages") }
+  for edit package in packages {
+    for edit patch in package.patches {
+      patch.name = Name.of(wording.patch_name(patch.name))
+        else return :unreadable("{package.name} has a patch with no name")
+    }
+  }
+
+  var known = Set<Text>()
+  for _, it in advisories.by_id { known.extend(it.names()) }
+
+  inventory = Inventory(packages, renames)
+  wanted = report.packages_to_read(advisories, inventory)
+  histories = tasks.map(wanted, max_tasks: max_calls_at_once, position => {
+    (position, history_of(server, inventory.packages[position], known))
+  })
+
+  :listed(Shipped { inventory, histories: Map.of_pairs(histories) })
+}
+
+fn history_of(server: Service, package: Package, known: Set<Text>) -> History {
+  var entries = List<Entry>()
+  for log in package.logs() {
+    part = entries_of(server, log) catch e {
+      return :unreadable("the change log of {log.name} {log.version} can't be read: {e.problem}")
+    }
+
+    entries.append(part)
+  }
+
+  :readable(history.notes_of(entries, known))
+}
+
+fn entries_of(server: Service, log: LogName) -> List<Entry> {
+  text = server.get_text("/changelogs/{log.name}/{log.version}")
+  changelog.history_of(log.name, log.version, text) catch e {
+    fail Unreadable { problem: e.problem }
+  }
+}

@@ -1,0 +1,68 @@
+import web
+import ./advisory { Change, Details, Range }
+import ./helpers { date, log_of }
+
+fn contents_from(replies: List<web.SendResult>) -> Contents {
+  range = Range { project: "zlib", introduced: none, end: :unfixed }
+  details = Details { summary: "", aliases: [], ranges: [range] }
+  var advisories = Advisories()
+  advisories.apply(Change { id: "CVE-1", date: date("2026-01-01"), state: :active(details) })
+
+  var http = web.FakeHttp { replies }
+  with Http = edit http {
+    contents(service.at("https://packages.example"), "lts", Renames([]), advisories)
+  }
+}
+
+const renamed = `
+  {"packages": [{
+    "name": "libz", "version": "1-1", "earlier_logs": [{"name": "zlib", "version": "1-1"}],
+    "patches": [{"name": "debian/patches/a.patch"}]
+  }]}
+  `
+
+fn with_old_log(reply: web.SendResult) -> Shipped {
+  new_log = web.reply(200, log_of("libz", "1", ["Complete the fix for CVE-1: b.patch"]))
+  :listed(shipped) = contents_from([web.reply(200, renamed), new_log, reply]) else panic("listed")
+  shipped
+}
+
+test "a renamed package's history goes on in its old log, up to the rename" {
+  old_log = log_of("zlib", "1", ["Partly fix CVE-1: a.patch", "Drop a.patch"])
+  shipped = with_old_log(web.reply(200, old_log))
+  :readable(notes) = shipped.histories[0] else panic("it's readable")
+  expect notes.map(it => "{it.upload.package} {it.upload.version}") == ["zlib 1-1", "libz 1-1"]
+  expect shipped.inventory.packages[0].patches[0].name == "a.patch"
+}
+
+test "one log that can't be read makes the whole history unreadable" {
+  log = copy log_of("zlib", "1", ["Tidy up"]).bytes
+  reply = each(
+    web.reply(404),
+    web.reply(200, "<html>"),
+    :response(web.Response { status: 206, body: log }),
+    :response(web.Response { status: 200, body: log, maybe_truncated: true }),
+    :response(web.Response { status: 200, body: concat([log, "# ", [0xff]]) }),
+  )
+  expect with_old_log(reply).histories[0] is :unreadable(problem)
+    and problem.starts_with("the change log of zlib 1-1 can't be read: ")
+}
+
+test "a list of packages that's missing, malformed or empty is unreadable" {
+  expect contents_from([web.reply(404)]) is :unreadable(_)
+  body = each("\{\}", `{"packages": []}`, `{"packages": [{"name": "zlib"}]}`)
+  expect contents_from([web.reply(200, body)]) is :unreadable(_)
+}
+
+test "a release is supported through its last day, and is listed only once" {
+  release = Release { name: "lts", supported_until: date("2027-01-08") }
+  expect release.is_supported(date("2027-01-08")) and not release.is_supported(date("2027-01-09"))
+  expect Release { name: "lts", supported_until: none }.is_supported(date("2999-01-01"))
+
+  twice = web.reply(200, `{"releases": [{"name": "lts"}, {"name": "lts"}]}`)
+  with Http = web.FakeHttp { replies: [twice] } {
+    expect distribution(service.at("https://packages.example")) fails Unreadable {
+      problem: "lts is listed twice",
+    }
+  }
+}
