@@ -1,0 +1,80 @@
+// Says in words why an item has its status.
+import ./changelog { Upload }
+import ./report { Finding, Item }
+import ./verdict { Doubt, Lack }
+
+// Returns a line for each copy of the code, or else one line for the whole item.
+pub fn lines(item: Item) -> List<Text> {
+  // No status is given without a reason.
+  claim result.size > 0
+
+  match item.basis {
+    :withdrawn(reason) => ["withdrawn on {item.advisory.changed}: {reason}"]
+    :unreadable_advisory(problem) => ["the advisory can't be read: {problem}"]
+    :unreadable_release(problem) => ["the release's list of packages can't be read: {problem}"]
+    :findings([]) => ["no package is or bundles {projects_of(item).join(" or ")}"]
+    :findings(findings) => findings.map(finding => "{place(finding)}: {reason_for(finding)}")
+  }
+}
+
+fn projects_of(item: Item) -> List<Text> {
+  var projects = List<Text>()
+  if item.advisory.state is :active(details) {
+    for range in details.ranges { projects.push_unique(range.project) }
+  }
+
+  projects
+}
+
+fn place(finding: Finding) -> Text {
+  var text = "{finding.package} {finding.version}"
+  bundle = finding.found.component.bundle else return text
+  text.add(", bundled {bundle.project}")
+  if bundle.version is some(number) { text.add(" {number}") }
+  if bundle.path is some(path) { text.add(" in {path}") }
+  text
+}
+
+fn reason_for(finding: Finding) -> Text {
+  upstream = finding.found.component.upstream else ""
+  ranges = finding.found.ranges.map(range => range.describe()).join(", ")
+  match finding.verdict {
+    :outside_ranges => "not affected, since {upstream} is outside the ranges ({ranges})"
+    :fixed(applied) => {
+      parts = applied.map(it => {
+        "{if it.is_completion { "completed by " } else { "" }}{it.patch} from {named(it.upload)}"
+      })
+
+      "fixed and still published: {parts.join(", ")}"
+    }
+    :open(lack) => "open, since {lack_text(lack, upstream, ranges)}"
+    :unknown(doubt) => "unknown, since {doubt_text(doubt, upstream)}"
+  }
+}
+
+fn lack_text(lack: Lack, upstream: Str, ranges: Str) -> Text {
+  match lack {
+    :no_fix => "{upstream} is affected ({ranges}) and the change log has no fix for this copy"
+    :partial(upload) => "the fix in {named(upload)} is partial"
+    :dropped(upload) => "{named(upload)} dropped the fix, or a part of it"
+    :reverted(revert) =>
+      "{revert.patch else "a change"} from {named(revert.upload)} reverts the fix"
+    :missing_patch(it) => "{it.patch} from {named(it.upload)} isn't in the published package"
+    :missing_commit(commit) => "no patch of the fix carries upstream's commit {commit}"
+  }
+}
+
+fn doubt_text(doubt: Doubt, upstream: Str) -> Text {
+  match doubt {
+    :unreadable_history(problem) => problem
+    :unclear_item(upload) =>
+      "{named(upload)} names the advisory without saying which patches fix this copy"
+    :unreadable_version => if upstream.is_empty() {
+      "its version isn't given"
+    } else {
+      "\"{upstream}\" isn't a version"
+    }
+  }
+}
+
+fn named(upload: Upload) -> Text { "{upload.package} {upload.version} ({upload.date})" }
