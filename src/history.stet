@@ -14,6 +14,30 @@ pub data Event { action: Action, upload: Upload, patches: List<Text>, names_advi
 
 type Scope = this_copy | another_copy | ambiguous
 
+pub spec fn adds_patches(event: Event) -> Bool { event.action is :fix | :partial_fix | :completion }
+
+// The package's own code takes only statements that name no bundle, and a bundled copy only those
+// that name it.
+spec fn is_about(stated: Statement, names: [Text], component: Component) -> Bool {
+  stated.advisories.any(id => names.has(id)) and match (stated.bundle, component.bundle) {
+    (none, none) => true
+    (some(label), some(bundle)) => (component.names.has(label) and not component.has_twin)
+      or (bundle.path is some(path) and path.lower_ascii() == label)
+    else => false
+  }
+}
+
+pub spec fn is_stated(history: [Notes], names: [Text], component: Component, event: Event) -> Bool {
+  any notes in history {
+    notes.upload == event.upload and any item in notes.items {
+      item.patches == event.patches
+        and item.statement is some(stated)
+        and stated.action == event.action
+        and is_about(stated, names, component)
+    }
+  }
+}
+
 // `entries` are newest first, as in a change log.
 pub fn notes_of(entries: [Entry], known: Set<Text>) -> List<Notes> {
   var history = List<Notes>()
@@ -34,6 +58,13 @@ fn matters(item: Item) -> Bool {
 // `names` are the advisory's. An upload is published all at once, so the order in which its items
 // were written doesn't count.
 pub fn events_for(history: [Notes], names: [Text], component: Component) -> List<Event> {
+  // Whatever counts toward a fix was stated for this advisory and this copy, and names a patch.
+  claim every event in result {
+    if adds_patches(event) {
+      event.patches.size > 0 and is_stated(history, names, component, event)
+    }
+  }
+
   var events = List<Event>()
   for notes in history {
     start = events.size

@@ -43,11 +43,27 @@ pub fn packages_to_read(advisories: Advisories, inventory: Inventory) -> List<Si
 }
 
 pub fn assess(release: Str, advisories: Advisories, contents: Contents) -> Report {
+  // Each advisory has one item, and so one status.
+  claim result.items.size == advisories.by_id.size
+  claim every at, item in result.items { identical(item.advisory, advisories.by_id.values()[at]) }
+
   items = advisories.by_id.values().map(it => Item { advisory: it, basis: basis_for(it, contents) })
   Report { release, items }
 }
 
 fn basis_for(subject: Advisory, contents: Contents) -> Basis {
+  // If the release's packages can't be read, or the history of any copy, the status is unknown.
+  claim if subject.state is :active(details) {
+    match contents {
+      :unreadable(_) => result.status() is :unknown
+      :listed(shipped) => every found in shipped.inventory.matches(details.ranges) {
+        if shipped.histories.get(found.component.package) is some(:unreadable(_)) {
+          result.status() is :unknown
+        }
+      }
+    }
+  }
+
   match (subject.state, contents) {
     (:withdrawn(reason), _) => :withdrawn(reason)
     (:unreadable(problem), _) => :unreadable_advisory(problem)
@@ -68,6 +84,13 @@ fn findings_for(names: [Text], details: Details, shipped: Shipped) -> List<Findi
 }
 
 pub fn Basis.status(self) -> Status {
+  claim if self is :unreadable_advisory(_) | :unreadable_release(_) { result is :unknown }
+  claim (result is :withdrawn) == (self is :withdrawn(_))
+  claim if self is :findings(findings) {
+    result.is_closed == (every it in findings { it.verdict is :fixed(_) | :outside_ranges })
+      and (result is :unknown) == (any it in findings { it.verdict is :unknown(_) })
+  }
+
   match self {
     :withdrawn(_) => :withdrawn
     :unreadable_advisory(_) | :unreadable_release(_) => :unknown

@@ -21,7 +21,39 @@ pub data Trail {
   reverts: List<Revert> = [],
 }
 
+spec fn is_dropped_after(events: [Event], at: Int) -> Bool {
+  any later in at + 1..events.size { later >= 0 and events[later].action is :drop | :revert }
+}
+
 pub fn follow(events: [Event]) -> Trail {
+  // The fix has no patch that an event didn't add, and loses none unless a later event drops some.
+  claim every it in result.applied {
+    any event in events {
+      history.adds_patches(event) and event.patches.has(it.patch) and event.upload == it.upload
+    }
+  }
+
+  claim every at, event in events {
+    if history.adds_patches(event) and not is_dropped_after(events, at) {
+      every patch in event.patches { result.has_patch(patch) }
+    }
+  }
+
+  claim if result.stage is :complete
+      and (every event in events {
+        if history.adds_patches(event) { event.patches.size > 0 }
+      }) {
+    result.applied.size > 0
+  }
+
+  // A fix isn't complete if the last word on it was anything else.
+  claim if result.stage is :complete {
+    any at, event in events {
+      event.action is :fix | :completion
+        and every later in at + 1..events.size { not events[later].names_advisory }
+    }
+  }
+
   var trail = Trail {}
   for event in events { trail.step(event) }
   trail

@@ -23,6 +23,33 @@ const min_commit_size = 7
 
 // `names` are the advisory's, and `published` are the patches that the package applies today.
 pub fn judge(found: Match, names: [Text], past: History, published: [Patch]) -> Verdict {
+  claim (past is :unreadable(_)) == (result is :unknown(:unreadable_history(_)))
+
+  // A fix counts only if each of its patches is in the published package.
+  claim if result is :fixed(evidence) {
+    every it in evidence {
+      any patch in published { patch.name == it.patch }
+    }
+  }
+
+  // The evidence is never empty, and is never another advisory's or another copy's.
+  claim if result is :fixed(evidence) and past is :readable(uploads) {
+    evidence.size > 0 and every it in evidence {
+      any event in history.events_for(uploads, names, found.component) {
+        history.adds_patches(event)
+          and event.patches.has(it.patch)
+          and history.is_stated(uploads, names, found.component, event)
+      }
+    }
+  }
+
+  // A copy is never cleared by a version that's unknown, or that any of its ranges holds.
+  claim if result is :outside_ranges {
+    found.component.upstream is some(text)
+      and version.read(text) is some(upstream)
+      and every range in found.ranges { not range.holds(upstream) }
+  }
+
   notes = match past {
     :unreadable(problem) => return :unknown(:unreadable_history(problem))
     :readable(notes) => notes
