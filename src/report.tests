@@ -1,5 +1,6 @@
 import ./advisory { Change, Range, State }
-import ./helpers { date, notes_from, version_of }
+import ./changelog
+import ./helpers { date, log_of, notes_from, version_of }
 import ./inventory { Bundle, Package, Patch, Renames }
 
 fn about(project: Str) -> State {
@@ -60,4 +61,123 @@ test "in a release that can't be read, all but the withdrawn are unknown, oldest
   expect report.with_status(:unknown).map(item => item.advisory.id) == ["CVE-4", "CVE-2", "CVE-1"]
   expect report.with_status(:withdrawn).size == 1 and not report.is_clear()
   expect report.items[0].age_in_days(date("2026-05-01")) == 30
+}
+
+// ## A model of the package itself
+//
+// A maintainer changes a package that is zlib and also bundles it, and keeps an honest change log.
+// The model never reads that log. It knows that each copy's fix has two halves, and which of them
+// are really in the package.
+
+type Place = own | bundle
+type Half = first | second
+
+type Work =
+  | apply_both(Place)
+  | apply(Place, Half)
+  | drop_both(Place)
+  | drop_one(Place, Half)
+  | lose_unnoticed(Place, Half)
+  | fix_another_advisory
+
+data Tree { logged: Set<Text> = Set(), present: Set<Text> = Set() }
+
+fn file(place: Place, half: Half) -> Text { "{place.name}-{half.name}.patch" }
+
+fn has_both(files: Set<Text>, place: Place) -> Bool {
+  files.has(file(place, :first)) and files.has(file(place, :second))
+}
+
+fn subject(place: Place) -> Text {
+  if place is :own { "CVE-1" } else { "CVE-1 in bundled zlib" }
+}
+
+fn Tree.put(edit self, name: Str) {
+  @logged.add(name)
+  @present.add(name)
+}
+
+fn Tree.take_out(edit self, name: Str) {
+  @logged.swap_remove(name)
+  @present.swap_remove(name)
+}
+
+// Does the work, and returns its item for the change log.
+fn Tree.perform(edit self, work: Work) -> Text {
+  match work {
+    :apply_both(place) => {
+      for half in Half.all { @put(file(place, half)) }
+      "Fix {subject(place)}: {file(place, :first)} and {file(place, :second)}."
+    }
+    :apply(place, half) => {
+      @put(file(place, half))
+      phrase = if has_both(@logged, place) { "Complete the fix for" } else { "Partly fix" }
+      "{phrase} {subject(place)} with {file(place, half)}."
+    }
+    :drop_both(place) => {
+      for half in Half.all { @take_out(file(place, half)) }
+      "Drop the fix for {subject(place)}."
+    }
+    :drop_one(place, half) => {
+      @take_out(file(place, half))
+      "Drop {file(place, half)}, which broke printing."
+    }
+    :lose_unnoticed(place, half) => {
+      @present.swap_remove(file(place, half))
+      "Refresh the patches."
+    }
+    :fix_another_advisory => {
+      @put("other.patch")
+      "Fix CVE-2: other.patch"
+    }
+  }
+}
+
+fn check_against_tree(published: [Work], unpublished: [Work]) {
+  var tree = Tree {}, uploads: List<Text> = ["First upload."]
+  for work in published { uploads.push(tree.perform(work)) }
+  present = copy tree.present
+  number = "1.2-{uploads.size}"
+  for work in unpublished { uploads.push(tree.perform(work)) }
+
+  package = Package {
+    name: "zlib",
+    version: number,
+    project: none,
+    patches: present.map(name => Patch { name }),
+    bundles: [Bundle { project: "zlib", version: "1.1", path: none }],
+  }
+
+  entries = changelog.history_of("zlib", number, log_of("zlib", "1.2", uploads.map(it => it[..])))
+  var histories = Map<Size, History>()
+  histories[0] = :readable(history.notes_of(entries, Set.of(advisories().by_id.keys())))
+  shipped = Shipped { inventory: Inventory([package], Renames([])), histories }
+
+  basis = assess("lts", advisories(), :listed(shipped)).items[0].basis
+  :findings([own, bundle]) = basis else panic("there are two copies")
+  expect (own.verdict is :fixed(_)) == has_both(present, :own)
+  expect (bundle.verdict is :fixed(_)) == has_both(present, :bundle)
+  expect basis.status() == if Place.all.all(it => has_both(present, it)) { :fixed } else { :open }
+}
+
+test "a copy is fixed exactly when the published package has its whole fix" (
+  published: List<Work>,
+  unpublished: List<Work>,
+) {
+  check_against_tree(published, unpublished)
+}
+
+test "and so it is for every history of four uploads to one copy" {
+  var choices: List<Work> = [:apply_both(:own), :drop_both(:own)]
+  for half in Half.all {
+    choices.extend([:apply(:own, half), :drop_one(:own, half), :lose_unnoticed(:own, half)])
+  }
+
+  for a in choices {
+    for b in choices {
+      for c in choices {
+        for d in choices { check_against_tree([a, b, c, d], []) }
+      }
+    }
+  }
 }

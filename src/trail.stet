@@ -18,6 +18,7 @@ pub data Revert { patch: Text?, upload: Upload }
 pub data Trail {
   stage: Stage = :untouched,
   applied: List<Applied> = [],
+  lost: List<Text> = [],  // the patches that a dropped fix needs back
   reverts: List<Revert> = [],
 }
 
@@ -64,15 +65,20 @@ fn Trail.step(edit self, event: Event) {
   match event.action {
     :fix => {
       @add(event)
+      @lost.clear()
       @stage = :complete
     }
     :partial_fix => {
       @add(event)
+      @lost.clear()
       if @stage is not :unclear(_) { @stage = :partial(upload) }
     }
     :completion => {
       @add(event)
-      if @stage is not :unclear(_) | :dropped(_) { @stage = :complete }
+      if @can_complete() {
+        @lost.clear()
+        @stage = :complete
+      }
     }
     :drop if not event.names_advisory => @remove(event)
     :drop => @drop_all(upload)
@@ -88,6 +94,14 @@ fn Trail.step(edit self, event: Event) {
   }
 }
 
+fn Trail.can_complete(self) -> Bool {
+  match @stage {
+    :untouched | :partial(_) | :complete | :reduced(_) => true
+    :dropped(_) => not @lost.is_empty() and @lost.all(patch => @has_patch(patch))
+    :unclear(_) => false
+  }
+}
+
 // Earlier patches stay part of the fix until the log drops them, so none can go missing unseen.
 fn Trail.add(edit self, event: Event) {
   for patch in event.patches {
@@ -95,7 +109,7 @@ fn Trail.add(edit self, event: Event) {
       @applied.push(Applied {
         patch,
         upload: event.upload,
-        is_completion: event.action is :completion,
+        is_completion: event.action is :completion and not @lost.has(patch),
       })
     }
   }
@@ -104,7 +118,9 @@ fn Trail.add(edit self, event: Event) {
 pub fn Trail.has_patch(self, patch: Str) -> Bool { @applied.any(it => it.patch == patch) }
 
 fn Trail.remove(edit self, event: Event) {
-  if @applied.any(it => event.patches.has(it.patch) and not it.is_completion) {
+  bases = @applied.filter(it => event.patches.has(it.patch) and not it.is_completion)
+  if not bases.is_empty() {
+    @lost.append(bases.map(it => it.patch))
     @stage = :dropped(event.upload)
   } else if @applied.any(it => event.patches.has(it.patch)) and @stage is :complete | :partial(_) {
     @stage = :reduced(event.upload)
@@ -114,6 +130,7 @@ fn Trail.remove(edit self, event: Event) {
 }
 
 fn Trail.drop_all(edit self, upload: Upload) {
+  @lost.append(@applied.map(it => it.patch))
   @applied.clear()
   @stage = :dropped(upload)
 }

@@ -39,6 +39,7 @@ test "a fix is dropped by its advisory or by any of its patches" {
 }
 
 test "a dropped fix can be restored or replaced, but not just completed" {
+  expect after(["Fix CVE-1: a.patch, b.patch", "Drop b.patch", complete_b]) == "complete: a b"
   expect after([fix_a, "Drop a.patch", "Restore the fix for CVE-1: a.patch"]) == "complete: a"
   expect after([fix_a, "Fix CVE-1: b.patch | Drop a.patch"]) == "complete: b"
   expect after([partly_a, complete_b, "Drop b.patch", complete_c]) == "complete: a c"
