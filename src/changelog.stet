@@ -34,7 +34,8 @@ pub fn history_of(package: Str, version: Str, log: Str) -> List<Entry> {
 fn parse(log: Str) -> List<Entry> {
   var entries = List<Entry>(), draft: Draft? = none
   for index, line in log.lines() {
-    if line.is_blank() or line.starts_with("#") { continue }
+    if line.is_blank() or line.starts_with("#") or line.starts_with("vim:") { continue }
+    if draft is none and ends_entries(line) { break }
 
     edit current = draft else {
       draft = read_heading(line) else fail malformed(index, "isn't an entry's heading")
@@ -58,6 +59,12 @@ fn parse(log: Str) -> List<Entry> {
   }
 
   entries
+}
+
+// The layout allows free text after these lines.
+fn ends_entries(line: Str) -> Bool {
+  plain = line.trim().lower_ascii()
+  plain == "old changelog:" or plain == "local variables:"
 }
 
 fn malformed(index: Size, problem: Str) -> Malformed {

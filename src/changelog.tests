@@ -38,6 +38,11 @@ fn problem_in(text: Str) -> Text {
   "none"
 }
 
+test "free text and an editor's settings may follow the entries" {
+  tail = each("Old Changelog:\nAnything", "Local variables:\nEnd:", "vim:set sw=2:")
+  expect problem_in("{log}\n{tail}") == "none"
+}
+
 test "a log that's damaged, or is another package's, is refused" {
   expect problem_in("") == "it has no entry for that version"
   expect problem_in(log.replace("zlib", "xz")) == "it has no entry for that version"

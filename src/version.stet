@@ -32,7 +32,8 @@ pub fn read(text: Str) -> Version? {
     } else if plain[at].is_letter() {
       at = plain.skip(at, letters)
       is_numbered = plain.get(at) is some(next) and next.is_digit()
-      end_numbers(edit key, word_part(plain[start..at], is_numbered))
+      word = plain[start..at]
+      if not is_release_label(word) { end_numbers(edit key, word_part(word, is_numbered)) }
     } else {
       at += 1
       if not separators.has(plain[start]) { return none }
@@ -64,6 +65,9 @@ fn end_numbers(edit key: List<Part>, take part: Part) {
   key.push(part)
 }
 
+// 2.1.12-stable is 2.1.12 itself, and not a later version.
+fn is_release_label(word: Str) -> Bool { word is "stable" | "final" | "release" }
+
 fn word_part(word: Str, is_numbered: Bool) -> Part {
   stage = prerelease_stage(word, is_numbered) else return (word_rank, 0, word)
   (prerelease_rank, stage, "")
@@ -91,10 +95,15 @@ pub fn upstream_of(package_version: Str) -> Str {
     upstream = upstream.cut_text(suffix).0
   }
 
-  // A word after a plus is the packager's, but a number is upstream's, as in 11.0.2+9.
+  // What follows a plus is the packager's, such as a snapshot's date, unless it's a build number.
   for at in 1..upstream.size {
-    if upstream[at - 1] == '+' and upstream[at].is_letter() { return upstream[..at - 1] }
+    if upstream[at] == '+' and not is_build_number(upstream[at + 1..].cut('+').0) {
+      return upstream[..at]
+    }
   }
 
   upstream
 }
+
+// This is the 9 of 11.0.2+9. A date has eight digits.
+fn is_build_number(text: Str) -> Bool { text.size < 8 and text.parse_digits(10) is not none }

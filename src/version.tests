@@ -12,8 +12,13 @@ test "versions are in the order that their projects mean" {
 }
 
 test "spellings of one version are equal" {
-  (a, b) =
-    each(("1.2", "v1.2.0"), ("1.02", "1.2"), ("2.0.0-RC1", "2.0~rc1"), ("6.9.11-60", "6.9.11.60"))
+  (a, b) = each(
+    ("1.2", "v1.2.0"),
+    ("1.02", "1.2"),
+    ("2.1.0-stable", "2.1"),
+    ("2.0.0-RC1", "2.0~rc1"),
+    ("6.9.11-60", "6.9.11.60"),
+  )
   expect of(a).key == of(b).key
 }
 
@@ -28,13 +33,14 @@ test "dotted numbers compare as numbers" (a: (u8, u16, u8), b: (u8, u16, u8)) {
 test "no text makes the readers panic" (text: Text) { _ = read(upstream_of(text)) }
 
 test upstream_of {
-  "1.2"                  => "1.2"
-  "1:1.2.11+dfsg-2+lts1" => "1.2.11"
-  "1.2.11.dfsg-2"        => "1.2.11"
-  "1.2~dfsg1-2"          => "1.2"
-  "2.0~rc1-1"            => "2.0~rc1"
-  "6.9.11-60-1"          => "6.9.11-60"
-  "1.3+really1.2+ds-1"   => "1.2"
-  "11.0.2+9+ds-3"        => "11.0.2+9"
-  "4.1~deb11u1"          => "4.1"
+  "1.2"                         => "1.2"
+  "1:1.2.11+dfsg-2+lts1"        => "1.2.11"
+  "1.2.11.dfsg-2"               => "1.2.11"
+  "1.2~dfsg1-2"                 => "1.2"
+  "2.0~rc1-1"                   => "2.0~rc1"
+  "6.9.11-60-1"                 => "6.9.11-60"
+  "1.3+really1.2+ds-1"          => "1.2"
+  "11.0.2+9+ds-3"               => "11.0.2+9"
+  "2.4+20151223.gitfa8646d.1-2" => "2.4"
+  "4.1~deb11u1"                 => "4.1"
 }
