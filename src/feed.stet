@@ -9,13 +9,14 @@ data Page is Json { latest: Size, changes: List<Record> = [] }
 
 // `advisory` is decoded later, so that one bad advisory doesn't cost the whole report.
 data Record is Json {
-  sequence: Size,
+  sequence: Sequence,
   id: Name,
   date: time.Date,
   advisory: json.RawJson?,
   withdrawn: Text?,
 }
 
+type Sequence = Size where it >= 1
 type Name = Text where not it.is_blank(), "can't be blank"
 
 data Body is Json { summary: Text = "", aliases: List<Name> = [], affected: List<Affected> = [] }

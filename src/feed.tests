@@ -35,7 +35,13 @@ test "a feed with a gap, or that ends early or stands still, is refused" {
 }
 
 test "a page that contradicts itself or can't be read is refused" {
-  body = each(page(0, [change(1, "A")]), page(1, [change(1, " ")]), "\{\}", "<html>")
+  body = each(
+    page(0, [change(1, "A")]),
+    page(0, [change(0, "A")]),
+    page(1, [change(1, " ")]),
+    "\{\}",
+    "<html>",
+  )
   expect read_pages([body]) fails Unreadable { .. }
 }
 
