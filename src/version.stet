@@ -75,14 +75,16 @@ fn word_part(word: Str, is_numbered: Bool) -> Part {
 
 // 1.0a1 is an alpha, but 1.0.2a is a later release than 1.0.2.
 table prerelease_stage(word: Str, is_numbered: Bool) -> Int? {
-  "dev" or "snapshot" | _    => 1
-  "alpha"             | _    => 2
-  "a"                 | true => 2
-  "beta"              | _    => 3
-  "b"                 | true => 3
-  "pre" or "preview"  | _    => 4
-  "rc"                | _    => 5
-  _                   | _    => none
+  "dev" or "snapshot"             | _    => 1
+  "canary" or "next" or "nightly" | _    => 1
+  "alpha"                         | _    => 2
+  "a"                             | true => 2
+  "beta"                          | _    => 3
+  "b"                             | true => 3
+  "pre" or "preview"              | _    => 4
+  "m"                             | true => 4
+  "rc" or "cr"                    | _    => 5
+  _                               | _    => none
 }
 
 // Returns the upstream version that a package holds: 1.2.11 for 1:1.2.11+dfsg-2+lts1, and 1.2 for

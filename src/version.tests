@@ -2,9 +2,10 @@ fn of(text: Str) -> Version { read(text) else panic("that's a version") }
 
 test "versions are in the order that their projects mean" {
   rising = [
-    "0~git1", "0", "0.0.1", "0.9", "1.0~git5", "1.0.dev1", "1.0a1", "1.0-beta", "1.0b2", "1.0~rc1",
-    "1.0-rc2", "1.0rc10", "1.0", "1.0.1", "1.0.2", "1.0.2a", "1.0.2z", "1.0.2za", "1.2", "1.2p1",
-    "1.2p10", "1.9", "1.10", "2024a", "20240101a", "99999999999999999999999",
+    "0~git1", "0", "0.0.1", "0.9", "1.0~git5", "1.0.dev1", "1.0.0-canary.2", "1.0a1", "1.0-beta",
+    "1.0b2", "1.0.0-M1", "1.0~rc1", "1.0-rc2", "1.0rc10", "1.0", "1.0.1", "1.0.2", "1.0.2a",
+    "1.0.2z", "1.0.2za", "1.2", "1.2p1", "1.2p10", "1.9", "1.10", "2024a", "20240101a",
+    "99999999999999999999999",
   ]
   for i, a in rising {
     for j, b in rising { expect of(a).is_before(of(b)) == (i < j) }
