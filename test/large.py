@@ -1,0 +1,94 @@
+#!/usr/bin/env python3
+# Runs the built program on a distribution of real size: 40,000 packages, 2,000 of them with ten
+# advisories each, and a kernel with 10,000 advisories and as many uploads and patches.
+import http.server
+import json
+import os
+import subprocess
+import threading
+import time
+import urllib.parse
+
+documents, changes, packages = {}, [], []
+expected = {"open": set(), "fixed": set()}
+
+
+def entry(name, number, items):
+    bullets = "".join(f"  * {item}\n" for item in items)
+    signature = " -- Ann <ann@example.org>  Fri, 01 May 2026 10:00:00 +0000"
+    return f"{name} (1.2-{number}) stable; urgency=high\n\n{bullets}\n{signature}\n\n"
+
+
+# Every advisory gets a fix. Then one fix in five is dropped, and another is lost unnoticed.
+def add_package(name, advisory_count):
+    entries, patches, drops = [], [], []
+    for index in range(advisory_count):
+        sequence = len(changes) + 1
+        advisory, patch, commit = f"CVE-2026-{sequence}", f"{sequence}.patch", f"{sequence:07x}"
+        affected = [{"project": name, "introduced": "1.0", "fixed": "1.3", "commits": [commit]}]
+        changes.append(
+            {"sequence": sequence, "id": advisory, "date": "2026-01-01", "advisory": {"affected": affected}}
+        )
+        other_work = ["Update the translations and the manual for the new options."] * 5
+        entries.append(entry(name, index + 1, [f"Fix {advisory} with {patch}.", *other_work]))
+        expected["open" if index % 5 < 2 else "fixed"].add(advisory)
+        if index % 5 == 0:
+            drops.append(f"Drop {patch}.")
+        elif index % 5 != 1:
+            patches.append({"name": patch, "commits": [commit]})
+
+    entries.append(entry(name, advisory_count + 1, drops))
+    version = f"1.2-{advisory_count + 1}"
+    packages.append({"name": name, "version": version, "patches": patches})
+    if advisory_count:
+        documents[f"/changelogs/{name}/{version}"] = "".join(reversed(entries))
+
+
+add_package("kernel", 10_000)
+for number in range(1, 40_000):
+    add_package(f"package{number}", 10 if number <= 2_000 else 0)
+
+documents["/distribution"] = json.dumps({"releases": [{"name": "lts"}]})
+documents["/releases/lts"] = json.dumps({"packages": packages})
+for after in range(0, len(changes), 500):
+    page = {"latest": len(changes), "changes": changes[after : after + 500]}
+    documents[f"/changes?after={after}"] = json.dumps(page)
+
+
+class Handler(http.server.BaseHTTPRequestHandler):
+    protocol_version = "HTTP/1.1"
+    disable_nagle_algorithm = True
+
+    def do_GET(self):
+        body = documents[urllib.parse.unquote(self.path)].encode()
+        self.send_response(200)
+        self.send_header("Content-Length", str(len(body)))
+        self.end_headers()
+        self.wfile.write(body)
+
+    def log_message(self, *_):
+        pass
+
+
+http.server.ThreadingHTTPServer.request_queue_size = 64
+server = http.server.ThreadingHTTPServer(("127.0.0.1", int(os.environ["PORT"])), Handler)
+threading.Thread(target=server.serve_forever, daemon=True).start()
+
+url = f"http://127.0.0.1:{server.server_port}"
+settings = {**os.environ, "FEED_URL": url, "PACKAGES_URL": url}
+start = time.monotonic()
+run = subprocess.run([os.environ["PROGRAM"]], env=settings, capture_output=True, text=True, timeout=120)
+print(f"{len(changes)} advisories took {time.monotonic() - start:.1f} s")
+assert run.returncode == 1, run.stderr
+
+reported = {}
+for line in run.stdout.splitlines():
+    indent = len(line) - len(line.lstrip())
+    if indent == 2:
+        section = reported.setdefault(line.strip(), [])
+    elif indent == 4:
+        section.append(line.strip().split(",")[0])
+
+assert {status: sorted(ids) for status, ids in reported.items()} == {
+    status: sorted(ids) for status, ids in expected.items()
+}, run.stdout.splitlines()[0]
