@@ -23,3 +23,32 @@ SPEC.md is a brief, so these were decided here.
 5. An advisory is judged as it stands after the feed's last change. Part of a feed gives no report.
 6. Every closed item shows its evidence.
 7. Renaming a package hides neither its advisories nor its fixes.
+
+## Other rules
+- Of a release's copies, unknown outweighs open, open outweighs fixed, and fixed outweighs not affected.
+- A project that a release doesn't ship is not affected. A release with no packages is unreadable.
+- An advisory is unknown in every release if it has no range, or one that's backward or has a bound
+  that isn't a version. A later change can mend it, or bring back one that was withdrawn.
+- Ids and project names are compared without regard to case, and patches' names with it. A leading
+  debian/patches/ isn't part of a patch's name. A commit may be shortened to seven characters.
+- All names that renames connect are one project, in every release. So a name that's reused for
+  something else can give a false alarm.
+- A package's upstream version leaves out its epoch, its revision and suffixes such as +dfsg, and is
+  what follows "really" if it has that.
+- 1.2 equals 1.2.0. A tilde or a prerelease's word, such as beta or rc, comes before the release. Other
+  letters come after it, as in 1.0.2k. An `introduced` of "0" means from the start.
+- A copy whose version can't be read is fixed if it has a whole fix, and otherwise unknown.
+- Uploads after the published version don't count. The order of one upload's items doesn't matter.
+- A change log is unreadable if it isn't UTF-8, lacks the published version, or has a line outside the
+  layout. Free text may follow "Old Changelog:" or "Local variables:".
+- "Fix" is taken to state a whole fix, unless the item says "partly" or the like. A fix that names no
+  patch is unknown.
+- Once a fix's first part is dropped, "Complete the fix" closes it only by bringing that part back.
+- A patch that reverts a fix keeps the item open while it's published, even in a version that upstream
+  fixed, unless a later fix lists it among its own patches.
+- If a package bundles a library twice, an item has to name the copy by its path, as in "in bundled
+  deps/zlib".
+- A release is supported through its `supported_until` day. `--release` may name one that isn't.
+- `--today` changes only ages and support. The feed and the packages are always today's.
+- An advisory that's dated after today shows its date in place of an age.
+- A call is tried three times, for up to a minute each.

@@ -1,0 +1,1 @@
+{"packages": [{"name": "zlib", "version": "1.3.1-1"}]}
