@@ -87,11 +87,12 @@ Proved, for all inputs:
 - A copy is called fixed only with at least one patch as evidence. Each of those is in the published
   package, and comes from a statement about that advisory and that copy, so neither a bundled copy
   nor the standalone library is closed by a statement about the other.
-- A patch that was applied stays part of the fix unless a later item drops or reverts something, and
-  a fix isn't complete if the last item about it was partial, a drop or unclear.
+- Of the items found for a fix, each patch that one adds is in that evidence, unless a later one drops
+  or reverts something. A copy isn't called fixed if the last that names the advisory is partial, a
+  drop or unclear. Finding all of those items is only tested.
 - A copy is cleared by its version only if that's known, and none of the ranges found for it holds it.
 - A release's report has one item for each advisory, and each item has a line of evidence. An item
-  with copies is closed exactly when all of them are.
+  with copies is closed exactly when all that were found are.
 - An active advisory is unknown if the release's packages were unreadable, or the history of any copy
   that was found.
 - A change replaces one advisory's state, and leaves its age and all others alone.

@@ -74,6 +74,19 @@ fn basis_for(subject: Advisory, contents: Contents) -> Basis {
 }
 
 fn findings_for(names: [Text], details: Details, shipped: Shipped) -> List<Finding> {
+  // Every copy is judged, by its own package's history and patches.
+  spec copies = shipped.inventory.matches(details.ranges)
+  claim result.size == copies.size
+  claim every at, found in copies {
+    shipped.histories.get(found.component.package) is some(past)
+      and result[at].verdict == verdict.judge(
+        found,
+        names,
+        past,
+        shipped.inventory.packages[found.component.package].patches,
+      )
+  }
+
   shipped.inventory.matches(details.ranges).map(found => {
     package = shipped.inventory.packages[found.component.package]
     past = shipped.histories.get(found.component.package)

@@ -32,6 +32,13 @@ pub fn judge(found: Match, names: [Text], past: History, published: [Patch]) -> 
     }
   }
 
+  // The evidence is the whole of a fix that the change log leaves complete.
+  claim if result is :fixed(evidence) and past is :readable(uploads) {
+    trail.follow(history.events_for(uploads, names, found.component))
+        is Trail { stage: :complete, applied, .. }
+      and applied == evidence
+  }
+
   // The evidence is never empty, and is never another advisory's or another copy's.
   claim if result is :fixed(evidence) and past is :readable(uploads) {
     evidence.size > 0 and every it in evidence {
