@@ -9,7 +9,7 @@ what's closed. It only reads, and keeps nothing between runs.
 Build it with `stet release`. demo/ has the documents of both servers, so try it on those:
 
 ```sh
-python3 -m http.server 8765 --bind 127.0.0.1 --directory demo 2> /dev/null &
+python3 -m http.server 8765 --bind 127.0.0.1 --directory demo > /dev/null 2>&1 &
 sleep 1
 export FEED_URL=http://127.0.0.1:8765/feed PACKAGES_URL=http://127.0.0.1:8765/packages
 out/main --release lts-11 --today 2027-01-08
