@@ -199,3 +199,118 @@ test "both addresses are needed" {
     expect run_command("FEED_URL=nonsense").exit_code == 2
   })
 }
+
+// ## Reverts
+
+// Serves one release, whose package foo has these uploads, each a version and one item. The last is
+// the published one. CVE-2026-1 and CVE-2026-2 affect foo before 2.0.
+fn Servers.publish_foo(edit self, uploads: [(Str, Str)], patches: Str) {
+  @changes.clear()
+  for id in ["CVE-2026-1", "CVE-2026-2"] {
+    @change(id, "2027-02-01", zlib_before("2.0").replace("zlib", "foo"))
+  }
+
+  var log = ""
+  for (number, item) in reverse uploads {
+    log.add("foo ({number}) stable; urgency=high\n\n")
+    for line in item.lines() { log.add("  {line}\n") }
+    log.add("\n -- Ann <ann@example.org>  Fri, 01 May 2026 10:00:00 +0000\n\n")
+  }
+
+  published = uploads[uploads.size - 1].0
+  listed = patches.words().map(name => "\{\"name\": \"{name}\"\}").join(", ")
+  package = "\{\"name\": \"foo\", \"version\": \"{published}\", \"patches\": [{listed}]\}"
+  @serve("distribution", `{"releases": [{"name": "lts"}]}`)
+  @serve("releases/lts", "\{\"packages\": [{package}]\}")
+  @serve("changelogs/foo/{published}", log)
+}
+
+// Returns what the report says of foo, for CVE-2026-1 and for CVE-2026-2.
+fn reasons(uploads: [(Str, Str)], patches: Str = "") -> (Text, Text) {
+  Peers.publish_foo(uploads, patches)
+  printed = run_command("").stdout
+  (reason_in(printed, "CVE-2026-1"), reason_in(printed, "CVE-2026-2"))
+}
+
+fn reason_in(printed: Str, id: Str) -> Text {
+  rest = printed.cut_text("\n    {id}").1 else panic("every advisory is printed")
+  rest.lines()[1].cut_text(": ").1 else panic("the copy comes before its reason")
+}
+
+const cleared = "not affected, since 2.1 is outside the ranges (all versions before 2.0)"
+
+fn undone_by(patch: Str) -> Text {
+  "open, since {patch} from foo 2.1-2 (2026-05-01) reverts the fix"
+}
+
+const stable_update = """
+  * New upstream stable update:
+    - net: check the length (CVE-2026-1)
+    - Revert "usb: add a quirk"
+  """
+
+test "a neighbor's revert doesn't reopen what upstream fixed" {
+  spread_out = """
+    * New upstream version 2.1.
+
+      + Fix SET ROLE.
+
+        A rollback would revert ROLE to NONE.
+
+      + Check the length.
+        (CVE-2026-1)
+    """
+  with_servers(() => {
+    expect reasons([("2.1-1", each(stable_update, spread_out))]) == (cleared, cleared)
+    expect run_command("").exit_code == 0
+  })
+}
+
+test "a neighbor's revert changes nothing in an affected version" {
+  with_servers(() => {
+    item = each(stable_update, stable_update.cut_text("\n  - Revert").0)
+    expect reasons([("1.5-1", item)])
+      == (
+        "unknown, since foo 1.5-1 (2026-05-01) names the advisory without saying which patches fix this copy",
+        "open, since 1.5 is affected (all versions before 2.0) and the change log has no fix for this copy",
+      )
+  })
+}
+
+test "a neighbor's revert doesn't drop a patch" {
+  update = """
+    * Update patches:
+      - Refresh a.patch.
+      - Revert the change to the manual in b.patch.
+    """
+  with_servers(() => {
+    expect reasons([("1.0-2", "* Fix CVE-2026-1 with a.patch."), ("1.0-3", update)], "a.patch").0
+      == "fixed and still published: a.patch from foo 1.0-2 (2026-05-01)"
+  })
+}
+
+test "a sub-item reverts the fix that it names, and no other" {
+  item = """
+    * Regressions:
+      - Revert the fix for CVE-2026-1 with undo.patch.
+      - Add a test for CVE-2026-2.
+    """
+  with_servers(() => {
+    expect reasons([("2.1-2", item)], "undo.patch") == (undone_by("undo.patch"), cleared)
+    expect reasons([("2.1-2", item.replace(" with undo.patch", ""))])
+      == ("open, since foo 2.1-2 (2026-05-01) dropped the fix, or a part of it", cleared)
+  })
+}
+
+test "a revert above several sub-items gives each advisory its own patch" {
+  item = """
+    * Revert upstream's changes, which broke printing:
+      - CVE-2026-1 (undo-1.patch)
+      - CVE-2026-2 (undo-2.patch)
+    """
+  with_servers(() => {
+    expect reasons([("2.1-2", item)], "undo-1.patch undo-2.patch")
+      == (undone_by("undo-1.patch"), undone_by("undo-2.patch"))
+    expect reasons([("2.1-2", item)], "undo-2.patch") == (cleared, undone_by("undo-2.patch"))
+  })
+}
