@@ -1,0 +1,102 @@
+// Draws items with nested sub-items, and compares what their reverts do with a model. The model
+// knows what each bullet names and which it's under, and never reads the change log.
+import ./advisory { Range }
+import ./changelog
+import ./helpers { log_of, own_code, version_of }
+import ./history
+import ./inventory { Match, Patch }
+import ./verdict { Verdict }
+
+table Id | text: Str {
+  first  | "CVE-1"
+  second | "CVE-2"
+}
+
+table File | text: Str    | is_published: Bool {
+  a        | "a.patch"    | true
+  b        | "b.patch"    | true
+  gone     | "gone.patch" | false
+}
+
+table Layout | gap: Str {
+  one_line   | " "
+  wrapped    | "\n    "
+  spread_out | "\n\n    "
+}
+
+type Depth = Int where 1 <= it <= 3
+
+data Point { depth: Depth, is_plus: Bool, layout: Layout, is_revert: Bool, id: Id?, file: File? }
+
+data Outline { top: Point, sub_items: List<Point> }
+
+fn Point.text(self) -> Text {
+  var words: List<Text> = ["Printing:", if @is_revert { "revert" } else { "adjust" }]
+  if @id is some(id) { words.push("({id.text})") }
+  if @file is some(file) { words.push("with {file.text}") }
+  words.join(@layout.gap)
+}
+
+fn Outline.text(self) -> Text {
+  var text = @top.text()
+  for point in @sub_items {
+    text.add("\n{" ".repeat(2 + 2 * point.depth)}{if point.is_plus { "+" } else { "-" }} ")
+    text.add(point.text())
+  }
+
+  text
+}
+
+// Returns each bullet, after those that it's under.
+fn Outline.readings(self) -> List<List<Point>> {
+  var readings: List<List<Point>> = [[@top]], open = List<Point>()
+  for point in @sub_items {
+    open.retain(above => above.depth < point.depth)
+    open.push(point)
+    readings.push([@top] + open)
+  }
+
+  readings
+}
+
+fn Outline.reverting(self) -> List<List<Point>> {
+  @readings().filter(reading => reading.any(point => point.is_revert))
+}
+
+fn files_in(reading: [Point]) -> List<File> { reading.filter_map(point => point.file) }
+
+// Both advisories are fixed upstream in 1.3.
+fn judged(id: Id, upstream: Str, uploads: [Str]) -> Verdict {
+  log = log_of("zlib", upstream, uploads)
+  entries = changelog.history_of("zlib", "{upstream}-{uploads.size}", log)
+  notes = history.notes_of(entries, Set.of(Id.all.map(it => it.text.lower_ascii())))
+  range = Range { project: "zlib", introduced: none, end: :fixed_in(version_of("1.3")) }
+  published = File.all.filter(it => it.is_published).map(it => Patch { name: "{it.text}" })
+  found = Match { component: own_code(upstream), ranges: [range] }
+  verdict.judge(found, [id.text.lower_ascii()], :readable(notes), published)
+}
+
+test "upstream's fix is undone by just the patches that are read with it and a revert" (
+  outline: Outline,
+  id: Id,
+) {
+  readings = outline.reverting().filter(reading => reading.any(point => point.id == id))
+  undoing = readings.flat_map(reading => files_in(reading)).filter(file => file.is_published)
+  outcome = judged(id, "1.3", [outline.text()])
+  if not undoing.is_empty() {
+    expect outcome is :open(:reverted(revert)) and undoing.any(file => revert.patch == file.text)
+  } else if readings.all(reading => not files_in(reading).is_empty()) {
+    expect outcome == :outside_ranges
+  }
+}
+
+test "a copied fix is dropped exactly when its patch is read with a revert" (drawn: Outline) {
+  // This item is about the other advisory, so only the patch ties it to the fix.
+  item = drawn.text().replace("CVE-1", "CVE-2")
+  outcome = judged(:first, "1.2", ["Fix CVE-1 with a.patch.", item])
+  if drawn.reverting().any(reading => files_in(reading).has(:a)) {
+    expect outcome is :open(:dropped(_))
+  } else {
+    expect outcome is :fixed([_])
+  }
+}
