@@ -23,6 +23,7 @@ SPEC.md is a brief, so these were decided here.
 5. An advisory is judged as it stands after the feed's last change. Part of a feed gives no report.
 6. Every closed item shows its evidence.
 7. Renaming a package hides neither its advisories nor its fixes.
+8. A revert says nothing about an advisory or a patch that only a neighboring sub-item names.
 
 ## Other rules
 - Of a release's copies, unknown outweighs open, open outweighs fixed, and fixed outweighs not affected.
@@ -46,6 +47,9 @@ SPEC.md is a brief, so these were decided here.
 - Once a fix's first part is dropped, "Complete the fix" closes it only by bringing that part back.
 - A patch that reverts a fix keeps the item open while it's published, even in a version that upstream
   fixed, unless a later fix lists it among its own patches.
+- A sub-item that's level with its item's "*" is under it. A tab indents to the next multiple of eight
+  columns. A line that begins with "* " starts a new item, however far it's indented.
+- Where a bullet ties a revert to an advisory, the patches of the sub-items under it count too.
 - If a package bundles a library twice, an item has to name the copy by its path, as in "in bundled
   deps/zlib".
 - A release is supported through its `supported_until` day. `--release` may name one that isn't.

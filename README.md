@@ -82,6 +82,11 @@ An item counts if it begins in one of these ways. One that adds to a fix has to 
 Any other item that names the advisory makes an affected copy unknown, until a later upload says
 "Fix" or drops the fix. NOTES.md has the finer rules.
 
+### Reverts
+A line that begins with "- " or "+ " starts a sub-item, which runs to the next one, across blank lines
+too. It's read together with the bullets that it's indented under. A revert bears only on the
+advisories and patches that are named there, and never on a neighbor's.
+
 ## What's proved, and what's tested
 Proved, for all inputs:
 - A copy is called fixed only with at least one patch as evidence. Each of those is in the published

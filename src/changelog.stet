@@ -3,13 +3,19 @@ import time
 
 pub data Upload { package: Text, version: Text, date: time.Date }
 
-// Each item is one bullet, with its lines joined by single spaces.
-pub data Entry { upload: Upload, items: List<Text> }
+// The start of an item, or one of its sub-items, which keeps its "- " or "+ ". Its lines are joined
+// by single spaces. `parent` is the position in the item of the bullet that it's indented under.
+pub data Bullet { text: Text, indent: Int, parent: Size? = none }
+
+// Each item is its bullets, in the order that they're written.
+pub data Entry { upload: Upload, items: List<List<Bullet>> }
 
 pub data Malformed { problem: Text }
 
 // An entry whose signature hasn't come yet.
-data Draft { package: Text, version: Text, items: List<Text> = [] }
+data Draft { package: Text, version: Text, items: List<List<Bullet>> = [] }
+
+const tab_width = 8
 
 const months: List<Text> = [
   "jan", "feb", "mar", "apr", "may", "jun", "jul", "aug", "sep", "oct", "nov", "dec",
@@ -48,7 +54,7 @@ fn parse(log: Str) -> List<Entry> {
       entries.push(Entry { upload, items: current.items })
       draft = none
     } else if line[0].is_space() {
-      current.add_line(line.trim())
+      current.add_line(line)
     } else {
       fail malformed(index, "should be indented")
     }
@@ -88,11 +94,62 @@ fn read_signature(line: Str) -> time.Date? {
 }
 
 fn Draft.add_line(edit self, line: Str) {
-  if not line.starts_with("* ") and not is_author(line) and edit @items.last() is some(item) {
-    item.add(" {line}")
-  } else {
-    @items.push(line.trim_prefix("* ").trim())
+  (text, indent) = (line.trim(), indent_of(line))
+  if text.starts_with("* ") or is_author(text) or @items.is_empty() {
+    @items.push([Bullet { text: text.trim_prefix("* ").trim(), indent }])
+    return
   }
+
+  edit bullets = @items[@items.size - 1]
+  if is_sub_item(line.trim_start()) {
+    bullets.push(Bullet { text, indent, parent: parent_for(indent, bullets) })
+  } else {
+    bullets[bullets.size - 1].text.add(" {text}")
+  }
+}
+
+fn is_sub_item(text: Str) -> Bool { text.starts_with("- ") or text.starts_with("+ ") }
+
+fn indent_of(line: Str) -> Int {
+  var column = 0
+  for byte in line.bytes {
+    if not byte.is_space() { break }
+    column = if byte == '\t' { (column + 1).round_up(tab_width) } else { column + 1 }
+  }
+
+  column
+}
+
+// Returns the bullet that the item's next sub-item is under. Many logs put sub-items level with the
+// item's "*", so those are under it too.
+fn parent_for(indent: Int, bullets: [Bullet]) -> Size? {
+  var candidate = Size.of(bullets.size - 1)
+  while candidate is some(at) {
+    outer = bullets[at]
+    if outer.indent < indent or (outer.indent == indent and not is_sub_item(outer.text)) { break }
+    candidate = outer.parent
+  }
+
+  candidate
+}
+
+// Returns the positions of the bullets that this one is under, outermost first.
+pub fn above(at: Size, bullets: [Bullet]) -> List<Size> {
+  var positions = List<Size>()
+  while bullets[positions.last() else at].parent is some(parent) { positions.push(parent) }
+  positions.reversed()
+}
+
+// Returns the positions of the bullets that are under this one, at any depth.
+pub fn below(at: Size, bullets: [Bullet]) -> List<Size> {
+  var positions = List<Size>()
+  for later in at + 1..bullets.size {
+    parent = bullets[later].parent else break
+    if parent < at { break }
+    positions.push(later)
+  }
+
+  positions
 }
 
 // A line such as "[ Ann ]" heads one person's items.

@@ -29,8 +29,31 @@ test "the history starts at the published version" {
   [newest, oldest] = history_of("zlib", "1.2-2", log.replace("\n", each("\n", "\r\n")))
     else panic("there are two entries")
   expect newest.upload == Upload { package: "zlib", version: "1.2-2", date: date("2027-01-04") }
-  expect newest.items == ["One item - on two lines.", "[ Bo ]", "Another."]
+  expect newest.items.map(item => item.map(bullet => bullet.text))
+    == [["One item", "- on two lines."], ["[ Bo ]"], ["Another."]]
   expect oldest.upload == Upload { package: "libz", version: "1.2-1", date: date("2020-03-01") }
+}
+
+// Returns each bullet of an entry's last item, after those that it's under.
+fn outline(lines: Str) -> Text {
+  signature = " -- Ann <ann@example.org>  1 March 2020 10:00:00 +0000"
+  items = history_of("zlib", "1", "zlib (1) stable;\n{lines}\n{signature}")[0].items
+  bullets = items[items.size - 1]
+  var paths = List<Text>()
+  for at in 0..bullets.size {
+    paths.push((above(at, bullets) + [at]).map(it => bullets[it].text).join(" "))
+  }
+
+  paths.join(" | ")
+}
+
+test outline {
+  "  * a\n    - b\n      + c\n    - d" => "a | a - b | a - b + c | a - d"
+  "  * a\n    - b\n\n    c\n    -d"    => "a | a - b c -d"
+  "  * a\n  - b\n  + c"                => "a | a - b | a + c"
+  "  * a\n    - b\n\t- c\n        - d" => "a | a - b | a - b - c | a - b - d"
+  "  - a\n  - b\n    - c"              => "- a | - b | - b - c"
+  "  * a\n    - b\n      * c\n    - d" => "c | - d"
 }
 
 fn problem_in(text: Str) -> Text {

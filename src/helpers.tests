@@ -1,6 +1,6 @@
 // Values that the tests of several modules need.
 import time
-import ./changelog { Entry, Upload }
+import ./changelog
 import ./history
 import ./inventory { Bundle, Component }
 import ./version
@@ -14,12 +14,8 @@ pub fn version_of(text: Str) -> version.Version {
 // Returns the history of a package whose uploads 1-1, 1-2 and so on have these items, with "|"
 // between the items of one upload.
 pub fn notes_from(uploads: [Str]) -> List<history.Notes> {
-  var entries = List<Entry>()
-  for index, items in uploads {
-    upload = Upload { package: "viewer", version: "1-{index + 1}", date: date("2026-05-01") }
-    entries.insert(0, Entry { upload, items: items.split('|').map(item => Text(item.trim())) })
-  }
-
+  if uploads.is_empty() { return [] }
+  entries = changelog.history_of("viewer", "1-{uploads.size}", log_of("viewer", "1", uploads))
   ids: List<Text> = ["cve-1", "cve-2", "ghsa-1"]
   history.notes_of(entries, Set.of(ids))
 }

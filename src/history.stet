@@ -42,7 +42,7 @@ pub spec fn is_stated(history: [Notes], names: [Text], component: Component, eve
 pub fn notes_of(entries: [Entry], known: Set<Text>) -> List<Notes> {
   var history = List<Notes>()
   for entry in reverse entries {
-    items = entry.items.map(text => wording.read(text, known)).filter(item => matters(item))
+    items = entry.items.map(item => wording.read(item, known)).filter(item => matters(item))
     if not items.is_empty() { history.push(Notes { upload: entry.upload, items }) }
   }
 
@@ -50,9 +50,7 @@ pub fn notes_of(entries: [Entry], known: Set<Text>) -> List<Notes> {
 }
 
 fn matters(item: Item) -> Bool {
-  item.statement is not none
-    or not item.mentions.is_empty()
-    or (item.removes_patches and not item.patches.is_empty())
+  item.statement is not none or not item.mentions.is_empty() or not item.removed.is_empty()
 }
 
 // `names` are the advisory's. An upload is published all at once, so the order in which its items
@@ -74,16 +72,16 @@ pub fn events_for(history: [Notes], names: [Text], component: Component) -> List
         events.push(Event {
           action: named,
           upload: notes.upload,
-          patches: item.patches,
+          patches: if named is :revert { reverted_patches(item, names) } else { item.patches },
           names_advisory: true,
         })
       }
 
-      if item.removes_patches and action is none | some(:unclear) {
+      if not item.removed.is_empty() and action is none | some(:unclear) {
         events.push(Event {
           action: :drop,
           upload: notes.upload,
-          patches: item.patches,
+          patches: item.removed,
           names_advisory: false,
         })
       }
@@ -102,13 +100,21 @@ fn action_of(item: Item, names: [Text], component: Component) -> Action? {
     return match scope_of(stated, component) {
       :another_copy => none
       :ambiguous => :unclear
-      :this_copy if stated.action is :drop and item.is_revert => :revert
+      :this_copy if stated.action is :drop and is_reverted(item, names) => :revert
       :this_copy => if is_unverifiable { :unclear } else { stated.action }
     }
   }
 
   if not item.mentions.any(id => names.has(id)) { return none }
-  if item.is_revert { :revert } else { :unclear }
+  if is_reverted(item, names) { :revert } else { :unclear }
+}
+
+fn is_reverted(item: Item, names: [Text]) -> Bool {
+  item.reversals.any(it => it.advisories.any(id => names.has(id)))
+}
+
+fn reverted_patches(item: Item, names: [Text]) -> List<Text> {
+  item.reversals.filter(it => it.advisories.any(id => names.has(id))).flat_map(it => it.patches)
 }
 
 fn scope_of(stated: Statement, component: Component) -> Scope {

@@ -36,6 +36,12 @@ test "prose, or a fix that names no patch, is unclear" {
   expect events([each("CVE-1 is being looked at", "Fix CVE-1: overflow")]) == "unclear 1-1"
 }
 
+test "a fix has the patches of all its sub-items, even one that's a revert" {
+  notes = notes_from(["Fix CVE-1:\n    - Add a.patch.\n    - Revert the fast path in b.patch."])
+  expect events_for(notes, ["cve-1"], own_code()).map(it => (it.action, it.patches))
+    == [(:fix, ["a.patch", "b.patch"])]
+}
+
 test "a revert counts however it's worded" {
   expect events(["Printing broke, so r.patch reverts upstream's CVE-1 change"]) == "revert 1-1"
   expect events(["Drop the fix for CVE-1: r.patch reverts it"]) == "revert 1-1"

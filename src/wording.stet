@@ -1,5 +1,6 @@
 // Reads what one item of a change log says about fixes. Only a fixed phrase counts as a statement,
 // because a loose match would take "CVE-1 isn't fixed yet" for a fix.
+import ./changelog { Bullet }
 
 // The items of one upload are taken in this order, so the more doubtful has the last word.
 pub type Action = drop | revert | fix | partial_fix | completion | unclear
@@ -7,13 +8,19 @@ pub type Action = drop | revert | fix | partial_fix | completion | unclear
 // `advisories` and `bundle` are in lower case. With no bundle, it's about the package's own code.
 pub data Statement { action: Action, advisories: List<Text>, bundle: Text? }
 
+// The advisories that one bullet ties to a revert, and the patches that are read together with it.
+pub data Reversal { advisories: List<Text>, patches: List<Text> }
+
 pub data Item {
   statement: Statement?,
   patches: List<Text>,
-  removes_patches: Bool,
-  is_revert: Bool,
+  removed: List<Text>,  // those of its patches that it drops or reverts
+  reversals: List<Reversal>,
   mentions: List<Text>,  // advisories that it names outside its statement
 }
+
+// What one bullet's own words name.
+data Named { is_revert: Bool, advisories: List<Text>, patches: List<Text> }
 
 const phrases: List<(Text, Action)> = [
   ("fix ", :fix),
@@ -41,26 +48,70 @@ const word_breaks = ascii_set(" \t,;()[]\"'`")
 const punctuation = ascii_set(".:!?")
 
 // `known` has every advisory's id and aliases, in lower case.
-pub fn read(text: Str, known: Set<Text>) -> Item {
+pub fn read(bullets: [Bullet], known: Set<Text>) -> Item {
+  text = bullets.map(bullet => bullet.text[..]).join(" ")
   lowered = text.lower_ascii()
   words = words_of(lowered)
   statement = read_statement(lowered, known)
+  mentions = advisories_in(words, known).filter(name => {
+    not (statement is some(stated) and stated.advisories.has(name))
+  })
 
-  var mentions = List<Text>()
+  // The published package shows a removal, however it's worded. It can't show a revert.
+  patches = patches_in(text)
+  reversals = if has_revert(words) { reversals_in(bullets, known) } else { [] }
+  is_removal = words.first() is some(first) and removal_words.has(first)
+  removed = if is_removal { patches } else { Set.of(reversals.flat_map(it => it.patches)).keys() }
+  Item { statement, patches, removed, reversals, mentions }
+}
+
+// A bullet is read together with those that it's under, and never with a neighbor. So a revert
+// reaches up and down from its own bullet, but not sideways.
+fn reversals_in(bullets: [Bullet], known: Set<Text>) -> List<Reversal> {
+  named = bullets.map(bullet => named_in(bullet.text, known))
+  var reversals = List<Reversal>()
+  for at, own in named {
+    above = changelog.above(at, bullets)
+    is_under_revert = above.any(outer => named[outer].is_revert)
+    if not (own.is_revert or (is_under_revert and not own.advisories.is_empty())) { continue }
+
+    // The bullets below that name an advisory get reversals of their own.
+    naming = if own.is_revert { above + [at] } else { [at] }
+    together = above + [at] + changelog.below(at, bullets)
+    reversals.push(Reversal {
+      advisories: naming.flat_map(it => named[it].advisories),
+      patches: together.flat_map(it => named[it].patches),
+    })
+  }
+
+  reversals
+}
+
+fn named_in(text: Str, known: Set<Text>) -> Named {
+  words = words_of(text.lower_ascii())
+  Named {
+    is_revert: has_revert(words),
+    advisories: advisories_in(words, known),
+    patches: patches_in(text),
+  }
+}
+
+fn has_revert(words: [Text]) -> Bool { words.any(word => revert_words.has(word)) }
+
+fn advisories_in(words: [Text], known: Set<Text>) -> List<Text> {
+  var advisories = List<Text>()
   for word in words {
     if is_patch(word) { continue }
     for name in word.split('/') {
-      is_stated = statement is some(stated) and stated.advisories.has(name)
-      if known.has(name) and not is_stated { mentions.push_unique(name) }
+      if known.has(name) { advisories.push_unique(name) }
     }
   }
 
-  // The published package shows a removal, however it's worded. It can't show a revert.
-  is_revert = words.any(word => revert_words.has(word))
-  removes_patches = is_revert or (words.first() is some(first) and removal_words.has(first))
+  advisories
+}
 
-  patches = words_of(text).filter(word => is_patch(word)).map(word => patch_name(word))
-  Item { statement, patches, removes_patches, is_revert, mentions }
+fn patches_in(text: Str) -> List<Text> {
+  words_of(text).filter(word => is_patch(word)).map(word => patch_name(word))
 }
 
 // Returns a patch's path below the folder that holds all of them.

@@ -1,6 +1,6 @@
 fn item(text: Str) -> Item {
   ids: List<Text> = ["cve-1", "cve-2", "cve-12", "rhsa-2026:7"]
-  read(text, Set.of(ids))
+  read([Bullet { text, indent: 2 }], Set.of(ids))
 }
 
 fn summary(text: Str) -> Text {
@@ -43,12 +43,13 @@ test "an advisory in the description isn't fixed along with the subject" {
 test "patches are found, and an id in a patch's name isn't a mention" {
   refresh = item("Refresh debian/patches/CVE-1.patch, `CVE-2/b.diff` and d/p/C.patch.")
   expect refresh.patches == ["CVE-1.patch", "CVE-2/b.diff", "C.patch"]
-  expect refresh.mentions.is_empty() and not refresh.removes_patches
+  expect refresh.mentions.is_empty() and refresh.removed.is_empty()
 }
 
 test "a patch can be removed without naming its advisory" {
-  expect item(each("Drop a.patch.", "Printing broke, so b.patch reverts a.patch")).removes_patches
-  expect not item("Refresh a.patch to remove fuzz").removes_patches
+  expect item("Drop a.patch.").removed == ["a.patch"]
+  expect item("Printing broke, so b.patch reverts a.patch").removed == ["b.patch", "a.patch"]
+  expect item("Refresh a.patch to remove fuzz").removed.is_empty()
 }
 
 test "no text makes the reader panic" (text: Text) {
