@@ -314,3 +314,10 @@ test "a revert above several sub-items gives each advisory its own patch" {
     expect reasons([("2.1-2", item)], "undo-2.patch") == (cleared, undone_by("undo-2.patch"))
   })
 }
+
+test "\"reverting\" counts as a revert" {
+  item = "* Add undo.patch, reverting the fix for CVE-2026-1."
+  with_servers(() => {
+    expect reasons([("2.1-2", item)], "undo.patch") == (undone_by("undo.patch"), cleared)
+  })
+}
