@@ -24,14 +24,16 @@ table Layout | gap: Str {
   spread_out | "\n\n    "
 }
 
+type Verb = revert | reverts | reverted | reverting
+
 type Depth = Int where 1 <= it <= 3
 
-data Point { depth: Depth, is_plus: Bool, layout: Layout, is_revert: Bool, id: Id?, file: File? }
+data Point { depth: Depth, is_plus: Bool, layout: Layout, verb: Verb?, id: Id?, file: File? }
 
 data Outline { top: Point, sub_items: List<Point> }
 
 fn Point.text(self) -> Text {
-  var words: List<Text> = ["Printing:", if @is_revert { "revert" } else { "adjust" }]
+  var words: List<Text> = ["Printing:", @verb?.name else "adjust"]
   if @id is some(id) { words.push("({id.text})") }
   if @file is some(file) { words.push("with {file.text}") }
   words.join(@layout.gap)
@@ -60,7 +62,7 @@ fn Outline.readings(self) -> List<List<Point>> {
 }
 
 fn Outline.reverting(self) -> List<List<Point>> {
-  @readings().filter(reading => reading.any(point => point.is_revert))
+  @readings().filter(reading => reading.any(point => point.verb is not none))
 }
 
 fn files_in(reading: [Point]) -> List<File> { reading.filter_map(point => point.file) }
@@ -99,4 +101,12 @@ test "a copied fix is dropped exactly when its patch is read with a revert" (dra
   } else {
     expect outcome is :fixed([_])
   }
+}
+
+test "no form of the verb, in any case or punctuation, leaves an undone fix closed" {
+  verb = each(Verb.all).name
+  written = each("{verb}", verb.upper_ascii(), "({verb})", "\"{verb}\"", "{verb}:")
+  item = "Add b.patch, {written} the fix for CVE-1."
+  outcome = judged(:first, each("1.2", "1.3"), [each("Tidy up.", "Fix CVE-1 with a.patch."), item])
+  expect outcome is :open(:reverted(revert)) and revert.patch == "b.patch"
 }
