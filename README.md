@@ -83,6 +83,8 @@ Any other item that names the advisory makes an affected copy unknown, until a l
 "Fix" or drops the fix. NOTES.md has the finer rules.
 
 ### Reverts
+The words that count as a revert are "revert", "reverts", "reverted" and "reverting", in any case.
+
 A line that begins with "- " or "+ " starts a sub-item, which runs to the next one, across blank lines
 too. It's read together with the bullets that it's indented under. A revert bears only on the
 advisories and patches that are named there, and never on a neighbor's.

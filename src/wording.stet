@@ -42,7 +42,7 @@ const hedges: List<Text> = [
 
 const bundle_words: List<Text> = ["bundled", "embedded", "vendored"]
 const removal_words: List<Text> = ["drop", "dropped", "remove", "removed", "disable", "disabled"]
-const revert_words: List<Text> = ["revert", "reverts", "reverted"]
+const revert_words: List<Text> = ["revert", "reverts", "reverted", "reverting"]
 
 const word_breaks = ascii_set(" \t,;()[]\"'`")
 const punctuation = ascii_set(".:!?")
