@@ -66,3 +66,15 @@ test "what can't be read is unknown" {
   expect judge(Match { component: own_code("9"), ranges: [] }, [], :unreadable("gone"), [])
     == :unknown(:unreadable_history("gone"))
 }
+
+test "a revert in a bundled copy keeps it open, though its statement can't be placed" {
+  newer = Component { ..bundled(), upstream: "1.3" }
+  twin = Component { ..newer, has_twin: true }
+  under_fix = "{fix_a}\n    - Revert the fix for CVE-1 in bundled zlib with r.patch"
+  (item, component) = each(
+    ("Revert the fix for CVE-1 in bundled zlib using r.patch", newer),
+    ("Revert the fix for CVE-1 in bundled zlib with r.patch", twin),
+    (under_fix[..], newer),
+  )
+  expect verdict([item], "a r", component) is :open(:reverted(_))
+}
