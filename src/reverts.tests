@@ -2,9 +2,9 @@
 // knows what each bullet names and which it's under, and never reads the change log.
 import ./advisory { Range }
 import ./changelog
-import ./helpers { log_of, own_code, version_of }
+import ./helpers { bundled, log_of, own_code, version_of }
 import ./history
-import ./inventory { Match, Patch }
+import ./inventory { Component, Match, Patch }
 import ./verdict { Verdict }
 
 table Id | text: Str {
@@ -68,13 +68,13 @@ fn Outline.reverting(self) -> List<List<Point>> {
 fn files_in(reading: [Point]) -> List<File> { reading.filter_map(point => point.file) }
 
 // Both advisories are fixed upstream in 1.3.
-fn judged(id: Id, upstream: Str, uploads: [Str]) -> Verdict {
+fn judged(id: Id, upstream: Str, uploads: [Str], component: Component = own_code()) -> Verdict {
   log = log_of("zlib", upstream, uploads)
   entries = changelog.history_of("zlib", "{upstream}-{uploads.size}", log)
   notes = history.notes_of(entries, Set.of(Id.all.map(it => it.text.lower_ascii())))
   range = Range { project: "zlib", introduced: none, end: :fixed_in(version_of("1.3")) }
   published = File.all.filter(it => it.is_published).map(it => Patch { name: "{it.text}" })
-  found = Match { component: own_code(upstream), ranges: [range] }
+  found = Match { component: Component { ..component, upstream }, ranges: [range] }
   verdict.judge(found, [id.text.lower_ascii()], :readable(notes), published)
 }
 
@@ -109,4 +109,40 @@ test "no form of the verb, in any case or punctuation, leaves an undone fix clos
   item = "Add b.patch, {written} the fix for CVE-1."
   outcome = judged(:first, each("1.2", "1.3"), [each("Tidy up.", "Fix CVE-1 with a.patch."), item])
   expect outcome is :open(:reverted(revert)) and revert.patch == "b.patch"
+}
+
+// ## Which copy a revert is about
+
+table Place | words: Str {
+  own       | ""
+  by_name   | " in bundled zlib"
+  by_path   | " in the bundled deps/z"
+}
+
+fn Place.component(self, has_twin: Bool = false) -> Component {
+  if self is :own { own_code() } else { bundled("deps/z", has_twin) }
+}
+
+fn Place.other(self) -> Place {
+  if self is :own { :by_name } else { :own }
+}
+
+test "however a revert is laid out, its copy is open while its patch is published" {
+  place = each(Place.all)
+  heading = each(
+    "",
+    "Regressions:\n    - ",
+    "Fix CVE-2 with a.patch:\n    - ",
+    "Fix CVE-1{place.other().words} with a.patch:\n    - ",
+  )
+  ending = each(" with b.patch.", " using b.patch", "\n      + Add b.patch.", ":\n      + b.patch")
+  item = "{heading}Revert the fix for CVE-1{place.words}{ending}"
+  outcome = judged(:first, each("1.2", "1.3"), [item], place.component(each(false, true)))
+  expect outcome is :open(:reverted(revert))
+}
+
+test "a revert that names a bundle leaves the package's own code alone" {
+  heading = each("", "Regressions:\n    - ")
+  item = "{heading}Revert the fix for CVE-1 in bundled zlib{each(" with b.patch.", ".")}"
+  expect judged(:first, "1.3", [item]) == :outside_ranges
 }
