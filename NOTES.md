@@ -24,6 +24,8 @@ SPEC.md is a brief, so these were decided here.
 6. Every closed item shows its evidence.
 7. Renaming a package hides neither its advisories nor its fixes.
 8. A revert says nothing about an advisory or a patch that only a neighboring sub-item names.
+9. A fix that the change log reverts, in README.md's words for a revert, isn't reported closed while
+   the patch that undoes it is published, unless a later fix lists that patch as its own.
 
 ## Other rules
 - Of a release's copies, unknown outweighs open, open outweighs fixed, and fixed outweighs not affected.
@@ -52,6 +54,10 @@ SPEC.md is a brief, so these were decided here.
 - Where a bullet ties a revert to an advisory, the patches of the sub-items under it count too.
 - If a package bundles a library twice, an item has to name the copy by its path, as in "in bundled
   deps/zlib".
+- A revert bears on every copy in its package, unless its item's statement about that advisory is for
+  one copy, or its sub-item opens with "Revert the fix for" it "in bundled NAME". If that name fits two
+  copies, or other words run on after it, the revert bears on each bundled copy that it could mean.
+- In an item that opens by fixing an advisory, a revert in that copy is a part of the fix.
 - A release is supported through its `supported_until` day. `--release` may name one that isn't.
 - `--today` changes only ages and support. The feed and the packages are always today's.
 - An advisory that's dated after today shows its date in place of an age.

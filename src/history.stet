@@ -67,12 +67,18 @@ pub fn events_for(history: [Notes], names: [Text], component: Component) -> List
   for notes in history {
     start = events.size
     for item in notes.items {
+      if not item.reversals.is_empty() {
+        reverts = reverts_in(item, notes.upload, names, component)
+        events.extend(reverts)
+        if not reverts.is_empty() { continue }
+      }
+
       action = action_of(item, names, component)
       if action is some(named) {
         events.push(Event {
           action: named,
           upload: notes.upload,
-          patches: if named is :revert { reverted_patches(item, names) } else { item.patches },
+          patches: item.patches,
           names_advisory: true,
         })
       }
@@ -93,28 +99,58 @@ pub fn events_for(history: [Notes], names: [Text], component: Component) -> List
   events
 }
 
-// Returns what an item does to this advisory's fix in this copy, or none if it's about another.
+// Returns what an item's reverts do to this advisory's fix in this copy.
+fn reverts_in(item: Item, upload: Upload, names: [Text], component: Component) -> List<Event> {
+  // Under "Fix CVE-1", a revert is a part of the fix.
+  opening = about(names, item.statement)
+  if opening is some(stated)
+      and stated.action is not :drop | :revert
+      and scope_of(stated, component) is not :another_copy {
+    return []
+  }
+
+  bearing = item.reversals.filter(it => {
+    it.advisories.any(id => names.has(id))
+      and reach_of(about(names, it.statement), opening, component) is not :another_copy
+  })
+
+  if bearing.is_empty() { return [] }
+  patches = bearing.flat_map(it => it.patches)
+  [Event { action: :revert, upload, patches, names_advisory: true }]
+}
+
+fn about(names: [Text], statement: Statement?) -> Statement? {
+  stated = try statement
+  if stated.advisories.any(id => names.has(id)) { stated } else { none }
+}
+
+// Returns whether a revert is in this copy, given what its own bullet and its item open with. One
+// that names no bundle may be under prose that does, so only the item's statement rules a copy out.
+fn reach_of(own: Statement?, opening: Statement?, component: Component) -> Scope {
+  is_placed = own is some(it) and (it.bundle is not none or component.bundle is none)
+  stated = (if is_placed { own } else { opening }) else return :this_copy
+  scope = scope_of(stated, component)
+
+  // Other words ran on after the bundle's name, so it could be any bundle.
+  is_run_on = stated.action is :drop | :revert and (stated.bundle else "").has(' ')
+  if scope is :another_copy and is_run_on and component.bundle is not none { return :ambiguous }
+
+  scope
+}
+
+// Returns what else an item does to this advisory's fix in this copy, or none if it's about
+// another.
 fn action_of(item: Item, names: [Text], component: Component) -> Action? {
   if item.statement is some(stated) and stated.advisories.any(id => names.has(id)) {
     is_unverifiable = item.patches.is_empty() and stated.action is not :drop | :revert
     return match scope_of(stated, component) {
       :another_copy => none
       :ambiguous => :unclear
-      :this_copy if stated.action is :drop and is_reverted(item, names) => :revert
       :this_copy => if is_unverifiable { :unclear } else { stated.action }
     }
   }
 
-  if not item.mentions.any(id => names.has(id)) { return none }
-  if is_reverted(item, names) { :revert } else { :unclear }
-}
-
-fn is_reverted(item: Item, names: [Text]) -> Bool {
-  item.reversals.any(it => it.advisories.any(id => names.has(id)))
-}
-
-fn reverted_patches(item: Item, names: [Text]) -> List<Text> {
-  item.reversals.filter(it => it.advisories.any(id => names.has(id))).flat_map(it => it.patches)
+  if item.mentions.any(id => names.has(id)) { :unclear } else { none }
 }
 
 fn scope_of(stated: Statement, component: Component) -> Scope {

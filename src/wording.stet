@@ -9,7 +9,11 @@ pub type Action = drop | revert | fix | partial_fix | completion | unclear
 pub data Statement { action: Action, advisories: List<Text>, bundle: Text? }
 
 // The advisories that one bullet ties to a revert, and the patches that are read together with it.
-pub data Reversal { advisories: List<Text>, patches: List<Text> }
+pub data Reversal {
+  advisories: List<Text>,
+  patches: List<Text>,
+  statement: Statement?,  // if the bullet opens with "Revert the fix for"
+}
 
 pub data Item {
   statement: Statement?,
@@ -20,7 +24,9 @@ pub data Item {
 }
 
 // What one bullet's own words name.
-data Named { is_revert: Bool, advisories: List<Text>, patches: List<Text> }
+data Named { is_revert: Bool, advisories: List<Text>, patches: List<Text>, statement: Statement? }
+
+const revert_phrase = "revert the fix for "
 
 const phrases: List<(Text, Action)> = [
   ("fix ", :fix),
@@ -31,7 +37,7 @@ const phrases: List<(Text, Action)> = [
   ("complete the fix for ", :completion),
   ("drop the fix for ", :drop),
   ("remove the fix for ", :drop),
-  ("revert the fix for ", :revert),
+  (revert_phrase, :revert),
 ]
 
 const statement_ends: List<Text> = [": ", ". ", " (", " with ", ", which "]
@@ -81,6 +87,7 @@ fn reversals_in(bullets: [Bullet], known: Set<Text>) -> List<Reversal> {
     reversals.push(Reversal {
       advisories: naming.flat_map(it => named[it].advisories),
       patches: together.flat_map(it => named[it].patches),
+      statement: own.statement,
     })
   }
 
@@ -88,12 +95,24 @@ fn reversals_in(bullets: [Bullet], known: Set<Text>) -> List<Reversal> {
 }
 
 fn named_in(text: Str, known: Set<Text>) -> Named {
-  words = words_of(text.lower_ascii())
+  lowered = text.lower_ascii().trim_prefix("- ").trim_prefix("+ ").trim()
+  words = words_of(lowered)
   Named {
     is_revert: has_revert(words),
     advisories: advisories_in(words, known),
     patches: patches_in(text),
+    statement: read_revert(lowered, known),
   }
+}
+
+// Any words may follow these ids, since a loose match on a revert closes nothing.
+fn read_revert(text: Str, known: Set<Text>) -> Statement? {
+  words = words_of(try text.strip_prefix(revert_phrase))
+  if read_statement(text, known) is some(stated) { return stated }
+
+  end = words.find_where(word => not (word == "and" or known.has(word) or is_like_an_id(word)))
+  advisories = advisories_in(words[..end else words.size], known)
+  Statement { action: :revert, advisories, bundle: none }
 }
 
 fn has_revert(words: [Text]) -> Bool { words.any(word => revert_words.has(word)) }
