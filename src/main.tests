@@ -321,3 +321,17 @@ test "\"reverting\" counts as a revert" {
     expect reasons([("2.1-2", item)], "undo.patch") == (undone_by("undo.patch"), cleared)
   })
 }
+
+test "a revert that may be the fix is unknown, until a later upload says" {
+  item = """
+    * New upstream stable update:
+      - Revert "net: add a fast path" (CVE-2026-1)
+      - fs: check the size (CVE-2026-2)
+    """
+  with_servers(() => {
+    expect reasons([("2.1-1", item)])
+      == ("unknown, since foo 2.1-1 (2026-05-01) may have reverted the fix", cleared)
+    expect reasons([("2.1-1", item), ("2.1-2", "* Fix CVE-2026-1 with a.patch.")], "a.patch")
+      == ("fixed and still published: a.patch from foo 2.1-2 (2026-05-01)", cleared)
+  })
+}
