@@ -61,6 +61,22 @@ fn Outline.readings(self) -> List<List<Point>> {
   readings
 }
 
+// Returns whether a bullet ties a revert to the advisory, with no patch above, in or under it.
+fn Outline.has_bare_revert(self, id: Id) -> Bool {
+  readings = @readings()
+  for at, reading in readings {
+    own = reading[reading.size - 1]
+    is_tied = reading.any(it => it.verb is not none) and reading.any(it => it.id == id)
+    if not is_tied or (own.verb is none and own.id != id) { continue }
+
+    later = readings[at + 1..]
+    under = later[..later.find_where(it => it.size <= reading.size) else later.size]
+    if files_in(reading).is_empty() and under.all(it => files_in(it).is_empty()) { return true }
+  }
+
+  false
+}
+
 fn Outline.reverting(self) -> List<List<Point>> {
   @readings().filter(reading => reading.any(point => point.verb is not none))
 }
@@ -87,7 +103,9 @@ test "upstream's fix is undone by just the patches that are read with it and a r
   outcome = judged(id, "1.3", [outline.text()])
   if not undoing.is_empty() {
     expect outcome is :open(:reverted(revert)) and undoing.any(file => revert.patch == file.text)
-  } else if readings.all(reading => not files_in(reading).is_empty()) {
+  } else if outline.has_bare_revert(id) {
+    expect outcome is :unknown(_)
+  } else {
     expect outcome == :outside_ranges
   }
 }
@@ -109,6 +127,54 @@ test "no form of the verb, in any case or punctuation, leaves an undone fix clos
   item = "Add b.patch, {written} the fix for CVE-1."
   outcome = judged(:first, each("1.2", "1.3"), [each("Tidy up.", "Fix CVE-1 with a.patch."), item])
   expect outcome is :open(:reverted(revert)) and revert.patch == "b.patch"
+}
+
+// ## Reverts that name no patch
+
+const bare_revert = "Update:\n    - Revert \"a fast path\" (CVE-1)"
+
+table Sequel   | text: Str                                  | settles: Bool {
+  mention      | "CVE-1 is being looked at."                | false
+  unverifiable | "Fix CVE-1: overflow."                     | false
+  partial      | "Partly fix CVE-1 with a.patch."           | false
+  completion   | "Complete the fix for CVE-1 with a.patch." | false
+  other_fix    | "Fix CVE-2 with b.patch."                  | false
+  other_copy   | "Fix CVE-1 in bundled zlib with b.patch."  | false
+  other_drop   | "Drop b.patch."                            | false
+  fix          | "Fix CVE-1 with a.patch."                  | true
+  lost_fix     | "Fix CVE-1 with gone.patch."               | true
+  drop         | "Drop the fix for CVE-1."                  | true
+  revert       | "Revert the fix for CVE-1."                | true
+}
+
+test "it's unknown in any version, until a later upload says Fix or drops the fix" (
+  sequels: List<Sequel>,
+) {
+  upstream = each("1.2", "1.3")
+  later = sequels.first_items(4)
+  outcome = judged(:first, upstream, [bare_revert[..]] + later.map(it => it.text))
+  expect outcome is not :outside_ranges
+  if not later.any(it => it.settles) { expect outcome is :unknown(_) }
+
+  // An unclear item in an affected version is settled in the same way.
+  unclear = judged(:first, "1.2", [Sequel.mention.text] + later.map(it => it.text))
+  expect status_of(outcome) == status_of(unclear)
+}
+
+fn status_of(outcome: Verdict) -> Str {
+  match outcome {
+    :outside_ranges => "not affected"
+    :fixed(_) => "fixed"
+    :open(_) => "open"
+    :unknown(_) => "unknown"
+  }
+}
+
+test "nothing else in the same upload settles it" {
+  other = each(Sequel.all).text
+  upload = each("{bare_revert} | {other}", "{other} | {bare_revert}")
+  earlier = each("Tidy up.", "Fix CVE-1 with a.patch.")
+  expect judged(:first, each("1.2", "1.3"), [earlier, upload]) is :unknown(_)
 }
 
 // ## Which copy a revert is about
