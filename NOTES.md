@@ -56,8 +56,13 @@ SPEC.md is a brief, so these were decided here.
   deps/zlib".
 - A revert bears on every copy in its package, unless its item's statement about that advisory is for
   one copy, or its sub-item opens with "Revert the fix for" it "in bundled NAME". If that name fits two
-  copies, or other words run on after it, the revert bears on each bundled copy that it could mean.
+  copies, or other words run on after it, the revert bears on each bundled copy that it could mean,
+  and with no patch named it leaves them unknown.
 - In an item that opens by fixing an advisory, a revert in that copy is a part of the fix.
+- Nothing in the same upload settles a revert that may be the fix, and nor does a later partial fix,
+  completion or mention. A published patch that reverts the fix still makes the copy open.
+- A revert with no patch is taken to be about the copied fix if there is one, and else about upstream's.
+  In that second case the version never clears the copy again, so only a copied fix can close it.
 - A release is supported through its `supported_until` day. `--release` may name one that isn't.
 - `--today` changes only ages and support. The feed and the packages are always today's.
 - An advisory that's dated after today shows its date in place of an age.

@@ -89,6 +89,11 @@ A line that begins with "- " or "+ " starts a sub-item, which runs to the next o
 too. It's read together with the bullets that it's indented under. A revert bears only on the
 advisories and patches that are named there, and never on a neighbor's.
 
+Often the revert is itself the fix, and the program can't tell that from prose. So where a revert and
+an advisory are read together with no patch named, the copy is unknown, whatever its version, until a
+later upload says "Fix" or drops the fix. That doesn't apply if the item opens with one of the phrases
+above about that advisory, or the sub-item opens with "Revert the fix for" it.
+
 ## What's proved, and what's tested
 Proved, for all inputs:
 - A copy is called fixed only with at least one patch as evidence. Each of those is in the published

@@ -69,6 +69,7 @@ fn doubt_text(doubt: Doubt, upstream: Str) -> Text {
     :unreadable_history(problem) => problem
     :unclear_item(upload) =>
       "{named(upload)} names the advisory without saying which patches fix this copy"
+    :possible_revert(upload) => "{named(upload)} may have reverted the fix"
     :unreadable_version => if upstream.is_empty() {
       "its version isn't given"
     } else {

@@ -70,7 +70,9 @@ pub fn events_for(history: [Notes], names: [Text], component: Component) -> List
       if not item.reversals.is_empty() {
         reverts = reverts_in(item, notes.upload, names, component)
         events.extend(reverts)
-        if not reverts.is_empty() { continue }
+
+        // A revert takes the whole fix away, so the rest of the item has nothing to add.
+        if reverts.any(it => it.action is :revert) { continue }
       }
 
       action = action_of(item, names, component)
@@ -101,22 +103,38 @@ pub fn events_for(history: [Notes], names: [Text], component: Component) -> List
 
 // Returns what an item's reverts do to this advisory's fix in this copy.
 fn reverts_in(item: Item, upload: Upload, names: [Text], component: Component) -> List<Event> {
-  // Under "Fix CVE-1", a revert is a part of the fix.
   opening = about(names, item.statement)
-  if opening is some(stated)
-      and stated.action is not :drop | :revert
-      and scope_of(stated, component) is not :another_copy {
-    return []
+  var undoing = List<Text>(), is_certain = false, is_possible = false
+  for reversal in item.reversals {
+    if not reversal.advisories.any(id => names.has(id)) { continue }
+    own = about(names, reversal.statement)
+
+    // Under "Fix CVE-1", a revert is a part of that fix, unless it's stated for some other copy.
+    if opening is some(stated) and stated.action is not :drop | :revert {
+      if own is none or scope_of(stated, component) is :this_copy { continue }
+    }
+
+    scope = reach_of(own, opening, component)
+    if scope is :another_copy { continue }
+
+    if not reversal.patches.is_empty() {
+      undoing.extend(reversal.patches)
+    } else if own is none and reversal.stated_nearby.any(id => names.has(id)) {
+      continue  // It only says more about the bullet that states the revert.
+    } else if scope is :this_copy and (own is not none or opening is not none) {
+      is_certain = true
+    } else {
+      is_possible = true
+    }
   }
 
-  bearing = item.reversals.filter(it => {
-    it.advisories.any(id => names.has(id))
-      and reach_of(about(names, it.statement), opening, component) is not :another_copy
-  })
-
-  if bearing.is_empty() { return [] }
-  patches = bearing.flat_map(it => it.patches)
-  [Event { action: :revert, upload, patches, names_advisory: true }]
+  // A revert with no patch is kept apart, so that it doesn't end when a neighbor's patch goes.
+  bare = Event { action: :revert, upload, patches: [], names_advisory: true }
+  var events = List<Event>()
+  if is_certain { events.push(bare) }
+  if not undoing.is_empty() { events.push(Event { ..bare, patches: undoing }) }
+  if is_possible { events.push(Event { ..bare, action: :possible_revert }) }
+  events
 }
 
 fn about(names: [Text], statement: Statement?) -> Statement? {
@@ -138,8 +156,7 @@ fn reach_of(own: Statement?, opening: Statement?, component: Component) -> Scope
   scope
 }
 
-// Returns what else an item does to this advisory's fix in this copy, or none if it's about
-// another.
+// Returns what an item says of this advisory's fix in this copy, or none if it's about another.
 fn action_of(item: Item, names: [Text], component: Component) -> Action? {
   if item.statement is some(stated) and stated.advisories.any(id => names.has(id)) {
     is_unverifiable = item.patches.is_empty() and stated.action is not :drop | :revert

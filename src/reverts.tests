@@ -104,7 +104,7 @@ test "upstream's fix is undone by just the patches that are read with it and a r
   if not undoing.is_empty() {
     expect outcome is :open(:reverted(revert)) and undoing.any(file => revert.patch == file.text)
   } else if outline.has_bare_revert(id) {
-    expect outcome is :unknown(_)
+    expect outcome is :unknown(:possible_revert(_))
   } else {
     expect outcome == :outside_ranges
   }
@@ -154,14 +154,14 @@ test "it's unknown in any version, until a later upload says Fix or drops the fi
   later = sequels.first_items(4)
   outcome = judged(:first, upstream, [bare_revert[..]] + later.map(it => it.text))
   expect outcome is not :outside_ranges
-  if not later.any(it => it.settles) { expect outcome is :unknown(_) }
+  if not later.any(it => it.settles) { expect outcome is :unknown(:possible_revert(_)) }
 
   // An unclear item in an affected version is settled in the same way.
   unclear = judged(:first, "1.2", [Sequel.mention.text] + later.map(it => it.text))
   expect status_of(outcome) == status_of(unclear)
 }
 
-fn status_of(outcome: Verdict) -> Str {
+fn status_of(outcome: Verdict) -> Text {
   match outcome {
     :outside_ranges => "not affected"
     :fixed(_) => "fixed"
@@ -174,7 +174,35 @@ test "nothing else in the same upload settles it" {
   other = each(Sequel.all).text
   upload = each("{bare_revert} | {other}", "{other} | {bare_revert}")
   earlier = each("Tidy up.", "Fix CVE-1 with a.patch.")
-  expect judged(:first, each("1.2", "1.3"), [earlier, upload]) is :unknown(_)
+  expect judged(:first, each("1.2", "1.3"), [earlier, upload]) is :unknown(:possible_revert(_))
+}
+
+test "its reason is given even if the version can't be read" {
+  expect judged(:first, "trunk", [bare_revert]) is :unknown(:possible_revert(_))
+}
+
+fn newer_status(item: Str) -> Text { status_of(judged(:first, "1.3", [item])) }
+
+// Only a phrase about that advisory, in its place, says what such a revert did.
+test newer_status {
+  "Fix CVE-1: revert the fast path."                                       => "not affected"
+  "Fix CVE-1:\n    - Revert the fast path."                                => "not affected"
+  "Fix CVE-2:\n    - Revert the fast path (CVE-1)."                        => "unknown"
+  "Drop the fix for CVE-1:\n    - Revert it."                              => "open"
+  "Revert the fix for CVE-1 because it broke printing."                    => "open"
+  "Revert the fix for CVE-2 because of CVE-1."                             => "unknown"
+  "Work:\n    - Drop the fix for CVE-1, reverting it."                     => "unknown"
+  "Work:\n    - Revert the fix for CVE-1.\n      + The revert helps."      => "open"
+  "Revert the CVE-1 work:\n    - Revert the fix for CVE-1."                => "open"
+  "Revert the fix for CVE-1:\n    - gone.patch\n    - Revert the docs."    => "not affected"
+  "Work:\n    - Revert the fix for CVE-1.\n    - Revert CVE-1: gone.patch" => "open"
+  "Work:\n    - Revert the fix for CVE-1: gone.patch\n    - Revert CVE-1"  => "unknown"
+}
+
+test "it may be in either of two bundles of one library" {
+  twin = bundled(has_twin: true)
+  outcome = judged(:first, each("1.2", "1.3"), ["Revert the fix for CVE-1 in bundled zlib."], twin)
+  expect outcome is :unknown(:possible_revert(_))
 }
 
 // ## Which copy a revert is about
@@ -205,6 +233,12 @@ test "however a revert is laid out, its copy is open while its patch is publishe
   item = "{heading}Revert the fix for CVE-1{place.words}{ending}"
   outcome = judged(:first, each("1.2", "1.3"), [item], place.component(each(false, true)))
   expect outcome is :open(:reverted(revert))
+}
+
+test "a revert by its path counts under a fix that could be either bundle's" {
+  revert = "Revert the fix for CVE-1 in bundled deps/z with b.patch."
+  item = "Fix CVE-1 in bundled zlib with a.patch:\n    - {revert}"
+  expect judged(:first, "1.3", [item], bundled(has_twin: true)) is :open(:reverted(_))
 }
 
 test "a revert that names a bundle leaves the package's own code alone" {

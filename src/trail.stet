@@ -9,10 +9,11 @@ pub type Stage =
   | reduced(Upload)  // A completion was dropped, and another can take its place.
   | dropped(Upload)  // What a completion would build on is gone.
   | unclear(Upload)
+  | possibly_reverted(Upload)  // This is unclear even in a version that upstream fixed.
 
 pub data Applied { patch: Text, upload: Upload, is_completion: Bool }
 
-// With no patch, upstream's own fix was taken out in a way that the published package can't show.
+// With no patch, upstream's own fix may be gone in a way that the published package can't show.
 pub data Revert { patch: Text?, upload: Upload }
 
 pub data Trail {
@@ -71,7 +72,7 @@ fn Trail.step(edit self, event: Event) {
     :partial_fix => {
       @add(event)
       @lost.clear()
-      if @stage is not :unclear(_) { @stage = :partial(upload) }
+      if @stage is not :unclear(_) | :possibly_reverted(_) { @stage = :partial(upload) }
     }
     :completion => {
       @add(event)
@@ -89,7 +90,11 @@ fn Trail.step(edit self, event: Event) {
     :unclear => {
       // "Drop a.patch, the CVE-1 fix" is clear enough.
       is_explained = @stage is :dropped(when) | :reduced(when) and when == upload
-      if not is_explained { @stage = :unclear(upload) }
+      if not is_explained and @stage is not :possibly_reverted(_) { @stage = :unclear(upload) }
+    }
+    :possible_revert => {
+      @note_reverts(event)
+      @stage = :possibly_reverted(upload)
     }
   }
 }
@@ -98,7 +103,7 @@ fn Trail.can_complete(self) -> Bool {
   match @stage {
     :untouched | :partial(_) | :complete | :reduced(_) => true
     :dropped(_) => not @lost.is_empty() and @lost.all(patch => @has_patch(patch))
-    :unclear(_) => false
+    :unclear(_) | :possibly_reverted(_) => false
   }
 }
 

@@ -13,6 +13,7 @@ fn after(uploads: [Str]) -> Text {
     :reduced(upload) => "reduced {upload.version}"
     :dropped(upload) => "dropped {upload.version}"
     :unclear(upload) => "unclear {upload.version}"
+    :possibly_reverted(upload) => "possibly reverted {upload.version}"
   }
 
   "{stage}:{trail.applied.map(it => " {it.patch.trim_suffix(".patch")}").join("")}"

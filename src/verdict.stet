@@ -16,7 +16,11 @@ pub type Lack =
   | missing_patch(Applied)
   | missing_commit(Text)
 
-pub type Doubt = unreadable_history(Text) | unclear_item(Upload) | unreadable_version
+pub type Doubt =
+  | unreadable_history(Text)
+  | unclear_item(Upload)
+  | possible_revert(Upload)
+  | unreadable_version
 
 // Git's shortest abbreviation of a hash.
 const min_commit_size = 7
@@ -66,13 +70,18 @@ pub fn judge(found: Match, names: [Text], past: History, published: [Patch]) -> 
   upstream = version.read(found.component.upstream else "") else {
     // A whole fix closes the item whatever the version is.
     verdict = judge_fix(followed, found.ranges, published)
-    return if verdict is :fixed(_) { verdict } else { :unknown(:unreadable_version) }
+    return if verdict is :fixed(_) | :unknown(:possible_revert(_)) {
+      verdict
+    } else {
+      :unknown(:unreadable_version)
+    }
   }
 
   holding = found.ranges.filter(range => range.holds(upstream))
-  has_upstream_fix = not followed.reverts.any(revert => {
-    revert.patch is none or (revert.patch is some(patch) and is_published(patch, published))
-  })
+  has_upstream_fix = followed.stage is not :possibly_reverted(_)
+    and not followed.reverts.any(revert => {
+      revert.patch is none or (revert.patch is some(patch) and is_published(patch, published))
+    })
 
   if holding.is_empty() and has_upstream_fix { return :outside_ranges }
   judge_fix(followed, if holding.is_empty() { found.ranges } else { holding }, published)
@@ -93,6 +102,7 @@ fn judge_fix(followed: Trail, ranges: [Range], published: [Patch]) -> Verdict {
     :partial(upload) => return :open(:partial(upload))
     :dropped(upload) | :reduced(upload) => return :open(:dropped(upload))
     :unclear(upload) => return :unknown(:unclear_item(upload))
+    :possibly_reverted(upload) => return :unknown(:possible_revert(upload))
     :complete => {}
   }
 

@@ -3,7 +3,7 @@
 import ./changelog { Bullet }
 
 // The items of one upload are taken in this order, so the more doubtful has the last word.
-pub type Action = drop | revert | fix | partial_fix | completion | unclear
+pub type Action = drop | revert | fix | partial_fix | completion | unclear | possible_revert
 
 // `advisories` and `bundle` are in lower case. With no bundle, it's about the package's own code.
 pub data Statement { action: Action, advisories: List<Text>, bundle: Text? }
@@ -12,7 +12,8 @@ pub data Statement { action: Action, advisories: List<Text>, bundle: Text? }
 pub data Reversal {
   advisories: List<Text>,
   patches: List<Text>,
-  statement: Statement?,  // if the bullet opens with "Revert the fix for"
+  statement: Statement?,      // if the bullet opens with "Revert the fix for"
+  stated_nearby: List<Text>,  // advisories that any bullet read with it reverts in those words
 }
 
 pub data Item {
@@ -88,6 +89,7 @@ fn reversals_in(bullets: [Bullet], known: Set<Text>) -> List<Reversal> {
       advisories: naming.flat_map(it => named[it].advisories),
       patches: together.flat_map(it => named[it].patches),
       statement: own.statement,
+      stated_nearby: together.filter_map(it => named[it].statement).flat_map(it => it.advisories),
     })
   }
 
