@@ -103,6 +103,9 @@ Proved, for all inputs:
   or reverts something. A copy isn't called fixed if the last that names the advisory is partial, a
   drop or unclear. Finding all of those items is only tested.
 - A copy is cleared by its version only if that's known, and none of the ranges found for it holds it.
+- Of the reverts found for a copy, none names a published patch if the copy is closed, unless a fix
+  for that copy lists that patch too. Nor is it closed after one that may have reverted the fix, if
+  no later item found states a fix, or drops or reverts something. Finding the reverts is only tested.
 - A release's report has one item for each advisory, and each item has a line of evidence. An item
   with copies is closed exactly when all that were found are.
 - An active advisory is unknown if the release's packages were unreadable, or the history of any copy
@@ -114,6 +117,8 @@ Only tested:
   against a range, matching commits, finding copies through renames and bundles, and printing.
 - That a whole fix is recognized, and what a drop leaves. Both are compared with a model of a package
   whose patches are applied, dropped and silently lost.
+- That a revert reaches what's read with it and not its neighbors, which is compared with a model of
+  nested sub-items. Which copy it's in, and just which later items settle a possible one.
 - That a failing server closes nothing, with simulated faults.
 - Size: 30,000 advisories against 40,000 packages take about 6 seconds and 135 MB for each release.
 

@@ -27,6 +27,18 @@ spec fn is_dropped_after(events: [Event], at: Int) -> Bool {
   any later in at + 1..events.size { later >= 0 and events[later].action is :drop | :revert }
 }
 
+pub spec fn is_added(events: [Event], patch: Str) -> Bool {
+  any event in events { history.adds_patches(event) and event.patches.has(patch) }
+}
+
+// No event after the last possible revert states a fix, or drops or reverts anything.
+pub spec fn ends_in_doubt(events: [Event]) -> Bool {
+  any at, event in events {
+    event.action is :possible_revert
+      and every later in at + 1..events.size { events[later].action is not :fix | :drop | :revert }
+  }
+}
+
 pub fn follow(events: [Event]) -> Trail {
   // The fix has no patch that an event didn't add, and loses none unless a later event drops some.
   claim every it in result.applied {
@@ -55,6 +67,17 @@ pub fn follow(events: [Event]) -> Trail {
         and every later in at + 1..events.size { not events[later].names_advisory }
     }
   }
+
+  // A patch that a revert names is remembered for good, unless it's one of a fix's own.
+  claim every event in events {
+    every patch in event.patches {
+      if event.action is :revert and not is_added(events, patch) {
+        any revert in result.reverts { revert.patch == patch }
+      }
+    }
+  }
+
+  claim if ends_in_doubt(events) { result.stage is :possibly_reverted(_) }
 
   var trail = Trail {}
   for event in events { trail.step(event) }

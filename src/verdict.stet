@@ -61,12 +61,34 @@ pub fn judge(found: Match, names: [Text], past: History, published: [Patch]) -> 
       and every range in found.ranges { not range.holds(upstream) }
   }
 
+  // Whatever its version, a copy isn't closed while it publishes a patch that a revert names and no
+  // fix lists, nor while a possible revert is unsettled.
+  claim if result is :fixed(_) | :outside_ranges and past is :readable(uploads) {
+    every event in history.events_for(uploads, names, found.component) {
+      every patch in published {
+        if event.action is :revert and event.patches.has(patch.name) {
+          trail.is_added(history.events_for(uploads, names, found.component), patch.name)
+        }
+      }
+    }
+  }
+
+  claim if result is :fixed(_) | :outside_ranges and past is :readable(uploads) {
+    not trail.ends_in_doubt(history.events_for(uploads, names, found.component))
+  }
+
   notes = match past {
     :unreadable(problem) => return :unknown(:unreadable_history(problem))
     :readable(notes) => notes
   }
 
   followed = trail.follow(history.events_for(notes, names, found.component))
+  prove every patch in published {
+    if followed.has_patch(patch.name) {
+      trail.is_added(history.events_for(notes, names, found.component), patch.name)
+    }
+  }
+
   upstream = version.read(found.component.upstream else "") else {
     // A whole fix closes the item whatever the version is.
     verdict = judge_fix(followed, found.ranges, published)
@@ -89,6 +111,14 @@ pub fn judge(found: Match, names: [Text], past: History, published: [Patch]) -> 
 
 // Checks what the change log says of a fix against the published package.
 fn judge_fix(followed: Trail, ranges: [Range], published: [Patch]) -> Verdict {
+  claim if result is :fixed(_) {
+    every revert in followed.reverts {
+      every patch in published {
+        if revert.patch == patch.name { followed.has_patch(patch.name) }
+      }
+    }
+  }
+
   for revert in followed.reverts {
     if revert.patch is some(patch)
         and is_published(patch, published)
