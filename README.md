@@ -120,7 +120,7 @@ Only tested:
 - That a revert reaches what's read with it and not its neighbors, which is compared with a model of
   nested sub-items. Which copy it's in, and just which later items settle a possible one.
 - That a failing server closes nothing, with simulated faults.
-- Size: 30,000 advisories against 40,000 packages take about 6 seconds and 135 MB for each release.
+- Size: 35,000 advisories against 40,000 packages take about 4 seconds and 155 MB for each release.
 
 Nothing checks what a patch does. The change log and the server's list of patches are taken at their
 word.

@@ -1,6 +1,7 @@
 #!/usr/bin/env python3
 # Runs the built program on a distribution of real size: 40,000 packages, 2,000 of them with ten
-# advisories each, and a kernel with 10,000 advisories and as many uploads and patches.
+# advisories each, and a kernel with 10,000 advisories and as many uploads and patches. One
+# more package names 5,000 advisories in the sub-items of a single item.
 import http.server
 import json
 import os
@@ -10,7 +11,7 @@ import time
 import urllib.parse
 
 documents, changes, packages = {}, [], []
-expected = {"open": set(), "fixed": set()}
+expected = {"open": set(), "fixed": set(), "unknown": set(), "not affected": set()}
 
 
 def entry(name, number, items):
@@ -44,8 +45,34 @@ def add_package(name, advisory_count):
         documents[f"/changelogs/{name}/{version}"] = "".join(reversed(entries))
 
 
+# Upstream has fixed every advisory. One in ten is reverted by a patch, and another may have been.
+def add_stable_update(name, advisory_count):
+    lines, patches = ["New upstream stable update:"], []
+    for index in range(advisory_count):
+        sequence = len(changes) + 1
+        advisory, patch = f"CVE-2026-{sequence}", f"undo-{sequence}.patch"
+        affected = [{"project": name, "fixed": "1.2"}]
+        changes.append(
+            {"sequence": sequence, "id": advisory, "date": "2026-01-01", "advisory": {"affected": affected}}
+        )
+        if index % 10 == 0:
+            lines.append(f"Revert the fix for {advisory} with {patch}.")
+            patches.append({"name": patch})
+            expected["open"].add(advisory)
+        elif index % 10 == 1:
+            lines.append(f'Revert "net: add a fast path" ({advisory})')
+            expected["unknown"].add(advisory)
+        else:
+            lines += [f"net: check the length ({advisory})", 'Revert "usb: add a quirk"']
+            expected["not affected"].add(advisory)
+
+    packages.append({"name": name, "version": "1.2-1", "patches": patches})
+    documents[f"/changelogs/{name}/1.2-1"] = entry(name, 1, ["\n    - ".join(lines)])
+
+
 add_package("kernel", 10_000)
-for number in range(1, 40_000):
+add_stable_update("stable", 5_000)
+for number in range(1, 39_999):
     add_package(f"package{number}", 10 if number <= 2_000 else 0)
 
 documents["/distribution"] = json.dumps({"releases": [{"name": "lts"}]})
