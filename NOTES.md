@@ -1,18 +1,10 @@
 # Notes
 
 ## Open questions
-SPEC.md is a brief, so these were decided here.
-
-- **What do the two servers send?** It names no format. The program has a small JSON one of its own,
-  and reads change logs in Debian's layout.
-- **How is a fix recognized in a change log?** By a few fixed phrases that name the advisory and its
-  patches. Guessing at free prose could close an item on "CVE-1 isn't fixed yet".
-- **One copy is open and another's history is unreadable: which status wins?** Unknown, as SPEC.md
-  words it. The open copy is still printed under it.
-- **Does unreadable history matter if the version is outside every range?** Yes, since that history
-  could have reverted upstream's fix.
-- **What does age count from?** The advisory's first change in the feed. Neither an amendment nor a
-  dropped fix restarts it.
+- **Is "Revert the fix for CVE-1 with undo.patch" a revert, if it's a sub-item of "Fix CVE-1"?** Not for
+  now. A fix has every patch that its item names, so undo.patch is taken for one of its own.
+- **Should a newer upstream version end a revert that names no patch?** For now it doesn't, since the
+  change log can't show that the revert is gone. So an old one can keep a new version open or unknown.
 
 ## Rules that must always hold
 1. Nothing is called fixed unless the whole fix is still in the package that's published.
@@ -28,6 +20,15 @@ SPEC.md is a brief, so these were decided here.
    the patch that undoes it is published, unless a later fix lists that patch as its own.
 
 ## Other rules
+- The servers send the small JSON format that README.md gives, and change logs in Debian's layout.
+- A fix is recognized only by a few fixed phrases that name the advisory and its patches. Guessing at
+  free prose could close an item on "CVE-1 isn't fixed yet".
+- If one copy is open and another's history is unreadable, the status is unknown. The open copy is
+  still printed under it.
+- Unreadable history matters even if the version is outside every range, since that history could have
+  reverted upstream's fix.
+- Age counts from the advisory's first change in the feed. Neither an amendment nor a dropped fix
+  restarts it.
 - Of a release's copies, unknown outweighs open, open outweighs fixed, and fixed outweighs not affected.
 - A project that a release doesn't ship is not affected. A release with no packages is unreadable.
 - An advisory is unknown in every release if it has no range, or one that's backward or has a bound
