@@ -79,11 +79,13 @@ An item counts if it begins in one of these ways. One that adds to a fix has to 
     * Revert the fix for CVE-2 with undo.patch.
     * Restore the fix for CVE-1 with size.patch.
 
-Any other item that names the advisory makes an affected copy unknown, until a later upload says
-"Fix" or drops the fix. NOTES.md has the finer rules.
+Reverts aside, any other item that names the advisory makes an affected copy unknown, until a later
+upload says "Fix" or drops the fix. NOTES.md has the finer rules.
 
 ### Reverts
-The words that count as a revert are "revert", "reverts", "reverted" and "reverting", in any case.
+The words that count as a revert are "revert", "reverts", "reverted" and "reverting", in any case. A
+revert that names an advisory and the patch that undoes its fix keeps the copy open while that patch
+is published.
 
 A line that begins with "- " or "+ " starts a sub-item, which runs to the next one, across blank lines
 too. It's read together with the bullets that it's indented under. A revert bears only on the
