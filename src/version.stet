@@ -32,8 +32,9 @@ pub fn read(text: Str) -> Version? {
     } else if plain[at].is_letter() {
       at = plain.skip(at, letters)
       is_numbered = plain.get(at) is some(next) and next.is_digit()
+      is_marked = is_numbered or plain.get(start - 1) == '~'
       word = plain[start..at]
-      if not is_release_label(word) { end_numbers(edit key, word_part(word, is_numbered)) }
+      if not is_release_label(word) { end_numbers(edit key, word_part(word, is_marked)) }
     } else {
       at += 1
       if not separators.has(plain[start]) { return none }
@@ -68,13 +69,14 @@ fn end_numbers(edit key: List<Part>, take part: Part) {
 // 2.1.12-stable is 2.1.12 itself, and not a later version.
 fn is_release_label(word: Str) -> Bool { word is "stable" | "final" | "release" }
 
-fn word_part(word: Str, is_numbered: Bool) -> Part {
-  stage = prerelease_stage(word, is_numbered) else return (word_rank, 0, word)
+fn word_part(word: Str, is_marked: Bool) -> Part {
+  stage = prerelease_stage(word, is_marked) else return (word_rank, 0, word)
   (prerelease_rank, stage, "")
 }
 
-// 1.0a1 is an alpha, but 1.0.2a is a later release than 1.0.2.
-table prerelease_stage(word: Str, is_numbered: Bool) -> Int? {
+// A word is marked by a number after it or a tilde before it. So 1.0a1 and 1.0~a are alphas, but
+// 1.0.2a is a later release than 1.0.2.
+table prerelease_stage(word: Str, is_marked: Bool) -> Int? {
   "dev" or "snapshot"             | _    => 1
   "canary" or "next" or "nightly" | _    => 1
   "alpha"                         | _    => 2

@@ -18,9 +18,20 @@ test "spellings of one version are equal" {
     ("1.02", "1.2"),
     ("2.1.0-stable", "2.1"),
     ("2.0.0-RC1", "2.0~rc1"),
+    ("1.0~b", "1.0-beta"),
     ("6.9.11-60", "6.9.11.60"),
   )
   expect of(a).key == of(b).key
+}
+
+test "whatever follows a tilde comes before the release, and after the one before it" (
+  numbers: (u8, u8),
+) {
+  release = "{numbers.0}.{Int(numbers.1) + 1}{each("", ".0", "k", "-rc1")}"
+  word = each("", "a", "b", "m", "x", "beta", "final", "git", "~", "3")
+  prerelease = of("{release}~{word}{each("", "1", ".1", "+git")}")
+  expect prerelease.is_before(of(release))
+  expect of("{numbers.0}.{numbers.1}").is_before(prerelease)
 }
 
 test "text that isn't a version is refused" {
