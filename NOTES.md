@@ -55,6 +55,8 @@
 - Where a bullet ties a revert to an advisory, the patches of the sub-items under it count too.
 - If a package bundles a library twice, an item has to name the copy by its path, as in "in bundled
   deps/zlib".
+- If other words run on around a bundle's name, as in "in bundled zlib using a.patch", the item makes
+  that copy unknown where it's affected. Such a drop does so for every bundled copy.
 - A revert bears on every copy in its package, unless its item's statement about that advisory is for
   one copy, or its sub-item opens with "Revert the fix for" it "in bundled NAME". If that name fits two
   copies, or other words run on after it, the revert bears on each bundled copy that it could mean,

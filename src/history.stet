@@ -147,13 +147,7 @@ fn about(names: [Text], statement: Statement?) -> Statement? {
 fn reach_of(own: Statement?, opening: Statement?, component: Component) -> Scope {
   is_placed = own is some(it) and (it.bundle is not none or component.bundle is none)
   stated = (if is_placed { own } else { opening }) else return :this_copy
-  scope = scope_of(stated, component)
-
-  // Other words ran on after the bundle's name, so it could be any bundle.
-  is_run_on = stated.action is :drop | :revert and (stated.bundle else "").has(' ')
-  if scope is :another_copy and is_run_on and component.bundle is not none { return :ambiguous }
-
-  scope
+  scope_of(stated, component)
 }
 
 // Returns what an item says of this advisory's fix in this copy, or none if it's about another.
@@ -174,7 +168,14 @@ fn scope_of(stated: Statement, component: Component) -> Scope {
   label = stated.bundle
     else return if component.bundle is none { :this_copy } else { :another_copy }
   bundle = component.bundle else return :another_copy
-  if bundle.path is some(path) and path.lower_ascii() == label { return :this_copy }
-  if not component.names.has(label) { return :another_copy }
-  if component.has_twin { :ambiguous } else { :this_copy }
+  path = bundle.path.map(it => it.lower_ascii())
+  if path == label { return :this_copy }
+  if component.names.has(label) {
+    return if component.has_twin { :ambiguous } else { :this_copy }
+  }
+
+  // Other words may have run on around the bundle's name. A drop or a revert could then be in any.
+  is_run_on = (stated.action is :drop | :revert and label.has(' '))
+    or wording.words_of(label).any(word => path == word or component.names.has(word))
+  if is_run_on { :ambiguous } else { :another_copy }
 }

@@ -78,3 +78,18 @@ test "a revert in a bundled copy keeps it open, though its statement can't be pl
   )
   expect verdict([item], "a r", component) is :open(:reverted(_))
 }
+
+test "an item isn't lost on a bundled copy when other words run on around its name" {
+  fixed = "Fix CVE-1 in bundled zlib with a.patch"
+  phrase = each("Partly fix", "Complete the fix for", "Drop the fix for", "Fix")
+  label = each("zlib using b.patch", "deps/z, for now", "`zlib`", "copy of zlib")
+  item = "{phrase} CVE-1 in bundled {label}"
+  expect verdict([fixed, item], "a", bundled()) is :unknown(:unclear_item(_))
+  expect verdict([fix_a, item], "a") is :fixed(_)
+}
+
+test "a fix for a bundle with a space in its path leaves its twin alone" {
+  upload = "Fix CVE-1 in bundled deps/z: a.patch | Fix CVE-1 in bundled third party/zlib: b.patch"
+  twin = bundled(each("deps/z", "Third Party/zlib"), has_twin: true)
+  expect verdict([upload], "a b", twin) is :fixed([_])
+}

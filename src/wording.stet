@@ -142,7 +142,7 @@ pub fn patch_name(path: Str) -> Text {
 
 fn is_patch(word: Str) -> Bool { word.ends_with(".patch") or word.ends_with(".diff") }
 
-fn words_of(text: Str) -> List<Text> {
+pub fn words_of(text: Str) -> List<Text> {
   var words = List<Text>()
   for part in text.split_in(word_breaks) {
     word = part.trim_chars(punctuation)
