@@ -95,10 +95,16 @@ pub fn events_for(history: [Notes], names: [Text], component: Component) -> List
       }
     }
 
-    if events.size > start + 1 { events[start..].sort_by(event => Int(event.action)) }
+    if events.size > start + 1 { events[start..].sort_by(event => event.turn()) }
   }
 
   events
+}
+
+// The order of one upload's events. A drop of the whole fix comes before a drop of patches, which
+// would hide those from it. Only drops of patches can tie, and they have one effect in any order.
+fn Event.turn(self) -> (Int, Bool, [Text]) {
+  (Int(@action), not @names_advisory, if @names_advisory { @patches[..] } else { [] })
 }
 
 // Returns what an item's reverts do to this advisory's fix in this copy.

@@ -93,3 +93,31 @@ test "a fix for a bundle with a space in its path leaves its twin alone" {
   twin = bundled(each("deps/z", "Third Party/zlib"), has_twin: true)
   expect verdict([upload], "a b", twin) is :fixed([_])
 }
+
+table Said      | text: Str {
+  fix_a         | "Fix CVE-1: a.patch"
+  fix_b         | "Fix CVE-1: b.patch"
+  partly_a      | "Partly fix CVE-1: a.patch"
+  complete_a    | "Complete the fix for CVE-1: a.patch"
+  complete_b    | "Complete the fix for CVE-1: b.patch"
+  drop_fix      | "Drop the fix for CVE-1"
+  drop_a        | "Drop a.patch"
+  drop_b        | "Drop b.patch"
+  revert        | "Revert the fix for CVE-1"
+  revert_a      | "Revert the fix for CVE-1: a.patch"
+  revert_with_r | "Revert the fix for CVE-1 with r.patch"
+  may_revert    | "Printing: revert the fast path (CVE-1)"
+  mention       | "CVE-1 needs more work"
+}
+
+test "no two items of an upload give another verdict in the other order" {
+  earlier = each(Said.fix_a.text, "Partly fix CVE-1: a.patch | Complete the fix for CVE-1: b.patch")
+  later = each("Tidy up", Said.complete_a.text, Said.fix_b.text)
+  (patches, component) = (each("a", "a b r"), own_code(each("1.2", "1.3")))
+  for at, one in Said.all {
+    for other in Said.all[..at] {
+      expect verdict([earlier, "{one.text} | {other.text}", later], patches, component)
+        == verdict([earlier, "{other.text} | {one.text}", later], patches, component)
+    }
+  }
+}
