@@ -1,4 +1,5 @@
 // Upstream version numbers, and their order.
+part proofs/version
 
 // Two spellings of one version, such as 1.2 and v1.2.0, have the same key.
 pub type Version { pub readonly text: Text, key: List<Part> }
@@ -16,21 +17,81 @@ const digits = ascii_set("0123456789")
 const separators = ascii_set(".-_+~")
 const letters = ascii_set_where(c => c is 'a'..='z')
 
+const digits_and_dot = ascii_set("0123456789.")
+
+spec fn spelling(text: Str) -> [u8] {
+  lowered = text.lower_ascii().bytes
+  if lowered.first() == 'v' { lowered[1..] } else { lowered }
+}
+
+// The byte after the digits and dots that a version opens with: none for 1.2, and '~' for 1.2~rc1.
+spec fn sequel(text: Str) -> u8? { spelling(text).get(spelling(text).skip(0, digits_and_dot)) }
+
+// The values of those dotted numbers.
+spec fn numbers_in(text: Str) -> [Int] { numbers_from(spelling(text), 0) }
+
+spec fn numbers_from(text: [u8], at: Int) -> [Int] {
+  decreases text.size - at
+  claim every number in result { number >= 0 }
+
+  if not (0 <= at < text.size and digits_and_dot.has(text[at])) { return [] }
+  if text[at] == '.' { return numbers_from(text, at + 1) }
+  end = text.skip(at, digits)
+  [value_of_digits(text[at..end], 10)] + numbers_from(text, end)
+}
+
 // Returns none for text that has no place in the order, such as "trunk" or a commit's hash.
 pub fn read(text: Str) -> Version? {
+  claim if result is some(version) { version.text == text }
+
+  // Dotted numbers are always a version, and the key holds their values.
+  claim if sequel(text) is none and spelling(text).first() is some('0'..='9') { result is not none }
+  claim if result is some(version) and sequel(text) is none {
+    opens_with(version.key, numbers_in(text), end_rank)
+      and version.key[significant(numbers_in(text))..] == [(end_rank, 0, "")]
+  }
+
+  claim if result is some(version) and sequel(text) == '~' {
+    opens_with(version.key, numbers_in(text), prerelease_rank)
+  }
+
   lowered = text.lower_ascii()
   plain = lowered.trim_prefix("v")
   if not (try plain.get(0)).is_digit() or not plain.is_ascii() or is_hash(plain) { return none }
 
+  prove plain.bytes == spelling(text)
+  spec head = plain.skip(0, digits_and_dot)
+  spec numbers = numbers_in(text)
+  spec is_tilde = plain.get(head) == '~'
   var key = List<Part>(), at = 0
   while at < plain.size {
+    invariant if at <= head {
+      are_numerals(key) and values(key) + numbers_from(plain, at) == numbers
+    }
+
+    invariant if is_tilde and at > head {
+      opens_with(key, numbers, prerelease_rank)
+        or (at == head + 1
+          and are_numerals(key)
+          and values(key) == numbers
+          and prerelease_stage(plain[at..plain.skip(at, letters)], true) is not none)
+    }
+
     start = at
     if plain[at].is_digit() {
       at = plain.skip(at, digits)
       number = plain[plain.skip(start, "0")..at]
+      proof zeros_add_nothing(plain[start..at], plain.skip(start, "0") - start)
+      prove is_number(number)
+        and value_of_digits(number, 10) == value_of_digits(plain[start..at], 10)
+      prove numbers_from(plain, start) == [value_of_digits(number, 10)] + numbers_from(plain, at)
+      prove (start < head) == (at <= head)
+      spec before = key
       key.push((number_rank, number.size, number))
+      prove values(key) == values(before) + [value_of_digits(number, 10)]
     } else if plain[at].is_letter() {
       at = plain.skip(at, letters)
+      prove at > start and at > head
       is_numbered = plain.get(at) is some(next) and next.is_digit()
       is_marked = is_numbered or plain.get(start - 1) == '~'
       word = plain[start..at]
@@ -62,7 +123,25 @@ fn is_hash(text: Str) -> Bool {
 
 // Adds a part that isn't a number. Zeros before it don't count, so that 1.2.0 is 1.2.
 fn end_numbers(edit key: List<Part>, take part: Part) {
-  while key.last() is some(last) and last.0 == number_rank and last.1 == 0 { _ = key.pop() }
+  claim key.last() == old part
+  claim if are_numerals(old key) {
+    opens_with(key, values(old key), (old part).0) and key.size == significant(values(old key)) + 1
+  }
+
+  claim every at, kept in old key {
+    if kept.0 != number_rank { at < key.size and key[..at + 1] == (old key)[..at + 1] }
+  }
+
+  while key.last() is some(last) and last.0 == number_rank and last.1 == 0 {
+    invariant key.is_prefix_of(old key)
+    invariant every at in key.size..(old key).size {
+      (old key)[at].0 == number_rank and (old key)[at].1 == 0
+    }
+
+    _ = key.pop()
+  }
+
+  proof if are_numerals(old key) { zeros_are_gone(old key, key.size) }
   key.push(part)
 }
 
