@@ -49,12 +49,25 @@ pub fn Advisory.names(self) -> List<Text> {
 }
 
 pub fn Range.holds(self, candidate: Version) -> Bool {
+  // It has its first and last affected versions and all between, but not the one that's fixed.
+  claim result
+    == not ((@introduced is some(first) and candidate.is_before(first))
+      or (@end is :fixed_in(fixed) and not candidate.is_before(fixed))
+      or (@end is :last_affected(last) and last.is_before(candidate)))
+
   if @introduced is some(first) and candidate.is_before(first) { return false }
   match @end {
     :unfixed => true
     :fixed_in(fixed) => candidate.is_before(fixed)
     :last_affected(last) => not last.is_before(candidate)
   }
+}
+
+// No version slips through between two that are affected, and nor does another spelling of one.
+pub proof fn range_has_no_gap(range: Range, low: Version, between: Version, high: Version) {
+  require range.holds(low), range.holds(high)
+  require not between.is_before(low), not high.is_before(between)
+  claim range.holds(between)
 }
 
 pub fn Range.describe(self) -> Text {

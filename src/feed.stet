@@ -58,6 +58,17 @@ pub fn read(feed: Service) -> Advisories {
 }
 
 fn Record.state(self) -> State {
+  // Only a reason withdraws an advisory, and an active one has every range that the feed gave.
+  claim (result is :withdrawn(_)) == (@withdrawn is some(reason) and not reason.is_blank())
+  claim if result is :active(details) {
+    @advisory is some(raw)
+      and raw.decode<Body>() returns body
+      and details.aliases == body.aliases
+      and details.ranges.size == body.affected.size
+      and details.ranges.size > 0
+      and every at, range in details.ranges { is_read_as(body.affected[at], range) }
+  }
+
   if @withdrawn is some(reason) and not reason.is_blank() { return :withdrawn(reason) }
   raw = @advisory else return :unreadable("its last change has no advisory")
   body = raw.decode<Body>() catch e { return :unreadable(service.describe(e)) }
@@ -67,7 +78,29 @@ fn Record.state(self) -> State {
   :active(Details { summary: body.summary, aliases: body.aliases, ranges })
 }
 
+spec fn is_bound(given: Text?, bound: Version) -> Bool {
+  given is some(text) and version.read(text) is some(it) and it == bound
+}
+
+// The range has just the bounds that were given, and holds its own first version.
+spec fn is_read_as(given: Affected, range: Range) -> Bool {
+  has_start = match range.introduced {
+    none => given.introduced is none | some("0")
+    some(first) => is_bound(given.introduced, first) and range.holds(first)
+  }
+
+  has_end = match range.end {
+    :unfixed => given.fixed is none and given.last_affected is none
+    :fixed_in(fixed) => is_bound(given.fixed, fixed) and given.last_affected is none
+    :last_affected(last) => is_bound(given.last_affected, last) and given.fixed is none
+  }
+
+  has_start and has_end and range.project == given.project.trim() and range.commits == given.commits
+}
+
 fn Affected.range(self) -> Range {
+  claim if succeeds { is_read_as(self, result) }
+
   // By custom "0" means from the start, which takes in a version such as 0~git1.
   introduced = if @introduced == "0" { none } else { bound(@introduced) }
   end: End = match (bound(@fixed), bound(@last_affected)) {
