@@ -17,13 +17,35 @@ pub data Change { id: Text, date: time.Date, state: State }
 pub data Advisory { id: Text, published: time.Date, changed: time.Date, state: State }
 
 // The key is the id in lower case, so that another spelling can't give a second status.
-pub type Advisories { pub readonly by_id: Map<Text, Advisory> = Map() }
+pub type Advisories {
+  pub readonly by_id: Map<Text, Advisory> = Map(),
+  pub readonly changes: ProofOnly<List<Change>> = proof_only([]),  // as they were applied
+}
   claim every key, advisory in @by_id { key == advisory.id.lower_ascii() }
 
-pub fn Advisories.new() -> Advisories { Advisories {} }
+  // There's an advisory for just the ids that were changed. Its last change gives its state, and
+  // its first gives its age.
+  claim every key, _ in @by_id { is_changed(key, @changes, 0, @changes.size) }
+  claim every at, change in @changes {
+    key = change.id.lower_ascii()
+    @by_id.get(key) is some(now)
+      and (now.state == change.state or is_changed(key, @changes, at + 1, @changes.size))
+      and (now.published == change.date or is_changed(key, @changes, 0, at))
+  }
+
+spec fn is_changed(key: Str, changes: [Change], from: Int, to: Int) -> Bool {
+  any at, change in changes { from <= at < to and change.id.lower_ascii() == key }
+}
+
+pub fn Advisories.new() -> Advisories {
+  claim result.changes.size == 0
+
+  Advisories {}
+}
 
 pub fn Advisories.apply(edit self, change: Change) {
   spec key = change.id.lower_ascii()
+  claim @changes == old @changes + [change]
 
   // The latest change decides the state, but doesn't restart the age or touch another advisory.
   claim @by_id.get(key) is some(now)
@@ -36,10 +58,16 @@ pub fn Advisories.apply(edit self, change: Change) {
   published = @by_id.get(change.id.lower_ascii())?.published else change.date
   advisory = Advisory { id: change.id, published, changed: change.date, state: change.state }
   @by_id[change.id.lower_ascii()] = advisory
+  @changes = proof_only(@changes + [change])
 }
 
 // Returns what a change log may call this advisory, in lower case.
 pub fn Advisory.names(self) -> List<Text> {
+  claim result.has(@id.lower_ascii())
+  claim if @state is :active(details) {
+    every alias in details.aliases { result.has(alias.lower_ascii()) }
+  }
+
   var names: List<Text> = [@id.lower_ascii()]
   if @state is :active(details) {
     names.append(details.aliases.map(alias => alias.lower_ascii()))

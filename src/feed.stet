@@ -32,12 +32,29 @@ data Affected is Json {
 // Replays every change up to the one that was latest when the first page was sent, so that a feed
 // which keeps growing can't keep the run going. Fails if any of them is missing.
 pub fn read(feed: Service) -> Advisories {
+  // The changes that were applied are the feed's numbers 1, 2 and so on, each once and in order.
+  claim if succeeds { were_sent_in_order(result.changes) }
+
+  // They reach the one that the first page calls the latest, and no page failed on the way.
+  claim if succeeds {
+    any Service.get_json<Page>(_, path) returned page {
+      path == "/changes?after=0" and result.changes.size >= page.latest
+    }
+  }
+
+  claim if succeeds { Service.get_json<Page> never failed }
+
   var advisories = Advisories(), applied = 0
   var page = feed.get_json<Page>("/changes?after=0")
   latest = page.latest
   loop {
+    invariant advisories.changes.size == applied and were_sent_in_order(advisories.changes)
+    invariant any Service.get_json<Page>(_, _) returned sent { identical(sent, page) }
+
     before = applied
     for record in page.changes {
+      invariant advisories.changes.size == applied and were_sent_in_order(advisories.changes)
+
       if record.sequence > page.latest {
         fail Unreadable { problem: "change {record.sequence} comes after the latest one" }
       }
@@ -54,6 +71,21 @@ pub fn read(feed: Service) -> Advisories {
     }
 
     page = feed.get_json<Page>("/changes?after={applied}")
+  }
+}
+
+spec fn were_sent_in_order(changes: [Change]) -> Bool {
+  every at, change in changes {
+    any Service.get_json<Page>(_, _) returned page { has_change(page, at + 1, change) }
+  }
+}
+
+spec fn has_change(page: Page, sequence: Int, change: Change) -> Bool {
+  any record in page.changes {
+    record.sequence == sequence
+      and change.id == record.id.trim()
+      and change.date == record.date
+      and change.state == record.state()
   }
 }
 
