@@ -115,6 +115,8 @@ pub fn Inventory.matches(self, ranges: [Range]) -> List<Match> {
 
 // Returns the change logs that make up this package's history, newest first.
 pub fn Package.logs(self) -> List<LogName> {
+  claim result == [LogName { name: @name, version: @version }] + @earlier_logs
+
   var logs: List<LogName> = [LogName { name: @name, version: @version }]
   logs.extend(@earlier_logs)
   logs

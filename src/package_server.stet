@@ -41,6 +41,17 @@ pub fn contents(
   renames: Renames,
   advisories: Advisories,
 ) -> Contents {
+  claim if Service.get_json<Listing> failed _ { result is :unreadable(_) }
+
+  // Each history is the one that was read for that package.
+  claim if result is :listed(shipped) {
+    every position, past in shipped.histories {
+      any history_of(_, package, _) returned loaded {
+        shipped.inventory.packages.get(position) == package and loaded == past
+      }
+    }
+  }
+
   var packages = server.get_json<Listing>("/releases/{release}").packages catch e {
     return :unreadable(e.problem)
   }
@@ -67,8 +78,24 @@ pub fn contents(
 }
 
 fn history_of(server: Service, package: Package, known: Set<Text>) -> History {
+  // One log that fails makes the whole history unreadable, and nothing else does.
+  claim (result is :unreadable(_)) == (entries_of failed _)
+
+  // A readable history has all of the package's logs, in order.
+  claim before entries_of(_, log) { package.logs().get(entries_of.calls.size) == log }
+  claim if result is :readable(notes) {
+    entries_of.calls.size == package.logs().size
+      and any history.notes_of(entries, ids) returned found {
+        entries == entries_of.calls.flat_map(call => call.result else [])
+          and ids == known
+          and found == notes
+      }
+  }
+
   var entries = List<Entry>()
   for log in package.logs() {
+    invariant entries == entries_of.calls.flat_map(call => call.result else [])
+
     part = entries_of(server, log) catch e {
       return :unreadable("the change log of {log.name} {log.version} can't be read: {e.problem}")
     }
@@ -80,8 +107,17 @@ fn history_of(server: Service, package: Package, known: Set<Text>) -> History {
 }
 
 fn entries_of(server: Service, log: LogName) -> List<Entry> {
-  text = server.get_text("/changelogs/{log.name}/{log.version}")
+  claim before Service.get_text(_, path) { path == address_of(log) }
+  claim if succeeds {
+    any Service.get_text(_, _) returned text {
+      changelog.history_of(log.name, log.version, text) returns entries and result == entries
+    }
+  }
+
+  text = server.get_text(address_of(log))
   changelog.history_of(log.name, log.version, text) catch e {
     fail Unreadable { problem: e.problem }
   }
 }
+
+fn address_of(log: LogName) -> Url { "/changelogs/{log.name}/{log.version}" }

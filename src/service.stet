@@ -20,6 +20,12 @@ pub fn Service.get_json<T: Json + Owned>(self, path: Url) -> T {
 
 // Unlike JSON, a text that was cut off may still parse, so the server has to mark its end.
 pub fn Service.get_text(self, path: Url) -> Text {
+  claim if succeeds {
+    any Service.get(_, asked) returned response {
+      asked == path and not response.maybe_truncated and result.bytes == response.body
+    }
+  }
+
   response = @get(path)
   if response.maybe_truncated {
     fail Unreadable { problem: "it came with no length, so it may be cut off" }
@@ -33,6 +39,8 @@ pub fn describe(failure: json.Error) -> Text {
 }
 
 fn Service.get(self, path: Url) -> web.Response {
+  claim if succeeds { result.status == 200 and web.Client.request returned _ }
+
   call = web.Request { max_body: system.no_limit, decompress: true, max_redirects: 5 }
   response = @api.request(path, call) catch e { fail Unreadable { problem: e.operator_message() } }
   if response.status != 200 {
