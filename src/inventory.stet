@@ -43,27 +43,92 @@ pub type Inventory {
 }
 
 // Renames are followed both ways, since an old release keeps a name that advisories have left.
-pub type Renames { neighbors: Map<Text, List<Text>> }
+pub type Renames { neighbors: Map<Text, List<Text>>, pub readonly listed: ProofOnly<List<Rename>> }
+  claim has_just(@neighbors, @listed)
+
+spec fn has_just(neighbors: Map<Text, List<Text>>, renames: [Rename]) -> Bool {
+  has_all = every rename in renames {
+    leads_to(neighbors, key(rename.from), key(rename.to))
+      and leads_to(neighbors, key(rename.to), key(rename.from))
+  }
+
+  has_all and every name, others in neighbors {
+    every other in others {
+      any rename in renames {
+        (key(rename.from) == name and key(rename.to) == other)
+          or (key(rename.to) == name and key(rename.from) == other)
+      }
+    }
+  }
+}
+
+spec fn leads_to(neighbors: Map<Text, List<Text>>, from: Text, to: Text) -> Bool {
+  neighbors.get(from) is some(others) and others.has(to)
+}
 
 pub fn Renames.new(renames: [Rename]) -> Renames {
+  claim result.listed == renames
+
   var neighbors = Map<Text, List<Text>>()
-  for rename in renames {
+  for at, rename in renames {
+    invariant has_just(neighbors, renames[..at])
+
     neighbors.get_or_insert(key(rename.from), []).push(key(rename.to))
     neighbors.get_or_insert(key(rename.to), []).push(key(rename.from))
   }
 
-  Renames { neighbors }
+  Renames { neighbors, listed: proof_only(renames) }
 }
 
 fn key(name: Str) -> Text { name.trim().lower_ascii() }
 
+// No rename leads into or out of this group, so it has every name at the end of any chain of them.
+spec fn is_closed(group: [Text], renames: [Rename]) -> Bool {
+  every rename in renames { group.has(key(rename.from)) == group.has(key(rename.to)) }
+}
+
+spec fn covers(group: [Text], names: [Text], renames: [Rename]) -> Bool {
+  is_closed(group, renames) and every name in names { group.has(key(name)) }
+}
+
+// It's the smallest closed group that has these names.
+spec fn is_family(family: [Text], names: [Text], renames: [Rename]) -> Bool {
+  covers(family, names, renames) and every group: List<Text> {
+    if covers(group, names, renames) {
+      every name in family { group.has(name) }
+    }
+  }
+}
+
 // Returns these names, and all that renames lead to from them.
 fn Renames.family(self, names: [Text]) -> List<Text> {
+  claim is_family(result, names, @listed)
+
   var pending = names.map(name => key(name)), family = Set<Text>()
   while pending.pop() is some(name) {
+    invariant every given in names { family.has(key(given)) or pending.has(key(given)) }
+    invariant every member in family {
+      every other in @neighbors.get(member) else [] { family.has(other) or pending.has(other) }
+    }
+
+    invariant every group: List<Text> {
+      if covers(group, names, @listed) {
+        (every member in family { group.has(member) })
+          and every member in pending { group.has(member) }
+      }
+    }
+
     if family.add(name) and @neighbors.get(name) is some(others) { pending.extend(others) }
   }
 
+  prove pending.is_empty()
+  prove every rename in @listed { family.has(key(rename.from)) == family.has(key(rename.to)) } by {
+    prove leads_to(@neighbors, key(rename.from), key(rename.to))
+    prove leads_to(@neighbors, key(rename.to), key(rename.from))
+  }
+
+  prove every name: Text { family.keys().has(name) == family.has(name) }
+  prove is_closed(family.keys(), @listed)
   family.keys()
 }
 
