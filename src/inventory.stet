@@ -1,5 +1,7 @@
 // What a release ships: each package's own code and each library that it bundles, under every name
 // that an advisory may use for it.
+part proofs/inventory
+
 import json { Json }
 import ./advisory { Range }
 import ./version
@@ -38,33 +40,14 @@ pub data Match { component: Component, ranges: List<Range> }
 
 pub type Inventory {
   pub readonly packages: List<Package>,
-  components: List<Component> = [],
-  by_name: Map<Text, List<Size>> = Map(),
+  pub readonly components: List<Component>,
+  by_name: Map<Text, List<Size>>,
 }
+  claim is_index(@by_name, @components)
 
 // Renames are followed both ways, since an old release keeps a name that advisories have left.
 pub type Renames { neighbors: Map<Text, List<Text>>, pub readonly listed: ProofOnly<List<Rename>> }
   claim has_just(@neighbors, @listed)
-
-spec fn has_just(neighbors: Map<Text, List<Text>>, renames: [Rename]) -> Bool {
-  has_all = every rename in renames {
-    leads_to(neighbors, key(rename.from), key(rename.to))
-      and leads_to(neighbors, key(rename.to), key(rename.from))
-  }
-
-  has_all and every name, others in neighbors {
-    every other in others {
-      any rename in renames {
-        (key(rename.from) == name and key(rename.to) == other)
-          or (key(rename.to) == name and key(rename.from) == other)
-      }
-    }
-  }
-}
-
-spec fn leads_to(neighbors: Map<Text, List<Text>>, from: Text, to: Text) -> Bool {
-  neighbors.get(from) is some(others) and others.has(to)
-}
 
 pub fn Renames.new(renames: [Rename]) -> Renames {
   claim result.listed == renames
@@ -132,43 +115,139 @@ fn Renames.family(self, names: [Text]) -> List<Text> {
   family.keys()
 }
 
+// The package's own code, under its name, upstream's and its earlier ones.
+spec fn is_own_code(component: Component, package: Package, renames: [Rename]) -> Bool {
+  project: [Text] = if package.project is some(name) { [name] } else { [] }
+  component.bundle is none
+    and is_family(
+      component.names,
+      [package.name] + project + package.earlier_logs.map(log => log.name),
+      renames,
+    )
+    and component.upstream == version.upstream_of(package.version)
+    and not component.has_twin
+}
+
+// A bundled copy has neither the names nor the version of the package that it's in.
+spec fn is_bundled(component: Component, package: Package, renames: [Rename]) -> Bool {
+  component.bundle is some(bundle)
+    and package.bundles.has(bundle)
+    and is_family(component.names, [bundle.project], renames)
+    and component.upstream == bundle.version
+    and component.has_twin
+      == (package.bundles.count(other => component.names.has(key(other.project))) > 1)
+}
+
+// There's a component for each package's own code and each of its bundles, and for nothing else.
+pub spec fn are_copies_in(components: [Component], packages: [Package], renames: [Rename]) -> Bool {
+  has_all = every at, package in packages {
+    has_copy(components, at, none)
+      and every bundle in package.bundles { has_copy(components, at, bundle) }
+  }
+
+  has_all and every component in components {
+    packages.get(component.package) is some(package)
+      and (is_own_code(component, package, renames) or is_bundled(component, package, renames))
+  }
+}
+
+spec fn has_copy(components: [Component], package: Int, bundle: Bundle?) -> Bool {
+  any component in components { component.package == package and component.bundle == bundle }
+}
+
 pub fn Inventory.new(packages: [Package], renames: Renames) -> Inventory {
-  var inventory = Inventory { packages }
+  claim result.packages == packages and are_copies_in(result.components, packages, renames.listed)
+
+  var components = List<Component>()
   for position, package in packages {
-    var own: List<Text> = [package.name]
-    if package.project is some(project) { own.push(project) }
-    for log in package.earlier_logs { own.push(log.name) }
-    inventory.add(Component {
+    invariant are_copies_in(components, packages[..position], renames.listed)
+
+    components.append(components_of(position, package, renames))
+  }
+
+  by_name = index_of(components)
+  Inventory { packages, components, by_name }
+}
+
+fn components_of(position: Size, package: Package, renames: Renames) -> List<Component> {
+  claim has_copy(result, position, none)
+    and every bundle in package.bundles { has_copy(result, position, bundle) }
+  claim every component in result {
+    component.package == position
+      and (is_own_code(component, package, renames.listed)
+        or is_bundled(component, package, renames.listed))
+  }
+
+  var own: List<Text> = [package.name]
+  if package.project is some(project) { own.push(project) }
+  own.append(package.earlier_logs.map(log => log.name))
+  var components: List<Component> = [
+    Component {
       package: position,
       bundle: none,
       names: renames.family(own),
       upstream: version.upstream_of(package.version),
       has_twin: false,
-    })
+    },
+  ]
 
-    bundled = package.bundles.map(bundle => key(bundle.project))
-    for bundle in package.bundles {
-      names = renames.family([bundle.project])
-      has_twin = bundled.count(project => names.has(project)) > 1
-      upstream = bundle.version
-      inventory.add(Component { package: position, bundle, names, upstream, has_twin })
-    }
+  bundled = package.bundles.map(bundle => key(bundle.project))
+  for bundle in package.bundles {
+    names = renames.family([bundle.project])
+    has_twin = bundled.count(project => names.has(project)) > 1
+    upstream = bundle.version
+    components.push(Component { package: position, bundle, names, upstream, has_twin })
   }
 
-  inventory
+  components
 }
 
-fn Inventory.add(edit self, take component: Component) {
-  for name in component.names { @by_name.get_or_insert(name, []).push(@components.size) }
-  @components.push(component)
+fn index_of(components: [Component]) -> Map<Text, List<Size>> {
+  claim is_index(result, components)
+
+  var by_name = Map<Text, List<Size>>()
+  for at, component in components {
+    for name in component.names { by_name.get_or_insert(name, []).push(at) }
+  }
+
+  by_name
+}
+
+pub spec fn is_named(component: Component, range: Range) -> Bool {
+  component.names.has(range.project.trim().lower_ascii())
 }
 
 // Returns each component that these ranges name, once, whatever its version.
 pub fn Inventory.matches(self, ranges: [Range]) -> List<Match> {
+  // No copy is missed, and nor is any of its ranges.
+  claim every component in @components {
+    every range in ranges {
+      if is_named(component, range) {
+        any found in result { found.component == component and found.ranges.has(range) }
+      }
+    }
+  }
+
+  // Nothing else is found, and no copy gets another project's range.
+  claim every found in result {
+    @components.has(found.component)
+      and found.ranges.size > 0
+      and every range in found.ranges { ranges.has(range) and is_named(found.component, range) }
+  }
+
   var found = Map<Size, Match>()
-  for range in ranges {
+  for done, range in ranges {
+    invariant has_only_named(found, @components, ranges)
+    invariant has_all_named(found, @components, ranges[..done])
+
     positions = @by_name.get(key(range.project)) else continue
-    for position in positions {
+    for visited, position in positions {
+      invariant has_only_named(found, @components, ranges)
+      invariant has_all_named(found, @components, ranges[..done])
+      invariant every at in positions[..visited] {
+        found.get(at) is some(entry) and entry.ranges.has(range)
+      }
+
       edit entry =
         found.get_or_insert(position, Match { component: @components[position], ranges: [] })
       entry.ranges.push(range)
