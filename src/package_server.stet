@@ -43,7 +43,18 @@ pub fn contents(
 ) -> Contents {
   claim if Service.get_json<Listing> failed _ { result is :unreadable(_) }
 
-  // Each history is the one that was read for that package.
+  // The inventory has every package that the server lists, and every copy in those.
+  claim if result is :listed(shipped) {
+    any Service.get_json<Listing>(_, _) returned listing {
+      listing.packages.size > 0 and are_as_listed(shipped.inventory.packages, listing.packages)
+    }
+  }
+
+  claim if result is :listed(Shipped { inventory: stock, .. }) {
+    inventory.are_copies_in(stock.components, stock.packages, renames.listed)
+  }
+
+  // Each history is the one that was read for that package, and none that's needed is missing.
   claim if result is :listed(shipped) {
     every position, past in shipped.histories {
       any history_of(_, package, _) returned loaded {
@@ -52,18 +63,26 @@ pub fn contents(
     }
   }
 
-  var packages = server.get_json<Listing>("/releases/{release}").packages catch e {
+  claim if result is :listed(shipped) {
+    every position in report.packages_to_read(advisories, shipped.inventory) {
+      shipped.histories.has(position)
+    }
+  }
+
+  // A change log is searched for every name of every advisory.
+  claim before history_of(_, _, ids) {
+    every _, it in advisories.by_id {
+      every name in it.names() { ids.has(name) }
+    }
+  }
+
+  listing = server.get_json<Listing>("/releases/{release}") catch e {
     return :unreadable(e.problem)
   }
 
   // An empty list would close every advisory, and no real release is empty.
-  if packages.is_empty() { return :unreadable("it has no packages") }
-  for edit package in packages {
-    for edit patch in package.patches {
-      patch.name = Name.of(wording.patch_name(patch.name))
-        else return :unreadable("{package.name} has a patch with no name")
-    }
-  }
+  if listing.packages.is_empty() { return :unreadable("it has no packages") }
+  packages = with_plain_patch_names(listing.packages) catch e { return :unreadable(e.problem) }
 
   var known = Set<Text>()
   for _, it in advisories.by_id { known.extend(it.names()) }
@@ -74,7 +93,39 @@ pub fn contents(
     (position, history_of(server, inventory.packages[position], known))
   })
 
+  prove every at, position in wanted { histories[at].0 == position }
   :listed(Shipped { inventory, histories: Map.of_pairs(histories) })
+}
+
+spec fn are_as_listed(packages: [Package], listed: [Package]) -> Bool {
+  packages.size == listed.size
+    and every at, package in packages { is_as_listed(package, listed[at]) }
+}
+
+// Only the folders of its patches have been taken off.
+spec fn is_as_listed(package: Package, listed: Package) -> Bool {
+  package == Package { ..listed, patches: package.patches }
+    and package.patches.size == listed.patches.size
+    and every at, patch in package.patches {
+      patch.name == wording.patch_name(listed.patches[at].name)
+        and patch.commits == listed.patches[at].commits
+    }
+}
+
+fn with_plain_patch_names(take packages: List<Package>) -> List<Package> {
+  claim if succeeds { are_as_listed(result, old packages) }
+
+  for edit package in packages { make_patch_names_plain(edit package) }
+  packages
+}
+
+fn make_patch_names_plain(edit package: Package) {
+  claim if succeeds { is_as_listed(package, old package) }
+
+  for edit patch in package.patches {
+    patch.name = Name.of(wording.patch_name(patch.name))
+      else fail Unreadable { problem: "{package.name} has a patch with no name" }
+  }
 }
 
 fn history_of(server: Service, package: Package, known: Set<Text>) -> History {

@@ -33,6 +33,12 @@ pub data Report { release: Text, items: List<Item> }
 
 // Returns the position of each package that holds code which an advisory names.
 pub fn packages_to_read(advisories: Advisories, inventory: Inventory) -> List<Size> {
+  claim every _, it in advisories.by_id {
+    if it.state is :active(details) {
+      every found in inventory.matches(details.ranges) { result.has(found.component.package) }
+    }
+  }
+
   var positions = Set<Size>()
   for _, each_advisory in advisories.by_id {
     :active(details) = each_advisory.state else continue
@@ -46,6 +52,8 @@ pub fn assess(release: Str, advisories: Advisories, contents: Contents) -> Repor
   // Each advisory has one item, and so one status.
   claim result.items.size == advisories.by_id.size
   claim every at, item in result.items { identical(item.advisory, advisories.by_id.values()[at]) }
+  claim result.release == release
+  claim every item in result.items { item.basis == basis_for(item.advisory, contents) }
 
   items = advisories.by_id.values().map(it => Item { advisory: it, basis: basis_for(it, contents) })
   Report { release, items }
@@ -64,6 +72,30 @@ fn basis_for(subject: Advisory, contents: Contents) -> Basis {
     }
   }
 
+  // Only the feed withdraws an advisory, and one that can't be read is never closed.
+  claim (result is :withdrawn(_)) == (subject.state is :withdrawn(_))
+  claim if subject.state is :unreadable(_) { result.status() is :unknown }
+  claim if subject.state is :active(details) and contents is :listed(shipped) {
+    result == :findings(findings_for(subject.names(), details, shipped))
+  }
+
+  // An item isn't closed over a copy that was overlooked, or that wasn't held to one of its ranges.
+  claim if subject.state is :active(details)
+      and contents is :listed(shipped)
+      and result.status().is_closed {
+    every component in shipped.inventory.components {
+      every range in details.ranges {
+        if inventory.is_named(component, range) {
+          result is :findings(findings) and any it in findings {
+            it.found.component == component
+              and it.found.ranges.has(range)
+              and it.verdict is :fixed(_) | :outside_ranges
+          }
+        }
+      }
+    }
+  }
+
   match (subject.state, contents) {
     (:withdrawn(reason), _) => :withdrawn(reason)
     (:unreadable(problem), _) => :unreadable_advisory(problem)
@@ -77,6 +109,12 @@ fn findings_for(names: [Text], details: Details, shipped: Shipped) -> List<Findi
   // Every copy is judged, by its own package's history and patches.
   spec copies = shipped.inventory.matches(details.ranges)
   claim result.size == copies.size
+  claim every at, found in copies {
+    result[at].found == found
+      and result[at].package == shipped.inventory.packages[found.component.package].name
+      and result[at].version == shipped.inventory.packages[found.component.package].version
+  }
+
   claim every at, found in copies {
     shipped.histories.get(found.component.package) is some(past)
       and result[at].verdict == verdict.judge(
@@ -102,6 +140,7 @@ pub fn Basis.status(self) -> Status {
   claim if self is :findings(findings) {
     result.is_closed == (every it in findings { it.verdict is :fixed(_) | :outside_ranges })
       and (result is :unknown) == (any it in findings { it.verdict is :unknown(_) })
+      and (result is :not_affected) == (every it in findings { it.verdict is :outside_ranges })
   }
 
   match self {
