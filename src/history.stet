@@ -1,7 +1,7 @@
 // Picks out the events in a package's history that bear on one advisory in one copy of the code.
 import ./changelog { Entry, Upload }
 import ./inventory { Component }
-import ./wording { Action, Item, Statement }
+import ./wording { Action, Item, Reversal, Statement }
 
 // The items of one upload that name an advisory or remove a patch.
 pub data Notes { upload: Upload, items: List<Item> }
@@ -10,7 +10,13 @@ pub data Notes { upload: Upload, items: List<Item> }
 pub type History = readable(List<Notes>) | unreadable(problem: Text)
 
 // If an event doesn't name the advisory, it's a drop of just these patches.
-pub data Event { action: Action, upload: Upload, patches: List<Text>, names_advisory: Bool }
+pub data Event {
+  action: Action,
+  upload: Upload,
+  position: Size,  // the upload's, in the history
+  patches: List<Text>,
+  names_advisory: Bool,
+}
 
 type Scope = this_copy | another_copy | ambiguous
 
@@ -18,7 +24,7 @@ pub spec fn adds_patches(event: Event) -> Bool { event.action is :fix | :partial
 
 // The package's own code takes only statements that name no bundle, and a bundled copy only those
 // that name it.
-spec fn is_about(stated: Statement, names: [Text], component: Component) -> Bool {
+pub spec fn is_about(stated: Statement, names: [Text], component: Component) -> Bool {
   stated.advisories.any(id => names.has(id)) and match (stated.bundle, component.bundle) {
     (none, none) => true
     (some(label), some(bundle)) => (component.names.has(label) and not component.has_twin)
@@ -28,13 +34,107 @@ spec fn is_about(stated: Statement, names: [Text], component: Component) -> Bool
 }
 
 pub spec fn is_stated(history: [Notes], names: [Text], component: Component, event: Event) -> Bool {
-  any notes in history {
-    notes.upload == event.upload and any item in notes.items {
-      item.patches == event.patches
-        and item.statement is some(stated)
-        and stated.action == event.action
-        and is_about(stated, names, component)
+  history.get(event.position) is some(notes)
+    and notes.upload == event.upload
+    and any item in notes.items {
+      item.patches == event.patches and states(item, event.action, names, component)
     }
+}
+
+pub spec fn states(item: Item, action: Action, names: [Text], component: Component) -> Bool {
+  item.statement is some(stated) and stated.action == action and is_about(stated, names, component)
+}
+
+spec fn is_for(statement: Statement?, names: [Text]) -> Bool {
+  statement is some(stated) and stated.advisories.any(id => names.has(id))
+}
+
+pub spec fn reverts_advisory(item: Item, names: [Text]) -> Bool {
+  (item.statement is some(stated)
+      and stated.action is :revert | :possible_revert
+      and is_for(stated, names))
+    or any reversal in item.reversals { reversal.advisories.any(id => names.has(id)) }
+}
+
+// An event is no more than its item says.
+spec fn comes_from(event: Event, item: Item, names: [Text], component: Component) -> Bool {
+  match event.action {
+    :fix | :partial_fix | :completion => event.names_advisory
+      and event.patches.size > 0
+      and event.patches == item.patches
+      and states(item, event.action, names, component)
+    :drop => if event.names_advisory {
+      states(item, :drop, names, component)
+    } else {
+      event.patches == item.removed
+    }
+    :revert | :possible_revert => event.names_advisory and reverts_advisory(item, names)
+    :unclear => event.names_advisory
+      and (is_for(item.statement, names) or item.mentions.any(id => names.has(id)))
+  }
+}
+
+// A revert takes the whole fix away, so it stands for whatever else its item says.
+spec fn has_event(events: [Event], position: Int, action: Action) -> Bool {
+  any event in events {
+    event.position == position
+      and event.names_advisory
+      and (event.action == action or event.action is :revert)
+  }
+}
+
+// All that an item says of this advisory and this copy is among the events.
+pub spec fn is_heard(
+  item: Item,
+  position: Int,
+  names: [Text],
+  component: Component,
+  events: [Event],
+) -> Bool {
+  is_stated_here = item.statement is some(stated) and is_about(stated, names, component)
+  has_statement = if item.statement is some(stated) and is_stated_here {
+    is_clear = item.patches.size > 0 or stated.action is :drop | :revert
+    has_event(events, position, if is_clear { stated.action } else { :unclear })
+  } else {
+    is_for(item.statement, names)
+      or not item.mentions.any(id => names.has(id))
+      or has_event(events, position, :unclear)
+  }
+
+  has_removals = is_stated_here or item.removed.size == 0 or any event in events {
+    event.position == position
+      and (event.action is :revert or (event.action is :drop and event.patches == item.removed))
+  }
+
+  has_statement and has_removals and every reversal in item.reversals {
+    if bears_on(reversal, item, names, component) { has_revert(events, position, reversal, names) }
+  }
+}
+
+// A revert's own bullet may place it in this copy, or its item may, or neither places it at all.
+// Under a fix for this copy, it's a part of that fix.
+pub spec fn bears_on(reversal: Reversal, item: Item, names: [Text], component: Component) -> Bool {
+  is_item_here = item.statement is some(stated) and is_about(stated, names, component)
+  is_bullet_here = reversal.statement is some(stated) and is_about(stated, names, component)
+  is_under_fix = is_item_here and item.statement?.action is not some(:drop | :revert)
+  is_left_open =
+    not is_for(reversal.statement, names) and (is_item_here or not is_for(item.statement, names))
+  reversal.advisories.any(id => names.has(id))
+    and not is_under_fix
+    and (is_bullet_here or is_left_open)
+}
+
+spec fn has_revert(events: [Event], position: Int, reversal: Reversal, names: [Text]) -> Bool {
+  if reversal.patches.size > 0 {
+    every patch in reversal.patches {
+      any event in events {
+        event.position == position and event.action is :revert and event.patches.has(patch)
+      }
+    }
+  } else {
+    is_explained =
+      not is_for(reversal.statement, names) and reversal.stated_nearby.any(id => names.has(id))
+    is_explained or has_event(events, position, :possible_revert)
   }
 }
 
@@ -63,52 +163,129 @@ pub fn events_for(history: [Notes], names: [Text], component: Component) -> List
     }
   }
 
+  // No event is made up, no item is lost, and the uploads stay in order.
+  claim are_from(result, history, names, component)
+  claim every position, notes in history {
+    every item in notes.items { is_heard(item, position, names, component, result) }
+  }
+
+  claim every at, event in result {
+    every later in at..result.size { event.position <= result[later].position }
+  }
+
   var events = List<Event>()
-  for notes in history {
-    start = events.size
-    for item in notes.items {
-      if not item.reversals.is_empty() {
-        reverts = reverts_in(item, notes.upload, names, component)
-        events.extend(reverts)
+  for position, notes in history { events.append(events_at(position, notes, names, component)) }
+  events
+}
 
-        // A revert takes the whole fix away, so the rest of the item has nothing to add.
-        if reverts.any(it => it.action is :revert) { continue }
-      }
+// This and `events_in` are inline because they run for each advisory on each upload of its package.
+inline fn events_at(
+  position: Size,
+  notes: Notes,
+  names: [Text],
+  component: Component,
+) -> List<Event> {
+  claim every item in notes.items { is_heard(item, position, names, component, result) }
+  claim every event in result {
+    event.position == position
+      and event.upload == notes.upload
+      and any item in notes.items { comes_from(event, item, names, component) }
+  }
 
-      action = action_of(item, names, component)
-      if action is some(named) {
-        events.push(Event {
-          action: named,
-          upload: notes.upload,
-          patches: item.patches,
-          names_advisory: true,
-        })
-      }
+  var events = List<Event>()
+  for item in notes.items {
+    events.append(events_in(item, notes.upload, position, names, component))
+  }
 
-      if not item.removed.is_empty() and action is none | some(:unclear) {
-        events.push(Event {
-          action: :drop,
-          upload: notes.upload,
-          patches: item.removed,
-          names_advisory: false,
-        })
-      }
-    }
+  if events.size > 1 { events.sort_by(event => event.turn()) }
+  events
+}
 
-    if events.size > start + 1 { events[start..].sort_by(event => event.turn()) }
+pub spec fn are_from(
+  events: [Event],
+  history: [Notes],
+  names: [Text],
+  component: Component,
+) -> Bool {
+  every event in events {
+    history.get(event.position) is some(notes)
+      and notes.upload == event.upload
+      and any item in notes.items { comes_from(event, item, names, component) }
+  }
+}
+
+inline fn events_in(
+  item: Item,
+  upload: Upload,
+  position: Size,
+  names: [Text],
+  component: Component,
+) -> List<Event> {
+  claim is_heard(item, position, names, component, result)
+  claim every event in result {
+    event.position == position
+      and event.upload == upload
+      and comes_from(event, item, names, component)
+  }
+
+  var events = List<Event>()
+  if not item.reversals.is_empty() {
+    events = reverts_in(item, upload, position, names, component)
+
+    // A revert takes the whole fix away, so the rest of the item has nothing to add.
+    if events.any(it => it.action is :revert) { return events }
+  }
+
+  action = action_of(item, names, component)
+  if action is some(named) {
+    events.push(Event {
+      action: named,
+      upload,
+      position,
+      patches: item.patches,
+      names_advisory: true,
+    })
+  }
+
+  if not item.removed.is_empty() and action is none | some(:unclear) {
+    events.push(Event {
+      action: :drop,
+      upload,
+      position,
+      patches: item.removed,
+      names_advisory: false,
+    })
   }
 
   events
 }
 
-// The order of one upload's events. A drop of the whole fix comes before a drop of patches, which
-// would hide those from it. Only drops of patches can tie, and they have one effect in any order.
+// Within an upload, a drop of the whole fix comes before a drop of patches, which would hide those
+// from it. Only drops of patches can tie, and they have one effect in any order.
 fn Event.turn(self) -> (Int, Bool, [Text]) {
   (Int(@action), not @names_advisory, if @names_advisory { @patches[..] } else { [] })
 }
 
 // Returns what an item's reverts do to this advisory's fix in this copy.
-fn reverts_in(item: Item, upload: Upload, names: [Text], component: Component) -> List<Event> {
+fn reverts_in(
+  item: Item,
+  upload: Upload,
+  position: Size,
+  names: [Text],
+  component: Component,
+) -> List<Event> {
+  claim every reversal in item.reversals {
+    if bears_on(reversal, item, names, component) { has_revert(result, position, reversal, names) }
+  }
+
+  claim every event in result {
+    event.position == position
+      and event.upload == upload
+      and event.names_advisory
+      and event.action is :revert | :possible_revert
+      and reverts_advisory(item, names)
+  }
+
   opening = about(names, item.statement)
   var undoing = List<Text>(), is_certain = false, is_possible = false
   for reversal in item.reversals {
@@ -135,7 +312,7 @@ fn reverts_in(item: Item, upload: Upload, names: [Text], component: Component) -
   }
 
   // A revert with no patch is kept apart, so that it doesn't end when a neighbor's patch goes.
-  bare = Event { action: :revert, upload, patches: [], names_advisory: true }
+  bare = Event { action: :revert, upload, position, patches: [], names_advisory: true }
   var events = List<Event>()
   if is_certain { events.push(bare) }
   if not undoing.is_empty() { events.push(Event { ..bare, patches: undoing }) }
