@@ -140,17 +140,43 @@ spec fn has_revert(events: [Event], position: Int, reversal: Reversal, names: [T
 
 // `entries` are newest first, as in a change log.
 pub fn notes_of(entries: [Entry], known: Set<Text>) -> List<Notes> {
+  // The history is oldest first, and leaves out only the items that say nothing.
+  claim result
+    == entries.reversed().map(entry => notes_in(entry, known)).filter(notes => notes.items.size > 0)
+
   var history = List<Notes>()
   for entry in reverse entries {
-    items = entry.items.map(item => wording.read(item, known)).filter(item => matters(item))
-    if not items.is_empty() { history.push(Notes { upload: entry.upload, items }) }
+    notes = notes_in(entry, known)
+    if not notes.items.is_empty() { history.push(notes) }
   }
 
   history
 }
 
+fn notes_in(entry: Entry, known: Set<Text>) -> Notes {
+  claim result.upload == entry.upload
+  claim every item in result.items {
+    any bullets in entry.items { item == wording.read(bullets, known) }
+  }
+
+  claim every bullets in entry.items {
+    item = wording.read(bullets, known)
+    result.items.has(item)
+      or (item.statement is none
+        and item.mentions.size == 0
+        and item.removed.size == 0
+        and every reversal in item.reversals { reversal.advisories.size == 0 })
+  }
+
+  items = entry.items.map(item => wording.read(item, known)).filter(item => matters(item))
+  Notes { upload: entry.upload, items }
+}
+
 fn matters(item: Item) -> Bool {
-  item.statement is not none or not item.mentions.is_empty() or not item.removed.is_empty()
+  item.statement is not none
+    or not item.mentions.is_empty()
+    or not item.removed.is_empty()
+    or item.reversals.any(it => not it.advisories.is_empty())
 }
 
 // `names` are the advisory's. An upload is published all at once, so the order in which its items

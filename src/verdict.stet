@@ -1,10 +1,11 @@
 // Judges one copy of the code against one advisory.
 import ./advisory { Range }
 import ./changelog { Upload }
-import ./history { History }
+import ./history { History, Notes }
 import ./inventory { Match, Patch }
 import ./trail { Applied, Revert, Trail }
 import ./version
+import ./wording { Action, Item }
 
 pub type Verdict = outside_ranges | fixed(List<Applied>) | open(Lack) | unknown(Doubt)
 
@@ -107,6 +108,29 @@ pub fn judge(found: Match, names: [Text], past: History, published: [Patch]) -> 
 
   if holding.is_empty() and has_upstream_fix { return :outside_ranges }
   judge_fix(followed, if holding.is_empty() { found.ranges } else { holding }, published)
+}
+
+// A copy isn't fixed after an item that says its fix is partial, dropped or reverted, unless that
+// upload or a later one states a fix or a completion for it.
+pub proof fn no_setback_is_overlooked(
+  found: Match,
+  names: [Text],
+  uploads: List<Notes>,
+  published: [Patch],
+  at: Size,
+  item: Item,
+  setback: Action,
+) {
+  require at < uploads.size, uploads[at].items.has(item), setback is :partial_fix | :drop | :revert
+  require history.states(item, setback, names, found.component)
+  claim if judge(found, names, :readable(uploads), published) is :fixed(_) {
+    any later in at..uploads.size {
+      any other in uploads[later].items {
+        history.states(other, :fix, names, found.component)
+          or history.states(other, :completion, names, found.component)
+      }
+    }
+  }
 }
 
 // Checks what the change log says of a fix against the published package.
