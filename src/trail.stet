@@ -39,6 +39,20 @@ pub spec fn ends_in_doubt(events: [Event]) -> Bool {
   }
 }
 
+// An event adds this patch, and no later one takes it or the whole fix away.
+pub spec fn is_standing(events: [Event], patch: Str) -> Bool {
+  any at, event in events {
+    history.adds_patches(event)
+      and event.patches.has(patch)
+      and every later in at + 1..events.size { not takes_away(events[later], patch) }
+  }
+}
+
+spec fn takes_away(event: Event, patch: Str) -> Bool {
+  event.action is :revert
+    or (event.action is :drop and (event.names_advisory or event.patches.has(patch)))
+}
+
 pub fn follow(events: [Event]) -> Trail {
   // The fix has no patch that an event didn't add, and loses none unless a later event drops some.
   claim every it in result.applied {
@@ -79,12 +93,59 @@ pub fn follow(events: [Event]) -> Trail {
 
   claim if ends_in_doubt(events) { result.stage is :possibly_reverted(_) }
 
+  // The fix is just the patches that still stand.
+  claim every patch: Text { result.has_patch(patch) == is_standing(events, patch) }
+
   var trail = Trail {}
-  for event in events { trail.step(event) }
+  for at, event in events {
+    invariant every patch: Text { trail.has_patch(patch) == is_standing(events[..at], patch) }
+
+    invariant every earlier in events[..at] {
+      every patch in earlier.patches {
+        if earlier.action is :revert and not is_added(events, patch) {
+          any revert in trail.reverts { revert.patch == patch }
+        }
+      }
+    }
+
+    prove every patch in event.patches {
+      if trail.has_patch(patch) { is_added(events, patch) }
+    }
+
+    trail.step(event)
+    prove every patch: Text {
+      trail.has_patch(patch) == is_standing(events[..at + 1], patch)
+    } by {
+      stands_after(events, at, patch)
+    }
+  }
+
   trail
 }
 
+proof fn stands_after(events: [Event], at: Int, patch: Str) {
+  require 0 <= at < events.size
+  claim is_standing(events[..at + 1], patch)
+    == stands(is_standing(events[..at], patch), events[at], patch)
+}
+
+spec fn stands(stood: Bool, event: Event, patch: Str) -> Bool {
+  (history.adds_patches(event) and event.patches.has(patch))
+    or (stood and not takes_away(event, patch))
+}
+
 fn Trail.step(edit self, event: Event) {
+  claim (old @reverts).is_prefix_of(@reverts)
+  claim every patch in event.patches {
+    if event.action is :revert and not (old self).has_patch(patch) {
+      any revert in @reverts { revert.patch == patch }
+    }
+  }
+
+  claim every patch: Text {
+    @has_patch(patch) == stands((old self).has_patch(patch), event, patch)
+  }
+
   upload = event.upload
   match event.action {
     :fix => {

@@ -26,6 +26,30 @@ pub type Doubt =
 // Git's shortest abbreviation of a hash.
 const min_commit_size = 7
 
+// One spelling may be the other's start, if it's no shorter than Git would make it.
+spec fn is_spelling_of(a: [u8], b: [u8]) -> Bool {
+  shared = min(a.size, b.size)
+  (shared >= 7 or a.size == b.size) and a[..shared].equals_no_case_ascii(b[..shared])
+}
+
+spec fn is_carried_by(patch: Patch, commit: Str) -> Bool {
+  any carried in patch.commits { is_spelling_of(carried, commit) }
+}
+
+spec fn has_commits(fix: [Applied], range: Range, published: [Patch]) -> Bool {
+  every commit in range.commits {
+    any patch in published {
+      is_carried_by(patch, commit) and any it in fix { it.patch == patch.name }
+    }
+  }
+}
+
+// A fix answers to the ranges that hold the copy's version, or to all of them if none is known to.
+spec fn answers_to(found: Match, range: Range) -> Bool {
+  upstream = version.read(found.component.upstream else "") else return true
+  range.holds(upstream) or every other in found.ranges { not other.holds(upstream) }
+}
+
 // `names` are the advisory's, and `published` are the patches that the package applies today.
 pub fn judge(found: Match, names: [Text], past: History, published: [Patch]) -> Verdict {
   claim (past is :unreadable(_)) == (result is :unknown(:unreadable_history(_)))
@@ -52,6 +76,13 @@ pub fn judge(found: Match, names: [Text], past: History, published: [Patch]) -> 
           and event.patches.has(it.patch)
           and history.is_stated(uploads, names, found.component, event)
       }
+    }
+  }
+
+  // The fix's own published patches carry every commit that the advisory asks for.
+  claim if result is :fixed(evidence) {
+    every range in found.ranges {
+      if answers_to(found, range) { has_commits(evidence, range, published) }
     }
   }
 
@@ -106,6 +137,10 @@ pub fn judge(found: Match, names: [Text], past: History, published: [Patch]) -> 
       revert.patch is none or (revert.patch is some(patch) and is_published(patch, published))
     })
 
+  prove every range in found.ranges {
+    if answers_to(found, range) { holding.is_empty() or holding.has(range) }
+  }
+
   if holding.is_empty() and has_upstream_fix { return :outside_ranges }
   judge_fix(followed, if holding.is_empty() { found.ranges } else { holding }, published)
 }
@@ -135,6 +170,10 @@ pub proof fn no_setback_is_overlooked(
 
 // Checks what the change log says of a fix against the published package.
 fn judge_fix(followed: Trail, ranges: [Range], published: [Patch]) -> Verdict {
+  claim if result is :fixed(evidence) {
+    every range in ranges { has_commits(evidence, range, published) }
+  }
+
   claim if result is :fixed(_) {
     every revert in followed.reverts {
       every patch in published {
@@ -180,12 +219,18 @@ fn is_published(name: Str, published: [Patch]) -> Bool {
 
 // Only the fix's own patches count, since another may carry the commit into another copy.
 fn carries(followed: Trail, commit: Str, published: [Patch]) -> Bool {
+  claim result == any patch in published {
+    followed.has_patch(patch.name) and is_carried_by(patch, commit)
+  }
+
   published.any(patch => {
     followed.has_patch(patch.name) and patch.commits.any(it => is_same_commit(it, commit))
   })
 }
 
 fn is_same_commit(a: Str, b: Str) -> Bool {
+  claim result == is_spelling_of(a, b)
+
   shared = max(min(a.size, b.size), min_commit_size)
-  a.first_bytes(shared).equals_no_case_ascii(b.first_bytes(shared))
+  a.bytes.first_items(shared).equals_no_case_ascii(b.bytes.first_items(shared))
 }
