@@ -49,6 +49,14 @@ spec fn is_for(statement: Statement?, names: [Text]) -> Bool {
   statement is some(stated) and stated.advisories.any(id => names.has(id))
 }
 
+pub spec fn states_fix(item: Item, names: [Text], component: Component) -> Bool {
+  item.patches.size > 0 and states(item, :fix, names, component)
+}
+
+pub spec fn names_advisory(item: Item, names: [Text]) -> Bool {
+  is_for(item.statement, names) or item.mentions.any(id => names.has(id))
+}
+
 pub spec fn reverts_advisory(item: Item, names: [Text]) -> Bool {
   (item.statement is some(stated)
       and stated.action is :revert | :possible_revert
@@ -70,7 +78,8 @@ spec fn comes_from(event: Event, item: Item, names: [Text], component: Component
     }
     :revert | :possible_revert => event.names_advisory and reverts_advisory(item, names)
     :unclear => event.names_advisory
-      and (is_for(item.statement, names) or item.mentions.any(id => names.has(id)))
+      and names_advisory(item, names)
+      and not states_fix(item, names, component)
   }
 }
 

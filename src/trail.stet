@@ -53,6 +53,41 @@ spec fn takes_away(event: Event, patch: Str) -> Bool {
     or (event.action is :drop and (event.names_advisory or event.patches.has(patch)))
 }
 
+// A fix was stated, or was completed with no setback before that, and there's been none since.
+pub spec fn ends_whole(events: [Event]) -> Bool {
+  any at in 0..events.size { is_whole_from(events, at, events.size) }
+}
+
+spec fn is_whole_from(events: [Event], at: Int, end: Int) -> Bool {
+  0 <= at < end <= events.size
+    and (events[at].action is :fix or (events[at].action is :completion and only_adds(events, at)))
+    and every later, event in events {
+      if at < later < end {
+        event.action is :fix | :completion or is_unrelated(events, event)
+      }
+    }
+}
+
+spec fn only_adds(events: [Event], end: Int) -> Bool {
+  every at, event in events {
+    if at < end { history.adds_patches(event) or is_unrelated(events, event) }
+  }
+}
+
+// It drops only patches that were never part of the fix.
+spec fn is_unrelated(events: [Event], event: Event) -> Bool {
+  event.action is :drop
+    and not event.names_advisory
+    and every patch in event.patches { not is_added(events, patch) }
+}
+
+pub spec fn is_from(revert: Revert, event: Event) -> Bool {
+  event.action is :revert | :possible_revert and match revert.patch {
+    none => event.patches.size == 0
+    some(patch) => event.patches.has(patch)
+  }
+}
+
 pub fn follow(events: [Event]) -> Trail {
   // The fix has no patch that an event didn't add, and loses none unless a later event drops some.
   claim every it in result.applied {
@@ -96,8 +131,27 @@ pub fn follow(events: [Event]) -> Trail {
   // The fix is just the patches that still stand.
   claim every patch: Text { result.has_patch(patch) == is_standing(events, patch) }
 
+  // A whole fix is recognized, and no revert is made up.
+  claim if ends_whole(events) { result.stage is :complete }
+  claim if every event in events { event.action is :drop and not event.names_advisory } {
+    result.stage is :untouched
+  }
+
+  claim if result.stage is :possibly_reverted(_) {
+    any event in events { event.action is :possible_revert }
+  }
+
+  claim every revert in result.reverts {
+    any event in events { is_from(revert, event) }
+  }
+
   var trail = Trail {}
   for at, event in events {
+    invariant if only_adds(events, at) { trail.stage is :untouched | :partial(_) | :complete }
+    invariant every from in 0..at {
+      if is_whole_from(events, from, at) { trail.stage is :complete }
+    }
+
     invariant every patch: Text { trail.has_patch(patch) == is_standing(events[..at], patch) }
 
     invariant every earlier in events[..at] {
@@ -110,6 +164,10 @@ pub fn follow(events: [Event]) -> Trail {
 
     prove every patch in event.patches {
       if trail.has_patch(patch) { is_added(events, patch) }
+    }
+
+    prove if is_unrelated(events, event) {
+      every patch in event.patches { not trail.has_patch(patch) }
     }
 
     trail.step(event)
@@ -135,6 +193,13 @@ spec fn stands(stood: Bool, event: Event, patch: Str) -> Bool {
 }
 
 fn Trail.step(edit self, event: Event) {
+  claim every revert in @reverts { (old @reverts).has(revert) or is_from(revert, event) }
+  claim if event.action is :drop
+      and not event.names_advisory
+      and (every patch in event.patches { not (old self).has_patch(patch) }) {
+    @stage == old @stage
+  }
+
   claim (old @reverts).is_prefix_of(@reverts)
   claim every patch in event.patches {
     if event.action is :revert and not (old self).has_patch(patch) {

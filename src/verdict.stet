@@ -1,7 +1,9 @@
 // Judges one copy of the code against one advisory.
+part proofs/verdict
+
 import ./advisory { Range }
 import ./changelog { Upload }
-import ./history { History, Notes }
+import ./history { Event, History, Notes }
 import ./inventory { Match, Patch }
 import ./trail { Applied, Revert, Trail }
 import ./version
@@ -48,6 +50,47 @@ spec fn has_commits(fix: [Applied], range: Range, published: [Patch]) -> Bool {
 spec fn answers_to(found: Match, range: Range) -> Bool {
   upstream = version.read(found.component.upstream else "") else return true
   range.holds(upstream) or every other in found.ranges { not other.holds(upstream) }
+}
+
+spec fn is_outside(found: Match) -> Bool {
+  version.read(found.component.upstream else "") is some(upstream)
+    and every range in found.ranges { not range.holds(upstream) }
+}
+
+// A revert may still be in force unless it names its patches, and none of them is published.
+spec fn has_live_revert(events: [Event], published: [Patch]) -> Bool {
+  any event in events {
+    event.action is :possible_revert
+      or (event.action is :revert
+        and (event.patches.size == 0 or any patch in published { event.patches.has(patch.name) }))
+  }
+}
+
+// The fix is whole and published, has the commits, and no other published patch reverts it.
+spec fn is_intact(events: [Event], found: Match, published: [Patch]) -> Bool {
+  is_all_published = every event in events {
+    every name in event.patches {
+      if trail.is_standing(events, name) {
+        any patch in published { patch.name == name }
+      }
+    }
+  }
+
+  is_not_undone = every event in events {
+    every patch in published {
+      if event.action is :revert | :possible_revert and event.patches.has(patch.name) {
+        trail.is_standing(events, patch.name)
+      }
+    }
+  }
+
+  trail.ends_whole(events) and is_all_published and is_not_undone and every range in found.ranges {
+    every commit in range.commits {
+      not answers_to(found, range) or any patch in published {
+        trail.is_standing(events, patch.name) and is_carried_by(patch, commit)
+      }
+    }
+  }
 }
 
 // `names` are the advisory's, and `published` are the patches that the package applies today.
@@ -109,6 +152,27 @@ pub fn judge(found: Match, names: [Text], past: History, published: [Patch]) -> 
     not trail.ends_in_doubt(history.events_for(uploads, names, found.component))
   }
 
+  // There's no false alarm over a whole fix that's still published, or over a version that's safe.
+  claim if past is :readable(uploads)
+      and is_intact(history.events_for(uploads, names, found.component), found, published) {
+    result is :fixed(_) or (result is :outside_ranges and is_outside(found))
+  }
+
+  claim if past is :readable(uploads)
+      and is_outside(found)
+      and not has_live_revert(history.events_for(uploads, names, found.component), published) {
+    result is :outside_ranges
+  }
+
+  // An affected copy that no event is about is open.
+  claim if past is :readable(uploads)
+      and version.read(found.component.upstream else "") is not none
+      and not is_outside(found)
+      and trail.follow(history.events_for(uploads, names, found.component))
+        is Trail { stage: :untouched, reverts: [], .. } {
+    result is :open(:no_fix)
+  }
+
   notes = match past {
     :unreadable(problem) => return :unknown(:unreadable_history(problem))
     :readable(notes) => notes
@@ -145,31 +209,21 @@ pub fn judge(found: Match, names: [Text], past: History, published: [Patch]) -> 
   judge_fix(followed, if holding.is_empty() { found.ranges } else { holding }, published)
 }
 
-// A copy isn't fixed after an item that says its fix is partial, dropped or reverted, unless that
-// upload or a later one states a fix or a completion for it.
-pub proof fn no_setback_is_overlooked(
-  found: Match,
-  names: [Text],
-  uploads: List<Notes>,
-  published: [Patch],
-  at: Size,
-  item: Item,
-  setback: Action,
-) {
-  require at < uploads.size, uploads[at].items.has(item), setback is :partial_fix | :drop | :revert
-  require history.states(item, setback, names, found.component)
-  claim if judge(found, names, :readable(uploads), published) is :fixed(_) {
-    any later in at..uploads.size {
-      any other in uploads[later].items {
-        history.states(other, :fix, names, found.component)
-          or history.states(other, :completion, names, found.component)
-      }
-    }
-  }
-}
-
 // Checks what the change log says of a fix against the published package.
 fn judge_fix(followed: Trail, ranges: [Range], published: [Patch]) -> Verdict {
+  claim if followed.stage is :complete
+      and (every it in followed.applied { is_published(it.patch, published) })
+      and (every revert in followed.reverts {
+        every patch in published {
+          if revert.patch == patch.name { followed.has_patch(patch.name) }
+        }
+      })
+      and (every range in ranges {
+        every commit in range.commits { carries(followed, commit, published) }
+      }) {
+    result is :fixed(_)
+  }
+
   claim if result is :fixed(evidence) {
     every range in ranges { has_commits(evidence, range, published) }
   }

@@ -1,0 +1,108 @@
+// What a verdict is proved to be, in terms of the change log's items.
+part of verdict
+
+// A copy isn't fixed after an item that says its fix is partial, dropped or reverted, unless that
+// upload or a later one states a fix or a completion for it.
+pub proof fn no_setback_is_overlooked(
+  found: Match,
+  names: [Text],
+  uploads: List<Notes>,
+  published: [Patch],
+  at: Size,
+  item: Item,
+  setback: Action,
+) {
+  require at < uploads.size, uploads[at].items.has(item), setback is :partial_fix | :drop | :revert
+  require history.states(item, setback, names, found.component)
+  claim if judge(found, names, :readable(uploads), published) is :fixed(_) {
+    any later in at..uploads.size {
+      any other in uploads[later].items {
+        history.states(other, :fix, names, found.component)
+          or history.states(other, :completion, names, found.component)
+      }
+    }
+  }
+}
+
+// A version outside every range is cleared, if no item ties a revert to the advisory.
+pub proof fn safe_version_is_cleared(
+  found: Match,
+  names: [Text],
+  uploads: List<Notes>,
+  published: [Patch],
+) {
+  require is_outside(found)
+  require every notes in uploads {
+    every item in notes.items { not history.reverts_advisory(item, names) }
+  }
+
+  claim judge(found, names, :readable(uploads), published) is :outside_ranges
+}
+
+// An affected copy is open if no item names the advisory.
+pub proof fn silence_leaves_it_open(
+  found: Match,
+  names: [Text],
+  uploads: List<Notes>,
+  published: [Patch],
+) {
+  require version.read(found.component.upstream else "") is not none, not is_outside(found)
+  require every notes in uploads {
+    every item in notes.items {
+      not history.names_advisory(item, names) and not history.reverts_advisory(item, names)
+    }
+  }
+
+  claim judge(found, names, :readable(uploads), published) is :open(:no_fix)
+
+  events = history.events_for(uploads, names, found.component)
+  prove every event in events { event.action is :drop and not event.names_advisory }
+  prove trail.follow(events).reverts.size == 0 by {
+    if trail.follow(events).reverts.first() is some(revert) {
+      prove any event in events { trail.is_from(revert, event) }
+    }
+  }
+}
+
+// An affected copy is fixed if one item says "Fix", and its patches are published and have the
+// commits, whatever the other items do to other advisories and patches.
+pub proof fn plain_fix_is_recognized(
+  found: Match,
+  names: [Text],
+  uploads: List<Notes>,
+  published: [Patch],
+  at: Size,
+  fix: Item,
+) {
+  require not is_outside(found), at < uploads.size, uploads[at].items.has(fix)
+  require history.states_fix(fix, names, found.component)
+  require every name in fix.patches { is_published(name, published) }
+  require every range in found.ranges {
+    every commit in range.commits {
+      any patch in published { fix.patches.has(patch.name) and is_carried_by(patch, commit) }
+    }
+  }
+
+  require every notes in uploads {
+    every item in notes.items {
+      not history.reverts_advisory(item, names)
+        and (item == fix or not history.names_advisory(item, names))
+        and every name in item.removed { not fix.patches.has(name) }
+    }
+  }
+
+  claim judge(found, names, :readable(uploads), published) is :fixed(_)
+
+  events = history.events_for(uploads, names, found.component)
+  prove every event in events {
+    (event.action is :fix and event.patches == fix.patches)
+      or (event.action is :drop
+        and not event.names_advisory
+        and every name in event.patches { not fix.patches.has(name) })
+  }
+
+  prove any event in events { event.action is :fix }
+  prove every name: Text { trail.is_standing(events, name) == fix.patches.has(name) }
+  prove trail.ends_whole(events)
+  prove is_intact(events, found, published)
+}
