@@ -7,6 +7,9 @@ import ./verdict { Doubt, Lack }
 pub fn lines(item: Item) -> List<Text> {
   // No status is given without a reason.
   claim result.size > 0
+  claim if item.basis is :findings(findings) {
+    every finding in findings { result.has("{place(finding)}: {reason_for(finding)}") }
+  }
 
   match item.basis {
     :withdrawn(reason) => ["withdrawn on {item.advisory.changed}: {reason}"]

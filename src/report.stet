@@ -52,6 +52,7 @@ pub fn assess(release: Str, advisories: Advisories, contents: Contents) -> Repor
   // Each advisory has one item, and so one status.
   claim result.items.size == advisories.by_id.size
   claim every at, item in result.items { identical(item.advisory, advisories.by_id.values()[at]) }
+  claim result.items.all_distinct(item => item.advisory.id.lower_ascii())
   claim result.release == release
   claim every item in result.items { item.basis == basis_for(item.advisory, contents) }
 
@@ -161,6 +162,13 @@ pub fn Item.age_in_days(self, today: time.Date) -> Int {
 
 // Returns the items that have this status, oldest first.
 pub fn Report.with_status(self, status: Status) -> List<Item> {
+  // No item is lost or repeated, or is listed under another status.
+  claim every item in @items {
+    result.count_of(item) == if item.basis.status() == status { @items.count_of(item) } else { 0 }
+  }
+
+  claim every item in result { @items.has(item) }
+
   @items
     .filter(item => item.basis.status() == status)
     .sorted_by(item => (item.advisory.published, item.advisory.id[..]))

@@ -5,25 +5,65 @@ import ./evidence
 import ./report { Item, Report, Status }
 
 pub fn render(reports: [Report], today: time.Date) -> Text {
-  reports.map(it => section(it, today)).join("\n")
+  // Each release has one section, and a blank line comes between two.
+  claim if reports.size > 0 {
+    result.bytes
+      == section(reports[0], today).bytes
+        + reports[1..].flat_map(it => ['\n'] + section(it, today).bytes)
+  }
+
+  var text = section(reports.first() else return "", today)
+  for it in reports[1..] { text.add("\n{section(it, today)}") }
+  text
 }
 
 fn section(release: Report, today: time.Date) -> Text {
-  var counts = List<Text>(), body = ""
-  for status in Status.all {
-    items = release.with_status(status)
-    counts.push("{items.size} {status.label}")
-    if not items.is_empty() { body.add("\n  {status.label}\n") }
-    for item in items {
-      body.add(line(4, heading(item, today)))
-      for reason in evidence.lines(item) { body.add(line(6, reason)) }
-    }
-  }
+  // After its first line, it's one group for each status, of just the items that have that status.
+  claim result.bytes
+    == tally(release).bytes
+      + Status.all.flat_map(status => group(status, release.with_status(status), today).bytes)
 
-  line(0, "{release.release}: {counts.join(", ")}") + body
+  var text = tally(release)
+  for status in Status.all { text.add(group(status, release.with_status(status), today)) }
+  text
+}
+
+fn tally(release: Report) -> Text {
+  counts = Status.all.map(
+    status => "{release.items.count(item => item.basis.status() == status)} {status.label}"
+  )
+  line(0, "{release.release}: {counts.join(", ")}")
+}
+
+fn group(status: Status, items: [Item], today: time.Date) -> Text {
+  // Each item is printed once, under the status's label.
+  claim result.bytes
+    == if items.size == 0 {
+      []
+    } else {
+      "\n  {status.label}\n".bytes + items.flat_map(item => entry(item, today).bytes)
+    }
+
+  if items.is_empty() { return "" }
+  var text = "\n  {status.label}\n"
+  for item in items { text.add(entry(item, today)) }
+  text
+}
+
+fn entry(item: Item, today: time.Date) -> Text {
+  // An item is its heading, and then all of its evidence.
+  claim result.bytes
+    == line(4, heading(item, today)).bytes
+      + evidence.lines(item).flat_map(reason => line(6, reason).bytes)
+
+  var text = line(4, heading(item, today))
+  for reason in evidence.lines(item) { text.add(line(6, reason)) }
+  text
 }
 
 fn heading(item: Item, today: time.Date) -> Text {
+  claim result.starts_with(item.advisory.id)
+
   var text = copy item.advisory.id
   if not item.basis.status().is_closed {
     age = item.age_in_days(today)
@@ -45,5 +85,10 @@ fn heading(item: Item, today: time.Date) -> Text {
 
 // The servers' text mustn't be able to forge a line, or to control the terminal.
 fn line(indent: Size, text: Str) -> Text {
+  claim result.size > indent and result.bytes.last() == '\n'
+  claim every at in 0..result.size - 1 { result[at] >= ' ' and (at >= indent or result[at] == ' ') }
+  claim result == "{" ".repeat(indent)}{text}\n"
+    or text.chars.remaining().any(c => c.is_unsafe_to_print())
+
   "{" ".repeat(indent)}{printf.replace_control_chars(text)}\n"
 }
