@@ -25,7 +25,14 @@ Options is cli.Cli { releases as "--release NAME", today as "--today DATE" }
 
 type Failure = usage(Text) | no_report(Text)
 
+// Part of a feed gives no report, and one report is all that's printed besides the help.
+claim before io.write_stdout(_) { feed.read returned _ and io.write_stdout never called }
+claim never uses Stdout except [io.write_stdout, cli.read, cli.report]
+
 fn main() -> u8 {
+  claim if result == 0 { run returned 0 or cli.read<Options> failed _ }
+  claim every run returned code { result == code }
+
   options = cli.read<Options>("fixed") catch e { return cli.report(e) }
   run(options) catch failure {
     match failure {
@@ -37,6 +44,19 @@ fn main() -> u8 {
 
 // Returns the exit code, which is 0 only if every item is closed.
 fn run(options: Options) -> u8 {
+  claim if succeeds {
+    any gather(wanted, day) returned reports {
+      is_all_closed = every it in reports {
+        every item in it.items { item.basis.status() is :fixed | :not_affected | :withdrawn }
+      }
+
+      wanted == options.releases
+        and day == (options.today else day)
+        and io.printed() == text_report.render(reports, day).bytes
+        and result == if is_all_closed { 0 } else { 1 }
+    }
+  }
+
   today = options.today else time.date(Clock.now())
   reports = gather(options.releases, today)
   io.write_stdout(text_report.render(reports, today)) catch e {
@@ -47,6 +67,30 @@ fn run(options: Options) -> u8 {
 }
 
 fn gather(wanted: [Text], today: time.Date) -> List<Report> {
+  claim before choose(listed, names, day) {
+    names == wanted
+      and day == today
+      and any package_server.distribution(_) returned it { listed == it.releases }
+  }
+
+  // Each release is assessed on its own packages and the whole feed, with the server's renames.
+  claim before package_server.contents(_, _, renames, advisories) {
+    (any package_server.distribution(_) returned it { renames.listed == it.renames })
+      and any feed.read(_) returned whole { identical(whole, advisories) }
+  }
+
+  claim before report.assess(name, advisories, contents) {
+    last package_server.contents(_, release, _, whole) returned loaded
+      and release == name
+      and identical(whole, advisories)
+      and identical(loaded, contents)
+  }
+
+  // Each release that was chosen has its report.
+  claim if succeeds {
+    any choose(_, _, _) returned releases { are_reports_on(releases, result) }
+  }
+
   (feed_server, packages) = connect()
   distribution = package_server.distribution(packages) catch e {
     fail Failure.no_report("can't read the list of releases: {e.problem}")
@@ -58,10 +102,21 @@ fn gather(wanted: [Text], today: time.Date) -> List<Report> {
   }
 
   renames = Renames(distribution.renames)
-  releases.map(release => {
+  var reports = List<Report>()
+  for at, release in releases {
+    invariant are_reports_on(releases[..at], reports)
+
     contents = package_server.contents(packages, release.name, renames, advisories)
-    report.assess(release.name, advisories, contents)
-  })
+    reports.push(report.assess(release.name, advisories, contents))
+  }
+
+  reports
+}
+
+spec fn are_reports_on(releases: [Release], reports: [Report]) -> Bool {
+  reports.size == releases.size and every at, it in reports {
+    it.release == releases[at].name and any report.assess(_, _, _) returned made { made == it }
+  }
 }
 
 fn connect() -> (Service, Service) {
@@ -78,6 +133,17 @@ fn service_at(url: Url?, setting: Str) -> Service {
 }
 
 fn choose(releases: [Release], wanted: [Text], today: time.Date) -> List<Release> {
+  claim if succeeds {
+    result.size > 0
+      and result == releases.filter(it => {
+        if wanted.size > 0 {
+          wanted.has(it.name)
+        } else {
+          not (it.supported_until is some(end) and end < today)
+        }
+      })
+  }
+
   if wanted.first_where(name => not releases.any(it => it.name == name)) is some(missing) {
     fail Failure.usage("the package server has no release named {missing}")
   }
