@@ -28,6 +28,11 @@ pub fn history_of(package: Str, version: Str, log: Str) -> List<Entry> {
     result.size > 0 and result[0].upload.package == package and result[0].upload.version == version
   }
 
+  // No older entry is left out.
+  claim if succeeds {
+    parse(log) returns all and result.size <= all.size and result == all[all.size - result.size..]
+  }
+
   var entries = parse(log)
   published = entries.find_where(entry => {
     entry.upload.package == package and entry.upload.version == version

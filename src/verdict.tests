@@ -121,3 +121,39 @@ test "no two items of an upload give another verdict in the other order" {
     }
   }
 }
+
+table Filler | text: Str {
+  colon      | ":"
+  comma      | ","
+  stop       | "."
+  bracket    | " ("
+  wrap       | "\n   "
+  sub_item   | "\n    - Also"
+  with_word  | " with"
+  which      | " which"
+  and_word   | " and"
+  prose      | " for now"
+  patch      | " b.patch"
+  other_id   | " CVE-2"
+  unknown_id | " CVE-99"
+}
+
+// The claims start from what `wording.read` makes of an item, so this starts from its text.
+test "whatever words follow, a copy isn't fixed after its fix is called partial, dropped or reverted" (
+  fillers: List<Filler>,
+) {
+  place = each("", " in bundled zlib", " in the bundled deps/z")
+  tail = fillers.map(it => "{it.text}").join("")
+  component = if place.is_empty() { own_code() } else { bundled() }
+  fixed = "Fix CVE-1{place} with a.patch."
+  expect verdict([fixed], "a b", component) is :fixed(_)
+  for phrase in setbacks {
+    expect verdict([fixed, "{phrase} CVE-1{place}{tail}"], "a b", component) is :open(_)
+      | :unknown(_)
+  }
+}
+
+const setbacks: List<Text> = [
+  "Partly fix", "Partially fix", "Drop the fix for", "Remove the fix for", "Revert the fix for",
+  "DROP THE FIX FOR",
+]

@@ -56,6 +56,16 @@ const punctuation = ascii_set(".:!?")
 
 // `known` has every advisory's id and aliases, in lower case.
 pub fn read(bullets: [Bullet], known: Set<Text>) -> Item {
+  // However an item is worded, each advisory among its words is in its statement or is a mention.
+  claim every word in words_of(bullets.map(bullet => bullet.text[..]).join(" ").lower_ascii()) {
+    every name in word.split('/') {
+      if known.has(name) and not is_patch(word) {
+        result.mentions.has(name)
+          or (result.statement is some(stated) and stated.advisories.has(name))
+      }
+    }
+  }
+
   text = bullets.map(bullet => bullet.text[..]).join(" ")
   lowered = text.lower_ascii()
   words = words_of(lowered)
@@ -120,6 +130,12 @@ fn read_revert(text: Str, known: Set<Text>) -> Statement? {
 fn has_revert(words: [Text]) -> Bool { words.any(word => revert_words.has(word)) }
 
 fn advisories_in(words: [Text], known: Set<Text>) -> List<Text> {
+  claim every word in words {
+    every name in word.split('/') {
+      if known.has(name) and not is_patch(word) { result.has(name) }
+    }
+  }
+
   var advisories = List<Text>()
   for word in words {
     if is_patch(word) { continue }
