@@ -14,6 +14,13 @@ test "a range has its first and last affected versions, but not the fixed one" {
   expect held_by(none, :fixed_in(first)) == "1.1"
 }
 
+test "a range is described by its bounds" {
+  range = Range { project: "zlib", introduced: version_of("1.2"), end: :unfixed }
+  expect range.describe() == "from 1.2"
+  expect Range { ..range, end: :last_affected(version_of("1.3")) }.describe()
+    == "from 1.2 through 1.3"
+}
+
 test "the last change wins, however the id is spelled, and the first gives the age" {
   details = Details { summary: "overflow", aliases: ["GHSA-abcd"], ranges: [] }
   var advisories = Advisories()

@@ -79,3 +79,32 @@ test "no damage makes the reader panic" (position: u16, inserted: Text) {
   at = Int(position) % log.size
   _ = problem_in("{log[..at]}{inserted}{log[at + 1..]}")
 }
+
+table Word  | text: Str {
+  plain     | "Drop"
+  comment   | "#12"
+  editor    | "vim:"
+  dashes    | "--"
+  heading   | "zlib (9) stable;"
+  last_line | "Old Changelog:"
+}
+
+// Some of these words would mean something else at the very start of a line.
+test "every item of every entry is read, in order, however it's wrapped" (
+  uploads: List<List<List<Word>>>,
+) {
+  gap = each(" ", "\n    ", "\n\n\t")
+  written =
+    uploads.map(items => items.map(words => (["Item"[..]] + words.map(it => it.text)).join(gap)))
+  var text = ""
+  for at, items in written {
+    text.add("zlib ({at}) stable; urgency=low\n\n{items.map(item => "  * {item}\n").join("")}\n")
+    text.add(" -- Ann <ann@example.org>  1 March 2020 10:00:00 +0000\n\n")
+  }
+
+  for at in 0..written.size {
+    expect history_of("zlib", "{at}", text)
+        .map(entry => entry.items.map(bullets => bullets[0].text))
+      == written[at..].map(items => items.map(item => item.replace(gap, " ")))
+  }
+}

@@ -31,6 +31,8 @@ fn Servers.change(edit self, id: Str, date: Str, rest: Str) {
   @changes.push("\{\"sequence\": {sequence}, \"id\": \"{id}\", \"date\": \"{date}\", {rest}\}")
 }
 
+fn Servers.clear_feed(edit self) { @changes.clear() }
+
 fn Servers.serve(edit self, path: Str, body: Str) { @documents[path] = body }
 
 fn zlib_before(fixed: Str, summary: Str = "") -> Text {
@@ -197,6 +199,74 @@ test "both addresses are needed" {
   scenarios.run(main, autostart: false, () => {
     expect run_command("") == CommandResult { exit_code: 2, stderr: "fixed: FEED_URL isn't set\n" }
     expect run_command("FEED_URL=nonsense").exit_code == 2
+  })
+}
+
+test "a wrong option gives no report" {
+  with_servers(() => {
+    run = run_command(each("--relase old", "--today tomorrow"))
+    expect run.exit_code == 2 and run.stdout == ""
+  })
+}
+
+// ## Reasons
+
+const troubled_release = `
+  {"packages": [
+    {"name": "half", "version": "1-1", "patches": [{"name": "a.patch"}]},
+    {"name": "lost", "version": "1-1"},
+    {"name": "short", "version": "1-1", "patches": [{"name": "a.patch", "commits": ["1234567"]}]},
+    {"name": "viewer", "version": "1-1", "bundles": [
+      {"project": "zlib", "path": "a"}, {"project": "zlib", "version": "trunk", "path": "b"}
+    ]}
+  ]}
+  `
+
+const troubled_report = """
+  old: 3 open, 2 unknown, 0 fixed, 1 not affected, 0 withdrawn
+
+    open
+      CVE-1, 1 day old
+        half 1-1: open, since the fix in half 1-1 (2026-05-01) is partial
+      CVE-2, 1 day old
+        lost 1-1: open, since a.patch from lost 1-1 (2026-05-01) isn't in the published package
+      CVE-3, 1 day old
+        short 1-1: open, since no patch of the fix carries upstream's commit abcdef0
+
+    unknown
+      CVE-4, 1 day old
+        viewer 1-1, bundled zlib in a: unknown, since its version isn't given
+        viewer 1-1, bundled zlib trunk in b: unknown, since "trunk" isn't a version
+      CVE-5, 1 day old
+        the advisory can't be read: it doesn't say what's affected
+
+    not affected
+      CVE-6
+        no package is or bundles xz or lzma
+
+  """
+
+test "each thing that a copy lacks, or that can't be told of it, is put in words" {
+  affected: [Str] = [
+    `{"project": "half"}`,
+    `{"project": "lost", "last_affected": "1"}`,
+    `{"project": "short", "commits": ["1234567", "abcdef0"]}`,
+    `{"project": "zlib"}`,
+    "",
+    `{"project": "xz"}, {"project": "lzma"}, {"project": "xz"}`,
+  ]
+  with_servers(() => {
+    Peers.clear_feed()
+    for at, ranges in affected {
+      Peers.change("CVE-{at + 1}", "2027-02-28", "\"advisory\": \{\"affected\": [{ranges}]\}")
+    }
+
+    Peers.serve("releases/old", troubled_release)
+    Peers.serve("changelogs/half/1-1", log_of("half", "1", ["Partly fix CVE-1: a.patch"]))
+    Peers.serve("changelogs/lost/1-1", log_of("lost", "1", ["Fix CVE-2: a.patch"]))
+    Peers.serve("changelogs/short/1-1", log_of("short", "1", ["Fix CVE-3: a.patch"]))
+    Peers.serve("changelogs/viewer/1-1", log_of("viewer", "1", ["First upload"]))
+    expect run_command("--release old") == CommandResult { exit_code: 1, stdout: troubled_report }
   })
 }
 

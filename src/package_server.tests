@@ -54,6 +54,11 @@ test "a list of packages that's missing, malformed or empty is unreadable" {
   expect contents_from([web.reply(200, body)]) is :unreadable(_)
 }
 
+test "a patch whose name is only its folder makes the release unreadable" {
+  body = renamed.replace("a.patch", "")
+  expect contents_from([web.reply(200, body)]) is :unreadable("libz has a patch with no name")
+}
+
 test "a release is supported through its last day, and is listed only once" {
   release = Release { name: "lts", supported_until: date("2027-01-08") }
   expect release.is_supported(date("2027-01-08")) and not release.is_supported(date("2027-01-09"))

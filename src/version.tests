@@ -3,8 +3,8 @@ fn of(text: Str) -> Version { read(text) else panic("that's a version") }
 test "versions are in the order that their projects mean" {
   rising = [
     "0~git1", "0", "0.0.1", "0.9", "1.0~git5", "1.0.dev1", "1.0.0-canary.2", "1.0a1", "1.0-beta",
-    "1.0b2", "1.0.0-M1", "1.0~rc1", "1.0-rc2", "1.0rc10", "1.0", "1.0.1", "1.0.2", "1.0.2a",
-    "1.0.2z", "1.0.2za", "1.2", "1.2p1", "1.2p10", "1.9", "1.10", "2024a", "20240101a",
+    "1.0b2", "1.0.0-M1", "1.0pre2", "1.0~rc1", "1.0-rc2", "1.0rc10", "1.0", "1.0.1", "1.0.2",
+    "1.0.2a", "1.0.2z", "1.0.2za", "1.2", "1.2p1", "1.2p10", "1.9", "1.10", "2024a", "20240101a",
     "99999999999999999999999",
   ]
   for i, a in rising {
@@ -27,11 +27,16 @@ test "spellings of one version are equal" {
 test "whatever follows a tilde comes before the release, and after the one before it" (
   numbers: (u8, u8),
 ) {
-  release = "{numbers.0}.{Int(numbers.1) + 1}{each("", ".0", "k", "-rc1")}"
-  word = each("", "a", "b", "m", "x", "beta", "final", "git", "~", "3")
-  prerelease = of("{release}~{word}{each("", "1", ".1", "+git")}")
-  expect prerelease.is_before(of(release))
-  expect of("{numbers.0}.{numbers.1}").is_before(prerelease)
+  earlier = of("{numbers.0}.{numbers.1}")
+  for suffix in ["", ".0", "k", "-rc1"] {
+    release = "{numbers.0}.{Int(numbers.1) + 1}{suffix}"
+    for word in ["", "a", "b", "m", "x", "beta", "pre", "final", "git", "~", "3"] {
+      for ending in ["", "1", ".1", "+git"] {
+        prerelease = of("{release}~{word}{ending}")
+        expect earlier.is_before(prerelease) and prerelease.is_before(of(release))
+      }
+    }
+  }
 }
 
 test "text that isn't a version is refused" {
