@@ -81,6 +81,15 @@ spec fn is_unrelated(events: [Event], event: Event) -> Bool {
     and every patch in event.patches { not is_added(events, patch) }
 }
 
+// A revert that names no patch came before any copied fix, so it's upstream's fix that it's about.
+pub spec fn reverts_upstream(events: [Event]) -> Bool {
+  any at, event in events {
+    event.action is :revert | :possible_revert
+      and event.patches.size == 0
+      and every earlier in 0..at { not history.adds_patches(events[earlier]) }
+  }
+}
+
 pub spec fn is_from(revert: Revert, event: Event) -> Bool {
   event.action is :revert | :possible_revert and match revert.patch {
     none => event.patches.size == 0
@@ -124,6 +133,10 @@ pub fn follow(events: [Event]) -> Trail {
         any revert in result.reverts { revert.patch == patch }
       }
     }
+  }
+
+  claim if reverts_upstream(events) {
+    any revert in result.reverts { revert.patch is none }
   }
 
   claim if ends_in_doubt(events) { result.stage is :possibly_reverted(_) }

@@ -152,6 +152,12 @@ pub fn judge(found: Match, names: [Text], past: History, published: [Patch]) -> 
     not trail.ends_in_doubt(history.events_for(uploads, names, found.component))
   }
 
+  // Once upstream's fix may have been reverted with no patch to show it, no version clears the
+  // copy.
+  claim if result is :outside_ranges and past is :readable(uploads) {
+    not trail.reverts_upstream(history.events_for(uploads, names, found.component))
+  }
+
   // There's no false alarm over a whole fix that's still published, or over a version that's safe.
   claim if past is :readable(uploads)
       and is_intact(history.events_for(uploads, names, found.component), found, published) {
