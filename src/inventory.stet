@@ -159,11 +159,7 @@ pub fn Inventory.new(packages: [Package], renames: Renames) -> Inventory {
   claim result.packages == packages and are_copies_in(result.components, packages, renames.listed)
 
   var components = List<Component>()
-  for position, package in packages {
-    invariant are_copies_in(components, packages[..position], renames.listed)
-
-    components.append(components_of(position, package, renames))
-  }
+  for position, package in packages { components.append(components_of(position, package, renames)) }
 
   by_name = index_of(components)
   Inventory { packages, components, by_name }

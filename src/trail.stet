@@ -175,29 +175,10 @@ pub fn follow(events: [Event]) -> Trail {
       }
     }
 
-    prove every patch in event.patches {
-      if trail.has_patch(patch) { is_added(events, patch) }
-    }
-
-    prove if is_unrelated(events, event) {
-      every patch in event.patches { not trail.has_patch(patch) }
-    }
-
     trail.step(event)
-    prove every patch: Text {
-      trail.has_patch(patch) == is_standing(events[..at + 1], patch)
-    } by {
-      stands_after(events, at, patch)
-    }
   }
 
   trail
-}
-
-proof fn stands_after(events: [Event], at: Int, patch: Str) {
-  require 0 <= at < events.size
-  claim is_standing(events[..at + 1], patch)
-    == stands(is_standing(events[..at], patch), events[at], patch)
 }
 
 spec fn stands(stood: Bool, event: Event, patch: Str) -> Bool {

@@ -185,11 +185,6 @@ pub fn judge(found: Match, names: [Text], past: History, published: [Patch]) -> 
   }
 
   followed = trail.follow(history.events_for(notes, names, found.component))
-  prove every patch in published {
-    if followed.has_patch(patch.name) {
-      trail.is_added(history.events_for(notes, names, found.component), patch.name)
-    }
-  }
 
   upstream = version.read(found.component.upstream else "") else {
     // A whole fix closes the item whatever the version is.

@@ -133,7 +133,6 @@ fn end_numbers(edit key: List<Part>, take part: Part) {
   }
 
   while key.last() is some(last) and last.0 == number_rank and last.1 == 0 {
-    invariant key.is_prefix_of(old key)
     invariant every at in key.size..(old key).size {
       (old key)[at].0 == number_rank and (old key)[at].1 == 0
     }

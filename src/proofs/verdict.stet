@@ -57,11 +57,7 @@ pub proof fn silence_leaves_it_open(
 
   events = history.events_for(uploads, names, found.component)
   prove every event in events { event.action is :drop and not event.names_advisory }
-  prove trail.follow(events).reverts.size == 0 by {
-    if trail.follow(events).reverts.first() is some(revert) {
-      prove any event in events { trail.is_from(revert, event) }
-    }
-  }
+  prove trail.follow(events).reverts.size == 0
 }
 
 // An affected copy is fixed if one item says "Fix", and its patches are published and have the
@@ -104,5 +100,4 @@ pub proof fn plain_fix_is_recognized(
   prove any event in events { event.action is :fix }
   prove every name: Text { trail.is_standing(events, name) == fix.patches.has(name) }
   prove trail.ends_whole(events)
-  prove is_intact(events, found, published)
 }

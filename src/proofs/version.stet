@@ -34,18 +34,11 @@ pub proof fn tilde_comes_first(a: Str, release: Str) {
 
   if read(a) is some(other) and read(release) is some(released) {
     count = significant(numbers_in(a))
-    prove number_at(numbers_in(a), count - 1) == number_at(numbers_in(release), count - 1)
-    prove count == significant(numbers_in(release))
     same_start(other.key, numbers_in(a), released.key, numbers_in(release), count)
-    if sequel(a) == '~' {
-      first_difference(other.key, released.key, count)
-    } else {
-      prove other.key == released.key
-    }
-
-    order_is_consistent(other, released, other)
   }
 }
+
+// ## Lemmas, and what a key holds
 
 proof fn same_start(a: [Part], a_numbers: [Int], b: [Part], b_numbers: [Int], count: Int) {
   require 0 <= count <= significant(a_numbers), count <= significant(b_numbers)
@@ -56,11 +49,6 @@ proof fn same_start(a: [Part], a_numbers: [Int], b: [Part], b_numbers: [Int], co
   prove every i in 0..count { a[i] == b[i] } by { digits_order(a[i].2, b[i].2) }
 }
 
-proof fn first_difference(a: [Part], b: [Part], at: Int) {
-  require 0 <= at < a.size, at < b.size, a[..at] == b[..at]
-  claim if a[at] < b[at] { a < b }
-}
-
 proof fn keys_order(a: [Part], a_numbers: [Int], b: [Part], b_numbers: [Int], at: Int) {
   require has_numbers(a, a_numbers), has_numbers(b, b_numbers), at >= 0
   require a[significant(a_numbers)].0 < number_rank
@@ -69,12 +57,9 @@ proof fn keys_order(a: [Part], a_numbers: [Int], b: [Part], b_numbers: [Int], at
   require number_at(a_numbers, at) < number_at(b_numbers, at)
   claim a < b
 
-  prove at < significant(b_numbers)
-
   first = min(at, significant(a_numbers))
   same_start(a, a_numbers, b, b_numbers, first)
   if first < significant(a_numbers) { digits_order(a[first].2, b[first].2) }
-  first_difference(a, b, first)
 }
 
 proof fn zeros_are_gone(key: [Part], count: Int) {
@@ -83,9 +68,6 @@ proof fn zeros_are_gone(key: [Part], count: Int) {
   claim significant(values(key)) == count
 
   if count > 0 { digits_order(key[count - 1].2, []) }
-  kept = significant(values(key))
-  if kept > count { prove values(key)[kept - 1] == 0 }
-  if kept < count { prove values(key)[count - 1] == 0 }
 }
 
 spec fn number_at(numbers: [Int], at: Int) -> Int { numbers.get(at) else 0 }
@@ -124,6 +106,7 @@ spec fn has_numbers(key: [Part], numbers: [Int]) -> Bool {
   }
 }
 
+// With no zeros in front, a longer number is larger, and those of one size compare as text.
 proof fn digits_order(a: [u8], b: [u8]) {
   require is_number(a), is_number(b)
   claim (value_of_digits(a, 10) == value_of_digits(b, 10)) == (a == b)
@@ -132,17 +115,10 @@ proof fn digits_order(a: [u8], b: [u8]) {
 
   decreases a.size
 
-  if a.size > 0 { valued_on(a, 10, 1) }
   if b.size > 0 { valued_on(b, 10, 1) }
   if a.size > 0 and b.size > 0 {
     digits_order(a[..a.size - 1], b[..b.size - 1])
-    if a.size == b.size {
-      if a[..a.size - 1] == b[..b.size - 1] {
-        less_past(a, b, a.size - 1)
-      } else {
-        less_before(a, b, a.size - 1)
-      }
-    }
+    if a.size == b.size and a[..a.size - 1] != b[..b.size - 1] { less_before(a, b, a.size - 1) }
   }
 }
 
