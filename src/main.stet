@@ -31,6 +31,7 @@ claim never uses Stdout except [io.write_stdout, cli.read, cli.report]
 
 fn main() -> u8 {
   claim if result == 0 { run returned 0 or cli.read<Options> failed _ }
+  claim run called or cli.read<Options> failed _
   claim every run returned code { result == code }
 
   options = cli.read<Options>("fixed") catch e { return cli.report(e) }

@@ -48,6 +48,17 @@ pub spec fn is_standing(events: [Event], patch: Str) -> Bool {
   }
 }
 
+spec fn has_lost_a_part(events: [Event], end: Int) -> Bool {
+  any at, event in events {
+    at < end
+      and event.action is :drop
+      and (any patch in event.patches { is_standing(events[..at], patch) })
+      and every later, other in events {
+        if at < later < end { other.action is not :fix | :completion }
+      }
+  }
+}
+
 spec fn takes_away(event: Event, patch: Str) -> Bool {
   event.action is :revert
     or (event.action is :drop and (event.names_advisory or event.patches.has(patch)))
@@ -144,6 +155,9 @@ pub fn follow(events: [Event]) -> Trail {
   // The fix is just the patches that still stand.
   claim every patch: Text { result.has_patch(patch) == is_standing(events, patch) }
 
+  // Once any of those is taken away, the fix isn't complete until a later event says so.
+  claim if result.stage is :complete { not has_lost_a_part(events, events.size) }
+
   // A whole fix is recognized, and no revert is made up.
   claim if ends_whole(events) { result.stage is :complete }
   claim if every event in events { event.action is :drop and not event.names_advisory } {
@@ -160,6 +174,7 @@ pub fn follow(events: [Event]) -> Trail {
 
   var trail = Trail {}
   for at, event in events {
+    invariant if trail.stage is :complete { not has_lost_a_part(events, at) }
     invariant if only_adds(events, at) { trail.stage is :untouched | :partial(_) | :complete }
     invariant every from in 0..at {
       if is_whole_from(events, from, at) { trail.stage is :complete }
@@ -187,6 +202,10 @@ spec fn stands(stood: Bool, event: Event, patch: Str) -> Bool {
 }
 
 fn Trail.step(edit self, event: Event) {
+  claim if @stage is :complete and event.action is not :fix | :completion {
+    old @stage is :complete and every patch in event.patches { not (old self).has_patch(patch) }
+  }
+
   claim every revert in @reverts { (old @reverts).has(revert) or is_from(revert, event) }
   claim if event.action is :drop
       and not event.names_advisory
