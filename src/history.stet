@@ -209,31 +209,54 @@ pub fn events_for(history: [Notes], names: [Text], component: Component) -> List
   }
 
   var events = List<Event>()
-  for position, notes in history { events.append(events_at(position, notes, names, component)) }
+  for position, notes in history { add_upload(edit events, position, notes, names, component) }
   events
 }
 
-// This and `events_in` are inline because they run for each advisory on each upload of its package.
-inline fn events_at(
+// This and `add_item` are inline because they run for each advisory on each upload of its package.
+inline fn add_upload(
+  edit events: List<Event>,
   position: Size,
   notes: Notes,
   names: [Text],
   component: Component,
-) -> List<Event> {
-  claim every item in notes.items { is_heard(item, position, names, component, result) }
-  claim every event in result {
-    event.position == position
-      and event.upload == notes.upload
-      and any item in notes.items { comes_from(event, item, names, component) }
+) {
+  claim (old events).is_prefix_of(events)
+  claim every item in notes.items { is_heard(item, position, names, component, events) }
+  claim every at, event in events {
+    if at >= (old events).size {
+      event.position == position
+        and event.upload == notes.upload
+        and any item in notes.items { comes_from(event, item, names, component) }
+    }
   }
 
-  var events = List<Event>()
+  start = events.size
   for item in notes.items {
-    events.append(events_in(item, notes.upload, position, names, component))
+    add_item(edit events, item, notes.upload, position, names, component)
   }
 
-  if events.size > 1 { events.sort_by(event => event.turn()) }
-  events
+  spec unsorted = events
+  prove every item in notes.items { is_heard(item, position, names, component, unsorted) }
+  if events.size > start + 1 { events[start..].sort_by(event => event.turn()) }
+  prove every event in unsorted[start..] { events[start..].has(event) }
+  prove every event in unsorted { events.has(event) }
+  prove every item in notes.items { is_heard(item, position, names, component, events) } by {
+    is_still_heard(item, position, names, component, unsorted, events)
+  }
+}
+
+proof fn is_still_heard(
+  item: Item,
+  position: Int,
+  names: [Text],
+  component: Component,
+  before: [Event],
+  after: [Event],
+) {
+  require is_heard(item, position, names, component, before),
+    every event in before { after.has(event) }
+  claim is_heard(item, position, names, component, after)
 }
 
 pub spec fn are_from(
@@ -249,26 +272,29 @@ pub spec fn are_from(
   }
 }
 
-inline fn events_in(
+inline fn add_item(
+  edit events: List<Event>,
   item: Item,
   upload: Upload,
   position: Size,
   names: [Text],
   component: Component,
-) -> List<Event> {
-  claim is_heard(item, position, names, component, result)
-  claim every event in result {
-    event.position == position
-      and event.upload == upload
-      and comes_from(event, item, names, component)
+) {
+  claim (old events).is_prefix_of(events) and is_heard(item, position, names, component, events)
+  claim every at, event in events {
+    if at >= (old events).size {
+      event.position == position
+        and event.upload == upload
+        and comes_from(event, item, names, component)
+    }
   }
 
-  var events = List<Event>()
   if not item.reversals.is_empty() {
-    events = reverts_in(item, upload, position, names, component)
+    reverts = reverts_in(item, upload, position, names, component)
+    events.extend(reverts)
 
     // A revert takes the whole fix away, so the rest of the item has nothing to add.
-    if events.any(it => it.action is :revert) { return events }
+    if reverts.any(it => it.action is :revert) { return }
   }
 
   action = action_of(item, names, component)
@@ -291,8 +317,6 @@ inline fn events_in(
       names_advisory: false,
     })
   }
-
-  events
 }
 
 // Within an upload, a drop of the whole fix comes before a drop of patches, which would hide those
