@@ -237,10 +237,8 @@ inline fn add_upload(
   }
 
   spec unsorted = events
-  prove every item in notes.items { is_heard(item, position, names, component, unsorted) }
   if events.size > start + 1 { events[start..].sort_by(event => event.turn()) }
   prove every event in unsorted[start..] { events[start..].has(event) }
-  prove every event in unsorted { events.has(event) }
   prove every item in notes.items { is_heard(item, position, names, component, events) } by {
     is_still_heard(item, position, names, component, unsorted, events)
   }
