@@ -79,7 +79,10 @@ spec fn comes_from(event: Event, item: Item, names: [Text], component: Component
     :revert | :possible_revert => event.names_advisory and reverts_advisory(item, names)
     :unclear => event.names_advisory
       and names_advisory(item, names)
-      and not states_fix(item, names, component)
+      and not (item.patches.size > 0
+        and item.statement is some(stated)
+        and stated.action is :fix | :partial_fix | :completion
+        and is_about(stated, names, component))
   }
 }
 
