@@ -5,6 +5,10 @@
   now. A fix has every patch that its item names, so undo.patch is taken for one of its own.
 - **Should a newer upstream version end a revert that names no patch?** For now it doesn't, since the
   change log can't show that the revert is gone. So an old one can keep a new version open or unknown.
+- **Should "Complete the fix" close a copy whose log has no earlier part of that fix?** For now it does,
+  since the first part may be upstream's. Only the advisory's `commits` can show that one is missing.
+- **Is 2.0+dfsg~rc1 a prerelease of 2.0?** For now it's 2.0, since all that follows "+dfsg" is taken to
+  be the packager's. So a range that's fixed in 2.0 clears it.
 
 ## Rules that must always hold
 1. Nothing is called fixed unless the whole fix is still in the package that's published.
@@ -40,7 +44,9 @@
 - A package's upstream version leaves out its epoch, its revision and suffixes such as +dfsg, and is
   what follows "really" if it has that.
 - 1.2 equals 1.2.0. A tilde or a prerelease's word, such as beta or rc, comes before the release. Other
-  letters come after it, as in 1.0.2k. An `introduced` of "0" means from the start.
+  letters come after it, as in 1.0.2k, but 1.0~b is a beta. An `introduced` of "0" means from the start.
+- A copied fix has to carry the commits of each range that holds the copy's version, or of all its
+  ranges if none is known to.
 - A copy whose version can't be read is fixed if it has a whole fix, and otherwise unknown.
 - Uploads after the published version don't count. The order of one upload's items doesn't matter.
 - A change log is unreadable if it isn't UTF-8, lacks the published version, or has a line outside the

@@ -97,31 +97,77 @@ later upload says "Fix" or drops the fix. That doesn't apply if the item opens w
 above about that advisory, or the sub-item opens with "Revert the fix for" it.
 
 ## What's proved, and what's tested
-Proved, for all inputs:
-- A copy is called fixed only with at least one patch as evidence. Each of those is in the published
-  package, and comes from a statement about that advisory and that copy, so neither a bundled copy
-  nor the standalone library is closed by a statement about the other.
-- Of the items found for a fix, each patch that one adds is in that evidence, unless a later one drops
-  or reverts something. A copy isn't called fixed if the last that names the advisory is partial, a
-  drop or unclear. Finding all of those items is only tested.
-- A copy is cleared by its version only if that's known, and none of the ranges found for it holds it.
-- Of the reverts found for a copy, none names a published patch if the copy is closed, unless a fix
-  for that copy lists that patch too. Nor is it closed after one that may have reverted the fix, if
-  no later item found states a fix, or drops or reverts something. Finding the reverts is only tested.
-- A release's report has one item for each advisory, and each item has a line of evidence. An item
-  with copies is closed exactly when all that were found are.
-- An active advisory is unknown if the release's packages were unreadable, or the history of any copy
-  that was found.
-- A change replaces one advisory's state, and leaves its age and all others alone.
+The proofs hold for all inputs, in any run that doesn't crash. They start from what the readers make
+of the servers' text: the decoded JSON, a change log's items, and what each item was read to state,
+mention, drop or revert. Those readers are only tested, except where a line below says more.
 
-Only tested:
-- Reading the feed to its end, JSON, change logs and their wording, ordering versions and testing them
-  against a range, matching commits, finding copies through renames and bundles, and printing.
-- That a whole fix is recognized, and what a drop leaves. Both are compared with a model of a package
-  whose patches are applied, dropped and silently lost.
+### Proved
+**The feed**
+- Changes are applied by their numbers from 1, each once, up to at least the one that the first page
+  calls the latest. If one is missing or a page fails, no report is printed.
+- There's one advisory for each id. Its last change gives its state, and its first gives its age. It's
+  withdrawn only for a reason, and an active one has every range, bound and commit that was sent.
+
+**Versions**
+- Versions are in one consistent order. A range holds just what's between its bounds in that order,
+  with its first and last affected versions, and without the fixed one.
+- Dotted numbers compare by value, and zeros at the end don't count. Such numbers with a tilde after
+  them come before the plain release. Where other words and letters go is only tested.
+
+**Finding copies**
+- Every listed package and bundle that an advisory names is judged, through any chain of renames, and
+  no other is. Each has its own version, its own package's history and patches, and all of the ranges
+  that name it. Taking upstream's version out of a package's is only tested.
+
+**History**
+- A package's history is made of all of its logs, in order. It's unreadable exactly when one of them
+  can't be loaded or parsed. Only a 200 answer with a marked end counts as loaded.
+- An advisory that's one of an item's words is always read as stated or as mentioned.
+- Each statement about a copy is taken into account, and so is each mention, dropped patch and revert
+  that bears on it. None is made up. What becomes of a statement that could be about either of two
+  bundles, or has words running on around the bundle's name, is only tested.
+
+**What closes a copy**
+- A fixed copy's evidence is just the patches that statements about that advisory and that copy added,
+  and that nothing later took away. There's at least one, and all are published. They carry every
+  commit of the ranges that hold its version, or of all its ranges if none is known to. So neither a
+  bundled copy nor the standalone library is closed by a statement about the other.
+- It isn't fixed after its fix was called partial, dropped or reverted, or one of its patches was
+  dropped, unless that upload or a later one states a fix or a completion. Nor is it if the last word
+  on it is unclear.
+- It's cleared by its version only if that's known, none of its ranges holds it, and no revert that
+  names no patch came before its first copied fix.
+- It isn't closed while a patch that a revert names is published, unless a fix for that copy lists that
+  patch too. Nor is it after a possible revert that no later fix, drop or revert follows.
+
+**No false alarms,** if the history is readable
+- A copy is closed after "Fix", or after parts and their completion with no setback before it, if its
+  patches are published and carry the commits, and no published patch undoes it. That holds while
+  nothing else in that upload or a later one names the advisory, or drops a patch that the fix has had.
+  If its version is affected, it's called fixed.
+- A version outside every range is not affected if there's no revert, or each names its patches and
+  none of those is published. An affected copy is open if no item names the advisory.
+
+**The report**
+- Each chosen release has a section, and each advisory is printed in it exactly once, under its status,
+  with a line for each copy or else one for the item. No item's text can break a line.
+- An item with copies is closed exactly when all of them are. An active advisory is unknown if the
+  release's packages or any copy's history can't be read, and so is an advisory that can't be read.
+- Once the whole report is written, the exit code is 0 if every item is closed, and otherwise 1. The
+  only other way to exit with 0 is left to the command line's reader, as for `--help`.
+
+### Only tested
+- Decoding JSON, the paths that are asked for, and retries. With simulated faults, a failing server
+  closes nothing.
+- Splitting a change log into items, with generated logs, and reading their phrases and patches' names,
+  with generated wording.
 - That a revert reaches what's read with it and not its neighbors, which is compared with a model of
-  nested sub-items. Which copy it's in, and just which later items settle a possible one.
-- That a failing server closes nothing, with simulated faults.
+  nested sub-items. That it leaves other copies alone, and just which later items settle a possible one.
+- Whether a completion makes a fix whole again after a drop. That's compared with a model of a package
+  whose patches are applied, dropped and silently lost.
+- That the order of one upload's items doesn't matter.
+- The words of each reason, the ages, the counts in a section's first line, the order of items under a
+  status, and exit codes 2 and 3.
 - Size: 35,000 advisories against 40,000 packages take about 4 seconds and 155 MB for each release.
 
 Nothing checks what a patch does. The change log and the server's list of patches are taken at their
