@@ -61,3 +61,8 @@ test upstream_of {
   "2.4+20151223.gitfa8646d.1-2" => "2.4"
   "4.1~deb11u1"                 => "4.1"
 }
+
+test "a repacked prerelease is still one, and a repacked release is no later than it was" {
+  expect of(upstream_of("2.0+dfsg~rc1-1")).is_before(of("2.0"))
+  expect not of("1.2").is_before(of(upstream_of(each("1.2dfsg-1", "1.2.repack-1"))))
+}
