@@ -66,3 +66,19 @@ test "a repacked prerelease is still one, and a repacked release is no later tha
   expect of(upstream_of("2.0+dfsg~rc1-1")).is_before(of("2.0"))
   expect not of("1.2").is_before(of(upstream_of(each("1.2dfsg-1", "1.2.repack-1"))))
 }
+
+test "however a packager marks a repacked source, the version is upstream's" (numbers: (u8, u8)) {
+  release = "{numbers.0}.{numbers.1}"
+  word = each("dfsg", "ds", "repack")
+  for separator in ["+", "~", ".", "-", ""] {
+    for count in ["", "2", ".1", "1+ds"] {
+      mark = "{separator}{word}{count}"
+      expect upstream_of("1:{release}{mark}-1") == release
+      expect upstream_of("{release}{mark}~bpo11+1-1") == release
+      for stage in ["~rc1", "~beta.2", "~a1"] {
+        expect upstream_of("{release}{stage}{mark}-1") == "{release}{stage}"
+        expect upstream_of("{release}{mark}{stage}-1") == "{release}{stage}"
+      }
+    }
+  }
+}
