@@ -7,8 +7,6 @@
   change log can't show that the revert is gone. So an old one can keep a new version open or unknown.
 - **Should "Complete the fix" close a copy whose log has no earlier part of that fix?** For now it does,
   since the first part may be upstream's. Only the advisory's `commits` can show that one is missing.
-- **Is 2.0+dfsg~rc1 a prerelease of 2.0?** For now it's 2.0, since all that follows "+dfsg" is taken to
-  be the packager's. So a range that's fixed in 2.0 clears it.
 
 ## Rules that must always hold
 1. Nothing is called fixed unless the whole fix is still in the package that's published.
@@ -42,7 +40,7 @@
 - All names that renames connect are one project, in every release. So a name that's reused for
   something else can give a false alarm.
 - A package's upstream version leaves out its epoch, its revision and suffixes such as +dfsg, and is
-  what follows "really" if it has that.
+  what follows "really" if it has that. 2.0+dfsg~rc1 is 2.0~rc1.
 - 1.2 equals 1.2.0. A tilde or a prerelease's word, such as beta or rc, comes before the release. Other
   letters come after it, as in 1.0.2k, but 1.0~b is a beta. An `introduced` of "0" means from the start.
 - A copied fix has to carry the commits of each range that holds the copy's version, or of all its

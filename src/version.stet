@@ -19,6 +19,8 @@ const letters = ascii_set_where(c => c is 'a'..='z')
 
 const digits_and_dot = ascii_set("0123456789.")
 
+const repack_marks: List<Text> = ["dfsg", "ds", "repack"]
+
 spec fn spelling(text: Str) -> [u8] {
   lowered = text.lower_ascii().bytes
   if lowered.first() == 'v' { lowered[1..] } else { lowered }
@@ -169,13 +171,14 @@ table prerelease_stage(word: Str, is_marked: Bool) -> Int? {
 
 // Returns the upstream version that a package holds: 1.2.11 for 1:1.2.11+dfsg-2+lts1, and 1.2 for
 // 1.3+really1.2-1, which is how a distribution goes back to an older version.
-pub fn upstream_of(package_version: Str) -> Str {
+pub fn upstream_of(package_version: Str) -> Text {
   (first, after_epoch) = package_version.cut(':')
-  var upstream = (after_epoch else first).cut_last('-').0
-  while upstream.cut_text("really").1 is some(actual) { upstream = actual.trim_chars(separators) }
-  for suffix in [".dfsg", "~dfsg", "-dfsg", ".ds", "~ds", "~deb", "~bpo", "~lts"] {
-    upstream = upstream.cut_text(suffix).0
-  }
+  var source = (after_epoch else first).cut_last('-').0
+  while source.cut_text("really").1 is some(actual) { source = actual.trim_chars(separators) }
+
+  unmarked = without_repack_marks(source)
+  var upstream = unmarked[..]
+  for suffix in ["~deb", "~bpo", "~lts"] { upstream = upstream.cut_text(suffix).0 }
 
   // What follows a plus is the packager's, such as a snapshot's date, unless it's a build number.
   for at in 1..upstream.size {
@@ -185,6 +188,21 @@ pub fn upstream_of(package_version: Str) -> Str {
   }
 
   upstream
+}
+
+// All that follows a mark such as +dfsg is the packager's, but for the ~rc1 of 2.0+dfsg2~rc1.
+fn without_repack_marks(take text: Text) -> Text {
+  for at in reverse 1..text.size {
+    rest = text.slice(at, text.size) else continue
+    if not repack_marks.any(mark => rest.starts_with(mark)) or text[at - 1].is_letter() { continue }
+
+    after = text[text.skip(text.skip(at, letters), digits_and_dot)..]
+    is_prerelease = after.strip_prefix("~") is some(stage)
+      and prerelease_stage(stage[..stage.skip(0, letters)].lower_ascii(), true) is not none
+    text = "{text[..at].trim_chars(separators)}{if is_prerelease { after } else { "" }}"
+  }
+
+  text
 }
 
 // This is the 9 of 11.0.2+9. A date has eight digits.
