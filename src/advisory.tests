@@ -38,3 +38,9 @@ test "the last change wins, however the id is spelled, and the first gives the a
   expect (only.published, only.changed) == (date("2026-01-01"), date("2026-03-01"))
   expect only.names() == ["cve-1", "ghsa-abcd"]
 }
+
+test "a build's number doesn't take a release out of its range" {
+  range = Range { project: "openjdk", introduced: none, end: :fixed_in(version_of("17.0.1")) }
+  expect range.holds(version_of("17+35"))
+  expect Range { ..range, end: :last_affected(version_of("11.0.2")) }.holds(version_of("11.0.2+9"))
+}
