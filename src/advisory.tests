@@ -44,3 +44,29 @@ test "a build's number doesn't take a release out of its range" {
   expect range.holds(version_of("17+35"))
   expect Range { ..range, end: :last_affected(version_of("11.0.2")) }.holds(version_of("11.0.2+9"))
 }
+
+type Digit = Int where 0 <= it <= 2
+
+test "a range between releases holds every build of just the releases that it holds" (
+  numbers: (List<Digit>, List<Digit>),
+  build: u16,
+) {
+  release = "1{numbers.0.map(it => ".{it}").join("")}"
+  bound = version_of("1{numbers.1.map(it => ".{it}").join("")}")
+  built = version_of("{release}+{each("", "b", "build.", "dev")}{build}")
+  all = Range { project: "openjdk", introduced: none, end: :unfixed }
+  ranges = [
+    Range { ..all, introduced: bound },
+    Range { ..all, end: :fixed_in(bound) },
+    Range { ..all, end: :last_affected(bound) },
+  ]
+  for range in ranges {
+    expect range.holds(built) == range.holds(version_of(release))
+  }
+}
+
+test "a range that ends at a build tells the builds apart" (last: u8, build: u8) {
+  end = End.last_affected(version_of("17+{last}"))
+  range = Range { project: "openjdk", introduced: none, end }
+  expect range.holds(version_of("17+{build}")) == (build <= last)
+}
