@@ -43,6 +43,7 @@
   what follows "really" if it has that. 2.0+dfsg~rc1 is 2.0~rc1.
 - 1.2 equals 1.2.0. A tilde or a prerelease's word, such as beta or rc, comes before the release. Other
   letters come after it, as in 1.0.2k, but 1.0~b is a beta. An `introduced` of "0" means from the start.
+- A build such as 17+35 comes after 17 and before 17.0.1. A range through 17 has all of its builds.
 - A copied fix has to carry the commits of each range that holds the copy's version, or of all its
   ranges if none is known to.
 - A copy whose version can't be read is fixed if it has a whole fix, and otherwise unknown.

@@ -81,13 +81,13 @@ pub fn Range.holds(self, candidate: Version) -> Bool {
   claim result
     == not ((@introduced is some(first) and candidate.is_before(first))
       or (@end is :fixed_in(fixed) and not candidate.is_before(fixed))
-      or (@end is :last_affected(last) and last.is_before(candidate)))
+      or (@end is :last_affected(last) and last.last_build().is_before(candidate)))
 
   if @introduced is some(first) and candidate.is_before(first) { return false }
   match @end {
     :unfixed => true
     :fixed_in(fixed) => candidate.is_before(fixed)
-    :last_affected(last) => not last.is_before(candidate)
+    :last_affected(last) => not last.last_build().is_before(candidate)
   }
 }
 

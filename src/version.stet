@@ -7,11 +7,13 @@ pub type Version { pub readonly text: Text, key: List<Part> }
 // A rank, then a size and a text. Comparing digits by size first orders numbers of any length.
 type Part = (Int, Int, Text)
 
-// What may follow a shared prefix, from earliest to latest: 1.2rc1 < 1.2 < 1.2k < 1.2.1.
+// What may follow a shared prefix, from earliest to latest: 1.2rc1 < 1.2 < 1.2+9 < 1.2k < 1.2.1.
 const prerelease_rank = 0
 const end_rank = 1
-const word_rank = 2
-const number_rank = 3
+const build_rank = 2
+const last_build_rank = 3
+const word_rank = 4
+const number_rank = 5
 
 const digits = ascii_set("0123456789")
 const separators = ascii_set(".-_+~")
@@ -101,6 +103,7 @@ pub fn read(text: Str) -> Version? {
     } else {
       at += 1
       if not separators.has(plain[start]) { return none }
+      if plain[start] == '+' { end_numbers(edit key, (build_rank, 0, "")) }
 
       // A tilde marks a prerelease, so 2.0~rc1 is 2.0-rc1, and 2.0~git5 comes before both.
       word = plain[at..plain.skip(at, letters)]
@@ -115,6 +118,12 @@ pub fn read(text: Str) -> Version? {
 }
 
 pub fn Version.is_before(self, other: Version) -> Bool { @key < other.key }
+
+// Returns a bound that comes after 11.0.2+9 and every other build of 11.0.2, and before the next
+// release.
+pub fn Version.last_build(self) -> Version {
+  Version { text: @text, key: @key[..@key.size - 1] + [(last_build_rank, 0, "")] }
+}
 
 // A date with a letter, such as 20240101a, isn't a hash.
 fn is_hash(text: Str) -> Bool {
