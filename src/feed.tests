@@ -67,3 +67,9 @@ test "an advisory that can't be evaluated is kept, as unreadable" {
   expect state_of(`"advisory": {}`) == :unreadable("it doesn't say what's affected")
   expect state_of(`"withdrawn": ""`) == :unreadable("its last change has no advisory")
 }
+
+test "a range through 1.2.x doesn't stop at 1.2, and one from 0.0.0 has 0.0~git1" {
+  expect state_with_range(`"last_affected": "1.2.x"`) == :unreadable(`"1.2.x" isn't a version`)
+  expect state_with_range(`"introduced": "0.0.0"`) is :active(details)
+    and details.ranges[0].holds(version_of("0.0~git1"))
+}
