@@ -73,3 +73,16 @@ test "a range through 1.2.x doesn't stop at 1.2, and one from 0.0.0 has 0.0~git1
   expect state_with_range(`"introduced": "0.0.0"`) is :active(details)
     and details.ranges[0].holds(version_of("0.0~git1"))
 }
+
+test "no spelling of a bound makes its range smaller" {
+  zeros = ".0".repeat(each(0..4))
+  expect state_with_range("\"introduced\": \"{each("0", "00", "v0")}{zeros}\", \"fixed\": \"2\"")
+    == state_with_range(`"fixed": "2"`)
+
+  // A wildcard stands for many versions, so it has no place in their order.
+  for field in ["introduced", "fixed", "last_affected"] {
+    for wildcard in ["x", "X", "*", "x.x", "x-dev"] {
+      expect state_with_range("\"{field}\": \"1{zeros}.{wildcard}\"") is :unreadable(_)
+    }
+  }
+}
