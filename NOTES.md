@@ -42,7 +42,8 @@
 - A package's upstream version leaves out its epoch, its revision and suffixes such as +dfsg, and is
   what follows "really" if it has that. 2.0+dfsg~rc1 is 2.0~rc1.
 - 1.2 equals 1.2.0. A tilde or a prerelease's word, such as beta or rc, comes before the release. Other
-  letters come after it, as in 1.0.2k, but 1.0~b is a beta. An `introduced` of "0" means from the start.
+  letters come after it, as in 1.0.2k, but 1.0~b is a beta. A wildcard such as 1.2.x isn't a version.
+- An `introduced` of 0, or of 0.0.0, means from the start.
 - A build such as 17+35 comes after 17 and before 17.0.1. A range through 17 has all of its builds.
 - A copied fix has to carry the commits of each range that holds the copy's version, or of all its
   ranges if none is known to.

@@ -117,7 +117,8 @@ spec fn is_bound(given: Text?, bound: Version) -> Bool {
 // The range has just the bounds that were given, and holds its own first version.
 spec fn is_read_as(given: Affected, range: Range) -> Bool {
   has_start = match range.introduced {
-    none => given.introduced is none | some("0")
+    none => given.introduced is none
+      or (given.introduced is some(text) and version.read(text) is some(it) and it.is_zero())
     some(first) => is_bound(given.introduced, first) and range.holds(first)
   }
 
@@ -133,8 +134,9 @@ spec fn is_read_as(given: Affected, range: Range) -> Bool {
 fn Affected.range(self) -> Range {
   claim if succeeds { is_read_as(self, result) }
 
-  // By custom "0" means from the start, which takes in a version such as 0~git1.
-  introduced = if @introduced == "0" { none } else { bound(@introduced) }
+  // By custom 0 means from the start, which takes in a version such as 0~git1.
+  start = bound(@introduced)
+  introduced = if start is some(it) and it.is_zero() { none } else { start }
   end: End = match (bound(@fixed), bound(@last_affected)) {
     (none, none) => :unfixed
     (some(fixed), none) => :fixed_in(fixed)

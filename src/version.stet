@@ -44,7 +44,7 @@ spec fn numbers_from(text: [u8], at: Int) -> [Int] {
   [value_of_digits(text[at..end], 10)] + numbers_from(text, end)
 }
 
-// Returns none for text that has no place in the order, such as "trunk" or a commit's hash.
+// Returns none for text that has no place in the order, such as "trunk", 1.2.x or a commit's hash.
 pub fn read(text: Str) -> Version? {
   claim if result is some(version) { version.text == text }
 
@@ -99,6 +99,7 @@ pub fn read(text: Str) -> Version? {
       is_numbered = plain.get(at) is some(next) and next.is_digit()
       is_marked = is_numbered or plain.get(start - 1) == '~'
       word = plain[start..at]
+      if word == "x" and plain.get(start - 1) == '.' and not is_numbered { return none }
       if not is_release_label(word) { end_numbers(edit key, word_part(word, is_marked)) }
     } else {
       at += 1
@@ -118,6 +119,8 @@ pub fn read(text: Str) -> Version? {
 }
 
 pub fn Version.is_before(self, other: Version) -> Bool { @key < other.key }
+
+pub fn Version.is_zero(self) -> Bool { @key == [(end_rank, 0, "")] }
 
 // Returns a bound that comes after 11.0.2+9 and every other build of 11.0.2, and before the next
 // release.
