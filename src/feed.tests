@@ -86,3 +86,9 @@ test "no spelling of a bound makes its range smaller" {
     }
   }
 }
+
+test "a second change with the same number isn't skipped" {
+  expect read_pages([page(1, [change(1, "A"), change(1, "B")])]) fails Unreadable {
+    problem: "two changes are numbered 1",
+  }
+}
