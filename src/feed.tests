@@ -92,3 +92,19 @@ test "a second change with the same number isn't skipped" {
     problem: "two changes are numbered 1",
   }
 }
+
+test "wherever pages overlap, the feed is read only if they agree" {
+  all = List.filled_by(5, at => change(at + 1, "CVE-{at + 1}"))
+  first_end = each(1..5)
+  second_start = each(0..first_end)
+  first = page(5, all[..first_end])
+  expect read_pages([first, page(5, all[second_start..])]).by_id.size == 5
+
+  for at in second_start..first_end {
+    for (was, now) in [("CVE", "GHSA"), ("2026", "2027"), ("duplicate", "mistake")] {
+      var other = copy all
+      other[at] = all[at].replace(was, now)
+      expect read_pages([first, page(5, other[second_start..])]) fails Unreadable { .. }
+    }
+  }
+}
