@@ -35,6 +35,7 @@
 - A project that a release doesn't ship is not affected. A release with no packages is unreadable.
 - An advisory is unknown in every release if it has no range, or one that's backward or has a bound
   that isn't a version. A later change can mend it, or bring back one that was withdrawn.
+- A feed that gives two different changes the same number can't be read.
 - Ids and project names are compared without regard to case, and patches' names with it. A leading
   debian/patches/ isn't part of a patch's name. A commit may be shortened to seven characters.
 - All names that renames connect are one project, in every release. So a name that's reused for

@@ -44,33 +44,38 @@ pub fn read(feed: Service) -> Advisories {
 
   claim if succeeds { Service.get_json<Page> never failed }
 
-  var advisories = Advisories(), applied = 0
+  var advisories = Advisories(), applied = List<Record>()
   var page = feed.get_json<Page>("/changes?after=0")
   latest = page.latest
   loop {
-    invariant advisories.changes.size == applied and were_sent_in_order(advisories.changes)
+    invariant advisories.changes.size == applied.size and were_sent_in_order(advisories.changes)
     invariant any Service.get_json<Page>(_, _) returned sent { identical(sent, page) }
 
-    before = applied
+    before = applied.size
     for record in page.changes {
-      invariant advisories.changes.size == applied and were_sent_in_order(advisories.changes)
+      invariant advisories.changes.size == applied.size and were_sent_in_order(advisories.changes)
 
       if record.sequence > page.latest {
         fail Unreadable { problem: "change {record.sequence} comes after the latest one" }
       }
 
-      if record.sequence <= applied { continue }  // Pages may overlap.
-      if record.sequence != applied + 1 { break }
-      advisories.apply(Change { id: record.id.trim(), date: record.date, state: record.state() })
-      applied += 1
+      // Pages may overlap.
+      if applied.get(record.sequence - 1) is some(earlier) {
+        if earlier.change() == record.change() { continue }
+        fail Unreadable { problem: "two changes are numbered {record.sequence}" }
+      }
+
+      if record.sequence != applied.size + 1 { break }
+      advisories.apply(record.change())
+      applied.push(record)
     }
 
-    if applied >= latest { return advisories }
-    if applied == before {
-      fail Unreadable { problem: "change {applied + 1} is missing" }
+    if applied.size >= latest { return advisories }
+    if applied.size == before {
+      fail Unreadable { problem: "change {applied.size + 1} is missing" }
     }
 
-    page = feed.get_json<Page>("/changes?after={applied}")
+    page = feed.get_json<Page>("/changes?after={applied.size}")
   }
 }
 
@@ -88,6 +93,8 @@ spec fn has_change(page: Page, sequence: Int, change: Change) -> Bool {
       and change.state == record.state()
   }
 }
+
+fn Record.change(self) -> Change { Change { id: @id.trim(), date: @date, state: @state() } }
 
 fn Record.state(self) -> State {
   // Only a reason withdraws an advisory, and an active one has every range that the feed gave.
