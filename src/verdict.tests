@@ -157,3 +157,9 @@ const setbacks: List<Text> = [
   "Partly fix", "Partially fix", "Drop the fix for", "Remove the fix for", "Revert the fix for",
   "DROP THE FIX FOR",
 ]
+
+test "punctuation hides neither a fix's patch nor a reverted advisory" {
+  expect verdict(["Fix CVE-1 with a.patch and “b.patch”"], "a")
+    is :open(:missing_patch(Applied { patch: "b.patch", .. }))
+  expect verdict([fix_a, "Revert CVE-1’s fix with r.patch"], "a r") is :open(:reverted(_))
+}
