@@ -38,6 +38,8 @@
 - A feed that gives two different changes the same number can't be read.
 - Ids and project names are compared without regard to case, and patches' names with it. A leading
   debian/patches/ isn't part of a patch's name. A commit may be shortened to seven characters.
+- Quotes, brackets, marks of emphasis and any punctuation outside ASCII aren't part of a name in a
+  change log. An id counts in an address or in "CVE-1-related", but not in a file's name.
 - All names that renames connect are one project, in every release. So a name that's reused for
   something else can give a false alarm.
 - A package's upstream version leaves out its epoch, its revision and suffixes such as +dfsg, and is

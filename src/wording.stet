@@ -1,5 +1,6 @@
 // Reads what one item of a change log says about fixes. Only a fixed phrase counts as a statement,
 // because a loose match would take "CVE-1 isn't fixed yet" for a fix.
+import unicode
 import ./changelog { Bullet }
 
 // The items of one upload are taken in this order, so the more doubtful has the last word.
@@ -51,14 +52,16 @@ const bundle_words: List<Text> = ["bundled", "embedded", "vendored"]
 const removal_words: List<Text> = ["drop", "dropped", "remove", "removed", "disable", "disabled"]
 const revert_words: List<Text> = ["revert", "reverts", "reverted", "reverting"]
 
-const word_breaks = ascii_set(" \t,;()[]\"'`")
+const word_breaks = ascii_set(" \t,;()[]<>|\"'`")
 const punctuation = ascii_set(".:!?")
+const emphasis = ascii_set("*_\{\}")
+const id_breaks = ascii_set("/:=&#?+")
 
 // `known` has every advisory's id and aliases, in lower case.
 pub fn read(bullets: [Bullet], known: Set<Text>) -> Item {
   // However an item is worded, each advisory among its words is in its statement or is a mention.
   claim every word in words_of(bullets.map(bullet => bullet.text[..]).join(" ").lower_ascii()) {
-    every name in word.split('/') {
+    every name in possible_ids(word) {
       if known.has(name) and not is_patch(word) {
         result.mentions.has(name)
           or (result.statement is some(stated) and stated.advisories.has(name))
@@ -131,7 +134,7 @@ fn has_revert(words: [Text]) -> Bool { words.any(word => revert_words.has(word))
 
 fn advisories_in(words: [Text], known: Set<Text>) -> List<Text> {
   claim every word in words {
-    every name in word.split('/') {
+    every name in possible_ids(word) {
       if known.has(name) and not is_patch(word) { result.has(name) }
     }
   }
@@ -139,12 +142,30 @@ fn advisories_in(words: [Text], known: Set<Text>) -> List<Text> {
   var advisories = List<Text>()
   for word in words {
     if is_patch(word) { continue }
-    for name in word.split('/') {
+    for name in possible_ids(word) {
       if known.has(name) { advisories.push_unique(name) }
     }
   }
 
   advisories
+}
+
+// An id may have a slash or a colon of its own, or be joined to other text by one.
+fn possible_ids(word: Str) -> List<Str> {
+  claim result.has(word) and every part in word.split('/') { result.has(part) }
+
+  var ids: List<Str> = [word]
+  for part in word.split('/') { ids.push(part) }
+  for part in word.split_in(id_breaks) {
+    ids.push(part)
+
+    // This finds the id in "CVE-1-related".
+    if part.cut_last('-') is (stem, some(ending)) and ending.bytes.all(c => c.is_letter()) {
+      ids.push(stem)
+    }
+  }
+
+  ids
 }
 
 fn patches_in(text: Str) -> List<Text> {
@@ -160,12 +181,23 @@ fn is_patch(word: Str) -> Bool { word.ends_with(".patch") or word.ends_with(".di
 
 pub fn words_of(text: Str) -> List<Text> {
   var words = List<Text>()
-  for part in text.split_in(word_breaks) {
-    word = part.trim_chars(punctuation)
+  for part in unicode.split_where(text, c => is_word_break(c)) {
+    var word = part.trim_chars(punctuation)
+
+    // A patch's name may begin with one of these marks, but it can't end with one.
+    if word.bytes.last() is some(last) and emphasis.has(last) {
+      word = word.trim_chars(emphasis).trim_chars(punctuation)
+    }
+
     if not word.is_empty() { words.push(word) }
   }
 
   words
+}
+
+fn is_word_break(c: Char) -> Bool {
+  if Int(c) < 128 { return word_breaks.has(u8(Int(c))) }
+  c.is_space() or unicode.is_punctuation_or_symbol(c) or unicode.is_default_ignorable(c)
 }
 
 // Reads "PHRASE ID[, ID and ID] [in bundled NAME]" from the start of an item in lower case.
