@@ -108,3 +108,8 @@ test "wherever pages overlap, the feed is read only if they agree" {
     }
   }
 }
+
+test "spaces around an alias don't count, as they don't around an id" {
+  state = state_of(`"advisory": {"aliases": [" GHSA-1 "], "affected": [{"project": "zlib"}]}`)
+  expect state is :active(details) and details.aliases == ["GHSA-1"]
+}
