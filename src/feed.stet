@@ -102,7 +102,7 @@ fn Record.state(self) -> State {
   claim if result is :active(details) {
     @advisory is some(raw)
       and raw.decode<Body>() returns body
-      and details.aliases == body.aliases
+      and details.aliases == body.aliases.map(alias => alias.trim())
       and details.ranges.size == body.affected.size
       and details.ranges.size > 0
       and every at, range in details.ranges { is_read_as(body.affected[at], range) }
@@ -114,7 +114,8 @@ fn Record.state(self) -> State {
   if body.affected.is_empty() { return :unreadable("it doesn't say what's affected") }
 
   ranges = body.affected.map(affected => affected.range()) catch e { return :unreadable(e.problem) }
-  :active(Details { summary: body.summary, aliases: body.aliases, ranges })
+  aliases = body.aliases.map(alias => copy alias.trim())
+  :active(Details { summary: body.summary, aliases, ranges })
 }
 
 spec fn is_bound(given: Text?, bound: Version) -> Bool {
