@@ -163,3 +163,7 @@ test "punctuation hides neither a fix's patch nor a reverted advisory" {
     is :open(:missing_patch(Applied { patch: "b.patch", .. }))
   expect verdict([fix_a, "Revert CVE-1’s fix with r.patch"], "a r") is :open(:reverted(_))
 }
+
+test "a fix that calls itself incomplete is partial" {
+  expect verdict(["Fix CVE-1 with a.patch, which is incomplete."], "a") is :open(:partial(_))
+}
