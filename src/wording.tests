@@ -98,3 +98,22 @@ test "a patch keeps the marks and letters in its own name" {
   name = each("_a.patch", "c++.patch", "Foo::Bar.patch", "--help.patch", "é.patch", "*.patch")
   expect item("Add {name}.").patches == [name]
 }
+
+test "a fix is partial wherever a clause says so, but not if the clause is about something else" {
+  hedge = each("partial", "Incomplete", "not complete", "not yet complete", "in part", "first part")
+  layouts: [Str] = [
+    ": _, a.patch", " with a.patch [_]", " with a.patch. _.", " with a.patch; _", ": a.patch - _",
+  ]
+  for layout in layouts {
+    for lead in ["", "still ", "which is ", "this is only ", "but the fix is "] {
+      expect summary("Fix CVE-1{layout.replace("_", "{lead}{hedge}")}")
+        == "partial_fix cve-1 in own"
+    }
+
+    for other in ["the header is {hedge}", "the last fix was {hedge}", "{hedge} input"] {
+      expect summary("Fix CVE-1{layout.replace("_", other)}") == "fix cve-1 in own"
+    }
+  }
+
+  expect summary("Fix CVE-1: {hedge.replace(" ", "-")}.patch") == "fix cve-1 in own"
+}
