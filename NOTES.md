@@ -54,8 +54,8 @@
 - Uploads after the published version don't count. The order of one upload's items doesn't matter.
 - A change log is unreadable if it isn't UTF-8, lacks the published version, or has a line outside the
   layout. Free text may follow "Old Changelog:" or "Local variables:".
-- "Fix" is taken to state a whole fix, unless the item says "partly" or the like. A fix that names no
-  patch is unknown.
+- "Fix" is taken to state a whole fix, unless the item says "partly" or the like anywhere, or has a
+  clause such as "which is incomplete". A fix that names no patch is unknown.
 - Once a fix's first part is dropped, "Complete the fix" closes it only by bringing that part back.
 - A patch that reverts a fix keeps the item open while it's published, even in a version that upstream
   fixed, unless a later fix lists it among its own patches.

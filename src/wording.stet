@@ -48,6 +48,16 @@ const hedges: List<Text> = [
   "partly", "partially", "partial fix", "(partial", "(incomplete", "part 1",
 ]
 
+// These often describe the defect, so they count only in a clause that has no other words but
+// fillers, such as "which is still incomplete".
+const clause_hedges: List<Text> = ["partial", "incomplete", "not complete", "in part", "first part"]
+
+const fillers: List<Text> = [
+  "a", "but", "fix", "is", "it", "only", "still", "the", "this", "which", "yet",
+]
+
+const clause_breaks = ascii_set(",;:()[]")
+
 const bundle_words: List<Text> = ["bundled", "embedded", "vendored"]
 const removal_words: List<Text> = ["drop", "dropped", "remove", "removed", "disable", "disabled"]
 const revert_words: List<Text> = ["revert", "reverts", "reverted", "reverting"]
@@ -216,8 +226,16 @@ fn read_statement(text: Str, known: Set<Text>) -> Statement? {
   advisories = ids.filter(id => known.has(id))
   if advisories.is_empty() { return none }
 
-  is_hedged = action is :fix and hedges.any(hedge => text.contains(hedge))
+  is_hedged = action is :fix and has_hedge(text)
   Statement { action: if is_hedged { :partial_fix } else { action }, advisories, bundle }
+}
+
+fn has_hedge(text: Str) -> Bool {
+  if hedges.any(hedge => text.contains(hedge)) { return true }
+  clauses = text.replace(". ", ";").replace(" - ", ";").replace(" + ", ";")
+  clauses.split_in(clause_breaks).any(clause => {
+    clause_hedges.has(words_of(clause).filter(word => not fillers.has(word)).join(" "))
+  })
 }
 
 fn is_like_an_id(word: Str) -> Bool { word.has('-') and word.bytes.any(c => c.is_digit()) }
