@@ -61,3 +61,13 @@ test "a revert remembers the patch that undoes the fix" {
   expect trail_of([fix_a, "Revert the fix for CVE-1"]).reverts.is_empty()
   expect trail_of(["Revert the fix for CVE-1"]).reverts.size == 1
 }
+
+test "one more part doesn't let a completion close a fix that has lost its first" {
+  uploads: [Str] = [
+    "Fix CVE-1: a.patch, b.patch",
+    "Drop a.patch",
+    "Partly fix CVE-1: d.patch",
+    complete_c,
+  ]
+  expect trail_of(uploads).stage is not :complete
+}
