@@ -71,3 +71,25 @@ test "one more part doesn't let a completion close a fix that has lost its first
   ]
   expect trail_of(uploads).stage is not :complete
 }
+
+test "while the rest of a fix stands, only its dropped first part lets a completion close it" {
+  sequels: [Str] = [
+    partly_a,
+    "Complete the fix for CVE-1: a.patch",
+    "Partly fix CVE-1: b.patch",
+    "Partly fix CVE-1: d.patch",
+    complete_c,
+    "Drop c.patch",
+    "Tidy up",
+  ]
+  start = each("Fix CVE-1: a.patch, b.patch", "{partly_a} | {complete_b}")
+  for first in sequels {
+    for second in sequels {
+      for third in sequels {
+        trail = trail_of([start, "Drop a.patch", first, second, third, complete_c])
+        expect (trail.stage is :complete)
+          == [first, second, third].any(it => it.contains("a.patch"))
+      }
+    }
+  }
+}
