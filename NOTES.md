@@ -57,6 +57,7 @@
 - "Fix" is taken to state a whole fix, unless the item says "partly" or the like anywhere, or has a
   clause such as "which is incomplete". A fix that names no patch is unknown.
 - Once a fix's first part is dropped, "Complete the fix" closes it only by bringing that part back.
+  But if nothing is left of that fix, "Partly fix" begins a new one.
 - A patch that reverts a fix keeps the item open while it's published, even in a version that upstream
   fixed, unless a later fix lists it among its own patches.
 - A sub-item that's level with its item's "*" is under it. A tab indents to the next multiple of eight

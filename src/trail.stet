@@ -175,7 +175,10 @@ pub fn follow(events: [Event]) -> Trail {
   var trail = Trail {}
   for at, event in events {
     invariant if trail.stage is :complete { not has_lost_a_part(events, at) }
-    invariant if only_adds(events, at) { trail.stage is :untouched | :partial(_) | :complete }
+    invariant if only_adds(events, at) {
+      trail.lost.size == 0 and trail.stage is :untouched | :partial(_) | :complete
+    }
+
     invariant every from in 0..at {
       if is_whole_from(events, from, at) { trail.stage is :complete }
     }
@@ -232,8 +235,9 @@ fn Trail.step(edit self, event: Event) {
       @stage = :complete
     }
     :partial_fix => {
+      // With nothing left of the old fix, this begins a new one.
+      if @applied.is_empty() { @lost.clear() }
       @add(event)
-      @lost.clear()
       if @stage is not :unclear(_) | :possibly_reverted(_) { @stage = :partial(upload) }
     }
     :completion => {
@@ -262,9 +266,10 @@ fn Trail.step(edit self, event: Event) {
 }
 
 fn Trail.can_complete(self) -> Bool {
+  is_all_back = @lost.all(patch => @has_patch(patch))
   match @stage {
-    :untouched | :partial(_) | :complete | :reduced(_) => true
-    :dropped(_) => not @lost.is_empty() and @lost.all(patch => @has_patch(patch))
+    :untouched | :partial(_) | :complete | :reduced(_) => is_all_back
+    :dropped(_) => is_all_back and not @lost.is_empty()
     :unclear(_) | :possibly_reverted(_) => false
   }
 }
