@@ -181,3 +181,33 @@ test "and so it is for every history of four uploads to one copy" {
     }
   }
 }
+
+// ## Setbacks that fit no copy
+
+// Returns the verdict on viewer's bundled zlib. The standalone library is in another package.
+fn bundle_verdict(uploads: [Str], upstream: Str = "1.2") -> Verdict {
+  viewer = Package {
+    ..release().packages[1],
+    patches: [Patch { name: "a.patch" }, Patch { name: "r.patch" }],
+    bundles: [Bundle { project: "zlib", version: upstream, path: "deps/z" }],
+  }
+
+  var histories = Map<Size, History>()
+  histories[0] = log("Tidy up")
+  histories[1] = :readable(notes_from(uploads))
+  shipped = Shipped {
+    inventory: Inventory([release().packages[0], viewer], Renames([])),
+    histories,
+  }
+
+  :findings([_, bundle]) =
+    assess("lts", advisories(), :listed(shipped)).items[0].basis else panic("there are two copies")
+  bundle.verdict
+}
+
+const bundle_fix = "Fix CVE-1 in bundled zlib with a.patch."
+
+test "a revert needn't name the bundle, if that's the only copy in its package" {
+  expect bundle_verdict([bundle_fix, "Revert the fix for CVE-1 with r.patch."])
+    is :open(:reverted(_))
+}
