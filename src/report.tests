@@ -211,3 +211,19 @@ test "a revert needn't name the bundle, if that's the only copy in its package" 
   expect bundle_verdict([bundle_fix, "Revert the fix for CVE-1 with r.patch."])
     is :open(:reverted(_))
 }
+
+test "a setback that no other copy in the package can take is never lost on a bundle" {
+  label = each("zlib", "deps/z", "deps/z/", "./deps/z", "zlib-1.2", "libz", "copies")
+  subject = each("CVE-1", "CVE-1 in bundled {label}")
+  for phrase in ["Partly fix", "Complete the fix for", "Drop the fix for", "Revert the fix for"] {
+    expect bundle_verdict([bundle_fix, "{phrase} {subject}."]) is :open(_) | :unknown(_)
+    expect bundle_verdict([bundle_fix, "{phrase} {subject}: b.patch"]) is :open(_) | :unknown(_)
+    expect bundle_verdict([bundle_fix, "{phrase} {subject}.", bundle_fix]) is :fixed(_)
+  }
+
+  for heading in ["", "Regressions:\n    - "] {
+    revert = "{heading}Revert the fix for {subject}"
+    expect bundle_verdict(["{revert} with r.patch."], "1.3") is :open(:reverted(_))
+    expect bundle_verdict(["{revert} with gone.patch."], "1.3") is :outside_ranges
+  }
+}
