@@ -71,6 +71,9 @@
   one copy, or its sub-item opens with "Revert the fix for" it "in bundled NAME". If that name fits two
   copies, or other words run on after it, the revert bears on each bundled copy that it could mean,
   and with no patch named it leaves them unknown.
+- A partial fix, completion, drop or revert that fits none of the advisory's copies in its package
+  could mean any of the bundled ones there. So it is if it names no bundle and the advisory isn't about
+  the package's own code, or if it misspells the bundle. "Fix" has to name the bundle to close it.
 - In an item that opens by fixing an advisory, a revert in that copy is a part of the fix.
 - Nothing in the same upload settles a revert that may be the fix, and nor does a later partial fix,
   completion or mention. A published patch that reverts the fix still makes the copy open.

@@ -2,7 +2,7 @@
 import time
 import ./changelog
 import ./history
-import ./inventory { Bundle, Component }
+import ./inventory { Bundle, Component, Match }
 import ./version
 
 pub fn date(text: Str) -> time.Date { time.Date.read(text) else panic("that's a date") }
@@ -26,6 +26,11 @@ pub fn own_code(upstream: Text? = "1.2") -> Component {
 
 pub fn bundled(path: Str = "deps/z", has_twin: Bool = false) -> Component {
   Component { ..own_code(), bundle: Bundle { project: "zlib", version: "1.2", path }, has_twin }
+}
+
+// Returns the copies of an advisory that names both this one and the package's own code.
+pub fn copies_with(component: Component) -> List<Match> {
+  [own_code(), component].map(it => Match { component: it, ranges: [] })
 }
 
 // Returns the text of a change log, with uploads as in `notes_from`.

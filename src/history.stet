@@ -1,6 +1,6 @@
 // Picks out the events in a package's history that bear on one advisory in one copy of the code.
 import ./changelog { Entry, Upload }
-import ./inventory { Component }
+import ./inventory { Component, Match }
 import ./wording { Action, Item, Reversal, Statement }
 
 // The items of one upload that name an advisory or remove a patch.
@@ -191,9 +191,14 @@ fn matters(item: Item) -> Bool {
     or item.reversals.any(it => not it.advisories.is_empty())
 }
 
-// `names` are the advisory's. An upload is published all at once, so the order in which its items
-// were written doesn't count.
-pub fn events_for(history: [Notes], names: [Text], component: Component) -> List<Event> {
+// `names` are the advisory's, and `copies` are all that it names in the release. An upload is
+// published all at once, so the order in which its items were written doesn't count.
+pub fn events_for(
+  history: [Notes],
+  names: [Text],
+  component: Component,
+  copies: [Match],
+) -> List<Event> {
   // Whatever counts toward a fix was stated for this advisory and this copy, and names a patch.
   claim every event in result {
     if adds_patches(event) {
@@ -212,7 +217,10 @@ pub fn events_for(history: [Notes], names: [Text], component: Component) -> List
   }
 
   var events = List<Event>()
-  for position, notes in history { add_upload(edit events, position, notes, names, component) }
+  for position, notes in history {
+    add_upload(edit events, position, notes, names, component, copies)
+  }
+
   events
 }
 
@@ -223,6 +231,7 @@ inline fn add_upload(
   notes: Notes,
   names: [Text],
   component: Component,
+  copies: [Match],
 ) {
   claim (old events).is_prefix_of(events)
   claim every item in notes.items { is_heard(item, position, names, component, events) }
@@ -236,7 +245,7 @@ inline fn add_upload(
 
   start = events.size
   for item in notes.items {
-    add_item(edit events, item, notes.upload, position, names, component)
+    add_item(edit events, item, notes.upload, position, names, component, copies)
   }
 
   spec unsorted = events
@@ -280,6 +289,7 @@ inline fn add_item(
   position: Size,
   names: [Text],
   component: Component,
+  copies: [Match],
 ) {
   claim (old events).is_prefix_of(events) and is_heard(item, position, names, component, events)
   claim every at, event in events {
@@ -291,14 +301,14 @@ inline fn add_item(
   }
 
   if not item.reversals.is_empty() {
-    reverts = reverts_in(item, upload, position, names, component)
+    reverts = reverts_in(item, upload, position, names, component, copies)
     events.extend(reverts)
 
     // A revert takes the whole fix away, so the rest of the item has nothing to add.
     if reverts.any(it => it.action is :revert) { return }
   }
 
-  action = action_of(item, names, component)
+  action = action_of(item, names, component, copies)
   if action is some(named) {
     events.push(Event {
       action: named,
@@ -333,6 +343,7 @@ fn reverts_in(
   position: Size,
   names: [Text],
   component: Component,
+  copies: [Match],
 ) -> List<Event> {
   claim every reversal in item.reversals {
     if bears_on(reversal, item, names, component) { has_revert(result, position, reversal, names) }
@@ -354,10 +365,10 @@ fn reverts_in(
 
     // Under "Fix CVE-1", a revert is a part of that fix, unless it's stated for some other copy.
     if opening is some(stated) and stated.action is not :drop | :revert {
-      if own is none or scope_of(stated, component) is :this_copy { continue }
+      if own is none or scope_of(stated, component, copies) is :this_copy { continue }
     }
 
-    scope = reach_of(own, opening, component)
+    scope = reach_of(own, opening, component, copies)
     if scope is :another_copy { continue }
 
     if not reversal.patches.is_empty() {
@@ -387,17 +398,17 @@ fn about(names: [Text], statement: Statement?) -> Statement? {
 
 // Returns whether a revert is in this copy, given what its own bullet and its item open with. One
 // that names no bundle may be under prose that does, so only the item's statement rules a copy out.
-fn reach_of(own: Statement?, opening: Statement?, component: Component) -> Scope {
+fn reach_of(own: Statement?, opening: Statement?, component: Component, copies: [Match]) -> Scope {
   is_placed = own is some(it) and (it.bundle is not none or component.bundle is none)
   stated = (if is_placed { own } else { opening }) else return :this_copy
-  scope_of(stated, component)
+  scope_of(stated, component, copies)
 }
 
 // Returns what an item says of this advisory's fix in this copy, or none if it's about another.
-fn action_of(item: Item, names: [Text], component: Component) -> Action? {
+fn action_of(item: Item, names: [Text], component: Component, copies: [Match]) -> Action? {
   if item.statement is some(stated) and stated.advisories.any(id => names.has(id)) {
     is_unverifiable = item.patches.is_empty() and stated.action is not :drop | :revert
-    return match scope_of(stated, component) {
+    return match scope_of(stated, component, copies) {
       :another_copy => none
       :ambiguous => :unclear
       :this_copy => if is_unverifiable { :unclear } else { stated.action }
@@ -407,7 +418,21 @@ fn action_of(item: Item, names: [Text], component: Component) -> Action? {
   if item.mentions.any(id => names.has(id)) { :unclear } else { none }
 }
 
-fn scope_of(stated: Statement, component: Component) -> Scope {
+fn scope_of(stated: Statement, component: Component, copies: [Match]) -> Scope {
+  scope = scope_by_label(stated, component)
+  if scope is not :another_copy or component.bundle is none or stated.action is :fix {
+    return scope
+  }
+
+  // A setback would be lost if it were left to another copy, and the package had no such copy.
+  has_other = copies.any(it => {
+    it.component.package == component.package and scope_by_label(stated, it.component) is :this_copy
+  })
+
+  if has_other { :another_copy } else { :ambiguous }
+}
+
+fn scope_by_label(stated: Statement, component: Component) -> Scope {
   label = stated.bundle
     else return if component.bundle is none { :this_copy } else { :another_copy }
   bundle = component.bundle else return :another_copy

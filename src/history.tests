@@ -1,7 +1,7 @@
-import ./helpers { bundled, notes_from, own_code }
+import ./helpers { bundled, copies_with, notes_from, own_code }
 
 fn events(uploads: [Str], component: Component = own_code()) -> Text {
-  events_for(notes_from(uploads), ["cve-1", "ghsa-1"], component)
+  events_for(notes_from(uploads), ["cve-1", "ghsa-1"], component, copies_with(component))
     .map(event => "{event.action.name} {event.upload.version}")
     .join(", ")
 }
@@ -38,7 +38,7 @@ test "prose, or a fix that names no patch, is unclear" {
 
 test "a fix has the patches of all its sub-items, even one that's a revert" {
   notes = notes_from(["Fix CVE-1:\n    - Add a.patch.\n    - Revert the fast path in b.patch."])
-  expect events_for(notes, ["cve-1"], own_code()).map(it => (it.action, it.patches))
+  expect events_for(notes, ["cve-1"], own_code(), []).map(it => (it.action, it.patches))
     == [(:fix, ["a.patch", "b.patch"])]
 }
 

@@ -120,17 +120,19 @@ fn findings_for(names: [Text], details: Details, shipped: Shipped) -> List<Findi
     shipped.histories.get(found.component.package) is some(past)
       and result[at].verdict == verdict.judge(
         found,
+        copies,
         names,
         past,
         shipped.inventory.packages[found.component.package].patches,
       )
   }
 
-  shipped.inventory.matches(details.ranges).map(found => {
+  matches = shipped.inventory.matches(details.ranges)
+  matches.map(found => {
     package = shipped.inventory.packages[found.component.package]
     past = shipped.histories.get(found.component.package)
       else panic("the history of every package that an advisory names has been asked for")
-    outcome = verdict.judge(found, names, past, package.patches)
+    outcome = verdict.judge(found, matches, names, past, package.patches)
     Finding { package: package.name, version: package.version, found, verdict: outcome }
   })
 }

@@ -2,7 +2,7 @@
 // knows what each bullet names and which it's under, and never reads the change log.
 import ./advisory { Range }
 import ./changelog
-import ./helpers { bundled, log_of, own_code, version_of }
+import ./helpers { bundled, copies_with, log_of, own_code, version_of }
 import ./history
 import ./inventory { Component, Match, Patch }
 import ./verdict { Verdict }
@@ -91,7 +91,7 @@ fn judged(id: Id, upstream: Str, uploads: [Str], component: Component = own_code
   range = Range { project: "zlib", introduced: none, end: :fixed_in(version_of("1.3")) }
   published = File.all.filter(it => it.is_published).map(it => Patch { name: "{it.text}" })
   found = Match { component: Component { ..component, upstream }, ranges: [range] }
-  verdict.judge(found, [id.text.lower_ascii()], :readable(notes), published)
+  verdict.judge(found, copies_with(component), [id.text.lower_ascii()], :readable(notes), published)
 }
 
 test "upstream's fix is undone by just the patches that are read with it and a revert" (

@@ -1,7 +1,7 @@
 import ./helpers { notes_from, own_code }
 
 fn trail_of(uploads: [Str]) -> Trail {
-  follow(history.events_for(notes_from(uploads), ["cve-1"], own_code()))
+  follow(history.events_for(notes_from(uploads), ["cve-1"], own_code(), []))
 }
 
 fn after(uploads: [Str]) -> Text {

@@ -93,8 +93,15 @@ spec fn is_intact(events: [Event], found: Match, published: [Patch]) -> Bool {
   }
 }
 
-// `names` are the advisory's, and `published` are the patches that the package applies today.
-pub fn judge(found: Match, names: [Text], past: History, published: [Patch]) -> Verdict {
+// `found` is one of the advisory's `copies`, `names` are the advisory's, and `published` are the
+// patches that the package applies today.
+pub fn judge(
+  found: Match,
+  copies: [Match],
+  names: [Text],
+  past: History,
+  published: [Patch],
+) -> Verdict {
   claim (past is :unreadable(_)) == (result is :unknown(:unreadable_history(_)))
 
   // A fix counts only if each of its patches is in the published package.
@@ -106,7 +113,7 @@ pub fn judge(found: Match, names: [Text], past: History, published: [Patch]) -> 
 
   // The evidence is the whole of a fix that the change log leaves complete.
   claim if result is :fixed(evidence) and past is :readable(uploads) {
-    trail.follow(history.events_for(uploads, names, found.component))
+    trail.follow(history.events_for(uploads, names, found.component, copies))
         is Trail { stage: :complete, applied, .. }
       and applied == evidence
   }
@@ -114,7 +121,7 @@ pub fn judge(found: Match, names: [Text], past: History, published: [Patch]) -> 
   // The evidence is never empty, and is never another advisory's or another copy's.
   claim if result is :fixed(evidence) and past is :readable(uploads) {
     evidence.size > 0 and every it in evidence {
-      any event in history.events_for(uploads, names, found.component) {
+      any event in history.events_for(uploads, names, found.component, copies) {
         history.adds_patches(event)
           and event.patches.has(it.patch)
           and history.is_stated(uploads, names, found.component, event)
@@ -139,34 +146,37 @@ pub fn judge(found: Match, names: [Text], past: History, published: [Patch]) -> 
   // Whatever its version, a copy isn't closed while it publishes a patch that a revert names and no
   // fix lists, nor while a possible revert is unsettled.
   claim if result is :fixed(_) | :outside_ranges and past is :readable(uploads) {
-    every event in history.events_for(uploads, names, found.component) {
+    every event in history.events_for(uploads, names, found.component, copies) {
       every patch in published {
         if event.action is :revert and event.patches.has(patch.name) {
-          trail.is_added(history.events_for(uploads, names, found.component), patch.name)
+          trail.is_added(history.events_for(uploads, names, found.component, copies), patch.name)
         }
       }
     }
   }
 
   claim if result is :fixed(_) | :outside_ranges and past is :readable(uploads) {
-    not trail.ends_in_doubt(history.events_for(uploads, names, found.component))
+    not trail.ends_in_doubt(history.events_for(uploads, names, found.component, copies))
   }
 
   // Once upstream's fix may have been reverted with no patch to show it, no version clears the
   // copy.
   claim if result is :outside_ranges and past is :readable(uploads) {
-    not trail.reverts_upstream(history.events_for(uploads, names, found.component))
+    not trail.reverts_upstream(history.events_for(uploads, names, found.component, copies))
   }
 
   // There's no false alarm over a whole fix that's still published, or over a version that's safe.
   claim if past is :readable(uploads)
-      and is_intact(history.events_for(uploads, names, found.component), found, published) {
+      and is_intact(history.events_for(uploads, names, found.component, copies), found, published) {
     result is :fixed(_) or (result is :outside_ranges and is_outside(found))
   }
 
   claim if past is :readable(uploads)
       and is_outside(found)
-      and not has_live_revert(history.events_for(uploads, names, found.component), published) {
+      and not has_live_revert(
+        history.events_for(uploads, names, found.component, copies),
+        published,
+      ) {
     result is :outside_ranges
   }
 
@@ -174,7 +184,7 @@ pub fn judge(found: Match, names: [Text], past: History, published: [Patch]) -> 
   claim if past is :readable(uploads)
       and version.read(found.component.upstream else "") is not none
       and not is_outside(found)
-      and trail.follow(history.events_for(uploads, names, found.component))
+      and trail.follow(history.events_for(uploads, names, found.component, copies))
         is Trail { stage: :untouched, reverts: [], .. } {
     result is :open(:no_fix)
   }
@@ -184,7 +194,7 @@ pub fn judge(found: Match, names: [Text], past: History, published: [Patch]) -> 
     :readable(notes) => notes
   }
 
-  followed = trail.follow(history.events_for(notes, names, found.component))
+  followed = trail.follow(history.events_for(notes, names, found.component, copies))
 
   upstream = version.read(found.component.upstream else "") else {
     // A whole fix closes the item whatever the version is.

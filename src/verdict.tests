@@ -1,4 +1,4 @@
-import ./helpers { bundled, notes_from, own_code, version_of }
+import ./helpers { bundled, copies_with, notes_from, own_code, version_of }
 import ./inventory { Component }
 
 // The advisory is fixed upstream in 1.3. Each published patch carries a commit named after it.
@@ -11,7 +11,8 @@ fn verdict(
   range = Range { project: "zlib", introduced: none, end: :fixed_in(version_of("1.3")), commits }
   published =
     patches.words().map(name => Patch { name: "{name}.patch", commits: [name.repeat(40)] })
-  judge(Match { component, ranges: [range] }, ["cve-1"], :readable(notes_from(uploads)), published)
+  found = Match { component, ranges: [range] }
+  judge(found, copies_with(component), ["cve-1"], :readable(notes_from(uploads)), published)
 }
 
 const fix_a = "Fix CVE-1: a.patch"
@@ -63,7 +64,7 @@ test "what can't be read is unknown" {
   expect verdict([fix_a, "CVE-1 needs more work"], "a") is :unknown(:unclear_item(_))
   expect verdict([], "", each(own_code(none), own_code("trunk"))) == :unknown(:unreadable_version)
   expect verdict([fix_a], "a", own_code(none)) is :fixed(_)
-  expect judge(Match { component: own_code("9"), ranges: [] }, [], :unreadable("gone"), [])
+  expect judge(Match { component: own_code("9"), ranges: [] }, [], [], :unreadable("gone"), [])
     == :unknown(:unreadable_history("gone"))
 }
 

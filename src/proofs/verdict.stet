@@ -5,6 +5,7 @@ part of verdict
 // upload or a later one states a fix or a completion for it.
 pub proof fn no_setback_is_overlooked(
   found: Match,
+  copies: [Match],
   names: [Text],
   uploads: List<Notes>,
   published: [Patch],
@@ -14,7 +15,7 @@ pub proof fn no_setback_is_overlooked(
 ) {
   require at < uploads.size, uploads[at].items.has(item), setback is :partial_fix | :drop | :revert
   require history.states(item, setback, names, found.component)
-  claim if judge(found, names, :readable(uploads), published) is :fixed(_) {
+  claim if judge(found, copies, names, :readable(uploads), published) is :fixed(_) {
     any later in at..uploads.size {
       any other in uploads[later].items {
         history.states(other, :fix, names, found.component)
@@ -27,6 +28,7 @@ pub proof fn no_setback_is_overlooked(
 // A version outside every range is cleared, if no item ties a revert to the advisory.
 pub proof fn safe_version_is_cleared(
   found: Match,
+  copies: [Match],
   names: [Text],
   uploads: List<Notes>,
   published: [Patch],
@@ -36,12 +38,13 @@ pub proof fn safe_version_is_cleared(
     every item in notes.items { not history.reverts_advisory(item, names) }
   }
 
-  claim judge(found, names, :readable(uploads), published) is :outside_ranges
+  claim judge(found, copies, names, :readable(uploads), published) is :outside_ranges
 }
 
 // An affected copy is open if no item names the advisory.
 pub proof fn silence_leaves_it_open(
   found: Match,
+  copies: [Match],
   names: [Text],
   uploads: List<Notes>,
   published: [Patch],
@@ -53,9 +56,9 @@ pub proof fn silence_leaves_it_open(
     }
   }
 
-  claim judge(found, names, :readable(uploads), published) is :open(:no_fix)
+  claim judge(found, copies, names, :readable(uploads), published) is :open(:no_fix)
 
-  events = history.events_for(uploads, names, found.component)
+  events = history.events_for(uploads, names, found.component, copies)
   prove every event in events { event.action is :drop and not event.names_advisory }
   prove trail.follow(events).reverts.size == 0
 }
@@ -64,6 +67,7 @@ pub proof fn silence_leaves_it_open(
 // commits, whatever the other items do to other advisories and patches.
 pub proof fn plain_fix_is_recognized(
   found: Match,
+  copies: [Match],
   names: [Text],
   uploads: List<Notes>,
   published: [Patch],
@@ -87,9 +91,9 @@ pub proof fn plain_fix_is_recognized(
     }
   }
 
-  claim judge(found, names, :readable(uploads), published) is :fixed(_)
+  claim judge(found, copies, names, :readable(uploads), published) is :fixed(_)
 
-  events = history.events_for(uploads, names, found.component)
+  events = history.events_for(uploads, names, found.component, copies)
   prove every event in events {
     (event.action is :fix and event.patches == fix.patches)
       or (event.action is :drop
