@@ -168,3 +168,9 @@ test "punctuation hides neither a fix's patch nor a reverted advisory" {
 test "a fix that calls itself incomplete is partial" {
   expect verdict(["Fix CVE-1 with a.patch, which is incomplete."], "a") is :open(:partial(_))
 }
+
+test "the patch that undoes a fix may have the name that the fix once had" {
+  uploads: [Str] = [fix_a, "New upstream release", "Revert the fix for CVE-1 with a.patch"]
+  expect verdict(uploads, "a", own_code("1.3")) is :open(:reverted(_))
+  expect verdict(uploads, "", own_code("1.3")) is :outside_ranges
+}
