@@ -27,7 +27,7 @@ spec fn is_dropped_after(events: [Event], at: Int) -> Bool {
   any later in at + 1..events.size { later >= 0 and events[later].action is :drop | :revert }
 }
 
-pub spec fn is_added(events: [Event], patch: Str) -> Bool {
+spec fn is_added(events: [Event], patch: Str) -> Bool {
   any event in events { history.adds_patches(event) and event.patches.has(patch) }
 }
 
@@ -46,6 +46,15 @@ pub spec fn is_standing(events: [Event], patch: Str) -> Bool {
       and event.patches.has(patch)
       and every later in at + 1..events.size { not takes_away(events[later], patch) }
   }
+}
+
+// A revert is done by the patches that it names beside the fix's own, or else by those.
+pub spec fn undoes(events: [Event], at: Int, patch: Str) -> Bool {
+  events.get(at) is some(event)
+    and event.action is :revert
+    and event.patches.has(patch)
+    and (not is_standing(events[..at], patch)
+      or every other in event.patches { is_standing(events[..at], other) })
 }
 
 spec fn has_lost_a_part(events: [Event], end: Int) -> Bool {
@@ -137,10 +146,10 @@ pub fn follow(events: [Event]) -> Trail {
     }
   }
 
-  // A patch that a revert names is remembered for good, unless it's one of a fix's own.
-  claim every event in events {
+  // A patch that undoes the fix is remembered for good.
+  claim every at, event in events {
     every patch in event.patches {
-      if event.action is :revert and not is_added(events, patch) {
+      if undoes(events, at, patch) {
         any revert in result.reverts { revert.patch == patch }
       }
     }
@@ -185,9 +194,9 @@ pub fn follow(events: [Event]) -> Trail {
 
     invariant every patch: Text { trail.has_patch(patch) == is_standing(events[..at], patch) }
 
-    invariant every earlier in events[..at] {
-      every patch in earlier.patches {
-        if earlier.action is :revert and not is_added(events, patch) {
+    invariant every earlier in 0..at {
+      every patch in events[earlier].patches {
+        if undoes(events, earlier, patch) {
           any revert in trail.reverts { revert.patch == patch }
         }
       }
@@ -218,7 +227,9 @@ fn Trail.step(edit self, event: Event) {
 
   claim (old @reverts).is_prefix_of(@reverts)
   claim every patch in event.patches {
-    if event.action is :revert and not (old self).has_patch(patch) {
+    if event.action is :revert
+        and (not (old self).has_patch(patch)
+          or every other in event.patches { (old self).has_patch(other) }) {
       any revert in @reverts { revert.patch == patch }
     }
   }

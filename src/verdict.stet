@@ -66,6 +66,17 @@ spec fn has_live_revert(events: [Event], published: [Patch]) -> Bool {
   }
 }
 
+// A revert takes away every patch of the fix, so one that stands was listed by a later fix.
+spec fn is_undone(events: [Event], published: [Patch]) -> Bool {
+  any at, event in events {
+    any name in event.patches {
+      trail.undoes(events, at, name) and any patch in published {
+        patch.name == name and not trail.is_standing(events, patch.name)
+      }
+    }
+  }
+}
+
 // The fix is whole and published, has the commits, and no other published patch reverts it.
 spec fn is_intact(events: [Event], found: Match, published: [Patch]) -> Bool {
   is_all_published = every event in events {
@@ -143,16 +154,10 @@ pub fn judge(
       and every range in found.ranges { not range.holds(upstream) }
   }
 
-  // Whatever its version, a copy isn't closed while it publishes a patch that a revert names and no
-  // fix lists, nor while a possible revert is unsettled.
+  // Whatever its version, a copy isn't closed while it publishes a patch that undoes the fix and no
+  // later fix lists, nor while a possible revert is unsettled.
   claim if result is :fixed(_) | :outside_ranges and past is :readable(uploads) {
-    every event in history.events_for(uploads, names, found.component, copies) {
-      every patch in published {
-        if event.action is :revert and event.patches.has(patch.name) {
-          trail.is_added(history.events_for(uploads, names, found.component, copies), patch.name)
-        }
-      }
-    }
+    not is_undone(history.events_for(uploads, names, found.component, copies), published)
   }
 
   claim if result is :fixed(_) | :outside_ranges and past is :readable(uploads) {
