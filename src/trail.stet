@@ -318,13 +318,17 @@ fn Trail.drop_all(edit self, upload: Upload) {
   @stage = :dropped(upload)
 }
 
-// A patch that a revert names is either part of the fix, or the one that undoes it.
+// A patch that a revert names is either part of the fix, or the one that undoes it. If it names
+// only the fix's own, any that stays published may have been rewritten to undo it.
 fn Trail.note_reverts(edit self, event: Event) {
   if event.patches.is_empty() and @applied.is_empty() {
     @reverts.push(Revert { patch: none, upload: event.upload })
   }
 
+  names_only_own = event.patches.all(patch => @has_patch(patch))
   for patch in event.patches {
-    if not @has_patch(patch) { @reverts.push(Revert { patch, upload: event.upload }) }
+    if names_only_own or not @has_patch(patch) {
+      @reverts.push(Revert { patch, upload: event.upload })
+    }
   }
 }
