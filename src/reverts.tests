@@ -246,3 +246,10 @@ test "a revert that names a bundle leaves the package's own code alone" {
   item = "{heading}Revert the fix for CVE-1 in bundled zlib{each(" with b.patch.", ".")}"
   expect judged(:first, "1.3", [item]) == :outside_ranges
 }
+
+// ## Finding a revert's patch in the package
+
+test "a revert's patch is found though the log gives a longer path to it" {
+  expect judged(:first, "1.3", ["Revert the fix for CVE-1 with ./debian/patches/b.patch."])
+    is :open(:reverted(_))
+}
