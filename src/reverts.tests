@@ -84,12 +84,18 @@ fn Outline.reverting(self) -> List<List<Point>> {
 fn files_in(reading: [Point]) -> List<File> { reading.filter_map(point => point.file) }
 
 // Both advisories are fixed upstream in 1.3.
-fn judged(id: Id, upstream: Str, uploads: [Str], component: Component = own_code()) -> Verdict {
+fn judged(
+  id: Id,
+  upstream: Str,
+  uploads: [Str],
+  component: Component = own_code(),
+  folder: Str = "",
+) -> Verdict {
   log = log_of("zlib", upstream, uploads)
   entries = changelog.history_of("zlib", "{upstream}-{uploads.size}", log)
   notes = history.notes_of(entries, Set.of(Id.all.map(it => it.text.lower_ascii())))
   range = Range { project: "zlib", introduced: none, end: :fixed_in(version_of("1.3")) }
-  published = File.all.filter(it => it.is_published).map(it => Patch { name: "{it.text}" })
+  published = File.all.filter(it => it.is_published).map(it => Patch { name: "{folder}{it.text}" })
   found = Match { component: Component { ..component, upstream }, ranges: [range] }
   verdict.judge(found, copies_with(component), [id.text.lower_ascii()], :readable(notes), published)
 }
@@ -252,4 +258,22 @@ test "a revert that names a bundle leaves the package's own code alone" {
 test "a revert's patch is found though the log gives a longer path to it" {
   expect judged(:first, "1.3", ["Revert the fix for CVE-1 with ./debian/patches/b.patch."])
     is :open(:reverted(_))
+}
+
+test "it's found if either of its paths is the end of the other, and not otherwise" {
+  folders: [Str] = ["", "all/", "bugfix/all/", "patches/bugfix/all/"]
+  (upstream, restore) =
+    each(("1.3", "Tidy up."), ("1.2", "Restore the fix for CVE-1 with _a.patch."))
+  for folder in folders {
+    later = restore.replace("_", folder)
+    for written in folders {
+      uploads: [Str] = ["Revert the fix for CVE-1 with {written}b.patch.", later]
+      expect judged(:first, upstream, uploads, folder: folder) is :open(:reverted(_))
+    }
+  }
+
+  for other in ["x86/b.patch", "small/b.patch", "all/ab.patch"] {
+    uploads: [Str] = ["Revert the fix for CVE-1 with {other}.", restore.replace("_", "all/")]
+    expect judged(:first, upstream, uploads, folder: "all/") is :fixed(_) | :outside_ranges
+  }
 }
