@@ -60,7 +60,7 @@
   But if nothing is left of that fix, "Partly fix" begins a new one.
 - A patch that reverts a fix keeps the item open while it's published, even in a version that upstream
   fixed, unless a later fix lists it among its own patches. If a revert names only the fix's own patches,
-  those are taken to revert it.
+  those are taken to revert it. Its path may have more or fewer leading folders than the server's.
 - A sub-item that's level with its item's "*" is under it. A tab indents to the next multiple of eight
   columns. A line that begins with "* " starts a new item, however far it's indented.
 - Where a bullet ties a revert to an advisory, the patches of the sub-items under it count too.

@@ -62,7 +62,8 @@ spec fn has_live_revert(events: [Event], published: [Patch]) -> Bool {
   any event in events {
     event.action is :possible_revert
       or (event.action is :revert
-        and (event.patches.size == 0 or any patch in published { event.patches.has(patch.name) }))
+        and (event.patches.size == 0
+          or any name in event.patches { may_be_published(name, published) }))
   }
 }
 
@@ -71,7 +72,7 @@ spec fn is_undone(events: [Event], published: [Patch]) -> Bool {
   any at, event in events {
     any name in event.patches {
       trail.undoes(events, at, name) and any patch in published {
-        patch.name == name and not trail.is_standing(events, patch.name)
+        may_name(name, patch) and not trail.is_standing(events, patch.name)
       }
     }
   }
@@ -89,7 +90,8 @@ spec fn is_intact(events: [Event], found: Match, published: [Patch]) -> Bool {
 
   is_not_undone = every event in events {
     every patch in published {
-      if event.action is :revert | :possible_revert and event.patches.has(patch.name) {
+      if event.action is :revert | :possible_revert
+          and (any name in event.patches { may_name(name, patch) }) {
         trail.is_standing(events, patch.name)
       }
     }
@@ -214,7 +216,7 @@ pub fn judge(
   holding = found.ranges.filter(range => range.holds(upstream))
   has_upstream_fix = followed.stage is not :possibly_reverted(_)
     and not followed.reverts.any(revert => {
-      revert.patch is none or (revert.patch is some(patch) and is_published(patch, published))
+      revert.patch is none or (revert.patch is some(patch) and may_be_published(patch, published))
     })
 
   prove every range in found.ranges {
@@ -231,7 +233,7 @@ fn judge_fix(followed: Trail, ranges: [Range], published: [Patch]) -> Verdict {
       and (every it in followed.applied { is_published(it.patch, published) })
       and (every revert in followed.reverts {
         every patch in published {
-          if revert.patch == patch.name { followed.has_patch(patch.name) }
+          if revert.patch is some(name) and may_name(name, patch) { followed.has_patch(patch.name) }
         }
       })
       and (every range in ranges {
@@ -247,15 +249,14 @@ fn judge_fix(followed: Trail, ranges: [Range], published: [Patch]) -> Verdict {
   claim if result is :fixed(_) {
     every revert in followed.reverts {
       every patch in published {
-        if revert.patch == patch.name { followed.has_patch(patch.name) }
+        if revert.patch is some(name) and may_name(name, patch) { followed.has_patch(patch.name) }
       }
     }
   }
 
   for revert in followed.reverts {
-    if revert.patch is some(patch)
-        and is_published(patch, published)
-        and not followed.has_patch(patch) {
+    if revert.patch is some(name)
+        and published.any(patch => may_name(name, patch) and not followed.has_patch(patch.name)) {
       return :open(:reverted(revert))
     }
   }
@@ -285,6 +286,20 @@ fn judge_fix(followed: Trail, ranges: [Range], published: [Patch]) -> Verdict {
 
 fn is_published(name: Str, published: [Patch]) -> Bool {
   published.any(patch => patch.name == name)
+}
+
+fn may_be_published(name: Str, published: [Patch]) -> Bool {
+  published.any(patch => may_name(name, patch))
+}
+
+// A fix has to give a patch's exact path. A revert needn't, since to miss its patch closes the
+// item.
+fn may_name(name: Str, patch: Patch) -> Bool {
+  name == patch.name or is_tail_of(name, patch.name) or is_tail_of(patch.name, name)
+}
+
+fn is_tail_of(tail: Str, path: Str) -> Bool {
+  path.strip_suffix(tail) is some(folder) and folder.ends_with("/")
 }
 
 // Only the fix's own patches count, since another may carry the commit into another copy.
