@@ -277,3 +277,14 @@ test "it's found if either of its paths is the end of the other, and not otherwi
     expect judged(:first, upstream, uploads, folder: "all/") is :fixed(_) | :outside_ranges
   }
 }
+
+// ## Reverts that name the fix's patch, and not its advisory
+
+const fix = "Fix CVE-1 with a.patch."
+
+test "a fix isn't closed while a patch that reverts one of its patches is published" {
+  undo = "Add b.patch, reverting a.patch."
+  expect judged(:first, "1.2", ["{fix} | {undo}"]) is :open(_)
+  expect judged(:first, "1.2", [fix, undo, "Restore the fix for CVE-1 with a.patch."]) is :open(_)
+  expect judged(:first, "1.3", [fix, undo, "New upstream release."]) is :open(_)
+}
