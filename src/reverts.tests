@@ -288,3 +288,22 @@ test "a fix isn't closed while a patch that reverts one of its patches is publis
   expect judged(:first, "1.2", [fix, undo, "Restore the fix for CVE-1 with a.patch."]) is :open(_)
   expect judged(:first, "1.3", [fix, undo, "New upstream release."]) is :open(_)
 }
+
+test "it's undone by just a published patch that's read with a revert and a patch of its own" (
+  drawn: Outline,
+) {
+  item = drawn.text().replace("CVE-1", "CVE-2")
+  is_undone =
+    drawn.reverting().any(reading => files_in(reading).has(:a) and files_in(reading).has(:b))
+  if_affected = if is_undone { "open" } else { "fixed" }
+  expect status_of(judged(:first, "1.2", ["{fix} | {item}"])) == if_affected
+  expect status_of(judged(:first, "1.2", [fix, item, fix])) == if_affected
+  expect status_of(judged(:first, "1.3", [fix, item]))
+    == if is_undone { "open" } else { "not affected" }
+
+  // It can't undo a fix that's still to come, and a later fix may list it as its own.
+  expect judged(:first, "1.2", [item, fix]) is :fixed(_)
+  for id in Id.all {
+    expect judged(:first, "1.2", [fix, item, "{fix} | Fix {id.text} with b.patch."]) is :fixed(_)
+  }
+}
