@@ -61,6 +61,8 @@
 - A patch that reverts a fix keeps the item open while it's published, even in a version that upstream
   fixed, unless a later fix lists it among its own patches. If a revert names only the fix's own patches,
   those are taken to revert it. Its path may have more or fewer leading folders than the server's.
+- Where a revert is read with one of a fix's patches, each other patch that's read with them is taken
+  to revert the fix, even if no advisory is named, unless a later upload's fix for any advisory lists it.
 - A sub-item that's level with its item's "*" is under it. A tab indents to the next multiple of eight
   columns. A line that begins with "* " starts a new item, however far it's indented.
 - Where a bullet ties a revert to an advisory, the patches of the sub-items under it count too.

@@ -27,7 +27,7 @@ spec fn is_dropped_after(events: [Event], at: Int) -> Bool {
   any later in at + 1..events.size { later >= 0 and events[later].action is :drop | :revert }
 }
 
-spec fn is_added(events: [Event], patch: Str) -> Bool {
+pub spec fn is_added(events: [Event], patch: Str) -> Bool {
   any event in events { history.adds_patches(event) and event.patches.has(patch) }
 }
 

@@ -6,6 +6,7 @@ import ./changelog { Upload }
 import ./history { Event, History, Notes }
 import ./inventory { Match, Patch }
 import ./trail { Applied, Revert, Trail }
+import ./undoing
 import ./version
 import ./wording { Action, Item }
 
@@ -166,6 +167,16 @@ pub fn judge(
     not trail.ends_in_doubt(history.events_for(uploads, names, found.component, copies))
   }
 
+  // Nor is it closed while it publishes a patch that was found to revert one of the fix's.
+  claim if result is :fixed(_) | :outside_ranges and past is :readable(uploads) {
+    every revert in undoing.reverts_of(
+      uploads,
+      history.events_for(uploads, names, found.component, copies),
+    ) {
+      not may_be_in_force(revert, published)
+    }
+  }
+
   // Once upstream's fix may have been reverted with no patch to show it, no version clears the
   // copy.
   claim if result is :outside_ranges and past is :readable(uploads) {
@@ -174,12 +185,20 @@ pub fn judge(
 
   // There's no false alarm over a whole fix that's still published, or over a version that's safe.
   claim if past is :readable(uploads)
+      and undoing.is_left_alone(
+        uploads,
+        history.events_for(uploads, names, found.component, copies),
+      )
       and is_intact(history.events_for(uploads, names, found.component, copies), found, published) {
     result is :fixed(_) or (result is :outside_ranges and is_outside(found))
   }
 
   claim if past is :readable(uploads)
       and is_outside(found)
+      and undoing.is_left_alone(
+        uploads,
+        history.events_for(uploads, names, found.component, copies),
+      )
       and not has_live_revert(
         history.events_for(uploads, names, found.component, copies),
         published,
@@ -201,11 +220,13 @@ pub fn judge(
     :readable(notes) => notes
   }
 
-  followed = trail.follow(history.events_for(notes, names, found.component, copies))
+  events = history.events_for(notes, names, found.component, copies)
+  followed = trail.follow(events)
+  indirect = undoing.reverts_of(notes, events).filter(it => may_be_in_force(it, published))
 
   upstream = version.read(found.component.upstream else "") else {
     // A whole fix closes the item whatever the version is.
-    verdict = judge_fix(followed, found.ranges, published)
+    verdict = judge_fix(followed, indirect, found.ranges, published)
     return if verdict is :fixed(_) | :unknown(:possible_revert(_)) {
       verdict
     } else {
@@ -215,21 +236,22 @@ pub fn judge(
 
   holding = found.ranges.filter(range => range.holds(upstream))
   has_upstream_fix = followed.stage is not :possibly_reverted(_)
-    and not followed.reverts.any(revert => {
-      revert.patch is none or (revert.patch is some(patch) and may_be_published(patch, published))
-    })
+    and indirect.is_empty()
+    and not followed.reverts.any(revert => may_be_in_force(revert, published))
 
   prove every range in found.ranges {
     if answers_to(found, range) { holding.is_empty() or holding.has(range) }
   }
 
   if holding.is_empty() and has_upstream_fix { return :outside_ranges }
-  judge_fix(followed, if holding.is_empty() { found.ranges } else { holding }, published)
+  judge_fix(followed, indirect, if holding.is_empty() { found.ranges } else { holding }, published)
 }
 
-// Checks what the change log says of a fix against the published package.
-fn judge_fix(followed: Trail, ranges: [Range], published: [Patch]) -> Verdict {
+// Checks what the change log says of a fix against the published package. `indirect` are the
+// published patches that revert one of its own.
+fn judge_fix(followed: Trail, indirect: [Revert], ranges: [Range], published: [Patch]) -> Verdict {
   claim if followed.stage is :complete
+      and indirect.size == 0
       and (every it in followed.applied { is_published(it.patch, published) })
       and (every revert in followed.reverts {
         every patch in published {
@@ -270,6 +292,7 @@ fn judge_fix(followed: Trail, ranges: [Range], published: [Patch]) -> Verdict {
     :complete => {}
   }
 
+  if indirect.first() is some(revert) { return :open(:reverted(revert)) }
   if followed.applied.first_where(it => not is_published(it.patch, published)) is some(missing) {
     return :open(:missing_patch(missing))
   }
@@ -286,6 +309,10 @@ fn judge_fix(followed: Trail, ranges: [Range], published: [Patch]) -> Verdict {
 
 fn is_published(name: Str, published: [Patch]) -> Bool {
   published.any(patch => patch.name == name)
+}
+
+fn may_be_in_force(revert: Revert, published: [Patch]) -> Bool {
+  may_be_published(revert.patch else return true, published)
 }
 
 fn may_be_published(name: Str, published: [Patch]) -> Bool {

@@ -22,7 +22,8 @@ pub data Item {
   patches: List<Text>,
   removed: List<Text>,  // those of its patches that it drops or reverts
   reversals: List<Reversal>,
-  mentions: List<Text>,  // advisories that it names outside its statement
+  reverted_together: List<List<Text>>,  // groups of patches, of which any may undo another
+  mentions: List<Text>,                 // advisories that it names outside its statement
 }
 
 // What one bullet's own words name.
@@ -89,10 +90,12 @@ pub fn read(bullets: [Bullet], known: Set<Text>) -> Item {
 
   // The published package shows a removal, however it's worded. It can't show a revert.
   patches = patches_in(text)
-  reversals = if has_revert(words) { reversals_in(bullets, known) } else { [] }
+  is_revert = has_revert(words)
+  reversals = if is_revert { reversals_in(bullets, known) } else { [] }
+  reverted_together = if is_revert { reverted_groups(bullets, known) } else { [] }
   is_removal = words.first() is some(first) and removal_words.has(first)
   removed = if is_removal { patches } else { Set.of(reversals.flat_map(it => it.patches)).keys() }
-  Item { statement, patches, removed, reversals, mentions }
+  Item { statement, patches, removed, reversals, reverted_together, mentions }
 }
 
 // A bullet is read together with those that it's under, and never with a neighbor. So a revert
@@ -117,6 +120,19 @@ fn reversals_in(bullets: [Bullet], known: Set<Text>) -> List<Reversal> {
   }
 
   reversals
+}
+
+// Returns the patches that each bullet is read with, where there are several and a revert.
+fn reverted_groups(bullets: [Bullet], known: Set<Text>) -> List<List<Text>> {
+  named = bullets.map(bullet => named_in(bullet.text, known))
+  var groups = List<List<Text>>()
+  for at in 0..bullets.size {
+    together = changelog.above(at, bullets) + [at]
+    patches = together.flat_map(it => named[it].patches)
+    if patches.size > 1 and together.any(it => named[it].is_revert) { groups.push(patches) }
+  }
+
+  groups
 }
 
 fn named_in(text: Str, known: Set<Text>) -> Named {

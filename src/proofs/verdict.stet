@@ -25,7 +25,8 @@ pub proof fn no_setback_is_overlooked(
   }
 }
 
-// A version outside every range is cleared, if no item ties a revert to the advisory.
+// A version outside every range is cleared, if no item ties a revert to the advisory or its
+// patches.
 pub proof fn safe_version_is_cleared(
   found: Match,
   copies: [Match],
@@ -34,6 +35,10 @@ pub proof fn safe_version_is_cleared(
   published: [Patch],
 ) {
   require is_outside(found)
+  require undoing.is_left_alone(
+    uploads,
+    history.events_for(uploads, names, found.component, copies),
+  )
   require every notes in uploads {
     every item in notes.items { not history.reverts_advisory(item, names) }
   }
@@ -87,7 +92,10 @@ pub proof fn plain_fix_is_recognized(
     every item in notes.items {
       not history.reverts_advisory(item, names)
         and (item == fix or not history.names_advisory(item, names))
-        and every name in item.removed { not fix.patches.has(name) }
+        and (every name in item.removed { not fix.patches.has(name) })
+        and every group in item.reverted_together {
+          every name in group { not fix.patches.has(name) }
+        }
     }
   }
 
