@@ -250,6 +250,7 @@ pub fn judge(
 // Checks what the change log says of a fix against the published package. `indirect` are the
 // published patches that revert one of its own.
 fn judge_fix(followed: Trail, indirect: [Revert], ranges: [Range], published: [Patch]) -> Verdict {
+  claim result is not :outside_ranges | :unknown(:unreadable_history(_))
   claim if followed.stage is :complete
       and indirect.size == 0
       and (every it in followed.applied { is_published(it.patch, published) })

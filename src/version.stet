@@ -125,7 +125,8 @@ pub fn Version.is_zero(self) -> Bool { @key == [(end_rank, 0, "")] }
 // Returns a bound that comes after 11.0.2+9 and every other build of 11.0.2, and before the next
 // release.
 pub fn Version.last_build(self) -> Version {
-  Version { text: @text, key: @key[..@key.size - 1] + [(last_build_rank, 0, "")] }
+  last: Part = (last_build_rank, 0, "")
+  Version { text: @text, key: @key.map(part => if part.0 == end_rank { last } else { part }) }
 }
 
 // A date with a letter, such as 20240101a, isn't a hash.
