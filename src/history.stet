@@ -4,7 +4,11 @@ import ./inventory { Component, Match }
 import ./wording { Action, Item, Reversal, Statement }
 
 // The items of one upload that name an advisory or remove a patch.
-pub data Notes { upload: Upload, items: List<Item> }
+pub data Notes {
+  upload: Upload,
+  items: List<Item>,
+  reverted_together: List<List<Text>>,  // those of all its items, which are seldom any
+}
 
 // A readable history is oldest first.
 pub type History = readable(List<Notes>) | unreadable(problem: Text)
@@ -167,6 +171,7 @@ pub fn notes_of(entries: [Entry], known: Set<Text>) -> List<Notes> {
 
 fn notes_in(entry: Entry, known: Set<Text>) -> Notes {
   claim result.upload == entry.upload
+  claim result.reverted_together == result.items.flat_map(it => it.reverted_together)
   claim every item in result.items {
     any bullets in entry.items { item == wording.read(bullets, known) }
   }
@@ -181,7 +186,11 @@ fn notes_in(entry: Entry, known: Set<Text>) -> Notes {
   }
 
   items = entry.items.map(item => wording.read(item, known)).filter(item => matters(item))
-  Notes { upload: entry.upload, items }
+  Notes {
+    upload: entry.upload,
+    items,
+    reverted_together: items.flat_map(it => it.reverted_together),
+  }
 }
 
 fn matters(item: Item) -> Bool {

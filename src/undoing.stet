@@ -1,6 +1,5 @@
 // Finds the patches that undo a fix by reverting one of its own, as in "Add undo.patch, reverting
-// a.patch". Such an item needn't name the advisory, so its events only show that a.patch is
-// dropped.
+// a.patch". That item names no advisory, so the events only show that a.patch is dropped.
 import ./history { Event, Notes }
 import ./trail { Revert }
 import ./wording { Action }
@@ -8,10 +7,8 @@ import ./wording { Action }
 // No revert is read together with two patches, of which one has been a part of the fix.
 pub spec fn is_left_alone(uploads: [Notes], events: [Event]) -> Bool {
   every notes in uploads {
-    every item in notes.items {
-      every patches in item.reverted_together {
-        every patch in patches { not trail.is_added(events, patch) }
-      }
+    every patches in notes.reverted_together {
+      every patch in patches { not trail.is_added(events, patch) }
     }
   }
 }
@@ -22,16 +19,14 @@ pub fn reverts_of(uploads: [Notes], events: [Event]) -> List<Revert> {
 
   var reverts = List<Revert>()
   for position, notes in uploads {
-    for item in notes.items {
-      for patches in item.reverted_together {
-        if not patches.any(patch => was_added_by(position, patch, events)) { continue }
-        for patch in patches {
-          if was_added_by(position, patch, events) or is_in_a_fix(patch, uploads[position + 1..]) {
-            continue
-          }
-
-          reverts.push(Revert { patch, upload: notes.upload })
+    for patches in notes.reverted_together {
+      if not patches.any(patch => was_added_by(position, patch, events)) { continue }
+      for patch in patches {
+        if was_added_by(position, patch, events) or is_in_a_fix(patch, uploads[position + 1..]) {
+          continue
         }
+
+        reverts.push(Revert { patch, upload: notes.upload })
       }
     }
   }

@@ -92,10 +92,13 @@ pub proof fn plain_fix_is_recognized(
     every item in notes.items {
       not history.reverts_advisory(item, names)
         and (item == fix or not history.names_advisory(item, names))
-        and (every name in item.removed { not fix.patches.has(name) })
-        and every group in item.reverted_together {
-          every name in group { not fix.patches.has(name) }
-        }
+        and every name in item.removed { not fix.patches.has(name) }
+    }
+  }
+
+  require every notes in uploads {
+    every group in notes.reverted_together {
+      every name in group { not fix.patches.has(name) }
     }
   }
 
