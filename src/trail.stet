@@ -31,11 +31,12 @@ pub spec fn is_added(events: [Event], patch: Str) -> Bool {
   any event in events { history.adds_patches(event) and event.patches.has(patch) }
 }
 
-// No event after the last possible revert states a fix, or drops or reverts anything.
+// No event after the last possible revert states the fix, or drops or reverts any of it.
 pub spec fn ends_in_doubt(events: [Event]) -> Bool {
   any at, event in events {
-    event.action is :possible_revert
-      and every later in at + 1..events.size { events[later].action is not :fix | :drop | :revert }
+    event.action is :possible_revert and every later in at + 1..events.size {
+      events[later].action is not :fix | :drop | :revert or is_unrelated(events, events[later])
+    }
   }
 }
 
