@@ -7,6 +7,22 @@
   change log can't show that the revert is gone. So an old one can keep a new version open or unknown.
 - **Should "Complete the fix" close a copy whose log has no earlier part of that fix?** For now it does,
   since the first part may be upstream's. Only the advisory's `commits` can show that one is missing.
+  It's also taken at its word if it says "partly" too, or follows a new first part for a dropped fix.
+- **Which fix does a revert with no patch undo, after a new upstream version?** For now the copied one,
+  unless an item has dropped that. So if the copied patch went without a word, or in a sub-item, the new
+  version is still cleared. The alternative is unknown.
+- **Is a change log readable if it ends with "# Older entries have been removed"?** For now that's a
+  comment, so a revert in those entries is missed. Many installed Debian logs end so, and the
+  alternative makes all of their items unknown.
+- **Should an indented "* " be a sub-item?** For now it's a new item. So "Revert these:" doesn't reach
+  an advisory that's listed under it that way, and a fix doesn't have a patch that is.
+- **Should patches' names be followed further?** For now a revert's patch is gone once it's renamed,
+  "Add revert-CVE-1.patch" isn't a revert, and b-[12].patch names no patch. Each can close an item early.
+- **Should more versions be unknown?** For now a date or a hash such as 1234567 is a large number,
+  2.0c1, 2.0-ea and a bundle's 2.0.0-1 come after 2.0, 1.2+git2026 is 1.2 though it may have 1.3's
+  defects, and a "really" in the revision is ignored. Each can clear an affected copy.
+- **Should the servers' JSON be read strictly?** For now an unknown field is ignored, even a misspelled
+  `commits`, and a change that has both `withdrawn` and `advisory` withdraws it.
 
 ## Rules that must always hold
 1. Nothing is called fixed unless the whole fix is still in the package that's published.

@@ -85,7 +85,8 @@ upload says "Fix" or drops the fix. NOTES.md has the finer rules.
 ### Reverts
 The words that count as a revert are "revert", "reverts", "reverted" and "reverting", in any case. A
 revert that names an advisory and the patch that undoes its fix keeps the copy open while that patch
-is published.
+is published. It may name one of the fix's patches in place of the advisory, as in "Add undo.patch,
+reverting size.patch".
 
 A line that begins with "- " or "+ " starts a sub-item, which runs to the next one, across blank lines
 too. It's read together with the bullets that it's indented under. A revert bears only on the
@@ -110,9 +111,10 @@ mention, drop or revert. Those readers are only tested, except where a line belo
 
 **Versions**
 - Versions are in one consistent order. A range holds just what's between its bounds in that order,
-  with its first and last affected versions, and without the fixed one.
+  with its first version and without the fixed one. That it runs through its last affected version and
+  that version's builds, and no further, is only tested.
 - Dotted numbers compare by value, and zeros at the end don't count. Such numbers with a tilde after
-  them come before the plain release. Where other words and letters go is only tested.
+  them come before the plain release. Where builds, other words and letters go is only tested.
 
 **Finding copies**
 - Every listed package and bundle that an advisory names is judged, through any chain of renames, and
@@ -122,10 +124,11 @@ mention, drop or revert. Those readers are only tested, except where a line belo
 **History**
 - A package's history is made of all of its logs, in order. It's unreadable exactly when one of them
   can't be loaded or parsed. Only a 200 answer with a marked end counts as loaded.
-- An advisory that's one of an item's words is always read as stated or as mentioned.
+- An advisory that's one of an item's words is always read as stated or as mentioned. Splitting an item
+  into words is only tested.
 - Each statement about a copy is taken into account, and so is each mention, dropped patch and revert
   that bears on it. None is made up. What becomes of a statement that could be about either of two
-  bundles, or has words running on around the bundle's name, is only tested.
+  bundles, fits no copy, or has words running on around the bundle's name, is only tested.
 
 **What closes a copy**
 - A fixed copy's evidence is just the patches that statements about that advisory and that copy added,
@@ -137,10 +140,14 @@ mention, drop or revert. Those readers are only tested, except where a line belo
   on it is unclear.
 - It's cleared by its version only if that's known, none of its ranges holds it, and no revert that
   names no patch came before its first copied fix.
-- It isn't closed while a patch that a revert names is published, unless a fix for that copy lists that
-  patch too. Nor is it after a possible revert that no later fix, drop or revert follows.
+- It isn't closed while a patch is published that a revert of the advisory names as undoing the fix,
+  unless a fix for that copy lists it, in that upload or a later one. Nor is it after a possible revert,
+  until the fix is stated, dropped or reverted, or a patch that it has had is dropped.
+- Nor is it closed while a patch is published that was found to revert one of the fix's own. Finding
+  those is only tested.
 
-**No false alarms,** if the history is readable
+**No false alarms,** if the history is readable. The ways to be closed also need that no revert is read
+with one of the fix's patches and another patch.
 - A copy is closed after "Fix", or after parts and their completion with no setback before it, if its
   patches are published and carry the commits, and no published patch undoes it. That holds while
   nothing else in that upload or a later one names the advisory, or drops a patch that the fix has had.
@@ -157,8 +164,8 @@ mention, drop or revert. Those readers are only tested, except where a line belo
   only other way to exit with 0 is left to the command line's reader, as for `--help`.
 
 ### Only tested
-- Decoding JSON, the paths that are asked for, and retries. With simulated faults, a failing server
-  closes nothing.
+- Decoding JSON, the paths that are asked for, retries, and that pages which overlap agree. With
+  simulated faults, a failing server closes nothing.
 - Splitting a change log into items, with generated logs, and reading their phrases and patches' names,
   with generated wording.
 - That a revert reaches what's read with it and not its neighbors, which is compared with a model of
@@ -168,7 +175,7 @@ mention, drop or revert. Those readers are only tested, except where a line belo
 - That the order of one upload's items doesn't matter.
 - The words of each reason, the ages, the counts in a section's first line, the order of items under a
   status, and exit codes 2 and 3.
-- Size: 35,000 advisories against 40,000 packages take about 4 seconds and 155 MB for each release.
+- Size: 35,000 advisories against 40,000 packages take about 5 seconds and 150 MB for each release.
 
 Nothing checks what a patch does. The change log and the server's list of patches are taken at their
 word.
