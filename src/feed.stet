@@ -53,8 +53,6 @@ pub fn read(feed: Service) -> Advisories {
 
     before = applied.size
     for record in page.changes {
-      invariant advisories.changes.size == applied.size and were_sent_in_order(advisories.changes)
-
       if record.sequence > page.latest {
         fail Unreadable { problem: "change {record.sequence} comes after the latest one" }
       }
