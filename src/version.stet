@@ -46,7 +46,7 @@ spec fn numbers_from(text: [u8], at: Int) -> [Int] {
 
 // Returns none for text that has no place in the order, such as "trunk", 1.2.x or a commit's hash.
 pub fn read(text: Str) -> Version? {
-  claim if result is some(version) { version.text == text }
+  claim if result is some(version) { version.text == text and text.size > 0 }
 
   // Dotted numbers are always a version, and the key holds their values.
   claim if sequel(text) is none and spelling(text).first() is some('0'..='9') { result is not none }
