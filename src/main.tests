@@ -277,7 +277,7 @@ test "each thing that a copy lacks, or that can't be told of it, is put in words
 fn Servers.publish_foo(edit self, uploads: [(Str, Str)], patches: Str) {
   @changes.clear()
   for id in ["CVE-2026-1", "CVE-2026-2"] {
-    @change(id, "2027-02-01", zlib_before("2.0").replace("zlib", "foo"))
+    @change(id, "2026-01-01", zlib_before("2.0").replace("zlib", "foo"))
   }
 
   var log = ""
@@ -403,5 +403,41 @@ test "a revert that may be the fix is unknown, until a later upload says" {
       == ("unknown, since foo 2.1-1 (2026-05-01) may have reverted the fix", cleared)
     expect reasons([("2.1-1", item), ("2.1-2", "* Fix CVE-2026-1 with a.patch.")], "a.patch")
       == ("fixed and still published: a.patch from foo 2.1-2 (2026-05-01)", cleared)
+  })
+}
+
+// Returns the status of CVE-2026-1.
+fn status(uploads: [(Str, Str)], patches: Str = "") -> Text {
+  reasons(uploads, patches).0.cut(',').0.cut_text(" and ").0
+}
+
+const fix_with_a = "* Fix CVE-2026-1 with a.patch."
+const new_version = "* New upstream version."
+const bare_revert = "* Revert the fix for CVE-2026-1."
+
+test "a revert with no patch in a version that upstream fixed stands until a fix is copied" {
+  uploads: List<(Str, Str)> = [
+    ("1.0-2", fix_with_a),
+    ("2.0-1", new_version),
+    ("2.0-2", bare_revert),
+  ]
+  restored = uploads + [("2.0-3", "* Restore the fix for CVE-2026-1 with b.patch.")]
+  with_servers(() => {
+    expect status(uploads) == "open"
+    expect status(uploads + [("2.1-1", new_version)]) == "open"
+    expect status(restored, "b.patch") == "fixed"
+  })
+}
+
+test "a revert with no patch in an affected version ends with a version that upstream fixed" {
+  possible = "* Update:\n  - Revert \"net: add a fast path\" (CVE-2026-1)"
+  dropped = "{bare_revert}\n* Drop a.patch."
+  with_servers(() => {
+    expect status([("1.0-2", bare_revert), ("2.1-1", new_version)]) == "not affected"
+    expect status([("1.0-2", bare_revert), ("1.1-1", new_version)]) == "open"
+    expect status([("1.0-2", possible), ("2.1-1", new_version)]) == "not affected"
+    expect status([("1.0-2", possible), ("1.1-1", new_version)]) == "unknown"
+    expect status([("1.0-2", fix_with_a), ("1.0-3", dropped), ("2.0-1", new_version)])
+      == "not affected"
   })
 }
