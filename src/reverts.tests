@@ -2,7 +2,7 @@
 // knows what each bullet names and which it's under, and never reads the change log.
 import ./advisory { Range }
 import ./changelog
-import ./helpers { bundled, copies_with, log_of, own_code, version_of }
+import ./helpers { bundled, copies_with, log_of, own_code, status_of, version_of }
 import ./history
 import ./inventory { Component, Match, Patch }
 import ./verdict { Verdict }
@@ -165,15 +165,6 @@ test "it's unknown in any version, until a later upload says Fix or drops the fi
   // An unclear item in an affected version is settled in the same way.
   unclear = judged(:first, "1.2", [Sequel.mention.text] + later.map(it => it.text))
   expect status_of(outcome) == status_of(unclear)
-}
-
-fn status_of(outcome: Verdict) -> Text {
-  match outcome {
-    :outside_ranges => "not affected"
-    :fixed(_) => "fixed"
-    :open(_) => "open"
-    :unknown(_) => "unknown"
-  }
 }
 
 test "nothing else in the same upload settles it" {
