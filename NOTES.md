@@ -3,14 +3,9 @@
 ## Open questions
 - **Is "Revert the fix for CVE-1 with undo.patch" a revert, if it's a sub-item of "Fix CVE-1"?** Not for
   now. A fix has every patch that its item names, so undo.patch is taken for one of its own.
-- **Should a newer upstream version end a revert that names no patch?** For now it doesn't, since the
-  change log can't show that the revert is gone. So an old one can keep a new version open or unknown.
 - **Should "Complete the fix" close a copy whose log has no earlier part of that fix?** For now it does,
   since the first part may be upstream's. Only the advisory's `commits` can show that one is missing.
   It's also taken at its word if it says "partly" too, or follows a new first part for a dropped fix.
-- **Which fix does a revert with no patch undo, after a new upstream version?** For now the copied one,
-  unless an item has dropped that. So if the copied patch went without a word, or in a sub-item, the new
-  version is still cleared. The alternative is unknown.
 - **Is a change log readable if it ends with "# Older entries have been removed"?** For now that's a
   comment, so a revert in those entries is missed. Many installed Debian logs end so, and the
   alternative makes all of their items unknown.
@@ -96,8 +91,13 @@
 - In an item that opens by fixing an advisory, a revert in that copy is a part of the fix.
 - Nothing in the same upload settles a revert that may be the fix, and nor does a later partial fix,
   completion or mention. A published patch that reverts the fix still makes the copy open.
-- A revert with no patch is taken to be about the copied fix if there is one, and else about upstream's.
-  In that second case the version never clears the copy again, so only a copied fix can close it.
+- A revert with no patch, or a possible one, goes by the upstream version of its upload. If one of the
+  copy's ranges holds that, it doesn't bear on a published version outside them. If none does, it's
+  about upstream's fix. Then no version clears the copy again, and only a later copied fix closes it.
+- In a bundled copy, or an upload whose version can't be read, such a revert is taken to be about the
+  copied fix if there is one, and else about upstream's.
+- A possible revert takes no patch away, so a later "Fix" needs the earlier fix's patches too, until
+  an item drops them.
 - A release is supported through its `supported_until` day. `--release` may name one that isn't.
 - `--today` changes only ages and support. The feed and the packages are always today's.
 - An advisory that's dated after today shows its date in place of an age.

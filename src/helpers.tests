@@ -15,9 +15,10 @@ pub fn version_of(text: Str) -> version.Version {
 
 // Returns the history of a package whose uploads 1-1, 1-2 and so on have these items, with "|"
 // between the items of one upload.
-pub fn notes_from(uploads: [Str]) -> List<history.Notes> {
+pub fn notes_from(uploads: [Str], upstream: Str = "1") -> List<history.Notes> {
   if uploads.is_empty() { return [] }
-  entries = changelog.history_of("viewer", "1-{uploads.size}", log_of("viewer", "1", uploads))
+  log = log_of("viewer", upstream, uploads)
+  entries = changelog.history_of("viewer", "{upstream}-{uploads.size}", log)
   ids: List<Text> = ["cve-1", "cve-2", "ghsa-1"]
   history.notes_of(entries, Set.of(ids))
 }

@@ -29,7 +29,11 @@ fn check_against_model(steps: [(Upstream, Work)], published: Upstream) {
       }
       :revert | :may_revert => {
         if upstream.has_fix { is_upstream_reverted = true }
-        if upstream.has_fix or not published.has_fix { is_copy_in_force = false }
+
+        // Where a possible revert doesn't bear, its item is still an unclear word on the copied
+        // fix.
+        is_left_behind = published.has_fix and not upstream.has_fix
+        if not is_left_behind or work is :may_revert { is_copy_in_force = false }
       }
     }
   }

@@ -26,6 +26,9 @@ pub type Doubt =
   | possible_revert(Upload)
   | unreadable_version
 
+// What a revert with no patch is about.
+type Target = copied_fix | upstream_fix
+
 // Git's shortest abbreviation of a hash.
 const min_commit_size = 7
 
@@ -127,7 +130,7 @@ pub fn judge(
 
   // The evidence is the whole of a fix that the change log leaves complete.
   claim if result is :fixed(evidence) and past is :readable(uploads) {
-    trail.follow(history.events_for(uploads, names, found.component, copies))
+    trail.follow(events_of(found, copies, names, uploads))
         is Trail { stage: :complete, applied, .. }
       and applied == evidence
   }
@@ -160,19 +163,16 @@ pub fn judge(
   // Whatever its version, a copy isn't closed while it publishes a patch that undoes the fix and no
   // later fix lists, nor while a possible revert is unsettled.
   claim if result is :fixed(_) | :outside_ranges and past is :readable(uploads) {
-    not is_undone(history.events_for(uploads, names, found.component, copies), published)
+    not is_undone(events_of(found, copies, names, uploads), published)
   }
 
   claim if result is :fixed(_) | :outside_ranges and past is :readable(uploads) {
-    not trail.ends_in_doubt(history.events_for(uploads, names, found.component, copies))
+    not trail.ends_in_doubt(events_of(found, copies, names, uploads))
   }
 
   // Nor is it closed while it publishes a patch that was found to revert one of the fix's.
   claim if result is :fixed(_) | :outside_ranges and past is :readable(uploads) {
-    every revert in undoing.reverts_of(
-      uploads,
-      history.events_for(uploads, names, found.component, copies),
-    ) {
+    every revert in undoing.reverts_of(uploads, events_of(found, copies, names, uploads)) {
       not may_be_in_force(revert, published)
     }
   }
@@ -180,29 +180,23 @@ pub fn judge(
   // Once upstream's fix may have been reverted with no patch to show it, no version clears the
   // copy.
   claim if result is :outside_ranges and past is :readable(uploads) {
-    not trail.reverts_upstream(history.events_for(uploads, names, found.component, copies))
+    not trail.reverts_upstream(events_of(found, copies, names, uploads))
+      and every event in history.events_for(uploads, names, found.component, copies) {
+        target_of(event, found) is not some(:upstream_fix)
+      }
   }
 
   // There's no false alarm over a whole fix that's still published, or over a version that's safe.
   claim if past is :readable(uploads)
-      and undoing.is_left_alone(
-        uploads,
-        history.events_for(uploads, names, found.component, copies),
-      )
-      and is_intact(history.events_for(uploads, names, found.component, copies), found, published) {
+      and undoing.is_left_alone(uploads, events_of(found, copies, names, uploads))
+      and is_intact(events_of(found, copies, names, uploads), found, published) {
     result is :fixed(_) or (result is :outside_ranges and is_outside(found))
   }
 
   claim if past is :readable(uploads)
       and is_outside(found)
-      and undoing.is_left_alone(
-        uploads,
-        history.events_for(uploads, names, found.component, copies),
-      )
-      and not has_live_revert(
-        history.events_for(uploads, names, found.component, copies),
-        published,
-      ) {
+      and undoing.is_left_alone(uploads, events_of(found, copies, names, uploads))
+      and not has_live_revert(events_of(found, copies, names, uploads), published) {
     result is :outside_ranges
   }
 
@@ -210,7 +204,7 @@ pub fn judge(
   claim if past is :readable(uploads)
       and version.read(found.component.upstream else "") is not none
       and not is_outside(found)
-      and trail.follow(history.events_for(uploads, names, found.component, copies))
+      and trail.follow(events_of(found, copies, names, uploads))
         is Trail { stage: :untouched, reverts: [], .. } {
     result is :open(:no_fix)
   }
@@ -220,7 +214,7 @@ pub fn judge(
     :readable(notes) => notes
   }
 
-  events = history.events_for(notes, names, found.component, copies)
+  events = events_of(found, copies, names, notes)
   followed = trail.follow(events)
   indirect = undoing.reverts_of(notes, events).filter(it => may_be_in_force(it, published))
 
@@ -238,6 +232,7 @@ pub fn judge(
   has_upstream_fix = followed.stage is not :possibly_reverted(_)
     and indirect.is_empty()
     and not followed.reverts.any(revert => may_be_in_force(revert, published))
+    and not events.any(event => target_of(event, found) is some(:upstream_fix))
 
   prove every range in found.ranges {
     if answers_to(found, range) { holding.is_empty() or holding.has(range) }
@@ -245,6 +240,30 @@ pub fn judge(
 
   if holding.is_empty() and has_upstream_fix { return :outside_ranges }
   judge_fix(followed, indirect, if holding.is_empty() { found.ranges } else { holding }, published)
+}
+
+// Returns the events that bear on the published version. One that's outside the ranges has left
+// behind what was reverted, with no patch, while the copy was affected.
+fn events_of(found: Match, copies: [Match], names: [Text], uploads: [Notes]) -> List<Event> {
+  var events = history.events_for(uploads, names, found.component, copies)
+  if is_affected(found.component.upstream else "", found) is some(false) {
+    events.retain(event => target_of(event, found) is not some(:copied_fix))
+  }
+
+  events
+}
+
+// This is none unless the event is a revert with no patch, and the copy's version at that upload is
+// known. A change log doesn't give a bundle's.
+fn target_of(event: Event, found: Match) -> Target? {
+  is_bare_revert = event.action is :revert | :possible_revert and event.patches.is_empty()
+  if not is_bare_revert or found.component.bundle is not none { return none }
+  was_affected = try is_affected(version.upstream_of(event.upload.version), found)
+  if was_affected { :copied_fix } else { :upstream_fix }
+}
+
+fn is_affected(upstream: Str, found: Match) -> Bool? {
+  version.read(upstream).map(it => found.ranges.any(range => range.holds(it)))
 }
 
 // Checks what the change log says of a fix against the published package. `indirect` are the

@@ -12,7 +12,8 @@ fn verdict(
   published =
     patches.words().map(name => Patch { name: "{name}.patch", commits: [name.repeat(40)] })
   found = Match { component, ranges: [range] }
-  judge(found, copies_with(component), ["cve-1"], :readable(notes_from(uploads)), published)
+  notes = notes_from(uploads, component.upstream else "1")
+  judge(found, copies_with(component), ["cve-1"], :readable(notes), published)
 }
 
 const fix_a = "Fix CVE-1: a.patch"
