@@ -441,3 +441,14 @@ test "a revert with no patch in an affected version ends with a version that ups
       == "not affected"
   })
 }
+
+test "an indented star starts a sub-item" {
+  listed = "* Revert these:\n  * CVE-2026-1 (undo.patch)"
+  two_parts = "* Fix CVE-2026-1 with a.patch and:\n  * b.patch"
+  with_servers(() => {
+    expect status([("2.0-2", listed)], "undo.patch") == "open"
+    expect status([("2.0-2", listed.replace("  *", "*"))], "undo.patch") == "not affected"
+    expect status([("1.0-2", two_parts)], "a.patch") == "open"
+    expect status([("1.0-2", two_parts)], "a.patch b.patch") == "fixed"
+  })
+}
