@@ -24,11 +24,17 @@ table Layout | gap: Str {
   spread_out | "\n\n    "
 }
 
+table Mark | text: Str {
+  dash     | "-"
+  plus     | "+"
+  star     | "*"
+}
+
 type Verb = revert | reverts | reverted | reverting
 
 type Depth = Int where 1 <= it <= 3
 
-data Point { depth: Depth, is_plus: Bool, layout: Layout, verb: Verb?, id: Id?, file: File? }
+data Point { depth: Depth, mark: Mark, layout: Layout, verb: Verb?, id: Id?, file: File? }
 
 data Outline { top: Point, sub_items: List<Point> }
 
@@ -42,7 +48,7 @@ fn Point.text(self) -> Text {
 fn Outline.text(self) -> Text {
   var text = @top.text()
   for point in @sub_items {
-    text.add("\n{" ".repeat(2 + 2 * point.depth)}{if point.is_plus { "+" } else { "-" }} ")
+    text.add("\n{" ".repeat(2 + 2 * point.depth)}{point.mark.text} ")
     text.add(point.text())
   }
 
