@@ -9,8 +9,6 @@
 - **Is a change log readable if it ends with "# Older entries have been removed"?** For now that's a
   comment, so a revert in those entries is missed. Many installed Debian logs end so, and the
   alternative makes all of their items unknown.
-- **Should an indented "* " be a sub-item?** For now it's a new item. So "Revert these:" doesn't reach
-  an advisory that's listed under it that way, and a fix doesn't have a patch that is.
 - **Should patches' names be followed further?** For now a revert's patch is gone once it's renamed,
   "Add revert-CVE-1.patch" isn't a revert, and b-[12].patch names no patch. Each can close an item early.
 - **Should more versions be unknown?** For now a date or a hash such as 1234567 is a large number,
@@ -75,7 +73,7 @@
 - Where a revert is read with one of a fix's patches, each other patch that's read with them is taken
   to revert the fix, even if no advisory is named, unless a later upload's fix for any advisory lists it.
 - A sub-item that's level with its item's "*" is under it. A tab indents to the next multiple of eight
-  columns. A line that begins with "* " starts a new item, however far it's indented.
+  columns. Under a line with no "*" of its own, such as "[ Ann ]", a "* " always starts a new item.
 - Where a bullet ties a revert to an advisory, the patches of the sub-items under it count too.
 - If a package bundles a library twice, an item has to name the copy by its path, as in "in bundled
   deps/zlib".

@@ -88,9 +88,10 @@ revert that names an advisory and the patch that undoes its fix keeps the copy o
 is published. It may name one of the fix's patches in place of the advisory, as in "Add undo.patch,
 reverting size.patch".
 
-A line that begins with "- " or "+ " starts a sub-item, which runs to the next one, across blank lines
-too. It's read together with the bullets that it's indented under. A revert bears only on the
-advisories and patches that are named there, and never on a neighbor's.
+A line that begins with "- " or "+ " starts a sub-item, and so does a "* " that's indented further
+than its item's own. A sub-item runs to the next one, across blank lines too. It's read together with
+the bullets that it's indented under. A revert bears only on the advisories and patches that are named
+there, and never on a neighbor's.
 
 Often the revert is itself the fix, and the program can't tell that from prose. So where a revert and
 an advisory are read together with no patch named, the copy is unknown, whatever its version, until a

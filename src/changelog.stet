@@ -3,8 +3,9 @@ import time
 
 pub data Upload { package: Text, version: Text, date: time.Date }
 
-// The start of an item, or one of its sub-items, which keeps its "- " or "+ ". Its lines are joined
-// by single spaces. `parent` is the position in the item of the bullet that it's indented under.
+// The start of an item, or one of its sub-items, which keeps its "- " or "+ ", and has "- " for a
+// "* ". Its lines are joined by single spaces. `parent` is the position in the item of the bullet
+// that it's indented under.
 pub data Bullet { text: Text, indent: Int, parent: Size? = none }
 
 // Each item is its bullets, in the order that they're written.
@@ -13,7 +14,12 @@ pub data Entry { upload: Upload, items: List<List<Bullet>> }
 pub data Malformed { problem: Text }
 
 // An entry whose signature hasn't come yet.
-data Draft { package: Text, version: Text, items: List<List<Bullet>> = [] }
+data Draft {
+  package: Text,
+  version: Text,
+  items: List<List<Bullet>> = [],
+  star_indent: Int? = none,  // the last item's, if it begins with a "*"
+}
 
 const tab_width = 8
 
@@ -100,14 +106,17 @@ fn read_signature(line: Str) -> time.Date? {
 
 fn Draft.add_line(edit self, line: Str) {
   (text, indent) = (line.trim(), indent_of(line))
-  if text.starts_with("* ") or is_author(text) or @items.is_empty() {
+  is_inner_star = line.trim_start().starts_with("* ") and indent > (@star_indent else indent)
+  if (text.starts_with("* ") and not is_inner_star) or is_author(text) or @items.is_empty() {
     @items.push([Bullet { text: text.trim_prefix("* ").trim(), indent }])
+    @star_indent = if text.starts_with("* ") { indent } else { none }
     return
   }
 
   edit bullets = @items[@items.size - 1]
-  if is_sub_item(line.trim_start()) {
-    bullets.push(Bullet { text, indent, parent: parent_for(indent, bullets) })
+  if is_inner_star or is_sub_item(line.trim_start()) {
+    marked: Text = if is_inner_star { text.replace_first("*", "-") } else { text }
+    bullets.push(Bullet { text: marked, indent, parent: parent_for(indent, bullets) })
   } else {
     bullets[bullets.size - 1].text.add(" {text}")
   }

@@ -53,7 +53,12 @@ test outline {
   "  * a\n  - b\n  + c"                => "a | a - b | a + c"
   "  * a\n    - b\n\t- c\n        - d" => "a | a - b | a - b - c | a - b - d"
   "  - a\n  - b\n    - c"              => "- a | - b | - b - c"
-  "  * a\n    - b\n      * c\n    - d" => "c | - d"
+  "  * a\n    - b\n      * c\n    - d" => "a | a - b | a - b - c | a - d"
+  "  * a\n   * b\n\t* c"               => "a | a - b | a - b - c"
+  "    * a\n  * b\n    * c"            => "b | b - c"
+  "  * a\n    * b\n  * c"              => "c"
+  "  * a\n  [ Bo ]\n    * b\n    * c"  => "c"
+  "  - a\n    * b"                     => "b"
 }
 
 fn problem_in(text: Str) -> Text {
