@@ -452,3 +452,17 @@ test "an indented star starts a sub-item" {
     expect status([("1.0-2", two_parts)], "a.patch b.patch") == "fixed"
   })
 }
+
+test "a revert's patch keeps the item open under a new name" {
+  uploads: List<(Str, Str)> = [
+    ("2.0-2", "* Revert the fix for CVE-2026-1 with undo.patch."),
+    ("2.0-3", "* Rename undo.patch to 01-undo.patch."),
+  ]
+  again = uploads + [("2.0-4", "* Tidy:\n  - Renamed 01-undo.patch to 02-undo.patch.")]
+  with_servers(() => {
+    expect reasons(uploads, "01-undo.patch").0
+      == "open, since 01-undo.patch from foo 2.0-2 (2026-05-01) reverts the fix"
+    expect status(uploads) == "not affected"
+    expect status(again, "02-undo.patch") == "open"
+  })
+}
