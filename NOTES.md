@@ -9,8 +9,8 @@
 - **Is a change log readable if it ends with "# Older entries have been removed"?** For now that's a
   comment, so a revert in those entries is missed. Many installed Debian logs end so, and the
   alternative makes all of their items unknown.
-- **Should patches' names be followed further?** For now a revert's patch is gone once it's renamed,
-  "Add revert-CVE-1.patch" isn't a revert, and b-[12].patch names no patch. Each can close an item early.
+- **Should patches' names be followed further?** For now "Add revert-CVE-1.patch" isn't a revert,
+  and b-[12].patch names no patch. Each can close an item early.
 - **Should more versions be unknown?** For now a date or a hash such as 1234567 is a large number,
   2.0c1, 2.0-ea and a bundle's 2.0.0-1 come after 2.0, 1.2+git2026 is 1.2 though it may have 1.3's
   defects, and a "really" in the revision is ignored. Each can clear an affected copy.
@@ -28,7 +28,8 @@
 7. Renaming a package hides neither its advisories nor its fixes.
 8. A revert says nothing about an advisory or a patch that only a neighboring sub-item names.
 9. A fix that the change log reverts, in README.md's words for a revert, isn't reported closed while
-   the patch that undoes it is published, unless a later fix lists that patch as its own.
+   the patch that undoes it is published, under any name that the log renames it to, unless a later
+   fix lists that patch as its own.
 
 ## Other rules
 - The servers send the small JSON format that README.md gives, and change logs in Debian's layout.
@@ -72,6 +73,9 @@
   those are taken to revert it. Its path may have more or fewer leading folders than the server's.
 - Where a revert is read with one of a fix's patches, each other patch that's read with them is taken
   to revert the fix, even if no advisory is named, unless a later upload's fix for any advisory lists it.
+- A bullet that opens with "Rename" may have several "OLD to NEW", and NEW needn't end in .patch. A
+  rename counts from the revert's own upload on, and the old name goes on undoing the fix too. A fix
+  takes a renamed revert for its own only by listing the new name, in the rename's upload or later.
 - A sub-item that's level with its item's "*" is under it. A tab indents to the next multiple of eight
   columns. Under a line with no "*" of its own, such as "[ Ann ]", a "* " always starts a new item.
 - Where a bullet ties a revert to an advisory, the patches of the sub-items under it count too.

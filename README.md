@@ -88,6 +88,9 @@ revert that names an advisory and the patch that undoes its fix keeps the copy o
 is published. It may name one of the fix's patches in place of the advisory, as in "Add undo.patch,
 reverting size.patch".
 
+Where an item or a sub-item opens with "Rename OLD to NEW", or "Renamed", NEW undoes whatever OLD
+undid, through any chain of renames. A fix isn't followed in that way, so renaming its patch reopens it.
+
 A line that begins with "- " or "+ " starts a sub-item, and so does a "* " that's indented further
 than its item's own. A sub-item runs to the next one, across blank lines too. It's read together with
 the bullets that it's indented under. A revert bears only on the advisories and patches that are named

@@ -1,13 +1,14 @@
 // Picks out the events in a package's history that bear on one advisory in one copy of the code.
 import ./changelog { Entry, Upload }
 import ./inventory { Component, Match }
-import ./wording { Action, Item, Reversal, Statement }
+import ./wording { Action, Item, Renaming, Reversal, Statement }
 
-// The items of one upload that name an advisory or remove a patch.
+// The items of one upload that name an advisory, or remove or rename a patch.
 pub data Notes {
   upload: Upload,
   items: List<Item>,
   reverted_together: List<List<Text>>,  // those of all its items, which are seldom any
+  renamings: List<Renaming>,            // likewise
 }
 
 // A readable history is oldest first.
@@ -172,6 +173,7 @@ pub fn notes_of(entries: [Entry], known: Set<Text>) -> List<Notes> {
 fn notes_in(entry: Entry, known: Set<Text>) -> Notes {
   claim result.upload == entry.upload
   claim result.reverted_together == result.items.flat_map(it => it.reverted_together)
+  claim result.renamings == result.items.flat_map(it => it.renamings)
   claim every item in result.items {
     any bullets in entry.items { item == wording.read(bullets, known) }
   }
@@ -182,6 +184,7 @@ fn notes_in(entry: Entry, known: Set<Text>) -> Notes {
       or (item.statement is none
         and item.mentions.size == 0
         and item.removed.size == 0
+        and item.renamings.size == 0
         and every reversal in item.reversals { reversal.advisories.size == 0 })
   }
 
@@ -190,6 +193,7 @@ fn notes_in(entry: Entry, known: Set<Text>) -> Notes {
     upload: entry.upload,
     items,
     reverted_together: items.flat_map(it => it.reverted_together),
+    renamings: items.flat_map(it => it.renamings),
   }
 }
 
@@ -197,6 +201,7 @@ fn matters(item: Item) -> Bool {
   item.statement is not none
     or not item.mentions.is_empty()
     or not item.removed.is_empty()
+    or not item.renamings.is_empty()
     or item.reversals.any(it => not it.advisories.is_empty())
 }
 

@@ -92,3 +92,37 @@ test "and so it is for every chain of three renames" {
     }
   }
 }
+
+const undo_fix = "Revert the fix for CVE-1 with undo.patch."
+const rename = "Rename undo.patch to b.patch."
+
+test "only a bullet that opens with the word is a rename, and only from the revert on" {
+  expect status([undo_fix, "Don't rename undo.patch to b.patch."], ["b.patch"], "1.3")
+    == "not affected"
+  expect status([rename, undo_fix], ["b.patch"], "1.3") == "not affected"
+  expect status([undo_fix, "Rename b.patch to undo.patch."], ["b.patch"], "1.3") == "not affected"
+}
+
+test "a fix takes a renamed revert for its own only by listing it under that name" {
+  (undo, upstream) = (each(reverts).replace("_", "undo.patch"), each("1.2", "1.3"))
+  both: List<Text> = ["a.patch", "b.patch"]
+  listing = "Fix CVE-1 with a.patch and b.patch."
+  closed = if upstream == "1.3" and undo != undo_fix { "not affected" } else { "fixed" }
+  expect status([fix, undo, rename, listing], both, upstream) == closed
+  expect status([fix, undo, "{listing} | {rename}"], both, upstream) == closed
+  expect status([fix, undo, listing, rename], both, upstream) == "open"
+  expect status([fix, undo, rename, "{fix} | Fix CVE-2 with undo.patch."], both, upstream) == "open"
+}
+
+test "a patch that came back in another fix undoes nothing when it's renamed" {
+  back = "{fix} | Fix CVE-2 with undo.patch."
+  expect status(
+    [fix, "Revert a.patch and undo.patch.", back, rename],
+    ["a.patch", "b.patch"],
+    "1.2",
+  ) == "fixed"
+}
+
+test "a fix's renamed patch still reopens it" {
+  expect status([fix, "Rename a.patch to b.patch."], ["b.patch"], "1.2") == "open"
+}

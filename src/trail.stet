@@ -14,7 +14,8 @@ pub type Stage =
 pub data Applied { patch: Text, upload: Upload, is_completion: Bool }
 
 // With no patch, upstream's own fix may be gone in a way that the published package can't show.
-pub data Revert { patch: Text?, upload: Upload }
+// `position` is that of the upload since which the patch has had this name.
+pub data Revert { patch: Text?, upload: Upload, position: Size }
 
 pub data Trail {
   stage: Stage = :untouched,
@@ -151,7 +152,7 @@ pub fn follow(events: [Event]) -> Trail {
   claim every at, event in events {
     every patch in event.patches {
       if undoes(events, at, patch) {
-        any revert in result.reverts { revert.patch == patch }
+        any revert in result.reverts { revert.patch == patch and revert.position == event.position }
       }
     }
   }
@@ -198,7 +199,9 @@ pub fn follow(events: [Event]) -> Trail {
     invariant every earlier in 0..at {
       every patch in events[earlier].patches {
         if undoes(events, earlier, patch) {
-          any revert in trail.reverts { revert.patch == patch }
+          any revert in trail.reverts {
+            revert.patch == patch and revert.position == events[earlier].position
+          }
         }
       }
     }
@@ -231,7 +234,7 @@ fn Trail.step(edit self, event: Event) {
     if event.action is :revert
         and (not (old self).has_patch(patch)
           or every other in event.patches { (old self).has_patch(other) }) {
-      any revert in @reverts { revert.patch == patch }
+      any revert in @reverts { revert.patch == patch and revert.position == event.position }
     }
   }
 
@@ -323,13 +326,13 @@ fn Trail.drop_all(edit self, upload: Upload) {
 // only the fix's own, any that stays published may have been rewritten to undo it.
 fn Trail.note_reverts(edit self, event: Event) {
   if event.patches.is_empty() and @applied.is_empty() {
-    @reverts.push(Revert { patch: none, upload: event.upload })
+    @reverts.push(Revert { patch: none, upload: event.upload, position: event.position })
   }
 
   names_only_own = event.patches.all(patch => @has_patch(patch))
   for patch in event.patches {
     if names_only_own or not @has_patch(patch) {
-      @reverts.push(Revert { patch, upload: event.upload })
+      @reverts.push(Revert { patch, upload: event.upload, position: event.position })
     }
   }
 }

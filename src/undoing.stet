@@ -1,8 +1,9 @@
-// Finds the patches that undo a fix by reverting one of its own, as in "Add undo.patch, reverting
-// a.patch". That item names no advisory, so the events only show that a.patch is dropped.
+// Finds the patches that undo a fix though no event says so. One may revert a patch of the fix, as
+// in "Add undo.patch, reverting a.patch", where the events only show that a.patch is dropped. Or it
+// may be a revert's patch under a new name.
 import ./history { Event, Notes }
 import ./trail { Revert }
-import ./wording { Action }
+import ./wording { Action, Renaming }
 
 // No revert is read together with two patches, of which one has been a part of the fix.
 pub spec fn is_left_alone(uploads: [Notes], events: [Event]) -> Bool {
@@ -13,36 +14,122 @@ pub spec fn is_left_alone(uploads: [Notes], events: [Event]) -> Bool {
   }
 }
 
-// `events` are those of one advisory in one copy.
+// No patch that a revert names is ever renamed.
+pub spec fn keeps_names(uploads: [Notes], events: [Event]) -> Bool {
+  every event in events {
+    if event.action is :revert | :possible_revert {
+      every patch in event.patches { not is_ever_renamed(patch, uploads) }
+    }
+  }
+}
+
+spec fn is_ever_renamed(patch: Str, uploads: [Notes]) -> Bool {
+  any notes in uploads {
+    any renaming in notes.renamings { wording.may_be_one_patch(patch, renaming.from) }
+  }
+}
+
+// Returns the patches that revert one of the fix's own, under each name that they've had. `events`
+// are those of one advisory in one copy.
 pub fn reverts_of(uploads: [Notes], events: [Event]) -> List<Revert> {
   claim if is_left_alone(uploads, events) { result.size == 0 }
 
   var reverts = List<Revert>()
   for position, notes in uploads {
+    if not reverts.is_empty() {
+      reverts.append(renamed_by(notes, position, reverts))
+      reverts.retain(it => not (it.patch is some(patch) and is_in_a_fix(patch, notes)))
+    }
+
     for patches in notes.reverted_together {
       if not patches.any(patch => was_added_by(position, patch, events)) { continue }
-      for patch in patches {
-        if was_added_by(position, patch, events) or is_in_a_fix(patch, uploads[position + 1..]) {
-          continue
-        }
-
-        reverts.push(Revert { patch, upload: notes.upload })
-      }
+      found = patches
+        .filter(patch => not was_added_by(position, patch, events))
+        .map(patch => Revert { patch, upload: notes.upload, position })
+      reverts.append(found + renamed_by(notes, position, found))
     }
   }
 
   reverts
 }
 
+// Returns these reverts under each name that the log goes on to give their patches.
+pub fn renamed(reverts: [Revert], uploads: [Notes]) -> List<Revert> {
+  // No rename is missed, whether it's of a first name or of one that was found here.
+  claim every position, notes in uploads {
+    are_followed(reverts, notes, position, result) and are_followed(result, notes, position, result)
+  }
+
+  claim if every it in reverts {
+    not (it.patch is some(patch) and is_ever_renamed(patch, uploads))
+  } {
+    result.size == 0
+  }
+
+  var found = List<Revert>()
+  if reverts.is_empty() { return found }
+  for position, notes in uploads {
+    if notes.renamings.is_empty() { continue }
+    found.append(renamed_by(notes, position, reverts) + renamed_by(notes, position, found))
+  }
+
+  found
+}
+
+spec fn are_followed(reverts: [Revert], notes: Notes, position: Size, found: [Revert]) -> Bool {
+  every revert in reverts {
+    every renaming in notes.renamings {
+      if is_renamed(revert, renaming, position) {
+        any it in found { it.patch == renaming.to and it.position == position }
+      }
+    }
+  }
+}
+
+// Follows the renames of one upload, in whatever order they're written.
+fn renamed_by(notes: Notes, position: Size, reverts: [Revert]) -> List<Revert> {
+  claim are_followed(reverts, notes, position, result)
+  claim are_followed(result, notes, position, result)
+  claim every it in result { it.position == position }
+  claim if result.size > 0 {
+    any revert in reverts {
+      any renaming in notes.renamings { is_renamed(revert, renaming, position) }
+    }
+  }
+
+  var found = List<Revert>(), pending = copy reverts
+  while pending.pop() is some(revert) {
+    for renaming in notes.renamings {
+      if is_renamed(revert, renaming, position) and not found.any(it => it.patch == renaming.to) {
+        next = Revert { ..revert, patch: renaming.to, position }
+        found.push(next)
+        pending.push(next)
+      }
+    }
+  }
+
+  found
+}
+
+fn is_renamed(revert: Revert, renaming: Renaming, position: Size) -> Bool {
+  revert.position <= position
+    and revert.patch is some(name)
+    and wording.may_be_one_patch(name, renaming.from)
+}
+
 fn was_added_by(position: Size, patch: Str, events: [Event]) -> Bool {
   events.any(it => it.position <= position and adds_to_fix(it.action) and it.patches.has(patch))
 }
 
+pub fn is_added_since(position: Size, patch: Str, events: [Event]) -> Bool {
+  events.any(it => it.position >= position and adds_to_fix(it.action) and it.patches.has(patch))
+}
+
 // Any advisory's fix counts, since "Revert a.patch and b.patch" may take away two that come back.
-fn is_in_a_fix(patch: Str, uploads: [Notes]) -> Bool {
-  uploads.any(notes => notes.items.any(item => {
+fn is_in_a_fix(patch: Str, notes: Notes) -> Bool {
+  notes.items.any(item => {
     item.statement is some(stated) and adds_to_fix(stated.action) and item.patches.has(patch)
-  }))
+  })
 }
 
 fn adds_to_fix(action: Action) -> Bool { action is :fix | :partial_fix | :completion }

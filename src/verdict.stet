@@ -170,6 +170,20 @@ pub fn judge(
     not trail.ends_in_doubt(events_of(found, copies, names, uploads))
   }
 
+  // The same goes for such a patch under each name that it's renamed to, unless the fix lists that.
+  claim if result is :fixed(_) | :outside_ranges and past is :readable(uploads) {
+    happened = events_of(found, copies, names, uploads)
+    every revert in undoing.renamed(trail.follow(happened).reverts, uploads) {
+      every patch in published {
+        if revert.patch is some(name) and may_name(name, patch) {
+          result is :fixed(_)
+            and trail.is_standing(happened, patch.name)
+            and undoing.is_added_since(revert.position, patch.name, happened)
+        }
+      }
+    }
+  }
+
   // Nor is it closed while it publishes a patch that was found to revert one of the fix's.
   claim if result is :fixed(_) | :outside_ranges and past is :readable(uploads) {
     every revert in undoing.reverts_of(uploads, events_of(found, copies, names, uploads)) {
@@ -189,6 +203,7 @@ pub fn judge(
   // There's no false alarm over a whole fix that's still published, or over a version that's safe.
   claim if past is :readable(uploads)
       and undoing.is_left_alone(uploads, events_of(found, copies, names, uploads))
+      and undoing.keeps_names(uploads, events_of(found, copies, names, uploads))
       and is_intact(events_of(found, copies, names, uploads), found, published) {
     result is :fixed(_) or (result is :outside_ranges and is_outside(found))
   }
@@ -196,6 +211,7 @@ pub fn judge(
   claim if past is :readable(uploads)
       and is_outside(found)
       and undoing.is_left_alone(uploads, events_of(found, copies, names, uploads))
+      and undoing.keeps_names(uploads, events_of(found, copies, names, uploads))
       and not has_live_revert(events_of(found, copies, names, uploads), published) {
     result is :outside_ranges
   }
@@ -217,10 +233,12 @@ pub fn judge(
   events = events_of(found, copies, names, notes)
   followed = trail.follow(events)
   indirect = undoing.reverts_of(notes, events).filter(it => may_be_in_force(it, published))
+  renamed = undoing.renamed(followed.reverts, notes).filter(it => may_be_in_force(it, published))
+  unlisted = renamed.filter(it => is_unlisted(it, followed, events, published))
 
   upstream = version.read(found.component.upstream else "") else {
     // A whole fix closes the item whatever the version is.
-    verdict = judge_fix(followed, indirect, found.ranges, published)
+    verdict = judge_fix(followed, unlisted, indirect, found.ranges, published)
     return if verdict is :fixed(_) | :unknown(:possible_revert(_)) {
       verdict
     } else {
@@ -231,6 +249,7 @@ pub fn judge(
   holding = found.ranges.filter(range => range.holds(upstream))
   has_upstream_fix = followed.stage is not :possibly_reverted(_)
     and indirect.is_empty()
+    and renamed.is_empty()
     and not followed.reverts.any(revert => may_be_in_force(revert, published))
     and not events.any(event => target_of(event, found) is some(:upstream_fix))
 
@@ -239,7 +258,13 @@ pub fn judge(
   }
 
   if holding.is_empty() and has_upstream_fix { return :outside_ranges }
-  judge_fix(followed, indirect, if holding.is_empty() { found.ranges } else { holding }, published)
+  judge_fix(
+    followed,
+    unlisted,
+    indirect,
+    if holding.is_empty() { found.ranges } else { holding },
+    published,
+  )
 }
 
 // Returns the events that bear on the published version. One that's outside the ranges has left
@@ -266,11 +291,19 @@ fn is_affected(upstream: Str, found: Match) -> Bool? {
   version.read(upstream).map(it => found.ranges.any(range => range.holds(it)))
 }
 
-// Checks what the change log says of a fix against the published package. `indirect` are the
-// published patches that revert one of its own.
-fn judge_fix(followed: Trail, indirect: [Revert], ranges: [Range], published: [Patch]) -> Verdict {
+// Checks what the change log says of a fix against the published package. `renamed` are its
+// reverts' patches that are published under new names, and `indirect` are the published patches
+// that revert one of its own.
+fn judge_fix(
+  followed: Trail,
+  renamed: [Revert],
+  indirect: [Revert],
+  ranges: [Range],
+  published: [Patch],
+) -> Verdict {
   claim result is not :outside_ranges | :unknown(:unreadable_history(_))
   claim if followed.stage is :complete
+      and renamed.size == 0
       and indirect.size == 0
       and (every it in followed.applied { is_published(it.patch, published) })
       and (every revert in followed.reverts {
@@ -303,6 +336,7 @@ fn judge_fix(followed: Trail, indirect: [Revert], ranges: [Range], published: [P
     }
   }
 
+  if renamed.first() is some(revert) { return :open(:reverted(revert)) }
   match followed.stage {
     :untouched => return :open(:no_fix)
     :partial(upload) => return :open(:partial(upload))
@@ -339,14 +373,17 @@ fn may_be_published(name: Str, published: [Patch]) -> Bool {
   published.any(patch => may_name(name, patch))
 }
 
-// A fix has to give a patch's exact path. A revert needn't, since to miss its patch closes the
-// item.
-fn may_name(name: Str, patch: Patch) -> Bool {
-  name == patch.name or is_tail_of(name, patch.name) or is_tail_of(patch.name, name)
-}
+fn may_name(name: Str, patch: Patch) -> Bool { wording.may_be_one_patch(name, patch.name) }
 
-fn is_tail_of(tail: Str, path: Str) -> Bool {
-  path.strip_suffix(tail) is some(folder) and folder.ends_with("/")
+// A fix has to list the patch under its new name, and not before it had that, since the rename may
+// have replaced one of the fix's own.
+fn is_unlisted(renamed: Revert, followed: Trail, events: [Event], published: [Patch]) -> Bool {
+  name = renamed.patch else return false
+  published.any(patch => {
+    may_name(name, patch)
+      and not (followed.has_patch(patch.name)
+        and undoing.is_added_since(renamed.position, patch.name, events))
+  })
 }
 
 // Only the fix's own patches count, since another may carry the commit into another copy.

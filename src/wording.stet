@@ -17,13 +17,16 @@ pub data Reversal {
   stated_nearby: List<Text>,  // advisories that any bullet read with it reverts in those words
 }
 
+pub data Renaming { from: Text, to: Text }
+
 pub data Item {
   statement: Statement?,
   patches: List<Text>,
   removed: List<Text>,  // those of its patches that it drops or reverts
   reversals: List<Reversal>,
   reverted_together: List<List<Text>>,  // groups of patches, of which any may undo another
-  mentions: List<Text>,                 // advisories that it names outside its statement
+  renamings: List<Renaming>,
+  mentions: List<Text>,  // advisories that it names outside its statement
 }
 
 // What one bullet's own words name.
@@ -62,6 +65,7 @@ const clause_breaks = ascii_set(",;:()[]")
 const bundle_words: List<Text> = ["bundled", "embedded", "vendored"]
 const removal_words: List<Text> = ["drop", "dropped", "remove", "removed", "disable", "disabled"]
 const revert_words: List<Text> = ["revert", "reverts", "reverted", "reverting"]
+const rename_words: List<Text> = ["rename", "renamed"]
 
 const word_breaks = ascii_set(" \t,;()[]<>|\"'`")
 const punctuation = ascii_set(".:!?")
@@ -95,7 +99,9 @@ pub fn read(bullets: [Bullet], known: Set<Text>) -> Item {
   reverted_together = if is_revert { reverted_groups(bullets, known) } else { [] }
   is_removal = words.first() is some(first) and removal_words.has(first)
   removed = if is_removal { patches } else { Set.of(reversals.flat_map(it => it.patches)).keys() }
-  Item { statement, patches, removed, reversals, reverted_together, mentions }
+  has_rename = words.any(word => rename_words.has(word))
+  renamings = if has_rename { bullets.flat_map(bullet => renamings_in(bullet.text)) } else { [] }
+  Item { statement, patches, removed, reversals, reverted_together, renamings, mentions }
 }
 
 // A bullet is read together with those that it's under, and never with a neighbor. So a revert
@@ -136,7 +142,7 @@ fn reverted_groups(bullets: [Bullet], known: Set<Text>) -> List<List<Text>> {
 }
 
 fn named_in(text: Str, known: Set<Text>) -> Named {
-  lowered = text.lower_ascii().trim_prefix("- ").trim_prefix("+ ").trim()
+  lowered = without_mark(text).lower_ascii()
   words = words_of(lowered)
   Named {
     is_revert: has_revert(words),
@@ -144,6 +150,24 @@ fn named_in(text: Str, known: Set<Text>) -> Named {
     patches: patches_in(text),
     statement: read_revert(lowered, known),
   }
+}
+
+fn without_mark(bullet: Str) -> Str { bullet.trim_prefix("- ").trim_prefix("+ ").trim() }
+
+// Reads each "OLD to NEW" of a bullet that opens with "Rename". A patch may be given any name, so
+// these needn't end as patches do.
+fn renamings_in(bullet: Str) -> List<Renaming> {
+  words = words_of(without_mark(bullet))
+  if not rename_words.has((words.first() else return []).lower_ascii()) { return [] }
+
+  var renamings = List<Renaming>()
+  for at in 2..words.size - 1 {
+    if words[at].equals_no_case_ascii("to") {
+      renamings.push(Renaming { from: patch_name(words[at - 1]), to: patch_name(words[at + 1]) })
+    }
+  }
+
+  renamings
 }
 
 // Any words may follow these ids, since a loose match on a revert closes nothing.
@@ -201,6 +225,14 @@ fn patches_in(text: Str) -> List<Text> {
 // Returns a patch's path below the folder that holds all of them.
 pub fn patch_name(path: Str) -> Text {
   path.trim_prefix("debian/patches/").trim_prefix("d/patches/").trim_prefix("d/p/")
+}
+
+// A fix has to give a patch's exact path. A revert needn't, since to miss its patch closes the
+// item.
+pub fn may_be_one_patch(a: Str, b: Str) -> Bool { a == b or is_tail_of(a, b) or is_tail_of(b, a) }
+
+fn is_tail_of(tail: Str, path: Str) -> Bool {
+  path.strip_suffix(tail) is some(folder) and folder.ends_with("/")
 }
 
 fn is_patch(word: Str) -> Bool { word.ends_with(".patch") or word.ends_with(".diff") }
