@@ -466,3 +466,15 @@ test "a revert's patch keeps the item open under a new name" {
     expect status(again, "02-undo.patch") == "open"
   })
 }
+
+test "a patch's name may say that it reverts an advisory's fix" {
+  with_servers(() => {
+    for (name, expected) in [("revert-CVE-2026-1", "open"), ("revert-CVE-2026-12", "fixed")] {
+      uploads: List<(Str, Str)> = [("1.0-2", fix_with_a), ("1.0-3", "* Add {name}.patch.")]
+      expect status(uploads, "a.patch {name}.patch") == expected
+    }
+
+    own = "revert-CVE-2026-1.patch"
+    expect status([("1.0-2", "* Fix CVE-2026-1 with {own}.")], own) == "fixed"
+  })
+}
