@@ -2,7 +2,7 @@
 // knows what each bullet names and which it's under, and never reads the change log.
 import ./advisory { Range }
 import ./changelog
-import ./helpers { bundled, copies_with, log_of, own_code, status_of, version_of }
+import ./helpers { bundled, copies_with, log_of, own_code, status_of, verdict_after, version_of }
 import ./history
 import ./inventory { Component, Match, Patch }
 import ./verdict { Verdict }
@@ -303,4 +303,66 @@ test "it's undone by just a published patch that's read with a revert and a patc
   for id in Id.all {
     expect judged(:first, "1.2", [fix, item, "{fix} | Fix {id.text} with b.patch."]) is :fixed(_)
   }
+}
+
+// ## Reverts in a patch's name
+
+const name_layouts: List<Text> = [
+  "VERB-ID.patch", "0001-VERB-the-ID-fix.diff", "ID_VERB.patch", "ID.VERB2.patch",
+  "VERB/ID-1.patch", "CVE-2+ID-VERB.patch",
+]
+
+// Returns the status in an affected version that has the fix, and in one that upstream fixed.
+fn statuses_after(item: Str, published: [Text]) -> List<Text> {
+  ["1.2", "1.3"].map(upstream => {
+    uploads = [fix, item].map(it => ("{upstream}", "{it}"))
+    status_of(verdict_after(uploads, published + ["a.patch"]))
+  })
+}
+
+test "any item that names such a patch reverts the fix, unless it opens by fixing that advisory" {
+  (verb, id) = (each(Verb.all).name, each("CVE-1", "ghsa-1"))
+  for layout in name_layouts {
+    name = layout.replace("VERB", verb.replace("r", "R")).replace("ID", id)
+    for item in [
+      "Add _.",
+      "Refresh d/p/_",
+      "Work:\n    - b.patch\n    - `_`",
+      "Fix CVE-2 with _.",
+    ] {
+      expect statuses_after(item.replace("_", name), [name]) == ["open", "open"]
+      expect statuses_after(item.replace("_", name), ["b.patch"]) == ["open", "not affected"]
+    }
+
+    for item in ["Fix CVE-1 with _.", "Complete the fix for GHSA-1:\n    - Add _."] {
+      expect statuses_after(item.replace("_", name), [name]) == ["fixed", "not affected"]
+      expect statuses_after(item.replace("_", name), []) == ["open", "not affected"]
+    }
+  }
+}
+
+test "a name reverts nothing unless it has both the whole word and the whole id" {
+  (verb, id) = each(
+    ("revert", "CVE-12"),
+    ("revert", "XCVE-1"),
+    ("revert", "CVE-1a"),
+    ("revert", "CVE"),
+    ("unreverted", "CVE-1"),
+    ("revertible", "CVE-1"),
+    ("test", "CVE-1"),
+  )
+  for layout in name_layouts.filter(it => not it.contains("ID-1")) {
+    name = layout.replace("VERB", verb).replace("ID", id)
+    expect statuses_after("Add {name} and refresh a.patch.", [name]) == ["fixed", "not affected"]
+  }
+}
+
+test "such a patch is in the copy that its item or its sub-item reverts the fix in" {
+  heading = each("", "Regressions:\n    - ")
+  ending = each(" with revert-CVE-1.patch.", ":\n      + Add revert-CVE-1.patch.")
+  uploads: List<(Text, Text)> = [
+    ("1.3", "{heading}Revert the fix for CVE-1 in bundled zlib{ending}"),
+  ]
+  expect verdict_after(uploads, ["revert-CVE-1.patch"]) is :outside_ranges
+  expect verdict_after(uploads, ["revert-CVE-1.patch"], bundled()) is :open(:reverted(_))
 }
