@@ -9,8 +9,8 @@
 - **Is a change log readable if it ends with "# Older entries have been removed"?** For now that's a
   comment, so a revert in those entries is missed. Many installed Debian logs end so, and the
   alternative makes all of their items unknown.
-- **Should patches' names be followed further?** For now "Add revert-CVE-1.patch" isn't a revert,
-  and b-[12].patch names no patch. Each can close an item early.
+- **Should patches' names be followed further?** For now b-[12].patch names no patch, which can close
+  an item early.
 - **Should more versions be unknown?** For now a date or a hash such as 1234567 is a large number,
   2.0c1, 2.0-ea and a bundle's 2.0.0-1 come after 2.0, 1.2+git2026 is 1.2 though it may have 1.3's
   defects, and a "really" in the revision is ignored. Each can clear an affected copy.
@@ -50,6 +50,9 @@
   debian/patches/ isn't part of a patch's name. A commit may be shortened to seven characters.
 - Quotes, brackets, marks of emphasis and any punctuation outside ASCII aren't part of a name in a
   change log. An id counts in an address or in "CVE-1-related", but not in a file's name.
+- In a patch's name, folders included, a word for a revert ends at anything but a letter, and an id at
+  anything but a letter or a digit. So revert-CVE-1-2.patch reverts CVE-1. Even an item that drops or
+  refreshes such a patch reverts the fix, which then has to be stated again.
 - All names that renames connect are one project, in every release. So a name that's reused for
   something else can give a false alarm.
 - A package's upstream version leaves out its epoch, its revision and suffixes such as +dfsg, and is

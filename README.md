@@ -88,6 +88,10 @@ revert that names an advisory and the patch that undoes its fix keeps the copy o
 is published. It may name one of the fix's patches in place of the advisory, as in "Add undo.patch,
 reverting size.patch".
 
+A patch's name may say it too. If that has one of those words and an advisory's whole id or alias, as
+revert-CVE-1.patch does, an item that names it reverts that advisory with that patch. In an item that
+opens by fixing that advisory, it's a part of the fix.
+
 Where an item or a sub-item opens with "Rename OLD to NEW", or "Renamed", NEW undoes whatever OLD
 undid, through any chain of renames. A fix isn't followed in that way, so renaming its patch reopens it.
 

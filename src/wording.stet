@@ -70,6 +70,7 @@ const rename_words: List<Text> = ["rename", "renamed"]
 const word_breaks = ascii_set(" \t,;()[]<>|\"'`")
 const punctuation = ascii_set(".:!?")
 const emphasis = ascii_set("*_\{\}")
+const non_letters = ascii_set_where(c => c is not 'a'..='z')
 const id_breaks = ascii_set("/:=&#?+")
 
 // `known` has every advisory's id and aliases, in lower case.
@@ -95,10 +96,12 @@ pub fn read(bullets: [Bullet], known: Set<Text>) -> Item {
   // The published package shows a removal, however it's worded. It can't show a revert.
   patches = patches_in(text)
   is_revert = has_revert(words)
-  reversals = if is_revert { reversals_in(bullets, known) } else { [] }
+  in_words = if is_revert { reversals_in(bullets, known) } else { [] }
   reverted_together = if is_revert { reverted_groups(bullets, known) } else { [] }
   is_removal = words.first() is some(first) and removal_words.has(first)
-  removed = if is_removal { patches } else { Set.of(reversals.flat_map(it => it.patches)).keys() }
+  removed = if is_removal { patches } else { Set.of(in_words.flat_map(it => it.patches)).keys() }
+  has_named_revert = patches.any(patch => names_revert(patch))
+  reversals = in_words + if has_named_revert { reversals_by_name(bullets, known) } else { [] }
   has_rename = words.any(word => rename_words.has(word))
   renamings = if has_rename { bullets.flat_map(bullet => renamings_in(bullet.text)) } else { [] }
   Item { statement, patches, removed, reversals, reverted_together, renamings, mentions }
@@ -126,6 +129,46 @@ fn reversals_in(bullets: [Bullet], known: Set<Text>) -> List<Reversal> {
   }
 
   reversals
+}
+
+// A patch such as revert-CVE-1.patch says what it undoes, and nothing of the patches beside it. The
+// nearest "Revert the fix for" that it's under may say in which copy.
+fn reversals_by_name(bullets: [Bullet], known: Set<Text>) -> List<Reversal> {
+  named = bullets.map(bullet => named_in(bullet.text, known))
+  var reversals = List<Reversal>()
+  for at, own in named {
+    stated = (changelog.above(at, bullets) + [at]).filter_map(it => named[it].statement)
+    for patch in own.patches.filter(it => names_revert(it)) {
+      reversals.push(Reversal {
+        advisories: advisories_in_name(patch, known),
+        patches: [patch],
+        statement: stated.last(),
+        stated_nearby: [],
+      })
+    }
+  }
+
+  reversals
+}
+
+fn names_revert(patch: Str) -> Bool {
+  patch.lower_ascii().split_in(non_letters).any(word => revert_words.has(word))
+}
+
+// An id is whole if there's no letter or digit on either side of it.
+fn advisories_in_name(patch: Str, known: Set<Text>) -> List<Text> {
+  name = patch.lower_ascii()
+  var advisories = List<Text>(), starts: List<Size> = [0]
+  for end, byte in name.bytes {
+    if byte.is_letter() or byte.is_digit() { continue }
+    for start in starts {
+      if name.slice(start, end) is some(id) and known.has(id) { advisories.push_unique(id) }
+    }
+
+    starts.push(end + 1)
+  }
+
+  advisories
 }
 
 // Returns the patches that each bullet is read with, where there are several and a revert.
