@@ -478,3 +478,16 @@ test "a patch's name may say that it reverts an advisory's fix" {
     expect status([("1.0-2", "* Fix CVE-2026-1 with {own}.")], own) == "fixed"
   })
 }
+
+test "a pattern is neither expanded nor passed over" {
+  patterned = "* Fix CVE-2026-1 with a.patch and b-[12].patch."
+  marked = "* Fix CVE-2026-1 with [a.patch] and *b.patch*."
+  with_servers(() => {
+    for published in ["", "a.patch", "a.patch b-1.patch b-2.patch", "a.patch b-[12].patch"] {
+      expect status([("1.0-2", patterned)], published) == "unknown"
+    }
+
+    expect status([("1.0-2", marked)], "a.patch b.patch") == "fixed"
+    expect status([("2.0-2", "* Revert the fix for CVE-2026-1 with undo-*.patch.")]) == "open"
+  })
+}
