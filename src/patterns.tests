@@ -1,0 +1,92 @@
+// Compares an item that has a pattern with the same item where it names no patch.
+import ./helpers { status_of, verdict_after }
+
+const patterns: List<Text> = [
+  "b-[12].patch",
+  "b-[!3]-x.patch",
+  "[bc].diff",
+  `b-{1,2}.patch`,
+  `b-{1, 2}.patch`,
+  `{b,c}-1.patch`,
+  `d/p/{b.patch,c.patch}`,
+  `b.{patch,diff}`,
+  "b-*.patch",
+  "*.patch",
+  "*-b.patch",
+  "b/*/c.diff",
+  "b-?.patch",
+  "?.patch",
+  "debian/patches/b-*",
+]
+
+const surroundings: List<Text> = ["%", "%.", "(%)", "[%],", "`%`", "“%”", "_%_", "*%*", "**%**."]
+
+const fix = "Fix CVE-1 with a.patch."
+
+// Returns the status after this item, in each version and with each item before and after it.
+fn statuses(item: Str, published: [Text]) -> List<Text> {
+  var all = List<Text>()
+  for (at_first, at_last) in [("1.2", "1.2"), ("1.2", "1.3"), ("1.3", "1.3")] {
+    for before in ["Tidy up.", fix] {
+      for after in ["Tidy up.", fix, "Complete the fix for CVE-1 with a.patch."] {
+        uploads: List<(Text, Text)> = [(at_first, before), (at_first, item), (at_last, after)]
+        all.push(status_of(verdict_after(uploads, published)))
+      }
+    }
+  }
+
+  all
+}
+
+test "a fix, a part or a completion that has a pattern is like one that names no patch" {
+  phrase = each("Fix", "Partly fix", "Complete the fix for")
+  layout = each(" with a.patch and %", ":\n    - a.patch\n    - %")
+  published: List<Text> = ["a.patch", "b-1.patch", "b-2.patch"]
+  expected = statuses("{phrase} CVE-1.", published)
+  for pattern in patterns {
+    for marks in surroundings {
+      item = "{phrase} CVE-1{layout.replace("%", marks.replace("%", pattern))}"
+      expect statuses(item, published) == expected
+    }
+  }
+}
+
+test "a revert that has a pattern is like one with no patch, and keeps those that it names" {
+  item = each(
+    "Revert the fix for CVE-1: %",
+    "Add %, reverting the fix for CVE-1.",
+    "Revert these:\n    - CVE-1 (%)",
+    "Work:\n    - Revert the fix for CVE-1: %\n      + The revert helps.",
+    "Revert the CVE-1 work:\n    - Revert the fix for CVE-1: %",
+    "Work:\n    - Revert the fix for CVE-1 in bundled zlib: %\n      + The CVE-1 revert helps.",
+    "Work:\n    - Revert the fix for CVE-2: %\n    - Test CVE-1.",
+    "Fix CVE-1:\n    - Revert the fast path in %",
+  )
+  with_patch: List<Text> = ["a.patch", "undo.patch"]
+  bare = statuses(item.replace("%", "this"), ["a.patch"])
+  named = statuses(item.replace("%", "undo.patch"), with_patch)
+  for pattern in patterns {
+    expect statuses(item.replace("%", pattern), ["a.patch"]) == bare
+    both = item.replace("%", "undo.patch and {pattern}")
+    expect statuses(both, ["a.patch"]) == bare
+    for at, status in statuses(both, with_patch) {
+      if named[at] == "open" and not item.starts_with("Fix") { expect status == "open" }
+    }
+  }
+}
+
+test "a pattern counts under a revert, though its neighbor states the revert with a patch" {
+  item = "Revert the CVE-1 work:\n    - Revert the fix for CVE-1: gone.patch\n    - undo-*.patch"
+  expect verdict_after([("1.3", item)], []) is :unknown(:possible_revert(_))
+}
+
+test "a pattern that has a revert and an id in it may revert that advisory" {
+  pattern = each("revert-CVE-1-*.patch", "revert-CVE-1-[12].patch", `revert-CVE-1-{1,2}.patch`)
+  expect statuses("Add {pattern}.", ["a.patch"]) == statuses("Revert CVE-1.", ["a.patch"])
+}
+
+test "marks around a name, or in the prose beside it, make no pattern" {
+  name = each(surroundings + [`{%}`, "%?", "%[1]", "[%](url)", "*[%]*"]).replace("%", "a.patch")
+  prose = each("", "check buf[i] and *p in str*()", `is {x} safe?`, "see debian/patches/series")
+  expect verdict_after([("1.2", "Fix CVE-1: {prose} {name}")], ["a.patch"]) is :fixed(_)
+}
