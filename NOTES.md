@@ -9,8 +9,6 @@
 - **Is a change log readable if it ends with "# Older entries have been removed"?** For now that's a
   comment, so a revert in those entries is missed. Many installed Debian logs end so, and the
   alternative makes all of their items unknown.
-- **Should patches' names be followed further?** For now b-[12].patch names no patch, which can close
-  an item early.
 - **Should more versions be unknown?** For now a date or a hash such as 1234567 is a large number,
   2.0c1, 2.0-ea and a bundle's 2.0.0-1 come after 2.0, 1.2+git2026 is 1.2 though it may have 1.3's
   defects, and a "really" in the revision is ignored. Each can clear an affected copy.
@@ -53,6 +51,8 @@
 - In a patch's name, folders included, a word for a revert ends at anything but a letter, and an id at
   anything but a letter or a digit. So revert-CVE-1-2.patch reverts CVE-1. Even an item that drops or
   refreshes such a patch reverts the fix, which then has to be stated again.
+- A pattern is a patch's name with a "*", a "?", brackets or braces in it, or any name with a "*" under
+  debian/patches/. Marks around a whole name, as in [a.patch] or \*a.patch\*, make no pattern.
 - All names that renames connect are one project, in every release. So a name that's reused for
   something else can give a false alarm.
 - A package's upstream version leaves out its epoch, its revision and suffixes such as +dfsg, and is

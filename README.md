@@ -82,6 +82,10 @@ An item counts if it begins in one of these ways. One that adds to a fix has to 
 Reverts aside, any other item that names the advisory makes an affected copy unknown, until a later
 upload says "Fix" or drops the fix. NOTES.md has the finer rules.
 
+Patterns such as b-[12].patch, b-{1,2}.patch and b-\*.patch aren't expanded. A fix, a part or a
+completion that has one is unknown, like one that names no patch. A revert that has one counts as a
+revert with no patch, besides any patches that it does name.
+
 ### Reverts
 The words that count as a revert are "revert", "reverts", "reverted" and "reverting", in any case. A
 revert that names an advisory and the patch that undoes its fix keeps the copy open while that patch

@@ -142,17 +142,21 @@ pub spec fn bears_on(reversal: Reversal, item: Item, names: [Text], component: C
 }
 
 spec fn has_revert(events: [Event], position: Int, reversal: Reversal, names: [Text]) -> Bool {
-  if reversal.patches.size > 0 {
-    every patch in reversal.patches {
-      any event in events {
-        event.position == position and event.action is :revert and event.patches.has(patch)
-      }
+  has_patches = every patch in reversal.patches {
+    any event in events {
+      event.position == position and event.action is :revert and event.patches.has(patch)
     }
-  } else {
-    is_explained =
-      not is_for(reversal.statement, names) and reversal.stated_nearby.any(id => names.has(id))
-    is_explained or has_event(events, position, :possible_revert)
   }
+
+  is_bare = reversal.patches.size == 0 or reversal.has_pattern
+  is_explained =
+    not is_for(reversal.statement, names) and reversal.stated_nearby.any(id => names.has(id))
+  has_patches
+    and (not is_bare or is_explained or any event in events {
+      event.position == position
+        and event.action is :revert | :possible_revert
+        and event.patches.size == 0
+    })
 }
 
 // `entries` are newest first, as in a change log.
@@ -385,9 +389,10 @@ fn reverts_in(
     scope = reach_of(own, opening, component, copies)
     if scope is :another_copy { continue }
 
-    if not reversal.patches.is_empty() {
-      undoing.extend(reversal.patches)
-    } else if own is none and reversal.stated_nearby.any(id => names.has(id)) {
+    undoing.extend(reversal.patches)
+    if not reversal.patches.is_empty() and not reversal.has_pattern { continue }
+
+    if own is none and reversal.stated_nearby.any(id => names.has(id)) {
       continue  // It only says more about the bullet that states the revert.
     } else if scope is :this_copy and (own is not none or opening is not none) {
       is_certain = true

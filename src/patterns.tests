@@ -51,22 +51,34 @@ test "a fix, a part or a completion that has a pattern is like one that names no
   }
 }
 
-test "a revert that has a pattern is like one with no patch, and keeps those that it names" {
-  item = each(
-    "Revert the fix for CVE-1: %",
-    "Add %, reverting the fix for CVE-1.",
-    "Revert these:\n    - CVE-1 (%)",
-    "Work:\n    - Revert the fix for CVE-1: %\n      + The revert helps.",
-    "Revert the CVE-1 work:\n    - Revert the fix for CVE-1: %",
-    "Work:\n    - Revert the fix for CVE-1 in bundled zlib: %\n      + The CVE-1 revert helps.",
-    "Work:\n    - Revert the fix for CVE-2: %\n    - Test CVE-1.",
-    "Fix CVE-1:\n    - Revert the fast path in %",
-  )
+const reverts: List<Text> = [
+  "Revert the fix for CVE-1: %",
+  "Add %, reverting the fix for CVE-1.",
+  "Revert these:\n    - CVE-1 (%)",
+  "Work:\n    - Revert the fix for CVE-1: %\n      + The revert helps.",
+  "Revert the CVE-1 work:\n    - Revert the fix for CVE-1: %",
+  "Work:\n    - Revert the fix for CVE-2: %\n    - Test CVE-1.",
+  "Fix CVE-1:\n    - Revert the fast path in %",
+]
+
+test "a revert that has a pattern is like one with no patch" {
+  in_bundle =
+    "Work:\n    - Revert the fix for CVE-1 in bundled zlib: %\n      + Revert CVE-1's test."
+  item = each(reverts + [in_bundle])
+  bare = statuses(item.replace("%", "this"), ["a.patch"])
+
+  // A patch that's spelled out between the braces is also one that the revert names.
+  for pattern in patterns.filter(it => not it.contains(",c.patch")) {
+    expect statuses(item.replace("%", pattern), ["a.patch"]) == bare
+  }
+}
+
+test "it also keeps the copy open while a patch that it does name is published" {
+  item = each(reverts)
   with_patch: List<Text> = ["a.patch", "undo.patch"]
   bare = statuses(item.replace("%", "this"), ["a.patch"])
   named = statuses(item.replace("%", "undo.patch"), with_patch)
   for pattern in patterns {
-    expect statuses(item.replace("%", pattern), ["a.patch"]) == bare
     both = item.replace("%", "undo.patch and {pattern}")
     expect statuses(both, ["a.patch"]) == bare
     for at, status in statuses(both, with_patch) {

@@ -13,6 +13,7 @@ pub data Statement { action: Action, advisories: List<Text>, bundle: Text? }
 pub data Reversal {
   advisories: List<Text>,
   patches: List<Text>,
+  has_pattern: Bool,          // it has other patches too, which can't be told
   statement: Statement?,      // if the bullet opens with "Revert the fix for"
   stated_nearby: List<Text>,  // advisories that any bullet read with it reverts in those words
 }
@@ -21,8 +22,8 @@ pub data Renaming { from: Text, to: Text }
 
 pub data Item {
   statement: Statement?,
-  patches: List<Text>,
-  removed: List<Text>,  // those of its patches that it drops or reverts
+  patches: List<Text>,  // none if it has a pattern, since then they aren't all known
+  removed: List<Text>,  // the patches that it drops or reverts
   reversals: List<Reversal>,
   reverted_together: List<List<Text>>,  // groups of patches, of which any may undo another
   renamings: List<Renaming>,
@@ -30,7 +31,13 @@ pub data Item {
 }
 
 // What one bullet's own words name.
-data Named { is_revert: Bool, advisories: List<Text>, patches: List<Text>, statement: Statement? }
+data Named {
+  is_revert: Bool,
+  advisories: List<Text>,
+  patches: List<Text>,
+  patterns: List<Text>,
+  statement: Statement?,
+}
 
 const revert_phrase = "revert the fix for "
 
@@ -70,6 +77,9 @@ const rename_words: List<Text> = ["rename", "renamed"]
 const word_breaks = ascii_set(" \t,;()[]<>|\"'`")
 const punctuation = ascii_set(".:!?")
 const emphasis = ascii_set("*_\{\}")
+const wildcards = ascii_set("*?]\{\}")
+const stops = ascii_set(".:!?]")
+const closing_marks = ascii_set(".:!?]*_\}")
 const non_letters = ascii_set_where(c => c is not 'a'..='z')
 const id_breaks = ascii_set("/:=&#?+")
 
@@ -94,23 +104,37 @@ pub fn read(bullets: [Bullet], known: Set<Text>) -> Item {
   })
 
   // The published package shows a removal, however it's worded. It can't show a revert.
-  patches = patches_in(text)
+  (patches, patterns) = (patches_in(text), patterns_in(text))
   is_revert = has_revert(words)
   in_words = if is_revert { reversals_in(bullets, known) } else { [] }
   reverted_together = if is_revert { reverted_groups(bullets, known) } else { [] }
   is_removal = words.first() is some(first) and removal_words.has(first)
   removed = if is_removal { patches } else { Set.of(in_words.flat_map(it => it.patches)).keys() }
-  has_named_revert = patches.any(patch => names_revert(patch))
+  has_named_revert = (patches + patterns).any(name => names_revert(name))
   reversals = in_words + if has_named_revert { reversals_by_name(bullets, known) } else { [] }
   has_rename = words.any(word => rename_words.has(word))
   renamings = if has_rename { bullets.flat_map(bullet => renamings_in(bullet.text)) } else { [] }
-  Item { statement, patches, removed, reversals, reverted_together, renamings, mentions }
+  Item {
+    statement,
+    patches: if patterns.is_empty() { patches } else { [] },
+    removed,
+    reversals,
+    reverted_together,
+    renamings,
+    mentions,
+  }
 }
 
 // A bullet is read together with those that it's under, and never with a neighbor. So a revert
 // reaches up and down from its own bullet, but not sideways.
 fn reversals_in(bullets: [Bullet], known: Set<Text>) -> List<Reversal> {
   named = bullets.map(bullet => named_in(bullet.text, known))
+  names_all = List.filled_by(bullets.size, at => {
+    together = read_with(at, bullets)
+    together.any(it => not named[it].patches.is_empty())
+      and together.all(it => named[it].patterns.is_empty())
+  })
+
   var reversals = List<Reversal>()
   for at, own in named {
     above = changelog.above(at, bullets)
@@ -119,16 +143,25 @@ fn reversals_in(bullets: [Bullet], known: Set<Text>) -> List<Reversal> {
 
     // The bullets below that name an advisory get reversals of their own.
     naming = if own.is_revert { above + [at] } else { [at] }
-    together = above + [at] + changelog.below(at, bullets)
+    together = read_with(at, bullets)
+
+    // A bullet that names all of its own patches doesn't account for this one's pattern.
+    has_pattern = together.any(it => not named[it].patterns.is_empty())
+    nearby = together.filter(it => not (has_pattern and names_all[it]))
     reversals.push(Reversal {
       advisories: naming.flat_map(it => named[it].advisories),
       patches: together.flat_map(it => named[it].patches),
+      has_pattern,
       statement: own.statement,
-      stated_nearby: together.filter_map(it => named[it].statement).flat_map(it => it.advisories),
+      stated_nearby: nearby.filter_map(it => named[it].statement).flat_map(it => it.advisories),
     })
   }
 
   reversals
+}
+
+fn read_with(at: Size, bullets: [Bullet]) -> List<Size> {
+  changelog.above(at, bullets) + [at] + changelog.below(at, bullets)
 }
 
 // A patch such as revert-CVE-1.patch says what it undoes, and nothing of the patches beside it. The
@@ -138,10 +171,12 @@ fn reversals_by_name(bullets: [Bullet], known: Set<Text>) -> List<Reversal> {
   var reversals = List<Reversal>()
   for at, own in named {
     stated = (changelog.above(at, bullets) + [at]).filter_map(it => named[it].statement)
-    for patch in own.patches.filter(it => names_revert(it)) {
+    for name in (own.patches + own.patterns).filter(it => names_revert(it)) {
+      has_pattern = own.patterns.has(name)
       reversals.push(Reversal {
-        advisories: advisories_in_name(patch, known),
-        patches: [patch],
+        advisories: advisories_in_name(name, known),
+        patches: if has_pattern { [] } else { [name] },
+        has_pattern,
         statement: stated.last(),
         stated_nearby: [],
       })
@@ -191,6 +226,7 @@ fn named_in(text: Str, known: Set<Text>) -> Named {
     is_revert: has_revert(words),
     advisories: advisories_in(words, known),
     patches: patches_in(text),
+    patterns: patterns_in(text),
     statement: read_revert(lowered, known),
   }
 }
@@ -262,7 +298,38 @@ fn possible_ids(word: Str) -> List<Str> {
 }
 
 fn patches_in(text: Str) -> List<Text> {
-  words_of(text).filter(word => is_patch(word)).map(word => patch_name(word))
+  plain = pieces_of(text).filter(piece => not is_pattern(piece)).join(" ")
+  words_of(plain).filter(word => is_patch(word)).map(word => patch_name(word))
+}
+
+// Each is returned with all that's joined to it, so that it has the start of its name.
+fn patterns_in(text: Str) -> List<Text> {
+  if text.find_in(wildcards) is none { return [] }
+  text.words().filter(it => pieces_of(it).any(piece => is_pattern(piece))).map(it => "{it}")
+}
+
+// Unlike a word, a piece runs on past a "]". So b-[12].patch ends in one piece, "12].patch".
+fn pieces_of(text: Str) -> List<Str> {
+  unicode.split_where(text, c => c != ']' and is_word_break(c))
+}
+
+// A pattern ends as a patch does, or as b.{patch,diff} does, or else is in the patches' folder.
+fn is_pattern(piece: Str) -> Bool {
+  if piece.find_in(wildcards) is none { return false }
+  plain = without_emphasis(piece)
+  name = plain.trim_end_chars(closing_marks)
+  if is_patch(name.replace(".\{", ".")) { return name.find_in(wildcards) is not none }
+  plain.has('*') and patch_name(plain) != plain
+}
+
+// Takes off only the marks that come in pairs, since a star before a name is otherwise a wildcard.
+fn without_emphasis(piece: Str) -> Str {
+  var rest = piece.trim_end_chars(stops)
+  while rest.size > 1 and (rest[0], rest[rest.size - 1]) is ('*', '*') | ('_', '_') | ('{', '}') {
+    rest = rest[1..rest.size - 1].trim_end_chars(stops)
+  }
+
+  rest
 }
 
 // Returns a patch's path below the folder that holds all of them.

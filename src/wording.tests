@@ -95,7 +95,7 @@ test "an id is found in a longer word, but not in a longer id or a file's name" 
 }
 
 test "a patch keeps the marks and letters in its own name" {
-  name = each("_a.patch", "c++.patch", "Foo::Bar.patch", "--help.patch", "é.patch", "*.patch")
+  name = each("_a.patch", "c++.patch", "Foo::Bar.patch", "--help.patch", "é.patch")
   expect item("Add {name}.").patches == [name]
 }
 
