@@ -491,3 +491,16 @@ test "a pattern is neither expanded nor passed over" {
     expect status([("2.0-2", "* Revert the fix for CVE-2026-1 with undo-*.patch.")]) == "open"
   })
 }
+
+// ## Completions
+
+test "a completion that says it's only partial closes nothing" {
+  uploads: List<(Str, Str)> = [
+    ("1.0-2", "* Partly fix CVE-2026-1 with a.patch."),
+    ("1.0-3", "* Complete the fix for CVE-2026-1 with b.patch, but only partly."),
+  ]
+  with_servers(() => {
+    expect reasons(uploads, "a.patch b.patch").0
+      == "open, since the fix in foo 1.0-3 (2026-05-01) is partial"
+  })
+}
