@@ -99,21 +99,32 @@ test "a patch keeps the marks and letters in its own name" {
   expect item("Add {name}.").patches == [name]
 }
 
-test "a fix is partial wherever a clause says so, but not if the clause is about something else" {
+// These are the phrases that can close an item.
+fn closing_phrases() -> List<(Text, Action)> { phrases.filter(row => row.1 is :fix | :completion) }
+
+test "a fix or a completion is partial wherever it says \"partly\" or the like" {
+  (phrase, _) = each(closing_phrases())
+  hedge = each("partly", "Partially", "a partial fix", "(partial)", "(incomplete)", "part 1")
+  layout = each(" with a.patch, but only _", ": _, a.patch", ": a.patch - Done _.")
+  expect summary("{phrase}CVE-1{layout.replace("_", hedge)}") == "partial_fix cve-1 in own"
+}
+
+test "so it is wherever a clause says so, but not if the clause is about something else" {
+  (phrase, action) = each(closing_phrases())
   hedge = each("partial", "Incomplete", "not complete", "not yet complete", "in part", "first part")
   layouts: [Str] = [
     ": _, a.patch", " with a.patch [_]", " with a.patch. _.", " with a.patch; _", ": a.patch - _",
   ]
   for layout in layouts {
     for lead in ["", "still ", "which is ", "this is only ", "but the fix is "] {
-      expect summary("Fix CVE-1{layout.replace("_", "{lead}{hedge}")}")
+      expect summary("{phrase}CVE-1{layout.replace("_", "{lead}{hedge}")}")
         == "partial_fix cve-1 in own"
     }
 
     for other in ["the header is {hedge}", "the last fix was {hedge}", "{hedge} input"] {
-      expect summary("Fix CVE-1{layout.replace("_", other)}") == "fix cve-1 in own"
+      expect summary("{phrase}CVE-1{layout.replace("_", other)}") == "{action.name} cve-1 in own"
     }
   }
 
-  expect summary("Fix CVE-1: {hedge.replace(" ", "-")}.patch") == "fix cve-1 in own"
+  expect summary("{phrase}CVE-1: {hedge.replace(" ", "-")}.patch") == "{action.name} cve-1 in own"
 }
