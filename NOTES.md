@@ -5,7 +5,7 @@
   now. A fix has every patch that its item names, so undo.patch is taken for one of its own.
 - **Should "Complete the fix" close a copy whose log has no earlier part of that fix?** For now it does,
   since the first part may be upstream's. Only the advisory's `commits` can show that one is missing.
-  It's also taken at its word if it says "partly" too, or follows a new first part for a dropped fix.
+  It's also taken at its word if it follows a new first part for a dropped fix.
 - **Is a change log readable if it ends with "# Older entries have been removed"?** For now that's a
   comment, so a revert in those entries is missed. Many installed Debian logs end so, and the
   alternative makes all of their items unknown.
@@ -68,7 +68,8 @@
 - A change log is unreadable if it isn't UTF-8, lacks the published version, or has a line outside the
   layout. Free text may follow "Old Changelog:" or "Local variables:".
 - "Fix" is taken to state a whole fix, unless the item says "partly" or the like anywhere, or has a
-  clause such as "which is incomplete". A fix that names no patch is unknown.
+  clause such as "which is incomplete". The same words make a completion count as "Partly fix". A fix
+  that names no patch is unknown.
 - Once a fix's first part is dropped, "Complete the fix" closes it only by bringing that part back.
   But if nothing is left of that fix, "Partly fix" begins a new one.
 - A patch that reverts a fix keeps the item open while it's published, even in a version that upstream

@@ -384,7 +384,7 @@ fn read_statement(text: Str, known: Set<Text>) -> Statement? {
   advisories = ids.filter(id => known.has(id))
   if advisories.is_empty() { return none }
 
-  is_hedged = action is :fix and has_hedge(text)
+  is_hedged = action is :fix | :completion and has_hedge(text)
   Statement { action: if is_hedged { :partial_fix } else { action }, advisories, bundle }
 }
 

@@ -15,7 +15,8 @@ test summary {
   "Fix CVE-1 in the bundled ZLib (a.patch)"          => "fix cve-1 in zlib"
   "Partly fix CVE-1: a.patch"                        => "partial_fix cve-1 in own"
   "Fix CVE-1 (partially): a.patch"                   => "partial_fix cve-1 in own"
-  "Complete the fix for CVE-1: a partial fix so far" => "completion cve-1 in own"
+  "Complete the fix for CVE-1: a partial fix so far" => "partial_fix cve-1 in own"
+  "Complete the fix for CVE-1: a.patch"              => "completion cve-1 in own"
   "Drop the fix for CVE-1."                          => "drop cve-1 in own"
   "Revert the fix for CVE-1, which broke printing"   => "revert cve-1 in own"
 }
