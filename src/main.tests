@@ -504,3 +504,28 @@ test "a completion that says it's only partial closes nothing" {
       == "open, since the fix in foo 1.0-3 (2026-05-01) is partial"
   })
 }
+
+// ## Trimmed logs
+
+test "a trimmed log is unreadable for an advisory that's old enough to be in the missing part" {
+  log = log_of("foo", "2.1", ["New upstream version."]).replace("Fri, 01 May", "Mon, 01 Jun")
+  missing =
+    "unknown, since the change log's older entries are missing, before foo 2.1-1 (2026-06-01)"
+  (date, reason, exit_code) =
+    each(("2026-01-01", missing, 1), ("2026-06-01", missing, 1), ("2026-06-02", "{cleared}", 0))
+  with_servers(() => {
+    Peers.publish_foo([("2.1-1", new_version)], "")
+    Peers.serve(
+      "changelogs/foo/2.1-1",
+      "{log}# Older entries have been removed from this changelog.",
+    )
+    Peers.clear_feed()
+
+    // An amendment doesn't make the advisory any younger.
+    for changed in [date, "2027-01-01"] {
+      Peers.change("CVE-2026-1", changed, zlib_before("2.0").replace("zlib", "foo"))
+      run = run_command("")
+      expect reason_in(run.stdout, "CVE-2026-1") == reason and run.exit_code == exit_code
+    }
+  })
+}
