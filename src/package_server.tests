@@ -2,12 +2,16 @@ import web
 import ./advisory { Change, Details, Range }
 import ./helpers { date, log_of }
 
-fn contents_from(replies: List<web.SendResult>) -> Contents {
+fn advisories_from(first_date: Str) -> Advisories {
   range = Range { project: "zlib", introduced: none, end: :unfixed }
   details = Details { summary: "", aliases: [], ranges: [range] }
   var advisories = Advisories()
-  advisories.apply(Change { id: "CVE-1", date: date("2026-01-01"), state: :active(details) })
+  advisories.apply(Change { id: "CVE-1", date: date(first_date), state: :active(details) })
+  advisories
+}
 
+fn contents_from(replies: List<web.SendResult>) -> Contents {
+  advisories = advisories_from("2026-01-01")
   var http = web.FakeHttp { replies }
   with Http = edit http {
     contents(service.at("https://packages.example"), "lts", Renames([]), advisories)
@@ -70,4 +74,45 @@ test "a release is supported through its last day, and is listed only once" {
       problem: "lts is listed twice",
     }
   }
+}
+
+// ## Trimmed logs
+
+type Day = Int where 1 <= it <= 5
+
+table Ending | text: Str                             | is_trimmed: Bool {
+  plain      | ""                                    | false
+  comment    | "# Older entries are in the archive." | false
+  quoted     | "Old Changelog:\n  # Older entries have been removed" | false
+  trimmed    | "# Older entries have been removed from this changelog.\n# See apt." | true
+  after_text | "Old Changelog:\nAnything\r\n# Older entries have been removed\r\n" | true
+}
+
+// A log of two entries in May, whose dates needn't be in order.
+data DatedLog { newest: Day, oldest: Day, ending: Ending }
+
+fn DatedLog.reply(self, package: Str, item: Str) -> web.SendResult {
+  text = log_of(package, "1", ["Tidy up", item])
+    .replace_first("01 May", "{@newest} May")
+    .replace_first("01 May", "{@oldest} May")
+  web.reply(200, "{text}{@ending.text}")
+}
+
+test "an advisory is unknown exactly if it's old enough for the missing part of either log" (
+  current: DatedLog,
+  earlier: DatedLog,
+  day: Day,
+) {
+  contents = contents_from([
+    web.reply(
+      200,
+      renamed.replace("1-1", "1-2").replace(`"earlier_logs"`, `"project": "zlib", "earlier_logs"`),
+    ),
+    current.reply("libz", "Fix CVE-1: a.patch"),
+    earlier.reply("zlib", "Tidy up"),
+  ])
+
+  is_old_enough = [current, earlier].any(log => log.ending.is_trimmed and day <= log.oldest)
+  assessed = report.assess("lts", advisories_from("2026-05-0{day}"), contents)
+  expect assessed.items[0].basis.status() == if is_old_enough { :unknown } else { :fixed }
 }
