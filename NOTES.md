@@ -6,9 +6,6 @@
 - **Should "Complete the fix" close a copy whose log has no earlier part of that fix?** For now it does,
   since the first part may be upstream's. Only the advisory's `commits` can show that one is missing.
   It's also taken at its word if it follows a new first part for a dropped fix.
-- **Is a change log readable if it ends with "# Older entries have been removed"?** For now that's a
-  comment, so a revert in those entries is missed. Many installed Debian logs end so, and the
-  alternative makes all of their items unknown.
 - **Should more versions be unknown?** For now a date or a hash such as 1234567 is a large number,
   2.0c1, 2.0-ea and a bundle's 2.0.0-1 come after 2.0, 1.2+git2026 is 1.2 though it may have 1.3's
   defects, and a "really" in the revision is ignored. Each can clear an affected copy.
@@ -20,7 +17,8 @@
 2. A bundled copy is judged by its own version and its own fixes. Fixing the standalone library
    doesn't close it, nor the other way round.
 3. Each advisory gets exactly one status in each release, and isn't closed while any copy is open.
-4. History that can't be read makes the status unknown. A failure never closes an item.
+4. History that can't be read makes the status unknown. A failure never closes an item, and missing
+   history never closes an advisory that's old enough to be in it.
 5. An advisory is judged as it stands after the feed's last change. Part of a feed gives no report.
 6. Every closed item shows its evidence.
 7. Renaming a package hides neither its advisories nor its fixes.
@@ -67,6 +65,8 @@
 - Uploads after the published version don't count. The order of one upload's items doesn't matter.
 - A change log is unreadable if it isn't UTF-8, lacks the published version, or has a line outside the
   layout. Free text may follow "Old Changelog:" or "Local variables:".
+- A trimmed log's oldest entry is its last, whatever the others' dates are. Each of a renamed package's
+  logs may be trimmed, and any of them can make an advisory unknown.
 - "Fix" is taken to state a whole fix, unless the item says "partly" or the like anywhere, or has a
   clause such as "which is incomplete". The same words make a completion count as "Partly fix". A fix
   that names no patch is unknown.

@@ -86,6 +86,10 @@ Patterns such as b-[12].patch, b-{1,2}.patch and b-\*.patch aren't expanded. A f
 completion that has one is unknown, like one that names no patch. A revert that has one counts as a
 revert with no patch, besides any patches that it does name.
 
+A log with a line that begins "# Older entries have been removed" is unreadable for each advisory whose
+first date in the feed is on or before the date of its oldest remaining entry. Later advisories are
+judged by what's left.
+
 ### Reverts
 The words that count as a revert are "revert", "reverts", "reverted" and "reverting", in any case. A
 revert that names an advisory and the patch that undoes its fix keeps the copy open while that patch

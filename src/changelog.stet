@@ -9,7 +9,11 @@ pub data Upload { package: Text, version: Text, date: time.Date }
 pub data Bullet { text: Text, indent: Int, parent: Size? = none }
 
 // Each item is its bullets, in the order that they're written.
-pub data Entry { upload: Upload, items: List<List<Bullet>> }
+pub data Entry {
+  upload: Upload,
+  items: List<List<Bullet>>,
+  follows_gap: Bool = false,  // it's the oldest that's left in a log that has been trimmed
+}
 
 pub data Malformed { problem: Text }
 
@@ -22,6 +26,8 @@ data Draft {
 }
 
 const tab_width = 8
+
+const trimmed_mark = "# Older entries have been removed"
 
 const months: List<Text> = [
   "jan", "feb", "mar", "apr", "may", "jun", "jul", "aug", "sep", "oct", "nov", "dec",
@@ -49,8 +55,9 @@ pub fn history_of(package: Str, version: Str, log: Str) -> List<Entry> {
 
 // A line that has no place in the layout is refused, since it could be the one that drops a fix.
 fn parse(log: Str) -> List<Entry> {
+  lines = log.lines()
   var entries = List<Entry>(), draft: Draft? = none
-  for index, line in log.lines() {
+  for index, line in lines {
     if line.is_blank() or line.starts_with("#") or line.starts_with("vim:") { continue }
     if draft is none and ends_entries(line) { break }
 
@@ -73,6 +80,10 @@ fn parse(log: Str) -> List<Entry> {
 
   if draft is not none {
     fail Malformed { problem: "it ends in the middle of an entry" }
+  }
+
+  if not entries.is_empty() {
+    entries[entries.size - 1].follows_gap = lines.any(line => line.starts_with(trimmed_mark))
   }
 
   entries

@@ -70,6 +70,7 @@ fn lack_text(lack: Lack, upstream: Str, ranges: Str) -> Text {
 fn doubt_text(doubt: Doubt, upstream: Str) -> Text {
   match doubt {
     :unreadable_history(problem) => problem
+    :missing_entries(upload) => "the change log's older entries are missing, before {named(upload)}"
     :unclear_item(upload) =>
       "{named(upload)} names the advisory without saying which patches fix this copy"
     :possible_revert(upload) => "{named(upload)} may have reverted the fix"

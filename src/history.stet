@@ -14,6 +14,9 @@ pub data Notes {
 // A readable history is oldest first.
 pub type History = readable(List<Notes>) | unreadable(problem: Text)
 
+// All that a package's logs have. `gaps` are the uploads before which entries have been removed.
+pub data Logs { history: History, gaps: List<Upload> = [] }
+
 // If an event doesn't name the advisory, it's a drop of just these patches.
 pub data Event {
   action: Action,

@@ -4,7 +4,7 @@ import tasks
 import time
 import ./advisory { Advisories }
 import ./changelog { Entry }
-import ./history { History }
+import ./history { Logs }
 import ./inventory { Inventory, LogName, Name, Package, Rename, Renames }
 import ./report { Contents, Shipped }
 import ./service { Service, Unreadable }
@@ -128,18 +128,19 @@ fn make_patch_names_plain(edit package: Package) {
   }
 }
 
-fn history_of(server: Service, package: Package, known: Set<Text>) -> History {
+fn history_of(server: Service, package: Package, known: Set<Text>) -> Logs {
   // One log that fails makes the whole history unreadable, and nothing else does.
-  claim (result is :unreadable(_)) == (entries_of failed _)
+  claim (result.history is :unreadable(_)) == (entries_of failed _)
 
-  // A readable history has all of the package's logs, in order.
+  // A readable history has all of the package's logs, in order, and each of their gaps.
   claim before entries_of(_, log) { package.logs().get(entries_of.calls.size) == log }
-  claim if result is :readable(notes) {
+  claim if result.history is :readable(notes) {
     entries_of.calls.size == package.logs().size
       and any history.notes_of(entries, ids) returned found {
         entries == entries_of.calls.flat_map(call => call.result else [])
           and ids == known
           and found == notes
+          and result.gaps == entries.filter(entry => entry.follows_gap).map(entry => entry.upload)
       }
   }
 
@@ -148,13 +149,15 @@ fn history_of(server: Service, package: Package, known: Set<Text>) -> History {
     invariant entries == entries_of.calls.flat_map(call => call.result else [])
 
     part = entries_of(server, log) catch e {
-      return :unreadable("the change log of {log.name} {log.version} can't be read: {e.problem}")
+      problem = "the change log of {log.name} {log.version} can't be read: {e.problem}"
+      return Logs { history: :unreadable(problem) }
     }
 
     entries.append(part)
   }
 
-  :readable(history.notes_of(entries, known))
+  gaps = entries.filter(entry => entry.follows_gap).map(entry => entry.upload)
+  Logs { history: :readable(history.notes_of(entries, known)), gaps }
 }
 
 fn entries_of(server: Service, log: LogName) -> List<Entry> {

@@ -34,7 +34,7 @@ fn with_old_log(reply: web.SendResult) -> Shipped {
 test "a renamed package's history goes on in its old log, up to the rename" {
   old_log = log_of("zlib", "1", ["Partly fix CVE-1: a.patch", "Drop a.patch"])
   shipped = with_old_log(web.reply(200, old_log))
-  :readable(notes) = shipped.histories[0] else panic("it's readable")
+  :readable(notes) = shipped.histories[0].history else panic("it's readable")
   expect notes.map(it => "{it.upload.package} {it.upload.version}") == ["zlib 1-1", "libz 1-1"]
   expect shipped.inventory.packages[0].patches[0].name == "a.patch"
 }
@@ -48,7 +48,7 @@ test "one log that can't be read makes the whole history unreadable" {
     :response(web.Response { status: 200, body: log, maybe_truncated: true }),
     :response(web.Response { status: 200, body: concat([log, "# ", [0xff]]) }),
   )
-  expect with_old_log(reply).histories[0] is :unreadable(problem)
+  expect with_old_log(reply).histories[0].history is :unreadable(problem)
     and problem.starts_with("the change log of zlib 1-1 can't be read: ")
 }
 

@@ -1,7 +1,7 @@
 // Gives each advisory its one status in a release.
 import time
 import ./advisory { Advisories, Advisory, Details }
-import ./history { History }
+import ./history { Logs }
 import ./inventory { Inventory, Match }
 import ./verdict { Verdict }
 
@@ -14,7 +14,7 @@ pub table Status | is_closed: Bool | label: Str {
 }
 
 // `histories` has each package that `packages_to_read` returns.
-pub data Shipped { inventory: Inventory, histories: Map<Size, History> }
+pub data Shipped { inventory: Inventory, histories: Map<Size, Logs> }
 
 pub type Contents = listed(Shipped) | unreadable(problem: Text)
 
@@ -61,12 +61,15 @@ pub fn assess(release: Str, advisories: Advisories, contents: Contents) -> Repor
 }
 
 fn basis_for(subject: Advisory, contents: Contents) -> Basis {
-  // If the release's packages can't be read, or the history of any copy, the status is unknown.
+  // If the release's packages can't be read, or the history of any copy, the status is unknown. So
+  // it is if entries are missing from a time when the advisory was known.
   claim if subject.state is :active(details) {
     match contents {
       :unreadable(_) => result.status() is :unknown
       :listed(shipped) => every found in shipped.inventory.matches(details.ranges) {
-        if shipped.histories.get(found.component.package) is some(:unreadable(_)) {
+        if shipped.histories.get(found.component.package) is some(logs)
+            and (logs.history is :unreadable(_)
+              or any gap in logs.gaps { subject.published <= gap.date }) {
           result.status() is :unknown
         }
       }
@@ -77,7 +80,7 @@ fn basis_for(subject: Advisory, contents: Contents) -> Basis {
   claim (result is :withdrawn(_)) == (subject.state is :withdrawn(_))
   claim if subject.state is :unreadable(_) { result.status() is :unknown }
   claim if subject.state is :active(details) and contents is :listed(shipped) {
-    result == :findings(findings_for(subject.names(), details, shipped))
+    result == :findings(findings_for(subject.names(), subject.published, details, shipped))
   }
 
   // An item isn't closed over a copy that was overlooked, or that wasn't held to one of its ranges.
@@ -102,11 +105,16 @@ fn basis_for(subject: Advisory, contents: Contents) -> Basis {
     (:unreadable(problem), _) => :unreadable_advisory(problem)
     (:active(_), :unreadable(problem)) => :unreadable_release(problem)
     (:active(details), :listed(shipped)) =>
-      :findings(findings_for(subject.names(), details, shipped))
+      :findings(findings_for(subject.names(), subject.published, details, shipped))
   }
 }
 
-fn findings_for(names: [Text], details: Details, shipped: Shipped) -> List<Finding> {
+fn findings_for(
+  names: [Text],
+  first_date: time.Date,
+  details: Details,
+  shipped: Shipped,
+) -> List<Finding> {
   // Every copy is judged, by its own package's history and patches.
   spec copies = shipped.inventory.matches(details.ranges)
   claim result.size == copies.size
@@ -117,22 +125,31 @@ fn findings_for(names: [Text], details: Details, shipped: Shipped) -> List<Findi
   }
 
   claim every at, found in copies {
-    shipped.histories.get(found.component.package) is some(past)
-      and result[at].verdict == verdict.judge(
-        found,
-        copies,
-        names,
-        past,
-        shipped.inventory.packages[found.component.package].patches,
-      )
+    shipped.histories.get(found.component.package) is some(logs)
+      and if logs.gaps.any(gap => first_date <= gap.date) {
+        result[at].verdict is :unknown(:missing_entries(_))
+      } else {
+        result[at].verdict == verdict.judge(
+          found,
+          copies,
+          names,
+          logs.history,
+          shipped.inventory.packages[found.component.package].patches,
+        )
+      }
   }
 
   matches = shipped.inventory.matches(details.ranges)
   matches.map(found => {
     package = shipped.inventory.packages[found.component.package]
-    past = shipped.histories.get(found.component.package)
+    logs = shipped.histories.get(found.component.package)
       else panic("the history of every package that an advisory names has been asked for")
-    outcome = verdict.judge(found, matches, names, past, package.patches)
+    outcome: Verdict = if logs.gaps.first_where(gap => first_date <= gap.date) is some(gap) {
+      :unknown(:missing_entries(gap))
+    } else {
+      verdict.judge(found, matches, names, logs.history, package.patches)
+    }
+
     Finding { package: package.name, version: package.version, found, verdict: outcome }
   })
 }

@@ -34,10 +34,10 @@ fn statuses(contents: Contents) -> Text {
   assess("lts", advisories(), contents).items.map(item => item.basis.status().name).join(" ")
 }
 
-fn log(item: Str) -> History { :readable(notes_from([item])) }
+fn log(item: Str) -> Logs { Logs { history: :readable(notes_from([item])) } }
 
-fn with_logs(standalone: History, viewer: History) -> Contents {
-  var histories = Map<Size, History>()
+fn with_logs(standalone: Logs, viewer: Logs) -> Contents {
+  var histories = Map<Size, Logs>()
   histories[0] = standalone
   histories[1] = viewer
   :listed(Shipped { inventory: release(), histories })
@@ -52,7 +52,7 @@ test "an advisory is closed only when every copy is" {
   expect statuses(with_logs(own, in_bundle)) == "fixed not_affected withdrawn unknown"
   expect statuses(with_logs(own, log("Tidy up"))) == "open not_affected withdrawn unknown"
   expect statuses(with_logs(log("Tidy up"), in_bundle)) == "open not_affected withdrawn unknown"
-  expect statuses(with_logs(each(own, log("Tidy up")), :unreadable("gone")))
+  expect statuses(with_logs(each(own, log("Tidy up")), Logs { history: :unreadable("gone") }))
     == "unknown not_affected withdrawn unknown"
 }
 
@@ -149,8 +149,9 @@ fn check_against_tree(published: [Work], unpublished: [Work]) {
   }
 
   entries = changelog.history_of("zlib", number, log_of("zlib", "1.2", uploads.map(it => it[..])))
-  var histories = Map<Size, History>()
-  histories[0] = :readable(history.notes_of(entries, Set.of(advisories().by_id.keys())))
+  var histories = Map<Size, Logs>()
+  notes = history.notes_of(entries, Set.of(advisories().by_id.keys()))
+  histories[0] = Logs { history: :readable(notes) }
   shipped = Shipped { inventory: Inventory([package], Renames([])), histories }
 
   basis = assess("lts", advisories(), :listed(shipped)).items[0].basis
@@ -192,9 +193,9 @@ fn bundle_verdict(uploads: [Str], upstream: Str = "1.2") -> Verdict {
     bundles: [Bundle { project: "zlib", version: upstream, path: "deps/z" }],
   }
 
-  var histories = Map<Size, History>()
+  var histories = Map<Size, Logs>()
   histories[0] = log("Tidy up")
-  histories[1] = :readable(notes_from(uploads))
+  histories[1] = Logs { history: :readable(notes_from(uploads)) }
   shipped = Shipped {
     inventory: Inventory([release().packages[0], viewer], Renames([])),
     histories,

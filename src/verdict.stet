@@ -22,6 +22,7 @@ pub type Lack =
 
 pub type Doubt =
   | unreadable_history(Text)
+  | missing_entries(before: Upload)
   | unclear_item(Upload)
   | possible_revert(Upload)
   | unreadable_version
