@@ -529,3 +529,13 @@ test "a trimmed log is unreadable for an advisory that's old enough to be in the
     }
   })
 }
+
+// ## Prereleases
+
+test "a fix in a release doesn't clear its candidates or its early access builds" {
+  with_servers(() => {
+    expect status([("2.0c1-1", new_version)]) == "open"
+    expect status([("2.0-ea-1", new_version)]) == "open"
+    expect status([("2.0c-1", new_version)]) == "not affected"
+  })
+}
