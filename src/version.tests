@@ -39,6 +39,38 @@ test "whatever follows a tilde comes before the release, and after the one befor
   }
 }
 
+// These are from earliest to latest, and the words in one row mean the same.
+const stages: List<Text> = [
+  "dev snapshot canary next nightly",
+  "alpha a",
+  "beta b",
+  "pre preview m ea",
+  "rc cr c",
+]
+
+test "each word for a prerelease has its stage, and only a lone letter needs a number" (
+  numbers: (u8, u8),
+) {
+  release = "{numbers.0}.{numbers.1}"
+  for separator in ["", "-", ".", "_", "~"] {
+    for at, row in stages {
+      for word in row.words() {
+        numbered = of("{release}{separator}{word}1")
+        expect numbered.is_before(of(release))
+        for other_at, other_row in stages {
+          other = of("{release}-{other_row.cut(' ').0}1")
+          expect numbered.is_before(other) == (at < other_at)
+          expect other.is_before(numbered) == (other_at < at)
+        }
+
+        is_later = word.size == 1 and separator != "~"
+        expect of(release).is_before(of("{release}{separator}{word}")) == is_later
+        expect of("{release}{separator}{word}").is_before(of(release)) == not is_later
+      }
+    }
+  }
+}
+
 test "text that isn't a version is refused" {
   expect read(each("", "v", "trunk", "1.2 or so", "1.*", "1:2", "3fa9c1d", "1.é")) is none
 }
