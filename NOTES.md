@@ -7,7 +7,7 @@
   since the first part may be upstream's. Only the advisory's `commits` can show that one is missing.
   It's also taken at its word if it follows a new first part for a dropped fix.
 - **Should more versions be unknown?** For now a date or a hash such as 1234567 is a large number,
-  2.0c1, 2.0-ea and a bundle's 2.0.0-1 come after 2.0, 1.2+git2026 is 1.2 though it may have 1.3's
+  a bundle's 2.0.0-1 comes after 2.0, 1.2+git2026 is 1.2 though it may have 1.3's
   defects, and a "really" in the revision is ignored. Each can clear an affected copy.
 - **Should the servers' JSON be read strictly?** For now an unknown field is ignored, even a misspelled
   `commits`, and a change that has both `withdrawn` and `advisory` withdraws it.
@@ -56,7 +56,8 @@
 - A package's upstream version leaves out its epoch, its revision and suffixes such as +dfsg, and is
   what follows "really" if it has that. 2.0+dfsg~rc1 is 2.0~rc1.
 - 1.2 equals 1.2.0. A tilde or a prerelease's word, such as beta or rc, comes before the release. Other
-  letters come after it, as in 1.0.2k, but 1.0~b is a beta. A wildcard such as 1.2.x isn't a version.
+  letters come after it, as in 1.0.2k, but 1.0~b is a beta. 2.0c1 equals 2.0rc1, though 2.0c comes
+  after 2.0, and "ea" ranks with "pre". A wildcard such as 1.2.x isn't a version.
 - An `introduced` of 0, or of 0.0.0, means from the start.
 - A build such as 17+35 comes after 17 and before 17.0.1. A range through 17 has all of its builds.
 - A copied fix has to carry the commits of each range that holds the copy's version, or of all its

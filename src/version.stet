@@ -176,9 +176,10 @@ table prerelease_stage(word: Str, is_marked: Bool) -> Int? {
   "a"                             | true => 2
   "beta"                          | _    => 3
   "b"                             | true => 3
-  "pre" or "preview"              | _    => 4
+  "pre" or "preview" or "ea"      | _    => 4
   "m"                             | true => 4
   "rc" or "cr"                    | _    => 5
+  "c"                             | true => 5
   _                               | _    => none
 }
 
