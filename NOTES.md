@@ -1,16 +1,7 @@
 # Notes
 
 ## Open questions
-- **Is "Revert the fix for CVE-1 with undo.patch" a revert, if it's a sub-item of "Fix CVE-1"?** Not for
-  now. A fix has every patch that its item names, so undo.patch is taken for one of its own.
-- **Should "Complete the fix" close a copy whose log has no earlier part of that fix?** For now it does,
-  since the first part may be upstream's. Only the advisory's `commits` can show that one is missing.
-  It's also taken at its word if it follows a new first part for a dropped fix.
-- **Should more versions be unknown?** For now a date or a hash such as 1234567 is a large number,
-  a bundle's 2.0.0-1 comes after 2.0, 1.2+git2026 is 1.2 though it may have 1.3's
-  defects, and a "really" in the revision is ignored. Each can clear an affected copy.
-- **Should the servers' JSON be read strictly?** For now an unknown field is ignored, even a misspelled
-  `commits`, and a change that has both `withdrawn` and `advisory` withdraws it.
+None.
 
 ## Rules that must always hold
 1. Nothing is called fixed unless the whole fix is still in the package that's published.
@@ -71,8 +62,10 @@
 - "Fix" is taken to state a whole fix, unless the item says "partly" or the like anywhere, or has a
   clause such as "which is incomplete". The same words make a completion count as "Partly fix". A fix
   that names no patch is unknown.
+- A completion needs no earlier part in the log, since that may be upstream's. Only the advisory's
+  `commits` can show that one is missing.
 - Once a fix's first part is dropped, "Complete the fix" closes it only by bringing that part back.
-  But if nothing is left of that fix, "Partly fix" begins a new one.
+  But if nothing is left of that fix, "Partly fix" begins a new one, which a completion may follow.
 - A patch that reverts a fix keeps the item open while it's published, even in a version that upstream
   fixed, unless a later fix lists it among its own patches. If a revert names only the fix's own patches,
   those are taken to revert it. Its path may have more or fewer leading folders than the server's.
@@ -95,7 +88,8 @@
 - A partial fix, completion, drop or revert that fits none of the advisory's copies in its package
   could mean any of the bundled ones there. So it is if it names no bundle and the advisory isn't about
   the package's own code, or if it misspells the bundle. "Fix" has to name the bundle to close it.
-- In an item that opens by fixing an advisory, a revert in that copy is a part of the fix.
+- In an item that opens by fixing an advisory, a revert in that copy is a part of the fix, even in a
+  sub-item that says "Revert the fix for" it.
 - Nothing in the same upload settles a revert that may be the fix, and nor does a later partial fix,
   completion or mention. A published patch that reverts the fix still makes the copy open.
 - A revert with no patch, or a possible one, goes by the upstream version of its upload. If one of the

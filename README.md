@@ -113,6 +113,17 @@ an advisory are read together with no patch named, the copy is unknown, whatever
 later upload says "Fix" or drops the fix. That doesn't apply if the item opens with one of the phrases
 above about that advisory, or the sub-item opens with "Revert the fix for" it.
 
+## Limits
+- An unknown JSON field is ignored, even a misspelled `commits`. A change that has both `withdrawn` and
+  `advisory` withdraws it.
+- Some versions are read in a way that can clear an affected copy. A date, or a hash such as 1234567, is
+  a large number. A bundle's 2.0.0-1 comes after 2.0. 1.2+git2026 is 1.2, though it may have 1.3's
+  defects. A "really" in the revision is ignored.
+- Some wording gives a false alarm. "Partially written files" makes a fix partial, and "Revert a.patch,
+  refresh docs.patch" holds a copy open as if docs.patch undid a.patch.
+- A bundled copy's earlier versions aren't known. So a revert with no patch is taken to be about its
+  copied fix if there is one, and else about upstream's.
+
 ## What's proved, and what's tested
 The proofs hold for all inputs, in any run that doesn't crash. They start from what the readers make
 of the servers' text: the decoded JSON, a change log's items, and what each item was read to state,

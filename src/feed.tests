@@ -113,3 +113,9 @@ test "spaces around an alias don't count, as they don't around an id" {
   state = state_of(`"advisory": {"aliases": [" GHSA-1 "], "affected": [{"project": "zlib"}]}`)
   expect state is :active(details) and details.aliases == ["GHSA-1"]
 }
+
+test "an unknown field is ignored, and a withdrawal outweighs an advisory" {
+  expect state_with_range(`"fixed": "2", "comits": ["abc"]`) == state_with_range(`"fixed": "2"`)
+  expect state_of(`"advisory": {"affected": [{"project": "zlib"}]}, "withdrawn": "a duplicate"`)
+    == :withdrawn("a duplicate")
+}

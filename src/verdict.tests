@@ -175,3 +175,21 @@ test "the patch that undoes a fix may have the name that the fix once had" {
   expect verdict(uploads, "a", own_code("1.3")) is :open(:reverted(_))
   expect verdict(uploads, "", own_code("1.3")) is :outside_ranges
 }
+
+test "a completion needs no earlier part, and may follow a new first part" {
+  expect verdict([complete_b], "b") is :fixed([_])
+  expect verdict([fix_a, "Drop a.patch", "Partly fix CVE-1: c.patch", complete_b], "b c")
+    is :fixed([_, _])
+}
+
+test "a revert under a fix is a part of it" {
+  item = "{fix_a}\n    - Revert the fix for CVE-1 with r.patch"
+  expect verdict([item], "a r") is :fixed([_, _])
+  expect verdict([item], "a") is :open(:missing_patch(_))
+}
+
+test "the wording that README.md gives as a limit holds a copy open" {
+  expect verdict(["Fix CVE-1: Partially written files (a.patch)"], "a") is :open(:partial(_))
+  expect verdict([fix_a, "Revert a.patch, refresh docs.patch", fix_a], "a docs")
+    is :open(:reverted(_))
+}

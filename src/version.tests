@@ -114,3 +114,8 @@ test "however a packager marks a repacked source, the version is upstream's" (nu
     }
   }
 }
+
+test "the versions that README.md gives as limits are read as it says" {
+  expect of("2.0").is_before(of(each("20260101", "1234567", "2.0.0-1")))
+  expect upstream_of(each("1.2+git2026-1", "1.2-1+really1.1")) == "1.2"
+}
