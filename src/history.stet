@@ -157,6 +157,7 @@ spec fn has_revert(events: [Event], position: Int, reversal: Reversal, names: [T
   has_patches
     and (not is_bare or is_explained or any event in events {
       event.position == position
+        and event.names_advisory
         and event.action is :revert | :possible_revert
         and event.patches.size == 0
     })
@@ -410,6 +411,15 @@ fn reverts_in(
   if is_certain { events.push(bare) }
   if not undoing.is_empty() { events.push(Event { ..bare, patches: undoing }) }
   if is_possible { events.push(Event { ..bare, action: :possible_revert }) }
+  prove if is_certain or is_possible {
+    any event in events {
+      event.position == position
+        and event.names_advisory
+        and event.action is :revert | :possible_revert
+        and event.patches.size == 0
+    }
+  }
+
   events
 }
 

@@ -23,7 +23,7 @@ pub spec fn keeps_names(uploads: [Notes], events: [Event]) -> Bool {
   }
 }
 
-spec fn is_ever_renamed(patch: Str, uploads: [Notes]) -> Bool {
+pub spec fn is_ever_renamed(patch: Str, uploads: [Notes]) -> Bool {
   any notes in uploads {
     any renaming in notes.renamings { wording.may_be_one_patch(patch, renaming.from) }
   }
@@ -77,12 +77,25 @@ pub fn renamed(reverts: [Revert], uploads: [Notes]) -> List<Revert> {
 }
 
 spec fn are_followed(reverts: [Revert], notes: Notes, position: Size, found: [Revert]) -> Bool {
-  every revert in reverts {
-    every renaming in notes.renamings {
-      if is_renamed(revert, renaming, position) {
-        any it in found { it.patch == renaming.to and it.position == position }
-      }
+  every revert in reverts { is_followed(revert, notes.renamings, position, found) }
+}
+
+spec fn is_followed(
+  revert: Revert,
+  renamings: [Renaming],
+  position: Size,
+  found: [Revert],
+) -> Bool {
+  every renaming in renamings {
+    if is_renamed(revert, renaming, position) {
+      any it in found { it.patch == renaming.to and it.position == position }
     }
+  }
+}
+
+spec fn renames_any(notes: Notes, position: Size, reverts: [Revert]) -> Bool {
+  any revert in reverts {
+    any renaming in notes.renamings { is_renamed(revert, renaming, position) }
   }
 }
 
@@ -91,15 +104,40 @@ fn renamed_by(notes: Notes, position: Size, reverts: [Revert]) -> List<Revert> {
   claim are_followed(reverts, notes, position, result)
   claim are_followed(result, notes, position, result)
   claim every it in result { it.position == position }
-  claim if result.size > 0 {
-    any revert in reverts {
-      any renaming in notes.renamings { is_renamed(revert, renaming, position) }
-    }
-  }
+  claim if result.size > 0 { renames_any(notes, position, reverts) }
 
   var found = List<Revert>(), pending = copy reverts
   while pending.pop() is some(revert) {
-    for renaming in notes.renamings {
+    invariant every it in reverts {
+      pending.has(it) or is_followed(it, notes.renamings, position, found)
+    }
+
+    invariant every it in found {
+      pending.has(it) or is_followed(it, notes.renamings, position, found)
+    }
+
+    invariant if found.size == 0 {
+      every it in pending { reverts.has(it) }
+    } else {
+      renames_any(notes, position, reverts)
+    }
+
+    for at, renaming in notes.renamings {
+      invariant every it in reverts {
+        it == revert or pending.has(it) or is_followed(it, notes.renamings, position, found)
+      }
+
+      invariant every it in found {
+        it == revert or pending.has(it) or is_followed(it, notes.renamings, position, found)
+      }
+
+      invariant is_followed(revert, notes.renamings[..at], position, found)
+      invariant if found.size == 0 {
+        reverts.has(revert) and every it in pending { reverts.has(it) }
+      } else {
+        renames_any(notes, position, reverts)
+      }
+
       if is_renamed(revert, renaming, position) and not found.any(it => it.patch == renaming.to) {
         next = Revert { ..revert, patch: renaming.to, position }
         found.push(next)

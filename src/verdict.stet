@@ -83,6 +83,15 @@ spec fn is_undone(events: [Event], published: [Patch]) -> Bool {
   }
 }
 
+// Each published patch that a revert names is now one of the fix's own.
+spec fn lists_its_reverts(followed: Trail, published: [Patch]) -> Bool {
+  every revert in followed.reverts {
+    every patch in published {
+      if revert.patch is some(name) and may_name(name, patch) { followed.has_patch(patch.name) }
+    }
+  }
+}
+
 // The fix is whole and published, has the commits, and no other published patch reverts it.
 spec fn is_intact(events: [Event], found: Match, published: [Patch]) -> Bool {
   is_all_published = every event in events {
@@ -171,7 +180,7 @@ pub fn judge(
     not trail.ends_in_doubt(events_of(found, copies, names, uploads))
   }
 
-  // The same goes for such a patch under each name that it's renamed to, unless the fix lists that.
+  // Nor is it closed while such a patch is published under a new name that the fix doesn't list.
   claim if result is :fixed(_) | :outside_ranges and past is :readable(uploads) {
     happened = events_of(found, copies, names, uploads)
     every revert in undoing.renamed(trail.follow(happened).reverts, uploads) {
@@ -237,6 +246,43 @@ pub fn judge(
   renamed = undoing.renamed(followed.reverts, notes).filter(it => may_be_in_force(it, published))
   unlisted = renamed.filter(it => is_unlisted(it, followed, events, published))
 
+  prove every revert in undoing.renamed(followed.reverts, notes) {
+    every patch in published {
+      if revert.patch is some(name) and may_name(name, patch) {
+        renamed.has(revert)
+          and (unlisted.has(revert)
+            or (followed.has_patch(patch.name)
+              and undoing.is_added_since(revert.position, patch.name, events)))
+      }
+    }
+  }
+
+  prove if undoing.keeps_names(notes, events) { renamed.size == 0 } by {
+    prove every it in followed.reverts {
+      not (it.patch is some(name) and undoing.is_ever_renamed(name, notes))
+    }
+  }
+
+  prove if renamed.size == 0 { unlisted.size == 0 }
+  prove if undoing.is_left_alone(notes, events) { indirect.size == 0 }
+  prove if is_undone(events, published) { not lists_its_reverts(followed, published) }
+  prove if not has_live_revert(events, published) {
+    followed.stage is not :possibly_reverted(_)
+      and (every revert in followed.reverts { not may_be_in_force(revert, published) })
+      and every event in events { target_of(event, found) is none }
+  }
+
+  prove if is_intact(events, found, published) {
+    followed.stage is :complete
+      and (every it in followed.applied { is_published(it.patch, published) })
+      and lists_its_reverts(followed, published)
+      and every range in found.ranges {
+        every commit in range.commits {
+          not answers_to(found, range) or carries(followed, commit, published)
+        }
+      }
+  }
+
   upstream = version.read(found.component.upstream else "") else {
     // A whole fix closes the item whatever the version is.
     verdict = judge_fix(followed, unlisted, indirect, found.ranges, published)
@@ -258,19 +304,30 @@ pub fn judge(
     if answers_to(found, range) { holding.is_empty() or holding.has(range) }
   }
 
+  prove holding.is_empty() == is_outside(found)
+  prove every range in holding { found.ranges.has(range) and answers_to(found, range) }
+  prove if holding.is_empty() {
+    every range in found.ranges { answers_to(found, range) }
+  }
+
   if holding.is_empty() and has_upstream_fix { return :outside_ranges }
-  judge_fix(
-    followed,
-    unlisted,
-    indirect,
-    if holding.is_empty() { found.ranges } else { holding },
-    published,
-  )
+  ranges = if holding.is_empty() { found.ranges } else { holding }
+  judge_fix(followed, unlisted, indirect, ranges, published)
 }
 
 // Returns the events that bear on the published version. One that's outside the ranges has left
 // behind what was reverted, with no patch, while the copy was affected.
 fn events_of(found: Match, copies: [Match], names: [Text], uploads: [Notes]) -> List<Event> {
+  spec all = history.events_for(uploads, names, found.component, copies)
+  claim every event in result { all.has(event) }
+  claim every event in all {
+    result.has(event) or (is_outside(found) and target_of(event, found) is some(:copied_fix))
+  }
+
+  claim every at, event in result {
+    every later in at..result.size { event.position <= result[later].position }
+  }
+
   var events = history.events_for(uploads, names, found.component, copies)
   if is_affected(found.component.upstream else "", found) is some(false) {
     events.retain(event => target_of(event, found) is not some(:copied_fix))
@@ -303,15 +360,23 @@ fn judge_fix(
   published: [Patch],
 ) -> Verdict {
   claim result is not :outside_ranges | :unknown(:unreadable_history(_))
+  claim if result is :fixed(evidence) {
+    followed.stage is :complete
+      and evidence == followed.applied
+      and renamed.size == 0
+      and indirect.size == 0
+      and every it in evidence { is_published(it.patch, published) }
+  }
+
+  claim if followed.stage is :untouched and followed.reverts.size == 0 and renamed.size == 0 {
+    result is :open(:no_fix)
+  }
+
   claim if followed.stage is :complete
       and renamed.size == 0
       and indirect.size == 0
       and (every it in followed.applied { is_published(it.patch, published) })
-      and (every revert in followed.reverts {
-        every patch in published {
-          if revert.patch is some(name) and may_name(name, patch) { followed.has_patch(patch.name) }
-        }
-      })
+      and lists_its_reverts(followed, published)
       and (every range in ranges {
         every commit in range.commits { carries(followed, commit, published) }
       }) {
@@ -322,13 +387,7 @@ fn judge_fix(
     every range in ranges { has_commits(evidence, range, published) }
   }
 
-  claim if result is :fixed(_) {
-    every revert in followed.reverts {
-      every patch in published {
-        if revert.patch is some(name) and may_name(name, patch) { followed.has_patch(patch.name) }
-      }
-    }
-  }
+  claim if result is :fixed(_) { lists_its_reverts(followed, published) }
 
   for revert in followed.reverts {
     if revert.patch is some(name)
@@ -379,6 +438,13 @@ fn may_name(name: Str, patch: Patch) -> Bool { wording.may_be_one_patch(name, pa
 // A fix has to list the patch under its new name, and not before it had that, since the rename may
 // have replaced one of the fix's own.
 fn is_unlisted(renamed: Revert, followed: Trail, events: [Event], published: [Patch]) -> Bool {
+  claim every patch in published {
+    if not result and renamed.patch is some(it) and may_name(it, patch) {
+      followed.has_patch(patch.name)
+        and undoing.is_added_since(renamed.position, patch.name, events)
+    }
+  }
+
   name = renamed.patch else return false
   published.any(patch => {
     may_name(name, patch)

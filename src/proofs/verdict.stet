@@ -2,7 +2,8 @@
 part of verdict
 
 // A copy isn't fixed after an item that says its fix is partial, dropped or reverted, unless that
-// upload or a later one states a fix or a completion for it.
+// upload or a later one states a fix or a completion for it. This leaves out an upload that has a
+// revert and was affected, once the published version isn't.
 pub proof fn no_setback_is_overlooked(
   found: Match,
   copies: [Match],
@@ -15,6 +16,10 @@ pub proof fn no_setback_is_overlooked(
 ) {
   require at < uploads.size, uploads[at].items.has(item), setback is :partial_fix | :drop | :revert
   require history.states(item, setback, names, found.component)
+  require not (is_outside(found)
+    and found.component.bundle is none
+    and is_affected(version.upstream_of(uploads[at].upload.version), found) is some(true)
+    and any other in uploads[at].items { history.reverts_advisory(other, names) })
   claim if judge(found, copies, names, :readable(uploads), published) is :fixed(_) {
     any later in at..uploads.size {
       any other in uploads[later].items {
@@ -22,6 +27,31 @@ pub proof fn no_setback_is_overlooked(
           or history.states(other, :completion, names, found.component)
       }
     }
+  }
+
+  all = history.events_for(uploads, names, found.component, copies)
+  events = events_of(found, copies, names, uploads)
+  prove every event in all {
+    if event.position == at and event.action is :revert | :possible_revert {
+      event.upload == uploads[at].upload
+        and any other in uploads[at].items { history.reverts_advisory(other, names) }
+    }
+  }
+
+  prove every event in all {
+    if event.position == at { events.has(event) }
+  }
+
+  prove any event in all {
+    event.position == at and event.names_advisory and event.action is not :fix | :completion
+  }
+
+  prove any event in events {
+    event.position == at and event.names_advisory and event.action is not :fix | :completion
+  }
+
+  prove if trail.follow(events).stage is :complete {
+    any event in events { event.position >= at and event.action is :fix | :completion }
   }
 }
 
@@ -63,7 +93,7 @@ pub proof fn silence_leaves_it_open(
 
   claim judge(found, copies, names, :readable(uploads), published) is :open(:no_fix)
 
-  events = history.events_for(uploads, names, found.component, copies)
+  events = events_of(found, copies, names, uploads)
   prove every event in events { event.action is :drop and not event.names_advisory }
   prove trail.follow(events).reverts.size == 0
 }
@@ -104,7 +134,7 @@ pub proof fn plain_fix_is_recognized(
 
   claim judge(found, copies, names, :readable(uploads), published) is :fixed(_)
 
-  events = history.events_for(uploads, names, found.component, copies)
+  events = events_of(found, copies, names, uploads)
   prove every event in events {
     (event.action is :fix and event.patches == fix.patches)
       or (event.action is :drop
