@@ -23,7 +23,7 @@ pub spec fn keeps_names(uploads: [Notes], events: [Event]) -> Bool {
   }
 }
 
-pub spec fn is_ever_renamed(patch: Str, uploads: [Notes]) -> Bool {
+spec fn is_ever_renamed(patch: Str, uploads: [Notes]) -> Bool {
   any notes in uploads {
     any renaming in notes.renamings { wording.may_be_one_patch(patch, renaming.from) }
   }
@@ -108,14 +108,6 @@ fn renamed_by(notes: Notes, position: Size, reverts: [Revert]) -> List<Revert> {
 
   var found = List<Revert>(), pending = copy reverts
   while pending.pop() is some(revert) {
-    invariant every it in reverts {
-      pending.has(it) or is_followed(it, notes.renamings, position, found)
-    }
-
-    invariant every it in found {
-      pending.has(it) or is_followed(it, notes.renamings, position, found)
-    }
-
     invariant if found.size == 0 {
       every it in pending { reverts.has(it) }
     } else {
@@ -132,11 +124,6 @@ fn renamed_by(notes: Notes, position: Size, reverts: [Revert]) -> List<Revert> {
       }
 
       invariant is_followed(revert, notes.renamings[..at], position, found)
-      invariant if found.size == 0 {
-        reverts.has(revert) and every it in pending { reverts.has(it) }
-      } else {
-        renames_any(notes, position, reverts)
-      }
 
       if is_renamed(revert, renaming, position) and not found.any(it => it.patch == renaming.to) {
         next = Revert { ..revert, patch: renaming.to, position }

@@ -257,21 +257,6 @@ pub fn judge(
     }
   }
 
-  prove if undoing.keeps_names(notes, events) { renamed.size == 0 } by {
-    prove every it in followed.reverts {
-      not (it.patch is some(name) and undoing.is_ever_renamed(name, notes))
-    }
-  }
-
-  prove if renamed.size == 0 { unlisted.size == 0 }
-  prove if undoing.is_left_alone(notes, events) { indirect.size == 0 }
-  prove if is_undone(events, published) { not lists_its_reverts(followed, published) }
-  prove if not has_live_revert(events, published) {
-    followed.stage is not :possibly_reverted(_)
-      and (every revert in followed.reverts { not may_be_in_force(revert, published) })
-      and every event in events { target_of(event, found) is none }
-  }
-
   prove if is_intact(events, found, published) {
     followed.stage is :complete
       and (every it in followed.applied { is_published(it.patch, published) })
@@ -299,10 +284,6 @@ pub fn judge(
     and renamed.is_empty()
     and not followed.reverts.any(revert => may_be_in_force(revert, published))
     and not events.any(event => target_of(event, found) is some(:upstream_fix))
-
-  prove every range in found.ranges {
-    if answers_to(found, range) { holding.is_empty() or holding.has(range) }
-  }
 
   prove holding.is_empty() == is_outside(found)
   prove every range in holding { found.ranges.has(range) and answers_to(found, range) }

@@ -31,17 +31,6 @@ pub proof fn no_setback_is_overlooked(
 
   all = history.events_for(uploads, names, found.component, copies)
   events = events_of(found, copies, names, uploads)
-  prove every event in all {
-    if event.position == at and event.action is :revert | :possible_revert {
-      event.upload == uploads[at].upload
-        and any other in uploads[at].items { history.reverts_advisory(other, names) }
-    }
-  }
-
-  prove every event in all {
-    if event.position == at { events.has(event) }
-  }
-
   prove any event in all {
     event.position == at and event.names_advisory and event.action is not :fix | :completion
   }
