@@ -151,16 +151,23 @@ spec fn has_revert(events: [Event], position: Int, reversal: Reversal, names: [T
     }
   }
 
-  is_bare = reversal.patches.size == 0 or reversal.has_pattern
+  has_patches and (not is_bare(reversal, names) or has_bare_revert(events, position))
+}
+
+// It has no patch to show for some of what it does, and no other bullet accounts for that.
+spec fn is_bare(reversal: Reversal, names: [Text]) -> Bool {
   is_explained =
     not is_for(reversal.statement, names) and reversal.stated_nearby.any(id => names.has(id))
-  has_patches
-    and (not is_bare or is_explained or any event in events {
-      event.position == position
-        and event.names_advisory
-        and event.action is :revert | :possible_revert
-        and event.patches.size == 0
-    })
+  (reversal.patches.size == 0 or reversal.has_pattern) and not is_explained
+}
+
+spec fn has_bare_revert(events: [Event], position: Int) -> Bool {
+  any event in events {
+    event.position == position
+      and event.names_advisory
+      and event.action is :revert | :possible_revert
+      and event.patches.size == 0
+  }
 }
 
 // `entries` are newest first, as in a change log.
@@ -381,7 +388,14 @@ fn reverts_in(
 
   opening = about(names, item.statement)
   var undoing = List<Text>(), is_certain = false, is_possible = false
-  for reversal in item.reversals {
+  for at, reversal in item.reversals {
+    invariant every earlier in item.reversals[..at] {
+      if bears_on(earlier, item, names, component) {
+        (every patch in earlier.patches { undoing.has(patch) })
+          and (not is_bare(earlier, names) or is_certain or is_possible)
+      }
+    }
+
     if not reversal.advisories.any(id => names.has(id)) { continue }
     own = about(names, reversal.statement)
 
@@ -411,15 +425,7 @@ fn reverts_in(
   if is_certain { events.push(bare) }
   if not undoing.is_empty() { events.push(Event { ..bare, patches: undoing }) }
   if is_possible { events.push(Event { ..bare, action: :possible_revert }) }
-  prove if is_certain or is_possible {
-    any event in events {
-      event.position == position
-        and event.names_advisory
-        and event.action is :revert | :possible_revert
-        and event.patches.size == 0
-    }
-  }
-
+  prove if is_certain or is_possible { has_bare_revert(events, position) }
   events
 }
 
