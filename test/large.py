@@ -1,7 +1,8 @@
 #!/usr/bin/env python3
 # Runs the built program on a distribution of real size: 40,000 packages, 2,000 of them with ten
 # advisories each, and a kernel with 10,000 advisories and as many uploads and patches. One
-# more package names 5,000 advisories in the sub-items of a single item.
+# more package names 5,000 advisories in the sub-items of a single item, and renames the patches
+# that revert 500 of them ten times over.
 import http.server
 import json
 import os
@@ -47,7 +48,7 @@ def add_package(name, advisory_count):
 
 # Upstream has fixed every advisory. One in ten is reverted by a patch, and another may have been.
 def add_stable_update(name, advisory_count):
-    lines, patches = ["New upstream stable update:"], []
+    lines, undoing = ["New upstream stable update:"], []
     for index in range(advisory_count):
         sequence = len(changes) + 1
         advisory, patch = f"CVE-2026-{sequence}", f"undo-{sequence}.patch"
@@ -56,8 +57,8 @@ def add_stable_update(name, advisory_count):
             {"sequence": sequence, "id": advisory, "date": "2026-01-01", "advisory": {"affected": affected}}
         )
         if index % 10 == 0:
-            lines.append(f"Revert the fix for {advisory} with {patch}.")
-            patches.append({"name": patch})
+            lines.append(f"Revert the fix for {advisory} with 1-{patch}.")
+            undoing.append(patch)
             expected["open"].add(advisory)
         elif index % 10 == 1:
             lines.append(f'Revert "net: add a fast path" ({advisory})')
@@ -66,8 +67,14 @@ def add_stable_update(name, advisory_count):
             lines += [f"net: check the length ({advisory})", 'Revert "usb: add a quirk"']
             expected["not affected"].add(advisory)
 
-    packages.append({"name": name, "version": "1.2-1", "patches": patches})
-    documents[f"/changelogs/{name}/1.2-1"] = entry(name, 1, ["\n    - ".join(lines)])
+    entries = [entry(name, 1, ["\n    - ".join(lines)])]
+    for number in range(2, 12):
+        renames = [f"Rename {number - 1}-{patch} to {number}-{patch}." for patch in undoing]
+        entries.append(entry(name, number, renames))
+
+    patches = [{"name": f"11-{patch}"} for patch in undoing]
+    packages.append({"name": name, "version": "1.2-11", "patches": patches})
+    documents[f"/changelogs/{name}/1.2-11"] = "".join(reversed(entries))
 
 
 add_package("kernel", 10_000)
