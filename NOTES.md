@@ -36,7 +36,8 @@ None.
 - Ids and project names are compared without regard to case, and patches' names with it. A leading
   debian/patches/ isn't part of a patch's name. A commit may be shortened to seven characters.
 - Quotes, brackets, marks of emphasis and any punctuation outside ASCII aren't part of a name in a
-  change log. An id counts in an address or in "CVE-1-related", but not in a file's name.
+  change log. An id counts in an address or in "CVE-1-related", but in a file's name only if that's a
+  patch's and has a word for a revert.
 - In a patch's name, folders included, a word for a revert ends at anything but a letter, and an id at
   anything but a letter or a digit. So revert-CVE-1-2.patch reverts CVE-1. Even an item that drops or
   refreshes such a patch reverts the fix, which then has to be stated again.
@@ -92,11 +93,9 @@ None.
   sub-item that says "Revert the fix for" it.
 - Nothing in the same upload settles a revert that may be the fix, and nor does a later partial fix,
   completion or mention. A published patch that reverts the fix still makes the copy open.
-- A revert with no patch, or a possible one, goes by the upstream version of its upload. If one of the
-  copy's ranges holds that, it doesn't bear on a published version outside them. If none does, it's
-  about upstream's fix. Then no version clears the copy again, and only a later copied fix closes it.
-- In a bundled copy, or an upload whose version can't be read, such a revert is taken to be about the
-  copied fix if there is one, and else about upstream's.
+- In an upload whose version can't be read, as in a bundled copy, a revert with no patch is taken to be
+  about the copied fix if there is one, and else about upstream's. Once upstream's fix is reverted with
+  no patch, no version clears the copy again.
 - A possible revert takes no patch away, so a later "Fix" needs the earlier fix's patches too, until
   an item drops them.
 - A release is supported through its `supported_until` day. `--release` may name one that isn't.

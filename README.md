@@ -109,9 +109,13 @@ the bullets that it's indented under. A revert bears only on the advisories and 
 there, and never on a neighbor's.
 
 Often the revert is itself the fix, and the program can't tell that from prose. So where a revert and
-an advisory are read together with no patch named, the copy is unknown, whatever its version, until a
-later upload says "Fix" or drops the fix. That doesn't apply if the item opens with one of the phrases
+an advisory are read together with no patch named, it's a possible revert, and the copy is unknown until
+a later upload says "Fix" or drops the fix. That doesn't apply if the item opens with one of the phrases
 above about that advisory, or the sub-item opens with "Revert the fix for" it.
+
+A revert with no patch, or a possible one, goes by the upstream version of its upload. If one of the
+advisory's ranges holds that, the revert is left behind by a published version outside them. If none
+does, it's about upstream's fix, and only a later copied fix closes the copy.
 
 ## Limits
 - An unknown JSON field is ignored, even a misspelled `commits`. A change that has both `withdrawn` and
@@ -127,7 +131,7 @@ above about that advisory, or the sub-item opens with "Revert the fix for" it.
 ## What's proved, and what's tested
 The proofs hold for all inputs, in any run that doesn't crash. They start from what the readers make
 of the servers' text: the decoded JSON, a change log's items, and what each item was read to state,
-mention, drop or revert. Those readers are only tested, except where a line below says more.
+mention, drop, revert or rename. Those readers are only tested, except where a line below says more.
 
 ### Proved
 **The feed**
@@ -151,13 +155,17 @@ mention, drop or revert. Those readers are only tested, except where a line belo
 **History**
 - A package's history is made of all of its logs, in order. It's unreadable exactly when one of them
   can't be loaded or parsed. Only a 200 answer with a marked end counts as loaded.
+- If any of those logs was found to be trimmed, an advisory whose first date is on or before that of
+  its oldest entry is unknown, and later ones are judged as usual. Finding that is only tested.
 - An advisory that's one of an item's words is always read as stated or as mentioned. Splitting an item
   into words is only tested.
 - Each statement about a copy is taken into account, and so is each mention, dropped patch and revert
   that bears on it. None is made up. What becomes of a statement that could be about either of two
   bundles, fits no copy, or has words running on around the bundle's name, is only tested.
 
-**What closes a copy**
+**What closes a copy.** From here on, a revert that was left behind doesn't count. It has no patch,
+was made in an affected version, and the published version is outside the ranges. Nothing else is
+left out. Telling whether an upload's version was affected is only tested.
 - A fixed copy's evidence is just the patches that statements about that advisory and that copy added,
   and that nothing later took away. There's at least one, and all are published. They carry every
   commit of the ranges that hold its version, or of all its ranges if none is known to. So neither a
@@ -165,16 +173,18 @@ mention, drop or revert. Those readers are only tested, except where a line belo
 - It isn't fixed after its fix was called partial, dropped or reverted, or one of its patches was
   dropped, unless that upload or a later one states a fix or a completion. Nor is it if the last word
   on it is unclear.
-- It's cleared by its version only if that's known, none of its ranges holds it, and no revert that
-  names no patch came before its first copied fix.
+- It's cleared by its version only if that's known, none of its ranges holds it, and no revert with no
+  patch came before its first copied fix, or was made in a version outside the ranges.
 - It isn't closed while a patch is published that a revert of the advisory names as undoing the fix,
   unless a fix for that copy lists it, in that upload or a later one. Nor is it after a possible revert,
   until the fix is stated, dropped or reverted, or a patch that it has had is dropped.
+- Nor is it closed while that undoing patch is published under a name that any chain of renames gives
+  it, from the revert's upload on, unless a fix for that copy has listed that name since.
 - Nor is it closed while a patch is published that was found to revert one of the fix's own. Finding
-  those is only tested.
+  those, under their new names too, is only tested.
 
 **No false alarms,** if the history is readable. The ways to be closed also need that no revert is read
-with one of the fix's patches and another patch.
+with one of the fix's patches and another patch, and that no patch which a revert names is renamed.
 - A copy is closed after "Fix", or after parts and their completion with no setback before it, if its
   patches are published and carry the commits, and no published patch undoes it. That holds while
   nothing else in that upload or a later one names the advisory, or drops a patch that the fix has had.
@@ -197,6 +207,8 @@ with one of the fix's patches and another patch.
   with generated wording.
 - That a revert reaches what's read with it and not its neighbors, which is compared with a model of
   nested sub-items. That it leaves other copies alone, and just which later items settle a possible one.
+- Which fix a revert with no patch is about, against a model of a package that changes version. Renames
+  are compared with a model of its files, and patterns with the same item where it names no patch.
 - Whether a completion makes a fix whole again after a drop. That's compared with a model of a package
   whose patches are applied, dropped and silently lost.
 - That the order of one upload's items doesn't matter.
