@@ -106,7 +106,9 @@ fn renamed_by(notes: Notes, position: Size, reverts: [Revert]) -> List<Revert> {
   claim every it in result { it.position == position }
   claim if result.size > 0 { renames_any(notes, position, reverts) }
 
-  var found = List<Revert>(), pending = copy reverts
+  var found = List<Revert>()
+  var pending =
+    reverts.filter(revert => notes.renamings.any(it => is_renamed(revert, it, position)))
   while pending.pop() is some(revert) {
     invariant if found.size == 0 {
       every it in pending { reverts.has(it) }
