@@ -1,15 +1,24 @@
 # Notes
 
 ## Open questions
-None.
+1. Should a decision lapse when a later upload reverts one of the decision's own `patches`, as in "Add
+   on.patch, reverting off.patch"? The ticket's list doesn't have that, so it holds while off.patch is
+   published.
+2. Should "Add undo.patch, reverting a.patch", in the examined upload or before it, overrule `fixed` with
+   a.patch? If the log never stated that fix, it doesn't, just as it wouldn't undo a later "Fix".
+3. Does withdrawing an advisory and bringing it back alter its ranges, if they're the same as before?
+   It's taken to, so decisions lapse. So it is for a change that can't be read and is then mended.
+4. Does a revert that has a pattern overrule `not affected`? Patterns aren't expanded, so it does if the
+   package publishes any patch at all. It doesn't overrule `fixed`, just as it wouldn't a later "Fix".
 
 ## Rules that must always hold
-1. Nothing is called fixed unless the whole fix is still in the package that's published.
+1. Nothing is called fixed unless the whole fix is still in the package that's published, whoever says
+   so.
 2. A bundled copy is judged by its own version and its own fixes. Fixing the standalone library
    doesn't close it, nor the other way round.
 3. Each advisory gets exactly one status in each release, and isn't closed while any copy is open.
-4. History that can't be read makes the status unknown. A failure never closes an item, and missing
-   history never closes an advisory that's old enough to be in it.
+4. History that can't be read makes the status unknown, whatever was decided. A failure never closes an
+   item, and missing history never closes an advisory that's old enough to be in it.
 5. An advisory is judged as it stands after the feed's last change. Part of a feed gives no report.
 6. Every closed item shows its evidence.
 7. Renaming a package hides neither its advisories nor its fixes.
@@ -17,6 +26,7 @@ None.
 9. A fix that the change log reverts, in README.md's words for a revert, isn't reported closed while
    the patch that undoes it is published, under any name that the log renames it to, unless a later
    fix lists that patch as its own.
+10. A decision never closes or defers any copy but its own, nor once it has lapsed.
 
 ## Other rules
 - The servers send the small JSON format that README.md gives, and change logs in Debian's layout.
@@ -28,7 +38,7 @@ None.
   reverted upstream's fix.
 - Age counts from the advisory's first change in the feed. Neither an amendment nor a dropped fix
   restarts it.
-- Of a release's copies, unknown outweighs open, open outweighs fixed, and fixed outweighs not affected.
+- Of a release's copies, each of these outweighs the next: unknown, open, deferred, fixed, not affected.
 - A project that a release doesn't ship is not affected. A release with no packages is unreadable.
 - An advisory is unknown in every release if it has no range, or one that's backward or has a bound
   that isn't a version. A later change can mend it, or bring back one that was withdrawn.
@@ -95,10 +105,30 @@ None.
   completion or mention. A published patch that reverts the fix still makes the copy open.
 - In an upload whose version can't be read, as in a bundled copy, a revert with no patch is taken to be
   about the copied fix if there is one, and else about upstream's. Once upstream's fix is reverted with
-  no patch, no version clears the copy again.
+  no patch, or any fix is reverted with a pattern, no version clears the copy again.
 - A possible revert takes no patch away, so a later "Fix" needs the earlier fix's patches too, until
   an item drops them.
 - A release is supported through its `supported_until` day. `--release` may name one that isn't.
-- `--today` changes only ages and support. The feed and the packages are always today's.
+- `--today` changes only ages, support and which decisions are in date. The feed and the packages are
+  always today's.
 - An advisory that's dated after today shows its date in place of an age.
 - A call is tried three times, for up to a minute each.
+
+### Decisions
+- A decision's release, package and version have to be spelled as the server and the log spell them, and
+  so do its bundle's version and path. What the server leaves out of a bundle, the decision must too.
+- A decision fits each advisory that has its id as a name, and each package whose history has its upload.
+  If a history has that upload twice, the later one is meant.
+- A decision that's dated after today doesn't replace an earlier one. One that a later one replaces
+  isn't printed.
+- If a history can't be read, a decision that names the package or one of its earlier logs is shown on
+  the copy's line, as overruled. One about a withdrawn or unreadable advisory, or an unreadable release,
+  is unused.
+- A decision about a copy that's closed on other grounds is shown as not needed.
+- A later upload that names the advisory makes a decision lapse even if it's about another copy. So does
+  one that reverts a patch of this copy's fix, but not one that only drops it.
+- Upstream's version and an advisory's ranges and commits aren't altered by being spelled another way,
+  and nor are the ranges and commits by being put in another order.
+- A decision's patches are whole names, and never patterns.
+- In the file, null stands for an optional field that's left out. A field beside `decisions` is ignored.
+  An `until` that's before `date` isn't wrong, though the decision has then lapsed.
