@@ -84,7 +84,8 @@ upload says "Fix" or drops the fix. NOTES.md has the finer rules.
 
 Patterns such as b-[12].patch, b-{1,2}.patch and b-\*.patch aren't expanded. A fix, a part or a
 completion that has one is unknown, like one that names no patch. A revert that has one counts as a
-revert with no patch, besides any patches that it does name.
+revert with no patch, besides any patches that it does name. But no newer version leaves it behind,
+since its patches may still be published.
 
 A log with a line that begins "# Older entries have been removed" is unreadable for each advisory whose
 first date in the feed is on or before the date of its oldest remaining entry. Later advisories are

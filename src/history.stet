@@ -24,6 +24,7 @@ pub data Event {
   position: Size,  // the upload's, in the history
   patches: List<Text>,
   names_advisory: Bool,
+  has_pattern: Bool = false,  // it's a revert with no patch only because its patches can't be told
 }
 
 type Scope = this_copy | another_copy | ambiguous
@@ -151,7 +152,8 @@ spec fn has_revert(events: [Event], position: Int, reversal: Reversal, names: [T
     }
   }
 
-  has_patches and (not is_bare(reversal, names) or has_bare_revert(events, position))
+  has_patches
+    and (not is_bare(reversal, names) or has_bare_revert(events, position, reversal.has_pattern))
 }
 
 // It has no patch to show for some of what it does, and no other bullet accounts for that.
@@ -161,12 +163,13 @@ spec fn is_bare(reversal: Reversal, names: [Text]) -> Bool {
   (reversal.patches.size == 0 or reversal.has_pattern) and not is_explained
 }
 
-spec fn has_bare_revert(events: [Event], position: Int) -> Bool {
+spec fn has_bare_revert(events: [Event], position: Int, has_pattern: Bool) -> Bool {
   any event in events {
     event.position == position
       and event.names_advisory
       and event.action is :revert | :possible_revert
       and event.patches.size == 0
+      and (event.has_pattern or not has_pattern)
   }
 }
 
@@ -387,12 +390,13 @@ fn reverts_in(
   }
 
   opening = about(names, item.statement)
-  var undoing = List<Text>(), is_certain = false, is_possible = false
+  var undoing = List<Text>(), is_certain = false, is_possible = false, has_pattern = false
   for at, reversal in item.reversals {
     invariant every earlier in item.reversals[..at] {
       if bears_on(earlier, item, names, component) {
         (every patch in earlier.patches { undoing.has(patch) })
           and (not is_bare(earlier, names) or is_certain or is_possible)
+          and (has_pattern or not earlier.has_pattern)
       }
     }
 
@@ -408,6 +412,7 @@ fn reverts_in(
     if scope is :another_copy { continue }
 
     undoing.extend(reversal.patches)
+    if reversal.has_pattern { has_pattern = true }
     if not reversal.patches.is_empty() and not reversal.has_pattern { continue }
 
     if own is none and reversal.stated_nearby.any(id => names.has(id)) {
@@ -420,12 +425,15 @@ fn reverts_in(
   }
 
   // A revert with no patch is kept apart, so that it doesn't end when a neighbor's patch goes.
-  bare = Event { action: :revert, upload, position, patches: [], names_advisory: true }
+  bare = Event { action: :revert, upload, position, patches: [], names_advisory: true, has_pattern }
   var events = List<Event>()
   if is_certain { events.push(bare) }
-  if not undoing.is_empty() { events.push(Event { ..bare, patches: undoing }) }
+  if not undoing.is_empty() {
+    events.push(Event { ..bare, patches: undoing, has_pattern: false })
+  }
+
   if is_possible { events.push(Event { ..bare, action: :possible_revert }) }
-  prove if is_certain or is_possible { has_bare_revert(events, position) }
+  prove if is_certain or is_possible { has_bare_revert(events, position, has_pattern) }
   events
 }
 

@@ -492,6 +492,13 @@ test "a pattern is neither expanded nor passed over" {
   })
 }
 
+test "a revert that has a pattern isn't left behind by a newer version" {
+  revert = "* Revert the fix for CVE-2026-1 with undo-*.patch."
+  with_servers(() => {
+    expect status([("1.0-2", revert), ("2.0-1", new_version)]) == "open"
+  })
+}
+
 // ## Completions
 
 test "a completion that says it's only partial closes nothing" {

@@ -1,5 +1,6 @@
 // Compares an item that has a pattern with the same item where it names no patch.
-import ./helpers { status_of, verdict_after }
+import ./helpers { bundled, status_of, verdict_after }
+import ./inventory { Component }
 
 const patterns: List<Text> = [
   "b-[12].patch",
@@ -24,9 +25,9 @@ const surroundings: List<Text> = ["%", "%.", "(%)", "[%],", "`%`", "“%”", "_
 const fix = "Fix CVE-1 with a.patch."
 
 // Returns the status after this item, in each version and with each item before and after it.
-fn statuses(item: Str, published: [Text]) -> List<Text> {
+fn statuses(item: Str, published: [Text], upgrade_from: Str = "1.2") -> List<Text> {
   var all = List<Text>()
-  for (at_first, at_last) in [("1.2", "1.2"), ("1.2", "1.3"), ("1.3", "1.3")] {
+  for (at_first, at_last) in [("1.2", "1.2"), (upgrade_from, "1.3"), ("1.3", "1.3")] {
     for before in ["Tidy up.", fix] {
       for after in ["Tidy up.", fix, "Complete the fix for CVE-1 with a.patch."] {
         uploads: List<(Text, Text)> = [(at_first, before), (at_first, item), (at_last, after)]
@@ -61,11 +62,14 @@ const reverts: List<Text> = [
   "Fix CVE-1:\n    - Revert the fast path in %",
 ]
 
-test "a revert that has a pattern is like one with no patch" {
+// No newer version leaves a pattern behind, so it's as if the revert had been made in that version.
+fn statuses_if_bare(item: Str) -> List<Text> { statuses(item, ["a.patch"], upgrade_from: "1.3") }
+
+test "a revert that has a pattern is like one with no patch, but outlasts an upgrade" {
   in_bundle =
     "Work:\n    - Revert the fix for CVE-1 in bundled zlib: %\n      + Revert CVE-1's test."
   item = each(reverts + [in_bundle])
-  bare = statuses(item.replace("%", "this"), ["a.patch"])
+  bare = statuses_if_bare(item.replace("%", "this"))
 
   // A patch that's spelled out between the braces is also one that the revert names.
   for pattern in patterns.filter(it => not it.contains(",c.patch")) {
@@ -76,7 +80,7 @@ test "a revert that has a pattern is like one with no patch" {
 test "it also keeps the copy open while a patch that it does name is published" {
   item = each(reverts)
   with_patch: List<Text> = ["a.patch", "undo.patch"]
-  bare = statuses(item.replace("%", "this"), ["a.patch"])
+  bare = statuses_if_bare(item.replace("%", "this"))
   named = statuses(item.replace("%", "undo.patch"), with_patch)
   for pattern in patterns {
     both = item.replace("%", "undo.patch and {pattern}")
@@ -94,7 +98,24 @@ test "a pattern counts under a revert, though its neighbor states the revert wit
 
 test "a pattern that has a revert and an id in it may revert that advisory" {
   pattern = each("revert-CVE-1-*.patch", "revert-CVE-1-[12].patch", `revert-CVE-1-{1,2}.patch`)
-  expect statuses("Add {pattern}.", ["a.patch"]) == statuses("Revert CVE-1.", ["a.patch"])
+  expect statuses("Add {pattern}.", ["a.patch"]) == statuses_if_bare("Revert CVE-1.")
+}
+
+test "no version clears a bundled copy whose copied fix was reverted with a pattern" {
+  uploads: List<(Text, Text)> = [
+    ("4", "Fix CVE-1 in bundled zlib with a.patch."),
+    ("4", "Revert the fix for CVE-1 in bundled zlib with undo-*.patch."),
+  ]
+  expect verdict_after(uploads, [], Component { ..bundled(), upstream: "1.3" }) is :open(_)
+}
+
+test "nor is a pattern left behind where its revert names only the fix's patch" {
+  (item, status) = each(
+    ("Add undo-*.patch, reverting a.patch.", "open"),
+    ("Add undo-*.patch, reverting b.patch.", "not affected"),
+    ("Work:\n    - Revert a.patch.\n    - Add undo-*.patch, reverting b.patch.", "not affected"),
+  )
+  expect status_of(verdict_after([("1.2", fix), ("1.2", item), ("1.3", "Update.")], [])) == status
 }
 
 test "marks around a name, or in the prose beside it, make no pattern" {

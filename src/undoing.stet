@@ -1,9 +1,10 @@
 // Finds the patches that undo a fix though no event says so. One may revert a patch of the fix, as
 // in "Add undo.patch, reverting a.patch", where the events only show that a.patch is dropped. Or it
 // may be a revert's patch under a new name.
+import ./changelog { Upload }
 import ./history { Event, Notes }
 import ./trail { Revert }
-import ./wording { Action, Renaming }
+import ./wording { Action, Renaming, Reversal }
 
 // No revert is read together with two patches, of which one has been a part of the fix.
 pub spec fn is_left_alone(uploads: [Notes], events: [Event]) -> Bool {
@@ -51,6 +52,42 @@ pub fn reverts_of(uploads: [Notes], events: [Event]) -> List<Revert> {
   }
 
   reverts
+}
+
+// No revert that has a pattern is read together with a patch that has been a part of the fix.
+pub spec fn escapes_patterns(uploads: [Notes], events: [Event]) -> Bool {
+  every notes in uploads {
+    every item in notes.items {
+      every reversal in item.reversals {
+        not reversal.has_pattern
+          or every patch in reversal.patches { not trail.is_added(events, patch) }
+      }
+    }
+  }
+}
+
+// Returns an upload that reverts the fix, or one of its patches, with a pattern.
+pub fn reverted_by_pattern(uploads: [Notes], events: [Event]) -> Upload? {
+  claim if any event in events { event.has_pattern } { result is not none }
+  claim if escapes_patterns(uploads, events) and every event in events { not event.has_pattern } {
+    result is none
+  }
+
+  if events.first_where(it => it.has_pattern) is some(event) { return event.upload }
+  if not events.any(it => adds_to_fix(it.action)) { return none }
+  for position, notes in uploads {
+    for item in notes.items {
+      if item.reversals.any(it => it.has_pattern and names_part_of_fix(it, position, events)) {
+        return notes.upload
+      }
+    }
+  }
+
+  none
+}
+
+fn names_part_of_fix(reversal: Reversal, position: Size, events: [Event]) -> Bool {
+  reversal.patches.any(patch => was_added_by(position, patch, events))
 }
 
 // Returns these reverts under each name that the log goes on to give their patches.

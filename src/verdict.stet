@@ -210,6 +210,13 @@ pub fn judge(
       }
   }
 
+  // Nor does it once a revert has had a pattern, whatever the version was then.
+  claim if result is :outside_ranges and past is :readable(uploads) {
+    every event in history.events_for(uploads, names, found.component, copies) {
+      not event.has_pattern
+    }
+  }
+
   // There's no false alarm over a whole fix that's still published, or over a version that's safe.
   claim if past is :readable(uploads)
       and undoing.is_left_alone(uploads, events_of(found, copies, names, uploads))
@@ -222,6 +229,7 @@ pub fn judge(
       and is_outside(found)
       and undoing.is_left_alone(uploads, events_of(found, copies, names, uploads))
       and undoing.keeps_names(uploads, events_of(found, copies, names, uploads))
+      and undoing.escapes_patterns(uploads, events_of(found, copies, names, uploads))
       and not has_live_revert(events_of(found, copies, names, uploads), published) {
     result is :outside_ranges
   }
@@ -279,11 +287,13 @@ pub fn judge(
   }
 
   holding = found.ranges.filter(range => range.holds(upstream))
-  has_upstream_fix = followed.stage is not :possibly_reverted(_)
+  has_upstream_fix = holding.is_empty()
+    and followed.stage is not :possibly_reverted(_)
     and indirect.is_empty()
     and renamed.is_empty()
     and not followed.reverts.any(revert => may_be_in_force(revert, published))
     and not events.any(event => target_of(event, found) is some(:upstream_fix))
+    and undoing.reverted_by_pattern(notes, events) is none
 
   prove holding.is_empty() == is_outside(found)
   prove every range in holding { found.ranges.has(range) and answers_to(found, range) }
@@ -291,7 +301,7 @@ pub fn judge(
     every range in found.ranges { answers_to(found, range) }
   }
 
-  if holding.is_empty() and has_upstream_fix { return :outside_ranges }
+  if has_upstream_fix { return :outside_ranges }
   ranges = if holding.is_empty() { found.ranges } else { holding }
   judge_fix(followed, unlisted, indirect, ranges, published)
 }
@@ -317,11 +327,11 @@ fn events_of(found: Match, copies: [Match], names: [Text], uploads: [Notes]) -> 
   events
 }
 
-// This is none unless the event is a revert with no patch, and the copy's version at that upload is
-// known. A change log doesn't give a bundle's.
+// This is none unless the event is a revert with no patch or pattern, and the copy's version at
+// that upload is known. A change log doesn't give a bundle's.
 fn target_of(event: Event, found: Match) -> Target? {
   is_bare_revert = event.action is :revert | :possible_revert and event.patches.is_empty()
-  if not is_bare_revert or found.component.bundle is not none { return none }
+  if not is_bare_revert or event.has_pattern or found.component.bundle is not none { return none }
   was_affected = try is_affected(version.upstream_of(event.upload.version), found)
   if was_affected { :copied_fix } else { :upstream_fix }
 }

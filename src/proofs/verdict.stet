@@ -58,6 +58,10 @@ pub proof fn safe_version_is_cleared(
     uploads,
     history.events_for(uploads, names, found.component, copies),
   )
+  require undoing.escapes_patterns(
+    uploads,
+    history.events_for(uploads, names, found.component, copies),
+  )
   require every notes in uploads {
     every item in notes.items { not history.reverts_advisory(item, names) }
   }
