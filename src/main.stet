@@ -1,4 +1,4 @@
-// fixed [--release NAME]... [--today DATE]
+// fixed [--release NAME]... [--today DATE] [--decisions FILE]
 //
 // Shows what each supported release still lacks a fix for. FEED_URL is the advisory feed's address,
 // and PACKAGES_URL is the package server's.
@@ -7,6 +7,7 @@ import io
 import settings
 import system
 import time
+import ./decision { Decision }
 import ./feed
 import ./inventory { Renames }
 import ./package_server { Release }
@@ -18,10 +19,13 @@ import ./text_report
 // PACKAGES_URL to the addresses of the advisory feed and the package server.
 data Options {
   releases: List<Text>,  // report on this release, in place of all that are supported
-  today: time.Date?,     // the day for ages and for the end of support (default: today, in UTC)
+  today: time.Date?,     // the day for ages, support and decisions (default: today, in UTC)
+  decisions: cli.File?,  // a JSON file of the group's own decisions
 }
 
-Options is cli.Cli { releases as "--release NAME", today as "--today DATE" }
+Options is cli.Cli {
+  releases as "--release NAME", today as "--today DATE", decisions as "--decisions FILE"
+}
 
 type Failure = usage(Text) | no_report(Text)
 
@@ -59,12 +63,21 @@ fn run(options: Options) -> u8 {
   }
 
   today = options.today else time.date(Clock.now())
+  _ = options.decisions.map(file => read_decisions(file))
   reports = gather(options.releases, today)
   io.write_stdout(text_report.render(reports, today)) catch e {
     fail Failure.no_report("the report is incomplete: {e.text()}")
   }
 
   if reports.all(it => it.is_clear()) { 0 } else { 1 }
+}
+
+fn read_decisions(file: cli.File) -> List<Decision> {
+  contents = io.read(file.path()) catch e {
+    fail Failure.usage("can't read the decisions: {e.text()}")
+  }
+
+  decision.read(contents) catch e { fail Failure.usage("can't read the decisions: {e.problem}") }
 }
 
 fn gather(wanted: [Text], today: time.Date) -> List<Report> {

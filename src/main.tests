@@ -1,7 +1,7 @@
 // These tests run the real main against two fake servers. Each begins on 2027-03-01.
 import server/scenarios {
   Behavior, CommandResult, FakeResponse, PeerRequest, Peers, peer_address, run_command, set_peer,
-  set_peer_behavior,
+  set_peer_behavior, write_file,
 }
 import ./helpers { log_of }
 
@@ -544,5 +544,47 @@ test "a fix in a release doesn't clear its candidates or its early access builds
     expect status([("2.0c1-1", new_version)]) == "open"
     expect status([("2.0-ea-1", new_version)]) == "open"
     expect status([("2.0c-1", new_version)]) == "not affected"
+  })
+}
+
+// ## Decisions
+
+// Returns Ann's decision about CVE-2026-1 in foo 1.0-2. `more` has any other fields.
+fn decided(verdict: Str, more: Str = "") -> Text {
+  about = `"id": "CVE-2026-1", "release": "r", "package": "foo", "version": "1.0-2"`
+  signed = `"by": "Ann", "date": "2026-07-01", "reason": "I looked"`
+  "\{{about}, {signed}, \"verdict\": \"{verdict}\"{if more.is_empty() { "" } else { ", " }}{more}\}"
+}
+
+const with_a = `"patches": ["a.patch"]`
+
+fn run_deciding(decisions: [Text], today: Str = "2027-01-08") -> CommandResult {
+  write_file("decisions.json", "\{\"decisions\": [{decisions.join(", ")}]\}")
+  run_command("--today {today} --decisions decisions.json")
+}
+
+test "a bad decision gives no report, and the message has its position" {
+  (second, problem) = each(
+    (
+      decided("deferred", `"bundel": {"project": "foo"}`),
+      "bundel isn't allowed here. Did you mean bundle?",
+    ),
+    (decided("fixed"), `"fixed" needs a patch`),
+    (decided("deferred").replace("I looked", " "), "reason can't be blank"),
+  )
+  with_servers(() => {
+    expect run_deciding([decided("fixed", with_a), second]) == CommandResult {
+      exit_code: 2,
+      stderr: "fixed: can't read the decisions: decision 2: {problem}\n",
+    }
+  })
+}
+
+test "nor is there a report if the file is missing" {
+  with_servers(() => {
+    expect run_command("--decisions gone.json") == CommandResult {
+      exit_code: 2,
+      stderr: "fixed: can't read the decisions: \"gone.json\": no such file or folder\n",
+    }
   })
 }
