@@ -2,6 +2,7 @@
 import json { Json }
 import time
 import unicode
+import ./inventory { Bundle }
 import ./service
 import ./wording
 
@@ -31,6 +32,14 @@ pub data Decision is Json {
   by: Filled,
   date: time.Date,
   reason: Filled,
+}
+
+// A file's decisions, as they bear on one release on one day.
+pub type Decisions {
+  pub readonly listed: List<Decision>,
+  pub readonly release: Text,
+  pub readonly today: time.Date,
+  by_id: Map<Text, List<Size>>,
 }
 
 pub data BadFile { problem: Text }
@@ -67,4 +76,37 @@ fn bad(at: Size, problem: Str) -> BadFile { BadFile { problem: "decision {at + 1
 
 pub fn Decision.patch_names(self) -> List<Text> {
   (@patches else []).map(path => wording.patch_name(path))
+}
+
+// Returns whether it's about this bundled copy, or with none about the package's own code.
+pub fn Decision.is_about(self, bundle: Bundle?) -> Bool {
+  match (@bundle, bundle) {
+    (none, none) => true
+    (some(named), some(it)) => key(named.project) == key(it.project)
+      and named.version == it.version
+      and named.path == it.path
+    else => false
+  }
+}
+
+fn key(name: Str) -> Text { name.trim().lower_ascii() }
+
+pub fn Decisions.new(listed: [Decision], release: Str, today: time.Date) -> Decisions {
+  var by_id = Map<Text, List<Size>>()
+  for at, it in listed {
+    if it.release == release and it.date <= today { by_id.get_or_insert(key(it.id), []).push(at) }
+  }
+
+  Decisions { listed, release, today, by_id }
+}
+
+// Returns the positions of this release's decisions, up to today, about an advisory with these
+// names.
+pub fn Decisions.about(self, names: [Text]) -> List<Size> {
+  var positions = List<Size>()
+  for name in names {
+    if @by_id.get(name) is some(found) { positions.extend(found) }
+  }
+
+  positions
 }

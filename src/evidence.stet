@@ -1,5 +1,6 @@
 // Says in words why an item has its status.
 import ./changelog { Upload }
+import ./decision { Decision }
 import ./report { Finding, Item }
 import ./verdict { Doubt, Lack }
 
@@ -39,6 +40,25 @@ fn place(finding: Finding) -> Text {
 }
 
 fn reason_for(finding: Finding) -> Text {
+  judged = verdict_text(finding)
+  decided = finding.decided else return judged
+  outcome: Text = match decided.standing {
+    :holds => judged
+    :not_needed => "{judged}. The decision isn't needed"
+    :overruled if finding.verdict is :unknown(:unreadable_version) =>
+      "{judged}. The decision is overruled, since its fix isn't shown to be whole and published"
+    :overruled => "{judged}. So the decision is overruled"
+  }
+
+  "{outcome}. {decision_text(decided.decision)}"
+}
+
+fn decision_text(it: Decision) -> Text {
+  end = if it.until is some(day) { " until {day}" } else { "" }
+  "On {it.date} {it.by} decided \"{it.verdict.label}\"{end}: {it.reason}"
+}
+
+fn verdict_text(finding: Finding) -> Text {
   upstream = finding.found.component.upstream else ""
   ranges = finding.found.ranges.map(range => range.describe()).join(", ")
   match finding.verdict {

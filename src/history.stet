@@ -35,6 +35,7 @@ pub spec fn adds_patches(event: Event) -> Bool { event.action is :fix | :partial
 // that name it.
 pub spec fn is_about(stated: Statement, names: [Text], component: Component) -> Bool {
   stated.advisories.any(id => names.has(id)) and match (stated.bundle, component.bundle) {
+    _ if stated.is_decided => true
     (none, none) => true
     (some(label), some(bundle)) => (component.names.has(label) and not component.has_twin)
       or (bundle.path is some(path) and path.lower_ascii() == label)
@@ -175,16 +176,11 @@ spec fn has_bare_revert(events: [Event], position: Int, has_pattern: Bool) -> Bo
 
 // `entries` are newest first, as in a change log.
 pub fn notes_of(entries: [Entry], known: Set<Text>) -> List<Notes> {
-  // The history is oldest first, and leaves out only the items that say nothing.
-  claim result
-    == entries.reversed().map(entry => notes_in(entry, known)).filter(notes => notes.items.size > 0)
+  // The history is oldest first. It has every upload, since a decision may be about any.
+  claim result == entries.reversed().map(entry => notes_in(entry, known))
 
   var history = List<Notes>()
-  for entry in reverse entries {
-    notes = notes_in(entry, known)
-    if not notes.items.is_empty() { history.push(notes) }
-  }
-
+  for entry in reverse entries { history.push(notes_in(entry, known)) }
   history
 }
 
@@ -479,6 +475,7 @@ fn scope_of(stated: Statement, component: Component, copies: [Match]) -> Scope {
 }
 
 fn scope_by_label(stated: Statement, component: Component) -> Scope {
+  if stated.is_decided { return :this_copy }
   label = stated.bundle
     else return if component.bundle is none { :this_copy } else { :another_copy }
   bundle = component.bundle else return :another_copy

@@ -7,7 +7,7 @@ import io
 import settings
 import system
 import time
-import ./decision { Decision }
+import ./decision { Decision, Decisions }
 import ./feed
 import ./inventory { Renames }
 import ./package_server { Release }
@@ -50,7 +50,7 @@ fn main() -> u8 {
 // Returns the exit code, which is 0 only if every item is closed.
 fn run(options: Options) -> u8 {
   claim if succeeds {
-    any gather(wanted, day) returned reports {
+    any gather(wanted, day, _) returned reports {
       is_all_closed = every it in reports {
         every item in it.items { item.basis.status() is :fixed | :not_affected | :withdrawn }
       }
@@ -63,8 +63,8 @@ fn run(options: Options) -> u8 {
   }
 
   today = options.today else time.date(Clock.now())
-  _ = options.decisions.map(file => read_decisions(file))
-  reports = gather(options.releases, today)
+  decisions = options.decisions.map(file => read_decisions(file))
+  reports = gather(options.releases, today, decisions)
   io.write_stdout(text_report.render(reports, today)) catch e {
     fail Failure.no_report("the report is incomplete: {e.text()}")
   }
@@ -80,7 +80,7 @@ fn read_decisions(file: cli.File) -> List<Decision> {
   decision.read(contents) catch e { fail Failure.usage("can't read the decisions: {e.problem}") }
 }
 
-fn gather(wanted: [Text], today: time.Date) -> List<Report> {
+fn gather(wanted: [Text], today: time.Date, decisions: List<Decision>?) -> List<Report> {
   claim before choose(listed, names, day) {
     names == wanted
       and day == today
@@ -93,7 +93,7 @@ fn gather(wanted: [Text], today: time.Date) -> List<Report> {
       and any feed.read(_) returned whole { identical(whole, advisories) }
   }
 
-  claim before report.assess(name, advisories, contents) {
+  claim before report.assess(name, advisories, contents, _) {
     last package_server.contents(_, release, _, whole) returned loaded
       and release == name
       and identical(whole, advisories)
@@ -121,7 +121,8 @@ fn gather(wanted: [Text], today: time.Date) -> List<Report> {
     invariant are_reports_on(releases[..at], reports)
 
     contents = package_server.contents(packages, release.name, renames, advisories)
-    reports.push(report.assess(release.name, advisories, contents))
+    in_release = decisions.map(listed => Decisions(listed, release.name, today))
+    reports.push(report.assess(release.name, advisories, contents, in_release))
   }
 
   reports
@@ -129,7 +130,7 @@ fn gather(wanted: [Text], today: time.Date) -> List<Report> {
 
 spec fn are_reports_on(releases: [Release], reports: [Report]) -> Bool {
   reports.size == releases.size and every at, it in reports {
-    it.release == releases[at].name and any report.assess(_, _, _) returned made { made == it }
+    it.release == releases[at].name and any report.assess(_, _, _, _) returned made { made == it }
   }
 }
 

@@ -290,8 +290,8 @@ fn Servers.publish_foo(edit self, uploads: [(Str, Str)], patches: Str) {
   published = uploads[uploads.size - 1].0
   listed = patches.words().map(name => "\{\"name\": \"{name}\"\}").join(", ")
   package = "\{\"name\": \"foo\", \"version\": \"{published}\", \"patches\": [{listed}]\}"
-  @serve("distribution", `{"releases": [{"name": "lts"}]}`)
-  @serve("releases/lts", "\{\"packages\": [{package}]\}")
+  @serve("distribution", `{"releases": [{"name": "r"}]}`)
+  @serve("releases/r", "\{\"packages\": [{package}]\}")
   @serve("changelogs/foo/{published}", log)
 }
 
@@ -586,5 +586,93 @@ test "nor is there a report if the file is missing" {
       exit_code: 2,
       stderr: "fixed: can't read the decisions: \"gone.json\": no such file or folder\n",
     }
+  })
+}
+
+// As `publish_foo`, but the only advisory is CVE-2026-1.
+fn publish(uploads: [(Str, Str)], patches: Str = "") {
+  Peers.publish_foo(uploads, patches)
+  Peers.clear_feed()
+  amend("2026-01-01", foo_before_2)
+}
+
+const foo_before_2 = `"affected": [{"project": "foo", "fixed": "2.0"}]`
+
+fn amend(date: Str, advisory: Str) {
+  Peers.change("CVE-2026-1", date, "\"advisory\": \{{advisory}\}")
+}
+
+// Returns the group that the advisory is printed in.
+fn status_with(decisions: [Text], today: Str = "2027-01-08") -> Text {
+  run_deciding(decisions, today).stdout.lines()[2].trim()
+}
+
+fn line_with(decisions: [Text]) -> Text { reason_in(run_deciding(decisions).stdout, "CVE-2026-1") }
+
+fn by_ann(verdict: Str) -> Text { "On 2026-07-01 Ann decided \"{verdict}\": I looked" }
+
+const vague = "* CVE-2026-1: check the size."
+const rebuild = "* Rebuild."
+
+test "a decision can say which patches fix a copy" {
+  fixed = decided("fixed", with_a)
+  with_servers(() => {
+    publish([("1.0-2", vague)], "a.patch")
+    expect status_with([]) == "unknown"
+    expect status_with([fixed]) == "fixed" and run_deciding([fixed]).exit_code == 0
+    expect line_with([fixed])
+      == "fixed and still published: a.patch from foo 1.0-2 (2026-05-01). {by_ann("fixed")}"
+  })
+}
+
+test "but the fix has to be whole, and published" {
+  fixed = decided("fixed", with_a)
+  with_servers(() => {
+    publish([("1.0-2", vague)])
+    expect line_with([fixed])
+      == "open, since a.patch from foo 1.0-2 (2026-05-01) isn't in the published package. So the decision is overruled. {by_ann("fixed")}"
+
+    publish([("1.0-2", vague), ("1.0-3", "* Drop a.patch.")], each("", "a.patch"))
+    expect status_with([fixed]) == "open"
+
+    publish([("1.0-2", vague)], "a.patch")
+    amend("2026-01-02", foo_before_2.replace(`"fixed"`, `"commits": ["1234567"], "fixed"`))
+    expect status_with([fixed]) == "open"
+  })
+}
+
+fn publish_renamed_patch() {
+  publish([("1.0-2", fix_with_a), ("1.0-3", "* Rename a.patch to b.patch.")], "b.patch")
+}
+
+fn fixed_with_b(version: Str) -> Text {
+  decided("fixed", `"patches": ["b.patch"]`).replace("1.0-2", version)
+}
+
+test "it replaces the log's fix, and follows its package through a rename" {
+  bar = `
+    {"packages": [{"name": "bar", "version": "1.0-4", "patches": [{"name": "b.patch"}],
+      "earlier_logs": [{"name": "foo", "version": "1.0-3"}]}]}
+    `
+  with_servers(() => {
+    publish_renamed_patch()
+    expect status_with([]) == "open" and status_with([fixed_with_b("1.0-3")]) == "fixed"
+
+    Peers.serve("releases/r", bar)
+    Peers.serve(
+      "changelogs/bar/1.0-4",
+      log_of("bar", "1.0", ["Rename the package."]).replace("1.0-1", "1.0-4"),
+    )
+    expect status_with([fixed_with_b("1.0-3")]) == "fixed"
+    expect status_with([fixed_with_b("1.0-4")]) == "open"
+  })
+}
+
+test "it isn't needed once the copy is closed on other grounds" {
+  later = each(("2.0-1", new_version), ("1.0-3", "* Drop a.patch.\n* Fix CVE-2026-1 with b.patch."))
+  with_servers(() => {
+    publish([("1.0-2", vague), later], "b.patch")
+    expect line_with([decided("fixed", with_a)])
+      == "{line_with([])}. The decision isn't needed. {by_ann("fixed")}"
   })
 }

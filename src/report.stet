@@ -1,8 +1,10 @@
 // Gives each advisory its one status in a release.
 import time
 import ./advisory { Advisories, Advisory, Details }
+import ./decision { Decision, Decisions }
 import ./history { Logs }
 import ./inventory { Inventory, Match }
+import ./subject { Standing, Subject }
 import ./verdict { Verdict }
 
 pub table Status | is_closed: Bool | label: Str {
@@ -18,7 +20,10 @@ pub data Shipped { inventory: Inventory, histories: Map<Size, Logs> }
 
 pub type Contents = listed(Shipped) | unreadable(problem: Text)
 
-pub data Finding { package: Text, version: Text, found: Match, verdict: Verdict }
+// The decision that counts for a copy.
+pub data Decided { decision: Decision, standing: Standing }
+
+pub data Finding { package: Text, version: Text, found: Match, verdict: Verdict, decided: Decided? }
 
 // What a status rests on. With no findings, the release doesn't ship the project.
 pub type Basis =
@@ -48,28 +53,34 @@ pub fn packages_to_read(advisories: Advisories, inventory: Inventory) -> List<Si
   positions.keys()
 }
 
-pub fn assess(release: Str, advisories: Advisories, contents: Contents) -> Report {
+pub fn assess(
+  release: Str,
+  advisories: Advisories,
+  contents: Contents,
+  decisions: Decisions? = none,
+) -> Report {
   // Each advisory has one item, and so one status.
   claim result.items.size == advisories.by_id.size
   claim every at, item in result.items { identical(item.advisory, advisories.by_id.values()[at]) }
   claim result.items.all_distinct(item => item.advisory.id.lower_ascii())
   claim result.release == release
-  claim every item in result.items { item.basis == basis_for(item.advisory, contents) }
+  claim every item in result.items { item.basis == basis_for(item.advisory, contents, decisions) }
 
-  items = advisories.by_id.values().map(it => Item { advisory: it, basis: basis_for(it, contents) })
+  items = advisories.by_id.values()
+    .map(it => Item { advisory: it, basis: basis_for(it, contents, decisions) })
   Report { release, items }
 }
 
-fn basis_for(subject: Advisory, contents: Contents) -> Basis {
+fn basis_for(advisory: Advisory, contents: Contents, decisions: Decisions?) -> Basis {
   // If the release's packages can't be read, or the history of any copy, the status is unknown. So
   // it is if entries are missing from a time when the advisory was known.
-  claim if subject.state is :active(details) {
+  claim if advisory.state is :active(details) {
     match contents {
       :unreadable(_) => result.status() is :unknown
       :listed(shipped) => every found in shipped.inventory.matches(details.ranges) {
         if shipped.histories.get(found.component.package) is some(logs)
             and (logs.history is :unreadable(_)
-              or any gap in logs.gaps { subject.published <= gap.date }) {
+              or any gap in logs.gaps { advisory.published <= gap.date }) {
           result.status() is :unknown
         }
       }
@@ -77,14 +88,14 @@ fn basis_for(subject: Advisory, contents: Contents) -> Basis {
   }
 
   // Only the feed withdraws an advisory, and one that can't be read is never closed.
-  claim (result is :withdrawn(_)) == (subject.state is :withdrawn(_))
-  claim if subject.state is :unreadable(_) { result.status() is :unknown }
-  claim if subject.state is :active(details) and contents is :listed(shipped) {
-    result == :findings(findings_for(subject.names(), subject.published, details, shipped))
+  claim (result is :withdrawn(_)) == (advisory.state is :withdrawn(_))
+  claim if advisory.state is :unreadable(_) { result.status() is :unknown }
+  claim if advisory.state is :active(details) and contents is :listed(shipped) {
+    result == :findings(findings_for(advisory, details, shipped, decisions))
   }
 
   // An item isn't closed over a copy that was overlooked, or that wasn't held to one of its ranges.
-  claim if subject.state is :active(details)
+  claim if advisory.state is :active(details)
       and contents is :listed(shipped)
       and result.status().is_closed {
     every component in shipped.inventory.components {
@@ -100,20 +111,20 @@ fn basis_for(subject: Advisory, contents: Contents) -> Basis {
     }
   }
 
-  match (subject.state, contents) {
+  match (advisory.state, contents) {
     (:withdrawn(reason), _) => :withdrawn(reason)
     (:unreadable(problem), _) => :unreadable_advisory(problem)
     (:active(_), :unreadable(problem)) => :unreadable_release(problem)
     (:active(details), :listed(shipped)) =>
-      :findings(findings_for(subject.names(), subject.published, details, shipped))
+      :findings(findings_for(advisory, details, shipped, decisions))
   }
 }
 
 fn findings_for(
-  names: [Text],
-  first_date: time.Date,
+  advisory: Advisory,
   details: Details,
   shipped: Shipped,
+  decisions: Decisions?,
 ) -> List<Finding> {
   // Every copy is judged, by its own package's history and patches.
   spec copies = shipped.inventory.matches(details.ranges)
@@ -126,32 +137,43 @@ fn findings_for(
 
   claim every at, found in copies {
     shipped.histories.get(found.component.package) is some(logs)
-      and if logs.gaps.any(gap => first_date <= gap.date) {
+      and if logs.gaps.any(gap => advisory.published <= gap.date) {
         result[at].verdict is :unknown(:missing_entries(_))
       } else {
-        result[at].verdict == verdict.judge(
-          found,
-          copies,
-          names,
-          logs.history,
-          shipped.inventory.packages[found.component.package].patches,
-        )
+        result[at].decided?.decision.verdict is some(:fixed)
+          or result[at].verdict == verdict.judge(
+            found,
+            copies,
+            advisory.names(),
+            logs.history,
+            shipped.inventory.packages[found.component.package].patches,
+          )
       }
   }
 
+  names = advisory.names()
   matches = shipped.inventory.matches(details.ranges)
   matches.map(found => {
     package = shipped.inventory.packages[found.component.package]
     logs = shipped.histories.get(found.component.package)
       else panic("the history of every package that an advisory names has been asked for")
-    outcome: Verdict = if logs.gaps.first_where(gap => first_date <= gap.date) is some(gap) {
-      :unknown(:missing_entries(gap))
-    } else {
-      verdict.judge(found, matches, names, logs.history, package.patches)
-    }
-
-    Finding { package: package.name, version: package.version, found, verdict: outcome }
+    finding_for(Subject { advisory, names, found, copies: matches, package, logs }, decisions)
   })
+}
+
+fn finding_for(subject: Subject, decisions: Decisions?) -> Finding {
+  (package, version, found) = (subject.package.name, subject.package.version, subject.found)
+  if decisions is some(all) {
+    fitting = all.about(subject.names).filter(at => subject.fits(all.listed[at]))
+    if fitting.max() is some(last) {
+      decision = all.listed[last]
+      outcome = subject.judge(decision)
+      decided = Decided { decision, standing: subject.weigh(decision, outcome) }
+      return Finding { package, version, found, verdict: outcome, decided }
+    }
+  }
+
+  Finding { package, version, found, verdict: subject.judge(none), decided: none }
 }
 
 pub fn Basis.status(self) -> Status {

@@ -7,7 +7,12 @@ import ./changelog { Bullet }
 pub type Action = drop | revert | fix | partial_fix | completion | unclear | possible_revert
 
 // `advisories` and `bundle` are in lower case. With no bundle, it's about the package's own code.
-pub data Statement { action: Action, advisories: List<Text>, bundle: Text? }
+pub data Statement {
+  action: Action,
+  advisories: List<Text>,
+  bundle: Text?,
+  is_decided: Bool = false,  // it's the group's, and is added only for the copy that it's about
+}
 
 // The advisories that one bullet ties to a revert, and the patches that are read together with it.
 pub data Reversal {
@@ -94,6 +99,9 @@ pub fn read(bullets: [Bullet], known: Set<Text>) -> Item {
       }
     }
   }
+
+  // No wording passes for one of the group's decisions.
+  claim not (result.statement is some(stated) and stated.is_decided)
 
   text = bullets.map(bullet => bullet.text[..]).join(" ")
   lowered = text.lower_ascii()

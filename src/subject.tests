@@ -1,0 +1,165 @@
+// Draws a package's history and the group's decisions, and compares the findings with what the
+// rules say in other terms.
+import ./advisory { Advisories, Change, Details, Range }
+import ./changelog
+import ./decision { BundleName, Decisions, Ruling }
+import ./helpers { date, log_of, version_of }
+import ./inventory { Bundle, Inventory, Patch, Renames }
+import ./report { Finding, Shipped }
+
+// "_" stands for the advisory, and the copy that an item is about.
+table Said        | text: Str {
+  rebuild         | "Rebuild."
+  vague           | "CVE-1: check the size."
+  fix_a           | "Fix _ with a.patch."
+  fix_b           | "Fix _ with b.patch."
+  partly_a        | "Partly fix _ with a.patch."
+  complete_b      | "Complete the fix for _ with b.patch."
+  drop_a          | "Drop a.patch."
+  drop_fix        | "Drop the fix for _."
+  revert          | "Revert the fix for _."
+  undo            | "Revert the fix for _ with undo.patch."
+  undo_a          | "Add undo.patch, reverting a.patch."
+  undo_by_pattern | "Revert the fix for _ with undo-*.patch."
+  may_revert      | "Revert \"a fast path\" (CVE-1)"
+  rename          | "Rename undo.patch to b.patch."
+}
+
+type File = a | b | undo
+
+fn names_of(files: [File]) -> List<Text> { files.map(it => "{it.name}.patch") }
+
+// The package is zlib, and bundles it too. The advisory is fixed upstream in 1.3.
+table Place | words: Str {
+  own       | "CVE-1"
+  bundle    | "CVE-1 in bundled zlib"
+}
+
+fn log_with(said: [Said], place: Place) -> List<Text> {
+  ["First upload."] + said.map(it => it.text.replace("_", place.words))
+}
+
+// Returns a decision about the upload at this position in the log.
+fn decision_on(place: Place, upload: Int, verdict: Ruling, upstream: Str = "1.2") -> Decision {
+  Decision {
+    id: "ghsa-1",
+    release: "lts",
+    package: "zlib",
+    version: "{upstream}-{upload + 1}",
+    bundle: if place is :own {
+      none
+    } else {
+      BundleName { project: "ZLib", version: "{upstream}", path: none }
+    },
+    verdict,
+    patches: if verdict is :fixed { ["a.patch"] } else { none },
+    until: none,
+    by: "Ann",
+    date: date("2026-07-01"),
+    reason: "I looked",
+  }
+}
+
+fn package_with(uploads: [Text], published: [File], upstream: Str = "1.2") -> Package {
+  Package {
+    name: "zlib",
+    version: "{upstream}-{uploads.size}",
+    project: none,
+    patches: names_of(published).map(name => Patch { name }),
+    bundles: [Bundle { project: "zlib", version: upstream, path: none }],
+  }
+}
+
+fn logs_of(package: Package, uploads: [Text]) -> Logs {
+  log = log_of("zlib", package.version.cut('-').0, uploads.map(it => it[..]))
+  ids: List<Text> = ["cve-1", "ghsa-1"]
+  Logs {
+    history: :readable(
+      history.notes_of(changelog.history_of("zlib", package.version, log), Set.of(ids))
+    ),
+  }
+}
+
+// Returns the findings on the package's own code, and then on its bundles.
+fn findings_in(package: Package, logs: Logs, decisions: [Decision]) -> List<Finding> {
+  range = Range { project: "zlib", introduced: none, end: :fixed_in(version_of("1.3")) }
+  details = Details { summary: "", aliases: ["GHSA-1"], ranges: [range] }
+  var advisories = Advisories(), histories = Map<Size, Logs>()
+  advisories.apply(Change { id: "CVE-1", date: date("2026-01-01"), state: :active(details) })
+  histories[0] = logs
+  shipped = Shipped { inventory: Inventory([package], Renames([])), histories }
+  decided = Decisions(decisions, "lts", date("2027-01-08"))
+  :findings(findings) = report.assess("lts", advisories, :listed(shipped), decided).items[0].basis
+    else panic("it's active")
+  findings
+}
+
+fn findings_after(
+  uploads: [Text],
+  published: [File],
+  decisions: [Decision],
+  upstream: Str = "1.2",
+) -> List<Finding> {
+  package = package_with(uploads, published, upstream)
+  findings_in(package, logs_of(package, uploads), decisions)
+}
+
+// The kind of verdict, and the patches that it rests on.
+fn gist(outcome: Verdict) -> Text {
+  match outcome {
+    :fixed(applied) => "fixed by {applied.map(it => it.patch)}"
+    :open(:reverted(revert)) => "undone by {revert.patch else "a change"}"
+    else => helpers.status_of(outcome)
+  }
+}
+
+fn check_as_if_logged(
+  before: [Said],
+  after: [Said],
+  patches: [File],
+  published: [File],
+  place: Place,
+  upstream: Str,
+) {
+  (earlier, later) = (log_with(before, place), log_with(after, place)[1..].map(it => "{it}"))
+  decided = Decision {
+    ..decision_on(place, before.size, :fixed, upstream),
+    patches: names_of(patches).map(it => it),
+  }
+
+  stated = "Drop the fix for {place.words}. | Fix {place.words}: {names_of(patches).join(", ")}"
+  findings = findings_after(earlier + later, published, [decided], upstream)
+  logged = findings_after(earlier + [stated] + later, published, [], upstream)
+  expect gist(findings[Int(place)].verdict) == gist(logged[Int(place)].verdict)
+  expect findings[1 - Int(place)]
+    == findings_after(earlier + later, published, [], upstream)[1 - Int(place)]
+}
+
+test "\"fixed\" is like an upload that drops the fix and states it again, in just its own copy" (
+  log: (List<Said>, List<Said>),
+  patches: (File, File?),
+  published: List<File>,
+  place: Place,
+) {
+  listed: List<File> = if patches.1 is some(second) { [patches.0, second] } else { [patches.0] }
+  check_as_if_logged(log.0, log.1, listed, published, place, each("1.2", "1.3"))
+}
+
+test "and so it is between any two uploads" {
+  (place, upstream) = (each(Place.all), each("1.2", "1.3"))
+  for before in Said.all {
+    for after in Said.all {
+      check_as_if_logged([before], [after], [:a], [:a], place, upstream)
+      check_as_if_logged([before], [after], [:a], File.all, place, upstream)
+      check_as_if_logged([before], [after], [:a, :undo], File.all, place, upstream)
+    }
+  }
+}
+
+test "it can tell apart two bundles that no item could" {
+  uploads = log_with([], :own)
+  bundles = ["1.1", "1.2"].map(it => Bundle { project: "zlib", version: "{it}", path: none })
+  package = Package { ..package_with(uploads, [:a]), bundles }
+  findings = findings_in(package, logs_of(package, uploads), [decision_on(:bundle, 0, :fixed)])
+  expect findings.map(it => helpers.status_of(it.verdict)) == ["open", "open", "fixed"]
+}
