@@ -2,6 +2,7 @@
 import ./changelog { Upload }
 import ./decision { Decision }
 import ./report { Finding, Item }
+import ./unused { Unused }
 import ./verdict { Doubt, Lack }
 
 // Returns a line for each copy of the code, or else one line for the whole item.
@@ -30,12 +31,28 @@ fn projects_of(item: Item) -> List<Text> {
   projects
 }
 
+// Returns a heading for a decision that counts for nothing, and a line that says why.
+pub fn of_unused(it: Unused) -> (Text, Text) {
+  decided = it.decision
+  var heading =
+    "decision {it.position + 1}, about {decided.id} in {decided.package} {decided.version}"
+  if decided.bundle is some(bundle) {
+    heading.add(bundle_text(bundle.project, bundle.version, bundle.path))
+  }
+
+  (heading, "unused, since {it.why.text}. {decision_text(decided)}")
+}
+
 fn place(finding: Finding) -> Text {
-  var text = "{finding.package} {finding.version}"
-  bundle = finding.found.component.bundle else return text
-  text.add(", bundled {bundle.project}")
-  if bundle.version is some(number) { text.add(" {number}") }
-  if bundle.path is some(path) { text.add(" in {path}") }
+  upload = "{finding.package} {finding.version}"
+  bundle = finding.found.component.bundle else return upload
+  upload + bundle_text(bundle.project, bundle.version, bundle.path)
+}
+
+fn bundle_text(project: Str, version: Str?, path: Str?) -> Text {
+  var text = ", bundled {project}"
+  if version is some(number) { text.add(" {number}") }
+  if path is some(folder) { text.add(" in {folder}") }
   text
 }
 

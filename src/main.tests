@@ -676,3 +676,61 @@ test "it isn't needed once the copy is closed on other grounds" {
       == "{line_with([])}. The decision isn't needed. {by_ann("fixed")}"
   })
 }
+
+// Returns what's printed under "unused decisions".
+fn unused_with(decisions: [Text]) -> Text {
+  run_deciding(decisions).stdout.cut_text("\n\n  unused decisions\n").1 else ""
+}
+
+test "a decision about an upload that the history lacks, or from the future, is unused" {
+  future = fixed_with_b("1.0-3").replace("2026-07-01", "2027-01-09")
+  expected = """
+        decision 1, about CVE-2026-1 in foo 1.0-9
+          unused, since no package with such a copy has that upload in its history. On 2026-07-01 Ann decided "fixed": I looked
+        decision 2, about CVE-2026-1 in foo 1.0-3
+          unused, since it's dated after today. On 2027-01-09 Ann decided "fixed": I looked
+
+    """
+  with_servers(() => {
+    publish_renamed_patch()
+    expect status_with([fixed_with_b("1.0-9"), future]) == "open"
+    expect unused_with([fixed_with_b("1.0-9"), future]) == expected
+    expect status_with([future], "2027-01-09") == "fixed"
+
+    // Neither replaces an earlier decision, or changes the exit code.
+    expect run_deciding([fixed_with_b("1.0-3"), fixed_with_b("1.0-9"), future]).exit_code == 0
+  })
+}
+
+test "each other reason that a decision is unused is put in words" {
+  fixed = decided("fixed", with_a)
+  with_servers(() => {
+    publish([("1.0-2", vague)], "a.patch")
+    expect unused_with([fixed.replace("CVE", "GHSA")]).contains("no advisory has that id or alias")
+    expect unused_with([decided("deferred", `"bundle": {"project": "foo", "path": "a\nb"}`)])
+      .starts_with(
+        "    decision 1, about CVE-2026-1 in foo 1.0-2, bundled foo in a\u{fffd}b\n      unused, since the release has no such copy"
+      )
+
+    Peers.serve("releases/r", "<html>")
+    expect unused_with([fixed]).contains("the release's list of packages can't be read")
+    expect status_with([fixed]) == "unknown"
+
+    amend("2026-02-01", "")
+    expect unused_with([fixed]).contains("the advisory can't be read")
+    expect status_with([fixed]) == "unknown"
+
+    Peers.change("CVE-2026-1", "2026-03-01", `"withdrawn": "a duplicate"`)
+    expect unused_with([fixed]).contains("the advisory is withdrawn")
+  })
+}
+
+test "a decision that's replaced, or is for another release, is passed over" {
+  fixed = decided("fixed", with_a)
+  elsewhere = fixed.replace(`"r"`, `"s"`)
+  with_servers(() => {
+    publish([("1.0-2", vague)], "a.patch")
+    expect run_deciding([elsewhere]) == run_deciding([])
+    expect run_deciding([fixed_with_b("1.0-2"), fixed]) == run_deciding([fixed])
+  })
+}

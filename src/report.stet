@@ -5,6 +5,7 @@ import ./decision { Decision, Decisions }
 import ./history { Logs }
 import ./inventory { Inventory, Match }
 import ./subject { Standing, Subject }
+import ./unused { Unused }
 import ./verdict { Verdict }
 
 pub table Status | is_closed: Bool | label: Str {
@@ -20,8 +21,8 @@ pub data Shipped { inventory: Inventory, histories: Map<Size, Logs> }
 
 pub type Contents = listed(Shipped) | unreadable(problem: Text)
 
-// The decision that counts for a copy.
-pub data Decided { decision: Decision, standing: Standing }
+// The decision that counts for a copy. `fitting` are the positions in the file of all that fit it.
+pub data Decided { decision: Decision, standing: Standing, fitting: List<Size> }
 
 pub data Finding { package: Text, version: Text, found: Match, verdict: Verdict, decided: Decided? }
 
@@ -34,7 +35,8 @@ pub type Basis =
 
 pub data Item { advisory: Advisory, basis: Basis }
 
-pub data Report { release: Text, items: List<Item> }
+// `unused` is none if there's no file of decisions.
+pub data Report { release: Text, items: List<Item>, unused: List<Unused>? }
 
 // Returns the position of each package that holds code which an advisory names.
 pub fn packages_to_read(advisories: Advisories, inventory: Inventory) -> List<Size> {
@@ -68,7 +70,8 @@ pub fn assess(
 
   items = advisories.by_id.values()
     .map(it => Item { advisory: it, basis: basis_for(it, contents, decisions) })
-  Report { release, items }
+  left_over = decisions.map(all => unused.among(all, items))
+  Report { release, items, unused: left_over }
 }
 
 fn basis_for(advisory: Advisory, contents: Contents, decisions: Decisions?) -> Basis {
@@ -168,7 +171,7 @@ fn finding_for(subject: Subject, decisions: Decisions?) -> Finding {
     if fitting.max() is some(last) {
       decision = all.listed[last]
       outcome = subject.judge(decision)
-      decided = Decided { decision, standing: subject.weigh(decision, outcome) }
+      decided = Decided { decision, standing: subject.weigh(decision, outcome), fitting }
       return Finding { package, version, found, verdict: outcome, decided }
     }
   }

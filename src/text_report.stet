@@ -3,6 +3,7 @@ import printf
 import time
 import ./evidence
 import ./report { Item, Report, Status }
+import ./unused { Unused }
 
 pub fn render(reports: [Report], today: time.Date) -> Text {
   // Each release has one section, and a blank line comes between two.
@@ -19,12 +20,15 @@ pub fn render(reports: [Report], today: time.Date) -> Text {
 
 fn section(release: Report, today: time.Date) -> Text {
   // After its first line, it's one group for each status, of just the items that have that status.
+  // The unused decisions come last.
   claim result.bytes
     == tally(release).bytes
       + Status.all.flat_map(status => group(status, release.with_status(status), today).bytes)
+      + unused_group(release.unused else []).bytes
 
   var text = tally(release)
   for status in Status.all { text.add(group(status, release.with_status(status), today)) }
+  text.add(unused_group(release.unused else []))
   text
 }
 
@@ -58,6 +62,17 @@ fn entry(item: Item, today: time.Date) -> Text {
 
   var text = line(4, heading(item, today))
   for reason in evidence.lines(item) { text.add(line(6, reason)) }
+  text
+}
+
+fn unused_group(decisions: [Unused]) -> Text {
+  if decisions.is_empty() { return "" }
+  var text = "\n  unused decisions\n"
+  for it in decisions {
+    (title, why) = evidence.of_unused(it)
+    text.add(line(4, title) + line(6, why))
+  }
+
   text
 }
 
