@@ -1,5 +1,6 @@
 // Advisories, and what a feed's changes make of them.
 import time
+import ./commit_id
 import ./version { Version }
 
 pub type End = unfixed | fixed_in(Version) | last_affected(Version)
@@ -14,7 +15,13 @@ pub type State = active(Details) | withdrawn(reason: Text) | unreadable(problem:
 // A change gives the advisory's whole new state.
 pub data Change { id: Text, date: time.Date, state: State }
 
-pub data Advisory { id: Text, published: time.Date, changed: time.Date, state: State }
+pub data Advisory {
+  id: Text,
+  published: time.Date,
+  changed: time.Date,
+  altered: time.Date?,  // the latest date of a change to its ranges or commits, after its first
+  state: State,
+}
 
 // The key is the id in lower case, so that another spelling can't give a second status.
 pub type Advisories {
@@ -55,10 +62,62 @@ pub fn Advisories.apply(edit self, change: Change) {
     if other != key { @by_id.get(other) == (old @by_id).get(other) }
   }
 
-  published = @by_id.get(change.id.lower_ascii())?.published else change.date
-  advisory = Advisory { id: change.id, published, changed: change.date, state: change.state }
+  // No alteration is forgotten, whatever order the dates come in, and none is made up.
+  claim @by_id.get(key) is some(now) and match (old @by_id).get(key) {
+    none => now.altered is none
+    some(was) if have_same_ranges(was.state, change.state) => now.altered == was.altered
+    some(was) => now.altered is some(day)
+      and day >= change.date
+      and day >= (was.altered else day)
+      and (day == change.date or was.altered == day)
+  }
+
+  earlier: read Advisory? = @by_id.get(change.id.lower_ascii())
+  advisory = Advisory {
+    id: change.id,
+    published: earlier?.published else change.date,
+    changed: change.date,
+    altered: if earlier is some(was) { was.altered_after(change) } else { none },
+    state: change.state,
+  }
+
   @by_id[change.id.lower_ascii()] = advisory
   @changes = proof_only(@changes + [change])
+}
+
+fn Advisory.altered_after(self, change: Change) -> time.Date? {
+  if have_same_ranges(@state, change.state) or (@altered is some(day) and day > change.date) {
+    return @altered
+  }
+
+  change.date
+}
+
+// Neither their order nor their spelling counts. Only an active advisory has any.
+fn have_same_ranges(a: State, b: State) -> Bool {
+  (:active(one), :active(other)) = (a, b) else return a is not :active(_) and b is not :active(_)
+  one.ranges.all(range => other.ranges.any(it => it.is_same(range)))
+    and other.ranges.all(range => one.ranges.any(it => it.is_same(range)))
+}
+
+fn Range.is_same(self, other: Range) -> Bool {
+  has_same_start = match (@introduced, other.introduced) {
+    (none, none) => true
+    (some(a), some(b)) => a.is_same(b)
+    else => false
+  }
+
+  has_same_end = match (@end, other.end) {
+    (:unfixed, :unfixed) => true
+    (:fixed_in(a), :fixed_in(b)) | (:last_affected(a), :last_affected(b)) => a.is_same(b)
+    else => false
+  }
+
+  @project.equals_no_case_ascii(other.project)
+    and has_same_start
+    and has_same_end
+    and @commits.all(commit => other.commits.any(it => commit_id.is_same(it, commit)))
+    and other.commits.all(commit => @commits.any(it => commit_id.is_same(it, commit)))
 }
 
 // Returns what a change log may call this advisory, in lower case.

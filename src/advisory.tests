@@ -70,3 +70,65 @@ test "a range that ends at a build tells the builds apart" (last: u8, build: u8)
   range = Range { project: "openjdk", introduced: none, end }
   expect range.holds(version_of("17+{build}")) == (build <= last)
 }
+
+// ## Alterations
+
+fn usual_range() -> Range {
+  Range {
+    project: "zlib",
+    introduced: version_of("1.2"),
+    end: :fixed_in(version_of("1.3")),
+    commits: ["abcdef01", "1234567"],
+  }
+}
+
+fn active(ranges: List<Range>) -> State { :active(Details { summary: "", aliases: [], ranges }) }
+
+// The advisory's first change is on January 1, and these follow on the days of February.
+fn altered_on(first: State, changes: [(Int, State)]) -> Int? {
+  var advisories = Advisories()
+  advisories.apply(Change { id: "CVE-1", date: date("2026-01-01"), state: first })
+  for (day, state) in changes {
+    advisories.apply(Change { id: "cve-1", date: date("2026-02-0{day}"), state })
+  }
+
+  advisories.by_id.values()[0].altered.map(it => it.day)
+}
+
+test "a change to any part of a range is an alteration, and so is a range more or less" {
+  usual = usual_range()
+  other = each(
+    Range { ..usual, project: "xz" },
+    Range { ..usual, introduced: none },
+    Range { ..usual, introduced: version_of("1.1") },
+    Range { ..usual, end: :unfixed },
+    Range { ..usual, end: :fixed_in(version_of("1.4")) },
+    Range { ..usual, end: :last_affected(version_of("1.3")) },
+    Range { ..usual, commits: ["abcdef01"] },
+    Range { ..usual, commits: ["abcdef02", "1234567"] },
+  )
+  changed =
+    each(active([other]), active([usual, other]), :withdrawn("a duplicate"), :unreadable("no"))
+  expect altered_on(active([usual]), [(3, changed)]) == 3
+  expect altered_on(changed, [(3, active([usual]))]) == 3
+}
+
+test "the first change is none, and nor is another order, spelling, summary or alias" {
+  xz = Range { project: "xz", introduced: none, end: :unfixed }
+  respelled = Range {
+    project: "ZLib",
+    introduced: version_of("v1.2"),
+    end: :fixed_in(version_of("1.3.0")),
+    commits: ["12345678", "ABCDEF0"],
+  }
+
+  details = Details { summary: "Overflow", aliases: ["GHSA-1"], ranges: [xz, respelled] }
+  expect altered_on(active([usual_range(), xz]), [(3, :active(details))]) is none
+  expect altered_on(active([xz]), []) is none
+}
+
+test "an alteration isn't forgotten when it's undone, or when a later one has an earlier date" {
+  (usual, other) = (active([usual_range()]), active([Range { ..usual_range(), end: :unfixed }]))
+  expect altered_on(usual, [(3, other), (5, usual), (7, usual)]) == 5
+  expect altered_on(usual, [(5, other), (3, usual)]) == 5
+}

@@ -3,6 +3,7 @@ part proofs/verdict
 
 import ./advisory { Range }
 import ./changelog { Upload }
+import ./commit_id
 import ./history { Event, History, Notes }
 import ./inventory { Match, Patch }
 import ./trail { Applied, Revert, Trail }
@@ -30,17 +31,8 @@ pub type Doubt =
 // What a revert with no patch is about.
 type Target = copied_fix | upstream_fix
 
-// Git's shortest abbreviation of a hash.
-const min_commit_size = 7
-
-// One spelling may be the other's start, if it's no shorter than Git would make it.
-spec fn is_spelling_of(a: [u8], b: [u8]) -> Bool {
-  shared = min(a.size, b.size)
-  (shared >= 7 or a.size == b.size) and a[..shared].equals_no_case_ascii(b[..shared])
-}
-
 spec fn is_carried_by(patch: Patch, commit: Str) -> Bool {
-  any carried in patch.commits { is_spelling_of(carried, commit) }
+  any carried in patch.commits { commit_id.is_spelling_of(carried, commit) }
 }
 
 spec fn has_commits(fix: [Applied], range: Range, published: [Patch]) -> Bool {
@@ -451,13 +443,6 @@ fn carries(followed: Trail, commit: Str, published: [Patch]) -> Bool {
   }
 
   published.any(patch => {
-    followed.has_patch(patch.name) and patch.commits.any(it => is_same_commit(it, commit))
+    followed.has_patch(patch.name) and patch.commits.any(it => commit_id.is_same(it, commit))
   })
-}
-
-fn is_same_commit(a: Str, b: Str) -> Bool {
-  claim result == is_spelling_of(a, b)
-
-  shared = max(min(a.size, b.size), min_commit_size)
-  a.bytes.first_items(shared).equals_no_case_ascii(b.bytes.first_items(shared))
 }

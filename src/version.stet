@@ -120,6 +120,8 @@ pub fn read(text: Str) -> Version? {
 
 pub fn Version.is_before(self, other: Version) -> Bool { @key < other.key }
 
+pub fn Version.is_same(self, other: Version) -> Bool { @key == other.key }
+
 pub fn Version.is_zero(self) -> Bool { @key == [(end_rank, 0, "")] }
 
 // Returns a bound that comes after 11.0.2+9 and every other build of 11.0.2, and before the next
