@@ -1,7 +1,9 @@
 // Says in words why an item has its status.
 import ./changelog { Upload }
 import ./decision { Decision }
+import ./lapse { Lapse }
 import ./report { Finding, Item }
+import ./trail { Revert }
 import ./unused { Unused }
 import ./verdict { Doubt, Lack }
 
@@ -60,7 +62,10 @@ fn reason_for(finding: Finding) -> Text {
   judged = verdict_text(finding)
   decided = finding.decided else return judged
   outcome: Text = match decided.standing {
-    :holds => judged
+    :holds if decided.decision.verdict is :fixed => judged
+    :holds => "{decided.decision.verdict.label}, by decision"
+    :lapsed(why) => "{judged}. The decision has lapsed, since {lapse_text(why)}"
+    :undone(revert) => "{judged}. The decision is overruled, since {undoing_text(revert)}"
     :not_needed => "{judged}. The decision isn't needed"
     :overruled if finding.verdict is :unknown(:unreadable_version) =>
       "{judged}. The decision is overruled, since its fix isn't shown to be whole and published"
@@ -73,6 +78,23 @@ fn reason_for(finding: Finding) -> Text {
 fn decision_text(it: Decision) -> Text {
   end = if it.until is some(day) { " until {day}" } else { "" }
   "On {it.date} {it.by} decided \"{it.verdict.label}\"{end}: {it.reason}"
+}
+
+fn lapse_text(why: Lapse) -> Text {
+  match why {
+    :new_upstream(upstream) => "the package's upstream version is now {upstream}"
+    :named_again(upload) => "{named(upload)} names the advisory"
+    :reverted(upload) => "{named(upload)} reverts the fix"
+    :missing_patch(patch) => "{patch} isn't in the published package"
+    :altered(day) => "the advisory's ranges or commits were altered on {day}"
+    :expired(day) => "it ended on {day}"
+  }
+}
+
+fn undoing_text(revert: Revert) -> Text {
+  patch = revert.patch
+    else return "{named(revert.upload)} reverts the fix with patches that may still be published"
+  "{patch} reverts the fix and is published"
 }
 
 fn verdict_text(finding: Finding) -> Text {

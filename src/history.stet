@@ -219,6 +219,15 @@ fn matters(item: Item) -> Bool {
     or item.reversals.any(it => not it.advisories.is_empty())
 }
 
+// Returns whether an item names the advisory, for whichever copy.
+pub fn speaks_of(item: Item, names: [Text]) -> Bool {
+  claim result == (names_advisory(item, names) or reverts_advisory(item, names))
+
+  (item.statement is some(stated) and stated.advisories.any(id => names.has(id)))
+    or item.mentions.any(id => names.has(id))
+    or item.reversals.any(it => it.advisories.any(id => names.has(id)))
+}
+
 // `names` are the advisory's, and `copies` are all that it names in the release. An upload is
 // published all at once, so the order in which its items were written doesn't count.
 pub fn events_for(

@@ -734,3 +734,121 @@ test "a decision that's replaced, or is for another release, is passed over" {
     expect run_deciding([fixed_with_b("1.0-2"), fixed]) == run_deciding([fixed])
   })
 }
+
+// ## Not affected
+
+test "a decision can say that a copy isn't affected" {
+  clearing = decided("not affected")
+  with_servers(() => {
+    publish([("1.0-2", each(rebuild, vague))])
+    expect line_with([clearing]) == "not affected, by decision. {by_ann("not affected")}"
+    expect status_with([clearing]) == "not affected" and run_deciding([clearing]).exit_code == 0
+
+    publish([("1.0-2", rebuild), (each("1.0-3", "1:1.0.0+dfsg-1"), rebuild)])
+    expect status_with([clearing]) == "not affected"
+  })
+}
+
+// Checks that the copy is judged as if it had no decision, and that its line says why.
+fn expect_lapse(decision: Str, status: Str, why: Str) {
+  expect status_with([decision]) == status
+  expect line_with([decision])
+    .starts_with("{line_with([])}. The decision has lapsed, since {why}. On 2026-07-01 Ann")
+}
+
+test "it lapses with a new upstream version, or a later upload that names the advisory" {
+  (later, status, why) = each(
+    (("1.1-1", new_version), "open", "the package's upstream version is now 1.1"),
+    (
+      ("1.0-3", "* Add a test for CVE-2026-1."),
+      "unknown",
+      "foo 1.0-3 (2026-05-01) names the advisory",
+    ),
+    (
+      ("1.0-3", "* Add revert-CVE-2026-1.patch."),
+      "open",
+      "foo 1.0-3 (2026-05-01) names the advisory",
+    ),
+  )
+  with_servers(() => {
+    publish([("1.0-2", rebuild), later])
+    expect_lapse(decided("not affected"), status, why)
+  })
+}
+
+test "it lapses when a patch of the fix is reverted, but not when one is just dropped" {
+  with_servers(() => {
+    publish([("1.0-2", fix_with_a), ("1.0-3", "* Revert a.patch.")])
+    expect_lapse(decided("not affected"), "open", "foo 1.0-3 (2026-05-01) reverts the fix")
+
+    publish([
+      ("1.0-2", fix_with_a),
+      ("1.0-3", each("* Drop a.patch.", "* Drop a.patch.\n* Revert b.patch.")),
+    ])
+    expect status_with([decided("not affected")]) == "not affected"
+  })
+}
+
+test "it lapses unless its patches are published" {
+  clearing = decided("not affected", `"patches": ["a.patch", "debian/patches/off.patch"]`)
+  with_servers(() => {
+    publish([("1.0-2", rebuild)], "a.patch")
+    expect_lapse(clearing, "open", "off.patch isn't in the published package")
+
+    publish([("1.0-2", rebuild)], "a.patch off.patch")
+    expect status_with([clearing]) == "not affected"
+  })
+}
+
+test "it lapses if the advisory's ranges are altered on its day or later" {
+  (clearing, moved) = (decided("not affected"), foo_before_2.replace("2.0", "2.1"))
+  with_servers(() => {
+    publish([("1.0-2", rebuild)])
+    amend("2026-06-30", moved)
+    amend("2026-07-01", "\"summary\": \"Overflow\", {moved}")
+    expect status_with([clearing]) == "not affected"
+
+    publish([("1.0-2", rebuild)])
+    amend("2026-07-01", moved)
+    expect_lapse(clearing, "open", "the advisory's ranges or commits were altered on 2026-07-01")
+
+    Peers.clear_feed()
+    amend("2026-08-01", moved)
+    expect status_with([clearing]) == "not affected"
+  })
+}
+
+const undo_fix = "* Revert the fix for CVE-2026-1 with undo.patch."
+
+test "a published revert overrules it, as it does a fix" {
+  with_servers(() => {
+    publish([("1.0-2", undo_fix)], "undo.patch a.patch")
+    expect status_with([each(decided("not affected"), decided("fixed", with_a))]) == "open"
+    expect line_with([decided("not affected")])
+      .contains("The decision is overruled, since undo.patch reverts the fix and is published.")
+
+    publish([("1.0-2", undo_fix)], "a.patch")
+    expect status_with([decided("not affected")]) == "not affected"
+  })
+}
+
+test "it does so however it's found, and whatever else keeps the copy from closing" {
+  (earlier, examined) = each(
+    (undo_fix.replace("undo", "old"), "* Rename old.patch to undo.patch."),
+    (fix_with_a, "* Add undo.patch, reverting a.patch."),
+    (rebuild, undo_fix.replace("undo", "und*")),
+    (fix_with_a, "* Add und*.patch, reverting a.patch."),
+    (undo_fix, "* Revert \"a fast path\" (CVE-2026-1)"),
+  )
+  upstream = each("1.0", "trunk")
+  clearing = decided("not affected").replace("1.0", upstream)
+  uploads: List<(Text, Text)> = [("{upstream}-1", earlier), ("{upstream}-2", examined)]
+  with_servers(() => {
+    publish(uploads.map(it => (it.0[..], it.1[..])), "undo.patch")
+    expect status_with([clearing]) == status_with([])
+    expect line_with([clearing]).contains("The decision is overruled, since ")
+
+    publish(uploads.map(it => (it.0[..], it.1[..])))
+    expect status_with([clearing]) == "not affected"
+  })
+}

@@ -105,9 +105,7 @@ fn basis_for(advisory: Advisory, contents: Contents, decisions: Decisions?) -> B
       every range in details.ranges {
         if inventory.is_named(component, range) {
           result is :findings(findings) and any it in findings {
-            it.found.component == component
-              and it.found.ranges.has(range)
-              and it.verdict is :fixed(_) | :outside_ranges
+            it.found.component == component and it.found.ranges.has(range) and it.status().is_closed
           }
         }
       }
@@ -171,7 +169,7 @@ fn finding_for(subject: Subject, decisions: Decisions?) -> Finding {
     if fitting.max() is some(last) {
       decision = all.listed[last]
       outcome = subject.judge(decision)
-      decided = Decided { decision, standing: subject.weigh(decision, outcome), fitting }
+      decided = Decided { decision, standing: subject.weigh(decision, outcome, all.today), fitting }
       return Finding { package, version, found, verdict: outcome, decided }
     }
   }
@@ -179,22 +177,35 @@ fn finding_for(subject: Subject, decisions: Decisions?) -> Finding {
   Finding { package, version, found, verdict: subject.judge(none), decided: none }
 }
 
+pub fn Finding.status(self) -> Status {
+  if @decided is some(it) and it.standing is :holds and it.decision.verdict is :not_affected {
+    return :not_affected
+  }
+
+  match @verdict {
+    :outside_ranges => :not_affected
+    :fixed(_) => :fixed
+    :open(_) => :open
+    :unknown(_) => :unknown
+  }
+}
+
 pub fn Basis.status(self) -> Status {
   claim if self is :unreadable_advisory(_) | :unreadable_release(_) { result is :unknown }
   claim (result is :withdrawn) == (self is :withdrawn(_))
   claim if self is :findings(findings) {
-    result.is_closed == (every it in findings { it.verdict is :fixed(_) | :outside_ranges })
-      and (result is :unknown) == (any it in findings { it.verdict is :unknown(_) })
-      and (result is :not_affected) == (every it in findings { it.verdict is :outside_ranges })
+    result.is_closed == (every it in findings { it.status().is_closed })
+      and (result is :unknown) == (any it in findings { it.status() is :unknown })
+      and (result is :not_affected) == (every it in findings { it.status() is :not_affected })
   }
 
   match self {
     :withdrawn(_) => :withdrawn
     :unreadable_advisory(_) | :unreadable_release(_) => :unknown
     :findings(findings) => {
-      if findings.any(it => it.verdict is :unknown(_)) { return :unknown }
-      if findings.any(it => it.verdict is :open(_)) { return :open }
-      if findings.any(it => it.verdict is :fixed(_)) { :fixed } else { :not_affected }
+      if findings.any(it => it.status() is :unknown) { return :unknown }
+      if findings.any(it => it.status() is :open) { return :open }
+      if findings.any(it => it.status() is :fixed) { :fixed } else { :not_affected }
     }
   }
 }

@@ -1,8 +1,11 @@
 // Weighs the group's decisions against what's known of one copy.
+import time
 import ./advisory { Advisory }
 import ./decision { Decision }
 import ./history { Logs, Notes }
 import ./inventory { Match, Package }
+import ./lapse { Lapse }
+import ./trail { Revert }
 import ./verdict { Verdict }
 import ./wording { Action, Item, Statement }
 
@@ -19,8 +22,10 @@ pub data Subject {
 
 pub type Standing =
   | holds
-  | not_needed  // The copy is closed on other grounds.
-  | overruled   // The copy's verdict says why.
+  | not_needed      // The copy is closed on other grounds.
+  | overruled       // The copy's verdict says why.
+  | undone(Revert)  // It's overruled by this revert, whatever the verdict says.
+  | lapsed(Lapse)
 
 // Returns whether a decision about this advisory is about this copy. If the history can't be read,
 // only its logs' names show what uploads it may have.
@@ -82,11 +87,25 @@ fn decided_item(action: Action, names: [Text], patches: [Text]) -> Item {
 }
 
 // Returns what becomes of a decision that fits this copy, which was judged to have this `outcome`.
-pub fn Subject.weigh(self, decided: Decision, outcome: Verdict) -> Standing {
-  if decided.verdict is not :fixed { return :overruled }
+pub fn Subject.weigh(self, decided: Decision, outcome: Verdict, today: time.Date) -> Standing {
+  :readable(uploads) = @logs.history else return :overruled
+  if outcome is :unknown(:missing_entries(_)) { return :overruled }
+  if decided.verdict is :fixed { return weigh_fix(decided.patch_names(), outcome) }
+  if decided.verdict is :deferred { return :overruled }
+
+  examined = examined_in(uploads, decided) else panic("the decision fits this copy")
+  if lapse.of(decided, self, uploads, examined, today) is some(why) { return :lapsed(why) }
+  if outcome is :fixed(_) | :outside_ranges { return :not_needed }
+  if verdict.published_revert(@found, @copies, @names, uploads, @package.patches) is some(revert) {
+    return :undone(revert)
+  }
+
+  :holds
+}
+
+fn weigh_fix(patches: [Text], outcome: Verdict) -> Standing {
   match outcome {
-    :fixed(applied) if decided.patch_names().all(name => applied.any(it => it.patch == name)) =>
-      :holds
+    :fixed(applied) if patches.all(name => applied.any(it => it.patch == name)) => :holds
     :fixed(_) | :outside_ranges => :not_needed
     :open(_) | :unknown(_) => :overruled
   }

@@ -1,7 +1,6 @@
 // Finds the patches that undo a fix though no event says so. One may revert a patch of the fix, as
 // in "Add undo.patch, reverting a.patch", where the events only show that a.patch is dropped. Or it
 // may be a revert's patch under a new name.
-import ./changelog { Upload }
 import ./history { Event, Notes }
 import ./trail { Revert }
 import ./wording { Action, Renaming, Reversal }
@@ -66,19 +65,22 @@ pub spec fn escapes_patterns(uploads: [Notes], events: [Event]) -> Bool {
   }
 }
 
-// Returns an upload that reverts the fix, or one of its patches, with a pattern.
-pub fn reverted_by_pattern(uploads: [Notes], events: [Event]) -> Upload? {
+// Returns a revert of the fix, or of one of its patches, that has a pattern.
+pub fn reverted_by_pattern(uploads: [Notes], events: [Event]) -> Revert? {
   claim if any event in events { event.has_pattern } { result is not none }
   claim if escapes_patterns(uploads, events) and every event in events { not event.has_pattern } {
     result is none
   }
 
-  if events.first_where(it => it.has_pattern) is some(event) { return event.upload }
+  if events.first_where(it => it.has_pattern) is some(event) {
+    return Revert { patch: none, upload: event.upload, position: event.position }
+  }
+
   if not events.any(it => adds_to_fix(it.action)) { return none }
   for position, notes in uploads {
     for item in notes.items {
       if item.reversals.any(it => it.has_pattern and names_part_of_fix(it, position, events)) {
-        return notes.upload
+        return Revert { patch: none, upload: notes.upload, position }
       }
     }
   }
@@ -86,7 +88,7 @@ pub fn reverted_by_pattern(uploads: [Notes], events: [Event]) -> Upload? {
   none
 }
 
-fn names_part_of_fix(reversal: Reversal, position: Size, events: [Event]) -> Bool {
+pub fn names_part_of_fix(reversal: Reversal, position: Size, events: [Event]) -> Bool {
   reversal.patches.any(patch => was_added_by(position, patch, events))
 }
 
@@ -196,4 +198,4 @@ fn is_in_a_fix(patch: Str, notes: Notes) -> Bool {
   })
 }
 
-fn adds_to_fix(action: Action) -> Bool { action is :fix | :partial_fix | :completion }
+pub fn adds_to_fix(action: Action) -> Bool { action is :fix | :partial_fix | :completion }

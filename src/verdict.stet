@@ -298,6 +298,32 @@ pub fn judge(
   judge_fix(followed, unlisted, indirect, ranges, published)
 }
 
+// Returns a revert whose patch is published, whatever else the copy's verdict rests on. If it has
+// no patch it had a pattern, which any published patch could fit.
+pub fn published_revert(
+  found: Match,
+  copies: [Match],
+  names: [Text],
+  uploads: [Notes],
+  published: [Patch],
+) -> Revert? {
+  if published.is_empty() { return none }
+  events = events_of(found, copies, names, uploads)
+  followed = trail.follow(events)
+  if followed.reverts.first_where(it => is_outside_fix(it, followed, published)) is some(revert) {
+    return revert
+  }
+
+  renamed = undoing.renamed(followed.reverts, uploads)
+  if renamed.first_where(it => is_unlisted(it, followed, events, published)) is some(revert) {
+    return revert
+  }
+
+  indirect = undoing.reverts_of(uploads, events)
+  if indirect.first_where(it => may_be_in_force(it, published)) is some(revert) { return revert }
+  undoing.reverted_by_pattern(uploads, events)
+}
+
 // Returns the events that bear on the published version. One that's outside the ranges has left
 // behind what was reverted, with no patch, while the copy was affected.
 fn events_of(found: Match, copies: [Match], names: [Text], uploads: [Notes]) -> List<Event> {
@@ -373,10 +399,7 @@ fn judge_fix(
   claim if result is :fixed(_) { lists_its_reverts(followed, published) }
 
   for revert in followed.reverts {
-    if revert.patch is some(name)
-        and published.any(patch => may_name(name, patch) and not followed.has_patch(patch.name)) {
-      return :open(:reverted(revert))
-    }
+    if is_outside_fix(revert, followed, published) { return :open(:reverted(revert)) }
   }
 
   if renamed.first() is some(revert) { return :open(:reverted(revert)) }
@@ -417,6 +440,12 @@ fn may_be_published(name: Str, published: [Patch]) -> Bool {
 }
 
 fn may_name(name: Str, patch: Patch) -> Bool { wording.may_be_one_patch(name, patch.name) }
+
+// The revert's patch is published, and isn't one of the fix's own.
+fn is_outside_fix(revert: Revert, followed: Trail, published: [Patch]) -> Bool {
+  revert.patch is some(name)
+    and published.any(patch => may_name(name, patch) and not followed.has_patch(patch.name))
+}
 
 // A fix has to list the patch under its new name, and not before it had that, since the rename may
 // have replaced one of the fix's own.

@@ -1,0 +1,61 @@
+// Finds what has changed since the group decided that a copy isn't affected, or that it can wait.
+import time
+import ./changelog { Upload }
+import ./decision { Decision }
+import ./history { Notes }
+import ./subject { Subject }
+import ./undoing
+import ./version
+
+pub type Lapse =
+  | new_upstream(Text)
+  | named_again(Upload)
+  | reverted(Upload)
+  | missing_patch(Text)
+  | altered(time.Date)
+  | expired(time.Date)
+
+// `uploads` are the copy's history, and `examined` is the position of the one that was decided on.
+pub fn of(
+  decided: Decision,
+  it: Subject,
+  uploads: [Notes],
+  examined: Size,
+  today: time.Date,
+) -> Lapse? {
+  upstream = version.upstream_of(it.package.version)
+  if not is_same_version(upstream, version.upstream_of(decided.version)) {
+    return :new_upstream(upstream)
+  }
+
+  if in_later_upload(it, uploads, examined) is some(found) { return found }
+  for name in decided.patch_names() {
+    if not it.package.patches.any(patch => patch.name == name) { return :missing_patch(name) }
+  }
+
+  if it.advisory.altered is some(day) and day >= decided.date { return :altered(day) }
+  if decided.until is some(day) and today > day { return :expired(day) }
+  none
+}
+
+fn is_same_version(a: Str, b: Str) -> Bool {
+  a == b or (version.read(a) is some(one) and version.read(b) is some(other) and one.is_same(other))
+}
+
+// A revert may name one of the fix's patches in place of the advisory.
+fn in_later_upload(it: Subject, uploads: [Notes], examined: Size) -> Lapse? {
+  if examined + 1 >= uploads.size { return none }
+  fixes = history.events_for(uploads, it.names, it.found.component, it.copies)
+    .filter(event => undoing.adds_to_fix(event.action))
+  for position in examined + 1..uploads.size {
+    notes = uploads[position]
+    for item in notes.items {
+      if history.speaks_of(item, it.names) { return :named_again(notes.upload) }
+      if item.reversals.any(reversal => undoing.names_part_of_fix(reversal, position, fixes)) {
+        return :reverted(notes.upload)
+      }
+    }
+  }
+
+  none
+}
