@@ -47,18 +47,20 @@ fn main() -> u8 {
   }
 }
 
-// Returns the exit code, which is 0 only if every item is closed.
+// Returns the exit code, which is 0 only if every item is closed or deferred.
 fn run(options: Options) -> u8 {
   claim if succeeds {
     any gather(wanted, day, _) returned reports {
-      is_all_closed = every it in reports {
-        every item in it.items { item.basis.status() is :fixed | :not_affected | :withdrawn }
+      is_all_settled = every it in reports {
+        every item in it.items {
+          item.basis.status() is :deferred | :fixed | :not_affected | :withdrawn
+        }
       }
 
       wanted == options.releases
         and day == (options.today else day)
         and io.printed() == text_report.render(reports, day).bytes
-        and result == if is_all_closed { 0 } else { 1 }
+        and result == if is_all_settled { 0 } else { 1 }
     }
   }
 

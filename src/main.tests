@@ -852,3 +852,104 @@ test "it does so however it's found, and whatever else keeps the copy from closi
     expect status_with([clearing]) == "not affected"
   })
 }
+
+// ## Deferred
+
+const deferred_report = """
+  r: 0 open, 0 unknown, 1 deferred, 0 fixed, 0 not affected, 0 withdrawn
+
+    deferred
+      CVE-2026-1, 372 days old
+        foo 1.0-2: deferred, by decision. On 2026-07-01 Ann decided "deferred" until 2027-01-08: I looked
+
+  """
+
+fn deferral() -> Text { decided("deferred", `"until": "2027-01-08"`) }
+
+test "a deferred item shows its age, and doesn't make the exit code 1" {
+  with_servers(() => {
+    publish([("1.0-2", each(rebuild, vague, undo_fix))], "undo.patch a.patch")
+    expect run_deciding([deferral()]) == CommandResult { exit_code: 0, stdout: deferred_report }
+  })
+}
+
+test "the day after it ends, no earlier decision takes its place" {
+  with_servers(() => {
+    publish([("1.0-2", rebuild)])
+    run = run_deciding([decided("not affected"), deferral()], "2027-01-09")
+    expect run == run_deciding([deferral()], "2027-01-09")
+    expect run.exit_code == 1 and run.stdout.starts_with("r: 1 open, 0 unknown, 0 deferred")
+    expect run.stdout.contains("The decision has lapsed, since it ended on 2027-01-08.")
+  })
+}
+
+test "a deferral doesn't hide a fix" {
+  with_servers(() => {
+    publish([("1.0-2", rebuild), ("1.0-3", fix_with_a)], "a.patch")
+    expect_lapse(deferral(), "fixed", "foo 1.0-3 (2026-05-01) names the advisory")
+
+    publish([("1.0-2", fix_with_a)], "a.patch")
+    expect status_with([deferral()]) == "fixed"
+  })
+}
+
+test "deferred items are counted just when there's a file of decisions" {
+  with_servers(() => {
+    publish([("1.0-2", rebuild)])
+    (plain, empty) = (run_command("--today 2027-01-08"), run_deciding([]))
+    expect plain.stdout.starts_with("r: 1 open, 0 unknown, 0 fixed, 0 not affected, 0 withdrawn\n")
+    expect empty
+      == CommandResult { ..plain, stdout: plain.stdout.replace("unknown,", "unknown, 0 deferred,") }
+  })
+}
+
+// Adds viewer 4.2 to the release, at this revision and with this version of foo bundled.
+fn publish_viewer(revision: Size, bundled: Str) {
+  bundle = "\{\"project\": \"foo\", \"version\": \"{bundled}\", \"path\": \"deps/foo\"\}"
+  viewer = "\{\"name\": \"viewer\", \"version\": \"4.2-{revision}\", \"bundles\": [{bundle}]\}"
+  Peers.serve("releases/r", "\{\"packages\": [{`{"name": "foo", "version": "1.0-2"}`}, {viewer}]\}")
+  Peers.serve(
+    "changelogs/viewer/4.2-{revision}",
+    log_of("viewer", "4.2", List.filled(revision, "Rebuild."[..])),
+  )
+}
+
+test "a bundled copy needs a decision of its own" {
+  own = decided("not affected")
+  bundled = decided(
+    "deferred",
+    `"bundle": {"project": "foo", "version": "1.0", "path": "deps/foo"}`,
+  ).replace(`"foo", "version": "1.0-2"`, `"viewer", "version": "4.2-1"`)
+  with_servers(() => {
+    publish([("1.0-2", rebuild)])
+    publish_viewer(1, "1.0")
+    expect status_with([own]) == "open" and status_with([bundled]) == "open"
+    expect status_with([own, bundled]) == "deferred" and unused_with([own, bundled]) == ""
+    expect status_with([
+      own,
+      bundled.replace(each(`"version": "1.0", `, `, "path": "deps/foo"`), ""),
+    ]) == "open"
+
+    publish_viewer(2, "1.1")
+    expect status_with([own, bundled]) == "open"
+    expect unused_with([own, bundled]).starts_with(
+      "    decision 2, about CVE-2026-1 in viewer 4.2-1, bundled foo 1.0 in deps/foo\n"
+    )
+  })
+}
+
+test "no decision changes what a missing or trimmed log leaves unknown" {
+  decision = each(decided("fixed", with_a), decided("not affected"), deferral())
+  trimmed = "{log_of("foo", "1.0", ["Rebuild.", "Rebuild."])}# Older entries have been removed"
+  with_servers(() => {
+    publish([("1.0-2", rebuild)], "a.patch")
+    if each(true, false) {
+      Peers.serve("changelogs/foo/1.0-2", trimmed)
+    } else {
+      set_peer_behavior("packages", Behavior { path: "/changelogs/foo", response: :status(404) })
+    }
+
+    expect status_with([decision]) == "unknown" and run_deciding([decision]).exit_code == 1
+    expect line_with([decision]).starts_with("{line_with([])}. So the decision is overruled. On ")
+  })
+}

@@ -11,6 +11,7 @@ import ./verdict { Verdict }
 pub table Status | is_closed: Bool | label: Str {
   open           | false           | "open"
   unknown        | false           | "unknown"
+  deferred       | false           | "deferred"
   fixed          | true            | "fixed"
   not_affected   | true            | "not affected"
   withdrawn      | true            | "withdrawn"
@@ -178,8 +179,12 @@ fn finding_for(subject: Subject, decisions: Decisions?) -> Finding {
 }
 
 pub fn Finding.status(self) -> Status {
-  if @decided is some(it) and it.standing is :holds and it.decision.verdict is :not_affected {
-    return :not_affected
+  if @decided is some(it) and it.standing is :holds {
+    match it.decision.verdict {
+      :not_affected => return :not_affected
+      :deferred => return :deferred
+      :fixed => {}  // That's in the verdict already.
+    }
   }
 
   match @verdict {
@@ -196,6 +201,7 @@ pub fn Basis.status(self) -> Status {
   claim if self is :findings(findings) {
     result.is_closed == (every it in findings { it.status().is_closed })
       and (result is :unknown) == (any it in findings { it.status() is :unknown })
+      and (result is :open | :unknown) == (any it in findings { it.status() is :open | :unknown })
       and (result is :not_affected) == (every it in findings { it.status() is :not_affected })
   }
 
@@ -205,6 +211,7 @@ pub fn Basis.status(self) -> Status {
     :findings(findings) => {
       if findings.any(it => it.status() is :unknown) { return :unknown }
       if findings.any(it => it.status() is :open) { return :open }
+      if findings.any(it => it.status() is :deferred) { return :deferred }
       if findings.any(it => it.status() is :fixed) { :fixed } else { :not_affected }
     }
   }
@@ -229,4 +236,6 @@ pub fn Report.with_status(self, status: Status) -> List<Item> {
     .sorted_by(item => (item.advisory.published, item.advisory.id[..]))
 }
 
-pub fn Report.is_clear(self) -> Bool { @items.all(item => item.basis.status().is_closed) }
+pub fn Report.is_clear(self) -> Bool {
+  @items.all(item => item.basis.status() is not :open | :unknown)
+}

@@ -91,11 +91,11 @@ pub fn Subject.weigh(self, decided: Decision, outcome: Verdict, today: time.Date
   :readable(uploads) = @logs.history else return :overruled
   if outcome is :unknown(:missing_entries(_)) { return :overruled }
   if decided.verdict is :fixed { return weigh_fix(decided.patch_names(), outcome) }
-  if decided.verdict is :deferred { return :overruled }
 
   examined = examined_in(uploads, decided) else panic("the decision fits this copy")
   if lapse.of(decided, self, uploads, examined, today) is some(why) { return :lapsed(why) }
   if outcome is :fixed(_) | :outside_ranges { return :not_needed }
+  if decided.verdict is :deferred { return :holds }
   if verdict.published_revert(@found, @copies, @names, uploads, @package.patches) is some(revert) {
     return :undone(revert)
   }

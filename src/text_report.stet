@@ -33,9 +33,10 @@ fn section(release: Report, today: time.Date) -> Text {
 }
 
 fn tally(release: Report) -> Text {
-  counts = Status.all.map(
-    status => "{release.items.count(item => item.basis.status() == status)} {status.label}"
-  )
+  has_decisions = release.unused is not none
+  counts = Status.all
+    .filter(status => has_decisions or status is not :deferred)
+    .map(status => "{release.items.count(item => item.basis.status() == status)} {status.label}")
   line(0, "{release.release}: {counts.join(", ")}")
 }
 
