@@ -4,12 +4,15 @@ import ./inventory { Component, Match }
 import ./wording { Action, Item, Renaming, Reversal, Statement }
 
 // The items of one upload that name an advisory, or remove or rename a patch.
-pub data Notes {
+pub data UploadNotes {
   upload: Upload,
   items: List<Item>,
   reverted_together: List<List<Text>>,  // those of all its items, which are seldom any
   renamings: List<Renaming>,            // likewise
 }
+
+// They're shared, since a history is copied for each fix that the group has decided on.
+pub type Notes = Frozen<UploadNotes>
 
 // A readable history is oldest first.
 pub type History = readable(List<Notes>) | unreadable(problem: Text)
@@ -203,12 +206,12 @@ fn notes_in(entry: Entry, known: Set<Text>) -> Notes {
   }
 
   items = entry.items.map(item => wording.read(item, known)).filter(item => matters(item))
-  Notes {
+  Frozen.of(UploadNotes {
     upload: entry.upload,
     items,
     reverted_together: items.flat_map(it => it.reverted_together),
     renamings: items.flat_map(it => it.renamings),
-  }
+  })
 }
 
 fn matters(item: Item) -> Bool {

@@ -2,7 +2,7 @@
 import time
 import ./advisory { Advisory }
 import ./decision { Decision }
-import ./history { Logs, Notes }
+import ./history { Logs, Notes, UploadNotes }
 import ./inventory { Match, Package }
 import ./lapse { Lapse }
 import ./trail { Revert }
@@ -63,14 +63,9 @@ pub fn Subject.judge(self, decided: Decision?) -> Verdict {
 // with these patches.
 fn with_fix(uploads: [Notes], at: Size, names: [Text], patches: [Text]) -> List<Notes> {
   items: List<Item> = [decided_item(:drop, names, []), decided_item(:fix, names, patches)]
+  added = UploadNotes { upload: uploads[at].upload, items, reverted_together: [], renamings: [] }
   var past = copy uploads
-  past.insert(at + 1, Notes {
-    upload: uploads[at].upload,
-    items,
-    reverted_together: [],
-    renamings: [],
-  })
-
+  past.insert(at + 1, Frozen.of(added))
   past
 }
 

@@ -2,7 +2,7 @@
 # Runs the built program on a distribution of real size: 40,000 packages, 2,000 of them with ten
 # advisories each, and a kernel with 10,000 advisories and as many uploads and patches. One
 # more package names 5,000 advisories in the sub-items of a single item, and renames the patches
-# that revert 500 of them ten times over.
+# that revert 500 of them ten times over. A second run has a decision about every advisory.
 import http.server
 import json
 import os
@@ -13,12 +13,20 @@ import urllib.parse
 
 documents, changes, packages = {}, [], []
 expected = {"open": set(), "fixed": set(), "unknown": set(), "not affected": set()}
+decisions, decided = [], {"open": set(), "deferred": set(), "fixed": set(), "not affected": set()}
 
 
 def entry(name, number, items):
     bullets = "".join(f"  * {item}\n" for item in items)
     signature = " -- Ann <ann@example.org>  Fri, 01 May 2026 10:00:00 +0000"
     return f"{name} (1.2-{number}) stable; urgency=high\n\n{bullets}\n{signature}\n\n"
+
+
+def decide(advisory, name, number, verdict, status, **more):
+    upload = {"release": "lts", "package": name, "version": f"1.2-{number}"}
+    signed = {"by": "Ann", "date": "2026-07-01", "reason": "I read the source."}
+    decisions.append({"id": advisory, "verdict": verdict, **upload, **signed, **more})
+    decided[status].add(advisory)
 
 
 # Every advisory gets a fix. Then one fix in five is dropped, and another is lost unnoticed.
@@ -36,7 +44,11 @@ def add_package(name, advisory_count):
         expected["open" if index % 5 < 2 else "fixed"].add(advisory)
         if index % 5 == 0:
             drops.append(f"Drop {patch}.")
-        elif index % 5 != 1:
+            decide(advisory, name, index + 1, "deferred", "deferred")
+        elif index % 5 == 1:
+            decide(advisory, name, index + 1, "not affected", "not affected")
+        else:
+            decide(advisory, name, index + 1, "fixed", "fixed", patches=[patch])
             patches.append({"name": patch, "commits": [commit]})
 
     entries.append(entry(name, advisory_count + 1, drops))
@@ -56,6 +68,7 @@ def add_stable_update(name, advisory_count):
         changes.append(
             {"sequence": sequence, "id": advisory, "date": "2026-01-01", "advisory": {"affected": affected}}
         )
+        decide(advisory, name, 1, "not affected", "open" if index % 10 == 0 else "not affected")
         if index % 10 == 0:
             lines.append(f"Revert the fix for {advisory} with 1-{patch}.")
             undoing.append(patch)
@@ -110,19 +123,29 @@ threading.Thread(target=server.serve_forever, daemon=True).start()
 
 url = f"http://127.0.0.1:{server.server_port}"
 settings = {**os.environ, "FEED_URL": url, "PACKAGES_URL": url}
-start = time.monotonic()
-run = subprocess.run([os.environ["PROGRAM"]], env=settings, capture_output=True, text=True, timeout=120)
-print(f"{len(changes)} advisories took {time.monotonic() - start:.1f} s")
-assert run.returncode == 1, run.stderr
 
-reported = {}
-for line in run.stdout.splitlines():
-    indent = len(line) - len(line.lstrip())
-    if indent == 2:
-        section = reported.setdefault(line.strip(), [])
-    elif indent == 4:
-        section.append(line.strip().split(",")[0])
 
-assert {status: sorted(ids) for status, ids in reported.items()} == {
-    status: sorted(ids) for status, ids in expected.items()
-}, run.stdout.splitlines()[0]
+def check(arguments, wanted):
+    start = time.monotonic()
+    command = [os.environ["PROGRAM"], *arguments]
+    run = subprocess.run(command, env=settings, capture_output=True, text=True, timeout=120)
+    print(f"{len(changes)} advisories took {time.monotonic() - start:.1f} s with {arguments}")
+    assert run.returncode == 1, run.stderr
+
+    reported = {}
+    for line in run.stdout.splitlines():
+        indent = len(line) - len(line.lstrip())
+        if indent == 2:
+            section = reported.setdefault(line.strip(), [])
+        elif indent == 4:
+            section.append(line.strip().split(",")[0])
+
+    assert {status: sorted(ids) for status, ids in reported.items()} == {
+        status: sorted(ids) for status, ids in wanted.items()
+    }, run.stdout.splitlines()[0]
+
+
+check([], expected)
+with open("decisions.json", "w") as file:
+    json.dump({"decisions": decisions}, file)
+check(["--decisions", "decisions.json"], decided)
