@@ -41,6 +41,31 @@ pub type Decisions {
   pub readonly today: time.Date,
   by_id: Map<Text, List<Size>>,
 }
+  claim is_index(@by_id, @listed, @release, @today)
+
+// The decision is for this release, isn't from the future, and has one of these names as its id.
+pub spec fn is_for(it: Decision, names: [Text], release: Str, today: time.Date) -> Bool {
+  it.release == release and it.date <= today and names.has(it.id.trim().lower_ascii())
+}
+
+spec fn is_index(
+  by_id: Map<Text, List<Size>>,
+  listed: [Decision],
+  release: Str,
+  today: time.Date,
+) -> Bool {
+  has_all = every at, it in listed {
+    if it.release == release and it.date <= today {
+      by_id.get(key(it.id)) is some(positions) and positions.has(at)
+    }
+  }
+
+  has_all and every id, positions in by_id {
+    every at in positions {
+      listed.get(at) is some(it) and it.release == release and it.date <= today and key(it.id) == id
+    }
+  }
+}
 
 pub data BadFile { problem: Text }
 
@@ -92,8 +117,12 @@ pub fn Decision.is_about(self, bundle: Bundle?) -> Bool {
 fn key(name: Str) -> Text { name.trim().lower_ascii() }
 
 pub fn Decisions.new(listed: [Decision], release: Str, today: time.Date) -> Decisions {
+  claim result.listed == listed and result.release == release and result.today == today
+
   var by_id = Map<Text, List<Size>>()
   for at, it in listed {
+    invariant is_index(by_id, listed[..at], release, today)
+
     if it.release == release and it.date <= today { by_id.get_or_insert(key(it.id), []).push(at) }
   }
 
@@ -103,8 +132,24 @@ pub fn Decisions.new(listed: [Decision], release: Str, today: time.Date) -> Deci
 // Returns the positions of this release's decisions, up to today, about an advisory with these
 // names.
 pub fn Decisions.about(self, names: [Text]) -> List<Size> {
+  claim every at in result {
+    @listed.get(at) is some(it) and is_for(it, names, @release, @today)
+  }
+
+  claim every at, it in @listed {
+    if is_for(it, names, @release, @today) { result.has(at) }
+  }
+
   var positions = List<Size>()
-  for name in names {
+  for done, name in names {
+    invariant every at in positions {
+      @listed.get(at) is some(it) and is_for(it, names, @release, @today)
+    }
+
+    invariant every earlier in names[..done] {
+      every at in @by_id.get(earlier) else [] { positions.has(at) }
+    }
+
     if @by_id.get(name) is some(found) { positions.extend(found) }
   }
 

@@ -79,7 +79,8 @@ pub spec fn reverts_advisory(item: Item, names: [Text]) -> Bool {
 
 // An event is no more than its item says.
 spec fn comes_from(event: Event, item: Item, names: [Text], component: Component) -> Bool {
-  match event.action {
+  is_bare_revert = event.action is :revert | :possible_revert and event.patches.size == 0
+  (is_bare_revert or not event.has_pattern) and match event.action {
     :fix | :partial_fix | :completion => event.names_advisory
       and event.patches.size > 0
       and event.patches == item.patches
@@ -395,6 +396,7 @@ fn reverts_in(
       and event.names_advisory
       and event.action is :revert | :possible_revert
       and reverts_advisory(item, names)
+      and (event.patches.size == 0 or not event.has_pattern)
   }
 
   opening = about(names, item.statement)
@@ -453,7 +455,8 @@ fn about(names: [Text], statement: Statement?) -> Statement? {
 // Returns whether a revert is in this copy, given what its own bullet and its item open with. One
 // that names no bundle may be under prose that does, so only the item's statement rules a copy out.
 fn reach_of(own: Statement?, opening: Statement?, component: Component, copies: [Match]) -> Scope {
-  is_placed = own is some(it) and (it.bundle is not none or component.bundle is none)
+  is_placed =
+    own is some(it) and (it.is_decided or it.bundle is not none or component.bundle is none)
   stated = (if is_placed { own } else { opening }) else return :this_copy
   scope_of(stated, component, copies)
 }

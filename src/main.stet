@@ -64,6 +64,14 @@ fn run(options: Options) -> u8 {
     }
   }
 
+  // With a file of decisions there's no report until that has been read, and it's those that count.
+  claim before gather(_, _, given) {
+    match given {
+      none => options.decisions is none
+      some(listed) => any read_decisions(_) returned it { it == listed }
+    }
+  }
+
   today = options.today else time.date(Clock.now())
   decisions = options.decisions.map(file => read_decisions(file))
   reports = gather(options.releases, today, decisions)
@@ -95,11 +103,15 @@ fn gather(wanted: [Text], today: time.Date, decisions: List<Decision>?) -> List<
       and any feed.read(_) returned whole { identical(whole, advisories) }
   }
 
-  claim before report.assess(name, advisories, contents, _) {
+  claim before report.assess(name, advisories, contents, decided) {
     last package_server.contents(_, release, _, whole) returned loaded
       and release == name
       and identical(whole, advisories)
       and identical(loaded, contents)
+      and match decided {
+        none => decisions is none
+        some(it) => decisions == it.listed and it.release == name and it.today == today
+      }
   }
 
   // Each release that was chosen has its report.

@@ -4,7 +4,7 @@ import ./advisory { Advisories, Advisory, Details }
 import ./decision { Decision, Decisions }
 import ./history { Logs }
 import ./inventory { Inventory, Match }
-import ./subject { Standing, Subject }
+import ./subject { Standing, Subject, is_in_force }
 import ./unused { Unused }
 import ./verdict { Verdict }
 
@@ -138,19 +138,12 @@ fn findings_for(
   }
 
   claim every at, found in copies {
+    package = shipped.inventory.packages[found.component.package]
     shipped.histories.get(found.component.package) is some(logs)
-      and if logs.gaps.any(gap => advisory.published <= gap.date) {
-        result[at].verdict is :unknown(:missing_entries(_))
-      } else {
-        result[at].decided?.decision.verdict is some(:fixed)
-          or result[at].verdict == verdict.judge(
-            found,
-            copies,
-            advisory.names(),
-            logs.history,
-            shipped.inventory.packages[found.component.package].patches,
-          )
-      }
+      and result[at] == finding_for(
+        Subject { advisory, names: advisory.names(), found, copies, package, logs },
+        decisions,
+      )
   }
 
   names = advisory.names()
@@ -163,14 +156,53 @@ fn findings_for(
   })
 }
 
+spec fn is_own(it: Decision, subject: Subject, all: Decisions) -> Bool {
+  decision.is_for(it, subject.names, all.release, all.today) and subject.fits(it)
+}
+
 fn finding_for(subject: Subject, decisions: Decisions?) -> Finding {
+  claim result.found == subject.found
+    and result.package == subject.package.name
+    and result.version == subject.package.version
+  claim result.verdict == subject.judge(result.decided?.decision)
+
+  // The decision that counts is the last of the copy's own.
+  claim match result.decided {
+    none => not (decisions is some(all) and any it in all.listed { is_own(it, subject, all) })
+    some(decided) => decisions is some(all)
+      and decided.standing == subject.weigh(decided.decision, result.verdict, all.today)
+      and any at, it in all.listed {
+        it == decided.decision
+          and is_own(it, subject, all)
+          and every later, other in all.listed { later <= at or not is_own(other, subject, all) }
+      }
+  }
+
+  // A copy that its verdict doesn't close is never closed or deferred by another's decision, or by
+  // one that has lapsed. Only a verdict calls it fixed.
+  claim if result.status() is not :open | :unknown and result.verdict is :open(_) | :unknown(_) {
+    decisions is some(all)
+      and result.decided is some(decided)
+      and is_own(decided.decision, subject, all)
+      and is_in_force(decided.decision, subject, all.today)
+      and result.status()
+        == if decided.decision.verdict is :deferred { :deferred } else { :not_affected }
+  }
+
+  claim (result.status() is :fixed) == (result.verdict is :fixed(_))
+  claim if subject.logs.history is :unreadable(_)
+      or any gap in subject.logs.gaps { subject.advisory.published <= gap.date } {
+    result.status() is :unknown
+  }
+
   (package, version, found) = (subject.package.name, subject.package.version, subject.found)
   if decisions is some(all) {
     fitting = all.about(subject.names).filter(at => subject.fits(all.listed[at]))
     if fitting.max() is some(last) {
-      decision = all.listed[last]
-      outcome = subject.judge(decision)
-      decided = Decided { decision, standing: subject.weigh(decision, outcome, all.today), fitting }
+      chosen = all.listed[last]
+      outcome = subject.judge(chosen)
+      standing = subject.weigh(chosen, outcome, all.today)
+      decided = Decided { decision: chosen, standing, fitting }
       return Finding { package, version, found, verdict: outcome, decided }
     }
   }

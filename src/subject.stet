@@ -30,13 +30,39 @@ pub type Standing =
 // Returns whether a decision about this advisory is about this copy. If the history can't be read,
 // only its logs' names show what uploads it may have.
 pub fn Subject.fits(self, decided: Decision) -> Bool {
+  claim if @logs.history is :readable(uploads) {
+    result
+      == (decided.is_about(@found.component.bundle)
+        and any it in uploads { is_examined(it, decided) })
+  }
+
+  // A decision about a package's own code never reaches a bundled copy, nor the other way round.
+  claim if result {
+    match @found.component.bundle {
+      none => decided.bundle is none
+      some(bundle) => decided.bundle is some(named)
+        and named.project.trim().lower_ascii() == bundle.project.trim().lower_ascii()
+        and named.version == bundle.version
+        and named.path == bundle.path
+    }
+  }
+
   decided.is_about(@found.component.bundle) and match @logs.history {
     :readable(uploads) => examined_in(uploads, decided) is not none
     :unreadable(_) => @package.logs().any(log => log.name == decided.package)
   }
 }
 
-fn examined_in(uploads: [Notes], decided: Decision) -> Int? {
+spec fn is_examined(notes: Notes, decided: Decision) -> Bool {
+  notes.upload.package == decided.package and notes.upload.version == decided.version
+}
+
+pub fn examined_in(uploads: [Notes], decided: Decision) -> Size? {
+  claim match result {
+    none => every it in uploads { not is_examined(it, decided) }
+    some(at) => uploads.get(at) is some(it) and is_examined(it, decided)
+  }
+
   uploads.find_last_where(
     it => it.upload.version == decided.version and it.upload.package == decided.package
   )
@@ -44,6 +70,37 @@ fn examined_in(uploads: [Notes], decided: Decision) -> Int? {
 
 // Judges the copy. Of the decisions that fit it, only "fixed" bears on this.
 pub fn Subject.judge(self, decided: Decision?) -> Verdict {
+  // Whatever was decided, a history that's unreadable or too short leaves the copy unknown.
+  spec has_gap = any gap in @logs.gaps { @advisory.published <= gap.date }
+  claim if has_gap { result is :unknown(:missing_entries(_)) }
+  claim if not has_gap and @logs.history is :unreadable(_) {
+    result is :unknown(:unreadable_history(_))
+  }
+
+  // The copy is judged by its package's history and patches. "Fixed" only adds an upload to that.
+  claim has_gap
+    or if decided is some(it)
+        and it.verdict is :fixed
+        and @logs.history is :readable(uploads)
+        and examined_in(uploads, it) is some(at) {
+          result == verdict.judge(
+            @found,
+            @copies,
+            @names,
+            :readable(with_fix(uploads, at, @names, it.patch_names())),
+            @package.patches,
+          )
+        } else {
+          result == verdict.judge(@found, @copies, @names, @logs.history, @package.patches)
+        }
+
+  // Whoever says that it's fixed, the fix has patches, and all of them are published.
+  claim if result is :fixed(evidence) {
+    evidence.size > 0 and every it in evidence {
+      any patch in @package.patches { patch.name == it.patch }
+    }
+  }
+
   if @logs.gaps.first_where(gap => @advisory.published <= gap.date) is some(gap) {
     return :unknown(:missing_entries(gap))
   }
@@ -62,6 +119,18 @@ pub fn Subject.judge(self, decided: Decision?) -> Verdict {
 // Returns the history as if an upload straight after this one had dropped the fix, and said "Fix"
 // with these patches.
 fn with_fix(uploads: [Notes], at: Size, names: [Text], patches: [Text]) -> List<Notes> {
+  claim result.size == uploads.size + 1
+    and result[..at + 1] == uploads[..at + 1]
+    and result[at + 2..] == uploads[at + 1..]
+  claim result[at + 1].items is [first, second]
+    and first.statement is some(dropping)
+    and dropping.action is :drop
+    and dropping.advisories == names
+    and second.statement is some(fixing)
+    and fixing.action is :fix
+    and fixing.advisories == names
+    and second.patches == patches
+
   items: List<Item> = [decided_item(:drop, names, []), decided_item(:fix, names, patches)]
   added = UploadNotes { upload: uploads[at].upload, items, reverted_together: [], renamings: [] }
   var past = copy uploads
@@ -81,8 +150,32 @@ fn decided_item(action: Action, names: [Text], patches: [Text]) -> Item {
   }
 }
 
+// All that "not affected" or "deferred" needs, to give an open or unknown copy its status.
+pub spec fn is_in_force(decided: Decision, it: Subject, today: time.Date) -> Bool {
+  it.logs.history is :readable(uploads)
+    and examined_in(uploads, decided) is some(at)
+    and not lapse.has_lapsed(decided, it, uploads, at, today)
+    and (decided.verdict is :deferred
+      or verdict.published_revert(it.found, it.copies, it.names, uploads, it.package.patches)
+        is none)
+}
+
 // Returns what becomes of a decision that fits this copy, which was judged to have this `outcome`.
 pub fn Subject.weigh(self, decided: Decision, outcome: Verdict, today: time.Date) -> Standing {
+  spec is_waivable =
+    outcome is :open(_) | :unknown(_) and outcome is not :unknown(:missing_entries(_))
+  claim if result is :holds and decided.verdict is not :fixed {
+    is_waivable and is_in_force(decided, self, today)
+  }
+
+  claim if result is :holds and decided.verdict is :fixed { outcome is :fixed(_) }
+  claim if decided.verdict is not :fixed and is_waivable and is_in_force(decided, self, today) {
+    result is :holds
+      or (@logs.history is :readable(uploads)
+        and examined_in(uploads, decided) is some(at)
+        and lapse.has_revert_after(at, uploads))
+  }
+
   :readable(uploads) = @logs.history else return :overruled
   if outcome is :unknown(:missing_entries(_)) { return :overruled }
   if decided.verdict is :fixed { return weigh_fix(decided.patch_names(), outcome) }

@@ -307,6 +307,28 @@ pub fn published_revert(
   uploads: [Notes],
   published: [Patch],
 ) -> Revert? {
+  // It misses none of the patches that keep `judge` from closing a copy.
+  spec happened = events_of(found, copies, names, uploads)
+  claim if result is none { not is_undone(happened, published) }
+  claim if result is none {
+    every revert in undoing.renamed(trail.follow(happened).reverts, uploads) {
+      every patch in published {
+        if revert.patch is some(name) and may_name(name, patch) {
+          trail.is_standing(happened, patch.name)
+            and undoing.is_added_since(revert.position, patch.name, happened)
+        }
+      }
+    }
+  }
+
+  claim if result is none and published.size > 0 {
+    (every revert in undoing.reverts_of(uploads, happened) {
+      not may_be_in_force(revert, published)
+    }) and every event in happened { not event.has_pattern }
+  }
+
+  claim if published.size == 0 { result is none }
+
   if published.is_empty() { return none }
   events = events_of(found, copies, names, uploads)
   followed = trail.follow(events)
