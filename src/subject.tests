@@ -5,7 +5,7 @@ import ./changelog
 import ./decision { BundleName, Decisions, Ruling }
 import ./helpers { date, log_of, version_of }
 import ./inventory { Bundle, Inventory, Patch, Renames }
-import ./report { Finding, Shipped }
+import ./report { Basis, Finding, Shipped, Status }
 
 // "_" stands for the advisory, and the copy that an item is about.
 table Said        | text: Str {
@@ -162,4 +162,103 @@ test "it can tell apart two bundles that no item could" {
   package = Package { ..package_with(uploads, [:a]), bundles }
   findings = findings_in(package, logs_of(package, uploads), [decision_on(:bundle, 0, :fixed)])
   expect findings.map(it => helpers.status_of(it.verdict)) == ["open", "open", "fixed"]
+}
+
+// ## Not affected, and deferred
+
+// The ticket's words, for a decision about the last upload of `before`.
+fn has_lapsed(before: [Said], after: [Said]) -> Bool {
+  log = before + after
+  for at in before.size..log.size {
+    if log[at].text.contains("_") or log[at].text.contains("CVE-1") { return true }
+    if log[at] is :undo_a and log[..at].any(it => it is :fix_a | :partly_a) { return true }
+  }
+
+  false
+}
+
+fn check_waiver(before: [Said], after: [Said], published: [File], place: Place, upstream: Str) {
+  (log, own) = (before + after, Int(place))
+  plain = findings_after(log_with(log, place), published, [], upstream)
+  for ruling in [Ruling.not_affected, :deferred] {
+    findings = findings_after(
+      log_with(log, place),
+      published,
+      [decision_on(place, before.size, ruling, upstream)],
+      upstream,
+    )
+    expect findings[1 - own] == plain[1 - own]
+
+    (status, was) = (findings[own].status(), plain[own].status())
+    is_undone =
+      (log.has(:undo) and published.has(:undo)) or plain[own].verdict is :open(:reverted(_))
+    may_be_undone =
+      not published.is_empty() and log.any(it => it is :undo | :undo_a | :undo_by_pattern)
+    if was.is_closed or has_lapsed(before, after) {
+      expect status == was
+    } else if ruling is :deferred {
+      expect status is :deferred
+    } else if is_undone {
+      expect status == was
+    } else if not may_be_undone {
+      expect status is :not_affected
+    }
+  }
+}
+
+test "they bear on just their own copy, while it's open or unknown and they haven't lapsed" (
+  log: (List<Said>, List<Said>),
+  published: List<File>,
+  place: Place,
+) {
+  check_waiver(log.0, log.1.first_items(2), published, place, each("1.2", "1.3"))
+}
+
+test "and so they do at each point of any two uploads" {
+  (place, upstream, at) = (each(Place.all), each("1.2", "1.3"), each(0..=2))
+  for first in Said.all {
+    for second in Said.all {
+      log = [first, second]
+      check_waiver(log[..at], log[at..], [], place, upstream)
+      check_waiver(log[..at], log[at..], File.all, place, upstream)
+    }
+  }
+}
+
+test "a decision about another package, advisory, release or bundle changes no finding" {
+  usual = decision_on(:bundle, 0, each(Ruling.all))
+  other = each(
+    Decision { ..usual, id: "CVE-2" },
+    Decision { ..usual, release: "new" },
+    Decision { ..usual, package: "viewer" },
+    Decision { ..usual, version: "1.2-2" },
+    Decision { ..usual, date: date("2027-01-09") },
+    Decision { ..usual, bundle: BundleName { project: "xz", version: "1.2", path: none } },
+    Decision { ..usual, bundle: BundleName { project: "zlib", version: none, path: none } },
+    Decision { ..usual, bundle: BundleName { project: "zlib", version: "1.2", path: "z" } },
+  )
+  uploads = log_with([], :own)
+  expect findings_after(uploads, [:a], [other]) == findings_after(uploads, [:a], [])
+  expect findings_after(uploads, [:a], [usual, other]) == findings_after(uploads, [:a], [usual])
+}
+
+test "the last decision counts, by whichever name it calls the advisory" {
+  (first, last) = each(("CVE-1", "GHSA-1"), ("GHSA-1", " cve-1 "))
+  decisions = [
+    Decision { ..decision_on(:own, 1, :not_affected), id: "{first}" },
+    Decision { ..decision_on(:own, 0, :deferred), id: "{last}", date: date("2026-06-01") },
+  ]
+  expect findings_after(log_with([:rebuild], :own), [], decisions)[0].status() is :deferred
+}
+
+test "of two copies, deferred outweighs only the closed statuses" {
+  (said, ruling, status) = each<(Said, Ruling?, Status)>(
+    (Said.rebuild, none, Status.open),
+    (Said.vague, none, Status.unknown),
+    (Said.rebuild, some(Ruling.fixed), Status.deferred),
+    (Said.rebuild, some(Ruling.not_affected), Status.deferred),
+  )
+  var decisions: List<Decision> = [decision_on(:bundle, 1, :deferred)]
+  if ruling is some(it) { decisions.push(decision_on(:own, 1, it)) }
+  expect Basis.findings(findings_after(log_with([said], :own), [:a], decisions)).status() == status
 }
