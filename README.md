@@ -2,8 +2,8 @@
 
 A command for a group that keeps old versions and copies fixes into them. It reads an advisory feed
 and a package server, and gives each advisory one status in each supported release: open, unknown,
-fixed, not affected or withdrawn. It prints the age of what's open or unknown, and the evidence for
-what's closed. It only reads, and keeps nothing between runs.
+fixed, not affected or withdrawn, or deferred if the group has decided that it can wait. It prints the
+age of what isn't closed, and the evidence for what is. It only reads, and keeps nothing between runs.
 
 ## Running it
 Build it with `stet release`. demo/ has the documents of both servers, so try it on those:
@@ -40,8 +40,71 @@ lts-11: 2 open, 1 unknown, 1 fixed, 0 not affected, 1 withdrawn
 ```
 
 Without `--release`, it reports on every release that's supported today. It exits with 0 if every
-item is closed, 1 if any is open or unknown, 2 for a wrong option or address, and 3 if there's no
-report, as when the feed can't be read to its end.
+item is closed or deferred, 1 if any is open or unknown, 2 for a wrong option or address or a bad file
+of decisions, and 3 if there's otherwise no report, as when the feed can't be read to its end.
+
+## The group's decisions
+A change log often doesn't say which patches fix an advisory, and can't say that the faulty code isn't
+built or that a fix can wait. Record those in a file, and name it with `--decisions`. While the demo is
+served as above:
+
+```sh
+out/main --release lts-11 --today 2027-01-08 --decisions demo/decisions.json
+```
+```text
+lts-11: 0 open, 1 unknown, 1 deferred, 2 fixed, 0 not affected, 1 withdrawn
+
+  unknown
+    DEMO-2026-5, 15 days old: Header injection
+      mailer 2.1-1: unknown, since the change log of mailer 2.1-1 can't be read: the peer refused it: 404. So the decision is overruled. On 2027-01-04 Ann decided "fixed": It's upstream's patch.
+
+  deferred
+    DEMO-2026-3, 160 days old: Scripts run in previews
+      viewer 4.2-3: deferred, by decision. On 2026-08-20 Ben decided "deferred" until 2027-03-31: Previews are off by default.
+
+  fixed
+    DEMO-2026-1: Overflow in inflate
+      zlib 1.2.11-4: fixed and still published: inflate-bounds.patch from libz 1.2.11-2 (2026-03-05)
+      viewer 4.2-3, bundled zlib 1.2.8 in deps/zlib: not affected, by decision. On 2026-03-10 Ann decided "not affected": We don't build its inflate.
+    DEMO-2026-2: Crash on a long file name
+      zlib 1.2.11-4: fixed and still published: long-name.patch from zlib 1.2.11-3 (2026-06-20), completed by long-comment.patch from zlib 1.2.11-4 (2026-10-06)
+      viewer 4.2-3, bundled zlib 1.2.8 in deps/zlib: not affected, since 1.2.8 is outside the ranges (from 1.2.11 through 1.2.13)
+
+  withdrawn
+    DEMO-2026-4
+      withdrawn on 2026-10-20: a duplicate of DEMO-2026-3
+
+  unused decisions
+    decision 4, about DEMO-2026-4 in viewer 4.2-3
+      unused, since the advisory is withdrawn. On 2026-09-10 Ben decided "deferred": There's no fix yet.
+```
+
+The file is only read. It's JSON, `{decisions: [{id, release, package, version, bundle?, verdict,
+patches?, until?, by, date, reason}]}`. It's bad if it can't be read, or a decision has a missing, blank
+or unknown field, a wrong date or verdict, or is `fixed` with no patch or with `until`. The message
+gives that decision's position, from 1.
+
+`id` is an advisory's id or alias, and `package` and `version` name the upload that was examined. A
+decision fits a package of that release whose history has that upload, earlier logs included. It's about
+the package's own code, or with `bundle` about the bundled copy that has just that `{project, version?,
+path?}`. Of several that fit one copy, only the last in the file counts, even if it has lapsed. One that
+fits no copy or is dated after today is listed as unused, and one for a release that isn't reported on
+is passed over.
+
+| `verdict` | What it does |
+|-|-|
+| `fixed` | It counts as an upload, straight after that one, that drops any earlier fix and says "Fix" with just these `patches`. The copy is then judged as usual. |
+| `not affected` | It makes an open or unknown copy not affected, unless a patch that reverts its fix is published. |
+| `deferred` | It makes an open or unknown copy deferred, which isn't closed. |
+
+None of them changes a status that's unknown because a history, a release or an advisory can't be read,
+or older entries are missing. A `not affected` or `deferred` has lapsed, and the copy is judged without
+it, if any of these holds:
+- The package's upstream version is no longer that upload's.
+- A later upload names the advisory, or reverts its fix.
+- One of the decision's `patches` isn't published.
+- A change dated on or after the decision altered the advisory's ranges or commits, other than its first.
+- Today is after `until`.
 
 ## What the servers send
 All are GET requests, and all but the change logs are JSON. A field with `?` may be left out.
@@ -114,13 +177,13 @@ an advisory are read together with no patch named, it's a possible revert, and t
 a later upload says "Fix" or drops the fix. That doesn't apply if the item opens with one of the phrases
 above about that advisory, or the sub-item opens with "Revert the fix for" it.
 
-A revert with no patch, or a possible one, goes by the upstream version of its upload. If one of the
-advisory's ranges holds that, the revert is left behind by a published version outside them. If none
-does, it's about upstream's fix, and only a later copied fix closes the copy.
+A revert with no patch or pattern, or a possible one, goes by the upstream version of its upload. If one
+of the advisory's ranges holds that, the revert is left behind by a published version outside them. If
+none does, it's about upstream's fix, and only a later copied fix closes the copy.
 
 ## Limits
-- An unknown JSON field is ignored, even a misspelled `commits`. A change that has both `withdrawn` and
-  `advisory` withdraws it.
+- An unknown field in a server's JSON is ignored, even a misspelled `commits`. A change that has both
+  `withdrawn` and `advisory` withdraws it.
 - Some versions are read in a way that can clear an affected copy. A date, or a hash such as 1234567, is
   a large number. A bundle's 2.0.0-1 comes after 2.0. 1.2+git2026 is 1.2, though it may have 1.3's
   defects. A "really" in the revision is ignored.
@@ -164,7 +227,8 @@ mention, drop, revert or rename. Those readers are only tested, except where a l
   that bears on it. None is made up. What becomes of a statement that could be about either of two
   bundles, fits no copy, or has words running on around the bundle's name, is only tested.
 
-**What closes a copy.** From here on, a revert that was left behind doesn't count. It has no patch,
+**What closes a copy,** other than a decision that it's not affected. A `fixed` decision counts here as
+one more upload. From here on, a revert that was left behind doesn't count. It has no patch or pattern,
 was made in an affected version, and the published version is outside the ranges. Nothing else is
 left out. Telling whether an upload's version was affected is only tested.
 - A fixed copy's evidence is just the patches that statements about that advisory and that copy added,
@@ -175,7 +239,8 @@ left out. Telling whether an upload's version was affected is only tested.
   dropped, unless that upload or a later one states a fix or a completion. Nor is it if the last word
   on it is unclear.
 - It's cleared by its version only if that's known, none of its ranges holds it, and no revert with no
-  patch came before its first copied fix, or was made in a version outside the ranges.
+  patch came before its first copied fix, was made in a version outside the ranges, or named the
+  advisory and had a pattern. A pattern whose revert names only the fix's patch is only tested.
 - It isn't closed while a patch is published that a revert of the advisory names as undoing the fix,
   unless a fix for that copy lists it, in that upload or a later one. Nor is it after a possible revert,
   until the fix is stated, dropped or reverted, or a patch that it has had is dropped.
@@ -185,7 +250,8 @@ left out. Telling whether an upload's version was affected is only tested.
   those, under their new names too, is only tested.
 
 **No false alarms,** if the history is readable. The ways to be closed also need that no revert is read
-with one of the fix's patches and another patch, and that no patch which a revert names is renamed.
+with one of the fix's patches and another patch or a pattern, and that no patch which a revert names is
+renamed.
 - A copy is closed after "Fix", or after parts and their completion with no setback before it, if its
   patches are published and carry the commits, and no published patch undoes it. That holds while
   nothing else in that upload or a later one names the advisory, or drops a patch that the fix has had.
@@ -193,13 +259,27 @@ with one of the fix's patches and another patch, and that no patch which a rever
 - A version outside every range is not affected if there's no revert, or each names its patches and
   none of those is published. An affected copy is open if no item names the advisory.
 
+**Decisions**
+- The one that counts for a copy is the last in the file that's for its release, advisory and bundle,
+  isn't dated after today, and names an upload in its package's history. No other closes or defers it.
+- Whatever was decided, a copy is unknown if its history can't be read or its older entries are missing,
+  and is fixed only if its fix has patches and all of them are published.
+- `fixed` adds one upload to that copy's history, in the right place and with just its patches. The
+  other verdicts leave the history as it is, and change only a copy that's open or unknown.
+- Those two change nothing once they've lapsed. Three parts of that are only tested: telling whether two
+  upstream versions are the same, whether a change altered the ranges or commits, and a later revert
+  that names only a patch of the fix.
+- `not affected` closes nothing while a patch is published that undoes the fix, in any of the ways above.
+- Otherwise each takes effect, so long as no later upload has a revert of any kind. That it also does
+  after an unrelated revert, and that nothing else is taken for an undoing patch, is only tested.
+
 **The report**
 - Each chosen release has a section, and each advisory is printed in it exactly once, under its status,
   with a line for each copy or else one for the item. No item's text can break a line.
 - An item with copies is closed exactly when all of them are. An active advisory is unknown if the
   release's packages or any copy's history can't be read, and so is an advisory that can't be read.
-- Once the whole report is written, the exit code is 0 if every item is closed, and otherwise 1. The
-  only other way to exit with 0 is left to the command line's reader, as for `--help`.
+- Once the whole report is written, the exit code is 0 if every item is closed or deferred, and
+  otherwise 1. The only other way to exit with 0 is left to the command line's reader, as for `--help`.
 
 ### Only tested
 - Decoding JSON, the paths that are asked for, retries, and that pages which overlap agree. With
@@ -213,9 +293,12 @@ with one of the fix's patches and another patch, and that no patch which a rever
 - Whether a completion makes a fix whole again after a drop. That's compared with a model of a package
   whose patches are applied, dropped and silently lost.
 - That the order of one upload's items doesn't matter.
+- Reading the file of decisions, and which of them are listed as unused. `fixed` is compared with a log
+  that has that upload written in it, and the other verdicts with a model, over generated histories.
 - The words of each reason, the ages, the counts in a section's first line, the order of items under a
   status, and exit codes 2 and 3.
-- Size: 35,000 advisories against 40,000 packages take about 5 seconds and 150 MB for each release.
+- Size: 35,000 advisories against 40,000 packages take about 5 seconds and 170 MB for each release.
+  With a decision about each of them, it's twice the time and 220 MB.
 
-Nothing checks what a patch does. The change log and the server's list of patches are taken at their
-word.
+Nothing checks what a patch does. The change log, the server's list of patches and the group's decisions
+are taken at their word.

@@ -1,5 +1,5 @@
 #!/usr/bin/env python3
-# Serves demo/ as README.md does, and checks that the built program prints the report shown there.
+# Serves demo/ as README.md does, and checks that the built program prints the reports shown there.
 import functools
 import http.server
 import os
@@ -24,6 +24,10 @@ def run(*arguments):
 old = run("--release", "lts-11")
 assert old.returncode == 1, old
 assert f"```text\n{old.stdout}```" in (project / "README.md").read_text(), old.stdout
+
+decided = run("--release", "lts-11", "--decisions", str(project / "demo" / "decisions.json"))
+assert decided.returncode == 1, decided
+assert f"```text\n{decided.stdout}```" in (project / "README.md").read_text(), decided.stdout
 
 new = run("--release", "lts-12")
 assert new.returncode == 0, new
