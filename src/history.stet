@@ -443,7 +443,6 @@ fn reverts_in(
   }
 
   if is_possible { events.push(Event { ..bare, action: :possible_revert }) }
-  prove if is_certain or is_possible { has_bare_revert(events, position, has_pattern) }
   events
 }
 

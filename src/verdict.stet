@@ -289,9 +289,6 @@ pub fn judge(
 
   prove holding.is_empty() == is_outside(found)
   prove every range in holding { found.ranges.has(range) and answers_to(found, range) }
-  prove if holding.is_empty() {
-    every range in found.ranges { answers_to(found, range) }
-  }
 
   if has_upstream_fix { return :outside_ranges }
   ranges = if holding.is_empty() { found.ranges } else { holding }

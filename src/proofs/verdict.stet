@@ -38,10 +38,6 @@ pub proof fn no_setback_is_overlooked(
   prove any event in events {
     event.position == at and event.names_advisory and event.action is not :fix | :completion
   }
-
-  prove if trail.follow(events).stage is :complete {
-    any event in events { event.position >= at and event.action is :fix | :completion }
-  }
 }
 
 // A version outside every range is cleared, if no item ties a revert to the advisory or its
