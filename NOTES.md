@@ -4,8 +4,8 @@
 1. Should a decision lapse when a later upload reverts one of the decision's own `patches`, as in "Add
    on.patch, reverting off.patch"? The ticket's list doesn't have that, so it holds while off.patch is
    published.
-2. Should "Add undo.patch, reverting a.patch", in the examined upload or before it, overrule `fixed` with
-   a.patch? If the log never stated that fix, it doesn't, just as it wouldn't undo a later "Fix".
+2. Should "Add undo.patch, reverting a.patch", in the examined upload or before it, overrule `fixed`
+   with a.patch? If the log never stated that fix, it doesn't, just as it wouldn't undo a later "Fix".
 3. Does withdrawing an advisory and bringing it back alter its ranges, if they're the same as before?
    It's taken to, so decisions lapse. So it is for a change that can't be read and is then mended.
 4. Does a revert that has a pattern overrule `not affected`? Patterns aren't expanded, so it does if the

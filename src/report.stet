@@ -190,6 +190,14 @@ fn finding_for(subject: Subject, decisions: Decisions?) -> Finding {
   }
 
   claim (result.status() is :fixed) == (result.verdict is :fixed(_))
+
+  // Any other status is the verdict's, and a decision that holds isn't passed over.
+  claim if result.verdict is :outside_ranges { result.status() is :not_affected }
+  claim if result.status() is :open { result.verdict is :open(_) }
+  claim if result.status() is :unknown { result.verdict is :unknown(_) }
+  claim if result.decided?.standing is some(:holds) { result.status() is not :open | :unknown }
+
+  // Unreadable or missing history makes it unknown, whatever was decided.
   claim if subject.logs.history is :unreadable(_)
       or any gap in subject.logs.gaps { subject.advisory.published <= gap.date } {
     result.status() is :unknown
