@@ -191,10 +191,8 @@ fn finding_for(subject: Subject, decisions: Decisions?) -> Finding {
 
   claim (result.status() is :fixed) == (result.verdict is :fixed(_))
 
-  // Any other status is the verdict's, and a decision that holds isn't passed over.
+  // No decision hides a safe version, and one that holds isn't passed over.
   claim if result.verdict is :outside_ranges { result.status() is :not_affected }
-  claim if result.status() is :open { result.verdict is :open(_) }
-  claim if result.status() is :unknown { result.verdict is :unknown(_) }
   claim if result.decided?.standing is some(:holds) { result.status() is not :open | :unknown }
 
   // Unreadable or missing history makes it unknown, whatever was decided.
@@ -219,6 +217,9 @@ fn finding_for(subject: Subject, decisions: Decisions?) -> Finding {
 }
 
 pub fn Finding.status(self) -> Status {
+  claim if result is :open { @verdict is :open(_) }
+  claim if result is :unknown { @verdict is :unknown(_) }
+
   if @decided is some(it) and it.standing is :holds {
     match it.decision.verdict {
       :not_affected => return :not_affected
