@@ -1,15 +1,13 @@
 # Notes
 
 ## Open questions
-1. Should a decision lapse when a later upload reverts one of the decision's own `patches`, as in "Add
-   on.patch, reverting off.patch"? The ticket's list doesn't have that, so it holds while off.patch is
-   published.
-2. Should "Add undo.patch, reverting a.patch", in the examined upload or before it, overrule `fixed`
-   with a.patch? If the log never stated that fix, it doesn't, just as it wouldn't undo a later "Fix".
-3. Does withdrawing an advisory and bringing it back alter its ranges, if they're the same as before?
-   It's taken to, so decisions lapse. So it is for a change that can't be read and is then mended.
-4. Does a revert that has a pattern overrule `not affected`? Patterns aren't expanded, so it does if the
-   package publishes any patch at all. It doesn't overrule `fixed`, just as it wouldn't a later "Fix".
+1. Which copy is a patch for, if it's named for the advisory and its package has two copies that may be
+   affected? The name doesn't say, so by rule 2 it closes neither.
+2. Should a name count after the log calls the fix partial, drops or reverts it, or drops one of the
+   patches that are named for it? By rule 1 it doesn't, until a later upload says "Fix". So "Drop
+   CVE-1.patch" holds the item back even if that patch, or a CVE-1-v2.patch, is published today.
+3. Should a name count once the log's own fix, which had other patches, has been dropped? The log has
+   said which patches fix the copy, so it doesn't.
 
 ## Rules that must always hold
 1. Nothing is called fixed unless the whole fix is still in the package that's published, whoever says
@@ -27,6 +25,8 @@
    the patch that undoes it is published, under any name that the log renames it to, unless a later
    fix lists that patch as its own.
 10. A decision never closes or defers any copy but its own, nor once it has lapsed.
+11. A patch counts by its name only for an advisory whose whole id or alias it has.
+12. A copy that's fixed by name shows every patch that this rests on.
 
 ## Other rules
 - The servers send the small JSON format that README.md gives, and change logs in Debian's layout.
@@ -114,7 +114,35 @@
 - An advisory that's dated after today shows its date in place of an age.
 - A call is tried three times, for up to a minute each.
 
+### Fixes by name
+- A letter or a digit of any script joins an id to the rest of a patch's name. A published patch's name
+  needn't end in .patch or .diff.
+- Where names don't close a copy, its status and its line are as if no patch were named for the advisory.
+- Named patches have to carry the advisory's commits, as any fix does. They close a copy whose version
+  can't be read, too.
+- A published patch whose name has the advisory and a word for a revert keeps every name from counting,
+  even if the log never mentions it. So does a published patch that reverts one of the named ones.
+- They count for a copy only if each other copy in its package is cleared by its version, and the log
+  gives none of them to another copy. A fix for another copy that names no patch may mean any of them.
+- A "Fix" that names no patch, or has a pattern, doesn't say which patches fix the copy. It lets names
+  count again after an earlier upload's setback. A completion does so only after a partial fix.
+- It's a setback too if a patch isn't published that an item gives for the fix, or that's named for the
+  advisory and is in an item that mentions it.
+- A decision that has lapsed is shown as lapsed, even if the copy is fixed by name.
+
 ### Decisions
+- A decision closes nothing while a published patch that it doesn't list reverts one of its `patches`,
+  under any names that the log has given either. Another fix's listing that patch doesn't change this.
+- For that, each patch that's read with a revert and one of the decision's is taken to revert it, unless
+  it comes straight after "reverting", "reverts" or a bullet's opening "Revert". So "Add off.patch,
+  reverting a.patch" doesn't overrule a decision that lists off.patch.
+- A copy whose `fixed` is overruled in that way is open, unless its version clears it, or the log alone
+  fixes it with all of the same patches.
+- Patterns aren't expanded. So a revert of the fix that has one overrules `not affected` if the package
+  publishes any patch, and a revert of the decision's own patch does if it publishes any that the
+  decision doesn't list. Neither overrules `fixed`, just as it wouldn't a later "Fix".
+- Withdrawing an advisory and bringing it back alters its ranges, even if they're the same as before, so
+  decisions lapse. So does a change that can't be read and is then mended.
 - A decision's release, package and version have to be spelled as the server and the log spell them, and
   so do its bundle's version and path. What the server leaves out of a bundle, the decision must too.
 - A decision fits each advisory that has its id as a name, and each package whose history has its upload.
