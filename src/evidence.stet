@@ -65,7 +65,10 @@ fn reason_for(finding: Finding) -> Text {
     :holds if decided.decision.verdict is :fixed => judged
     :holds => "{decided.decision.verdict.label}, by decision"
     :lapsed(why) => "{judged}. The decision has lapsed, since {lapse_text(why)}"
-    :undone(revert) => "{judged}. The decision is overruled, since {undoing_text(revert)}"
+    :undone(revert) =>
+      "{judged}. The decision is overruled, since {undoing_text(revert, "the fix")}"
+    :patch_undone(revert) =>
+      "{judged}. The decision is overruled, since {undoing_text(revert, "one of its patches")}"
     :not_needed => "{judged}. The decision isn't needed"
     :overruled if finding.verdict is :unknown(:unreadable_version) =>
       "{judged}. The decision is overruled, since its fix isn't shown to be whole and published"
@@ -91,10 +94,10 @@ fn lapse_text(why: Lapse) -> Text {
   }
 }
 
-fn undoing_text(revert: Revert) -> Text {
+fn undoing_text(revert: Revert, undone: Str) -> Text {
   patch = revert.patch
-    else return "{named(revert.upload)} reverts the fix with patches that may still be published"
-  "{patch} reverts the fix and is published"
+    else return "{named(revert.upload)} reverts {undone} with patches that may still be published"
+  "{patch} reverts {undone} and is published"
 }
 
 fn verdict_text(finding: Finding) -> Text {

@@ -853,6 +853,54 @@ test "it does so however it's found, and whatever else keeps the copy from closi
   })
 }
 
+const with_off = `"patches": ["off.patch"]`
+const undo_off = "* Add on.patch, reverting off.patch."
+
+test "a published patch that reverts one of its own overrules it, whichever upload says so" {
+  clearing = decided("not affected", with_off)
+  why = "The decision is overruled, since on.patch reverts one of its patches and is published"
+  at = each(0..3)
+  uploads = ["1.0-1", "1.0-2", "1.0-3"].map(
+    it => (it, if it == "1.0-{at + 1}" { undo_off } else { rebuild })
+  )
+  with_servers(() => {
+    publish(uploads, "off.patch on.patch")
+    expect status_with([clearing]) == "open"
+    expect line_with([clearing]) == "{line_with([])}. {why}. {by_ann("not affected")}"
+    expect status_with([clearing.replace(`"off.patch"`, `"off.patch", "on.patch"`)])
+      == "not affected"
+    expect status_with([decided("not affected")]) == "not affected"
+    expect status_with([decided("deferred", with_off)]) == "deferred"
+
+    publish(uploads, "off.patch docs.patch")
+    expect status_with([clearing]) == "not affected"
+  })
+}
+
+test "that patch may be renamed, in another folder, or known only by a pattern" {
+  (earlier, later) = each(
+    (undo_off.replace("on.", "old."), "* Rename old.patch to on.patch."),
+    (undo_off.replace("on.", "any/on.").replace("off.", "any/off."), rebuild),
+    (undo_off.replace("on.", "o[nm]."), rebuild),
+    (undo_off, "* Fix CVE-2026-2 with on.patch."),
+  )
+  with_servers(() => {
+    Peers.publish_foo([("1.0-2", earlier), ("1.0-3", later)], "off.patch on.patch")
+    expect line_with([decided("not affected", with_off)]).contains("reverts one of its patches")
+
+    publish([("1.0-2", earlier), ("1.0-3", later)], "off.patch")
+    expect status_with([decided("not affected", with_off)]) == "not affected"
+  })
+}
+
+test "a neighbor's revert doesn't overrule it" {
+  item = "* Update:\n  - Refresh off.patch.\n  - Add on.patch, reverting b.patch."
+  with_servers(() => {
+    publish([("1.0-2", item)], "off.patch on.patch b.patch")
+    expect status_with([decided("not affected", with_off)]) == "not affected"
+  })
+}
+
 // ## Deferred
 
 const deferred_report = """

@@ -3,9 +3,10 @@ import time
 import ./advisory { Advisory }
 import ./decision { Decision }
 import ./history { Logs, Notes, UploadNotes }
-import ./inventory { Match, Package }
+import ./inventory { Match, Package, Patch }
 import ./lapse { Lapse }
 import ./trail { Revert }
+import ./undoing
 import ./verdict { Verdict }
 import ./wording { Action, Item, Statement }
 
@@ -22,9 +23,10 @@ pub data Subject {
 
 pub type Standing =
   | holds
-  | not_needed      // The copy is closed on other grounds.
-  | overruled       // The copy's verdict says why.
-  | undone(Revert)  // It's overruled by this revert, whatever the verdict says.
+  | not_needed            // The copy is closed on other grounds.
+  | overruled             // The copy's verdict says why.
+  | undone(Revert)        // It's overruled by this revert of the fix, whatever the verdict says.
+  | patch_undone(Revert)  // Or by this revert of one of its own patches.
   | lapsed(Lapse)
 
 // Returns whether a decision about this advisory is about this copy. If the history can't be read,
@@ -156,8 +158,23 @@ pub spec fn is_in_force(decided: Decision, it: Subject, today: time.Date) -> Boo
     and examined_in(uploads, decided) is some(at)
     and not lapse.has_lapsed(decided, it, uploads, at, today)
     and (decided.verdict is :deferred
-      or verdict.published_revert(it.found, it.copies, it.names, uploads, it.package.patches)
-        is none)
+      or (verdict.published_revert(it.found, it.copies, it.names, uploads, it.package.patches)
+          is none
+        and revert_against(decided, uploads, it.package.patches) is none))
+}
+
+// Returns a revert of one of the decision's patches, by a published patch that it doesn't list.
+fn revert_against(decided: Decision, uploads: [Notes], published: [Patch]) -> Revert? {
+  listed = decided.patch_names()
+  for revert in undoing.reverting(listed, uploads) {
+    name = revert.patch else continue
+    if published.any(it => wording.may_be_one_patch(name, it.name) and not listed.has(it.name)) {
+      return revert
+    }
+  }
+
+  if decided.verdict is :fixed or published.all(it => listed.has(it.name)) { return none }
+  undoing.reverting_by_pattern(listed, uploads)
 }
 
 // Returns what becomes of a decision that fits this copy, which was judged to have this `outcome`.
@@ -186,6 +203,10 @@ pub fn Subject.weigh(self, decided: Decision, outcome: Verdict, today: time.Date
   if decided.verdict is :deferred { return :holds }
   if verdict.published_revert(@found, @copies, @names, uploads, @package.patches) is some(revert) {
     return :undone(revert)
+  }
+
+  if revert_against(decided, uploads, @package.patches) is some(revert) {
+    return :patch_undone(revert)
   }
 
   :holds

@@ -4,7 +4,7 @@ import ./advisory { Advisories, Change, Details, Range }
 import ./changelog
 import ./decision { BundleName, Decisions, Ruling }
 import ./helpers { date, log_of, version_of }
-import ./inventory { Bundle, Inventory, Patch, Renames }
+import ./inventory { Bundle, Inventory, Renames }
 import ./report { Basis, Finding, Shipped, Status }
 
 // "_" stands for the advisory, and the copy that an item is about.

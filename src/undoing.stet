@@ -92,6 +92,44 @@ pub fn names_part_of_fix(reversal: Reversal, position: Size, events: [Event]) ->
   reversal.patches.any(patch => was_added_by(position, patch, events))
 }
 
+// Returns the patches that revert one of these, whichever upload says so, under each name that
+// they've had since.
+pub fn reverting(patches: [Text], uploads: [Notes]) -> List<Revert> {
+  var found = List<Revert>()
+  if patches.is_empty() { return found }
+  for position, notes in uploads {
+    for group in notes.reverted_together {
+      for patch in group {
+        if group.any(other => other != patch and is_among(other, patches)) {
+          found.push(Revert { patch, upload: notes.upload, position })
+        }
+      }
+    }
+  }
+
+  found + renamed(found, uploads)
+}
+
+// Returns a revert that has a pattern, and is read together with one of these patches.
+pub fn reverting_by_pattern(patches: [Text], uploads: [Notes]) -> Revert? {
+  if patches.is_empty() { return none }
+  for position, notes in uploads {
+    for item in notes.items {
+      if item.reversals.any(
+        it => it.has_pattern and it.patches.any(name => is_among(name, patches))
+      ) {
+        return Revert { patch: none, upload: notes.upload, position }
+      }
+    }
+  }
+
+  none
+}
+
+fn is_among(patch: Str, names: [Text]) -> Bool {
+  names.any(name => wording.may_be_one_patch(patch, name))
+}
+
 // Returns these reverts under each name that the log goes on to give their patches.
 pub fn renamed(reverts: [Revert], uploads: [Notes]) -> List<Revert> {
   // No rename is missed, whether it's of a first name or of one that was found here.
