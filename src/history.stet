@@ -1,14 +1,14 @@
 // Picks out the events in a package's history that bear on one advisory in one copy of the code.
 import ./changelog { Entry, Upload }
 import ./inventory { Component, Match }
-import ./wording { Action, Item, Renaming, Reversal, Statement }
+import ./wording { Action, Group, Item, Renaming, Reversal, Statement }
 
 // The items of one upload that name an advisory, or remove or rename a patch.
 pub data UploadNotes {
   upload: Upload,
   items: List<Item>,
-  reverted_together: List<List<Text>>,  // those of all its items, which are seldom any
-  renamings: List<Renaming>,            // likewise
+  reverted_together: List<Group>,  // those of all its items, which are seldom any
+  renamings: List<Renaming>,       // likewise
 }
 
 // They're shared, since a history is copied for each fix that the group has decided on.

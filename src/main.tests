@@ -877,9 +877,10 @@ test "a published patch that reverts one of its own overrules it, whichever uplo
   })
 }
 
-test "that patch may be renamed, in another folder, or known only by a pattern" {
+test "either patch may be renamed or in another folder, and the revert may have a pattern" {
   (earlier, later) = each(
     (undo_off.replace("on.", "old."), "* Rename old.patch to on.patch."),
+    (undo_off.replace("off.", "old."), "* Rename mid.patch to off.patch, old.patch to mid.patch."),
     (undo_off.replace("on.", "any/on.").replace("off.", "any/off."), rebuild),
     (undo_off.replace("on.", "o[nm]."), rebuild),
     (undo_off, "* Fix CVE-2026-2 with on.patch."),
@@ -890,6 +891,26 @@ test "that patch may be renamed, in another folder, or known only by a pattern" 
 
     publish([("1.0-2", earlier), ("1.0-3", later)], "off.patch")
     expect status_with([decided("not affected", with_off)]) == "not affected"
+  })
+}
+
+test "a patch that its own plainly reverts doesn't overrule it" {
+  (item, status) = each(
+    ("Add off.patch, reverting on.patch.", "not affected"),
+    ("Add off.patch, which reverts `d/p/on.patch`.", "not affected"),
+    ("Revert on.patch with off.patch.", "not affected"),
+    ("Revert off.patch with on.patch.", "open"),
+    ("Add the revert on.patch for off.patch.", "open"),
+    ("off.patch needs reverting (on.patch).", "open"),
+    ("off.patch is reverted by on.patch.", "open"),
+    (
+      "Update:\n  - Add on.patch, reverting off.patch.\n  - Add b.patch, reverting on.patch.",
+      "open",
+    ),
+  )
+  with_servers(() => {
+    publish([("1.0-2", "* {item}")], "off.patch on.patch")
+    expect status_with([decided("not affected", with_off)]) == status
   })
 }
 

@@ -166,6 +166,7 @@ pub spec fn is_in_force(decided: Decision, it: Subject, today: time.Date) -> Boo
 // Returns a revert of one of the decision's patches, by a published patch that it doesn't list.
 fn revert_against(decided: Decision, uploads: [Notes], published: [Patch]) -> Revert? {
   listed = decided.patch_names()
+  if listed.is_empty() { return none }
   for revert in undoing.reverting(listed, uploads) {
     name = revert.patch else continue
     if published.any(it => wording.may_be_one_patch(name, it.name) and not listed.has(it.name)) {

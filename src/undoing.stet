@@ -3,13 +3,13 @@
 // may be a revert's patch under a new name.
 import ./history { Event, Notes }
 import ./trail { Revert }
-import ./wording { Action, Renaming, Reversal }
+import ./wording { Action, Group, Renaming, Reversal }
 
 // No revert is read together with two patches, of which one has been a part of the fix.
 pub spec fn is_left_alone(uploads: [Notes], events: [Event]) -> Bool {
   every notes in uploads {
-    every patches in notes.reverted_together {
-      every patch in patches { not trail.is_added(events, patch) }
+    every group in notes.reverted_together {
+      every patch in group.patches { not trail.is_added(events, patch) }
     }
   }
 }
@@ -41,9 +41,9 @@ pub fn reverts_of(uploads: [Notes], events: [Event]) -> List<Revert> {
       reverts.retain(it => not (it.patch is some(patch) and is_in_a_fix(patch, notes)))
     }
 
-    for patches in notes.reverted_together {
-      if not patches.any(patch => was_added_by(position, patch, events)) { continue }
-      found = patches
+    for group in notes.reverted_together {
+      if not group.patches.any(patch => was_added_by(position, patch, events)) { continue }
+      found = group.patches
         .filter(patch => not was_added_by(position, patch, events))
         .map(patch => Revert { patch, upload: notes.upload, position })
       reverts.append(found + renamed_by(notes, position, found))
@@ -96,11 +96,12 @@ pub fn names_part_of_fix(reversal: Reversal, position: Size, events: [Event]) ->
 // they've had since.
 pub fn reverting(patches: [Text], uploads: [Notes]) -> List<Revert> {
   var found = List<Revert>()
-  if patches.is_empty() { return found }
+  if uploads.all(notes => notes.reverted_together.is_empty()) { return found }
+  names = with_earlier_names(patches, uploads)
   for position, notes in uploads {
     for group in notes.reverted_together {
-      for patch in group {
-        if group.any(other => other != patch and is_among(other, patches)) {
+      for patch in group.patches {
+        if undoes_any(patch, group, names) {
           found.push(Revert { patch, upload: notes.upload, position })
         }
       }
@@ -110,13 +111,30 @@ pub fn reverting(patches: [Text], uploads: [Notes]) -> List<Revert> {
   found + renamed(found, uploads)
 }
 
+fn undoes_any(patch: Text, group: Group, names: [Text]) -> Bool {
+  group.patches.any(other => other != patch and is_among(other, names))
+    and not group.undone.has(patch)
+}
+
+fn with_earlier_names(patches: [Text], uploads: [Notes]) -> List<Text> {
+  var names = copy patches
+  for notes in reverse uploads {
+    while notes.renamings.first_where(it => is_among(it.to, names) and not names.has(it.from))
+        is some(renaming) {
+      names.push(renaming.from)
+    }
+  }
+
+  names
+}
+
 // Returns a revert that has a pattern, and is read together with one of these patches.
 pub fn reverting_by_pattern(patches: [Text], uploads: [Notes]) -> Revert? {
-  if patches.is_empty() { return none }
+  names = with_earlier_names(patches, uploads)
   for position, notes in uploads {
     for item in notes.items {
       if item.reversals.any(
-        it => it.has_pattern and it.patches.any(name => is_among(name, patches))
+        it => it.has_pattern and it.patches.any(name => is_among(name, names))
       ) {
         return Revert { patch: none, upload: notes.upload, position }
       }

@@ -23,6 +23,10 @@ pub data Reversal {
   stated_nearby: List<Text>,  // advisories that any bullet read with it reverts in those words
 }
 
+// Patches that are read together with a revert. Any of them may undo another, though the wording
+// shows that those in `undone` are the ones reverted.
+pub data Group { patches: List<Text>, undone: List<Text> }
+
 pub data Renaming { from: Text, to: Text }
 
 pub data Item {
@@ -30,7 +34,7 @@ pub data Item {
   patches: List<Text>,  // none if it has a pattern, since then they aren't all known
   removed: List<Text>,  // the patches that it drops or reverts
   reversals: List<Reversal>,
-  reverted_together: List<List<Text>>,  // groups of patches, of which any may undo another
+  reverted_together: List<Group>,
   renamings: List<Renaming>,
   mentions: List<Text>,  // advisories that it names outside its statement
 }
@@ -215,16 +219,32 @@ fn advisories_in_name(patch: Str, known: Set<Text>) -> List<Text> {
 }
 
 // Returns the patches that each bullet is read with, where there are several and a revert.
-fn reverted_groups(bullets: [Bullet], known: Set<Text>) -> List<List<Text>> {
+fn reverted_groups(bullets: [Bullet], known: Set<Text>) -> List<Group> {
   named = bullets.map(bullet => named_in(bullet.text, known))
-  var groups = List<List<Text>>()
+  var groups = List<Group>()
   for at in 0..bullets.size {
     together = changelog.above(at, bullets) + [at]
     patches = together.flat_map(it => named[it].patches)
-    if patches.size > 1 and together.any(it => named[it].is_revert) { groups.push(patches) }
+    if patches.size > 1 and together.any(it => named[it].is_revert) {
+      groups.push(Group { patches, undone: together.flat_map(it => undone_in(bullets[it].text)) })
+    }
   }
 
   groups
+}
+
+// Only a patch that comes straight after the verb counts, since the one in "Add the revert
+// undo.patch" or in "which needs reverting (undo.patch)" does the undoing.
+fn undone_in(bullet: Str) -> List<Text> {
+  words = without_mark(bullet).words().list()
+  var undone = List<Text>()
+  for at in 1..words.size {
+    verb = words[at - 1].lower_ascii()
+    is_verb = verb == "reverting" or verb == "reverts" or (at == 1 and verb == "revert")
+    if is_verb and not words[at].starts_with("(") { undone.append(patches_in(words[at])) }
+  }
+
+  undone
 }
 
 fn named_in(text: Str, known: Set<Text>) -> Named {

@@ -117,7 +117,7 @@ pub proof fn plain_fix_is_recognized(
 
   require every notes in uploads {
     every group in notes.reverted_together {
-      every name in group { not fix.patches.has(name) }
+      every name in group.patches { not fix.patches.has(name) }
     }
   }
 
