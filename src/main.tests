@@ -641,6 +641,51 @@ test "but the fix has to be whole, and published" {
   })
 }
 
+const undo_a = "* Add undo.patch, reverting a.patch."
+
+test "it's overruled by a published patch that reverts one of its own, even an earlier one" {
+  fixed = decided("fixed", with_a)
+  with_servers(() => {
+    publish([("1.0-1", undo_a), ("1.0-2", each(rebuild, vague))], "a.patch undo.patch")
+    expect status_with([fixed]) == "open"
+    expect line_with([fixed])
+      == "open, since undo.patch from foo 1.0-1 (2026-05-01) reverts the fix. So the decision is overruled. {by_ann("fixed")}"
+    expect status_with([decided("fixed", `"patches": ["a.patch", "undo.patch"]`)]) == "fixed"
+
+    publish([("1.0-1", undo_a), ("1.0-2", rebuild)], "a.patch")
+    expect status_with([fixed]) == "fixed"
+
+    publish([("1.0-2", undo_a)], "a.patch undo.patch")
+    expect status_with([fixed]) == "open"
+
+    publish([("trunk-2", undo_a)], "a.patch undo.patch")
+    expect status_with([fixed.replace("1.0", "trunk")]) == "unknown"
+
+    publish([("1.0-2", undo_a.replace("undo", "und*"))], "a.patch undo.patch")
+    expect status_with([fixed]) == "fixed"
+  })
+}
+
+test "that leaves a copy closed if its version or the log alone closes it" {
+  fixed = decided("fixed", with_a)
+  later = each(
+    ("2.0-1", new_version),
+    ("1.0-3", "* Fix CVE-2026-1 with a.patch and undo.patch."),
+    ("1.0-3", "* Drop a.patch.\n* Fix CVE-2026-1 with b.patch."),
+  )
+  with_servers(() => {
+    publish([("1.0-2", undo_a), later], "a.patch b.patch undo.patch")
+    expect line_with([fixed]) == "{line_with([])}. The decision isn't needed. {by_ann("fixed")}"
+
+    // But it doesn't bring back the fix that the decision replaced.
+    publish(
+      [("1.0-1", undo_a), ("1.0-2", "* Fix CVE-2026-1 with b.patch.")],
+      "a.patch b.patch undo.patch",
+    )
+    expect status_with([]) == "fixed" and status_with([fixed]) == "open"
+  })
+}
+
 fn publish_renamed_patch() {
   publish([("1.0-2", fix_with_a), ("1.0-3", "* Rename a.patch to b.patch.")], "b.patch")
 }

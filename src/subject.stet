@@ -2,12 +2,13 @@
 import time
 import ./advisory { Advisory }
 import ./decision { Decision }
-import ./history { Logs, Notes, UploadNotes }
+import ./history { History, Logs, Notes, UploadNotes }
 import ./inventory { Match, Package, Patch }
 import ./lapse { Lapse }
-import ./trail { Revert }
+import ./trail { Applied, Revert }
 import ./undoing
 import ./verdict { Verdict }
+import ./version
 import ./wording { Action, Item, Statement }
 
 // One advisory in one copy of the code. `found` is one of the advisory's `copies`, and `names` are
@@ -112,10 +113,31 @@ pub fn Subject.judge(self, decided: Decision?) -> Verdict {
       and @logs.history is :readable(uploads)
       and examined_in(uploads, it) is some(at) {
     past = with_fix(uploads, at, @names, it.patch_names())
-    return verdict.judge(@found, @copies, @names, :readable(past), @package.patches)
+    outcome = @judge_by(:readable(past))
+    if outcome is :fixed(applied)
+        and revert_against(it, uploads, @package.patches) is some(revert) {
+      return @overrule(applied, revert)
+    }
+
+    return outcome
   }
 
-  verdict.judge(@found, @copies, @names, @logs.history, @package.patches)
+  @judge_by(@logs.history)
+}
+
+fn Subject.judge_by(self, past: History) -> Verdict {
+  verdict.judge(@found, @copies, @names, past, @package.patches)
+}
+
+// A decision that's overruled closes nothing, so its fix stands only if the log has all of it too.
+fn Subject.overrule(self, fix: [Applied], revert: Revert) -> Verdict {
+  logged = @judge_by(@logs.history)
+  if logged is :fixed(stated) and fix.all(part => stated.any(it => it.patch == part.patch)) {
+    return logged
+  }
+
+  has_version = version.read(@found.component.upstream else "") is not none
+  if has_version { :open(:reverted(revert)) } else { :unknown(:unreadable_version) }
 }
 
 // Returns the history as if an upload straight after this one had dropped the fix, and said "Fix"
@@ -196,7 +218,9 @@ pub fn Subject.weigh(self, decided: Decision, outcome: Verdict, today: time.Date
 
   :readable(uploads) = @logs.history else return :overruled
   if outcome is :unknown(:missing_entries(_)) { return :overruled }
-  if decided.verdict is :fixed { return weigh_fix(decided.patch_names(), outcome) }
+  if decided.verdict is :fixed {
+    return weigh_fix(decided, outcome, uploads, @package.patches)
+  }
 
   examined = examined_in(uploads, decided) else panic("the decision fits this copy")
   if lapse.of(decided, self, uploads, examined, today) is some(why) { return :lapsed(why) }
@@ -213,9 +237,16 @@ pub fn Subject.weigh(self, decided: Decision, outcome: Verdict, today: time.Date
   :holds
 }
 
-fn weigh_fix(patches: [Text], outcome: Verdict) -> Standing {
+fn weigh_fix(
+  decided: Decision,
+  outcome: Verdict,
+  uploads: [Notes],
+  published: [Patch],
+) -> Standing {
   match outcome {
-    :fixed(applied) if patches.all(name => applied.any(it => it.patch == name)) => :holds
+    :fixed(applied)
+      if decided.patch_names().all(name => applied.any(it => it.patch == name))
+        and revert_against(decided, uploads, published) is none => :holds
     :fixed(_) | :outside_ranges => :not_needed
     :open(_) | :unknown(_) => :overruled
   }

@@ -130,9 +130,37 @@ fn check_as_if_logged(
   stated = "Drop the fix for {place.words}. | Fix {place.words}: {names_of(patches).join(", ")}"
   findings = findings_after(earlier + later, published, [decided], upstream)
   logged = findings_after(earlier + [stated] + later, published, [], upstream)
-  expect gist(findings[Int(place)].verdict) == gist(logged[Int(place)].verdict)
-  expect findings[1 - Int(place)]
-    == findings_after(earlier + later, published, [], upstream)[1 - Int(place)]
+  plain = findings_after(earlier + later, published, [], upstream)
+  own = Int(place)
+  var expected = gist(logged[own].verdict)
+  if logged[own].verdict is :fixed(fix)
+      and undoer(before + after, patches, published) is some(file) {
+    expected = if has_all(plain[own].verdict, fix) {
+      gist(plain[own].verdict)
+    } else {
+      "undone by {file.name}.patch"
+    }
+  }
+
+  expect gist(findings[own].verdict) == expected
+  expect findings[1 - own] == plain[1 - own]
+}
+
+// Returns a published patch that a decision doesn't list, and that reverts one which it does.
+fn undoer(log: [Said], listed: [File], published: [File]) -> File? {
+  at = try log.find(:undo_a)
+  is_renamed = log[at..].has(:rename)
+  for file in [File.undo, :b] {
+    undoes_a = file is :undo or is_renamed
+    if undoes_a and listed.has(:a) and published.has(file) and not listed.has(file) { return file }
+  }
+
+  none
+}
+
+fn has_all(outcome: Verdict, fix: [Applied]) -> Bool {
+  outcome is :fixed(applied)
+    and Set.of(applied.map(it => it.patch)).has_all(Set.of(fix.map(it => it.patch)))
 }
 
 test "\"fixed\" is like an upload that drops the fix and states it again, in just its own copy" (
