@@ -203,11 +203,11 @@ fn names_revert(patch: Str) -> Bool {
 }
 
 // An id is whole if there's no letter or digit on either side of it.
-fn advisories_in_name(patch: Str, known: Set<Text>) -> List<Text> {
+pub fn advisories_in_name(patch: Str, known: Set<Text>) -> List<Text> {
   name = patch.lower_ascii()
   var advisories = List<Text>(), starts: List<Size> = [0]
-  for end, byte in name.bytes {
-    if byte.is_letter() or byte.is_digit() { continue }
+  for end in 0..=name.size {
+    if name.get(end) is some(byte) and (byte.is_letter() or byte.is_digit()) { continue }
     for start in starts {
       if name.slice(start, end) is some(id) and known.has(id) { advisories.push_unique(id) }
     }
