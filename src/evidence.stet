@@ -112,6 +112,7 @@ fn verdict_text(finding: Finding) -> Text {
 
       "fixed and still published: {parts.join(", ")}"
     }
+    :fixed_by_name(patches) => "fixed by name: {patches.join(", ")}"
     :open(lack) => "open, since {lack_text(lack, upstream, ranges)}"
     :unknown(doubt) => "unknown, since {doubt_text(doubt, upstream)}"
   }

@@ -2,8 +2,10 @@
 import time
 import ./advisory { Range }
 import ./changelog
-import ./history
-import ./inventory { Bundle, Component, Match, Patch }
+import ./history { Logs }
+import ./inventory { Bundle, Component, Inventory, Match, Package, Patch, Renames }
+import ./naming
+import ./report { Shipped }
 import ./verdict { Verdict }
 import ./version
 
@@ -54,10 +56,23 @@ pub fn verdict_after(
   verdict.judge(found, copies_with(component), ["cve-1", "ghsa-1"], :readable(notes), published)
 }
 
+// Returns a release of these packages, which have these histories in turn.
+pub fn shipped_with(packages: [Package], logs: [Logs]) -> Shipped {
+  var histories = Map<Size, Logs>()
+  for position, it in logs { histories[position] = it }
+  ids: List<Text> = ["cve-1", "cve-2", "ghsa-1"]
+  Shipped {
+    inventory: Inventory(packages, Renames([])),
+    histories,
+    index: naming.Index(packages, Set.of(ids)),
+  }
+}
+
 pub fn status_of(outcome: Verdict) -> Text {
   match outcome {
     :outside_ranges => "not affected"
     :fixed(_) => "fixed"
+    :fixed_by_name(_) => "fixed by name"
     :open(_) => "open"
     :unknown(_) => "unknown"
   }

@@ -1067,3 +1067,125 @@ test "no decision changes what a missing or trimmed log leaves unknown" {
     expect line_with([decision]).starts_with("{line_with([])}. So the decision is overruled. On ")
   })
 }
+
+// ## Fixes by name
+
+const security_update = "* Security update."
+const named = "CVE-2026-1.patch"
+
+const by_name_report = """
+  r: 0 open, 0 unknown, 1 fixed, 0 not affected, 0 withdrawn
+
+    fixed
+      CVE-2026-1
+        foo 1.0-2: fixed by name: CVE-2026-1.patch
+
+  """
+
+test "a published patch that's named for the advisory fixes it, with no option" {
+  with_servers(() => {
+    publish([("1.0-2", each(security_update, vague))], named)
+    expect run_command("--today 2027-01-08")
+      == CommandResult { exit_code: 0, stdout: by_name_report }
+  })
+}
+
+test "the name has to have the whole id or an alias, anywhere and in any case" {
+  patch = each(
+    "0007-cve-2026-1.diff",
+    "any/local-CVE-2026-1-nscd.diff",
+    "CVE-2026-1/size.patch",
+    "DSA-77.patch",
+  )
+  with_servers(() => {
+    publish([("1.0-2", security_update)], patch)
+    amend("2026-01-01", "\"aliases\": [\"DSA-77\"], {foo_before_2}")
+    expect line_with([]) == "fixed by name: {patch}"
+
+    publish([("1.0-2", security_update)], "CVE-2026-12.patch xCVE-2026-1.patch")
+    expect status_with([]) == "open"
+  })
+}
+
+test "the line has each named patch, in the server's order" {
+  with_servers(() => {
+    publish([("1.0-2", security_update)], "CVE-2026-1-2.patch docs.patch CVE-2026-1-1.patch")
+    expect line_with([]) == "fixed by name: CVE-2026-1-2.patch, CVE-2026-1-1.patch"
+  })
+}
+
+test "one patch may be named for several advisories, and fixes no others" {
+  both = "CVE-2026-1_CVE-2026-2.patch"
+  with_servers(() => {
+    expect reasons([("1.0-2", security_update)], both)
+      == ("fixed by name: {both}", "fixed by name: {both}")
+    expect reasons([("1.0-2", security_update)], named).1.starts_with("open, ")
+  })
+}
+
+test "a copy that's closed on other grounds keeps its line" {
+  stated = "fixed and still published: a.patch from foo 1.0-2 (2026-05-01)"
+  with_servers(() => {
+    publish([("2.0-1", new_version)], "{named} a.patch")
+    expect line_with([]) == cleared.replace("2.1", "2.0")
+
+    publish([("1.0-2", fix_with_a)], "{named} a.patch")
+    expect line_with([]) == stated
+
+    publish([("1.0-2", security_update)], "{named} a.patch")
+    expect line_with([decided("fixed", with_a)]) == "{stated}. {by_ann("fixed")}"
+  })
+}
+
+test "a name doesn't stand in for a stated or decided fix that's gone" {
+  with_servers(() => {
+    publish([("1.0-2", fix_with_a)], named)
+    expect status_with([]) == "open"
+
+    publish([("1.0-2", security_update)], named)
+    expect status_with([decided("fixed", with_a)]) == "open"
+  })
+}
+
+test "the other decisions aren't needed once it's fixed by name" {
+  verdict = each("deferred", "not affected")
+  with_servers(() => {
+    publish([("1.0-2", security_update)], named)
+    expect status_with([decided(verdict)]) == "fixed"
+    expect line_with([decided(verdict)])
+      == "fixed by name: {named}. The decision isn't needed. {by_ann(verdict)}"
+  })
+}
+
+test "no name changes what a missing or trimmed log leaves unknown" {
+  trimmed = "{log_of("foo", "1.0", ["Rebuild.", "Rebuild."])}# Older entries have been removed"
+  with_servers(() => {
+    publish([("1.0-2", security_update)], named)
+    Peers.serve("changelogs/foo/1.0-2", each(trimmed, "<html>"))
+    expect status_with([]) == "unknown"
+  })
+}
+
+test "the named patches have to carry the advisory's commits" {
+  release = `
+    {"packages": [{"name": "foo", "version": "1.0-2", "patches": [
+      {"name": "CVE-2026-1-1.patch", "commits": ["1111111"]},
+      {"name": "CVE-2026-1-2.patch", "commits": ["2222222"]},
+      {"name": "other.patch", "commits": ["3333333"]}
+    ]}]}
+    `
+  (commits, status) = each((`"1111111", "2222222aaa"`, "fixed"), (`"1111111", "3333333"`, "open"))
+  with_servers(() => {
+    publish([("1.0-2", security_update)])
+    Peers.serve("releases/r", release)
+    amend("2026-01-02", foo_before_2.replace(`"fixed"`, "\"commits\": [{commits}], \"fixed\""))
+    expect status_with([]) == status
+  })
+}
+
+test "a patch whose name says that it's a revert fixes nothing, and lets no other" {
+  with_servers(() => {
+    publish([("1.0-2", security_update)], "revert-{named} {each("", named)}")
+    expect status_with([]) == "open"
+  })
+}

@@ -1,6 +1,6 @@
 // Finds the published patches that are named for an advisory.
 import unicode
-import ./inventory { Package }
+import ./inventory { Package, Patch }
 import ./wording
 
 // A package may have thousands of patches and of advisories, so each name is read just once. A key
@@ -23,7 +23,7 @@ pub fn Index.new(packages: [Package], known: Set<Text>) -> Index {
 
 // Returns the patches of the package at this position that have one of an advisory's names, in the
 // server's order.
-pub fn Index.patches_for(self, position: Size, package: Package, names: [Text]) -> List<Text> {
+pub fn Index.patches_for(self, position: Size, package: Package, names: [Text]) -> List<Patch> {
   var found = List<Size>()
   for id in names {
     if @by_id.get((position, id)) is some(positions) { found.extend(positions) }
@@ -33,7 +33,7 @@ pub fn Index.patches_for(self, position: Size, package: Package, names: [Text]) 
   found.dedup()
 
   // The index knows only ASCII's letters and digits, so it may have more.
-  found.map(at => "{package.patches[at].name}").filter(patch => is_named_for(patch, names))
+  found.map(at => package.patches[at]).filter(patch => is_named_for(patch.name, names))
 }
 
 // `names` are an advisory's, in lower case.

@@ -1,4 +1,4 @@
-import ./inventory { Name, Patch }
+import ./inventory { Name }
 
 const names: List<Text> = ["cve-1", "dsa-77"]
 
@@ -14,7 +14,9 @@ fn package_with(patches: [Text]) -> Package {
 // The package comes after one whose patches mustn't be taken for its own.
 fn found_among(patches: [Text]) -> List<Text> {
   packages = [package_with(["CVE-1-other.patch"]), package_with(patches)]
-  Index(packages, Set.of(names + ["cve-12"])).patches_for(1, packages[1], names)
+  Index(packages, Set.of(names + ["cve-12"]))
+    .patches_for(1, packages[1], names)
+    .map(it => "{it.name}")
 }
 
 fn is_found(patch: Text) -> Bool { not found_among([patch]).is_empty() }

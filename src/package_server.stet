@@ -6,6 +6,7 @@ import ./advisory { Advisories }
 import ./changelog { Entry }
 import ./history { Logs }
 import ./inventory { Inventory, LogName, Name, Package, Rename, Renames }
+import ./naming
 import ./report { Contents, Shipped }
 import ./service { Service, Unreadable }
 import ./wording
@@ -94,7 +95,8 @@ pub fn contents(
   })
 
   prove every at, position in wanted { histories[at].0 == position }
-  :listed(Shipped { inventory, histories: Map.of_pairs(histories) })
+  index = naming.Index(inventory.packages, known)
+  :listed(Shipped { inventory, histories: Map.of_pairs(histories), index })
 }
 
 spec fn are_as_listed(packages: [Package], listed: [Package]) -> Bool {

@@ -4,6 +4,7 @@ import ./advisory { Advisories, Advisory, Details }
 import ./decision { Decision, Decisions }
 import ./history { Logs }
 import ./inventory { Inventory, Match }
+import ./naming
 import ./subject { Standing, Subject, is_in_force }
 import ./unused { Unused }
 import ./verdict { Verdict }
@@ -18,7 +19,7 @@ pub table Status | is_closed: Bool | label: Str {
 }
 
 // `histories` has each package that `packages_to_read` returns.
-pub data Shipped { inventory: Inventory, histories: Map<Size, Logs> }
+pub data Shipped { inventory: Inventory, histories: Map<Size, Logs>, index: naming.Index }
 
 pub type Contents = listed(Shipped) | unreadable(problem: Text)
 
@@ -141,7 +142,15 @@ fn findings_for(
     package = shipped.inventory.packages[found.component.package]
     shipped.histories.get(found.component.package) is some(logs)
       and result[at] == finding_for(
-        Subject { advisory, names: advisory.names(), found, copies, package, logs },
+        Subject {
+          advisory,
+          names: advisory.names(),
+          found,
+          copies,
+          package,
+          logs,
+          index: shipped.index,
+        },
         decisions,
       )
   }
@@ -152,7 +161,10 @@ fn findings_for(
     package = shipped.inventory.packages[found.component.package]
     logs = shipped.histories.get(found.component.package)
       else panic("the history of every package that an advisory names has been asked for")
-    finding_for(Subject { advisory, names, found, copies: matches, package, logs }, decisions)
+    finding_for(
+      Subject { advisory, names, found, copies: matches, package, logs, index: shipped.index },
+      decisions,
+    )
   })
 }
 
@@ -189,7 +201,7 @@ fn finding_for(subject: Subject, decisions: Decisions?) -> Finding {
         == if decided.decision.verdict is :deferred { :deferred } else { :not_affected }
   }
 
-  claim (result.status() is :fixed) == (result.verdict is :fixed(_))
+  claim (result.status() is :fixed) == (result.verdict is :fixed(_) | :fixed_by_name(_))
 
   // No decision hides a safe version, and one that holds isn't passed over.
   claim if result.verdict is :outside_ranges { result.status() is :not_affected }
@@ -230,7 +242,7 @@ pub fn Finding.status(self) -> Status {
 
   match @verdict {
     :outside_ranges => :not_affected
-    :fixed(_) => :fixed
+    :fixed(_) | :fixed_by_name(_) => :fixed
     :open(_) => :open
     :unknown(_) => :unknown
   }

@@ -1,6 +1,6 @@
 import ./advisory { Change, Range, State }
 import ./changelog
-import ./helpers { date, log_of, notes_from, version_of }
+import ./helpers { date, log_of, notes_from, shipped_with, version_of }
 import ./inventory { Bundle, Package, Patch, Renames }
 
 fn about(project: Str) -> State {
@@ -37,10 +37,7 @@ fn statuses(contents: Contents) -> Text {
 fn log(item: Str) -> Logs { Logs { history: :readable(notes_from([item])) } }
 
 fn with_logs(standalone: Logs, viewer: Logs) -> Contents {
-  var histories = Map<Size, Logs>()
-  histories[0] = standalone
-  histories[1] = viewer
-  :listed(Shipped { inventory: release(), histories })
+  :listed(shipped_with(release().packages, [standalone, viewer]))
 }
 
 test "only the packages that an advisory names are read" {
@@ -149,10 +146,8 @@ fn check_against_tree(published: [Work], unpublished: [Work]) {
   }
 
   entries = changelog.history_of("zlib", number, log_of("zlib", "1.2", uploads.map(it => it[..])))
-  var histories = Map<Size, Logs>()
   notes = history.notes_of(entries, Set.of(advisories().by_id.keys()))
-  histories[0] = Logs { history: :readable(notes) }
-  shipped = Shipped { inventory: Inventory([package], Renames([])), histories }
+  shipped = shipped_with([package], [Logs { history: :readable(notes) }])
 
   basis = assess("lts", advisories(), :listed(shipped)).items[0].basis
   :findings([own, bundle]) = basis else panic("there are two copies")
@@ -193,14 +188,8 @@ fn bundle_verdict(uploads: [Str], upstream: Str = "1.2") -> Verdict {
     bundles: [Bundle { project: "zlib", version: upstream, path: "deps/z" }],
   }
 
-  var histories = Map<Size, Logs>()
-  histories[0] = log("Tidy up")
-  histories[1] = Logs { history: :readable(notes_from(uploads)) }
-  shipped = Shipped {
-    inventory: Inventory([release().packages[0], viewer], Renames([])),
-    histories,
-  }
-
+  logs = [log("Tidy up"), Logs { history: :readable(notes_from(uploads)) }]
+  shipped = shipped_with([release().packages[0], viewer], logs)
   :findings([_, bundle]) =
     assess("lts", advisories(), :listed(shipped)).items[0].basis else panic("there are two copies")
   bundle.verdict

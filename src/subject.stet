@@ -1,10 +1,12 @@
 // Weighs the group's decisions against what's known of one copy.
 import time
 import ./advisory { Advisory }
+import ./by_name
 import ./decision { Decision }
 import ./history { History, Logs, Notes, UploadNotes }
 import ./inventory { Match, Package, Patch }
 import ./lapse { Lapse }
+import ./naming
 import ./trail { Applied, Revert }
 import ./undoing
 import ./verdict { Verdict }
@@ -20,6 +22,7 @@ pub data Subject {
   copies: [Match],
   package: read Package,
   logs: read Logs,
+  index: read naming.Index,
 }
 
 pub type Standing =
@@ -122,7 +125,14 @@ pub fn Subject.judge(self, decided: Decision?) -> Verdict {
     return outcome
   }
 
-  @judge_by(@logs.history)
+  logged = @judge_by(@logs.history)
+  if logged is :open(_) | :unknown(_)
+      and @logs.history is :readable(uploads)
+      and by_name.fix_of(self, uploads) is some(patches) {
+    return :fixed_by_name(patches)
+  }
+
+  logged
 }
 
 fn Subject.judge_by(self, past: History) -> Verdict {
@@ -224,7 +234,7 @@ pub fn Subject.weigh(self, decided: Decision, outcome: Verdict, today: time.Date
 
   examined = examined_in(uploads, decided) else panic("the decision fits this copy")
   if lapse.of(decided, self, uploads, examined, today) is some(why) { return :lapsed(why) }
-  if outcome is :fixed(_) | :outside_ranges { return :not_needed }
+  if outcome is :fixed(_) | :fixed_by_name(_) | :outside_ranges { return :not_needed }
   if decided.verdict is :deferred { return :holds }
   if verdict.published_revert(@found, @copies, @names, uploads, @package.patches) is some(revert) {
     return :undone(revert)
@@ -247,7 +257,7 @@ fn weigh_fix(
     :fixed(applied)
       if decided.patch_names().all(name => applied.any(it => it.patch == name))
         and revert_against(decided, uploads, published) is none => :holds
-    :fixed(_) | :outside_ranges => :not_needed
+    :fixed(_) | :fixed_by_name(_) | :outside_ranges => :not_needed
     :open(_) | :unknown(_) => :overruled
   }
 }

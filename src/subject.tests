@@ -4,8 +4,8 @@ import ./advisory { Advisories, Change, Details, Range }
 import ./changelog
 import ./decision { BundleName, Decisions, Ruling }
 import ./helpers { date, log_of, version_of }
-import ./inventory { Bundle, Inventory, Renames }
-import ./report { Basis, Finding, Shipped, Status }
+import ./inventory { Bundle }
+import ./report { Basis, Finding, Status }
 
 // "_" stands for the advisory, and the copy that an item is about.
 table Said        | text: Str {
@@ -84,10 +84,9 @@ fn logs_of(package: Package, uploads: [Text]) -> Logs {
 fn findings_in(package: Package, logs: Logs, decisions: [Decision]) -> List<Finding> {
   range = Range { project: "zlib", introduced: none, end: :fixed_in(version_of("1.3")) }
   details = Details { summary: "", aliases: ["GHSA-1"], ranges: [range] }
-  var advisories = Advisories(), histories = Map<Size, Logs>()
+  var advisories = Advisories()
   advisories.apply(Change { id: "CVE-1", date: date("2026-01-01"), state: :active(details) })
-  histories[0] = logs
-  shipped = Shipped { inventory: Inventory([package], Renames([])), histories }
+  shipped = helpers.shipped_with([package], [logs])
   decided = Decisions(decisions, "lts", date("2027-01-08"))
   :findings(findings) = report.assess("lts", advisories, :listed(shipped), decided).items[0].basis
     else panic("it's active")

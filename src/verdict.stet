@@ -11,7 +11,12 @@ import ./undoing
 import ./version
 import ./wording { Action, Item }
 
-pub type Verdict = outside_ranges | fixed(List<Applied>) | open(Lack) | unknown(Doubt)
+pub type Verdict =
+  | outside_ranges
+  | fixed(List<Applied>)
+  | fixed_by_name(patches: List<Text>)
+  | open(Lack)
+  | unknown(Doubt)
 
 pub type Lack =
   | no_fix
@@ -482,6 +487,16 @@ fn is_unlisted(renamed: Revert, followed: Trail, events: [Event], published: [Pa
       and not (followed.has_patch(patch.name)
         and undoing.is_added_since(renamed.position, patch.name, events))
   })
+}
+
+// Returns whether these patches carry all of the commits that the copy's fix needs.
+pub fn has_every_commit(fix: [Patch], found: Match) -> Bool {
+  upstream = version.read(found.component.upstream else "")
+  holding = found.ranges.filter(range => upstream is some(it) and range.holds(it))
+  ranges = if holding.is_empty() { found.ranges } else { holding }
+  ranges.all(range => range.commits.all(commit => {
+    fix.any(patch => patch.commits.any(it => commit_id.is_same(it, commit)))
+  }))
 }
 
 // Only the fix's own patches count, since another may carry the commit into another copy.

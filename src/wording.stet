@@ -198,7 +198,7 @@ fn reversals_by_name(bullets: [Bullet], known: Set<Text>) -> List<Reversal> {
   reversals
 }
 
-fn names_revert(patch: Str) -> Bool {
+pub fn names_revert(patch: Str) -> Bool {
   patch.lower_ascii().split_in(non_letters).any(word => revert_words.has(word))
 }
 
