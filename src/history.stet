@@ -474,6 +474,21 @@ fn action_of(item: Item, names: [Text], component: Component, copies: [Match]) -
   if item.mentions.any(id => names.has(id)) { :unclear } else { none }
 }
 
+// Returns what an item states of this advisory's fix, with or without patches, unless that's for
+// another copy. One that names no bundle is for a bundled copy if the package has no other kind.
+pub fn may_state(item: Item, names: [Text], component: Component, copies: [Match]) -> Action? {
+  stated = try about(names, item.statement)
+  is_unplaced = stated.bundle is none
+    and not copies.any(
+      it => it.component.package == component.package and it.component.bundle is none
+    )
+  if is_unplaced or scope_of(stated, component, copies) is not :another_copy {
+    stated.action
+  } else {
+    none
+  }
+}
+
 fn scope_of(stated: Statement, component: Component, copies: [Match]) -> Scope {
   scope = scope_by_label(stated, component)
   if scope is not :another_copy or component.bundle is none or stated.action is :fix {

@@ -455,11 +455,11 @@ fn is_published(name: Str, published: [Patch]) -> Bool {
   published.any(patch => patch.name == name)
 }
 
-fn may_be_in_force(revert: Revert, published: [Patch]) -> Bool {
+pub fn may_be_in_force(revert: Revert, published: [Patch]) -> Bool {
   may_be_published(revert.patch else return true, published)
 }
 
-fn may_be_published(name: Str, published: [Patch]) -> Bool {
+pub fn may_be_published(name: Str, published: [Patch]) -> Bool {
   published.any(patch => may_name(name, patch))
 }
 

@@ -1,0 +1,145 @@
+import ./advisory { Advisories, Change, Details, Range }
+import ./helpers { date, notes_from, shipped_with, status_of, version_of }
+import ./history { Logs }
+import ./inventory { Name, Package, Patch }
+import ./report
+import ./verdict { Verdict }
+
+fn zlib(patches: Str, upstream: Str = "1.2") -> Package {
+  Package {
+    name: "zlib",
+    version: "{upstream}-1",
+    project: none,
+    patches: patches.words().map(it => Patch { name: Name.of("{it}") else panic("it's a word") }),
+  }
+}
+
+// Judges each copy against CVE-1, which upstream fixed in zlib 1.3.
+fn verdicts_on(package: Package, uploads: [Str]) -> List<Verdict> {
+  range = Range { project: "zlib", introduced: none, end: :fixed_in(version_of("1.3")) }
+  details = Details { summary: "", aliases: ["GHSA-1"], ranges: [range] }
+  var advisories = Advisories()
+  advisories.apply(Change { id: "CVE-1", date: date("2026-01-01"), state: :active(details) })
+  logs = Logs { history: :readable(notes_from(uploads, package.version.cut('-').0)) }
+  :findings(findings) = report.assess(
+    "lts",
+    advisories,
+    :listed(shipped_with([package], [logs])),
+  ).items[0].basis else panic("it's active")
+  findings.map(it => it.verdict)
+}
+
+// The log has " / " between its uploads. CVE-1.patch is published, with any others.
+fn status_after(log: Str, others: Str) -> Text {
+  status_of(verdicts_on(zlib("CVE-1.patch {others}"), log.split_text(" / ").list())[0])
+}
+
+test status_after {
+  // A statement that names no patch leaves it to the names.
+  "Fix CVE-1.", ""                                        => "fixed by name"
+  "Fix CVE-1 with CVE-1*.patch.", ""                      => "fixed by name"
+  "Fix CVE-1: revert the fast path.", ""                  => "fixed by name"
+  "Drop a.patch. / Revert the fix for CVE-2.", ""         => "fixed by name"
+
+  // A part of the fix may be lacking.
+  "Partly fix CVE-1.", ""                                 => "unknown"
+  "Partly fix CVE-1 with CVE-1.patch.", ""                => "open"
+  "Partly fix CVE-1. / CVE-1: more work.", ""             => "unknown"
+  "Partly fix CVE-1. / Complete the fix for CVE-1.", ""   => "fixed by name"
+  "Drop the fix for CVE-1.", ""                           => "open"
+  "Drop the fix for CVE-1. / Restore the fix for CVE-1.", "" => "fixed by name"
+  "Drop CVE-1-2.patch.", ""                               => "open"
+  "Drop CVE-1-2.patch. / Complete the fix for CVE-1.", "" => "unknown"
+  "CVE-1: overflow (CVE-1.patch, CVE-1-2.patch).", ""     => "unknown"
+  "CVE-1: overflow (CVE-1.patch), and tidy docs.patch.", "" => "fixed by name"
+
+  // It's reverted, or may be.
+  "Revert the fix for CVE-1.", ""                         => "open"
+  "Revert CVE-1.patch.", ""                               => "open"
+  "Revert \"a fast path\" (CVE-1)", ""                    => "unknown"
+  "Revert the fix for CVE-1 with undo.patch. / Fix CVE-1.", "undo.patch" => "open"
+  "Revert the fix for CVE-1 with undo.patch. / Fix CVE-1.", "" => "fixed by name"
+  "Revert the fix for CVE-1 with CVE-1.patch. / Fix CVE-1.", "" => "open"
+  "Revert the fix for CVE-1 with u*.patch. / Fix CVE-1.", "undo.patch" => "unknown"
+  "Add undo.patch, reverting CVE-1.patch. / Fix CVE-1.", "undo.patch" => "unknown"
+  "Add undo.patch, reverting CVE-1.patch. / Fix CVE-1.", "" => "fixed by name"
+  "Add CVE-1-u.patch, reverting CVE-1.patch. / Fix CVE-1.", "CVE-1-u.patch" => "unknown"
+  "Add u.patch, reverting a.patch. / Rename a.patch to CVE-1.patch.", "u.patch" => "open"
+}
+
+test "a name closes a copy whose version can't be read, or whose upstream fix was reverted" {
+  expect verdicts_on(zlib("CVE-1.patch", "trunk"), ["Rebuild."]) is [:fixed_by_name(_)]
+
+  newer = zlib("CVE-1.patch", "1.3")
+  expect verdicts_on(newer, ["Revert the fix for CVE-1."]) is [:open(_)]
+  expect verdicts_on(newer, ["Revert the fix for CVE-1.", "Fix CVE-1."]) is [:fixed_by_name(_)]
+}
+
+// ## A model of the package itself
+//
+// A maintainer works on a fix that has two halves, and never says which patches it has. The model
+// doesn't read the log. It knows what's in the package, and what the log has let on is missing.
+
+table Work     | text: Str {
+  add_silently | "Security update."
+  add_vaguely  | "CVE-1: check the size."
+  add_both     | "Fix CVE-1."
+  add_first    | "Partly fix CVE-1."
+  add_second   | "Complete the fix for CVE-1."
+  drop_first   | "Drop CVE-1-1.patch."
+  drop_second  | "Drop CVE-1-2.patch."
+  drop_both    | "Drop the fix for CVE-1."
+  undo         | "Revert the fix for CVE-1 with undo.patch."
+  undo_first   | "Add undo.patch, reverting CVE-1-1.patch."
+  drop_undo    | "Drop undo.patch."
+}
+
+data Tree { has_first: Bool = false, has_second: Bool = false, has_undo: Bool = false }
+
+fn Tree.after(self, work: Work) -> Tree {
+  match work {
+    :add_silently | :add_vaguely | :add_both => Tree { ..self, has_first: true, has_second: true }
+    :add_first => Tree { ..self, has_first: true, has_second: false }
+    :add_second => if @has_first { Tree { ..self, has_second: true } } else { self }
+    :drop_first => Tree { ..self, has_first: false }
+    :drop_second => Tree { ..self, has_second: false }
+    :drop_both => Tree { ..self, has_first: false, has_second: false }
+    :undo | :undo_first => Tree { ..self, has_undo: true }
+    :drop_undo => Tree { ..self, has_undo: false }
+  }
+}
+
+fn check_against_tree(log: [Work]) {
+  var tree = Tree {}
+  for work in log { tree = tree.after(work) }
+  files = [
+    (tree.has_first, "CVE-1-1.patch"),
+    (tree.has_second, "CVE-1-2.patch"),
+    (tree.has_undo, "undo.patch"),
+  ]
+  published = files.filter(it => it.0).map(it => it.1).join(" ")
+  outcome = verdicts_on(zlib(published), log.map(it => it.text))[0]
+
+  is_whole = tree.has_first and tree.has_second and not tree.has_undo
+  is_plain =
+    log.last() is some(:add_both) or log.all(it => it is :add_silently | :add_vaguely | :add_both)
+  if not is_whole {
+    expect outcome is :open(_) | :unknown(_)
+  } else if is_plain {
+    expect outcome == :fixed_by_name(["CVE-1-1.patch", "CVE-1-2.patch"])
+  }
+}
+
+test "a copy is fixed by name only if the package has its whole fix, and nothing undoes that" (
+  log: List<Work>,
+) {
+  check_against_tree(log)
+}
+
+test "and so it is for every history of three uploads" {
+  for a in Work.all {
+    for b in Work.all {
+      for c in Work.all { check_against_tree([a, b, c]) }
+    }
+  }
+}
