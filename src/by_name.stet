@@ -1,5 +1,6 @@
 // Takes the patches that are named for an advisory as a copy's fix, where nothing says which are.
 import ./history { Event, Notes }
+import ./inventory { Match }
 import ./naming
 import ./subject { Subject }
 import ./undoing
@@ -11,7 +12,7 @@ pub fn fix_of(it: Subject, uploads: [Notes]) -> List<Text>? {
   named = it.index.patches_for(it.found.component.package, it.package, it.names)
   if named.is_empty() or not verdict.has_every_commit(named, it.found) { return none }
   fix = named.map(patch => "{patch.name}")
-  if not is_for_this_copy(it) { return none }
+  if may_be_for_another(it, uploads) { return none }
 
   events = history.events_for(uploads, it.names, it.found.component, it.copies)
   is_stated = events.any(event => undoing.adds_to_fix(event.action))
@@ -22,9 +23,23 @@ pub fn fix_of(it: Subject, uploads: [Notes]) -> List<Text>? {
   }
 }
 
-// A name doesn't say which of a package's copies its patch is for.
-fn is_for_this_copy(it: Subject) -> Bool {
-  it.copies.count(other => other.component.package == it.found.component.package) == 1
+// A name doesn't say which of a package's copies its patch is for, so no other may need it.
+fn may_be_for_another(it: Subject, uploads: [Notes]) -> Bool {
+  neighbors = it.copies.filter(other => other.component.package == it.found.component.package)
+  if neighbors.size > 1 and neighbors.count(other => not is_cleared(other, it)) > 1 { return true }
+  uploads.any(notes => notes.items.any(item => gives_to_another(item, it)))
+}
+
+fn is_cleared(other: Match, it: Subject) -> Bool {
+  verdict.judge(other, it.copies, it.names, it.logs.history, it.package.patches) is :outside_ranges
+}
+
+fn gives_to_another(item: Item, it: Subject) -> Bool {
+  item.statement is some(stated)
+    and stated.advisories.any(id => it.names.has(id))
+    and undoing.adds_to_fix(stated.action)
+    and stated_in(item, it) is none
+    and (item.patches.is_empty() or item.patches.any(patch => naming.is_named_for(patch, it.names)))
 }
 
 // Returns whether the log shows that a part of the fix is lacking. Only a later "Fix" overcomes

@@ -1,7 +1,7 @@
 import ./advisory { Advisories, Change, Details, Range }
 import ./helpers { date, notes_from, shipped_with, status_of, version_of }
 import ./history { Logs }
-import ./inventory { Name, Package, Patch }
+import ./inventory { Bundle, Name, Package, Patch }
 import ./report
 import ./verdict { Verdict }
 
@@ -73,6 +73,44 @@ test "a name closes a copy whose version can't be read, or whose upstream fix wa
   newer = zlib("CVE-1.patch", "1.3")
   expect verdicts_on(newer, ["Revert the fix for CVE-1."]) is [:open(_)]
   expect verdicts_on(newer, ["Revert the fix for CVE-1.", "Fix CVE-1."]) is [:fixed_by_name(_)]
+}
+
+// ## Bundled copies
+
+// Returns the status of each copy in a package that publishes CVE-1.patch and a.patch, and bundles
+// these versions of zlib. Its own code comes first, if that's zlib.
+fn statuses_in(name: Str, upstream: Str, bundled: Str, item: Str) -> Text {
+  package = Package {
+    ..zlib("CVE-1.patch a.patch", upstream),
+    name: Name.of("{name}") else panic("it isn't blank"),
+    bundles: bundled.words().map(it => Bundle { project: "zlib", version: "{it}", path: none }),
+  }
+
+  verdicts_on(package, [item]).map(it => status_of(it)).join(", ")
+}
+
+test statuses_in {
+  // The patch can be for only one copy.
+  "viewer", "4", "1.2", "Security update."                        => "fixed by name"
+  "viewer", "4", "1.2", "Fix CVE-1 with CVE-1.patch."             => "fixed by name"
+  "viewer", "4", "1.2", "Fix CVE-1 in bundled zlib."              => "fixed by name"
+  "zlib", "1.2", "1.3", "Security update."                        => "fixed by name, not affected"
+  "zlib", "1.3", "1.2", "Security update."                        => "not affected, fixed by name"
+  "zlib", "1.2", "1.3", "Fix CVE-1 in bundled zlib: a.patch"      => "fixed by name, not affected"
+
+  // It may be for another.
+  "zlib", "1.2", "1.2", "Security update."                        => "open, open"
+  "zlib", "1.2", "trunk", "Security update."                      => "open, unknown"
+  "viewer", "4", "1.2 1.2", "Security update."                    => "open, open"
+  "zlib", "1.2", "1.2", "Fix CVE-1 with CVE-1.patch."             => "fixed, open"
+  "zlib", "1.3", "1.2", "Fix CVE-1 with CVE-1.patch."             => "not affected, open"
+  "zlib", "1.2", "1.3", "Fix CVE-1 in bundled zlib."              => "open, not affected"
+  "zlib", "1.2", "", "Fix CVE-1 in bundled xz: CVE-1.patch"       => "open"
+
+  // A setback needn't name the only copy.
+  "viewer", "4", "1.2", "Partly fix CVE-1 with CVE-1.patch."      => "unknown"
+  "viewer", "4", "1.2", "Drop the fix for CVE-1."                 => "unknown"
+  "viewer", "4", "1.2", "Fix CVE-1 with CVE-1.patch and b.patch." => "open"
 }
 
 // ## A model of the package itself

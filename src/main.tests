@@ -1189,3 +1189,18 @@ test "a patch whose name says that it's a revert fixes nothing, and lets no othe
     expect status_with([]) == "open"
   })
 }
+
+test "a name closes no copy in another package" {
+  release = `
+    {"packages": [
+      {"name": "foo", "version": "1.0-2", "patches": [{"name": "CVE-2026-1.patch"}]},
+      {"name": "viewer", "version": "4.2-1", "bundles": [{"project": "foo", "version": "1.0"}]}
+    ]}
+    `
+  with_servers(() => {
+    publish([("1.0-2", security_update)])
+    publish_viewer(1, "1.0")
+    Peers.serve("releases/r", release)
+    expect status_with([]) == "open" and line_with([]) == "fixed by name: {named}"
+  })
+}
