@@ -2,7 +2,8 @@
 # Runs the built program on a distribution of real size: 40,000 packages, 2,000 of them with ten
 # advisories each, and a kernel with 10,000 advisories and as many uploads and patches. One
 # more package names 5,000 advisories in the sub-items of a single item, and renames the patches
-# that revert 500 of them ten times over. A second run has a decision about every advisory.
+# that revert 500 of them ten times over. Another has 10,000 advisories whose patches are only named
+# for them. A second run has a decision about every advisory.
 import http.server
 import json
 import os
@@ -90,9 +91,44 @@ def add_stable_update(name, advisory_count):
     documents[f"/changelogs/{name}/1.2-11"] = "".join(reversed(entries))
 
 
+# Every advisory has two patches. One fix in ten loses its second, and one in 1,000 is reverted.
+def add_named_patches(name, advisory_count):
+    entries, patches = [], []
+    for index in range(advisory_count):
+        sequence = len(changes) + 1
+        advisory, commit = f"CVE-2026-{sequence}", f"{sequence:07x}"
+        first, second = (f"bugfix/all/{advisory}-{part}-check-the-size.patch" for part in (1, 2))
+        affected = [{"project": name, "fixed": "1.3", "commits": [commit]}]
+        changes.append(
+            {"sequence": sequence, "id": advisory, "date": "2026-01-01", "advisory": {"affected": affected}}
+        )
+        items = [f"{advisory}: check the size."]
+        patches.append({"name": first, "commits": [commit]})
+        if index % 10 == 0:
+            items.append(f"Drop {second}.")
+            expected["unknown"].add(advisory)
+            decide(advisory, name, index + 1, "deferred", "deferred")
+        elif index % 1000 == 1:
+            items.append(f"Add undo-{sequence}.patch, reverting {first}.")
+            patches.append({"name": f"undo-{sequence}.patch"})
+            expected["unknown"].add(advisory)
+            decide(advisory, name, index + 1, "fixed", "open", patches=[first])
+        else:
+            patches.append({"name": second})
+            expected["fixed"].add(advisory)
+            decide(advisory, name, index + 1, "deferred", "fixed")
+
+        entries.append(entry(name, index + 1, items))
+
+    version = f"1.2-{advisory_count}"
+    packages.append({"name": name, "version": version, "patches": patches})
+    documents[f"/changelogs/{name}/{version}"] = "".join(reversed(entries))
+
+
 add_package("kernel", 10_000)
+add_named_patches("named", 10_000)
 add_stable_update("stable", 5_000)
-for number in range(1, 39_999):
+for number in range(1, 39_998):
     add_package(f"package{number}", 10 if number <= 2_000 else 0)
 
 documents["/distribution"] = json.dumps({"releases": [{"name": "lts"}]})
