@@ -7,8 +7,102 @@ import ./undoing
 import ./verdict
 import ./wording { Action, Item }
 
+spec fn says(notes: Notes, action: Action, names: [Text]) -> Bool {
+  any item in notes.items {
+    item.statement is some(stated)
+      and stated.action == action
+      and stated.advisories.any(id => names.has(id))
+  }
+}
+
+// "Fix" comes after each drop of the fix or of a named patch. It or a completion follows each part.
+spec fn makes_up_for_setbacks(it: Subject, uploads: [Notes]) -> Bool {
+  every at, notes in uploads {
+    is_fixed_later = any later, other in uploads { later > at and says(other, :fix, it.names) }
+    is_completed = any later, other in uploads {
+      later >= at and says(other, :completion, it.names)
+    }
+
+    is_fixed_later or every item in notes.items { is_harmless(item, it, is_completed) }
+  }
+}
+
+spec fn is_harmless(item: Item, it: Subject, may_be_partial: Bool) -> Bool {
+  not history.states(item, :drop, it.names, it.found.component)
+    and not history.states(item, :revert, it.names, it.found.component)
+    and (may_be_partial or not history.states(item, :partial_fix, it.names, it.found.component))
+    and every patch in item.removed { not naming.is_named_for(patch, it.names) }
+}
+
+// The log has no revert, no statement about the advisory, and no patch that's named for it.
+spec fn only_mentions(it: Subject, uploads: [Notes]) -> Bool {
+  every notes in uploads {
+    notes.reverted_together.size == 0 and every item in notes.items {
+      not (item.statement is some(stated) and stated.advisories.any(id => it.names.has(id)))
+        and item.reversals.size == 0
+        and (every patch in item.patches { not naming.is_named_for(patch, it.names) })
+        and every patch in item.removed { not naming.is_named_for(patch, it.names) }
+    }
+  }
+}
+
 // Returns those patches, or none if they don't close the copy. `uploads` are its history.
 pub fn fix_of(it: Subject, uploads: [Notes]) -> List<Text>? {
+  // The fix is published patches that have the advisory's whole id or alias.
+  claim if result is some(fix) {
+    fix.size > 0 and every name in fix {
+      naming.has_whole_name(name, it.names)
+        and any patch in it.package.patches { patch.name == name }
+    }
+  }
+
+  // It leaves out none that was found, and rests on no other patch for its commits.
+  spec found = it.index.patches_for(it.found.component.package, it.package, it.names)
+  claim if result is some(fix) {
+    fix.size == found.size and every at, patch in found { fix[at] == patch.name }
+  }
+
+  claim if result is some(fix) {
+    every range in it.found.ranges {
+      every commit in range.commits {
+        not verdict.answers_to(it.found, range) or any patch in it.package.patches {
+          fix.has(patch.name) and verdict.is_carried_by(patch, commit)
+        }
+      }
+    }
+  }
+
+  // Of a package's copies that their versions may not clear, it closes at most one.
+  claim if result is not none {
+    it.copies.count(
+      other => other.component.package == it.found.component.package
+        and not verdict.is_outside(other)
+    ) <= 1
+  }
+
+  // It never takes the place of a stated fix, or counts while the fix is undone.
+  claim if result is some(fix) {
+    (every event in history.events_for(uploads, it.names, it.found.component, it.copies) {
+      not history.adds_patches(event)
+    })
+      and verdict.published_revert(it.found, it.copies, it.names, uploads, it.package.patches)
+        is none
+      and (every name in fix { not wording.names_revert(name) })
+      and not undoing.is_any_undone(fix, uploads, it.package.patches, [])
+  }
+
+  // Nor does it count after a setback that the log hasn't made up for.
+  claim if result is not none { makes_up_for_setbacks(it, uploads) }
+
+  // If the log at most mentions the advisory, a package's only copy is fixed by its named patches.
+  claim if found.size > 0
+      and verdict.has_every_commit(found, it.found)
+      and (every patch in found { not wording.names_revert(patch.name) })
+      and it.copies.count(other => other.component.package == it.found.component.package) == 1
+      and only_mentions(it, uploads) {
+    result is not none
+  }
+
   named = it.index.patches_for(it.found.component.package, it.package, it.names)
   if named.is_empty() or not verdict.has_every_commit(named, it.found) { return none }
   fix = named.map(patch => "{patch.name}")
@@ -45,13 +139,25 @@ fn gives_to_another(item: Item, it: Subject) -> Bool {
 // Returns whether the log shows that a part of the fix is lacking. Only a later "Fix" overcomes
 // that, or a completion if the fix was just partial.
 fn has_setback(it: Subject, uploads: [Notes], events: [Event]) -> Bool {
+  claim result or makes_up_for_setbacks(it, uploads)
+  claim if result and only_mentions(it, uploads) {
+    any event in events { event.action is :revert | :possible_revert }
+  }
+
   since = uploads.find_last_where(notes => states(notes, :fix, it)) else 0
   if events.any(event => event.position >= since and event.action is :revert | :possible_revert) {
     return true
   }
 
   var is_partial = false
-  for notes in uploads[since..] {
+  for at in since..uploads.size {
+    invariant not is_partial or not only_mentions(it, uploads)
+    invariant every earlier in since..at {
+      is_completed = any later in earlier..at { says(uploads[later], :completion, it.names) }
+      every item in uploads[earlier].items { is_harmless(item, it, is_partial or is_completed) }
+    }
+
+    notes = uploads[at]
     if notes.items.any(item => loses_a_part(item, it)) { return true }
     if states(notes, :partial_fix, it) { is_partial = true }
     if states(notes, :completion, it) { is_partial = false }

@@ -59,6 +59,12 @@ fn bundle_text(project: Str, version: Str?, path: Str?) -> Text {
 }
 
 fn reason_for(finding: Finding) -> Text {
+  // A copy that's fixed by name says so, and shows each of its patches.
+  claim if finding.verdict is :fixed_by_name(patches)
+      and finding.decided?.standing is not some(:holds) {
+    result.starts_with(by_name_text(patches))
+  }
+
   judged = verdict_text(finding)
   decided = finding.decided else return judged
   outcome: Text = match decided.standing {
@@ -112,10 +118,16 @@ fn verdict_text(finding: Finding) -> Text {
 
       "fixed and still published: {parts.join(", ")}"
     }
-    :fixed_by_name(patches) => "fixed by name: {patches.join(", ")}"
+    :fixed_by_name(patches) => by_name_text(patches)
     :open(lack) => "open, since {lack_text(lack, upstream, ranges)}"
     :unknown(doubt) => "unknown, since {doubt_text(doubt, upstream)}"
   }
+}
+
+fn by_name_text(patches: [Text]) -> Text {
+  claim every patch in patches { result.contains(patch) }
+
+  "fixed by name: {patches.join(", ")}"
 }
 
 fn lack_text(lack: Lack, upstream: Str, ranges: Str) -> Text {

@@ -477,6 +477,14 @@ fn action_of(item: Item, names: [Text], component: Component, copies: [Match]) -
 // Returns what an item states of this advisory's fix, with or without patches, unless that's for
 // another copy. One that names no bundle is for a bundled copy if the package has no other kind.
 pub fn may_state(item: Item, names: [Text], component: Component, copies: [Match]) -> Action? {
+  claim if result is some(action) {
+    is_for(item.statement, names) and item.statement?.action == action
+  }
+
+  claim if item.statement is some(stated) and is_about(stated, names, component) {
+    result == stated.action
+  }
+
   stated = try about(names, item.statement)
   is_unplaced = stated.bundle is none
     and not copies.any(

@@ -7,6 +7,19 @@ import ./wording
 // is a package's position and an id, and its value has the positions of the patches.
 pub type Index { by_id: Map<(Size, Text), List<Size>> = Map() }
 
+// The patch's name has one of an advisory's, in any case, with no ASCII letter or digit beside it.
+pub spec fn has_whole_name(patch: [u8], names: [Text]) -> Bool {
+  any id in names {
+    any start in 0..=patch.size - id.size {
+      patch[start..start + id.size].equals_no_case_ascii(id)
+        and not is_joined(patch.get(start - 1))
+        and not is_joined(patch.get(start + id.size))
+    }
+  }
+}
+
+spec fn is_joined(neighbor: u8?) -> Bool { neighbor is some('a'..='z' | 'A'..='Z' | '0'..='9') }
+
 // `known` has every advisory's id and aliases, in lower case.
 pub fn Index.new(packages: [Package], known: Set<Text>) -> Index {
   var index = Index {}
@@ -24,6 +37,10 @@ pub fn Index.new(packages: [Package], known: Set<Text>) -> Index {
 // Returns the patches of the package at this position that have one of an advisory's names, in the
 // server's order.
 pub fn Index.patches_for(self, position: Size, package: Package, names: [Text]) -> List<Patch> {
+  claim every patch in result {
+    package.patches.has(patch) and has_whole_name(patch.name, names)
+  }
+
   var found = List<Size>()
   for id in names {
     if @by_id.get((position, id)) is some(positions) { found.extend(positions) }
@@ -38,6 +55,8 @@ pub fn Index.patches_for(self, position: Size, package: Package, names: [Text]) 
 
 // `names` are an advisory's, in lower case.
 pub fn is_named_for(patch: Str, names: [Text]) -> Bool {
+  claim if result { has_whole_name(patch, names) }
+
   for id in names {
     for start in 0..=patch.size - id.size {
       if is_whole_at(patch, start, id) { return true }

@@ -80,30 +80,49 @@ pub fn Subject.judge(self, decided: Decision?) -> Verdict {
   spec has_gap = any gap in @logs.gaps { @advisory.published <= gap.date }
   claim if has_gap { result is :unknown(:missing_entries(_)) }
   claim if not has_gap and @logs.history is :unreadable(_) {
-    result is :unknown(:unreadable_history(_))
+    result is :unknown(:unreadable_history(_)) and result == @judge_by(@logs.history)
   }
 
-  // The copy is judged by its package's history and patches. "Fixed" only adds an upload to that.
-  claim has_gap
-    or if decided is some(it)
+  // The copy is judged by its package's history and patches. "Fixed" only adds an upload to that,
+  // and once it's overruled the copy is fixed only as the log alone has it.
+  claim if not has_gap
+      and decided is some(it)
+      and it.verdict is :fixed
+      and @logs.history is :readable(uploads)
+      and examined_in(uploads, it) is some(at) {
+    outcome = @judge_by(:readable(with_fix(uploads, at, @names, it.patch_names())))
+    if outcome is :fixed(_) and revert_against(it, uploads, @package.patches) is not none {
+      result is :open(_) | :unknown(_)
+        or (result is :fixed(_) and result == @judge_by(@logs.history))
+    } else {
+      result == outcome
+    }
+  }
+
+  // Without that, names may close a copy that the log doesn't.
+  claim if not has_gap
+      and @logs.history is :readable(uploads)
+      and not (decided is some(it)
         and it.verdict is :fixed
-        and @logs.history is :readable(uploads)
-        and examined_in(uploads, it) is some(at) {
-          result == verdict.judge(
-            @found,
-            @copies,
-            @names,
-            :readable(with_fix(uploads, at, @names, it.patch_names())),
-            @package.patches,
-          )
-        } else {
-          result == verdict.judge(@found, @copies, @names, @logs.history, @package.patches)
-        }
+        and examined_in(uploads, it) is not none) {
+    logged = @judge_by(@logs.history)
+    if logged is :open(_) | :unknown(_) and by_name.fix_of(self, uploads) is some(patches) {
+      result == :fixed_by_name(patches)
+    } else {
+      result == logged
+    }
+  }
 
   // Whoever says that it's fixed, the fix has patches, and all of them are published.
   claim if result is :fixed(evidence) {
     evidence.size > 0 and every it in evidence {
       any patch in @package.patches { patch.name == it.patch }
+    }
+  }
+
+  claim if result is :fixed_by_name(patches) {
+    patches.size > 0 and every name in patches {
+      naming.has_whole_name(name, @names) and any patch in @package.patches { patch.name == name }
     }
   }
 
@@ -136,6 +155,8 @@ pub fn Subject.judge(self, decided: Decision?) -> Verdict {
 }
 
 fn Subject.judge_by(self, past: History) -> Verdict {
+  claim result == verdict.judge(@found, @copies, @names, past, @package.patches)
+
   verdict.judge(@found, @copies, @names, past, @package.patches)
 }
 
@@ -197,6 +218,16 @@ pub spec fn is_in_force(decided: Decision, it: Subject, today: time.Date) -> Boo
 
 // Returns a revert of one of the decision's patches, by a published patch that it doesn't list.
 fn revert_against(decided: Decision, uploads: [Notes], published: [Patch]) -> Revert? {
+  claim if undoing.is_any_undone(decided.patch_names(), uploads, published, decided.patch_names()) {
+    result is not none
+  }
+
+  // There's none if it lists no patch, or lists all that are published.
+  claim if result is not none {
+    decided.patch_names().size > 0
+      and any patch in published { not decided.patch_names().has(patch.name) }
+  }
+
   listed = decided.patch_names()
   if listed.is_empty() { return none }
   for revert in undoing.reverting(listed, uploads) {
@@ -218,7 +249,12 @@ pub fn Subject.weigh(self, decided: Decision, outcome: Verdict, today: time.Date
     is_waivable and is_in_force(decided, self, today)
   }
 
-  claim if result is :holds and decided.verdict is :fixed { outcome is :fixed(_) }
+  claim if result is :holds and decided.verdict is :fixed {
+    outcome is :fixed(_)
+      and @logs.history is :readable(uploads)
+      and revert_against(decided, uploads, @package.patches) is none
+  }
+
   claim if decided.verdict is not :fixed and is_waivable and is_in_force(decided, self, today) {
     result is :holds
       or (@logs.history is :readable(uploads)

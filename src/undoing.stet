@@ -2,6 +2,7 @@
 // in "Add undo.patch, reverting a.patch", where the events only show that a.patch is dropped. Or it
 // may be a revert's patch under a new name.
 import ./history { Event, Notes }
+import ./inventory { Patch }
 import ./trail { Revert }
 import ./wording { Action, Group, Renaming, Reversal }
 
@@ -92,9 +93,40 @@ pub fn names_part_of_fix(reversal: Reversal, position: Size, events: [Event]) ->
   reversal.patches.any(patch => was_added_by(position, patch, events))
 }
 
+// Some upload reads a revert with one of these patches and with another, which isn't the one that
+// it plainly reverts. That other is published, and isn't `excused`.
+pub spec fn is_any_undone(
+  patches: [Text],
+  uploads: [Notes],
+  published: [Patch],
+  excused: [Text],
+) -> Bool {
+  any notes in uploads {
+    any group in notes.reverted_together {
+      any patch in published {
+        group.patches.has(patch.name)
+          and not group.undone.has(patch.name)
+          and not excused.has(patch.name)
+          and any other in patches { other != patch.name and group.patches.has(other) }
+      }
+    }
+  }
+}
+
 // Returns the patches that revert one of these, whichever upload says so, under each name that
 // they've had since.
 pub fn reverting(patches: [Text], uploads: [Notes]) -> List<Revert> {
+  claim if every notes in uploads { notes.reverted_together.size == 0 } { result.size == 0 }
+  claim every notes in uploads {
+    every group in notes.reverted_together {
+      every patch in group.patches {
+        if undoes_any(patch, group, patches) {
+          any revert in result { revert.patch == patch }
+        }
+      }
+    }
+  }
+
   var found = List<Revert>()
   if uploads.all(notes => notes.reverted_together.is_empty()) { return found }
   names = with_earlier_names(patches, uploads)
@@ -117,6 +149,8 @@ fn undoes_any(patch: Text, group: Group, names: [Text]) -> Bool {
 }
 
 fn with_earlier_names(patches: [Text], uploads: [Notes]) -> List<Text> {
+  claim every patch in patches { result.has(patch) }
+
   var names = copy patches
   for notes in reverse uploads {
     while notes.renamings.first_where(it => is_among(it.to, names) and not names.has(it.from))

@@ -36,7 +36,7 @@ pub type Doubt =
 // What a revert with no patch is about.
 type Target = copied_fix | upstream_fix
 
-spec fn is_carried_by(patch: Patch, commit: Str) -> Bool {
+pub spec fn is_carried_by(patch: Patch, commit: Str) -> Bool {
   any carried in patch.commits { commit_id.is_spelling_of(carried, commit) }
 }
 
@@ -49,12 +49,12 @@ spec fn has_commits(fix: [Applied], range: Range, published: [Patch]) -> Bool {
 }
 
 // A fix answers to the ranges that hold the copy's version, or to all of them if none is known to.
-spec fn answers_to(found: Match, range: Range) -> Bool {
+pub spec fn answers_to(found: Match, range: Range) -> Bool {
   upstream = version.read(found.component.upstream else "") else return true
   range.holds(upstream) or every other in found.ranges { not other.holds(upstream) }
 }
 
-spec fn is_outside(found: Match) -> Bool {
+pub spec fn is_outside(found: Match) -> Bool {
   version.read(found.component.upstream else "") is some(upstream)
     and every range in found.ranges { not range.holds(upstream) }
 }
@@ -126,6 +126,7 @@ pub fn judge(
   past: History,
   published: [Patch],
 ) -> Verdict {
+  claim result is not :fixed_by_name(_)
   claim (past is :unreadable(_)) == (result is :unknown(:unreadable_history(_)))
 
   // A fix counts only if each of its patches is in the published package.
@@ -330,6 +331,7 @@ pub fn published_revert(
   }
 
   claim if published.size == 0 { result is none }
+  claim if (every event in happened { event.action is :drop | :unclear }) { result is none }
 
   if published.is_empty() { return none }
   events = events_of(found, copies, names, uploads)
@@ -392,7 +394,7 @@ fn judge_fix(
   ranges: [Range],
   published: [Patch],
 ) -> Verdict {
-  claim result is not :outside_ranges | :unknown(:unreadable_history(_))
+  claim result is not :outside_ranges | :fixed_by_name(_) | :unknown(:unreadable_history(_))
   claim if result is :fixed(evidence) {
     followed.stage is :complete
       and evidence == followed.applied
@@ -491,6 +493,12 @@ fn is_unlisted(renamed: Revert, followed: Trail, events: [Event], published: [Pa
 
 // Returns whether these patches carry all of the commits that the copy's fix needs.
 pub fn has_every_commit(fix: [Patch], found: Match) -> Bool {
+  claim result == every range in found.ranges {
+    every commit in range.commits {
+      not answers_to(found, range) or any patch in fix { is_carried_by(patch, commit) }
+    }
+  }
+
   upstream = version.read(found.component.upstream else "")
   holding = found.ranges.filter(range => upstream is some(it) and range.holds(it))
   ranges = if holding.is_empty() { found.ranges } else { holding }
