@@ -7,7 +7,7 @@
    patches that are named for it? By rule 1 it doesn't, until a later upload says "Fix". So "Drop
    CVE-1.patch" holds the item back even if that patch, or a CVE-1-v2.patch, is published today.
 3. Should a name count once the log's own fix, which had other patches, has been dropped? The log has
-   said which patches fix the copy, so it doesn't.
+   said which patches fix the copy, so it doesn't, until all are dropped and a later upload says "Fix".
 
 ## Rules that must always hold
 1. Nothing is called fixed unless the whole fix is still in the package that's published, whoever says
@@ -124,6 +124,7 @@
   even if the log never mentions it. So does a published patch that reverts one of the named ones.
 - They count for a copy only if each other copy in its package is cleared by its version, and the log
   gives none of them to another copy. A fix for another copy that names no patch may mean any of them.
+  A decision about another copy doesn't bear on this.
 - A "Fix" that names no patch, or has a pattern, doesn't say which patches fix the copy. It lets names
   count again after an earlier upload's setback. A completion does so only after a partial fix.
 - It's a setback too if a patch isn't published that an item gives for the fix, or that's named for the

@@ -3,6 +3,7 @@ import ./history { Event, Notes }
 import ./inventory { Match }
 import ./naming
 import ./subject { Subject }
+import ./trail
 import ./undoing
 import ./verdict
 import ./wording { Action, Item }
@@ -46,6 +47,12 @@ spec fn only_mentions(it: Subject, uploads: [Notes]) -> Bool {
   }
 }
 
+spec fn copies_at_risk(it: Subject) -> Int {
+  it.copies
+    .filter(other => other.component.package == it.found.component.package)
+    .count(other => not verdict.is_outside(other))
+}
+
 // Returns those patches, or none if they don't close the copy. `uploads` are its history.
 pub fn fix_of(it: Subject, uploads: [Notes]) -> List<Text>? {
   // The fix is published patches that have the advisory's whole id or alias.
@@ -73,18 +80,12 @@ pub fn fix_of(it: Subject, uploads: [Notes]) -> List<Text>? {
   }
 
   // Of a package's copies that their versions may not clear, it closes at most one.
-  claim if result is not none {
-    it.copies.count(
-      other => other.component.package == it.found.component.package
-        and not verdict.is_outside(other)
-    ) <= 1
-  }
+  claim if result is not none { copies_at_risk(it) <= 1 }
 
   // It never takes the place of a stated fix, or counts while the fix is undone.
   claim if result is some(fix) {
-    (every event in history.events_for(uploads, it.names, it.found.component, it.copies) {
-      not history.adds_patches(event)
-    })
+    happened = history.events_for(uploads, it.names, it.found.component, it.copies)
+    (every patch: Text { not trail.is_standing(happened, patch) })
       and verdict.published_revert(it.found, it.copies, it.names, uploads, it.package.patches)
         is none
       and (every name in fix { not wording.names_revert(name) })
@@ -109,7 +110,7 @@ pub fn fix_of(it: Subject, uploads: [Notes]) -> List<Text>? {
   if may_be_for_another(it, uploads) { return none }
 
   events = history.events_for(uploads, it.names, it.found.component, it.copies)
-  is_stated = events.any(event => undoing.adds_to_fix(event.action))
+  is_stated = not trail.follow(events).applied.is_empty()
   if is_stated or has_setback(it, uploads, events) or is_undone(fix, it, uploads) {
     none
   } else {
@@ -119,12 +120,20 @@ pub fn fix_of(it: Subject, uploads: [Notes]) -> List<Text>? {
 
 // A name doesn't say which of a package's copies its patch is for, so no other may need it.
 fn may_be_for_another(it: Subject, uploads: [Notes]) -> Bool {
+  claim result or copies_at_risk(it) <= 1
+
   neighbors = it.copies.filter(other => other.component.package == it.found.component.package)
-  if neighbors.size > 1 and neighbors.count(other => not is_cleared(other, it)) > 1 { return true }
+  if neighbors.size > 1 {
+    cleared = neighbors.map(other => is_cleared(other, it))
+    if cleared.count(is_safe => not is_safe) > 1 { return true }
+  }
+
   uploads.any(notes => notes.items.any(item => gives_to_another(item, it)))
 }
 
 fn is_cleared(other: Match, it: Subject) -> Bool {
+  claim if result { verdict.is_outside(other) }
+
   verdict.judge(other, it.copies, it.names, it.logs.history, it.package.patches) is :outside_ranges
 }
 
@@ -136,16 +145,18 @@ fn gives_to_another(item: Item, it: Subject) -> Bool {
     and (item.patches.is_empty() or item.patches.any(patch => naming.is_named_for(patch, it.names)))
 }
 
-// Returns whether the log shows that a part of the fix is lacking. Only a later "Fix" overcomes
-// that, or a completion if the fix was just partial.
+// Returns whether the log shows that a part of the fix is lacking, or that it was reverted. Only a
+// later "Fix" overcomes that, or a completion if the fix was just partial.
 fn has_setback(it: Subject, uploads: [Notes], events: [Event]) -> Bool {
   claim result or makes_up_for_setbacks(it, uploads)
   claim if result and only_mentions(it, uploads) {
-    any event in events { event.action is :revert | :possible_revert }
+    any event in events { event.action is not :drop | :unclear }
   }
 
   since = uploads.find_last_where(notes => states(notes, :fix, it)) else 0
-  if events.any(event => event.position >= since and event.action is :revert | :possible_revert) {
+
+  // These are the reverts, and the stated patches, which have all been dropped by now.
+  if events.any(event => event.position >= since and event.action is not :drop | :unclear) {
     return true
   }
 
@@ -189,6 +200,8 @@ fn loses_a_part(item: Item, it: Subject) -> Bool {
 
 // A published patch undoes the fix if its name says so, or if the log has ever said so.
 fn is_undone(fix: [Text], it: Subject, uploads: [Notes]) -> Bool {
+  claim if undoing.is_any_undone(fix, uploads, it.package.patches, []) { result }
+
   fix.any(patch => wording.names_revert(patch))
     or undoing.reverting(fix, uploads)
       .any(revert => verdict.may_be_in_force(revert, it.package.patches))

@@ -53,6 +53,12 @@ test status_after {
   "CVE-1: overflow (CVE-1.patch, CVE-1-2.patch).", ""     => "unknown"
   "CVE-1: overflow (CVE-1.patch), and tidy docs.patch.", "" => "fixed by name"
 
+  // The log has said which patches fix it.
+  "Fix CVE-1 with a.patch. / Fix CVE-1.", "a.patch"       => "unknown"
+  "Fix CVE-1 with a.patch. / Drop a.patch.", ""           => "open"
+  "Fix CVE-1 with a.patch. / Drop a.patch. / Fix CVE-1.", "" => "fixed by name"
+  "Fix CVE-1: a.patch, b.patch / Drop a.patch. / Fix CVE-1.", "b.patch" => "unknown"
+
   // It's reverted, or may be.
   "Revert the fix for CVE-1.", ""                         => "open"
   "Revert CVE-1.patch.", ""                               => "open"
