@@ -43,6 +43,27 @@ Without `--release`, it reports on every release that's supported today. It exit
 item is closed or deferred, 1 if any is open or unknown, 2 for a wrong option or address or a bad file
 of decisions, and 3 if there's otherwise no report, as when the feed can't be read to its end.
 
+## Patches that are named for an advisory
+Where neither the change log nor a decision says which patches fix a copy, its package's published
+patches that are named for the advisory count as its fix. Such a name, folders included, has the
+advisory's whole id or alias, in any case, with no letter or digit straight before or after it. So
+0007-cve-2026-1.diff and CVE-2026-1/size.patch are named for CVE-2026-1, and CVE-2026-12.patch isn't.
+One patch may be named for several advisories. The copy's line lists them all, in the server's order:
+
+    foo 1.0-2: fixed by name: CVE-2026-1-2.patch, CVE-2026-1-1.patch
+
+A `not affected` or `deferred` about that copy is then not needed. A copy that's closed on other grounds
+keeps its status and its line.
+
+**The name is taken at its word.** A patch that has only a test, or half of the fix, closes the item
+too, even if the log's prose says "CVE-2026-1: a partial fix". But names close nothing if:
+- The history can't be read, or its older entries are missing.
+- Those patches don't carry the advisory's `commits`.
+- A published patch reverts the fix or one of them, or is named as revert-CVE-2026-1.patch is.
+- The log has called the fix partial, or dropped or reverted it or a named patch, and no later upload
+  says "Fix". A completion will do after a partial fix.
+- They may be for another copy in the same package, such as a bundled one that's affected too.
+
 ## The group's decisions
 A change log often doesn't say which patches fix an advisory, and can't say that the faulty code isn't
 built or that a fix can wait. Record those in a file, and name it with `--decisions`. While the demo is
@@ -97,6 +118,10 @@ is passed over.
 | `not affected` | It makes an open or unknown copy not affected, unless a patch that reverts its fix is published. |
 | `deferred` | It makes an open or unknown copy deferred, which isn't closed. |
 
+A decision is overruled, and closes nothing, while a published patch that it doesn't list reverts one of
+its `patches`. That's so whichever upload says it, as in "Add undo.patch, reverting a.patch". A
+`deferred` closes nothing anyway, so it isn't overruled in this way.
+
 None of them changes a status that's unknown because a history, a release or an advisory can't be read,
 or older entries are missing. A `not affected` or `deferred` has lapsed, and the copy is judged without
 it, if any of these holds:
@@ -143,7 +168,7 @@ An item counts if it begins in one of these ways. One that adds to a fix has to 
     * Restore the fix for CVE-1 with size.patch.
 
 Reverts aside, any other item that names the advisory makes an affected copy unknown, until a later
-upload says "Fix" or drops the fix. NOTES.md has the finer rules.
+upload says "Fix" or drops the fix, unless it's fixed by name. NOTES.md has the finer rules.
 
 Patterns such as b-[12].patch, b-{1,2}.patch and b-\*.patch aren't expanded. A fix, a part or a
 completion that has one is unknown, like one that names no patch. A revert that has one counts as a
@@ -227,10 +252,10 @@ mention, drop, revert or rename. Those readers are only tested, except where a l
   that bears on it. None is made up. What becomes of a statement that could be about either of two
   bundles, fits no copy, or has words running on around the bundle's name, is only tested.
 
-**What closes a copy,** other than a decision that it's not affected. A `fixed` decision counts here as
-one more upload. From here on, a revert that was left behind doesn't count. It has no patch or pattern,
-was made in an affected version, and the published version is outside the ranges. Nothing else is
-left out. Telling whether an upload's version was affected is only tested.
+**What closes a copy,** other than patches' names or a decision that it's not affected. A `fixed`
+decision counts here as one more upload. From here on, a revert that was left behind doesn't count. It
+has no patch or pattern, was made in an affected version, and the published version is outside the
+ranges. Nothing else is left out. Telling whether an upload's version was affected is only tested.
 - A fixed copy's evidence is just the patches that statements about that advisory and that copy added,
   and that nothing later took away. There's at least one, and all are published. They carry every
   commit of the ranges that hold its version, or of all its ranges if none is known to. So neither a
@@ -250,14 +275,33 @@ left out. Telling whether an upload's version was affected is only tested.
   those, under their new names too, is only tested.
 
 **No false alarms,** if the history is readable. The ways to be closed also need that no revert is read
-with one of the fix's patches and another patch or a pattern, and that no patch which a revert names is
-renamed.
+with one of the fix's patches and another patch or a pattern, that no patch which a revert names is
+renamed, and that no `fixed` decision is overruled by a revert of one of its patches.
 - A copy is closed after "Fix", or after parts and their completion with no setback before it, if its
   patches are published and carry the commits, and no published patch undoes it. That holds while
   nothing else in that upload or a later one names the advisory, or drops a patch that the fix has had.
   If its version is affected, it's called fixed.
 - A version outside every range is not affected if there's no revert, or each names its patches and
-  none of those is published. An affected copy is open if no item names the advisory.
+  none of those is published. An affected copy is open if no item names the advisory, unless it's fixed
+  by name.
+
+**Fixes by name**
+- Such a copy has at least one patch, and each is published and has the advisory's whole id or alias,
+  with no ASCII letter or digit beside it. Those of other scripts, and that no named patch is missed, are
+  only tested.
+- Its line says "by name" and shows every patch that was found. Those carry all the commits that it needs.
+- Names count only for a copy that would be open or unknown, has no `fixed` decision and no stated patch
+  that still stands, and whose history is readable and has no missing entries that matter.
+- They close nothing if two of a package's copies aren't known to be outside the ranges. That they close
+  nothing where the log gives them to another copy is only tested.
+- They close nothing while a patch is published that undoes the fix in any of the ways above, or that a
+  revert is read with beside one of them, unless that's the one which it plainly reverts. Nor do they if
+  one was found to have a word for a revert in its name.
+- Nor do they after the log drops the fix or a named patch, or says "Revert the fix" or "Partly fix",
+  unless a later upload says "Fix" for the advisory. After "Partly fix", a completion from that upload on
+  will do. That those are for the same copy, and the other setbacks in NOTES.md, are only tested.
+- They do close a package's only copy if they carry the commits, none has a word for a revert, and the
+  log has no revert, no statement about the advisory and no patch that's named for it.
 
 **Decisions**
 - The one that counts for a copy is the last in the file that's for its release, advisory and bundle,
@@ -270,8 +314,12 @@ renamed.
   upstream versions are the same, whether a change altered the ranges or commits, and a later revert
   that names only a patch of the fix.
 - `not affected` closes nothing while a patch is published that undoes the fix, in any of the ways above.
-- Otherwise each takes effect, so long as no later upload has a revert of any kind. That it also does
-  after an unrelated revert, and that nothing else is taken for an undoing patch, is only tested.
+- A decision closes nothing while a patch is published that it doesn't list, and that any upload's revert
+  is read with beside one that it does, unless that's the patch which it plainly reverts. Telling that,
+  and following either patch through renames, folders or a pattern, is only tested.
+- Otherwise `not affected` and `deferred` take effect, so long as no later upload has a revert of any
+  kind. That they also do after an unrelated revert, and that nothing else is taken for an undoing patch,
+  is only tested.
 
 **The report**
 - Each chosen release has a section, and each advisory is printed in it exactly once, under its status,
@@ -293,12 +341,15 @@ renamed.
 - Whether a completion makes a fix whole again after a drop. That's compared with a model of a package
   whose patches are applied, dropped and silently lost.
 - That the order of one upload's items doesn't matter.
+- Which patches are named for an advisory, with generated names. When they count is compared with a model
+  of a package whose log never lists its patches.
 - Reading the file of decisions, and which of them are listed as unused. `fixed` is compared with a log
   that has that upload written in it, and the other verdicts with a model, over generated histories.
 - The words of each reason, the ages, the counts in a section's first line, the order of items under a
   status, and exit codes 2 and 3.
-- Size: 35,000 advisories against 40,000 packages take about 5 seconds and 170 MB for each release.
-  With a decision about each of them, it's twice the time and 220 MB.
+- Size: 45,000 advisories against 40,000 packages take about 10 seconds and 220 MB for each release.
+  Two thirds of that time is for one package whose 10,000 advisories have only named patches. With a
+  decision about each advisory, it's 13 seconds and 270 MB.
 
-Nothing checks what a patch does. The change log, the server's list of patches and the group's decisions
-are taken at their word.
+Nothing checks what a patch does. The change log, the server's list of patches, their names and the
+group's decisions are taken at their word.
