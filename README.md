@@ -289,7 +289,7 @@ renamed, and that no `fixed` decision is overruled by a revert of one of its pat
 - Such a copy has at least one patch, and each is published and has the advisory's whole id or alias,
   with no ASCII letter or digit beside it. Those of other scripts, and that no named patch is missed, are
   only tested.
-- Its line says "by name" and shows every patch that was found. Those carry all the commits that it needs.
+- Its line shows every patch that was found, and those carry all the commits that it needs.
 - Names count only for a copy that would be open or unknown, has no `fixed` decision and no stated patch
   that still stands, and whose history is readable and has no missing entries that matter.
 - They close nothing if two of a package's copies aren't known to be outside the ranges. That they close
