@@ -218,9 +218,12 @@ none does, it's about upstream's fix, and only a later copied fix closes the cop
   copied fix if there is one, and else about upstream's.
 
 ## What's proved, and what's tested
-The proofs hold for all inputs, in any run that doesn't crash. They start from what the readers make
-of the servers' text: the decoded JSON, a change log's items, and what each item was read to state,
-mention, drop, revert or rename. Those readers are only tested, except where a line below says more.
+The proofs hold for all inputs, in any run that doesn't crash. Two gaps apply to all of them:
+- **Reading the servers' text is only tested.** The proofs start from what the program takes a log to say,
+  and it can misread. It takes "Partly fix CVE-1 by checking the size" for a mere mention, so a named
+  patch still closes that item. REVIEWS.md has the known cases.
+- **Matching a revert's patch to one that has more or fewer folders is only tested.** It's known to fail
+  where "Add undo.patch, reverting a.patch" means a stated fix's upstream/a.patch.
 
 ### Proved
 **The feed**
@@ -231,8 +234,7 @@ mention, drop, revert or rename. Those readers are only tested, except where a l
 
 **Versions**
 - Versions are in one consistent order. A range holds just what's between its bounds in that order,
-  with its first version and without the fixed one. That it runs through its last affected version and
-  that version's builds, and no further, is only tested.
+  with its first version and without the fixed one. Where a `last_affected` range ends is only tested.
 - Dotted numbers compare by value, and zeros at the end don't count. Such numbers with a tilde after
   them come before the plain release. Where builds, other words and letters go is only tested.
 
@@ -244,79 +246,81 @@ mention, drop, revert or rename. Those readers are only tested, except where a l
 **History**
 - A package's history is made of all of its logs, in order. It's unreadable exactly when one of them
   can't be loaded or parsed. Only a 200 answer with a marked end counts as loaded.
-- If any of those logs was found to be trimmed, an advisory whose first date is on or before that of
-  its oldest entry is unknown, and later ones are judged as usual. Finding that is only tested.
-- An advisory that's one of an item's words is always read as stated or as mentioned. Splitting an item
-  into words is only tested.
-- Each statement about a copy is taken into account, and so is each mention, dropped patch and revert
-  that bears on it. None is made up. What becomes of a statement that could be about either of two
-  bundles, fits no copy, or has words running on around the bundle's name, is only tested.
+- A trimmed log makes an advisory unknown if that's dated on or before the log's oldest entry. Later ones
+  are judged as usual. Noticing that a log is trimmed is only tested.
+- An item that has an advisory's id as a word at least counts as mentioning it. Telling a statement, such
+  as "Fix" or "Drop the fix for", from a mention is only tested.
+- No statement, mention, dropped patch or revert that bears on a copy is lost, and none is made up. What
+  becomes of a statement that doesn't plainly name one copy is only tested.
 
-**What closes a copy,** other than patches' names or a decision that it's not affected. A `fixed`
-decision counts here as one more upload. From here on, a revert that was left behind doesn't count. It
-has no patch or pattern, was made in an affected version, and the published version is outside the
-ranges. Nothing else is left out. Telling whether an upload's version was affected is only tested.
-- A fixed copy's evidence is just the patches that statements about that advisory and that copy added,
-  and that nothing later took away. There's at least one, and all are published. They carry every
-  commit of the ranges that hold its version, or of all its ranges if none is known to. So neither a
-  bundled copy nor the standalone library is closed by a statement about the other.
-- It isn't fixed after its fix was called partial, dropped or reverted, or one of its patches was
-  dropped, unless that upload or a later one states a fix or a completion. Nor is it if the last word
-  on it is unclear.
-- It's cleared by its version only if that's known, none of its ranges holds it, and no revert with no
-  patch came before its first copied fix, was made in a version outside the ranges, or named the
-  advisory and had a pattern. A pattern whose revert names only the fix's patch is only tested.
-- It isn't closed while a patch is published that a revert of the advisory names as undoing the fix,
-  unless a fix for that copy lists it, in that upload or a later one. Nor is it after a possible revert,
-  until the fix is stated, dropped or reverted, or a patch that it has had is dropped.
-- Nor is it closed while that undoing patch is published under a name that any chain of renames gives
-  it, from the revert's upload on, unless a fix for that copy has listed that name since.
-- Nor is it closed while a patch is published that was found to revert one of the fix's own. Finding
-  those, under their new names too, is only tested.
+**When the log or the version closes a copy.** A `fixed` decision counts here as one more upload. From
+here on, a revert doesn't count if a newer version has left it behind, as "Reverts" says above. Telling
+whether the reverting upload's version was affected is only tested.
+- A fix is just the patches that the log gave for that advisory and that copy, and didn't later take away.
+  So a statement about a bundled copy never closes the standalone library, nor the other way round.
+- A fixed copy has at least one such patch, and all are published. They carry every commit of the ranges
+  that hold its version, or of all its ranges if none is known to.
+- A copy isn't fixed after its fix was called partial, dropped or reverted, or one of its patches was
+  dropped, unless that upload or a later one states a fix or a completion. Nor is it if the log's last
+  word on it is unclear.
+- A version clears a copy only if it can be read and is outside every range.
+- No version clears it after a revert that has no patch, if that came before any copied fix or was made
+  in a version outside the ranges. Nor does one after a revert that names the advisory and has a pattern.
+  A revert that has a pattern and names only the fix's patch is only tested.
+- After a possible revert, a copy isn't closed until the log states, drops or reverts the fix, or drops
+  one of its patches.
+- A copy isn't closed while an *undoing patch* is published. There are three kinds:
+  1. A patch that a revert of the advisory names, unless a fix for that copy lists it, then or later.
+  2. That patch under any name that the log renames it to, unless such a fix has listed the new name since.
+  3. A patch that was found to revert one of the stated fix's own. Finding these is only tested, and
+     misses a revert that comes before the upload that says "Fix".
 
-**No false alarms,** if the history is readable. The ways to be closed also need that no revert is read
-with one of the fix's patches and another patch or a pattern, that no patch which a revert names is
-renamed, and that no `fixed` decision is overruled by a revert of one of its patches.
-- A copy is closed after "Fix", or after parts and their completion with no setback before it, if its
-  patches are published and carry the commits, and no published patch undoes it. That holds while
-  nothing else in that upload or a later one names the advisory, or drops a patch that the fix has had.
-  If its version is affected, it's called fixed.
+**No false alarms,** if the history is readable.
+- A copy is closed after "Fix", or after parts and their completion with no drop, revert or unclear
+  mention before that. Its patches have to be published and carry the commits, and a revert of the
+  advisory may name no other published patch. No other item, then or later, may name the advisory or drop
+  one of the fix's patches. If its version is affected, it's called fixed.
 - A version outside every range is not affected if there's no revert, or each names its patches and
-  none of those is published. An affected copy is open if no item names the advisory, unless it's fixed
-  by name.
+  none of those is published.
+- An affected copy is open if no item names the advisory, unless it's fixed by name or decided on.
+
+The first two are only tested if a revert names one of the fix's patches beside another patch or a
+pattern, if a revert's patch is renamed, or if a `fixed` decision is overruled.
 
 **Fixes by name**
-- Such a copy has at least one patch, and each is published and has the advisory's whole id or alias,
-  with no ASCII letter or digit beside it. Those of other scripts, and that no named patch is missed, are
-  only tested.
+- Such a copy has at least one patch. Each is published and has the advisory's whole id or alias, with
+  no ASCII letter or digit beside it. Other scripts, and that no named patch is missed, are only tested.
 - Its line shows every patch that was found, and those carry all the commits that it needs.
-- Names count only for a copy that would be open or unknown, has no `fixed` decision and no stated patch
-  that still stands, and whose history is readable and has no missing entries that matter.
-- They close nothing if two of a package's copies aren't known to be outside the ranges. That they close
-  nothing where the log gives them to another copy is only tested.
-- They close nothing while a patch is published that undoes the fix in any of the ways above, or that a
-  revert is read with beside one of them, unless that's the one which it plainly reverts. Nor do they if
-  one was found to have a word for a revert in its name.
-- Nor do they after the log drops the fix or a named patch, or says "Revert the fix" or "Partly fix",
-  unless a later upload says "Fix" for the advisory. After "Partly fix", a completion from that upload on
-  will do. That those are for the same copy, and the other setbacks in NOTES.md, are only tested.
-- They do close a package's only copy if they carry the commits, none has a word for a revert, and the
-  log has no revert, no statement about the advisory and no patch that's named for it.
+- Names count only for a copy that would be open or unknown. They don't if it has a `fixed` decision or
+  a stated patch that still stands, or if its history is unreadable or lacks entries that matter.
+- They close nothing if two copies in one package may be affected. That they close nothing where the log
+  gives them to another copy is only tested.
+- They close nothing while an undoing patch is published, or one whose name has the advisory and a word
+  for a revert. Spotting that word is only tested.
+- Nor do they while a published patch reverts a named one, as in "Add undo.patch, reverting CVE-1.patch".
+  Following either patch through a rename is only tested, and a pattern isn't followed past a later "Fix".
+- Nor do they after the log drops a named patch, or drops, reverts or only partly makes that copy's fix,
+  unless a later upload says "Fix". A completion will do after a partial fix. That the later item is
+  about the same copy, and the other setbacks in NOTES.md, are only tested.
+- Otherwise they do close a package's only copy, so long as the log has no revert, no statement about the
+  advisory and no patch that's named for it.
 
 **Decisions**
 - The one that counts for a copy is the last in the file that's for its release, advisory and bundle,
   isn't dated after today, and names an upload in its package's history. No other closes or defers it.
-- Whatever was decided, a copy is unknown if its history can't be read or its older entries are missing,
-  and is fixed only if its fix has patches and all of them are published.
+- Whatever was decided, a copy is unknown if its history is unreadable or lacks entries that matter. It's
+  fixed only if its fix has patches, and all of them are published.
 - `fixed` adds one upload to that copy's history, in the right place and with just its patches. The
   other verdicts leave the history as it is, and change only a copy that's open or unknown.
-- Those two change nothing once they've lapsed. Three parts of that are only tested: telling whether two
-  upstream versions are the same, whether a change altered the ranges or commits, and a later revert
-  that names only a patch of the fix.
-- `not affected` closes nothing while a patch is published that undoes the fix, in any of the ways above.
-- A decision closes nothing while a patch is published that it doesn't list, and that any upload's revert
-  is read with beside one that it does, unless that's the patch which it plainly reverts. Telling that,
-  and following either patch through renames, folders or a pattern, is only tested.
+- `not affected` and `deferred` change nothing once they've lapsed. Three parts of that are only tested:
+  telling whether the upstream version has changed, whether the ranges or commits were altered, and a
+  later revert that names only a patch of the fix.
+- `not affected` closes nothing while an undoing patch of the three kinds above is published. That leaves
+  out a patch that reverts a fix by name, which a decision survives unless it lists the reverted patch.
+- While a published patch that a decision doesn't list reverts one that it does, `not affected` closes
+  nothing, and `fixed` doesn't make the copy fixed. But `fixed` can still settle a possible revert, so
+  that the copy's version clears it. Telling which patch reverts which, and following either through a
+  rename or a pattern, is only tested.
 - Otherwise `not affected` and `deferred` take effect, so long as no later upload has a revert of any
   kind. That they also do after an unrelated revert, and that nothing else is taken for an undoing patch,
   is only tested.
@@ -327,7 +331,7 @@ renamed, and that no `fixed` decision is overruled by a revert of one of its pat
 - An item with copies is closed exactly when all of them are. An active advisory is unknown if the
   release's packages or any copy's history can't be read, and so is an advisory that can't be read.
 - Once the whole report is written, the exit code is 0 if every item is closed or deferred, and
-  otherwise 1. The only other way to exit with 0 is left to the command line's reader, as for `--help`.
+  otherwise 1. With no report, it's 0 only if the command stops at its options, as for `--help`.
 
 ### Only tested
 - Decoding JSON, the paths that are asked for, retries, and that pages which overlap agree. With
