@@ -124,3 +124,125 @@ These are false alarms:
     questions 2 and 1). Their lines say only that "the change log has no fix for this copy".
 12. "Fix A: partially written files (a.patch)." is partial, and "Revert a.patch, refresh docs.patch." holds
     a restored fix open, as README.md says.
+
+## 2027-01-09, of 4569e8a
+The code is the same as in the review above, whose bugs are still there and aren't repeated. I read it
+again, leaving proofs/ and src/proofs/ aside, and ran the built program on what that review didn't report
+trying: fixes that are restored, items that name a patch for some other reason, punctuation, copies whose
+names clash, and long histories of drops and reverts. That found the eight bugs below.
+
+These found none: a feed that grows, overlaps and fails while it's paged; a log that drips (unknown after
+three minutes); 503s, Retry-After and a loop of redirects; one unreadable release of two; names that need
+escaping in a path; odd addresses; duplicate keys and deep JSON; decisions through a link; an earlier log
+that the new one repeats; a kernel's log of 100,000 sub-items; and 100 bundles of one library.
+
+The cases are written as above. "In 2.0" means that the uploads begin at 2.0-2, after "New upstream release."
+
+### Bugs, worst first
+Each of them closes an item wrongly, with exit code 0.
+
+**1. Saying that the revert is dropped makes it a part of the fix.**
+- Input: "Fix A with a.patch." / "Revert the fix for A with undo.patch." / "Restore the fix for A with
+  a.patch, and drop undo.patch." The drop was forgotten, so both are published. The same goes for a
+  sub-item "- Drop undo.patch.", and for "Restore the fix for A: drop undo.patch." with only undo.patch published.
+- Right: open. The log drops undo.patch, and doesn't list it as the fix's own (rule 9). It is open if "Drop
+  undo.patch." is an item by itself.
+- Got: "fixed and still published: a.patch …, undo.patch". The answer is backward: if undo.patch really is
+  gone, A is "open, since undo.patch … isn't in the published package".
+
+**2. Restoring half of a fix closes the item.**
+- Input: "Partly fix A with a.patch." / "Drop a.patch." / "Restore the fix for A with a.patch.", with a.patch
+  published. Or only b.patch is, after "Partly fix A with a.patch." / "Complete the fix for A with b.patch." /
+  "Drop a.patch and b.patch." / "Restore the fix for A with b.patch."
+- Right: open, by rule 1. The log has shown that neither patch is the whole fix, and restoring adds nothing.
+  In the first case the package is just as it was at 1.0-2, where A is open as partial.
+- Got: "fixed and still published", with that one patch.
+
+**3. A revert is missed if it gives the fix's patches by a pattern.**
+- Input: "Fix A with A-1.patch and A-2.patch." / "Add undo.patch, reverting A-\*.patch." All three are
+  published. The same goes for "Security update." as the first upload, for A-{1,2}.patch after that, and
+  for "Revert a-\*.patch with undo.patch." after a fix with a-1.patch and a-2.patch.
+- Right: open or unknown, by rule 9. README.md also says that names close nothing while a published patch
+  reverts one of them. By name, it is open if the pattern is A-[12].patch.
+- Got: "fixed and still published", or "fixed by name".
+
+**4. A link, or a patch that's dropped, cancels a revert of upstream's fix.**
+- Input: in 2.0, with no patch published, any one of these:
+  - "Revert the fix for A, see https://example.org/foo/commit/1eb7682.patch"
+  - "Revert the fix for A (https://example.org/foo/pull/12.diff)."
+  - "Revert the fix for A in the source tree, and drop test.patch."
+  - "Revert the fix for A." over the sub-item "- Drop test.patch."
+- Right: open. None names a patch of the package that undoes the fix, and README.md says that only a later
+  copied fix closes such a revert. It is open if the link ends in pull/12, or the drop is an item by itself.
+- Got: "not affected, since 2.0 is outside the ranges". A link gives a false alarm too: "Fix A with a.patch,
+  from https://example.org/foo/commit/1eb7682.patch" is open, as that address "isn't in the published package".
+
+**5. Punctuation hides a revert, a patch or a hedge.**
+- Input:
+  - In 2.0, with undo.patch published: "Drop/revert the fix for A with undo.patch.", or "Patches:" over
+    "-Revert the fix for A with undo.patch."
+  - "Fix A with a.patch." / "d/p/undo.patch:Revert a.patch.", with both published.
+  - "Fix A with a.patch and b.patch--both from upstream.", with only a.patch published. So too for "Fix A:"
+    over "- a.patch: check size" and "- b.patch:check length".
+  - "Fix A with a.patch -- which is incomplete.", with a.patch published. So too with an em dash.
+- Right: open, by rules 9 and 1 and NOTES.md's line on "which is incomplete". They are open with "Drop or
+  revert", a space after the hyphen or colon, and " - " for the dash.
+- Got: "not affected" for those in 2.0, and "fixed and still published: a.patch" for the rest.
+
+**6. One bundle's fix closes another, if its name is the other's path.**
+- Input: foo bundles zlib 1.2 in deps/zlib, and minizip 1.2 in zlib. A is about both projects, before 1.3.
+  "Fix A in bundled zlib with z.patch.", with z.patch published.
+- Right: at most one copy is fixed, by rule 2. The item speaks of one.
+- Got: both are "fixed and still published: z.patch".
+
+**7. A revert is missed if its patch was once a part of the fix.**
+- Input: "Fix A with a.patch and b.patch." / "Rewrite b.patch, reverting a.patch." / "Fix A with a.patch."
+  Both are published.
+- Right: open, by rule 9, since no later fix lists b.patch. It is open if the first upload has only a.patch.
+- Got: "fixed and still published: a.patch".
+
+**8. A project's name is compared with its case, outside ASCII.**
+- Input: A is about all versions of Émeraude, and foo's `project` is émeraude.
+- Right: open. NOTES.md says that project names are compared without regard to case. Emeraude and emeraude match.
+- Got: not affected, "no package is or bundles Émeraude".
+
+### Gaps for the owner to decide
+I saw each of these. They look deliberate, or no rule covers them, but each could hurt.
+
+These close an item:
+1. **History that's cut off unnoticed.** A log that ends "# For older changelog entries, run 'apt-get
+   changelog foo'", as Ubuntu's do, is taken to be whole. Entries after a "Local variables:" block are
+   passed over, even a revert whose patch is published.
+2. **A renamed fix loses its revert.** "Fix A with a.patch." / "Rename a.patch to b.patch." / "Add undo.patch,
+   reverting b.patch." is closed by 2.0-1 or by `not affected`, though undo.patch is published.
+3. **More reverts that go unseen,** in 2.0 with the undoing patch published:
+   - One that gives only the advisory's commit, an alias with a space, or a patch's name wrapped at a hyphen.
+   - One whose patch moves by "Rename patches:" over "- undo.patch to u2.patch", by "Rename undo.patch and
+     x.patch to u2.patch and y.patch.", or by "Merge undo.patch into local.patch."
+
+   A stated fix also survives "Add revert-a.patch.", and a revert whose id has non-breaking hyphens.
+4. **A revert in the fix's own upload.** "Revert the fix for A." as the next item leaves A fixed. So does
+   "Revert the fix for A with undo.patch.", if its "*" is indented by one space too many.
+5. **A bundle that upstream fixed.** "Fix A in bundled zlib with z.patch." / "Update bundled zlib to 1.3." /
+   "Revert the fix for A in bundled zlib." is not affected. That revert alone is open, until a `fixed`
+   decision about an earlier upload clears it, even with a patch that isn't published.
+6. **A path is missed in prose.** "Fix A: overflow in deps/zlib (z.patch)." closes foo's own code, though
+   deps/zlib is its bundle's path.
+7. **A decision reaches a sibling.** If foo and bar were split from one package, `not affected` about that
+   one's last upload closes both.
+8. **More half fixes.** "Fix A (1/2) with a.patch." and "Fix A: a.patch is incomplete." are whole. "Fix A with
+   a.patch and b.dpatch." needs only the first, and "01.patch through 05.patch" only those two.
+9. **More versions.** A fix in 2.0 clears packages at 2.0-0~rc1, 2.0.is.1.9-1, 2.0-devel-1 and 2.0-a.1-1. A
+   range through 1.9 leaves out 1.9esr, 1.9-ga and 1.9.orig.
+10. **More slips in the feed.** A range from 0 that's fixed in 0 clears a copy, though from 1.1 before 1.1 is
+    unreadable. A feed of just `{"latest": 0}` gives exit code 0.
+
+These don't:
+
+11. "Fix A with b.patch, replacing a.patch." is open once a.patch is gone.
+12. With two `--decisions`, the first is ignored without a word, even if its file is missing.
+13. `"summary": null` makes an advisory unreadable, though `"aliases": null` doesn't. One bundle's blank
+    `path` makes its whole release unknown.
+14. **Time grows with advisories × drops × reverts.** One package with 10,000 fixed advisories and 2,000
+    unrelated "Drop old.patch" items takes 1.5 s. With 1,000 unrelated "Add undo.patch, reverting other.patch"
+    too, it's 36 s, and with twice as many of both, 135 s (`stet build`). Few real logs have that many reverts.
