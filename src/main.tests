@@ -1204,3 +1204,42 @@ test "a name closes no copy in another package" {
     expect status_with([]) == "open" and line_with([]) == "fixed by name: {named}"
   })
 }
+
+// ## Closing only on the whole fix
+
+// Returns foo's line. "@" stands for CVE-2026-1, and " / " separates the uploads after the first.
+fn line_after(log: Str, patches: Str, upstream: Str = "1.0") -> Text {
+  items =
+    "New upstream release. / {log}".replace("@", "CVE-2026-1").split_text(" / ").map(it => "* {it}")
+  versions = List.filled_by(items.size, at => "{upstream}-{at + 1}")
+  publish(
+    List.filled_by(items.size, at => (versions[at][..], items[at][..])),
+    patches.replace("@", "CVE-2026-1"),
+  )
+  run = run_command("--today 2027-01-08")
+  line = reason_in(run.stdout, "CVE-2026-1")
+  expect run.exit_code
+    == if line.starts_with("open") or line.starts_with("unknown") { 1 } else { 0 }
+  line
+}
+
+fn status_after(log: Str, patches: Str, upstream: Str = "1.0") -> Text {
+  line_after(log, patches, upstream).cut(',').0.cut(':').0.trim_suffix(" and still published")
+}
+
+test "a link doesn't cancel a revert of upstream's fix" {
+  (item, status) = each(
+    ("Revert the fix for @, see https://example.org/1eb7682.patch", "open"),
+    ("Revert the fix for @ (https://example.org/pull/12.diff).", "open"),
+    ("Revert the fix for @ with undo.patch, see https://example.org/1eb7682.patch", "not affected"),
+  )
+  with_servers(() => { expect status_after(item, "", "2.0") == status })
+}
+
+test "nor is it a part of a fix" {
+  with_servers(() => {
+    expect line_after("Fix @ with a.patch, from https://example.org/1eb7682.patch", "a.patch")
+      == "fixed and still published: a.patch from foo 1.0-2 (2026-05-01)"
+    expect status_after("Fix @ with https://example.org/a.patch", "a.patch") == "unknown"
+  })
+}
