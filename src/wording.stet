@@ -104,6 +104,9 @@ pub fn read(bullets: [Bullet], known: Set<Text>) -> Item {
     }
   }
 
+  // An address is never one of its patches.
+  claim every patch in result.patches { not patch.contains("://") }
+
   // No wording passes for one of the group's decisions.
   claim not (result.statement is some(stated) and stated.is_decided)
 
