@@ -27,6 +27,7 @@
 10. A decision never closes or defers any copy but its own, nor once it has lapsed.
 11. A patch counts by its name only for an advisory whose whole id or alias it has.
 12. A copy that's fixed by name shows every patch that this rests on.
+13. An address is never shown as a part of an item's fix.
 
 ## Other rules
 - The servers send the small JSON format that README.md gives, and change logs in Debian's layout.
@@ -47,7 +48,9 @@
   debian/patches/ isn't part of a patch's name. A commit may be shortened to seven characters.
 - Quotes, brackets, marks of emphasis and any punctuation outside ASCII aren't part of a name in a
   change log. An id counts in an address or in "CVE-1-related", but in a file's name only if that's a
-  patch's and has a word for a revert.
+  patch's and has a word for a revert, or if it's in an address that ends in .patch or .diff.
+- An address runs on through commas, semicolons and its own brackets, unless it has already come to
+  .patch or .diff.
 - In a patch's name, folders included, a word for a revert ends at anything but a letter, and an id at
   anything but a letter or a digit. So revert-CVE-1-2.patch reverts CVE-1. Even an item that drops or
   refreshes such a patch reverts the fix, which then has to be stated again.

@@ -170,6 +170,8 @@ An item counts if it begins in one of these ways. One that adds to a fix has to 
 Reverts aside, any other item that names the advisory makes an affected copy unknown, until a later
 upload says "Fix" or drops the fix, unless it's fixed by name. NOTES.md has the finer rules.
 
+An address, which has "://" in it, is never a patch's name or a pattern, though an id in one counts.
+
 Patterns such as b-[12].patch, b-{1,2}.patch and b-\*.patch aren't expanded. A fix, a part or a
 completion that has one is unknown, like one that names no patch. A revert that has one counts as a
 revert with no patch, besides any patches that it does name. But no newer version leaves it behind,

@@ -1,6 +1,7 @@
 // Reads what one item of a change log says about fixes. Only a fixed phrase counts as a statement,
 // because a loose match would take "CVE-1 isn't fixed yet" for a fix.
 import unicode
+import ./address
 import ./changelog { Bullet }
 
 // The items of one upload are taken in this order, so the more doubtful has the last word.
@@ -272,8 +273,9 @@ fn renamings_in(bullet: Str) -> List<Renaming> {
 
   var renamings = List<Renaming>()
   for at in 2..words.size - 1 {
-    if words[at].equals_no_case_ascii("to") {
-      renamings.push(Renaming { from: patch_name(words[at - 1]), to: patch_name(words[at + 1]) })
+    (from, to) = (words[at - 1], words[at + 1])
+    if words[at].equals_no_case_ascii("to") and not address.is_in(from) and not address.is_in(to) {
+      renamings.push(Renaming { from: patch_name(from), to: patch_name(to) })
     }
   }
 
@@ -305,6 +307,11 @@ fn advisories_in(words: [Text], known: Set<Text>) -> List<Text> {
     for name in possible_ids(word) {
       if known.has(name) { advisories.push_unique(name) }
     }
+
+    // This is a link to a patch, which may have an id anywhere in its name.
+    if ends_as_patch(word) {
+      for name in advisories_in_name(word, known) { advisories.push_unique(name) }
+    }
   }
 
   advisories
@@ -329,14 +336,17 @@ fn possible_ids(word: Str) -> List<Str> {
 }
 
 fn patches_in(text: Str) -> List<Text> {
-  plain = pieces_of(text).filter(piece => not is_pattern(piece)).join(" ")
-  words_of(plain).filter(word => is_patch(word)).map(word => patch_name(word))
+  claim every patch in result { not patch.contains("://") }
+
+  plain = pieces_of(address.cut_short(text)).filter(piece => not is_pattern(piece)).join(" ")
+  words_of(plain).map(word => patch_name(word)).filter(name => is_patch(name))
 }
 
 // Each is returned with all that's joined to it, so that it has the start of its name.
 fn patterns_in(text: Str) -> List<Text> {
   if text.find_in(wildcards) is none { return [] }
-  text.words().filter(it => pieces_of(it).any(piece => is_pattern(piece))).map(it => "{it}")
+  plain = address.cut_short(text)
+  plain.words().filter(it => pieces_of(it).any(piece => is_pattern(piece))).map(it => "{it}")
 }
 
 // Unlike a word, a piece runs on past a "]". So b-[12].patch ends in one piece, "12].patch".
@@ -376,7 +386,9 @@ fn is_tail_of(tail: Str, path: Str) -> Bool {
   path.strip_suffix(tail) is some(folder) and folder.ends_with("/")
 }
 
-fn is_patch(word: Str) -> Bool { word.ends_with(".patch") or word.ends_with(".diff") }
+fn is_patch(word: Str) -> Bool { ends_as_patch(word) and not address.is_in(word) }
+
+pub fn ends_as_patch(text: Str) -> Bool { text.ends_with(".patch") or text.ends_with(".diff") }
 
 pub fn words_of(text: Str) -> List<Text> {
   var words = List<Text>()
@@ -394,7 +406,7 @@ pub fn words_of(text: Str) -> List<Text> {
   words
 }
 
-fn is_word_break(c: Char) -> Bool {
+pub fn is_word_break(c: Char) -> Bool {
   if Int(c) < 128 { return word_breaks.has(u8(Int(c))) }
   c.is_space() or unicode.is_punctuation_or_symbol(c) or unicode.is_default_ignorable(c)
 }
