@@ -1243,3 +1243,24 @@ test "nor is it a part of a fix" {
     expect status_after("Fix @ with https://example.org/a.patch", "a.patch") == "unknown"
   })
 }
+
+const fixed_and_undone = "Fix @ with a.patch. / Revert the fix for @ with undo.patch."
+
+test "a patch that's dropped to restore a fix is no part of it" {
+  restore = "Restore the fix for @ with a.patch{each(", and drop", ".\n  - Drop")} undo.patch."
+  with_servers(() => {
+    expect status_after("{fixed_and_undone} / {restore}", "a.patch undo.patch") == "open"
+    expect line_after("{fixed_and_undone} / {restore}", "a.patch")
+      == "fixed and still published: a.patch from foo 1.0-4 (2026-05-01)"
+  })
+}
+
+test "nor is it the whole fix, though the word may be about something else" {
+  with_servers(() => {
+    expect status_after(
+      "{fixed_and_undone} / Restore the fix for @: drop undo.patch.",
+      "undo.patch",
+    ) == "open"
+    expect status_after("Fix @: drop privileges early (a.patch).", "a.patch") == "fixed"
+  })
+}
