@@ -1,0 +1,131 @@
+// Draws a history in which items also drop patches, and compares it with the same history where
+// each drop is an item by itself.
+import ./helpers { status_of, verdict_after }
+import ./verdict { Verdict }
+
+table File | text: Str {
+  a        | "a.patch"
+  b        | "b.patch"
+  undo     | "undo.patch"
+  named    | "revert-CVE-1.patch"
+}
+
+table Said   | text: Str {
+  rebuild    | "Rebuild with the new compiler"
+  vague      | "CVE-1: check the size"
+  fix_bare   | "Fix CVE-1: check the size"
+  fix_a      | "Fix CVE-1 with a.patch"
+  restore_a  | "Restore the fix for CVE-1 with a.patch"
+  partly_a   | "Partly fix CVE-1 with a.patch"
+  complete_b | "Complete the fix for CVE-1 with b.patch"
+  other_fix  | "Fix CVE-2 with b.patch"
+  other_copy | "Fix CVE-1 in bundled zlib with b.patch"
+}
+
+// "%" stands for the list of patches.
+table Layout | text: Str {
+  clause     | ", and drop %."
+  sentence   | ". DROP %, which broke printing."
+  aside      | " (**Drop** %)."
+  colon      | "; drop: %"
+  wrapped    | ", so drop\n    %"
+  sub_item   | ":\n    - Drop %.\n    - Tidy up."
+  nested     | ":\n    - Patches:\n      + Refresh the series,drop %"
+}
+
+table Listing | before: Str | after: Str | between: Str {
+  plain       | ""          | ""         | " and "
+  commas      | "d/p/"      | ""         | ", "
+  tight       | ""          | ""         | ","
+  quoted      | "`"         | "`"        | ", and "
+  curly       | "“"         | "”"        | " & "
+}
+
+data Work { said: Said, dropped: List<File>, layout: Layout, listing: Listing }
+
+// No item drops a patch that it also lists. Nor does one about another copy drop a revert, which it
+// would place in that copy.
+fn Work.files(self) -> List<Str> {
+  @dropped
+    .filter(it => not @said.text.contains(it.text) and not (it is :named and @said is :other_copy))
+    .map(it => it.text)
+}
+
+fn Work.as_one_item(self) -> Text {
+  if @files().is_empty() { return @said.text }
+  list = @files().map(name => "{@listing.before}{name}{@listing.after}").join(@listing.between)
+  "{@said.text}{@layout.text.replace("%", list)}"
+}
+
+fn Work.as_two_items(self) -> Text { "{@said.text}. | Drop {@files().join(", ")}." }
+
+fn judged(uploads: [Text], published: [File], upstream: Str) -> Verdict {
+  verdict_after(uploads.map(it => ("{upstream}", "{it}")), published.map(it => "{it.text}"))
+}
+
+fn check_as_if_apart(earlier: Text, works: [Work], published: [File], upstream: Str) {
+  together = judged([earlier] + works.map(it => it.as_one_item()), published, upstream)
+  apart = judged([earlier] + works.map(it => it.as_two_items()), published, upstream)
+  expect status_of(together) == status_of(apart)
+  if together is :fixed(_) { expect together == apart }
+}
+
+const pasts: List<Text> = [
+  "Fix CVE-1 with a.patch and b.patch.",
+  "Revert the fix for CVE-1 with undo.patch.",
+]
+
+test "an item drops patches just as an item of their own would" (
+  works: List<Work>,
+  published: List<File>,
+) {
+  check_as_if_apart(each(pasts), works.first_items(3), published, each("1.2", "1.3"))
+}
+
+test "and so it is for each item that drops one patch" {
+  (earlier, upstream, file) = (each(pasts), each("1.2", "1.3"), each(File.all))
+  for said in Said.all {
+    for layout in Layout.all {
+      works = [Work { said, dropped: [file], layout, listing: :plain }]
+      check_as_if_apart(earlier, works, File.all, upstream)
+      check_as_if_apart(earlier, works, File.all.filter(it => it != file), upstream)
+    }
+  }
+}
+
+// Returns the patches of the fix that an item states.
+fn fix_in(description: Str) -> Text {
+  notes = helpers.notes_from(["Fix CVE-1: {description}"])
+  notes[0].items[0].patches.map(it => it.trim_suffix(".patch")).join(" ")
+}
+
+test fix_in {
+  // The list ends with its clause.
+  "drop u.patch and add a.patch"                     => "a"
+  "drop u.patch in favor of a.patch"                 => "a"
+  "drop u.patch. a.patch checks the size"            => "a"
+  "drop u.patch; a.patch checks the size"            => "a"
+  "drop u.patch (a.patch)"                           => "a"
+  "(drop u.patch) a.patch"                           => "a"
+  "\n    - Drop u.patch\n    - a.patch"              => "a"
+
+  // It may have patterns, or be the sub-items under the word.
+  "a.patch, and drop u-*.patch, v.patch"             => "a"
+  "a.patch, and drop u-\{1, 2\}.patch and v.patch"   => "a"
+  "a.patch, and drop:\n    - u.patch\n    - v.patch" => "a"
+  "a.patch, and refresh/drop u.patch"                => "a"
+
+  // A patch is dropped though the item names it elsewhere too, but only by its exact path.
+  "u.patch broke a.patch, so drop u.patch"           => "a"
+  "upstream/a.patch, and drop a.patch"               => "upstream/a"
+
+  // The word isn't straight before the name, or isn't that word.
+  "drop privileges(a.patch)"                         => "a"
+  "avoid a packet drop (a.patch)"                    => "a"
+  "avoid a packet drop, a.patch"                     => "a"
+  "avoid a packet drop: a.patch"                     => "a"
+  "avoid a packet drop:\n    - a.patch"              => "a"
+  "mend the backdrop a.patch"                        => "a"
+  "mend drag-and-drop a.patch"                       => "a"
+  "drop https://example.org/1,u.patch a.patch"       => "a"
+}
