@@ -27,7 +27,7 @@
 10. A decision never closes or defers any copy but its own, nor once it has lapsed.
 11. A patch counts by its name only for an advisory whose whole id or alias it has.
 12. A copy that's fixed by name shows every patch that this rests on.
-13. An address is never shown as a part of an item's fix.
+13. A patch that an item drops, or an address, is never shown as a part of that item's fix.
 
 ## Other rules
 - The servers send the small JSON format that README.md gives, and change logs in Debian's layout.
@@ -56,6 +56,11 @@
   refreshes such a patch reverts the fix, which then has to be stated again.
 - A pattern is a patch's name with a "*", a "?", brackets or braces in it, or any name with a "*" under
   debian/patches/. Marks around a whole name, as in [a.patch] or \*a.patch\*, make no pattern.
+- The patches or patterns after "drop" may be joined by commas, "and", "or" or "&". The list ends at any
+  other word, at the end of a sentence or clause, and at a "(". So "avoid a packet drop (a.patch)" drops
+  nothing. A clause that's just "drop:" drops the patches after it, or that open the sub-items under it.
+- A dropped patch is no part of its item's fix even if the item names it elsewhere too. A drop has to
+  give the exact path of the fix's patch.
 - All names that renames connect are one project, in every release. So a name that's reused for
   something else can give a false alarm.
 - A package's upstream version leaves out its epoch, its revision and suffixes such as +dfsg, and is
@@ -103,7 +108,7 @@
   could mean any of the bundled ones there. So it is if it names no bundle and the advisory isn't about
   the package's own code, or if it misspells the bundle. "Fix" has to name the bundle to close it.
 - In an item that opens by fixing an advisory, a revert in that copy is a part of the fix, even in a
-  sub-item that says "Revert the fix for" it.
+  sub-item that says "Revert the fix for" it. But that isn't so of one that the item drops.
 - Nothing in the same upload settles a revert that may be the fix, and nor does a later partial fix,
   completion or mention. A published patch that reverts the fix still makes the copy open.
 - In an upload whose version can't be read, as in a bundled copy, a revert with no patch is taken to be

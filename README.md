@@ -170,6 +170,10 @@ An item counts if it begins in one of these ways. One that adds to a fix has to 
 Reverts aside, any other item that names the advisory makes an affected copy unknown, until a later
 upload says "Fix" or drops the fix, unless it's fixed by name. NOTES.md has the finer rules.
 
+Wherever "drop", in any case, comes straight before a patch's name or a list of them, in an item or a
+sub-item, it drops them, as "Drop undo.patch" would by itself. They're no part of that item's fix, as in
+"Restore the fix for CVE-1 with size.patch, and drop undo.patch".
+
 An address, which has "://" in it, is never a patch's name or a pattern, though an id in one counts.
 
 Patterns such as b-[12].patch, b-{1,2}.patch and b-\*.patch aren't expanded. A fix, a part or a
@@ -189,7 +193,7 @@ reverting size.patch".
 
 A patch's name may say it too. If that has one of those words and an advisory's whole id or alias, as
 revert-CVE-1.patch does, an item that names it reverts that advisory with that patch. In an item that
-opens by fixing that advisory, it's a part of the fix.
+opens by fixing that advisory, it's a part of the fix, unless it's dropped there.
 
 Where an item or a sub-item opens with "Rename OLD to NEW", or "Renamed", NEW undoes whatever OLD
 undid, through any chain of renames. A fix isn't followed in that way, so renaming its patch reopens it.

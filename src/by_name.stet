@@ -32,7 +32,12 @@ spec fn is_harmless(item: Item, it: Subject, may_be_partial: Bool) -> Bool {
   not history.states(item, :drop, it.names, it.found.component)
     and not history.states(item, :revert, it.names, it.found.component)
     and (may_be_partial or not history.states(item, :partial_fix, it.names, it.found.component))
-    and every patch in item.removed { not naming.is_named_for(patch, it.names) }
+    and has_no_named(item.dropped, it)
+    and has_no_named(item.reverted, it)
+}
+
+spec fn has_no_named(patches: [Text], it: Subject) -> Bool {
+  every patch in patches { not naming.is_named_for(patch, it.names) }
 }
 
 // The log has no revert, no statement about the advisory, and no patch that's named for it.
@@ -41,8 +46,9 @@ spec fn only_mentions(it: Subject, uploads: [Notes]) -> Bool {
     notes.reverted_together.size == 0 and every item in notes.items {
       not (item.statement is some(stated) and stated.advisories.any(id => it.names.has(id)))
         and item.reversals.size == 0
-        and (every patch in item.patches { not naming.is_named_for(patch, it.names) })
-        and every patch in item.removed { not naming.is_named_for(patch, it.names) }
+        and has_no_named(item.patches, it)
+        and has_no_named(item.dropped, it)
+        and has_no_named(item.reverted, it)
     }
   }
 }
@@ -187,7 +193,8 @@ fn stated_in(item: Item, it: Subject) -> Action? {
 
 // The item drops the fix or a named patch, or ties a patch to the fix that isn't published.
 fn loses_a_part(item: Item, it: Subject) -> Bool {
-  if item.removed.any(patch => naming.is_named_for(patch, it.names)) { return true }
+  if item.dropped.any(patch => naming.is_named_for(patch, it.names)) { return true }
+  if item.reverted.any(patch => naming.is_named_for(patch, it.names)) { return true }
   match stated_in(item, it) {
     some(:drop | :revert) => true
     some(_) => item.patches.any(patch => not is_published(patch, it))

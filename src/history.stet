@@ -88,7 +88,7 @@ spec fn comes_from(event: Event, item: Item, names: [Text], component: Component
     :drop => if event.names_advisory {
       states(item, :drop, names, component)
     } else {
-      event.patches == item.removed
+      event.patches == item.dropped or event.patches == item.reverted
     }
     :revert | :possible_revert => event.names_advisory and reverts_advisory(item, names)
     :unclear => event.names_advisory
@@ -106,6 +106,13 @@ spec fn has_event(events: [Event], position: Int, action: Action) -> Bool {
     event.position == position
       and event.names_advisory
       and (event.action == action or event.action is :revert)
+  }
+}
+
+spec fn has_drop(events: [Event], position: Int, patches: [Text]) -> Bool {
+  patches.size == 0 or any event in events {
+    event.position == position
+      and (event.action is :revert or (event.action is :drop and event.patches == patches))
   }
 }
 
@@ -127,10 +134,8 @@ pub spec fn is_heard(
       or has_event(events, position, :unclear)
   }
 
-  has_removals = is_stated_here or item.removed.size == 0 or any event in events {
-    event.position == position
-      and (event.action is :revert or (event.action is :drop and event.patches == item.removed))
-  }
+  has_removals = has_drop(events, position, item.dropped)
+    and (is_stated_here or has_drop(events, position, item.reverted))
 
   has_statement and has_removals and every reversal in item.reversals {
     if bears_on(reversal, item, names, component) { has_revert(events, position, reversal, names) }
@@ -138,7 +143,7 @@ pub spec fn is_heard(
 }
 
 // A revert's own bullet may place it in this copy, or its item may, or neither places it at all.
-// Under a fix for this copy, it's a part of that fix.
+// Under a fix for this copy, it's a part of that fix, unless the item drops it.
 pub spec fn bears_on(reversal: Reversal, item: Item, names: [Text], component: Component) -> Bool {
   is_item_here = item.statement is some(stated) and is_about(stated, names, component)
   is_bullet_here = reversal.statement is some(stated) and is_about(stated, names, component)
@@ -146,7 +151,7 @@ pub spec fn bears_on(reversal: Reversal, item: Item, names: [Text], component: C
   is_left_open =
     not is_for(reversal.statement, names) and (is_item_here or not is_for(item.statement, names))
   reversal.advisories.any(id => names.has(id))
-    and not is_under_fix
+    and (reversal.is_dropped or not is_under_fix)
     and (is_bullet_here or is_left_open)
 }
 
@@ -201,7 +206,8 @@ fn notes_in(entry: Entry, known: Set<Text>) -> Notes {
     result.items.has(item)
       or (item.statement is none
         and item.mentions.size == 0
-        and item.removed.size == 0
+        and item.dropped.size == 0
+        and item.reverted.size == 0
         and item.renamings.size == 0
         and every reversal in item.reversals { reversal.advisories.size == 0 })
   }
@@ -218,7 +224,8 @@ fn notes_in(entry: Entry, known: Set<Text>) -> Notes {
 fn matters(item: Item) -> Bool {
   item.statement is not none
     or not item.mentions.is_empty()
-    or not item.removed.is_empty()
+    or not item.dropped.is_empty()
+    or not item.reverted.is_empty()
     or not item.renamings.is_empty()
     or item.reversals.any(it => not it.advisories.is_empty())
 }
@@ -341,15 +348,16 @@ inline fn add_item(
     }
   }
 
+  action = action_of(item, names, component, copies)
   if not item.reversals.is_empty() {
     reverts = reverts_in(item, upload, position, names, component, copies)
     events.extend(reverts)
 
-    // A revert takes the whole fix away, so the rest of the item has nothing to add.
-    if reverts.any(it => it.action is :revert) { return }
+    // A revert takes the whole fix away, so only a new fix has anything to add.
+    is_new_fix = action is some(:fix | :partial_fix | :completion)
+    if reverts.any(it => it.action is :revert) and not is_new_fix { return }
   }
 
-  action = action_of(item, names, component, copies)
   if action is some(named) {
     events.push(Event {
       action: named,
@@ -360,15 +368,14 @@ inline fn add_item(
     })
   }
 
-  if not item.removed.is_empty() and action is none | some(:unclear) {
-    events.push(Event {
-      action: :drop,
-      upload,
-      position,
-      patches: item.removed,
-      names_advisory: false,
-    })
+  if not item.dropped.is_empty() { events.push(drop_of(item.dropped, upload, position)) }
+  if not item.reverted.is_empty() and action is none | some(:unclear) {
+    events.push(drop_of(item.reverted, upload, position))
   }
+}
+
+fn drop_of(patches: [Text], upload: Upload, position: Size) -> Event {
+  Event { action: :drop, upload, position, patches, names_advisory: false }
 }
 
 // Within an upload, a drop of the whole fix comes before a drop of patches, which would hide those
@@ -400,6 +407,7 @@ fn reverts_in(
   }
 
   opening = about(names, item.statement)
+  is_under_fix = opening is some(stated) and stated.action is not :drop | :revert
   var undoing = List<Text>(), is_certain = false, is_possible = false, has_pattern = false
   for at, reversal in item.reversals {
     invariant every earlier in item.reversals[..at] {
@@ -414,7 +422,7 @@ fn reverts_in(
     own = about(names, reversal.statement)
 
     // Under "Fix CVE-1", a revert is a part of that fix, unless it's stated for some other copy.
-    if opening is some(stated) and stated.action is not :drop | :revert {
+    if is_under_fix and not reversal.is_dropped and opening is some(stated) {
       if own is none or scope_of(stated, component, copies) is :this_copy { continue }
     }
 
@@ -427,7 +435,8 @@ fn reverts_in(
 
     if own is none and reversal.stated_nearby.any(id => names.has(id)) {
       continue  // It only says more about the bullet that states the revert.
-    } else if scope is :this_copy and (own is not none or opening is not none) {
+    } else if scope is :this_copy
+        and (own is not none or (opening is not none and not is_under_fix)) {
       is_certain = true
     } else {
       is_possible = true

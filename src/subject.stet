@@ -197,7 +197,8 @@ fn decided_item(action: Action, names: [Text], patches: [Text]) -> Item {
   Item {
     statement: Statement { action, advisories: names, bundle: none, is_decided: true },
     patches,
-    removed: [],
+    dropped: [],
+    reverted: [],
     reversals: [],
     reverted_together: [],
     renamings: [],

@@ -3,6 +3,7 @@
 import unicode
 import ./address
 import ./changelog { Bullet }
+import ./drops { Split }
 
 // The items of one upload are taken in this order, so the more doubtful has the last word.
 pub type Action = drop | revert | fix | partial_fix | completion | unclear | possible_revert
@@ -22,6 +23,7 @@ pub data Reversal {
   has_pattern: Bool,          // it has other patches too, which can't be told
   statement: Statement?,      // if the bullet opens with "Revert the fix for"
   stated_nearby: List<Text>,  // advisories that any bullet read with it reverts in those words
+  is_dropped: Bool = false,   // the item drops the patches that did it
 }
 
 // Patches that are read together with a revert. Any of them may undo another, though the wording
@@ -32,8 +34,9 @@ pub data Renaming { from: Text, to: Text }
 
 pub data Item {
   statement: Statement?,
-  patches: List<Text>,  // none if it has a pattern, since then they aren't all known
-  removed: List<Text>,  // the patches that it drops or reverts
+  patches: List<Text>,  // those that it doesn't drop, or none if a pattern leaves some unknown
+  dropped: List<Text>,
+  reverted: List<Text>,  // the patches that are read with a revert
   reversals: List<Reversal>,
   reverted_together: List<Group>,
   renamings: List<Renaming>,
@@ -105,8 +108,9 @@ pub fn read(bullets: [Bullet], known: Set<Text>) -> Item {
     }
   }
 
-  // An address is never one of its patches.
+  // An address is never one of its patches, and nor is a patch that it drops.
   claim every patch in result.patches { not patch.contains("://") }
+  claim every patch in result.patches { not result.dropped.has(patch) }
 
   // No wording passes for one of the group's decisions.
   claim not (result.statement is some(stated) and stated.is_decided)
@@ -121,24 +125,34 @@ pub fn read(bullets: [Bullet], known: Set<Text>) -> Item {
 
   // The published package shows a removal, however it's worded. It can't show a revert.
   (patches, patterns) = (patches_in(text), patterns_in(text))
+  splits = drops.split_each(bullets)
+  is_removal = words.first() is some(first) and removal_words.has(first)
+  dropped = if is_removal { patches } else { splits.flat_map(it => patches_in(it.dropped)) }
+  has_pattern = splits.any(it => not patterns_in(it.rest).is_empty())
   is_revert = has_revert(words)
   in_words = if is_revert { reversals_in(bullets, known) } else { [] }
   reverted_together = if is_revert { reverted_groups(bullets, known) } else { [] }
-  is_removal = words.first() is some(first) and removal_words.has(first)
-  removed = if is_removal { patches } else { Set.of(in_words.flat_map(it => it.patches)).keys() }
   has_named_revert = (patches + patterns).any(name => names_revert(name))
-  reversals = in_words + if has_named_revert { reversals_by_name(bullets, known) } else { [] }
+  by_name = if has_named_revert { reversals_by_name(bullets, splits, known) } else { [] }
   has_rename = words.any(word => rename_words.has(word))
   renamings = if has_rename { bullets.flat_map(bullet => renamings_in(bullet.text)) } else { [] }
   Item {
     statement,
-    patches: if patterns.is_empty() { patches } else { [] },
-    removed,
-    reversals,
+    patches: if has_pattern { [] } else { without(patches, dropped) },
+    dropped,
+    reverted: Set.of(in_words.flat_map(it => it.patches)).keys(),
+    reversals: in_words + by_name,
     reverted_together,
     renamings,
     mentions,
   }
+}
+
+fn without(names: [Text], unwanted: [Text]) -> List<Text> {
+  claim every name in result { names.has(name) and not unwanted.has(name) }
+
+  lookup = Set.of(unwanted)
+  names.filter(name => not lookup.has(name))
 }
 
 // A bullet is read together with those that it's under, and never with a neighbor. So a revert
@@ -182,19 +196,22 @@ fn read_with(at: Size, bullets: [Bullet]) -> List<Size> {
 
 // A patch such as revert-CVE-1.patch says what it undoes, and nothing of the patches beside it. The
 // nearest "Revert the fix for" that it's under may say in which copy.
-fn reversals_by_name(bullets: [Bullet], known: Set<Text>) -> List<Reversal> {
+fn reversals_by_name(bullets: [Bullet], splits: [Split], known: Set<Text>) -> List<Reversal> {
   named = bullets.map(bullet => named_in(bullet.text, known))
   var reversals = List<Reversal>()
   for at, own in named {
     stated = (changelog.above(at, bullets) + [at]).filter_map(it => named[it].statement)
-    for name in (own.patches + own.patterns).filter(it => names_revert(it)) {
-      has_pattern = own.patterns.has(name)
+    dropped = patches_in(splits[at].dropped) + patterns_in(splits[at].dropped)
+    patterns = patterns_in(splits[at].dropped) + patterns_in(splits[at].rest)
+    for name in (own.patches + patterns).filter(it => names_revert(it)) {
+      has_pattern = patterns.has(name)
       reversals.push(Reversal {
         advisories: advisories_in_name(name, known),
         patches: if has_pattern { [] } else { [name] },
         has_pattern,
         statement: stated.last(),
         stated_nearby: [],
+        is_dropped: dropped.has(name),
       })
     }
   }
@@ -263,7 +280,7 @@ fn named_in(text: Str, known: Set<Text>) -> Named {
   }
 }
 
-fn without_mark(bullet: Str) -> Str { bullet.trim_prefix("- ").trim_prefix("+ ").trim() }
+pub fn without_mark(bullet: Str) -> Str { bullet.trim_prefix("- ").trim_prefix("+ ").trim() }
 
 // Reads each "OLD to NEW" of a bullet that opens with "Rename". A patch may be given any name, so
 // these needn't end as patches do.
@@ -343,7 +360,7 @@ fn patches_in(text: Str) -> List<Text> {
 }
 
 // Each is returned with all that's joined to it, so that it has the start of its name.
-fn patterns_in(text: Str) -> List<Text> {
+pub fn patterns_in(text: Str) -> List<Text> {
   if text.find_in(wildcards) is none { return [] }
   plain = address.cut_short(text)
   plain.words().filter(it => pieces_of(it).any(piece => is_pattern(piece))).map(it => "{it}")
@@ -386,7 +403,7 @@ fn is_tail_of(tail: Str, path: Str) -> Bool {
   path.strip_suffix(tail) is some(folder) and folder.ends_with("/")
 }
 
-fn is_patch(word: Str) -> Bool { ends_as_patch(word) and not address.is_in(word) }
+pub fn is_patch(word: Str) -> Bool { ends_as_patch(word) and not address.is_in(word) }
 
 pub fn ends_as_patch(text: Str) -> Bool { text.ends_with(".patch") or text.ends_with(".diff") }
 

@@ -44,13 +44,13 @@ test "an advisory in the description isn't fixed along with the subject" {
 test "patches are found, and an id in a patch's name isn't a mention" {
   refresh = item("Refresh debian/patches/CVE-1.patch, `CVE-2/b.diff` and d/p/C.patch.")
   expect refresh.patches == ["CVE-1.patch", "CVE-2/b.diff", "C.patch"]
-  expect refresh.mentions.is_empty() and refresh.removed.is_empty()
+  expect refresh.mentions.is_empty() and refresh.dropped.is_empty() and refresh.reverted.is_empty()
 }
 
 test "a patch can be removed without naming its advisory" {
-  expect item("Drop a.patch.").removed == ["a.patch"]
-  expect item("Printing broke, so b.patch reverts a.patch").removed == ["b.patch", "a.patch"]
-  expect item("Refresh a.patch to remove fuzz").removed.is_empty()
+  expect item("Drop a.patch.").dropped == ["a.patch"]
+  expect item("Printing broke, so b.patch reverts a.patch").reverted == ["b.patch", "a.patch"]
+  expect item("Refresh a.patch to remove fuzz") is Item { dropped: [], reverted: [], .. }
 }
 
 test "no text makes the reader panic" (text: Text) {
@@ -81,7 +81,7 @@ const surroundings: List<(Text, Text)> = [
 test "an advisory, a patch or a revert is read the same whatever marks are around it" {
   id = each("CVE-1", "RHSA-2026:7", "SA/7")
   plain = item("This reverts {id} with r.patch")
-  expect plain.mentions == [id.lower_ascii()] and plain.removed == ["r.patch"]
+  expect plain.mentions == [id.lower_ascii()] and plain.reverted == ["r.patch"]
   for (left, right) in surroundings {
     expect item("This {left}reverts{right} {id} with r.patch") == plain
     expect item("This reverts {left}{id}{right} with r.patch") == plain

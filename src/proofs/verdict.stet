@@ -111,7 +111,8 @@ pub proof fn plain_fix_is_recognized(
     every item in notes.items {
       not history.reverts_advisory(item, names)
         and (item == fix or not history.names_advisory(item, names))
-        and every name in item.removed { not fix.patches.has(name) }
+        and (every name in item.dropped { not fix.patches.has(name) })
+        and every name in item.reverted { not fix.patches.has(name) }
     }
   }
 

@@ -1,0 +1,87 @@
+// Finds the patches that come straight after the word "drop", wherever that is in an item.
+import ./address
+import ./changelog { Bullet }
+import ./wording
+
+// One bullet's text, in two parts.
+pub data Split {
+  dropped: Text = "",  // the patches and patterns that it drops
+  rest: Text = "",
+  opens_list: Bool = false,  // it ends with "drop:", so the bullets under it list them
+}
+
+const joiners: List<Text> = ["and", "&", "or", ","]
+
+const clause_ends = ascii_set(".:;!?)")
+const non_letters = ascii_set_where(c => not c.is_letter())
+
+pub fn split_each(bullets: [Bullet]) -> List<Split> {
+  var splits = List<Split>()
+  for bullet in bullets {
+    is_in_list = bullet.parent is some(parent) and splits[parent].opens_list
+    splits.push(split(wording.without_mark(bullet.text), is_in_list))
+  }
+
+  splits
+}
+
+fn split(text: Str, is_in_list: Bool) -> Split {
+  if not is_in_list and not text.lower_ascii().contains("drop") { return Split { rest: text } }
+
+  terms = terms_of(address.cut_short(text))
+  var result = Split {}, is_listing = is_in_list
+  for at, term in terms {
+    if is_listing and is_name(term) {
+      result.dropped.add("{term} ")
+      is_listing = marks_after(term).find_in(clause_ends) is none
+    } else {
+      result.rest.add("{term} ")
+      is_listing = is_verb(term, terms[..at]) or (is_listing and is_joiner(term))
+    }
+  }
+
+  result.opens_list = is_listing and text.ends_with(":")
+  result
+}
+
+// Splits at spaces, after "," and ";", and before "(". A pattern such as b-{1, 2}.patch stays
+// whole.
+fn terms_of(text: Str) -> List<Text> {
+  var spaced = "", is_in_pattern = false
+  for c in text.chars {
+    if c.is_space() and is_in_pattern and spaced.ends_with(",") { continue }
+    if c.is_space() or c is '}' | ']' { is_in_pattern = false }
+    if c is '{' | '[' { is_in_pattern = true }
+
+    if c == '(' { spaced.push(' ') }
+    spaced.push_char(if c.is_space() { ' ' } else { c })
+    if c is ',' | ';' and not is_in_pattern { spaced.push(' ') }
+  }
+
+  spaced.words().map(it => "{it}")
+}
+
+// The patch in "avoid a packet drop (a.patch)" is an aside.
+fn is_name(term: Str) -> Bool {
+  opens_with_patch = wording.words_of(term).first() is some(word) and wording.is_patch(word)
+  not term.starts_with("(") and (opens_with_patch or not wording.patterns_in(term).is_empty())
+}
+
+// No clause may end after the word. But one that's just "drop:" introduces a list, as "a packet
+// drop:" doesn't.
+fn is_verb(term: Str, before: [Text]) -> Bool {
+  words = wording.words_of(term.lower_ascii().replace(":", " ").replace("/", " "))
+  if not (words.last() is some(last) and last.trim_chars("-") == "drop") { return false }
+
+  marks = marks_after(term)
+  if marks.has(':') {
+    previous = before.last() else return true
+    return is_joiner(previous) or not marks_after(previous).is_empty()
+  }
+
+  marks.find_in(clause_ends) is none and not marks.has(',')
+}
+
+fn is_joiner(term: Str) -> Bool { joiners.has(term.lower_ascii()) }
+
+fn marks_after(term: Str) -> Str { term[term.trim_end_chars(non_letters).size..] }
