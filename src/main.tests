@@ -1264,3 +1264,11 @@ test "nor is it the whole fix, though the word may be about something else" {
     expect status_after("Fix @: drop privileges early (a.patch).", "a.patch") == "fixed"
   })
 }
+
+test "a dropped patch doesn't cancel a revert of upstream's fix" {
+  item = each(
+    "Revert the fix for @ in the source tree, and drop test.patch.",
+    "Revert the fix for @.\n  - Drop test.patch.",
+  )
+  with_servers(() => { expect status_after(item, "", "2.0") == "open" })
+}
