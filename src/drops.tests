@@ -20,6 +20,9 @@ table Said   | text: Str {
   complete_b | "Complete the fix for CVE-1 with b.patch"
   other_fix  | "Fix CVE-2 with b.patch"
   other_copy | "Fix CVE-1 in bundled zlib with b.patch"
+  revert     | "Revert the fix for CVE-1"
+  undo       | "Revert the fix for CVE-1 with undo.patch"
+  may_revert | "Printing: revert the fast path (CVE-1)"
 }
 
 // "%" stands for the list of patches.
@@ -91,6 +94,35 @@ test "and so it is for each item that drops one patch" {
       check_as_if_apart(earlier, works, File.all.filter(it => it != file), upstream)
     }
   }
+}
+
+// Returns the status once this item in an affected version is left behind, and in one that upstream
+// fixed. Only undo.patch is published.
+fn statuses_after(item: Str) -> Text {
+  ["1.2", "1.3"]
+    .map(upstream => verdict_after([("{upstream}", item), ("1.3", "Update.")], ["undo.patch"]))
+    .map(it => status_of(it))
+    .join(", ")
+}
+
+test statuses_after {
+  // A revert that names only what it drops has no patch.
+  "Revert the fix for CVE-1, and drop undo.patch."                  => "not affected, open"
+  "Revert the fix for CVE-1, and drop test-*.patch."                => "not affected, open"
+  "Revert the fix for CVE-1 with b.patch, and drop b.patch."        => "not affected, open"
+  "Drop undo.patch, and revert the fix for CVE-1."                  => "not affected, unknown"
+  "Remove test.patch, reverting the fix for CVE-1."                 => "not affected, unknown"
+
+  // A neighbor's drop doesn't bear on it, and an item may open by dropping something else.
+  "Work:\n    - Revert CVE-1 with b.patch.\n    - Drop b.patch."    => "not affected, not affected"
+  "Drop the fix for CVE-1: b.patch reverts it."                     => "not affected, not affected"
+  "Drop revert-CVE-1.patch."                                        => "not affected, not affected"
+
+  // But a patch that's said to revert the fix does so while it's published, dropped or not.
+  "Drop undo.patch, which reverted the fix for CVE-1."              => "open, open"
+  "Drop undo.patch, the revert of the fix for CVE-1."               => "open, open"
+  "Revert the fix for CVE-1 with undo.patch; drop undo.patch soon." => "open, open"
+  "Fix CVE-1:\n    - Drop undo.patch, which reverts the check."     => "open, open"
 }
 
 // Returns the patches of the fix that an item states.
