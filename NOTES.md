@@ -59,6 +59,10 @@
 - The patches or patterns after "drop" may be joined by commas, "and", "or" or "&". The list ends at any
   other word, at the end of a sentence or clause, and at a "(". So "avoid a packet drop (a.patch)" drops
   nothing. A clause that's just "drop:" drops the patches after it, or that open the sub-items under it.
+- A revert's item drops the patches straight after its opening "Remove", "Dropped" or the like, too. A
+  patch that's dropped undoes nothing, unless it's also named with the revert outside that list, or its
+  bullet goes on to say "reverts", "reverted", "reverting" or "the revert". Then it keeps the item open
+  while it's published, though the revert still counts as one with no patch.
 - A dropped patch is no part of its item's fix even if the item names it elsewhere too. A drop has to
   give the exact path of the fix's patch.
 - All names that renames connect are one project, in every release. So a name that's reused for

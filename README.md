@@ -208,6 +208,9 @@ an advisory are read together with no patch named, it's a possible revert, and t
 a later upload says "Fix" or drops the fix. That doesn't apply if the item opens with one of the phrases
 above about that advisory, or the sub-item opens with "Revert the fix for" it.
 
+A revert that names no patches but those that it drops, as in "Revert the fix for CVE-1, and drop
+test.patch", counts as a revert with no patch.
+
 A revert with no patch or pattern, or a possible one, goes by the upstream version of its upload. If one
 of the advisory's ranges holds that, the revert is left behind by a published version outside them. If
 none does, it's about upstream's fix, and only a later copied fix closes the copy.

@@ -5,38 +5,47 @@ import ./wording
 
 // One bullet's text, in two parts.
 pub data Split {
-  dropped: Text = "",  // the patches and patterns that it drops
-  rest: Text = "",
+  dropped: Text = "",        // the patches and patterns that it drops
+  rest: Text = "",           // this keeps them too, if it goes on to say that they revert something
   opens_list: Bool = false,  // it ends with "drop:", so the bullets under it list them
 }
 
 const joiners: List<Text> = ["and", "&", "or", ","]
+
+// These may be said of a patch. A bare "revert" begins another clause.
+const reverting_forms: List<Text> = ["reverts", "reverted", "reverting"]
 
 const clause_ends = ascii_set(".:;!?)")
 const non_letters = ascii_set_where(c => not c.is_letter())
 
 pub fn split_each(bullets: [Bullet]) -> List<Split> {
   var splits = List<Split>()
-  for bullet in bullets {
+  for at, bullet in bullets {
     is_in_list = bullet.parent is some(parent) and splits[parent].opens_list
-    splits.push(split(wording.without_mark(bullet.text), is_in_list))
+    is_removal = at == 0 and wording.opens_with_removal(bullet.text)
+    splits.push(split(wording.without_mark(bullet.text), is_in_list, is_removal))
   }
 
   splits
 }
 
-fn split(text: Str, is_in_list: Bool) -> Split {
-  if not is_in_list and not text.lower_ascii().contains("drop") { return Split { rest: text } }
+// If `is_removal`, its first word counts as "drop".
+fn split(text: Str, is_in_list: Bool, is_removal: Bool) -> Split {
+  may_drop = is_in_list or is_removal or text.lower_ascii().contains("drop")
+  if not may_drop { return Split { rest: text } }
 
   terms = terms_of(address.cut_short(text))
+  last_revert = last_said_to_revert(terms) else 0
   var result = Split {}, is_listing = is_in_list
   for at, term in terms {
     if is_listing and is_name(term) {
       result.dropped.add("{term} ")
+      if at < last_revert { result.rest.add("{term} ") }
       is_listing = marks_after(term).find_in(clause_ends) is none
     } else {
       result.rest.add("{term} ")
-      is_listing = is_verb(term, terms[..at]) or (is_listing and is_joiner(term))
+      is_listing =
+        (is_removal and at == 0) or is_verb(term, terms[..at]) or (is_listing and is_joiner(term))
     }
   }
 
@@ -80,6 +89,17 @@ fn is_verb(term: Str, before: [Text]) -> Bool {
   }
 
   marks.find_in(clause_ends) is none and not marks.has(',')
+}
+
+// Finds the verb in "which reverted the fix", or the noun in "the revert of the fix".
+fn last_said_to_revert(terms: [Text]) -> Size? {
+  for at in reverse 1..terms.size {
+    words = wording.words_of(terms[at].lower_ascii())
+    is_noun = words.has("revert") and terms[at - 1].trim_chars("(") == "the"
+    if is_noun or words.any(word => reverting_forms.has(word)) { return at }
+  }
+
+  none
 }
 
 fn is_joiner(term: Str) -> Bool { joiners.has(term.lower_ascii()) }

@@ -43,12 +43,14 @@ pub data Item {
   mentions: List<Text>,  // advisories that it names outside its statement
 }
 
-// What one bullet's own words name.
+// What one bullet's own words name. A patch or a pattern that it only drops is just in `dropped`.
 data Named {
   is_revert: Bool,
   advisories: List<Text>,
   patches: List<Text>,
   patterns: List<Text>,
+  dropped: List<Text>,
+  dropped_patterns: List<Text>,
   statement: Statement?,
 }
 
@@ -126,12 +128,16 @@ pub fn read(bullets: [Bullet], known: Set<Text>) -> Item {
   // The published package shows a removal, however it's worded. It can't show a revert.
   (patches, patterns) = (patches_in(text), patterns_in(text))
   splits = drops.split_each(bullets)
-  is_removal = words.first() is some(first) and removal_words.has(first)
-  dropped = if is_removal { patches } else { splits.flat_map(it => patches_in(it.dropped)) }
+  dropped = if opens_with_removal(text) {
+    patches
+  } else {
+    splits.flat_map(it => patches_in(it.dropped))
+  }
+
   has_pattern = splits.any(it => not patterns_in(it.rest).is_empty())
   is_revert = has_revert(words)
-  in_words = if is_revert { reversals_in(bullets, known) } else { [] }
-  reverted_together = if is_revert { reverted_groups(bullets, known) } else { [] }
+  in_words = if is_revert { reversals_in(bullets, splits, known) } else { [] }
+  reverted_together = if is_revert { reverted_groups(bullets, splits, known) } else { [] }
   has_named_revert = (patches + patterns).any(name => names_revert(name))
   by_name = if has_named_revert { reversals_by_name(bullets, splits, known) } else { [] }
   has_rename = words.any(word => rename_words.has(word))
@@ -148,6 +154,10 @@ pub fn read(bullets: [Bullet], known: Set<Text>) -> Item {
   }
 }
 
+pub fn opens_with_removal(text: Str) -> Bool {
+  words_of(text).first() is some(first) and removal_words.has(first.lower_ascii())
+}
+
 fn without(names: [Text], unwanted: [Text]) -> List<Text> {
   claim every name in result { names.has(name) and not unwanted.has(name) }
 
@@ -157,8 +167,8 @@ fn without(names: [Text], unwanted: [Text]) -> List<Text> {
 
 // A bullet is read together with those that it's under, and never with a neighbor. So a revert
 // reaches up and down from its own bullet, but not sideways.
-fn reversals_in(bullets: [Bullet], known: Set<Text>) -> List<Reversal> {
-  named = bullets.map(bullet => named_in(bullet.text, known))
+fn reversals_in(bullets: [Bullet], splits: [Split], known: Set<Text>) -> List<Reversal> {
+  named = named_in_each(bullets, splits, known)
   names_all = List.filled_by(bullets.size, at => {
     together = read_with(at, bullets)
     together.any(it => not named[it].patches.is_empty())
@@ -178,13 +188,21 @@ fn reversals_in(bullets: [Bullet], known: Set<Text>) -> List<Reversal> {
     // A bullet that names all of its own patches doesn't account for this one's pattern.
     has_pattern = together.any(it => not named[it].patterns.is_empty())
     nearby = together.filter(it => not (has_pattern and names_all[it]))
-    reversals.push(Reversal {
+    patches = together.flat_map(it => named[it].patches)
+    reversal = Reversal {
       advisories: naming.flat_map(it => named[it].advisories),
-      patches: together.flat_map(it => named[it].patches),
+      patches: without(patches, together.flat_map(it => named[it].dropped)),
       has_pattern,
       statement: own.statement,
       stated_nearby: nearby.filter_map(it => named[it].statement).flat_map(it => it.advisories),
-    })
+    }
+
+    // A dropped patch can't show that the revert has ended, but it may show that it hasn't.
+    dropped = without(patches, reversal.patches)
+    reversals.push(reversal)
+    if not dropped.is_empty() {
+      reversals.push(Reversal { ..reversal, patches: dropped, is_dropped: true })
+    }
   }
 
   reversals
@@ -197,14 +215,13 @@ fn read_with(at: Size, bullets: [Bullet]) -> List<Size> {
 // A patch such as revert-CVE-1.patch says what it undoes, and nothing of the patches beside it. The
 // nearest "Revert the fix for" that it's under may say in which copy.
 fn reversals_by_name(bullets: [Bullet], splits: [Split], known: Set<Text>) -> List<Reversal> {
-  named = bullets.map(bullet => named_in(bullet.text, known))
+  named = named_in_each(bullets, splits, known)
   var reversals = List<Reversal>()
   for at, own in named {
     stated = (changelog.above(at, bullets) + [at]).filter_map(it => named[it].statement)
-    dropped = patches_in(splits[at].dropped) + patterns_in(splits[at].dropped)
-    patterns = patterns_in(splits[at].dropped) + patterns_in(splits[at].rest)
-    for name in (own.patches + patterns).filter(it => names_revert(it)) {
-      has_pattern = patterns.has(name)
+    dropped = own.dropped + own.dropped_patterns
+    for name in (own.patches + own.patterns + dropped).filter(it => names_revert(it)) {
+      has_pattern = own.patterns.has(name) or own.dropped_patterns.has(name)
       reversals.push(Reversal {
         advisories: advisories_in_name(name, known),
         patches: if has_pattern { [] } else { [name] },
@@ -240,8 +257,8 @@ pub fn advisories_in_name(patch: Str, known: Set<Text>) -> List<Text> {
 }
 
 // Returns the patches that each bullet is read with, where there are several and a revert.
-fn reverted_groups(bullets: [Bullet], known: Set<Text>) -> List<Group> {
-  named = bullets.map(bullet => named_in(bullet.text, known))
+fn reverted_groups(bullets: [Bullet], splits: [Split], known: Set<Text>) -> List<Group> {
+  named = named_in_each(bullets, splits, known)
   var groups = List<Group>()
   for at in 0..bullets.size {
     together = changelog.above(at, bullets) + [at]
@@ -268,14 +285,20 @@ fn undone_in(bullet: Str) -> List<Text> {
   undone
 }
 
-fn named_in(text: Str, known: Set<Text>) -> Named {
+fn named_in_each(bullets: [Bullet], splits: [Split], known: Set<Text>) -> List<Named> {
+  List.filled_by(bullets.size, at => named_in(bullets[at].text, splits[at], known))
+}
+
+fn named_in(text: Str, split: Split, known: Set<Text>) -> Named {
   lowered = without_mark(text).lower_ascii()
   words = words_of(lowered)
   Named {
     is_revert: has_revert(words),
     advisories: advisories_in(words, known),
-    patches: patches_in(text),
-    patterns: patterns_in(text),
+    patches: patches_in(split.rest),
+    patterns: patterns_in(split.rest),
+    dropped: patches_in(split.dropped),
+    dropped_patterns: patterns_in(split.dropped),
     statement: read_revert(lowered, known),
   }
 }
