@@ -1272,3 +1272,27 @@ test "a dropped patch doesn't cancel a revert of upstream's fix" {
   )
   with_servers(() => { expect status_after(item, "", "2.0") == "open" })
 }
+
+test "what's left of a fix doesn't close by name, until a later upload says \"Fix\"" {
+  log = each(
+    "Add @-1.patch and @-2.patch.",
+    "Add @-1.patch and @-2.patch. / @-2.patch: Dropped.",
+    "Security update. / Drop @-[23].patch.",
+    "Security update. / Patches:\n  - Drop @-2.patch, which broke printing.",
+    "Fix @ with a.patch and @-[12].patch.",
+  )
+  with_servers(() => {
+    expect status_after(log, "@-1.patch") is "open" | "unknown"
+    expect line_after("{log} / Fix @.", "@-1.patch") == "fixed by name: CVE-2026-1-1.patch"
+  })
+}
+
+test "but all of it does" {
+  (item, patches) = each(
+    ("Add @-1.patch and @-2.patch.", "@-1.patch @-2.patch"),
+    ("debian/patches/@-*.patch: check sizes.", "@-1.patch @-2.patch"),
+    ("Add @.patch.", "upstream/@.patch"),
+    ("Security update, from https://example.org/@.patch", "@-1.patch"),
+  )
+  with_servers(() => { expect status_after(item, patches) == "fixed by name" })
+}
