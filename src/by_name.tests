@@ -136,6 +136,9 @@ table Work     | text: Str {
   undo         | "Revert the fix for CVE-1 with undo.patch."
   undo_first   | "Add undo.patch, reverting CVE-1-1.patch."
   drop_undo    | "Drop undo.patch."
+  note_second  | "CVE-1-2.patch: Dropped."
+  drop_pattern | "Drop CVE-1-[23].patch."
+  drop_within  | "Patches:\n    - Tidy up, and drop d/p/CVE-1-\{2, 3\}.patch."
 }
 
 data Tree { has_first: Bool = false, has_second: Bool = false, has_undo: Bool = false }
@@ -146,7 +149,7 @@ fn Tree.after(self, work: Work) -> Tree {
     :add_first => Tree { ..self, has_first: true, has_second: false }
     :add_second => if @has_first { Tree { ..self, has_second: true } } else { self }
     :drop_first => Tree { ..self, has_first: false }
-    :drop_second => Tree { ..self, has_second: false }
+    :drop_second | :note_second | :drop_pattern | :drop_within => Tree { ..self, has_second: false }
     :drop_both => Tree { ..self, has_first: false, has_second: false }
     :undo | :undo_first => Tree { ..self, has_undo: true }
     :drop_undo => Tree { ..self, has_undo: false }
@@ -186,4 +189,52 @@ test "and so it is for every history of three uploads" {
       for c in Work.all { check_against_tree([a, b, c]) }
     }
   }
+}
+
+// ## Patches that the log spells out
+
+table Spelling | text: Str {
+  bare         | "CVE-1-2.patch"
+  in_folder    | "debian/patches/all/CVE-1-2.patch"
+  by_alias     | "0002-ghsa-1.diff"
+  as_folder    | "CVE-1/size.patch"
+}
+
+// "%" stands for the patch.
+table Mention | text: Str {
+  added       | "Add %."
+  described   | "%: check the size."
+  refreshed   | "Refresh `%` and docs-*.patch."
+  renamed     | "Rename % to size.patch."
+  sub_item    | "Patches:\n    - docs.patch\n    - New (%)"
+  vague       | "CVE-1: overflow (%, CVE-1-t*.patch)."
+  other_fix   | "Fix CVE-2 with %."
+}
+
+table Between | text: Str {
+  rebuild     | "Rebuild."
+  vague       | "CVE-1: check the size."
+  fix         | "Fix CVE-1."
+  completion  | "Complete the fix for CVE-1."
+  other_fix   | "Fix CVE-2."
+}
+
+test "a named patch that any item spells out has to be published, unless a later upload says Fix" (
+  spelling: Spelling,
+  mention: Mention,
+  before: List<Between>,
+  beside: Between,
+  after: List<Between>,
+) {
+  upload = "{mention.text.replace("%", spelling.text)} | {beside.text}"
+  log = (before.map(it => it.text) + [upload[..]] + after.map(it => it.text)).join(" / ")
+  expect (status_after(log, "") == "fixed by name") == after.has(:fix)
+  expect status_after(log, "{each("", "upstream/")}{spelling.text.trim_prefix("debian/patches/")}")
+    == "fixed by name"
+}
+
+test "a patch or a pattern that isn't named for the advisory holds nothing back" {
+  name = each("CVE-12", "CVE-2", "xCVE-1", "CVE-1é", "docs")
+  expect status_after("Add {name}.patch. / Drop {name}-*.patch, CVE-[34].patch.", "")
+    == "fixed by name"
 }
