@@ -1,13 +1,7 @@
 # Notes
 
 ## Open questions
-1. Which copy is a patch for, if it's named for the advisory and its package has two copies that may be
-   affected? The name doesn't say, so by rule 2 it closes neither.
-2. Should a name count after the log calls the fix partial, drops or reverts it, or drops one of the
-   patches that are named for it? By rule 1 it doesn't, until a later upload says "Fix". So "Drop
-   CVE-1.patch" holds the item back even if that patch, or a CVE-1-v2.patch, is published today.
-3. Should a name count once the log's own fix, which had other patches, has been dropped? The log has
-   said which patches fix the copy, so it doesn't, until all are dropped and a later upload says "Fix".
+None.
 
 ## Rules that must always hold
 1. Nothing is called fixed unless the whole fix is still in the package that's published, whoever says
@@ -28,6 +22,8 @@
 11. A patch counts by its name only for an advisory whose whole id or alias it has.
 12. A copy that's fixed by name shows every patch that this rests on.
 13. A patch that an item drops, or an address, is never shown as a part of that item's fix.
+14. Nothing is fixed by name while the log spells out a patch that's named for the advisory and isn't
+    published, unless a later upload says "Fix".
 
 ## Other rules
 - The servers send the small JSON format that README.md gives, and change logs in Debian's layout.
@@ -139,8 +135,10 @@
   A decision about another copy doesn't bear on this.
 - A "Fix" that names no patch, or has a pattern, doesn't say which patches fix the copy. It lets names
   count again after an earlier upload's setback. A completion does so only after a partial fix.
-- It's a setback too if a patch isn't published that an item gives for the fix, or that's named for the
-  advisory and is in an item that mentions it.
+- It's a setback too if a patch isn't published that an item gives for the fix, even beside a pattern.
+- "Drop CVE-1.patch" holds names back even if that patch, or a CVE-1-v2.patch, is published today.
+- Once the log has given other patches as the fix, names count only if all of those are dropped, and a
+  later upload says "Fix".
 - A decision that has lapsed is shown as lapsed, even if the copy is fixed by name.
 
 ### Decisions

@@ -62,6 +62,9 @@ too, even if the log's prose says "CVE-2026-1: a partial fix". But names close n
 - A published patch reverts the fix or one of them, or is named as revert-CVE-2026-1.patch is.
 - The log has called the fix partial, or dropped or reverted it or a named patch, and no later upload
   says "Fix". A completion will do after a partial fix.
+- Any item spells out a patch that's named for the advisory and isn't published, leading folders aside,
+  or drops a pattern that's named for it, and no later upload says "Fix". So **a patch that was only
+  renamed counts as lost.**
 - They may be for another copy in the same package, such as a bundled one that's affected too.
 
 ## The group's decisions

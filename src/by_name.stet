@@ -6,7 +6,7 @@ import ./subject { Subject }
 import ./trail
 import ./undoing
 import ./verdict
-import ./wording { Action, Item }
+import ./wording { Action, Item, NamedPatch }
 
 spec fn says(notes: Notes, action: Action, names: [Text]) -> Bool {
   any item in notes.items {
@@ -16,7 +16,8 @@ spec fn says(notes: Notes, action: Action, names: [Text]) -> Bool {
   }
 }
 
-// "Fix" comes after each drop of the fix or of a named patch. It or a completion follows each part.
+// "Fix" comes after each drop of the fix or of a named patch, and after each upload that has a
+// named patch which isn't published. It or a completion follows each part.
 spec fn makes_up_for_setbacks(it: Subject, uploads: [Notes]) -> Bool {
   every at, notes in uploads {
     is_fixed_later = any later, other in uploads { later > at and says(other, :fix, it.names) }
@@ -24,7 +25,19 @@ spec fn makes_up_for_setbacks(it: Subject, uploads: [Notes]) -> Bool {
       later >= at and says(other, :completion, it.names)
     }
 
-    is_fixed_later or every item in notes.items { is_harmless(item, it, is_completed) }
+    is_fixed_later
+      or (has_its_patches(notes, it)
+        and every item in notes.items { is_harmless(item, it, is_completed) })
+  }
+}
+
+// Each patch that the upload has for the advisory by its name is spelled out, and is published.
+spec fn has_its_patches(notes: Notes, it: Subject) -> Bool {
+  every named in notes.named_patches {
+    if named.advisories.any(id => it.names.has(id)) and naming.is_named_for(named.name, it.names) {
+      not named.is_pattern
+        and any patch in it.package.patches { wording.may_be_one_patch(named.name, patch.name) }
+    }
   }
 }
 
@@ -40,13 +53,13 @@ spec fn has_no_named(patches: [Text], it: Subject) -> Bool {
   every patch in patches { not naming.is_named_for(patch, it.names) }
 }
 
-// The log has no revert, no statement about the advisory, and no patch that's named for it.
+// The log has no revert and no statement about the advisory. No patch that's named for it is
+// dropped, and each is published.
 spec fn only_mentions(it: Subject, uploads: [Notes]) -> Bool {
   every notes in uploads {
-    notes.reverted_together.size == 0 and every item in notes.items {
+    notes.reverted_together.size == 0 and has_its_patches(notes, it) and every item in notes.items {
       not (item.statement is some(stated) and stated.advisories.any(id => it.names.has(id)))
         and item.reversals.size == 0
-        and has_no_named(item.patches, it)
         and has_no_named(item.dropped, it)
         and has_no_named(item.reverted, it)
     }
@@ -169,12 +182,14 @@ fn has_setback(it: Subject, uploads: [Notes], events: [Event]) -> Bool {
   var is_partial = false
   for at in since..uploads.size {
     invariant not is_partial or not only_mentions(it, uploads)
+    invariant every earlier in since..at { has_its_patches(uploads[earlier], it) }
     invariant every earlier in since..at {
       is_completed = any later in earlier..at { says(uploads[later], :completion, it.names) }
       every item in uploads[earlier].items { is_harmless(item, it, is_partial or is_completed) }
     }
 
     notes = uploads[at]
+    if notes.named_patches.any(patch => is_lost(patch, it)) { return true }
     if notes.items.any(item => loses_a_part(item, it)) { return true }
     if states(notes, :partial_fix, it) { is_partial = true }
     if states(notes, :completion, it) { is_partial = false }
@@ -191,17 +206,21 @@ fn stated_in(item: Item, it: Subject) -> Action? {
   history.may_state(item, it.names, it.found.component, it.copies)
 }
 
+// Its advisories are tested first because that's quick, and a log may have thousands of patches.
+fn is_lost(patch: NamedPatch, it: Subject) -> Bool {
+  patch.advisories.any(id => it.names.has(id))
+    and naming.is_named_for(patch.name, it.names)
+    and (patch.is_pattern or not is_published(patch.name, it))
+}
+
 // The item drops the fix or a named patch, or ties a patch to the fix that isn't published.
 fn loses_a_part(item: Item, it: Subject) -> Bool {
   if item.dropped.any(patch => naming.is_named_for(patch, it.names)) { return true }
   if item.reverted.any(patch => naming.is_named_for(patch, it.names)) { return true }
   match stated_in(item, it) {
     some(:drop | :revert) => true
-    some(_) => item.patches.any(patch => not is_published(patch, it))
-    none => item.mentions.any(id => it.names.has(id))
-      and item.patches.any(
-        patch => naming.is_named_for(patch, it.names) and not is_published(patch, it)
-      )
+    some(_) => (item.patches + item.beside_pattern).any(patch => not is_published(patch, it))
+    none => false
   }
 }
 

@@ -1,5 +1,4 @@
 // Finds the patches that come straight after the word "drop", wherever that is in an item.
-import ./address
 import ./changelog { Bullet }
 import ./wording
 
@@ -34,7 +33,7 @@ fn split(text: Str, is_in_list: Bool, is_removal: Bool) -> Split {
   may_drop = is_in_list or is_removal or text.lower_ascii().contains("drop")
   if not may_drop { return Split { rest: text } }
 
-  terms = terms_of(address.cut_short(text))
+  terms = wording.terms_of(text)
   last_revert = last_said_to_revert(terms) else 0
   var result = Split {}, is_listing = is_in_list
   for at, term in terms {
@@ -51,23 +50,6 @@ fn split(text: Str, is_in_list: Bool, is_removal: Bool) -> Split {
 
   result.opens_list = is_listing and text.ends_with(":")
   result
-}
-
-// Splits at spaces, after "," and ";", and before "(". A pattern such as b-{1, 2}.patch stays
-// whole.
-fn terms_of(text: Str) -> List<Text> {
-  var spaced = "", is_in_pattern = false
-  for c in text.chars {
-    if c.is_space() and is_in_pattern and spaced.ends_with(",") { continue }
-    if c.is_space() or c is '}' | ']' { is_in_pattern = false }
-    if c is '{' | '[' { is_in_pattern = true }
-
-    if c == '(' { spaced.push(' ') }
-    spaced.push_char(if c.is_space() { ' ' } else { c })
-    if c is ',' | ';' and not is_in_pattern { spaced.push(' ') }
-  }
-
-  spaced.words().map(it => "{it}")
 }
 
 // The patch in "avoid a packet drop (a.patch)" is an aside.

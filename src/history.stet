@@ -1,14 +1,15 @@
 // Picks out the events in a package's history that bear on one advisory in one copy of the code.
 import ./changelog { Entry, Upload }
 import ./inventory { Component, Match }
-import ./wording { Action, Group, Item, Renaming, Reversal, Statement }
+import ./wording { Action, Group, Item, NamedPatch, Renaming, Reversal, Statement }
 
 // The items of one upload that name an advisory, or remove or rename a patch.
 pub data UploadNotes {
   upload: Upload,
   items: List<Item>,
-  reverted_together: List<Group>,  // those of all its items, which are seldom any
-  renamings: List<Renaming>,       // likewise
+  reverted_together: List<Group>,   // those of all its items, which are seldom any
+  renamings: List<Renaming>,        // likewise
+  named_patches: List<NamedPatch>,  // those of every item, even one that's otherwise left out
 }
 
 // They're shared, since a history is copied for each fix that the group has decided on.
@@ -212,12 +213,18 @@ fn notes_in(entry: Entry, known: Set<Text>) -> Notes {
         and every reversal in item.reversals { reversal.advisories.size == 0 })
   }
 
-  items = entry.items.map(item => wording.read(item, known)).filter(item => matters(item))
+  claim every bullets in entry.items {
+    every patch in wording.read(bullets, known).named_patches { result.named_patches.has(patch) }
+  }
+
+  all = entry.items.map(item => wording.read(item, known))
+  items = all.filter(item => matters(item))
   Frozen.of(UploadNotes {
     upload: entry.upload,
     items,
     reverted_together: items.flat_map(it => it.reverted_together),
     renamings: items.flat_map(it => it.renamings),
+    named_patches: all.flat_map(it => it.named_patches),
   })
 }
 

@@ -187,7 +187,14 @@ fn with_fix(uploads: [Notes], at: Size, names: [Text], patches: [Text]) -> List<
     and second.patches == patches
 
   items: List<Item> = [decided_item(:drop, names, []), decided_item(:fix, names, patches)]
-  added = UploadNotes { upload: uploads[at].upload, items, reverted_together: [], renamings: [] }
+  added = UploadNotes {
+    upload: uploads[at].upload,
+    items,
+    reverted_together: [],
+    renamings: [],
+    named_patches: [],
+  }
+
   var past = copy uploads
   past.insert(at + 1, Frozen.of(added))
   past
@@ -197,11 +204,13 @@ fn decided_item(action: Action, names: [Text], patches: [Text]) -> Item {
   Item {
     statement: Statement { action, advisories: names, bundle: none, is_decided: true },
     patches,
+    beside_pattern: [],
     dropped: [],
     reverted: [],
     reversals: [],
     reverted_together: [],
     renamings: [],
+    named_patches: [],
     mentions: [],
   }
 }

@@ -32,14 +32,19 @@ pub data Group { patches: List<Text>, undone: List<Text> }
 
 pub data Renaming { from: Text, to: Text }
 
+// A patch that an item spells out, or a pattern that it drops, and the advisories in its name.
+pub data NamedPatch { name: Text, is_pattern: Bool, advisories: List<Text> }
+
 pub data Item {
   statement: Statement?,
   patches: List<Text>,  // those that it doesn't drop, or none if a pattern leaves some unknown
+  beside_pattern: List<Text>,  // in that case, those that it does spell out
   dropped: List<Text>,
   reverted: List<Text>,  // the patches that are read with a revert
   reversals: List<Reversal>,
   reverted_together: List<Group>,
   renamings: List<Renaming>,
+  named_patches: List<NamedPatch>,
   mentions: List<Text>,  // advisories that it names outside its statement
 }
 
@@ -128,12 +133,14 @@ pub fn read(bullets: [Bullet], known: Set<Text>) -> Item {
   // The published package shows a removal, however it's worded. It can't show a revert.
   (patches, patterns) = (patches_in(text), patterns_in(text))
   splits = drops.split_each(bullets)
-  dropped = if opens_with_removal(text) {
-    patches
+  dropping = if opens_with_removal(text) {
+    text
   } else {
-    splits.flat_map(it => patches_in(it.dropped))
+    splits.map(it => it.dropped[..]).join(" ")
   }
 
+  dropped = patches_in(dropping)
+  kept = without(patches, dropped)
   has_pattern = splits.any(it => not patterns_in(it.rest).is_empty())
   is_revert = has_revert(words)
   in_words = if is_revert { reversals_in(bullets, splits, known) } else { [] }
@@ -144,14 +151,23 @@ pub fn read(bullets: [Bullet], known: Set<Text>) -> Item {
   renamings = if has_rename { bullets.flat_map(bullet => renamings_in(bullet.text)) } else { [] }
   Item {
     statement,
-    patches: if has_pattern { [] } else { without(patches, dropped) },
+    patches: if has_pattern { [] } else { kept },
+    beside_pattern: if has_pattern { kept } else { [] },
     dropped,
     reverted: Set.of(in_words.flat_map(it => it.patches)).keys(),
     reversals: in_words + by_name,
     reverted_together,
     renamings,
+    named_patches: named_among(patches, false, known)
+      + named_among(patterns_in(dropping), true, known),
     mentions,
   }
+}
+
+fn named_among(names: [Text], is_pattern: Bool, known: Set<Text>) -> List<NamedPatch> {
+  names
+    .map(name => NamedPatch { name, is_pattern, advisories: advisories_in_name(name, known) })
+    .filter(it => not it.advisories.is_empty())
 }
 
 pub fn opens_with_removal(text: Str) -> Bool {
@@ -385,8 +401,25 @@ fn patches_in(text: Str) -> List<Text> {
 // Each is returned with all that's joined to it, so that it has the start of its name.
 pub fn patterns_in(text: Str) -> List<Text> {
   if text.find_in(wildcards) is none { return [] }
+  terms_of(text).filter(it => pieces_of(it).any(piece => is_pattern(piece)))
+}
+
+// Splits at spaces, after "," and ";", and before "(". A pattern such as b-{1, 2}.patch stays
+// whole.
+pub fn terms_of(text: Str) -> List<Text> {
+  var spaced = "", is_in_pattern = false
   plain = address.cut_short(text)
-  plain.words().filter(it => pieces_of(it).any(piece => is_pattern(piece))).map(it => "{it}")
+  for c in plain.chars {
+    if c.is_space() and is_in_pattern and spaced.ends_with(",") { continue }
+    if c.is_space() or c is '}' | ']' { is_in_pattern = false }
+    if c is '{' | '[' { is_in_pattern = true }
+
+    if c == '(' { spaced.push(' ') }
+    spaced.push_char(if c.is_space() { ' ' } else { c })
+    if c is ',' | ';' and not is_in_pattern { spaced.push(' ') }
+  }
+
+  spaced.words().map(it => "{it}")
 }
 
 // Unlike a word, a piece runs on past a "]". So b-[12].patch ends in one piece, "12].patch".
