@@ -1296,3 +1296,18 @@ test "but all of it does" {
   )
   with_servers(() => { expect status_after(item, patches) == "fixed by name" })
 }
+
+test "names don't close a fix that an item opens by calling partial, or by dropping" {
+  item = each(
+    "Partly fix @ by checking the size.",
+    "Partially fix @ in the parser (@.patch).",
+    "Partly fix @; the rest will follow.",
+    "Partly fix @ with @.patch: overflow in embedded fonts.",
+    "Drop the fix for @ because it broke printing.",
+  )
+  with_servers(() => {
+    expect status_after(item, "@.patch") is "open" | "unknown"
+    expect status_after("{item} / Complete the fix for @.", "@.patch")
+      == if item.starts_with("Part") { "fixed by name" } else { "unknown" }
+  })
+}
