@@ -238,3 +238,58 @@ test "a patch or a pattern that isn't named for the advisory holds nothing back"
   expect status_after("Add {name}.patch. / Drop {name}-*.patch, CVE-[34].patch.", "")
     == "fixed by name"
 }
+
+// ## Setbacks in any words
+
+table Setback | text: Str                         | is_partial: Bool {
+  partly      | "Partly fix CVE-1"                | true
+  partially   | "PARTIALLY fix GHSA-1"            | true
+  listed      | "Partly fix CVE-9 and CVE-1"      | true
+  hedged      | "Fix CVE-1 only partly"           | true
+  drop        | "Drop the fix for CVE-1"          | false
+  remove      | "Remove the fix for CVE-2, CVE-1" | false
+}
+
+table Filler | text: Str {
+  colon      | ":"
+  comma      | ","
+  stop       | "."
+  semicolon  | ";"
+  bracket    | " ("
+  possessive | "’s"
+  sub_item   | "\n    - Also"
+  with_word  | " with"
+  which      | " which"
+  prose      | " for now"
+  embedded   | " embedded"
+  in_bundle  | " in bundled fonts"
+  patch      | " CVE-1.patch"
+  other_id   | " CVE-2"
+}
+
+test "whatever words follow, names wait for a later Fix, or for a completion of a partial one" (
+  setback: Setback,
+  fillers: List<Filler>,
+) {
+  item = "{setback.text}{fillers.map(it => it.text).join("")}"
+  expect status_after("Fix CVE-1. / {item}", "") is "open" | "unknown"
+  expect status_after("{item} | Fix CVE-1.", "") is "open" | "unknown"
+  expect statuses_in("viewer", "4", "1.2", item) is "open" | "unknown"
+
+  // With a patch, the item may be the log's own fix, which names don't replace.
+  if not fillers.has(:patch) and not fillers.has(:in_bundle) {
+    expect status_after("{item} / Fix CVE-1.", "") == "fixed by name"
+    expect (status_after("{item} / Complete the fix for CVE-1.", "") == "fixed by name")
+      == setback.is_partial
+  }
+}
+
+test "a setback for another advisory, or plainly for another copy, holds nothing back" {
+  phrase = each("Partly fix", "Drop the fix for")
+  expect status_after("{phrase} CVE-2 for now. CVE-1 is done.", "") == "fixed by name"
+  expect status_after("{phrase} CVE-2 (CVE-1 is done).", "") == "fixed by name"
+  expect statuses_in("zlib", "1.2", "1.3", "{phrase} CVE-1 in bundled zlib: a.patch")
+    == "fixed by name, not affected"
+  expect statuses_in("zlib", "1.3", "1.2", "{phrase} CVE-1: a.patch")
+    == "not affected, fixed by name"
+}
