@@ -135,6 +135,10 @@ None.
   A decision about another copy doesn't bear on this.
 - A "Fix" that names no patch, or has a pattern, doesn't say which patches fix the copy. It lets names
   count again after an earlier upload's setback. A completion does so only after a partial fix.
+- An item that opens with a partial fix or a drop of the fix, in words that make it no statement, holds
+  names back for every copy in its package. So does one about a bundle that isn't among the advisory's
+  copies there. One that's a statement about another of them holds back only that one. "Fix CVE-1 only
+  partly" opens with a partial fix too.
 - It's a setback too if a patch isn't published that an item gives for the fix, even beside a pattern.
 - "Drop CVE-1.patch" holds names back even if that patch, or a CVE-1-v2.patch, is published today.
 - Once the log has given other patches as the fix, names count only if all of those are dropped, and a

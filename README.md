@@ -61,7 +61,8 @@ too, even if the log's prose says "CVE-2026-1: a partial fix". But names close n
 - Those patches don't carry the advisory's `commits`.
 - A published patch reverts the fix or one of them, or is named as revert-CVE-2026-1.patch is.
 - The log has called the fix partial, or dropped or reverted it or a named patch, and no later upload
-  says "Fix". A completion will do after a partial fix.
+  says "Fix". A completion will do after a partial fix. An item that opens by partly fixing the advisory,
+  or by dropping its fix, counts whatever words follow, as in "Partly fix CVE-1 by checking the size".
 - Any item spells out a patch that's named for the advisory and isn't published, leading folders aside,
   or drops a pattern that's named for it, and no later upload says "Fix". So **a patch that was only
   renamed counts as lost.**

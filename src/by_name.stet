@@ -45,6 +45,9 @@ spec fn is_harmless(item: Item, it: Subject, may_be_partial: Bool) -> Bool {
   not history.states(item, :drop, it.names, it.found.component)
     and not history.states(item, :revert, it.names, it.found.component)
     and (may_be_partial or not history.states(item, :partial_fix, it.names, it.found.component))
+    and not (item.statement is none and opens_with(item, :drop, it.names))
+    and (may_be_partial
+      or not (item.statement is none and opens_with(item, :partial_fix, it.names)))
     and has_no_named(item.dropped, it)
     and has_no_named(item.reverted, it)
 }
@@ -59,6 +62,8 @@ spec fn only_mentions(it: Subject, uploads: [Notes]) -> Bool {
   every notes in uploads {
     notes.reverted_together.size == 0 and has_its_patches(notes, it) and every item in notes.items {
       not (item.statement is some(stated) and stated.advisories.any(id => it.names.has(id)))
+        and not opens_with(item, :drop, it.names)
+        and not opens_with(item, :partial_fix, it.names)
         and item.reversals.size == 0
         and has_no_named(item.dropped, it)
         and has_no_named(item.reverted, it)
@@ -191,7 +196,7 @@ fn has_setback(it: Subject, uploads: [Notes], events: [Event]) -> Bool {
     notes = uploads[at]
     if notes.named_patches.any(patch => is_lost(patch, it)) { return true }
     if notes.items.any(item => loses_a_part(item, it)) { return true }
-    if states(notes, :partial_fix, it) { is_partial = true }
+    if notes.items.any(item => sets_back(item, :partial_fix, it)) { is_partial = true }
     if states(notes, :completion, it) { is_partial = false }
   }
 
@@ -206,6 +211,21 @@ fn stated_in(item: Item, it: Subject) -> Action? {
   history.may_state(item, it.names, it.found.component, it.copies)
 }
 
+// Whatever words follow its opening, a setback bears on this copy unless it's stated for another.
+fn sets_back(item: Item, action: Action, it: Subject) -> Bool {
+  if stated_in(item, it) is some(stated) { return stated == action }
+  opens_with(item, action, it.names) and not it.copies.any(other => {
+    other.component.package == it.found.component.package
+      and history.may_state(item, it.names, other.component, it.copies) is not none
+  })
+}
+
+fn opens_with(item: Item, action: Action, names: [Text]) -> Bool {
+  item.opening is some(opening)
+    and opening.action == action
+    and opening.advisories.any(id => names.has(id))
+}
+
 // Its advisories are tested first because that's quick, and a log may have thousands of patches.
 fn is_lost(patch: NamedPatch, it: Subject) -> Bool {
   patch.advisories.any(id => it.names.has(id))
@@ -217,11 +237,10 @@ fn is_lost(patch: NamedPatch, it: Subject) -> Bool {
 fn loses_a_part(item: Item, it: Subject) -> Bool {
   if item.dropped.any(patch => naming.is_named_for(patch, it.names)) { return true }
   if item.reverted.any(patch => naming.is_named_for(patch, it.names)) { return true }
-  match stated_in(item, it) {
-    some(:drop | :revert) => true
-    some(_) => (item.patches + item.beside_pattern).any(patch => not is_published(patch, it))
-    none => false
-  }
+  stated = stated_in(item, it)
+  if stated is some(:revert) or sets_back(item, :drop, it) { return true }
+  gives_patches = stated is not none or sets_back(item, :partial_fix, it)
+  gives_patches and (item.patches + item.beside_pattern).any(patch => not is_published(patch, it))
 }
 
 // A published patch undoes the fix if its name says so, or if the log has ever said so.

@@ -203,6 +203,7 @@ fn with_fix(uploads: [Notes], at: Size, names: [Text], patches: [Text]) -> List<
 fn decided_item(action: Action, names: [Text], patches: [Text]) -> Item {
   Item {
     statement: Statement { action, advisories: names, bundle: none, is_decided: true },
+    opening: none,
     patches,
     beside_pattern: [],
     dropped: [],

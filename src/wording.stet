@@ -37,6 +37,7 @@ pub data NamedPatch { name: Text, is_pattern: Bool, advisories: List<Text> }
 
 pub data Item {
   statement: Statement?,
+  opening: Statement?,  // the same, whatever words follow its ids, so it mustn't close anything
   patches: List<Text>,  // those that it doesn't drop, or none if a pattern leaves some unknown
   beside_pattern: List<Text>,  // in that case, those that it does spell out
   dropped: List<Text>,
@@ -151,6 +152,7 @@ pub fn read(bullets: [Bullet], known: Set<Text>) -> Item {
   renamings = if has_rename { bullets.flat_map(bullet => renamings_in(bullet.text)) } else { [] }
   Item {
     statement,
+    opening: read_opening(lowered, known),
     patches: if has_pattern { [] } else { kept },
     beside_pattern: if has_pattern { kept } else { [] },
     dropped,
@@ -338,14 +340,19 @@ fn renamings_in(bullet: Str) -> List<Renaming> {
   renamings
 }
 
-// Any words may follow these ids, since a loose match on a revert closes nothing.
 fn read_revert(text: Str, known: Set<Text>) -> Statement? {
-  words = words_of(try text.strip_prefix(revert_phrase))
+  if text.starts_with(revert_phrase) { read_opening(text, known) } else { none }
+}
+
+// Any words may follow these ids, since a loose match on a setback closes nothing.
+fn read_opening(text: Str, known: Set<Text>) -> Statement? {
   if read_statement(text, known) is some(stated) { return stated }
 
+  (phrase, action) = try phrases.first_where(row => text.starts_with(row.0))
+  words = words_of(text[phrase.size..])
   end = words.find_where(word => not (word == "and" or known.has(word) or is_like_an_id(word)))
   advisories = advisories_in(words[..end else words.size], known)
-  Statement { action: :revert, advisories, bundle: none }
+  Statement { action: allowing_for_hedges(action, text), advisories, bundle: none }
 }
 
 fn has_revert(words: [Text]) -> Bool { words.any(word => revert_words.has(word)) }
@@ -500,8 +507,11 @@ fn read_statement(text: Str, known: Set<Text>) -> Statement? {
   advisories = ids.filter(id => known.has(id))
   if advisories.is_empty() { return none }
 
-  is_hedged = action is :fix | :completion and has_hedge(text)
-  Statement { action: if is_hedged { :partial_fix } else { action }, advisories, bundle }
+  Statement { action: allowing_for_hedges(action, text), advisories, bundle }
+}
+
+fn allowing_for_hedges(action: Action, text: Str) -> Action {
+  if action is :fix | :completion and has_hedge(text) { :partial_fix } else { action }
 }
 
 fn has_hedge(text: Str) -> Bool {
