@@ -1311,3 +1311,24 @@ test "names don't close a fix that an item opens by calling partial, or by dropp
       == if item.starts_with("Part") { "fixed by name" } else { "unknown" }
   })
 }
+
+test "a published revert counts with more or fewer leading folders, but not with others" {
+  (fix, reverted, others, status) = each(
+    ("upstream/a.patch", "a.patch", "undo.patch", "open"),
+    ("a.patch", "patches/a.patch", "undo.patch", "open"),
+    ("x/a.patch", "y/a.patch", "undo.patch y/a.patch", "fixed"),
+  )
+  log = "Fix @ with {fix}. / Add undo.patch, reverting {reverted}."
+  with_servers(() => { expect status_after(log, "{fix} {others}") == status })
+}
+
+test "and it counts before the fix, unless that lists it" {
+  (fix, patches, status) = each(
+    ("a.patch", "a.patch undo.patch", "open"),
+    ("a.patch", "a.patch", "fixed"),
+    ("a.patch and undo.patch", "a.patch undo.patch", "fixed"),
+    ("undo.patch", "a.patch undo.patch", "fixed"),
+  )
+  log = "Add undo.patch, reverting a.patch. / Fix @ with {fix}."
+  with_servers(() => { expect status_after(log, patches) == status })
+}
