@@ -366,3 +366,107 @@ test "such a patch is in the copy that its item or its sub-item reverts the fix 
   expect verdict_after(uploads, ["revert-CVE-1.patch"]) is :outside_ranges
   expect verdict_after(uploads, ["revert-CVE-1.patch"], bundled()) is :open(:reverted(_))
 }
+
+// ## Whichever upload says so, and by whichever path
+
+table Step        | text: Str {
+  rebuild         | "Rebuild."
+  fix_a           | "Fix CVE-1 with FIX/a.patch."
+  fix_b           | "Fix CVE-1 with FIX/b.patch."
+  partly_a        | "Partly fix CVE-1 with FIX/a.patch."
+  fix_with_undo   | "Fix CVE-1 with FIX/a.patch and FIX/undo.patch."
+  other_fix       | "Fix CVE-2 with FIX/undo.patch."
+  undo_a          | "Add REVERT/undo.patch, reverting REVERT/a.patch."
+  undo_by_pattern | "Add undo-*.patch, reverting REVERT/a.patch."
+  revert_a        | "Revert REVERT/a.patch."
+  revert_both     | "Revert REVERT/a.patch and REVERT/b.patch."
+}
+
+table Folder | path: Str {
+  top        | ""
+  inner      | "all/"
+  deep       | "bugfix/all/"
+}
+
+// A fix gives its patches' exact paths, and a revert may give others.
+fn status_with_folders(
+  steps: [Step],
+  files: [Text],
+  upstream: Str,
+  exact: Folder,
+  loose: Folder,
+) -> Text {
+  uploads = steps.map(it => {
+    ("{upstream}", it.text.replace("FIX/", exact.path).replace("REVERT/", loose.path))
+  })
+
+  status_of(verdict_after(uploads, files.map(name => "{exact.path}{name}")))
+}
+
+fn check_in_any_order(steps: [Step], has_undo: Bool, upstream: Str, exact: Folder, loose: Folder) {
+  files: List<Text> = if has_undo {
+    ["a.patch", "b.patch", "undo.patch"]
+  } else {
+    ["a.patch", "b.patch"]
+  }
+
+  status = status_with_folders(steps, files, upstream, exact, loose)
+  expect status == status_with_folders(steps, files, upstream, :top, :top)
+
+  // It's undone unless a later fix lists undo.patch, or one of this advisory's has.
+  is_undone = has_undo
+    and steps.any(it => it is :fix_a | :partly_a)
+    and not steps.has(:fix_with_undo)
+    and steps.find_last_where(it => it is :undo_a) is some(at)
+    and not steps[at..].has(:other_fix)
+  if is_undone {
+    expect status == "open"
+  } else if steps.last() is some(:fix_with_undo) and has_undo and not steps.has(:revert_both) {
+    expect status != "open"
+  }
+}
+
+test "a published revert of a fix's patch keeps it open, whatever its order and its folders" (
+  steps: List<Step>,
+  has_undo: Bool,
+  exact: Folder,
+  loose: Folder,
+) {
+  check_in_any_order([Step.rebuild] + steps, has_undo, each("1.2", "1.3"), exact, loose)
+}
+
+test "and so it does in every history of three uploads" {
+  (has_undo, upstream) = (each(true, false), each("1.2", "1.3"))
+  (exact, loose) = each((Folder.inner, Folder.top), (Folder.top, Folder.inner))
+  for a in Step.all {
+    for b in Step.all {
+      for c in Step.all {
+        check_in_any_order([a, b, c], has_undo, upstream, exact, loose)
+      }
+    }
+  }
+}
+
+// The log has " / " between its uploads, which are all in one version.
+fn status_after(log: Str, upstream: Str, published: Str) -> Text {
+  uploads = log.split_text(" / ").map(it => ("{upstream}", "{it}"))
+  status_of(verdict_after(uploads, published.words().map(it => "{it}")))
+}
+
+test status_after {
+  // Before the fix, which patch reverts which is told as it is for a decision.
+  "Revert u.patch with a.patch. / Fix CVE-1: a.patch", "1.2", "a.patch u.patch"                        => "fixed"
+  "a.patch is reverted by u.patch. / Fix CVE-1: a.patch", "1.2", "a.patch u.patch"                     => "open"
+  "Revert o.patch: u.patch / Rename o.patch to a.patch / Fix CVE-1: a.patch", "1.2", "a.patch u.patch" => "open"
+  "Revert a.patch: o.patch / Rename o.patch to u.patch / Fix CVE-1: a.patch", "1.2", "a.patch u.patch" => "open"
+  "Revert a.patch: u-*.patch / Fix CVE-1: a.patch", "1.2", "a.patch u-1.patch"                         => "fixed"
+  "Revert a.patch: u-*.patch / Fix CVE-1: a.patch / Drop a.patch", "1.3", "u-1.patch"                  => "open"
+
+  // A patch that only shares its name with one of the fix's may revert it.
+  "Revert a.patch: undo/a.patch / Fix CVE-1: a.patch", "1.2", "a.patch undo/a.patch"                   => "open"
+  "Revert a.patch: undo/a.patch / Fix CVE-1: a.patch", "1.2", "a.patch"                                => "fixed"
+  "Fix CVE-1: a.patch / Revert a.patch: undo/a.patch", "1.3", "a.patch undo/a.patch"                   => "open"
+
+  // A drop isn't a revert, and has to give the exact path.
+  "Fix CVE-1: all/a.patch / Drop a.patch", "1.2", "all/a.patch"                                        => "fixed"
+}

@@ -30,6 +30,64 @@ spec fn is_ever_renamed(patch: Str, uploads: [Notes]) -> Bool {
   }
 }
 
+// Some upload reads a revert with a patch that the log gives for the fix, then or at any other
+// time, and with a published one, which isn't the one that it plainly reverts and which no fix
+// lists.
+pub spec fn is_fix_undone(uploads: [Notes], events: [Event], published: [Patch]) -> Bool {
+  any position, notes in uploads {
+    any group in notes.reverted_together {
+      any name in group.patches {
+        undoes_stated(name, group, uploads, events)
+          and is_unclaimed(name, position, uploads, events, published)
+      }
+    }
+  }
+}
+
+spec fn undoes_stated(name: Text, group: Group, uploads: [Notes], events: [Event]) -> Bool {
+  not group.undone.has(name)
+    and any other in group.patches { other != name and is_stated(other, uploads, events) }
+}
+
+spec fn is_stated(name: Str, uploads: [Notes], events: [Event]) -> Bool {
+  any event in events {
+    history.adds_patches(event)
+      and not is_decided(event, uploads)
+      and any patch in event.patches { wording.may_be_one_patch(name, patch) }
+  }
+}
+
+// It's published, and neither this fix so far nor any later one has its name or its published path.
+spec fn is_unclaimed(
+  name: Text,
+  position: Int,
+  uploads: [Notes],
+  events: [Event],
+  published: [Patch],
+) -> Bool {
+  any patch in published {
+    wording.may_be_one_patch(name, patch.name)
+      and not is_claimed(name, position, uploads, events)
+      and not is_claimed(patch.name, position, uploads, events)
+  }
+}
+
+spec fn is_claimed(name: Str, position: Int, uploads: [Notes], events: [Event]) -> Bool {
+  (any event in events {
+    history.adds_patches(event) and event.position <= position and event.patches.has(name)
+  })
+    or any later, notes in uploads {
+      later > position and any item in notes.items {
+        item.statement is some(stated) and adds_to_fix(stated.action) and item.patches.has(name)
+      }
+    }
+}
+
+fn is_decided(event: Event, uploads: [Notes]) -> Bool {
+  uploads.get(event.position) is some(notes)
+    and notes.items.any(item => item.statement is some(stated) and stated.is_decided)
+}
+
 // Returns the patches that revert one of the fix's own, under each name that they've had. `events`
 // are those of one advisory in one copy.
 pub fn reverts_of(uploads: [Notes], events: [Event]) -> List<Revert> {

@@ -199,6 +199,11 @@ pub fn judge(
     }
   }
 
+  // None is missed, whichever upload says so, and with more or fewer leading folders.
+  claim if result is :fixed(_) | :outside_ranges and past is :readable(uploads) {
+    not undoing.is_fix_undone(uploads, events_of(found, copies, names, uploads), published)
+  }
+
   // Once upstream's fix may have been reverted with no patch to show it, no version clears the
   // copy.
   claim if result is :outside_ranges and past is :readable(uploads) {
