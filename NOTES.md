@@ -24,6 +24,8 @@ None.
 13. A patch that an item drops, or an address, is never shown as a part of that item's fix.
 14. Nothing is fixed by name while the log spells out a patch that's named for the advisory and isn't
     published, unless a later upload says "Fix".
+15. A fix isn't closed while the log says that a published patch reverts one of its patches, unless that
+    fix or a later one lists the reverting patch.
 
 ## Other rules
 - The servers send the small JSON format that README.md gives, and change logs in Debian's layout.
@@ -90,6 +92,10 @@ None.
   those are taken to revert it. Its path may have more or fewer leading folders than the server's.
 - Where a revert is read with one of a fix's patches, each other patch that's read with them is taken
   to revert the fix, even if no advisory is named, unless a later upload's fix for any advisory lists it.
+  If the fix is still to come, a patch that's plainly the one reverted isn't, as for a decision, and the
+  fix's patch may have been renamed since.
+- A revert takes a fix's patch away even if it gives more or fewer leading folders. A fix may list the
+  reverting patch with more or fewer too, unless the package has both paths or the log renames it.
 - A bullet that opens with "Rename" may have several "OLD to NEW", and NEW needn't end in .patch. A
   rename counts from the revert's own upload on, and the old name goes on undoing the fix too. A fix
   takes a renamed revert for its own only by listing the new name, in the rename's upload or later.

@@ -193,7 +193,8 @@ judged by what's left.
 The words that count as a revert are "revert", "reverts", "reverted" and "reverting", in any case. A
 revert that names an advisory and the patch that undoes its fix keeps the copy open while that patch
 is published. It may name one of the fix's patches in place of the advisory, as in "Add undo.patch,
-reverting size.patch".
+reverting size.patch". That counts whichever upload says it, even one before the fix, and with more or
+fewer leading folders.
 
 A patch's name may say it too. If that has one of those words and an advisory's whole id or alias, as
 revert-CVE-1.patch does, an item that names it reverts that advisory with that patch. In an item that

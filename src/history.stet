@@ -28,7 +28,13 @@ pub data Event {
   position: Size,  // the upload's, in the history
   patches: List<Text>,
   names_advisory: Bool,
-  has_pattern: Bool = false,  // it's a revert with no patch only because its patches can't be told
+  has_pattern: Bool = false,   // it's a revert with no patch only because its patches can't be told
+  is_reverting: Bool = false,  // it's a drop of patches that are read with a revert
+}
+
+// A revert may give more or fewer leading folders than the fix did.
+pub fn Event.names_patch(self, patch: Str) -> Bool {
+  @patches.has(patch) or (@is_reverting and @patches.any(it => wording.may_be_one_patch(it, patch)))
 }
 
 type Scope = this_copy | another_copy | ambiguous
@@ -89,7 +95,7 @@ spec fn comes_from(event: Event, item: Item, names: [Text], component: Component
     :drop => if event.names_advisory {
       states(item, :drop, names, component)
     } else {
-      event.patches == item.dropped or event.patches == item.reverted
+      event.patches == if event.is_reverting { item.reverted } else { item.dropped }
     }
     :revert | :possible_revert => event.names_advisory and reverts_advisory(item, names)
     :unclear => event.names_advisory
@@ -110,10 +116,13 @@ spec fn has_event(events: [Event], position: Int, action: Action) -> Bool {
   }
 }
 
-spec fn has_drop(events: [Event], position: Int, patches: [Text]) -> Bool {
+spec fn has_drop(events: [Event], position: Int, patches: [Text], is_reverting: Bool) -> Bool {
   patches.size == 0 or any event in events {
     event.position == position
-      and (event.action is :revert or (event.action is :drop and event.patches == patches))
+      and (event.action is :revert
+        or (event.action is :drop
+          and event.patches == patches
+          and event.is_reverting == is_reverting))
   }
 }
 
@@ -135,8 +144,8 @@ pub spec fn is_heard(
       or has_event(events, position, :unclear)
   }
 
-  has_removals = has_drop(events, position, item.dropped)
-    and (is_stated_here or has_drop(events, position, item.reverted))
+  has_removals = has_drop(events, position, item.dropped, false)
+    and (is_stated_here or has_drop(events, position, item.reverted, true))
 
   has_statement and has_removals and every reversal in item.reversals {
     if bears_on(reversal, item, names, component) { has_revert(events, position, reversal, names) }
@@ -377,7 +386,7 @@ inline fn add_item(
 
   if not item.dropped.is_empty() { events.push(drop_of(item.dropped, upload, position)) }
   if not item.reverted.is_empty() and action is none | some(:unclear) {
-    events.push(drop_of(item.reverted, upload, position))
+    events.push(Event { ..drop_of(item.reverted, upload, position), is_reverting: true })
   }
 }
 

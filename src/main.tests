@@ -1322,7 +1322,15 @@ test "a published revert counts with more or fewer leading folders, but not with
   with_servers(() => { expect status_after(log, "{fix} {others}") == status })
 }
 
-test "and it counts before the fix, unless that lists it" {
+test "a decision lapses when its copy's fix is reverted by another path" {
+  with_servers(() => {
+    fix = "* Partly fix CVE-2026-1 with upstream/a.patch."
+    publish([("1.0-2", fix), ("1.0-3", "* Revert a.patch.")], "upstream/a.patch")
+    expect_lapse(decided("deferred"), "open", "foo 1.0-3 (2026-05-01) reverts the fix")
+  })
+}
+
+test "a revert counts before the fix too, unless that lists it" {
   (fix, patches, status) = each(
     ("a.patch", "a.patch undo.patch", "open"),
     ("a.patch", "a.patch", "fixed"),

@@ -298,8 +298,8 @@ test "it's undone by just a published patch that's read with a revert and a patc
   expect status_of(judged(:first, "1.3", [fix, item]))
     == if is_undone { "open" } else { "not affected" }
 
-  // It can't undo a fix that's still to come, and a later fix may list it as its own.
-  expect judged(:first, "1.2", [item, fix]) is :fixed(_)
+  // It undoes a fix that's still to come too, but a later fix may list it as its own.
+  expect status_of(judged(:first, "1.2", [item, fix])) == if_affected
   for id in Id.all {
     expect judged(:first, "1.2", [fix, item, "{fix} | Fix {id.text} with b.patch."]) is :fixed(_)
   }

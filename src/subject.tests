@@ -128,7 +128,11 @@ fn check_as_if_logged(
 
   stated = "Drop the fix for {place.words}. | Fix {place.words}: {names_of(patches).join(", ")}"
   findings = findings_after(earlier + later, published, [decided], upstream)
-  logged = findings_after(earlier + [stated] + later, published, [], upstream)
+
+  // An earlier revert of a patch that only the decision gives is left to `undoer`.
+  is_logged = (before + after).any(it => it is :fix_a | :partly_a)
+  counted = before.map(it => if it is :undo_a and not is_logged { Said.rebuild } else { it })
+  logged = findings_after(log_with(counted, place) + [stated] + later, published, [], upstream)
   plain = findings_after(earlier + later, published, [], upstream)
   own = Int(place)
   var expected = gist(logged[own].verdict)

@@ -28,10 +28,6 @@ spec fn is_dropped_after(events: [Event], at: Int) -> Bool {
   any later in at + 1..events.size { later >= 0 and events[later].action is :drop | :revert }
 }
 
-pub spec fn is_added(events: [Event], patch: Str) -> Bool {
-  any event in events { history.adds_patches(event) and event.patches.has(patch) }
-}
-
 // No event after the last possible revert states the fix, or drops or reverts any of it.
 pub spec fn ends_in_doubt(events: [Event]) -> Bool {
   any at, event in events {
@@ -63,7 +59,9 @@ spec fn has_lost_a_part(events: [Event], end: Int) -> Bool {
   any at, event in events {
     at < end
       and event.action is :drop
-      and (any patch in event.patches { is_standing(events[..at], patch) })
+      and (any patch: Text {
+        event.names_patch(patch) and is_standing(events[..at], patch)
+      })
       and every later, other in events {
         if at < later < end { other.action is not :fix | :completion }
       }
@@ -72,7 +70,7 @@ spec fn has_lost_a_part(events: [Event], end: Int) -> Bool {
 
 spec fn takes_away(event: Event, patch: Str) -> Bool {
   event.action is :revert
-    or (event.action is :drop and (event.names_advisory or event.patches.has(patch)))
+    or (event.action is :drop and (event.names_advisory or event.names_patch(patch)))
 }
 
 // A fix was stated, or was completed with no setback before that, and there's been none since.
@@ -98,9 +96,11 @@ spec fn only_adds(events: [Event], end: Int) -> Bool {
 
 // It drops only patches that were never part of the fix.
 spec fn is_unrelated(events: [Event], event: Event) -> Bool {
-  event.action is :drop
-    and not event.names_advisory
-    and every patch in event.patches { not is_added(events, patch) }
+  event.action is :drop and not event.names_advisory and every other in events {
+    if history.adds_patches(other) {
+      every patch in other.patches { not event.names_patch(patch) }
+    }
+  }
 }
 
 // A revert that names no patch came before any copied fix, so it's upstream's fix that it's about.
@@ -219,13 +219,13 @@ spec fn stands(stood: Bool, event: Event, patch: Str) -> Bool {
 
 fn Trail.step(edit self, event: Event) {
   claim if @stage is :complete and event.action is not :fix | :completion {
-    old @stage is :complete and every patch in event.patches { not (old self).has_patch(patch) }
+    old @stage is :complete and every it in old @applied { not event.names_patch(it.patch) }
   }
 
   claim every revert in @reverts { (old @reverts).has(revert) or is_from(revert, event) }
   claim if event.action is :drop
       and not event.names_advisory
-      and (every patch in event.patches { not (old self).has_patch(patch) }) {
+      and (every it in old @applied { not event.names_patch(it.patch) }) {
     @stage == old @stage
   }
 
@@ -305,15 +305,15 @@ fn Trail.add(edit self, event: Event) {
 pub fn Trail.has_patch(self, patch: Str) -> Bool { @applied.any(it => it.patch == patch) }
 
 fn Trail.remove(edit self, event: Event) {
-  bases = @applied.filter(it => event.patches.has(it.patch) and not it.is_completion)
+  bases = @applied.filter(it => event.names_patch(it.patch) and not it.is_completion)
   if not bases.is_empty() {
     @lost.append(bases.map(it => it.patch))
     @stage = :dropped(event.upload)
-  } else if @applied.any(it => event.patches.has(it.patch)) and @stage is :complete | :partial(_) {
+  } else if @applied.any(it => event.names_patch(it.patch)) and @stage is :complete | :partial(_) {
     @stage = :reduced(event.upload)
   }
 
-  @applied.retain(it => not event.patches.has(it.patch))
+  @applied.retain(it => not event.names_patch(it.patch))
 }
 
 fn Trail.drop_all(edit self, upload: Upload) {

@@ -6,12 +6,27 @@ import ./inventory { Patch }
 import ./trail { Revert }
 import ./wording { Action, Group, Renaming, Reversal }
 
-// No revert is read together with two patches, of which one has been a part of the fix.
+// No revert is read together with two patches, of which one may be a part of the fix.
 pub spec fn is_left_alone(uploads: [Notes], events: [Event]) -> Bool {
   every notes in uploads {
     every group in notes.reverted_together {
-      every patch in group.patches { not trail.is_added(events, patch) }
+      every patch in group.patches { not may_be_in_fix(patch, uploads, events) }
     }
+  }
+}
+
+// It's one of the fix's patches, leading folders aside, or renames may have made it one.
+spec fn may_be_in_fix(name: Str, uploads: [Notes], events: [Event]) -> Bool {
+  is_added_nearly(name, events)
+    or (is_ever_renamed(name, uploads) and any notes in uploads {
+      any renaming in notes.renamings { is_added_nearly(renaming.to, events) }
+    })
+}
+
+spec fn is_added_nearly(name: Str, events: [Event]) -> Bool {
+  any event in events {
+    history.adds_patches(event)
+      and any patch in event.patches { wording.may_be_one_patch(name, patch) }
   }
 }
 
@@ -90,20 +105,33 @@ fn is_decided(event: Event, uploads: [Notes]) -> Bool {
 
 // Returns the patches that revert one of the fix's own, under each name that they've had. `events`
 // are those of one advisory in one copy.
-pub fn reverts_of(uploads: [Notes], events: [Event]) -> List<Revert> {
+pub fn reverts_of(uploads: [Notes], events: [Event], published: [Patch]) -> List<Revert> {
   claim if is_left_alone(uploads, events) { result.size == 0 }
+  claim if is_fix_undone(uploads, events, published) {
+    any revert in result {
+      any patch in published {
+        revert.patch is some(name) and wording.may_be_one_patch(name, patch.name)
+      }
+    }
+  }
 
   var reverts = List<Revert>()
+  if uploads.all(notes => notes.reverted_together.is_empty()) { return reverts }
+  fixes = events.filter(it => adds_to_fix(it.action))
+  stated = with_earlier_names(stated_patches(uploads, fixes), uploads)
   for position, notes in uploads {
     if not reverts.is_empty() {
       reverts.append(renamed_by(notes, position, reverts))
-      reverts.retain(it => not (it.patch is some(patch) and is_in_a_fix(patch, notes)))
+      reverts.retain(
+        it => not (it.patch is some(patch) and is_in_a_fix(patch, notes, uploads, published))
+      )
     }
 
+    if notes.reverted_together.is_empty() { continue }
+    own = fixes.filter(it => it.position <= position).flat_map(it => it.patches)
     for group in notes.reverted_together {
-      if not group.patches.any(patch => was_added_by(position, patch, events)) { continue }
-      found = group.patches
-        .filter(patch => not was_added_by(position, patch, events))
+      found = undoers_in(group, own, stated)
+        .filter(patch => not is_listed(patch, own, uploads, published))
         .map(patch => Revert { patch, upload: notes.upload, position })
       reverts.append(found + renamed_by(notes, position, found))
     }
@@ -112,13 +140,41 @@ pub fn reverts_of(uploads: [Notes], events: [Event]) -> List<Revert> {
   reverts
 }
 
-// No revert that has a pattern is read together with a patch that has been a part of the fix.
+// Any patch that's read with one of the fix's `own` is taken to revert it. If the fix is still to
+// come, the wording may show that it's the other way round.
+fn undoers_in(group: Group, own: [Text], stated: [Text]) -> List<Text> {
+  in_fix = group.patches.filter(patch => is_among(patch, own))
+  to_come = group.patches.filter(patch => is_among(patch, stated))
+  group.patches.filter(patch => {
+    in_fix.any(other => other != patch)
+      or (to_come.any(other => other != patch) and not group.undone.has(patch))
+  })
+}
+
+// Returns the patches that the log ever gives for the fix. A decision's are left out, since an
+// earlier revert of those only overrules the decision.
+fn stated_patches(uploads: [Notes], events: [Event]) -> List<Text> {
+  events
+    .filter(it => adds_to_fix(it.action) and not is_decided(it, uploads))
+    .flat_map(it => it.patches)
+}
+
+// A fix may list a patch with other folders than the revert gave. But undo/a.patch isn't the fix's
+// a.patch if the package has both, or might have both after a rename.
+fn is_listed(name: Str, fix: [Text], uploads: [Notes], published: [Patch]) -> Bool {
+  if fix.has(name) { return true }
+  is_among(name, fix)
+    and published.all(it => fix.has(it.name) or not wording.may_be_one_patch(name, it.name))
+    and not uploads.any(notes => notes.renamings.any(it => wording.may_be_one_patch(name, it.from)))
+}
+
+// No revert that has a pattern is read together with a patch that may be a part of the fix.
 pub spec fn escapes_patterns(uploads: [Notes], events: [Event]) -> Bool {
   every notes in uploads {
     every item in notes.items {
       every reversal in item.reversals {
         not reversal.has_pattern
-          or every patch in reversal.patches { not trail.is_added(events, patch) }
+          or every patch in reversal.patches { not may_be_in_fix(patch, uploads, events) }
       }
     }
   }
@@ -144,7 +200,7 @@ pub fn reverted_by_pattern(uploads: [Notes], events: [Event]) -> Revert? {
     }
   }
 
-  none
+  reverting_by_pattern(stated_patches(uploads, events), uploads)
 }
 
 pub fn names_part_of_fix(reversal: Reversal, position: Size, events: [Event]) -> Bool {
@@ -332,7 +388,9 @@ fn is_renamed(revert: Revert, renaming: Renaming, position: Size) -> Bool {
 }
 
 fn was_added_by(position: Size, patch: Str, events: [Event]) -> Bool {
-  events.any(it => it.position <= position and adds_to_fix(it.action) and it.patches.has(patch))
+  events.any(
+    it => it.position <= position and adds_to_fix(it.action) and is_among(patch, it.patches)
+  )
 }
 
 pub fn is_added_since(position: Size, patch: Str, events: [Event]) -> Bool {
@@ -340,9 +398,11 @@ pub fn is_added_since(position: Size, patch: Str, events: [Event]) -> Bool {
 }
 
 // Any advisory's fix counts, since "Revert a.patch and b.patch" may take away two that come back.
-fn is_in_a_fix(patch: Str, notes: Notes) -> Bool {
+fn is_in_a_fix(patch: Str, notes: Notes, uploads: [Notes], published: [Patch]) -> Bool {
   notes.items.any(item => {
-    item.statement is some(stated) and adds_to_fix(stated.action) and item.patches.has(patch)
+    item.statement is some(stated)
+      and adds_to_fix(stated.action)
+      and is_listed(patch, item.patches, uploads, published)
   })
 }
 

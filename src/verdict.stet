@@ -194,7 +194,11 @@ pub fn judge(
 
   // Nor is it closed while it publishes a patch that was found to revert one of the fix's.
   claim if result is :fixed(_) | :outside_ranges and past is :readable(uploads) {
-    every revert in undoing.reverts_of(uploads, events_of(found, copies, names, uploads)) {
+    every revert in undoing.reverts_of(
+      uploads,
+      events_of(found, copies, names, uploads),
+      published,
+    ) {
       not may_be_in_force(revert, published)
     }
   }
@@ -253,7 +257,8 @@ pub fn judge(
 
   events = events_of(found, copies, names, notes)
   followed = trail.follow(events)
-  indirect = undoing.reverts_of(notes, events).filter(it => may_be_in_force(it, published))
+  indirect =
+    undoing.reverts_of(notes, events, published).filter(it => may_be_in_force(it, published))
   renamed = undoing.renamed(followed.reverts, notes).filter(it => may_be_in_force(it, published))
   unlisted = renamed.filter(it => is_unlisted(it, followed, events, published))
 
@@ -330,7 +335,7 @@ pub fn published_revert(
   }
 
   claim if result is none and published.size > 0 {
-    (every revert in undoing.reverts_of(uploads, happened) {
+    (every revert in undoing.reverts_of(uploads, happened, published) {
       not may_be_in_force(revert, published)
     }) and every event in happened { not event.has_pattern }
   }
@@ -350,7 +355,7 @@ pub fn published_revert(
     return revert
   }
 
-  indirect = undoing.reverts_of(uploads, events)
+  indirect = undoing.reverts_of(uploads, events, published)
   if indirect.first_where(it => may_be_in_force(it, published)) is some(revert) { return revert }
   undoing.reverted_by_pattern(uploads, events)
 }
