@@ -52,6 +52,12 @@ spec fn is_harmless(item: Item, it: Subject, may_be_partial: Bool) -> Bool {
     and has_no_named(item.reverted, it)
 }
 
+spec fn opens_with(item: Item, action: Action, names: [Text]) -> Bool {
+  item.opening is some(opening)
+    and opening.action == action
+    and opening.advisories.any(id => names.has(id))
+}
+
 spec fn has_no_named(patches: [Text], it: Subject) -> Bool {
   every patch in patches { not naming.is_named_for(patch, it.names) }
 }
@@ -196,7 +202,7 @@ fn has_setback(it: Subject, uploads: [Notes], events: [Event]) -> Bool {
     notes = uploads[at]
     if notes.named_patches.any(patch => is_lost(patch, it)) { return true }
     if notes.items.any(item => loses_a_part(item, it)) { return true }
-    if notes.items.any(item => sets_back(item, :partial_fix, it)) { is_partial = true }
+    if states(notes, :partial_fix, it) { is_partial = true }
     if states(notes, :completion, it) { is_partial = false }
   }
 
@@ -204,26 +210,29 @@ fn has_setback(it: Subject, uploads: [Notes], events: [Event]) -> Bool {
 }
 
 fn states(notes: Notes, action: Action, it: Subject) -> Bool {
-  notes.items.any(item => stated_in(item, it) == action)
+  notes.items.any(item => said_in(item, it) == action)
 }
 
-fn stated_in(item: Item, it: Subject) -> Action? {
+// This and `said_in` are inline because they run for each advisory on each item of its package.
+inline fn stated_in(item: Item, it: Subject) -> Action? {
   history.may_state(item, it.names, it.found.component, it.copies)
 }
 
-// Whatever words follow its opening, a setback bears on this copy unless it's stated for another.
-fn sets_back(item: Item, action: Action, it: Subject) -> Bool {
-  if stated_in(item, it) is some(stated) { return stated == action }
-  opens_with(item, action, it.names) and not it.copies.any(other => {
+// As `stated_in`, but a partial fix or a drop counts whatever words follow it, unless it's stated
+// for another of the package's copies.
+inline fn said_in(item: Item, it: Subject) -> Action? {
+  if stated_in(item, it) is some(action) { return action }
+  is_setback = item.opening is some(opening)
+    and opening.action is :partial_fix | :drop
+    and opening.advisories.any(id => it.names.has(id))
+  if is_setback and not is_stated_for_a_copy(item, it) { item.opening?.action } else { none }
+}
+
+fn is_stated_for_a_copy(item: Item, it: Subject) -> Bool {
+  it.copies.any(other => {
     other.component.package == it.found.component.package
       and history.may_state(item, it.names, other.component, it.copies) is not none
   })
-}
-
-fn opens_with(item: Item, action: Action, names: [Text]) -> Bool {
-  item.opening is some(opening)
-    and opening.action == action
-    and opening.advisories.any(id => names.has(id))
 }
 
 // Its advisories are tested first because that's quick, and a log may have thousands of patches.
@@ -237,10 +246,11 @@ fn is_lost(patch: NamedPatch, it: Subject) -> Bool {
 fn loses_a_part(item: Item, it: Subject) -> Bool {
   if item.dropped.any(patch => naming.is_named_for(patch, it.names)) { return true }
   if item.reverted.any(patch => naming.is_named_for(patch, it.names)) { return true }
-  stated = stated_in(item, it)
-  if stated is some(:revert) or sets_back(item, :drop, it) { return true }
-  gives_patches = stated is not none or sets_back(item, :partial_fix, it)
-  gives_patches and (item.patches + item.beside_pattern).any(patch => not is_published(patch, it))
+  match said_in(item, it) {
+    some(:drop | :revert) => true
+    some(_) => (item.patches + item.beside_pattern).any(patch => not is_published(patch, it))
+    none => false
+  }
 }
 
 // A published patch undoes the fix if its name says so, or if the log has ever said so.

@@ -116,8 +116,8 @@ pub fn reverts_of(uploads: [Notes], events: [Event], published: [Patch]) -> List
   }
 
   var reverts = List<Revert>()
-  if uploads.all(notes => notes.reverted_together.is_empty()) { return reverts }
   fixes = events.filter(it => adds_to_fix(it.action))
+  if fixes.is_empty() or uploads.all(notes => notes.reverted_together.is_empty()) { return reverts }
   stated = with_earlier_names(stated_patches(uploads, fixes), uploads)
   for position, notes in uploads {
     if not reverts.is_empty() {
