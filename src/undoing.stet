@@ -98,6 +98,22 @@ spec fn is_claimed(name: Str, position: Int, uploads: [Notes], events: [Event]) 
     }
 }
 
+spec fn has_undoers(
+  reverts: [Revert],
+  group: Group,
+  position: Int,
+  uploads: [Notes],
+  events: [Event],
+  published: [Patch],
+) -> Bool {
+  every name in group.patches {
+    if undoes_stated(name, group, uploads, events)
+        and is_unclaimed(name, position, uploads, events, published) {
+      any revert in reverts { revert.patch == name }
+    }
+  }
+}
+
 fn is_decided(event: Event, uploads: [Notes]) -> Bool {
   uploads.get(event.position) is some(notes)
     and notes.items.any(item => item.statement is some(stated) and stated.is_decided)
@@ -119,7 +135,30 @@ pub fn reverts_of(uploads: [Notes], events: [Event], published: [Patch]) -> List
   fixes = events.filter(it => adds_to_fix(it.action))
   if fixes.is_empty() or uploads.all(notes => notes.reverted_together.is_empty()) { return reverts }
   stated = with_earlier_names(stated_patches(uploads, fixes), uploads)
+  prove every name: Text {
+    if is_among(name, stated) { may_be_in_fix(name, uploads, events) }
+  }
+
+  prove every name: Text {
+    if is_stated(name, uploads, events) { is_among(name, stated) }
+  }
+
   for position, notes in uploads {
+    invariant if is_left_alone(uploads, events) { reverts.size == 0 }
+    invariant every earlier in 0..position {
+      every group in uploads[earlier].reverted_together {
+        has_undoers(reverts, group, earlier, uploads, events, published)
+      }
+    }
+
+    prove every earlier in 0..position {
+      every name: Text {
+        if is_unclaimed(name, earlier, uploads, events, published) {
+          not is_in_a_fix(name, notes, uploads, published)
+        }
+      }
+    }
+
     if not reverts.is_empty() {
       reverts.append(renamed_by(notes, position, reverts))
       reverts.retain(
@@ -129,12 +168,35 @@ pub fn reverts_of(uploads: [Notes], events: [Event], published: [Patch]) -> List
 
     if notes.reverted_together.is_empty() { continue }
     own = fixes.filter(it => it.position <= position).flat_map(it => it.patches)
-    for group in notes.reverted_together {
-      found = undoers_in(group, own, stated)
-        .filter(patch => not is_listed(patch, own, uploads, published))
-        .map(patch => Revert { patch, upload: notes.upload, position })
-      reverts.append(found + renamed_by(notes, position, found))
+    prove every name: Text {
+      if is_among(name, own) { is_added_nearly(name, events) }
     }
+
+    prove every name in own { is_claimed(name, position, uploads, events) }
+    undoers = notes.reverted_together.flat_map(group => undoers_in(group, own, stated))
+    prove if is_left_alone(uploads, events) { undoers.size == 0 }
+    prove every group in notes.reverted_together {
+      every name in group.patches {
+        if undoes_stated(name, group, uploads, events) {
+          undoes_any(name, group, stated) and undoers.has(name)
+        }
+      }
+    }
+
+    prove every name in undoers {
+      if is_unclaimed(name, position, uploads, events, published) {
+        not is_listed(name, own, uploads, published)
+      }
+    }
+
+    found = undoers
+      .filter(patch => not is_listed(patch, own, uploads, published))
+      .map(patch => Revert { patch, upload: notes.upload, position })
+    prove every group in notes.reverted_together {
+      has_undoers(found, group, position, uploads, events, published)
+    }
+
+    reverts.append(found + renamed_by(notes, position, found))
   }
 
   reverts
@@ -143,6 +205,14 @@ pub fn reverts_of(uploads: [Notes], events: [Event], published: [Patch]) -> List
 // Any patch that's read with one of the fix's `own` is taken to revert it. If the fix is still to
 // come, the wording may show that it's the other way round.
 fn undoers_in(group: Group, own: [Text], stated: [Text]) -> List<Text> {
+  claim if result.size > 0 {
+    any patch in group.patches { is_among(patch, own) or is_among(patch, stated) }
+  }
+
+  claim every patch in group.patches {
+    if undoes_any(patch, group, stated) { result.has(patch) }
+  }
+
   in_fix = group.patches.filter(patch => is_among(patch, own))
   to_come = group.patches.filter(patch => is_among(patch, stated))
   group.patches.filter(patch => {
@@ -154,6 +224,16 @@ fn undoers_in(group: Group, own: [Text], stated: [Text]) -> List<Text> {
 // Returns the patches that the log ever gives for the fix. A decision's are left out, since an
 // earlier revert of those only overrules the decision.
 fn stated_patches(uploads: [Notes], events: [Event]) -> List<Text> {
+  claim every patch in result {
+    any event in events { history.adds_patches(event) and event.patches.has(patch) }
+  }
+
+  claim every event in events {
+    if history.adds_patches(event) and not is_decided(event, uploads) {
+      every patch in event.patches { result.has(patch) }
+    }
+  }
+
   events
     .filter(it => adds_to_fix(it.action) and not is_decided(it, uploads))
     .flat_map(it => it.patches)
@@ -162,6 +242,12 @@ fn stated_patches(uploads: [Notes], events: [Event]) -> List<Text> {
 // A fix may list a patch with other folders than the revert gave. But undo/a.patch isn't the fix's
 // a.patch if the package has both, or might have both after a rename.
 fn is_listed(name: Str, fix: [Text], uploads: [Notes], published: [Patch]) -> Bool {
+  claim every patch in published {
+    if result and wording.may_be_one_patch(name, patch.name) {
+      fix.has(name) or fix.has(patch.name)
+    }
+  }
+
   if fix.has(name) { return true }
   is_among(name, fix)
     and published.all(it => fix.has(it.name) or not wording.may_be_one_patch(name, it.name))
@@ -262,8 +348,28 @@ fn undoes_any(patch: Text, group: Group, names: [Text]) -> Bool {
     and not group.undone.has(patch)
 }
 
+// It's one of these patches, leading folders aside, or renames may have made it one.
+pub spec fn may_become(name: Str, patches: [Text], uploads: [Notes]) -> Bool {
+  is_among(name, patches) or (is_ever_renamed(name, uploads) and renames_to_any(patches, uploads))
+}
+
+spec fn is_old_name(name: Str, uploads: [Notes]) -> Bool {
+  any notes in uploads {
+    any renaming in notes.renamings { renaming.from == name }
+  }
+}
+
+spec fn renames_to_any(patches: [Text], uploads: [Notes]) -> Bool {
+  any notes in uploads {
+    any renaming in notes.renamings { is_among(renaming.to, patches) }
+  }
+}
+
 fn with_earlier_names(patches: [Text], uploads: [Notes]) -> List<Text> {
   claim every patch in patches { result.has(patch) }
+  claim every name in result {
+    patches.has(name) or (is_old_name(name, uploads) and renames_to_any(patches, uploads))
+  }
 
   var names = copy patches
   for notes in reverse uploads {
@@ -278,6 +384,17 @@ fn with_earlier_names(patches: [Text], uploads: [Notes]) -> List<Text> {
 
 // Returns a revert that has a pattern, and is read together with one of these patches.
 pub fn reverting_by_pattern(patches: [Text], uploads: [Notes]) -> Revert? {
+  claim if result is not none {
+    any notes in uploads {
+      any item in notes.items {
+        any reversal in item.reversals {
+          reversal.has_pattern
+            and any name in reversal.patches { may_become(name, patches, uploads) }
+        }
+      }
+    }
+  }
+
   names = with_earlier_names(patches, uploads)
   for position, notes in uploads {
     for item in notes.items {
@@ -292,7 +409,7 @@ pub fn reverting_by_pattern(patches: [Text], uploads: [Notes]) -> Revert? {
   none
 }
 
-fn is_among(patch: Str, names: [Text]) -> Bool {
+pub fn is_among(patch: Str, names: [Text]) -> Bool {
   names.any(name => wording.may_be_one_patch(patch, name))
 }
 

@@ -273,6 +273,15 @@ pub fn judge(
     }
   }
 
+  prove every it in followed.applied {
+    any event in history.events_for(notes, names, found.component, copies) {
+      history.adds_patches(event)
+        and event.patches.has(it.patch)
+        and history.is_stated(notes, names, found.component, event)
+    }
+  }
+
+  prove if followed.stage is :complete { followed.applied.size > 0 }
   prove if is_intact(events, found, published) {
     followed.stage is :complete
       and (every it in followed.applied { is_published(it.patch, published) })

@@ -112,13 +112,13 @@ pub proof fn plain_fix_is_recognized(
       not history.reverts_advisory(item, names)
         and (item == fix or not history.names_advisory(item, names))
         and (every name in item.dropped { not fix.patches.has(name) })
-        and every name in item.reverted { not fix.patches.has(name) }
+        and every name in item.reverted { not undoing.is_among(name, fix.patches) }
     }
   }
 
   require every notes in uploads {
     every group in notes.reverted_together {
-      every name in group.patches { not fix.patches.has(name) }
+      every name in group.patches { not undoing.may_become(name, fix.patches, uploads) }
     }
   }
 
@@ -129,7 +129,7 @@ pub proof fn plain_fix_is_recognized(
     (event.action is :fix and event.patches == fix.patches)
       or (event.action is :drop
         and not event.names_advisory
-        and every name in event.patches { not fix.patches.has(name) })
+        and every name in fix.patches { not event.names_patch(name) })
   }
 
   prove any event in events { event.action is :fix }
