@@ -186,6 +186,14 @@ pub fn follow(events: [Event]) -> Trail {
   var trail = Trail {}
   for at, event in events {
     invariant if trail.stage is :complete { not has_lost_a_part(events, at) }
+    invariant every from in 0..at {
+      if events[from].action is :possible_revert and every later in from + 1..at {
+        events[later].action is not :fix | :drop | :revert or is_unrelated(events, events[later])
+      } {
+        trail.stage is :possibly_reverted(_)
+      }
+    }
+
     invariant if only_adds(events, at) {
       trail.lost.size == 0 and trail.stage is :untouched | :partial(_) | :complete
     }

@@ -135,4 +135,6 @@ pub proof fn plain_fix_is_recognized(
   prove any event in events { event.action is :fix }
   prove every name: Text { trail.is_standing(events, name) == fix.patches.has(name) }
   prove trail.ends_whole(events)
+  prove undoing.is_left_alone(uploads, events)
+  prove is_intact(events, found, published)
 }
