@@ -91,7 +91,8 @@ def add_stable_update(name, advisory_count):
     documents[f"/changelogs/{name}/1.2-11"] = "".join(reversed(entries))
 
 
-# Every advisory has two patches. One fix in ten loses its second, and one in 1,000 is reverted.
+# Every advisory has two patches, which the log spells out. One fix in ten drops its second, another
+# loses it unnoticed, and one in 1,000 is reverted.
 def add_named_patches(name, advisory_count):
     entries, patches = [], []
     for index in range(advisory_count):
@@ -102,10 +103,12 @@ def add_named_patches(name, advisory_count):
         changes.append(
             {"sequence": sequence, "id": advisory, "date": "2026-01-01", "advisory": {"affected": affected}}
         )
-        items = [f"{advisory}: check the size."]
+        link = f"https://example.org/{commit}.patch"
+        items = [f"{advisory}: check the size.", f"Add {first} and {second}, from {link}"]
         patches.append({"name": first, "commits": [commit]})
-        if index % 10 == 0:
-            items.append(f"Drop {second}.")
+        if index % 5 == 0:
+            if index % 10 == 0:
+                items.append(f"Drop {second}.")
             expected["unknown"].add(advisory)
             decide(advisory, name, index + 1, "deferred", "deferred")
         elif index % 1000 == 1:
