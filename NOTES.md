@@ -1,7 +1,17 @@
 # Notes
 
 ## Open questions
-None.
+1. Should a sub-item that opens with "Partly fix" or "Drop the fix for" hold names back? The rule is for
+   an item, so today it's only a mention, and names close the copy. They also do after "CVE-1-[23].patch:
+   Dropped", where no "drop" comes before the pattern.
+2. Is "Drop undo.patch, which reverted the fix for CVE-1" a revert with no patch? It names only what it
+   drops, so it is, and the copy is unknown until a later upload says "Fix". But "Drop revert-CVE-1.patch"
+   is still a revert with that patch.
+3. Which fixes excuse a reverting patch in rule 15? Today any advisory's does, if it's later than the
+   revert, even if it's before the fix that's reverted. So does an earlier fix of the same copy, as in "Fix
+   CVE-1 with a.patch and b.patch" / "Rewrite b.patch, reverting a.patch" / "Fix CVE-1 with a.patch".
+4. Should rule 15 cover a revert that gives the fix's patches by a pattern, as in "reverting a-\*.patch"?
+   Patterns aren't expanded, so it's missed.
 
 ## Rules that must always hold
 1. Nothing is called fixed unless the whole fix is still in the package that's published, whoever says

@@ -227,17 +227,17 @@ none does, it's about upstream's fix, and only a later copied fix closes the cop
   a large number. A bundle's 2.0.0-1 comes after 2.0. 1.2+git2026 is 1.2, though it may have 1.3's
   defects. A "really" in the revision is ignored.
 - Some wording gives a false alarm. "Partially written files" makes a fix partial, and "Revert a.patch,
-  refresh docs.patch" holds a copy open as if docs.patch undid a.patch.
+  refresh docs.patch" holds a copy open as if docs.patch undid a.patch. "Drop undo.patch, which reverted
+  the fix for CVE-1" is a possible revert, since it names only what it drops.
 - A bundled copy's earlier versions aren't known. So a revert with no patch is taken to be about its
   copied fix if there is one, and else about upstream's.
 
 ## What's proved, and what's tested
 The proofs hold for all inputs, in any run that doesn't crash. Two gaps apply to all of them:
 - **Reading the servers' text is only tested.** The proofs start from what the program takes a log to say,
-  and it can misread. It takes "Partly fix CVE-1 by checking the size" for a mere mention, so a named
-  patch still closes that item. REVIEWS.md has the known cases.
-- **Matching a revert's patch to one that has more or fewer folders is only tested.** It's known to fail
-  where "Add undo.patch, reverting a.patch" means a stated fix's upstream/a.patch.
+  and it can misread. It misses the revert in "Drop/revert the fix for CVE-1", for one. REVIEWS.md has
+  the known cases.
+- **Telling whether two paths differ only by more or fewer leading folders is only tested.**
 
 ### Proved
 **The feed**
@@ -264,6 +264,8 @@ The proofs hold for all inputs, in any run that doesn't crash. Two gaps apply to
   are judged as usual. Noticing that a log is trimmed is only tested.
 - An item that has an advisory's id as a word at least counts as mentioning it. Telling a statement, such
   as "Fix" or "Drop the fix for", from a mention is only tested.
+- An item's fix has no name with "://" in it, and no patch that the item was found to drop. Finding what
+  it drops, and where an address ends, is only tested.
 - No statement, mention, dropped patch or revert that bears on a copy is lost, and none is made up. What
   becomes of a statement that doesn't plainly name one copy is only tested.
 
@@ -286,20 +288,23 @@ whether the reverting upload's version was affected is only tested.
 - A copy isn't closed while an *undoing patch* is published. There are three kinds:
   1. A patch that a revert of the advisory names, unless a fix for that copy lists it, then or later.
   2. That patch under any name that the log renames it to, unless such a fix has listed the new name since.
-  3. A patch that was found to revert one of the stated fix's own. Finding these is only tested, and
-     misses a revert that comes before the upload that says "Fix".
+  3. A patch that's read with a revert and with one that the log gives for the fix, before or after, and
+     with more or fewer leading folders. It doesn't count if that copy's fix has listed it by then, or a
+     later fix for any advisory does. Following either through a rename is only tested, and so is a patch
+     that the wording gives as the one reverted.
 
 **No false alarms,** if the history is readable.
 - A copy is closed after "Fix", or after parts and their completion with no drop, revert or unclear
   mention before that. Its patches have to be published and carry the commits, and a revert of the
-  advisory may name no other published patch. No other item, then or later, may name the advisory or drop
-  one of the fix's patches. If its version is affected, it's called fixed.
+  advisory may name no other published patch. No other item, then or later, may name the advisory, or
+  drop or revert one of the fix's patches. If its version is affected, it's called fixed.
 - A version outside every range is not affected if there's no revert, or each names its patches and
   none of those is published.
 - An affected copy is open if no item names the advisory, unless it's fixed by name or decided on.
 
-The first two are only tested if a revert names one of the fix's patches beside another patch or a
-pattern, if a revert's patch is renamed, or if a `fixed` decision is overruled.
+The first two are only tested if a revert in any upload names one of the fix's patches, by any path,
+beside another patch or a pattern, if a patch that a revert names is renamed, or if a `fixed` decision is
+overruled.
 
 **Fixes by name**
 - Such a copy has at least one patch. Each is published and has the advisory's whole id or alias, with
@@ -316,8 +321,12 @@ pattern, if a revert's patch is renamed, or if a `fixed` decision is overruled.
 - Nor do they after the log drops a named patch, or drops, reverts or only partly makes that copy's fix,
   unless a later upload says "Fix". A completion will do after a partial fix. That the later item is
   about the same copy, and the other setbacks in NOTES.md, are only tested.
-- Otherwise they do close a package's only copy, so long as the log has no revert, no statement about the
-  advisory and no patch that's named for it.
+- The same goes for an item that opens with a partial fix or a drop, in words that make it no statement.
+  One that's about a bundle which the package lacks is only tested.
+- Nor do they after any item spells out a named patch that isn't published, or drops a named pattern,
+  unless a later upload says "Fix". Finding those names in the item is only tested.
+- Otherwise they do close a package's only copy, so long as the log has no revert, no item opens with a
+  statement or a setback about the advisory, and each named patch in it is published and never dropped.
 
 **Decisions**
 - The one that counts for a copy is the last in the file that's for its release, advisory and bundle,
@@ -359,15 +368,17 @@ pattern, if a revert's patch is renamed, or if a `fixed` decision is overruled.
 - Whether a completion makes a fix whole again after a drop. That's compared with a model of a package
   whose patches are applied, dropped and silently lost.
 - That the order of one upload's items doesn't matter.
+- That a drop within an item, even a revert, does what an item of its own would, over generated histories.
+  An item with a generated address is compared with one that has a plain word there.
 - Which patches are named for an advisory, with generated names. When they count is compared with a model
   of a package whose log never lists its patches.
 - Reading the file of decisions, and which of them are listed as unused. `fixed` is compared with a log
   that has that upload written in it, and the other verdicts with a model, over generated histories.
 - The words of each reason, the ages, the counts in a section's first line, the order of items under a
   status, and exit codes 2 and 3.
-- Size: 45,000 advisories against 40,000 packages take about 10 seconds and 220 MB for each release.
+- Size: 45,000 advisories against 40,000 packages take about 10 seconds and 230 MB for each release.
   Two thirds of that time is for one package whose 10,000 advisories have only named patches. With a
-  decision about each advisory, it's 13 seconds and 270 MB.
+  decision about each advisory, it's 13 seconds and 280 MB.
 
 Nothing checks what a patch does. The change log, the server's list of patches, their names and the
 group's decisions are taken at their word.

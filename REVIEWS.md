@@ -1,5 +1,8 @@
 # Reviews
 
+Since these reviews, bugs 1, 2, 4, 7 and 8 of the first have been fixed, and bugs 1 and 4 of the second.
+So has the first one's gap 2.
+
 ## 2027-01-09, of edd5cea
 I read all of the code, and ran the built program against a local feed and package server. I tried each
 rule for fixes by name, reverts, renames, bundles and decisions, alone and in pairs, with ordinary
