@@ -185,6 +185,14 @@ pub fn follow(events: [Event]) -> Trail {
 
   var trail = Trail {}
   for at, event in events {
+    invariant every it in trail.applied {
+      any earlier in events {
+        history.adds_patches(earlier)
+          and earlier.patches.has(it.patch)
+          and earlier.upload == it.upload
+      }
+    }
+
     invariant if trail.stage is :complete { not has_lost_a_part(events, at) }
     invariant every from in 0..at {
       if events[from].action is :possible_revert and every later in from + 1..at {
