@@ -272,40 +272,83 @@ test "each thing that a copy lacks, or that can't be told of it, is put in words
 
 // ## Reverts
 
-// Serves one release, whose package foo has these uploads, each a version and one item. The last is
-// the published one. CVE-2026-1 and CVE-2026-2 affect foo before 2.0.
-fn Servers.publish_foo(edit self, uploads: [(Str, Str)], patches: Str) {
-  @changes.clear()
-  for id in ["CVE-2026-1", "CVE-2026-2"] {
-    @change(id, "2026-01-01", zlib_before("2.0").replace("zlib", "foo"))
-  }
+const first_id = "CVE-2026-1"
+const second_id = "CVE-2026-2"
+const both_ids: List<Text> = [first_id, second_id]
+
+const foo_before_2 = `"affected": [{"project": "foo", "fixed": "2.0"}]`
+
+// Serves one release, whose package foo has these uploads, each a version and its items. The last
+// is the published one. Each advisory affects foo before 2.0. In an item or a patch's name, "@"
+// stands for CVE-2026-1.
+fn publish(uploads: [(Text, Text)], patches: Str = "", ids: [Text] = [first_id]) {
+  Peers.clear_feed()
+  for id in ids { amend("2026-01-01", foo_before_2, id) }
 
   var log = ""
-  for (number, item) in reverse uploads {
+  for (number, items) in reverse uploads {
     log.add("foo ({number}) stable; urgency=high\n\n")
-    for line in item.lines() { log.add("  {line}\n") }
+    for line in items.replace("@", first_id).lines() { log.add("  {line}\n") }
     log.add("\n -- Ann <ann@example.org>  Fri, 01 May 2026 10:00:00 +0000\n\n")
   }
 
   published = uploads[uploads.size - 1].0
-  listed = patches.words().map(name => "\{\"name\": \"{name}\"\}").join(", ")
+  names = patches.replace("@", first_id)
+  listed = names.words().map(name => "\{\"name\": \"{name}\"\}").join(", ")
   package = "\{\"name\": \"foo\", \"version\": \"{published}\", \"patches\": [{listed}]\}"
-  @serve("distribution", `{"releases": [{"name": "r"}]}`)
-  @serve("releases/r", "\{\"packages\": [{package}]\}")
-  @serve("changelogs/foo/{published}", log)
+  Peers.serve("distribution", `{"releases": [{"name": "r"}]}`)
+  Peers.serve("releases/r", "\{\"packages\": [{package}]\}")
+  Peers.serve("changelogs/foo/{published}", log)
 }
 
-// Returns what the report says of foo, for CVE-2026-1 and for CVE-2026-2.
-fn reasons(uploads: [(Str, Str)], patches: Str = "") -> (Text, Text) {
-  Peers.publish_foo(uploads, patches)
-  printed = run_command("").stdout
-  (reason_in(printed, "CVE-2026-1"), reason_in(printed, "CVE-2026-2"))
+// Returns a new upstream release, and then an upload for each item. " / " separates those.
+fn uploads_of(log: Str, upstream: Str = "1.0") -> List<(Text, Text)> {
+  items = "New upstream release. / {log}".split_text(" / ").map(it => "* {it}")
+  List.filled_by(items.size, at => ("{upstream}-{at + 1}", "{items[at]}"))
 }
 
-fn reason_in(printed: Str, id: Str) -> Text {
-  rest = printed.cut_text("\n    {id}").1 else panic("every advisory is printed")
-  rest.lines()[1].cut_text(": ").1 else panic("the copy comes before its reason")
+fn amend(date: Str, advisory: Str, id: Str = first_id) {
+  Peers.change(id, date, "\"advisory\": \{{advisory}\}")
 }
+
+// What the report says of one advisory.
+data Answer {
+  status: Text,  // the group that it's printed in, or "fixed by name"
+  line: Text,    // the reason that's given for its first copy
+  exit_code: Int,
+}
+
+// Runs the command, with a file of these decisions if there are any to give. It also checks that
+// the status agrees with foo's line, and the exit code with the report.
+fn answer(decisions: List<Text>? = none, today: Str = "2027-01-08", id: Str = first_id) -> Answer {
+  run = if decisions is some(all) {
+    run_deciding(all, today)
+  } else {
+    run_command("--today {today}")
+  }
+
+  (above, some(rest)) = run.stdout.cut_text("\n    {id}") else panic("every advisory is printed")
+  group = above.lines().last_where(it => not it.starts_with("    ")) else panic("it's in a group")
+  reasons = rest.lines()[1..]
+  (place, some(line)) = reasons[0].cut_text(": ") else panic("the copy comes before its reason")
+  has_other_copy = reasons.get(1) is some(next) and next.starts_with("      ")
+  if place.trim().starts_with("foo ") and not has_other_copy {
+    expect line.starts_with(group.trim())
+  }
+
+  is_unsettled = run.stdout.lines().any(it => it == "  open" or it == "  unknown")
+  expect run.exit_code == if is_unsettled { 1 } else { 0 }
+
+  is_by_name = group.trim() == "fixed" and line.starts_with("fixed by name")
+  Answer {
+    status: if is_by_name { "fixed by name" } else { group.trim() },
+    line,
+    exit_code: run.exit_code,
+  }
+}
+
+// Returns foo's line for each of `both_ids`.
+fn both_lines() -> (Text, Text) { (answer().line, answer(id: second_id).line) }
 
 const cleared = "not affected, since 2.1 is outside the ranges (all versions before 2.0)"
 
@@ -331,7 +374,8 @@ test "a neighbor's revert doesn't reopen what upstream fixed" {
         (CVE-2026-1)
     """
   with_servers(() => {
-    expect reasons([("2.1-1", each(stable_update, spread_out))]) == (cleared, cleared)
+    publish([("2.1-1", each(stable_update, spread_out))], ids: both_ids)
+    expect both_lines() == (cleared, cleared)
     expect run_command("").exit_code == 0
   })
 }
@@ -339,7 +383,9 @@ test "a neighbor's revert doesn't reopen what upstream fixed" {
 test "a neighbor's revert changes nothing in an affected version" {
   with_servers(() => {
     item = each(stable_update, stable_update.cut_text("\n  - Revert").0)
-    expect reasons([("1.5-1", item)])
+
+    publish([("1.5-1", item)], ids: both_ids)
+    expect both_lines()
       == (
         "unknown, since foo 1.5-1 (2026-05-01) names the advisory without saying which patches fix this copy",
         "open, since 1.5 is affected (all versions before 2.0) and the change log has no fix for this copy",
@@ -354,8 +400,8 @@ test "a neighbor's revert doesn't drop a patch" {
       - Revert the change to the manual in b.patch.
     """
   with_servers(() => {
-    expect reasons([("1.0-2", "* Fix CVE-2026-1 with a.patch."), ("1.0-3", update)], "a.patch").0
-      == "fixed and still published: a.patch from foo 1.0-2 (2026-05-01)"
+    publish([("1.0-2", "* Fix CVE-2026-1 with a.patch."), ("1.0-3", update)], "a.patch", both_ids)
+    expect answer().line == "fixed and still published: a.patch from foo 1.0-2 (2026-05-01)"
   })
 }
 
@@ -366,8 +412,11 @@ test "a sub-item reverts the fix that it names, and no other" {
       - Add a test for CVE-2026-2.
     """
   with_servers(() => {
-    expect reasons([("2.1-2", item)], "undo.patch") == (undone_by("undo.patch"), cleared)
-    expect reasons([("2.1-2", item.replace(" with undo.patch", ""))])
+    publish([("2.1-2", item)], "undo.patch", both_ids)
+    expect both_lines() == (undone_by("undo.patch"), cleared)
+
+    publish([("2.1-2", item.replace(" with undo.patch", ""))], ids: both_ids)
+    expect both_lines()
       == ("open, since foo 2.1-2 (2026-05-01) dropped the fix, or a part of it", cleared)
   })
 }
@@ -379,16 +428,19 @@ test "a revert above several sub-items gives each advisory its own patch" {
       - CVE-2026-2 (undo-2.patch)
     """
   with_servers(() => {
-    expect reasons([("2.1-2", item)], "undo-1.patch undo-2.patch")
-      == (undone_by("undo-1.patch"), undone_by("undo-2.patch"))
-    expect reasons([("2.1-2", item)], "undo-2.patch") == (cleared, undone_by("undo-2.patch"))
+    publish([("2.1-2", item)], "undo-1.patch undo-2.patch", both_ids)
+    expect both_lines() == (undone_by("undo-1.patch"), undone_by("undo-2.patch"))
+
+    publish([("2.1-2", item)], "undo-2.patch", both_ids)
+    expect both_lines() == (cleared, undone_by("undo-2.patch"))
   })
 }
 
 test "\"reverting\" counts as a revert" {
   item = "* Add undo.patch, reverting the fix for CVE-2026-1."
   with_servers(() => {
-    expect reasons([("2.1-2", item)], "undo.patch") == (undone_by("undo.patch"), cleared)
+    publish([("2.1-2", item)], "undo.patch", both_ids)
+    expect both_lines() == (undone_by("undo.patch"), cleared)
   })
 }
 
@@ -399,16 +451,14 @@ test "a revert that may be the fix is unknown, until a later upload says" {
       - fs: check the size (CVE-2026-2)
     """
   with_servers(() => {
-    expect reasons([("2.1-1", item)])
+    publish([("2.1-1", item)], ids: both_ids)
+    expect both_lines()
       == ("unknown, since foo 2.1-1 (2026-05-01) may have reverted the fix", cleared)
-    expect reasons([("2.1-1", item), ("2.1-2", "* Fix CVE-2026-1 with a.patch.")], "a.patch")
+
+    publish([("2.1-1", item), ("2.1-2", "* Fix CVE-2026-1 with a.patch.")], "a.patch", both_ids)
+    expect both_lines()
       == ("fixed and still published: a.patch from foo 2.1-2 (2026-05-01)", cleared)
   })
-}
-
-// Returns the status of CVE-2026-1.
-fn status(uploads: [(Str, Str)], patches: Str = "") -> Text {
-  reasons(uploads, patches).0.cut(',').0.cut_text(" and ").0
 }
 
 const fix_with_a = "* Fix CVE-2026-1 with a.patch."
@@ -416,16 +466,21 @@ const new_version = "* New upstream version."
 const bare_revert = "* Revert the fix for CVE-2026-1."
 
 test "a revert with no patch in a version that upstream fixed stands until a fix is copied" {
-  uploads: List<(Str, Str)> = [
+  uploads: List<(Text, Text)> = [
     ("1.0-2", fix_with_a),
     ("2.0-1", new_version),
     ("2.0-2", bare_revert),
   ]
   restored = uploads + [("2.0-3", "* Restore the fix for CVE-2026-1 with b.patch.")]
   with_servers(() => {
-    expect status(uploads) == "open"
-    expect status(uploads + [("2.1-1", new_version)]) == "open"
-    expect status(restored, "b.patch") == "fixed"
+    publish(uploads)
+    expect answer().status == "open"
+
+    publish(uploads + [("2.1-1", new_version)])
+    expect answer().status == "open"
+
+    publish(restored, "b.patch")
+    expect answer().status == "fixed"
   })
 }
 
@@ -433,12 +488,20 @@ test "a revert with no patch in an affected version ends with a version that ups
   possible = "* Update:\n  - Revert \"net: add a fast path\" (CVE-2026-1)"
   dropped = "{bare_revert}\n* Drop a.patch."
   with_servers(() => {
-    expect status([("1.0-2", bare_revert), ("2.1-1", new_version)]) == "not affected"
-    expect status([("1.0-2", bare_revert), ("1.1-1", new_version)]) == "open"
-    expect status([("1.0-2", possible), ("2.1-1", new_version)]) == "not affected"
-    expect status([("1.0-2", possible), ("1.1-1", new_version)]) == "unknown"
-    expect status([("1.0-2", fix_with_a), ("1.0-3", dropped), ("2.0-1", new_version)])
-      == "not affected"
+    publish([("1.0-2", bare_revert), ("2.1-1", new_version)])
+    expect answer().status == "not affected"
+
+    publish([("1.0-2", bare_revert), ("1.1-1", new_version)])
+    expect answer().status == "open"
+
+    publish([("1.0-2", possible), ("2.1-1", new_version)])
+    expect answer().status == "not affected"
+
+    publish([("1.0-2", possible), ("1.1-1", new_version)])
+    expect answer().status == "unknown"
+
+    publish([("1.0-2", fix_with_a), ("1.0-3", dropped), ("2.0-1", new_version)])
+    expect answer().status == "not affected"
   })
 }
 
@@ -446,36 +509,51 @@ test "an indented star starts a sub-item" {
   listed = "* Revert these:\n  * CVE-2026-1 (undo.patch)"
   two_parts = "* Fix CVE-2026-1 with a.patch and:\n  * b.patch"
   with_servers(() => {
-    expect status([("2.0-2", listed)], "undo.patch") == "open"
-    expect status([("2.0-2", listed.replace("  *", "*"))], "undo.patch") == "not affected"
-    expect status([("1.0-2", two_parts)], "a.patch") == "open"
-    expect status([("1.0-2", two_parts)], "a.patch b.patch") == "fixed"
+    publish([("2.0-2", listed)], "undo.patch")
+    expect answer().status == "open"
+
+    publish([("2.0-2", listed.replace("  *", "*"))], "undo.patch")
+    expect answer().status == "not affected"
+
+    publish([("1.0-2", two_parts)], "a.patch")
+    expect answer().status == "open"
+
+    publish([("1.0-2", two_parts)], "a.patch b.patch")
+    expect answer().status == "fixed"
   })
 }
 
 test "a revert's patch keeps the item open under a new name" {
-  uploads: List<(Str, Str)> = [
+  uploads: List<(Text, Text)> = [
     ("2.0-2", "* Revert the fix for CVE-2026-1 with undo.patch."),
     ("2.0-3", "* Rename undo.patch to 01-undo.patch."),
   ]
   again = uploads + [("2.0-4", "* Tidy:\n  - Renamed 01-undo.patch to 02-undo.patch.")]
   with_servers(() => {
-    expect reasons(uploads, "01-undo.patch").0
-      == "open, since 01-undo.patch from foo 2.0-2 (2026-05-01) reverts the fix"
-    expect status(uploads) == "not affected"
-    expect status(again, "02-undo.patch") == "open"
+    publish(uploads, "01-undo.patch", both_ids)
+    expect answer().line == "open, since 01-undo.patch from foo 2.0-2 (2026-05-01) reverts the fix"
+
+    publish(uploads)
+    expect answer().status == "not affected"
+
+    publish(again, "02-undo.patch")
+    expect answer().status == "open"
   })
 }
 
 test "a patch's name may say that it reverts an advisory's fix" {
   with_servers(() => {
     for (name, expected) in [("revert-CVE-2026-1", "open"), ("revert-CVE-2026-12", "fixed")] {
-      uploads: List<(Str, Str)> = [("1.0-2", fix_with_a), ("1.0-3", "* Add {name}.patch.")]
-      expect status(uploads, "a.patch {name}.patch") == expected
+      uploads: List<(Text, Text)> = [("1.0-2", fix_with_a), ("1.0-3", "* Add {name}.patch.")]
+
+      publish(uploads, "a.patch {name}.patch")
+      expect answer().status == expected
     }
 
     own = "revert-CVE-2026-1.patch"
-    expect status([("1.0-2", "* Fix CVE-2026-1 with {own}.")], own) == "fixed"
+
+    publish([("1.0-2", "* Fix CVE-2026-1 with {own}.")], own)
+    expect answer().status == "fixed"
   })
 }
 
@@ -484,31 +562,36 @@ test "a pattern is neither expanded nor passed over" {
   marked = "* Fix CVE-2026-1 with [a.patch] and *b.patch*."
   with_servers(() => {
     for published in ["", "a.patch", "a.patch b-1.patch b-2.patch", "a.patch b-[12].patch"] {
-      expect status([("1.0-2", patterned)], published) == "unknown"
+      publish([("1.0-2", patterned)], published)
+      expect answer().status == "unknown"
     }
 
-    expect status([("1.0-2", marked)], "a.patch b.patch") == "fixed"
-    expect status([("2.0-2", "* Revert the fix for CVE-2026-1 with undo-*.patch.")]) == "open"
+    publish([("1.0-2", marked)], "a.patch b.patch")
+    expect answer().status == "fixed"
+
+    publish([("2.0-2", "* Revert the fix for CVE-2026-1 with undo-*.patch.")])
+    expect answer().status == "open"
   })
 }
 
 test "a revert that has a pattern isn't left behind by a newer version" {
   revert = "* Revert the fix for CVE-2026-1 with undo-*.patch."
   with_servers(() => {
-    expect status([("1.0-2", revert), ("2.0-1", new_version)]) == "open"
+    publish([("1.0-2", revert), ("2.0-1", new_version)])
+    expect answer().status == "open"
   })
 }
 
 // ## Completions
 
 test "a completion that says it's only partial closes nothing" {
-  uploads: List<(Str, Str)> = [
+  uploads: List<(Text, Text)> = [
     ("1.0-2", "* Partly fix CVE-2026-1 with a.patch."),
     ("1.0-3", "* Complete the fix for CVE-2026-1 with b.patch, but only partly."),
   ]
   with_servers(() => {
-    expect reasons(uploads, "a.patch b.patch").0
-      == "open, since the fix in foo 1.0-3 (2026-05-01) is partial"
+    publish(uploads, "a.patch b.patch", both_ids)
+    expect answer().line == "open, since the fix in foo 1.0-3 (2026-05-01) is partial"
   })
 }
 
@@ -521,7 +604,7 @@ test "a trimmed log is unreadable for an advisory that's old enough to be in the
   (date, reason, exit_code) =
     each(("2026-01-01", missing, 1), ("2026-06-01", missing, 1), ("2026-06-02", "{cleared}", 0))
   with_servers(() => {
-    Peers.publish_foo([("2.1-1", new_version)], "")
+    publish([("2.1-1", new_version)])
     Peers.serve(
       "changelogs/foo/2.1-1",
       "{log}# Older entries have been removed from this changelog.",
@@ -530,9 +613,8 @@ test "a trimmed log is unreadable for an advisory that's old enough to be in the
 
     // An amendment doesn't make the advisory any younger.
     for changed in [date, "2027-01-01"] {
-      Peers.change("CVE-2026-1", changed, zlib_before("2.0").replace("zlib", "foo"))
-      run = run_command("")
-      expect reason_in(run.stdout, "CVE-2026-1") == reason and run.exit_code == exit_code
+      amend(changed, foo_before_2)
+      expect answer().line == reason and answer().exit_code == exit_code
     }
   })
 }
@@ -541,9 +623,14 @@ test "a trimmed log is unreadable for an advisory that's old enough to be in the
 
 test "a fix in a release doesn't clear its candidates or its early access builds" {
   with_servers(() => {
-    expect status([("2.0c1-1", new_version)]) == "open"
-    expect status([("2.0-ea-1", new_version)]) == "open"
-    expect status([("2.0c-1", new_version)]) == "not affected"
+    publish([("2.0c1-1", new_version)])
+    expect answer().status == "open"
+
+    publish([("2.0-ea-1", new_version)])
+    expect answer().status == "open"
+
+    publish([("2.0c-1", new_version)])
+    expect answer().status == "not affected"
   })
 }
 
@@ -589,26 +676,6 @@ test "nor is there a report if the file is missing" {
   })
 }
 
-// As `publish_foo`, but the only advisory is CVE-2026-1.
-fn publish(uploads: [(Str, Str)], patches: Str = "") {
-  Peers.publish_foo(uploads, patches)
-  Peers.clear_feed()
-  amend("2026-01-01", foo_before_2)
-}
-
-const foo_before_2 = `"affected": [{"project": "foo", "fixed": "2.0"}]`
-
-fn amend(date: Str, advisory: Str) {
-  Peers.change("CVE-2026-1", date, "\"advisory\": \{{advisory}\}")
-}
-
-// Returns the group that the advisory is printed in.
-fn status_with(decisions: [Text], today: Str = "2027-01-08") -> Text {
-  run_deciding(decisions, today).stdout.lines()[2].trim()
-}
-
-fn line_with(decisions: [Text]) -> Text { reason_in(run_deciding(decisions).stdout, "CVE-2026-1") }
-
 fn by_ann(verdict: Str) -> Text { "On 2026-07-01 Ann decided \"{verdict}\": I looked" }
 
 const vague = "* CVE-2026-1: check the size."
@@ -618,9 +685,9 @@ test "a decision can say which patches fix a copy" {
   fixed = decided("fixed", with_a)
   with_servers(() => {
     publish([("1.0-2", vague)], "a.patch")
-    expect status_with([]) == "unknown"
-    expect status_with([fixed]) == "fixed" and run_deciding([fixed]).exit_code == 0
-    expect line_with([fixed])
+    expect answer([]).status == "unknown"
+    expect answer([fixed]).status == "fixed" and answer([fixed]).exit_code == 0
+    expect answer([fixed]).line
       == "fixed and still published: a.patch from foo 1.0-2 (2026-05-01). {by_ann("fixed")}"
   })
 }
@@ -629,15 +696,15 @@ test "but the fix has to be whole, and published" {
   fixed = decided("fixed", with_a)
   with_servers(() => {
     publish([("1.0-2", vague)])
-    expect line_with([fixed])
+    expect answer([fixed]).line
       == "open, since a.patch from foo 1.0-2 (2026-05-01) isn't in the published package. So the decision is overruled. {by_ann("fixed")}"
 
     publish([("1.0-2", vague), ("1.0-3", "* Drop a.patch.")], each("", "a.patch"))
-    expect status_with([fixed]) == "open"
+    expect answer([fixed]).status == "open"
 
     publish([("1.0-2", vague)], "a.patch")
     amend("2026-01-02", foo_before_2.replace(`"fixed"`, `"commits": ["1234567"], "fixed"`))
-    expect status_with([fixed]) == "open"
+    expect answer([fixed]).status == "open"
   })
 }
 
@@ -647,22 +714,22 @@ test "it's overruled by a published patch that reverts one of its own, even an e
   fixed = decided("fixed", with_a)
   with_servers(() => {
     publish([("1.0-1", undo_a), ("1.0-2", each(rebuild, vague))], "a.patch undo.patch")
-    expect status_with([fixed]) == "open"
-    expect line_with([fixed])
+    expect answer([fixed]).status == "open"
+    expect answer([fixed]).line
       == "open, since undo.patch from foo 1.0-1 (2026-05-01) reverts the fix. So the decision is overruled. {by_ann("fixed")}"
-    expect status_with([decided("fixed", `"patches": ["a.patch", "undo.patch"]`)]) == "fixed"
+    expect answer([decided("fixed", `"patches": ["a.patch", "undo.patch"]`)]).status == "fixed"
 
     publish([("1.0-1", undo_a), ("1.0-2", rebuild)], "a.patch")
-    expect status_with([fixed]) == "fixed"
+    expect answer([fixed]).status == "fixed"
 
     publish([("1.0-2", undo_a)], "a.patch undo.patch")
-    expect status_with([fixed]) == "open"
+    expect answer([fixed]).status == "open"
 
     publish([("trunk-2", undo_a)], "a.patch undo.patch")
-    expect status_with([fixed.replace("1.0", "trunk")]) == "unknown"
+    expect answer([fixed.replace("1.0", "trunk")]).status == "unknown"
 
     publish([("1.0-2", undo_a.replace("undo", "und*"))], "a.patch undo.patch")
-    expect status_with([fixed]) == "fixed"
+    expect answer([fixed]).status == "fixed"
   })
 }
 
@@ -675,14 +742,14 @@ test "that leaves a copy closed if its version or the log alone closes it" {
   )
   with_servers(() => {
     publish([("1.0-2", undo_a), later], "a.patch b.patch undo.patch")
-    expect line_with([fixed]) == "{line_with([])}. The decision isn't needed. {by_ann("fixed")}"
+    expect answer([fixed]).line == "{answer([]).line}. The decision isn't needed. {by_ann("fixed")}"
 
     // But it doesn't bring back the fix that the decision replaced.
     publish(
       [("1.0-1", undo_a), ("1.0-2", "* Fix CVE-2026-1 with b.patch.")],
       "a.patch b.patch undo.patch",
     )
-    expect status_with([]) == "fixed" and status_with([fixed]) == "open"
+    expect answer([]).status == "fixed" and answer([fixed]).status == "open"
   })
 }
 
@@ -701,15 +768,15 @@ test "it replaces the log's fix, and follows its package through a rename" {
     `
   with_servers(() => {
     publish_renamed_patch()
-    expect status_with([]) == "open" and status_with([fixed_with_b("1.0-3")]) == "fixed"
+    expect answer([]).status == "open" and answer([fixed_with_b("1.0-3")]).status == "fixed"
 
     Peers.serve("releases/r", bar)
     Peers.serve(
       "changelogs/bar/1.0-4",
       log_of("bar", "1.0", ["Rename the package."]).replace("1.0-1", "1.0-4"),
     )
-    expect status_with([fixed_with_b("1.0-3")]) == "fixed"
-    expect status_with([fixed_with_b("1.0-4")]) == "open"
+    expect answer([fixed_with_b("1.0-3")]).status == "fixed"
+    expect answer([fixed_with_b("1.0-4")]).status == "open"
   })
 }
 
@@ -717,8 +784,8 @@ test "it isn't needed once the copy is closed on other grounds" {
   later = each(("2.0-1", new_version), ("1.0-3", "* Drop a.patch.\n* Fix CVE-2026-1 with b.patch."))
   with_servers(() => {
     publish([("1.0-2", vague), later], "b.patch")
-    expect line_with([decided("fixed", with_a)])
-      == "{line_with([])}. The decision isn't needed. {by_ann("fixed")}"
+    expect answer([decided("fixed", with_a)]).line
+      == "{answer([]).line}. The decision isn't needed. {by_ann("fixed")}"
   })
 }
 
@@ -738,12 +805,12 @@ test "a decision about an upload that the history lacks, or from the future, is 
     """
   with_servers(() => {
     publish_renamed_patch()
-    expect status_with([fixed_with_b("1.0-9"), future]) == "open"
+    expect answer([fixed_with_b("1.0-9"), future]).status == "open"
     expect unused_with([fixed_with_b("1.0-9"), future]) == expected
-    expect status_with([future], "2027-01-09") == "fixed"
+    expect answer([future], "2027-01-09").status == "fixed"
 
     // Neither replaces an earlier decision, or changes the exit code.
-    expect run_deciding([fixed_with_b("1.0-3"), fixed_with_b("1.0-9"), future]).exit_code == 0
+    expect answer([fixed_with_b("1.0-3"), fixed_with_b("1.0-9"), future]).exit_code == 0
   })
 }
 
@@ -759,11 +826,11 @@ test "each other reason that a decision is unused is put in words" {
 
     Peers.serve("releases/r", "<html>")
     expect unused_with([fixed]).contains("the release's list of packages can't be read")
-    expect status_with([fixed]) == "unknown"
+    expect answer([fixed]).status == "unknown"
 
     amend("2026-02-01", "")
     expect unused_with([fixed]).contains("the advisory can't be read")
-    expect status_with([fixed]) == "unknown"
+    expect answer([fixed]).status == "unknown"
 
     Peers.change("CVE-2026-1", "2026-03-01", `"withdrawn": "a duplicate"`)
     expect unused_with([fixed]).contains("the advisory is withdrawn")
@@ -786,19 +853,19 @@ test "a decision can say that a copy isn't affected" {
   clearing = decided("not affected")
   with_servers(() => {
     publish([("1.0-2", each(rebuild, vague))])
-    expect line_with([clearing]) == "not affected, by decision. {by_ann("not affected")}"
-    expect status_with([clearing]) == "not affected" and run_deciding([clearing]).exit_code == 0
+    expect answer([clearing]).line == "not affected, by decision. {by_ann("not affected")}"
+    expect answer([clearing]).status == "not affected" and answer([clearing]).exit_code == 0
 
     publish([("1.0-2", rebuild), (each("1.0-3", "1:1.0.0+dfsg-1"), rebuild)])
-    expect status_with([clearing]) == "not affected"
+    expect answer([clearing]).status == "not affected"
   })
 }
 
 // Checks that the copy is judged as if it had no decision, and that its line says why.
 fn expect_lapse(decision: Str, status: Str, why: Str) {
-  expect status_with([decision]) == status
-  expect line_with([decision])
-    .starts_with("{line_with([])}. The decision has lapsed, since {why}. On 2026-07-01 Ann")
+  expect answer([decision]).status == status
+  expect answer([decision]).line
+    .starts_with("{answer([]).line}. The decision has lapsed, since {why}. On 2026-07-01 Ann")
 }
 
 test "it lapses with a new upstream version, or a later upload that names the advisory" {
@@ -830,7 +897,7 @@ test "it lapses when a patch of the fix is reverted, but not when one is just dr
       ("1.0-2", fix_with_a),
       ("1.0-3", each("* Drop a.patch.", "* Drop a.patch.\n* Revert b.patch.")),
     ])
-    expect status_with([decided("not affected")]) == "not affected"
+    expect answer([decided("not affected")]).status == "not affected"
   })
 }
 
@@ -841,7 +908,7 @@ test "it lapses unless its patches are published" {
     expect_lapse(clearing, "open", "off.patch isn't in the published package")
 
     publish([("1.0-2", rebuild)], "a.patch off.patch")
-    expect status_with([clearing]) == "not affected"
+    expect answer([clearing]).status == "not affected"
   })
 }
 
@@ -851,7 +918,7 @@ test "it lapses if the advisory's ranges are altered on its day or later" {
     publish([("1.0-2", rebuild)])
     amend("2026-06-30", moved)
     amend("2026-07-01", "\"summary\": \"Overflow\", {moved}")
-    expect status_with([clearing]) == "not affected"
+    expect answer([clearing]).status == "not affected"
 
     publish([("1.0-2", rebuild)])
     amend("2026-07-01", moved)
@@ -859,7 +926,7 @@ test "it lapses if the advisory's ranges are altered on its day or later" {
 
     Peers.clear_feed()
     amend("2026-08-01", moved)
-    expect status_with([clearing]) == "not affected"
+    expect answer([clearing]).status == "not affected"
   })
 }
 
@@ -868,12 +935,12 @@ const undo_fix = "* Revert the fix for CVE-2026-1 with undo.patch."
 test "a published revert overrules it, as it does a fix" {
   with_servers(() => {
     publish([("1.0-2", undo_fix)], "undo.patch a.patch")
-    expect status_with([each(decided("not affected"), decided("fixed", with_a))]) == "open"
-    expect line_with([decided("not affected")])
+    expect answer([each(decided("not affected"), decided("fixed", with_a))]).status == "open"
+    expect answer([decided("not affected")]).line
       .contains("The decision is overruled, since undo.patch reverts the fix and is published.")
 
     publish([("1.0-2", undo_fix)], "a.patch")
-    expect status_with([decided("not affected")]) == "not affected"
+    expect answer([decided("not affected")]).status == "not affected"
   })
 }
 
@@ -889,12 +956,12 @@ test "it does so however it's found, and whatever else keeps the copy from closi
   clearing = decided("not affected").replace("1.0", upstream)
   uploads: List<(Text, Text)> = [("{upstream}-1", earlier), ("{upstream}-2", examined)]
   with_servers(() => {
-    publish(uploads.map(it => (it.0[..], it.1[..])), "undo.patch")
-    expect status_with([clearing]) == status_with([])
-    expect line_with([clearing]).contains("The decision is overruled, since ")
+    publish(uploads, "undo.patch")
+    expect answer([clearing]).status == answer([]).status
+    expect answer([clearing]).line.contains("The decision is overruled, since ")
 
-    publish(uploads.map(it => (it.0[..], it.1[..])))
-    expect status_with([clearing]) == "not affected"
+    publish(uploads)
+    expect answer([clearing]).status == "not affected"
   })
 }
 
@@ -906,19 +973,19 @@ test "a published patch that reverts one of its own overrules it, whichever uplo
   why = "The decision is overruled, since on.patch reverts one of its patches and is published"
   at = each(0..3)
   uploads = ["1.0-1", "1.0-2", "1.0-3"].map(
-    it => (it, if it == "1.0-{at + 1}" { undo_off } else { rebuild })
+    it => ("{it}", "{if it == "1.0-{at + 1}" { undo_off } else { rebuild }}")
   )
   with_servers(() => {
     publish(uploads, "off.patch on.patch")
-    expect status_with([clearing]) == "open"
-    expect line_with([clearing]) == "{line_with([])}. {why}. {by_ann("not affected")}"
-    expect status_with([clearing.replace(`"off.patch"`, `"off.patch", "on.patch"`)])
+    expect answer([clearing]).status == "open"
+    expect answer([clearing]).line == "{answer([]).line}. {why}. {by_ann("not affected")}"
+    expect answer([clearing.replace(`"off.patch"`, `"off.patch", "on.patch"`)]).status
       == "not affected"
-    expect status_with([decided("not affected")]) == "not affected"
-    expect status_with([decided("deferred", with_off)]) == "deferred"
+    expect answer([decided("not affected")]).status == "not affected"
+    expect answer([decided("deferred", with_off)]).status == "deferred"
 
     publish(uploads, "off.patch docs.patch")
-    expect status_with([clearing]) == "not affected"
+    expect answer([clearing]).status == "not affected"
   })
 }
 
@@ -931,11 +998,11 @@ test "either patch may be renamed or in another folder, and the revert may have 
     (undo_off, "* Fix CVE-2026-2 with on.patch."),
   )
   with_servers(() => {
-    Peers.publish_foo([("1.0-2", earlier), ("1.0-3", later)], "off.patch on.patch")
-    expect line_with([decided("not affected", with_off)]).contains("reverts one of its patches")
+    publish([("1.0-2", earlier), ("1.0-3", later)], "off.patch on.patch", both_ids)
+    expect answer([decided("not affected", with_off)]).line.contains("reverts one of its patches")
 
     publish([("1.0-2", earlier), ("1.0-3", later)], "off.patch")
-    expect status_with([decided("not affected", with_off)]) == "not affected"
+    expect answer([decided("not affected", with_off)]).status == "not affected"
   })
 }
 
@@ -955,7 +1022,7 @@ test "a patch that its own plainly reverts doesn't overrule it" {
   )
   with_servers(() => {
     publish([("1.0-2", "* {item}")], "off.patch on.patch")
-    expect status_with([decided("not affected", with_off)]) == status
+    expect answer([decided("not affected", with_off)]).status == status
   })
 }
 
@@ -963,7 +1030,7 @@ test "a neighbor's revert doesn't overrule it" {
   item = "* Update:\n  - Refresh off.patch.\n  - Add on.patch, reverting b.patch."
   with_servers(() => {
     publish([("1.0-2", item)], "off.patch on.patch b.patch")
-    expect status_with([decided("not affected", with_off)]) == "not affected"
+    expect answer([decided("not affected", with_off)]).status == "not affected"
   })
 }
 
@@ -1003,7 +1070,7 @@ test "a deferral doesn't hide a fix" {
     expect_lapse(deferral(), "fixed", "foo 1.0-3 (2026-05-01) names the advisory")
 
     publish([("1.0-2", fix_with_a)], "a.patch")
-    expect status_with([deferral()]) == "fixed"
+    expect answer([deferral()]).status == "fixed"
   })
 }
 
@@ -1037,15 +1104,15 @@ test "a bundled copy needs a decision of its own" {
   with_servers(() => {
     publish([("1.0-2", rebuild)])
     publish_viewer(1, "1.0")
-    expect status_with([own]) == "open" and status_with([bundled]) == "open"
-    expect status_with([own, bundled]) == "deferred" and unused_with([own, bundled]) == ""
-    expect status_with([
+    expect answer([own]).status == "open" and answer([bundled]).status == "open"
+    expect answer([own, bundled]).status == "deferred" and unused_with([own, bundled]) == ""
+    expect answer([
       own,
       bundled.replace(each(`"version": "1.0", `, `, "path": "deps/foo"`), ""),
-    ]) == "open"
+    ]).status == "open"
 
     publish_viewer(2, "1.1")
-    expect status_with([own, bundled]) == "open"
+    expect answer([own, bundled]).status == "open"
     expect unused_with([own, bundled]).starts_with(
       "    decision 2, about CVE-2026-1 in viewer 4.2-1, bundled foo 1.0 in deps/foo\n"
     )
@@ -1063,8 +1130,9 @@ test "no decision changes what a missing or trimmed log leaves unknown" {
       set_peer_behavior("packages", Behavior { path: "/changelogs/foo", response: :status(404) })
     }
 
-    expect status_with([decision]) == "unknown" and run_deciding([decision]).exit_code == 1
-    expect line_with([decision]).starts_with("{line_with([])}. So the decision is overruled. On ")
+    expect answer([decision]).status == "unknown" and answer([decision]).exit_code == 1
+    expect answer([decision]).line
+      .starts_with("{answer([]).line}. So the decision is overruled. On ")
   })
 }
 
@@ -1100,26 +1168,28 @@ test "the name has to have the whole id or an alias, anywhere and in any case" {
   with_servers(() => {
     publish([("1.0-2", security_update)], patch)
     amend("2026-01-01", "\"aliases\": [\"DSA-77\"], {foo_before_2}")
-    expect line_with([]) == "fixed by name: {patch}"
+    expect answer([]).line == "fixed by name: {patch}"
 
     publish([("1.0-2", security_update)], "CVE-2026-12.patch xCVE-2026-1.patch")
-    expect status_with([]) == "open"
+    expect answer([]).status == "open"
   })
 }
 
 test "the line has each named patch, in the server's order" {
   with_servers(() => {
     publish([("1.0-2", security_update)], "CVE-2026-1-2.patch docs.patch CVE-2026-1-1.patch")
-    expect line_with([]) == "fixed by name: CVE-2026-1-2.patch, CVE-2026-1-1.patch"
+    expect answer([]).line == "fixed by name: CVE-2026-1-2.patch, CVE-2026-1-1.patch"
   })
 }
 
 test "one patch may be named for several advisories, and fixes no others" {
   both = "CVE-2026-1_CVE-2026-2.patch"
   with_servers(() => {
-    expect reasons([("1.0-2", security_update)], both)
-      == ("fixed by name: {both}", "fixed by name: {both}")
-    expect reasons([("1.0-2", security_update)], named).1.starts_with("open, ")
+    publish([("1.0-2", security_update)], both, both_ids)
+    expect both_lines() == ("fixed by name: {both}", "fixed by name: {both}")
+
+    publish([("1.0-2", security_update)], named, both_ids)
+    expect answer(id: second_id).line.starts_with("open, ")
   })
 }
 
@@ -1127,23 +1197,23 @@ test "a copy that's closed on other grounds keeps its line" {
   stated = "fixed and still published: a.patch from foo 1.0-2 (2026-05-01)"
   with_servers(() => {
     publish([("2.0-1", new_version)], "{named} a.patch")
-    expect line_with([]) == cleared.replace("2.1", "2.0")
+    expect answer([]).line == cleared.replace("2.1", "2.0")
 
     publish([("1.0-2", fix_with_a)], "{named} a.patch")
-    expect line_with([]) == stated
+    expect answer([]).line == stated
 
     publish([("1.0-2", security_update)], "{named} a.patch")
-    expect line_with([decided("fixed", with_a)]) == "{stated}. {by_ann("fixed")}"
+    expect answer([decided("fixed", with_a)]).line == "{stated}. {by_ann("fixed")}"
   })
 }
 
 test "a name doesn't stand in for a stated or decided fix that's gone" {
   with_servers(() => {
     publish([("1.0-2", fix_with_a)], named)
-    expect status_with([]) == "open"
+    expect answer([]).status == "open"
 
     publish([("1.0-2", security_update)], named)
-    expect status_with([decided("fixed", with_a)]) == "open"
+    expect answer([decided("fixed", with_a)]).status == "open"
   })
 }
 
@@ -1151,8 +1221,8 @@ test "the other decisions aren't needed once it's fixed by name" {
   verdict = each("deferred", "not affected")
   with_servers(() => {
     publish([("1.0-2", security_update)], named)
-    expect status_with([decided(verdict)]) == "fixed"
-    expect line_with([decided(verdict)])
+    expect answer([decided(verdict)]).status == "fixed by name"
+    expect answer([decided(verdict)]).line
       == "fixed by name: {named}. The decision isn't needed. {by_ann(verdict)}"
   })
 }
@@ -1162,7 +1232,7 @@ test "no name changes what a missing or trimmed log leaves unknown" {
   with_servers(() => {
     publish([("1.0-2", security_update)], named)
     Peers.serve("changelogs/foo/1.0-2", each(trimmed, "<html>"))
-    expect status_with([]) == "unknown"
+    expect answer([]).status == "unknown"
   })
 }
 
@@ -1174,19 +1244,20 @@ test "the named patches have to carry the advisory's commits" {
       {"name": "other.patch", "commits": ["3333333"]}
     ]}]}
     `
-  (commits, status) = each((`"1111111", "2222222aaa"`, "fixed"), (`"1111111", "3333333"`, "open"))
+  (commits, status) =
+    each((`"1111111", "2222222aaa"`, "fixed by name"), (`"1111111", "3333333"`, "open"))
   with_servers(() => {
     publish([("1.0-2", security_update)])
     Peers.serve("releases/r", release)
     amend("2026-01-02", foo_before_2.replace(`"fixed"`, "\"commits\": [{commits}], \"fixed\""))
-    expect status_with([]) == status
+    expect answer([]).status == status
   })
 }
 
 test "a patch whose name says that it's a revert fixes nothing, and lets no other" {
   with_servers(() => {
     publish([("1.0-2", security_update)], "revert-{named} {each("", named)}")
-    expect status_with([]) == "open"
+    expect answer([]).status == "open"
   })
 }
 
@@ -1201,31 +1272,11 @@ test "a name closes no copy in another package" {
     publish([("1.0-2", security_update)])
     publish_viewer(1, "1.0")
     Peers.serve("releases/r", release)
-    expect status_with([]) == "open" and line_with([]) == "fixed by name: {named}"
+    expect answer([]).status == "open" and answer([]).line == "fixed by name: {named}"
   })
 }
 
 // ## Closing only on the whole fix
-
-// Returns foo's line. "@" stands for CVE-2026-1, and " / " separates the uploads after the first.
-fn line_after(log: Str, patches: Str, upstream: Str = "1.0") -> Text {
-  items =
-    "New upstream release. / {log}".replace("@", "CVE-2026-1").split_text(" / ").map(it => "* {it}")
-  versions = List.filled_by(items.size, at => "{upstream}-{at + 1}")
-  publish(
-    List.filled_by(items.size, at => (versions[at][..], items[at][..])),
-    patches.replace("@", "CVE-2026-1"),
-  )
-  run = run_command("--today 2027-01-08")
-  line = reason_in(run.stdout, "CVE-2026-1")
-  expect run.exit_code
-    == if line.starts_with("open") or line.starts_with("unknown") { 1 } else { 0 }
-  line
-}
-
-fn status_after(log: Str, patches: Str, upstream: Str = "1.0") -> Text {
-  line_after(log, patches, upstream).cut(',').0.cut(':').0.trim_suffix(" and still published")
-}
 
 test "a link doesn't cancel a revert of upstream's fix" {
   (item, status) = each(
@@ -1233,14 +1284,19 @@ test "a link doesn't cancel a revert of upstream's fix" {
     ("Revert the fix for @ (https://example.org/pull/12.diff).", "open"),
     ("Revert the fix for @ with undo.patch, see https://example.org/1eb7682.patch", "not affected"),
   )
-  with_servers(() => { expect status_after(item, "", "2.0") == status })
+  with_servers(() => {
+    publish(uploads_of(item, "2.0"))
+    expect answer().status == status
+  })
 }
 
 test "nor is it a part of a fix" {
   with_servers(() => {
-    expect line_after("Fix @ with a.patch, from https://example.org/1eb7682.patch", "a.patch")
-      == "fixed and still published: a.patch from foo 1.0-2 (2026-05-01)"
-    expect status_after("Fix @ with https://example.org/a.patch", "a.patch") == "unknown"
+    publish(uploads_of("Fix @ with a.patch, from https://example.org/1eb7682.patch"), "a.patch")
+    expect answer().line == "fixed and still published: a.patch from foo 1.0-2 (2026-05-01)"
+
+    publish(uploads_of("Fix @ with https://example.org/a.patch"), "a.patch")
+    expect answer().status == "unknown"
   })
 }
 
@@ -1249,19 +1305,24 @@ const fixed_and_undone = "Fix @ with a.patch. / Revert the fix for @ with undo.p
 test "a patch that's dropped to restore a fix is no part of it" {
   restore = "Restore the fix for @ with a.patch{each(", and drop", ".\n  - Drop")} undo.patch."
   with_servers(() => {
-    expect status_after("{fixed_and_undone} / {restore}", "a.patch undo.patch") == "open"
-    expect line_after("{fixed_and_undone} / {restore}", "a.patch")
-      == "fixed and still published: a.patch from foo 1.0-4 (2026-05-01)"
+    publish(uploads_of("{fixed_and_undone} / {restore}"), "a.patch undo.patch")
+    expect answer().status == "open"
+
+    publish(uploads_of("{fixed_and_undone} / {restore}"), "a.patch")
+    expect answer().line == "fixed and still published: a.patch from foo 1.0-4 (2026-05-01)"
   })
 }
 
 test "nor is it the whole fix, though the word may be about something else" {
   with_servers(() => {
-    expect status_after(
-      "{fixed_and_undone} / Restore the fix for @: drop undo.patch.",
+    publish(
+      uploads_of("{fixed_and_undone} / Restore the fix for @: drop undo.patch."),
       "undo.patch",
-    ) == "open"
-    expect status_after("Fix @: drop privileges early (a.patch).", "a.patch") == "fixed"
+    )
+    expect answer().status == "open"
+
+    publish(uploads_of("Fix @: drop privileges early (a.patch)."), "a.patch")
+    expect answer().status == "fixed"
   })
 }
 
@@ -1270,7 +1331,10 @@ test "a dropped patch doesn't cancel a revert of upstream's fix" {
     "Revert the fix for @ in the source tree, and drop test.patch.",
     "Revert the fix for @.\n  - Drop test.patch.",
   )
-  with_servers(() => { expect status_after(item, "", "2.0") == "open" })
+  with_servers(() => {
+    publish(uploads_of(item, "2.0"))
+    expect answer().status == "open"
+  })
 }
 
 test "what's left of a fix doesn't close by name, until a later upload says \"Fix\"" {
@@ -1282,8 +1346,11 @@ test "what's left of a fix doesn't close by name, until a later upload says \"Fi
     "Fix @ with a.patch and @-[12].patch.",
   )
   with_servers(() => {
-    expect status_after(log, "@-1.patch") is "open" | "unknown"
-    expect line_after("{log} / Fix @.", "@-1.patch") == "fixed by name: CVE-2026-1-1.patch"
+    publish(uploads_of(log), "@-1.patch")
+    expect answer().status is "open" | "unknown"
+
+    publish(uploads_of("{log} / Fix @."), "@-1.patch")
+    expect answer().line == "fixed by name: CVE-2026-1-1.patch"
   })
 }
 
@@ -1294,7 +1361,10 @@ test "but all of it does" {
     ("Add @.patch.", "upstream/@.patch"),
     ("Security update, from https://example.org/@.patch", "@-1.patch"),
   )
-  with_servers(() => { expect status_after(item, patches) == "fixed by name" })
+  with_servers(() => {
+    publish(uploads_of(item), patches)
+    expect answer().status == "fixed by name"
+  })
 }
 
 test "names don't close a fix that an item opens by calling partial, or by dropping" {
@@ -1306,9 +1376,11 @@ test "names don't close a fix that an item opens by calling partial, or by dropp
     "Drop the fix for @ because it broke printing.",
   )
   with_servers(() => {
-    expect status_after(item, "@.patch") is "open" | "unknown"
-    expect status_after("{item} / Complete the fix for @.", "@.patch")
-      == if item.starts_with("Part") { "fixed by name" } else { "unknown" }
+    publish(uploads_of(item), "@.patch")
+    expect answer().status is "open" | "unknown"
+
+    publish(uploads_of("{item} / Complete the fix for @."), "@.patch")
+    expect answer().status == if item.starts_with("Part") { "fixed by name" } else { "unknown" }
   })
 }
 
@@ -1319,7 +1391,10 @@ test "a published revert counts with more or fewer leading folders, but not with
     ("x/a.patch", "y/a.patch", "undo.patch y/a.patch", "fixed"),
   )
   log = "Fix @ with {fix}. / Add undo.patch, reverting {reverted}."
-  with_servers(() => { expect status_after(log, "{fix} {others}") == status })
+  with_servers(() => {
+    publish(uploads_of(log), "{fix} {others}")
+    expect answer().status == status
+  })
 }
 
 test "a decision lapses when its copy's fix is reverted by another path" {
@@ -1338,5 +1413,8 @@ test "a revert counts before the fix too, unless that lists it" {
     ("undo.patch", "a.patch undo.patch", "fixed"),
   )
   log = "Add undo.patch, reverting a.patch. / Fix @ with {fix}."
-  with_servers(() => { expect status_after(log, patches) == status })
+  with_servers(() => {
+    publish(uploads_of(log), patches)
+    expect answer().status == status
+  })
 }
