@@ -143,6 +143,15 @@ test "the other decisions aren't needed once it's fixed by name" {
   })
 }
 
+test "but one that has lapsed says so, even if it ended before it was made" {
+  with_servers(() => {
+    publish([("1.0-2", security_update)], named)
+    expect answer([decided("deferred", `"until": "2026-06-30"`)]).line.starts_with(
+      "fixed by name: {named}. The decision has lapsed, since it ended on 2026-06-30. On "
+    )
+  })
+}
+
 test "no name changes what a missing or trimmed log leaves unknown" {
   trimmed = "{log_of("foo", "1.0", ["Rebuild.", "Rebuild."])}# Older entries have been removed"
   with_servers(() => {
@@ -198,5 +207,32 @@ test "names don't close a fix that an item opens by calling partial, or by dropp
 
     publish(uploads_of("{item} / Complete the fix for @."), "@.patch")
     expect answer().status == if item.starts_with("Part") { "fixed by name" } else { "unknown" }
+  })
+}
+
+test "they survive the setbacks that README.md gives as a limit" {
+  (log, patch) = each(
+    ("Security update:\n  - Partly fix @.", "@.patch"),
+    ("@-[23].patch: Dropped.", "@.patch"),
+    ("@: add @-1.patch and b.patch. / Drop b.patch.", "@-1.patch"),
+  )
+  with_servers(() => {
+    publish(uploads_of(log), patch)
+    expect answer().status == "fixed by name"
+  })
+}
+
+test "a drop in a bundle that the package lacks holds back its own code only if that's all it has" {
+  with_zlib = `
+    {"packages": [{"name": "foo", "version": "1.0-2", "patches": [{"name": "CVE-2026-1.patch"}],
+      "bundles": [{"project": "zlib", "version": "1.3"}]}]}
+    `
+  with_servers(() => {
+    publish(uploads_of("Drop the fix for @ in bundled xz."), named)
+    expect answer().status == "open"
+
+    Peers.serve("releases/r", with_zlib)
+    amend("2026-01-01", foo_before_2.replace("]", `, {"project": "zlib", "fixed": "1.3"}]`))
+    expect answer().line == "fixed by name: {named}"
   })
 }

@@ -49,6 +49,32 @@ test "a link is no part of a fix" {
 
 // ## Dropped patches
 
+test "a backported fix counts until its patch is removed or disabled" {
+  backport = "Backport the fix for @ with d/patches/a.patch."
+  with_servers(() => {
+    publish(uploads_of(backport), "a.patch")
+    expect answer().status == "fixed"
+
+    removal = each("Removed a.patch.", "Disable a.patch.", "Remove the fix for @.")
+    publish(uploads_of("{backport} / {removal}"), "a.patch")
+    expect answer().line == "open, since foo 1.0-3 (2026-05-01) dropped the fix, or a part of it"
+  })
+}
+
+test "an item that opens with a drop drops every patch that it names" {
+  with_servers(() => {
+    publish(uploads_of("Fix @ with a.patch. / Drop b.patch and refresh a.patch."), "a.patch")
+    expect answer().status == "open"
+  })
+}
+
+test "a later drop takes just the list that follows it" {
+  with_servers(() => {
+    publish(uploads_of("Fix @ with a.patch, and drop u.patch or v.patch."), "a.patch")
+    expect answer().line == "fixed and still published: a.patch from foo 1.0-2 (2026-05-01)"
+  })
+}
+
 const fixed_and_undone = "Fix @ with a.patch. / Revert the fix for @ with undo.patch."
 
 test "a patch that's dropped to restore a fix is no part of it" {

@@ -120,6 +120,16 @@ test "it does so however it's found, and whatever else keeps the copy from closi
   })
 }
 
+test "a revert that has a pattern overrules it while any patch at all is published" {
+  why = "foo 1.0-2 (2026-05-01) reverts the fix with patches that may still be published"
+  with_servers(() => {
+    publish([("1.0-2", "* Revert the fix for @ with undo-*.patch.")], "docs.patch")
+    expect answer([decided("not affected")]).status == "open"
+    expect answer([decided("not affected")]).line
+      .contains("The decision is overruled, since {why}.")
+  })
+}
+
 const with_off = `"patches": ["off.patch"]`
 const undo_off = "* Add on.patch, reverting off.patch."
 

@@ -272,3 +272,14 @@ test "a dropped patch doesn't cancel a revert of upstream's fix" {
     expect answer().status == "open"
   })
 }
+
+test "so to drop a patch that reverted the fix is a possible revert, until a later Fix" {
+  item = "Drop undo.patch, which reverted the fix for @."
+  with_servers(() => {
+    publish(uploads_of(item, "2.0"))
+    expect answer().line == "unknown, since foo 2.0-2 (2026-05-01) may have reverted the fix"
+
+    publish(uploads_of("{item} / Fix @ with a.patch.", "2.0"), "a.patch")
+    expect answer().status == "fixed"
+  })
+}
