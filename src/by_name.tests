@@ -1,9 +1,6 @@
-import ./advisory { Advisories, Change, Details, Range }
-import ./helpers { date, notes_from, shipped_with, status_of, version_of }
-import ./history { Logs }
+import ./helpers { findings_in, status_of }
 import ./inventory { Bundle, Name, Package, Patch }
-import ./report
-import ./verdict { Verdict }
+import ./report { Finding }
 
 fn zlib(patches: Str, upstream: Str = "1.2") -> Package {
   Package {
@@ -14,27 +11,12 @@ fn zlib(patches: Str, upstream: Str = "1.2") -> Package {
   }
 }
 
-// Judges each copy against CVE-1, which upstream fixed in zlib 1.3.
-fn verdicts_on(package: Package, uploads: [Str]) -> List<Verdict> {
-  range = Range { project: "zlib", introduced: none, end: :fixed_in(version_of("1.3")) }
-  details = Details { summary: "", aliases: ["GHSA-1"], ranges: [range] }
-  var advisories = Advisories()
-  advisories.apply(Change { id: "CVE-1", date: date("2026-01-01"), state: :active(details) })
-  logs = Logs { history: :readable(notes_from(uploads, package.version.cut('-').0)) }
-  :findings(findings) = report.assess(
-    "lts",
-    advisories,
-    :listed(shipped_with([package], [logs])),
-  ).items[0].basis else panic("it's active")
-  findings.map(it => it.verdict)
-}
-
 // The log has " / " between its uploads. CVE-1.patch is published, with any others.
-fn status_after(log: Str, others: Str) -> Text {
-  status_of(verdicts_on(zlib("CVE-1.patch {others}"), log.split_text(" / ").list())[0])
+fn status_with_name(log: Str, others: Str) -> Text {
+  status_of(findings_in(zlib("CVE-1.patch {others}"), log.split_text(" / ").list())[0].verdict)
 }
 
-test status_after {
+test status_with_name {
   // A statement that names no patch leaves it to the names.
   "Fix CVE-1.", ""                                        => "fixed by name"
   "Fix CVE-1 with CVE-1*.patch.", ""                      => "fixed by name"
@@ -74,11 +56,13 @@ test status_after {
 }
 
 test "a name closes a copy whose version can't be read, or whose upstream fix was reverted" {
-  expect verdicts_on(zlib("CVE-1.patch", "trunk"), ["Rebuild."]) is [:fixed_by_name(_)]
+  expect findings_in(zlib("CVE-1.patch", "trunk"), ["Rebuild."])
+    is [Finding { verdict: :fixed_by_name(_), .. }]
 
   newer = zlib("CVE-1.patch", "1.3")
-  expect verdicts_on(newer, ["Revert the fix for CVE-1."]) is [:open(_)]
-  expect verdicts_on(newer, ["Revert the fix for CVE-1.", "Fix CVE-1."]) is [:fixed_by_name(_)]
+  expect findings_in(newer, ["Revert the fix for CVE-1."]) is [Finding { verdict: :open(_), .. }]
+  expect findings_in(newer, ["Revert the fix for CVE-1.", "Fix CVE-1."])
+    is [Finding { verdict: :fixed_by_name(_), .. }]
 }
 
 // ## Bundled copies
@@ -92,7 +76,7 @@ fn statuses_in(name: Str, upstream: Str, bundled: Str, item: Str) -> Text {
     bundles: bundled.words().map(it => Bundle { project: "zlib", version: "{it}", path: none }),
   }
 
-  verdicts_on(package, [item]).map(it => status_of(it)).join(", ")
+  findings_in(package, [item]).map(it => status_of(it.verdict)).join(", ")
 }
 
 test statuses_in {
@@ -165,7 +149,7 @@ fn check_against_tree(log: [Work]) {
     (tree.has_undo, "undo.patch"),
   ]
   published = files.filter(it => it.0).map(it => it.1).join(" ")
-  outcome = verdicts_on(zlib(published), log.map(it => it.text))[0]
+  outcome = findings_in(zlib(published), log.map(it => it.text))[0].verdict
 
   is_whole = tree.has_first and tree.has_second and not tree.has_undo
   is_plain =
@@ -228,14 +212,16 @@ test "a named patch that any item spells out has to be published, unless a later
 ) {
   upload = "{mention.text.replace("%", spelling.text)} | {beside.text}"
   log = (before.map(it => it.text) + [upload[..]] + after.map(it => it.text)).join(" / ")
-  expect (status_after(log, "") == "fixed by name") == after.has(:fix)
-  expect status_after(log, "{each("", "upstream/")}{spelling.text.trim_prefix("debian/patches/")}")
-    == "fixed by name"
+  expect (status_with_name(log, "") == "fixed by name") == after.has(:fix)
+  expect status_with_name(
+    log,
+    "{each("", "upstream/")}{spelling.text.trim_prefix("debian/patches/")}",
+  ) == "fixed by name"
 }
 
 test "a patch or a pattern that isn't named for the advisory holds nothing back" {
   name = each("CVE-12", "CVE-2", "xCVE-1", "CVE-1é", "docs")
-  expect status_after("Add {name}.patch. / Drop {name}-*.patch, CVE-[34].patch.", "")
+  expect status_with_name("Add {name}.patch. / Drop {name}-*.patch, CVE-[34].patch.", "")
     == "fixed by name"
 }
 
@@ -272,22 +258,22 @@ test "whatever words follow, names wait for a later Fix, or for a completion of 
   fillers: List<Filler>,
 ) {
   item = "{setback.text}{fillers.map(it => it.text).join("")}"
-  expect status_after("Fix CVE-1. / {item}", "") is "open" | "unknown"
-  expect status_after("{item} | Fix CVE-1.", "") is "open" | "unknown"
+  expect status_with_name("Fix CVE-1. / {item}", "") is "open" | "unknown"
+  expect status_with_name("{item} | Fix CVE-1.", "") is "open" | "unknown"
   expect statuses_in("viewer", "4", "1.2", item) is "open" | "unknown"
 
   // With a patch, the item may be the log's own fix, which names don't replace.
   if not fillers.has(:patch) and not fillers.has(:in_bundle) {
-    expect status_after("{item} / Fix CVE-1.", "") == "fixed by name"
-    expect (status_after("{item} / Complete the fix for CVE-1.", "") == "fixed by name")
+    expect status_with_name("{item} / Fix CVE-1.", "") == "fixed by name"
+    expect (status_with_name("{item} / Complete the fix for CVE-1.", "") == "fixed by name")
       == setback.is_partial
   }
 }
 
 test "a setback for another advisory, or plainly for another copy, holds nothing back" {
   phrase = each("Partly fix", "Drop the fix for")
-  expect status_after("{phrase} CVE-2 for now. CVE-1 is done.", "") == "fixed by name"
-  expect status_after("{phrase} CVE-2 (CVE-1 is done).", "") == "fixed by name"
+  expect status_with_name("{phrase} CVE-2 for now. CVE-1 is done.", "") == "fixed by name"
+  expect status_with_name("{phrase} CVE-2 (CVE-1 is done).", "") == "fixed by name"
   expect statuses_in("zlib", "1.2", "1.3", "{phrase} CVE-1 in bundled zlib: a.patch")
     == "fixed by name, not affected"
   expect statuses_in("zlib", "1.3", "1.2", "{phrase} CVE-1: a.patch")

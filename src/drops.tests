@@ -1,7 +1,6 @@
 // Draws a history in which items also drop patches, and compares it with the same history where
 // each drop is an item by itself.
-import ./helpers { status_of, verdict_after }
-import ./verdict { Verdict }
+import ./helpers { own_code, status_of, verdict_across, verdict_after }
 
 table File | text: Str {
   a        | "a.patch"
@@ -62,13 +61,12 @@ fn Work.as_one_item(self) -> Text {
 
 fn Work.as_two_items(self) -> Text { "{@said.text}. | Drop {@files().join(", ")}." }
 
-fn judged(uploads: [Text], published: [File], upstream: Str) -> Verdict {
-  verdict_after(uploads.map(it => ("{upstream}", "{it}")), published.map(it => "{it.text}"))
-}
-
 fn check_as_if_apart(earlier: Text, works: [Work], published: [File], upstream: Str) {
-  together = judged([earlier] + works.map(it => it.as_one_item()), published, upstream)
-  apart = judged([earlier] + works.map(it => it.as_two_items()), published, upstream)
+  (patches, component) = (published.map(it => "{it.text}"), own_code(upstream))
+  joined = [earlier] + works.map(it => it.as_one_item())
+  separate = [earlier] + works.map(it => it.as_two_items())
+  together = verdict_after(joined.map(it => it[..]), patches, component)
+  apart = verdict_after(separate.map(it => it[..]), patches, component)
   expect status_of(together) == status_of(apart)
   if together is :fixed(_) { expect together == apart }
 }
@@ -98,14 +96,14 @@ test "and so it is for each item that drops one patch" {
 
 // Returns the status once this item in an affected version is left behind, and in one that upstream
 // fixed. Only undo.patch is published.
-fn statuses_after(item: Str) -> Text {
+fn statuses_in_new_version(item: Str) -> Text {
   ["1.2", "1.3"]
-    .map(upstream => verdict_after([("{upstream}", item), ("1.3", "Update.")], ["undo.patch"]))
+    .map(upstream => verdict_across([("{upstream}", item), ("1.3", "Update.")], ["undo.patch"]))
     .map(it => status_of(it))
     .join(", ")
 }
 
-test statuses_after {
+test statuses_in_new_version {
   // A revert that names only what it drops has no patch.
   "Revert the fix for CVE-1, and drop undo.patch."                  => "not affected, open"
   "Revert the fix for CVE-1, and drop test-*.patch."                => "not affected, open"

@@ -1,6 +1,5 @@
 // Compares an item that has a pattern with the same item where it names no patch.
-import ./helpers { bundled, status_of, verdict_after }
-import ./inventory { Component }
+import ./helpers { bundled, status_of, verdict_across }
 
 const patterns: List<Text> = [
   "b-[12].patch",
@@ -31,7 +30,7 @@ fn statuses(item: Str, published: [Text], upgrade_from: Str = "1.2") -> List<Tex
     for before in ["Tidy up.", fix] {
       for after in ["Tidy up.", fix, "Complete the fix for CVE-1 with a.patch."] {
         uploads: List<(Text, Text)> = [(at_first, before), (at_first, item), (at_last, after)]
-        all.push(status_of(verdict_after(uploads, published)))
+        all.push(status_of(verdict_across(uploads, published)))
       }
     }
   }
@@ -93,7 +92,7 @@ test "it also keeps the copy open while a patch that it does name is published" 
 
 test "a pattern counts under a revert, though its neighbor states the revert with a patch" {
   item = "Revert the CVE-1 work:\n    - Revert the fix for CVE-1: gone.patch\n    - undo-*.patch"
-  expect verdict_after([("1.3", item)], []) is :unknown(:possible_revert(_))
+  expect verdict_across([("1.3", item)], []) is :unknown(:possible_revert(_))
 }
 
 test "a pattern that has a revert and an id in it may revert that advisory" {
@@ -106,7 +105,7 @@ test "no version clears a bundled copy whose copied fix was reverted with a patt
     ("4", "Fix CVE-1 in bundled zlib with a.patch."),
     ("4", "Revert the fix for CVE-1 in bundled zlib with undo-*.patch."),
   ]
-  expect verdict_after(uploads, [], Component { ..bundled(), upstream: "1.3" }) is :open(_)
+  expect verdict_across(uploads, [], bundled(upstream: "1.3")) is :open(_)
 }
 
 test "nor is a pattern left behind where its revert names only the fix's patch" {
@@ -115,11 +114,11 @@ test "nor is a pattern left behind where its revert names only the fix's patch" 
     ("Add undo-*.patch, reverting b.patch.", "not affected"),
     ("Work:\n    - Revert a.patch.\n    - Add undo-*.patch, reverting b.patch.", "not affected"),
   )
-  expect status_of(verdict_after([("1.2", fix), ("1.2", item), ("1.3", "Update.")], [])) == status
+  expect status_of(verdict_across([("1.2", fix), ("1.2", item), ("1.3", "Update.")], [])) == status
 }
 
 test "marks around a name, or in the prose beside it, make no pattern" {
   name = each(surroundings + [`{%}`, "%?", "%[1]", "[%](url)", "*[%]*"]).replace("%", "a.patch")
   prose = each("", "check buf[i] and *p in str*()", `is {x} safe?`, "see debian/patches/series")
-  expect verdict_after([("1.2", "Fix CVE-1: {prose} {name}")], ["a.patch"]) is :fixed(_)
+  expect verdict_across([("1.2", "Fix CVE-1: {prose} {name}")], ["a.patch"]) is :fixed(_)
 }

@@ -1,6 +1,6 @@
 // A maintainer reverts a fix with a patch, and moves files around. The model knows which file has
 // the revert in it, and never reads the log.
-import ./helpers { status_of, verdict_after }
+import ./helpers { own_code, status_of, verdict_after }
 
 table File | name_in_log: Str        | published: Str {
   first    | "1.patch"               | "1.patch"
@@ -72,7 +72,7 @@ fn check_against_tree(works: [Work], revert: Str, upstream: Str) {
 }
 
 fn status(uploads: [Text], published: [Text], upstream: Str) -> Text {
-  status_of(verdict_after(uploads.map(items => ("{upstream}", "{items}")), published))
+  status_of(verdict_after(uploads.map(it => it[..]), published, own_code(upstream)))
 }
 
 test "a copy is open while the reverting file is published, and no other name keeps it so" (

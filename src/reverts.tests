@@ -1,11 +1,7 @@
 // Draws items with nested sub-items, and compares what their reverts do with a model. The model
 // knows what each bullet names and which it's under, and never reads the change log.
-import ./advisory { Range }
-import ./changelog
-import ./helpers { bundled, copies_with, log_of, own_code, status_of, verdict_after, version_of }
-import ./history
-import ./inventory { Component, Match, Patch }
-import ./verdict { Verdict }
+import ./helpers { bundled, own_code, status_of, verdict_after }
+import ./inventory { Component }
 
 table Id | text: Str {
   first  | "CVE-1"
@@ -89,22 +85,7 @@ fn Outline.reverting(self) -> List<List<Point>> {
 
 fn files_in(reading: [Point]) -> List<File> { reading.filter_map(point => point.file) }
 
-// Both advisories are fixed upstream in 1.3.
-fn judged(
-  id: Id,
-  upstream: Str,
-  uploads: [Str],
-  component: Component = own_code(),
-  folder: Str = "",
-) -> Verdict {
-  log = log_of("zlib", upstream, uploads)
-  entries = changelog.history_of("zlib", "{upstream}-{uploads.size}", log)
-  notes = history.notes_of(entries, Set.of(Id.all.map(it => it.text.lower_ascii())))
-  range = Range { project: "zlib", introduced: none, end: :fixed_in(version_of("1.3")) }
-  published = File.all.filter(it => it.is_published).map(it => Patch { name: "{folder}{it.text}" })
-  found = Match { component: Component { ..component, upstream }, ranges: [range] }
-  verdict.judge(found, copies_with(component), [id.text.lower_ascii()], :readable(notes), published)
-}
+const published: List<Text> = File.all.filter(it => it.is_published).map(it => "{it.text}")
 
 test "upstream's fix is undone by just the patches that are read with it and a revert" (
   outline: Outline,
@@ -112,7 +93,8 @@ test "upstream's fix is undone by just the patches that are read with it and a r
 ) {
   readings = outline.reverting().filter(reading => reading.any(point => point.id == id))
   undoing = readings.flat_map(reading => files_in(reading)).filter(file => file.is_published)
-  outcome = judged(id, "1.3", [outline.text()])
+  outcome =
+    verdict_after([outline.text()], published, own_code("1.3"), names: [id.text.lower_ascii()])
   if not undoing.is_empty() {
     expect outcome is :open(:reverted(revert)) and undoing.any(file => revert.patch == file.text)
   } else if outline.has_bare_revert(id) {
@@ -125,7 +107,7 @@ test "upstream's fix is undone by just the patches that are read with it and a r
 test "a copied fix is dropped exactly when its patch is read with a revert" (drawn: Outline) {
   // This item is about the other advisory, so only the patch ties it to the fix.
   item = drawn.text().replace("CVE-1", "CVE-2")
-  outcome = judged(:first, "1.2", ["Fix CVE-1 with a.patch.", item])
+  outcome = verdict_after(["Fix CVE-1 with a.patch.", item], published)
   if drawn.reverting().any(reading => files_in(reading).has(:a)) {
     expect outcome is :open(:dropped(_))
   } else {
@@ -137,7 +119,11 @@ test "no form of the verb, in any case or punctuation, leaves an undone fix clos
   verb = each(Verb.all).name
   written = each("{verb}", verb.upper_ascii(), "({verb})", "\"{verb}\"", "{verb}:")
   item = "Add b.patch, {written} the fix for CVE-1."
-  outcome = judged(:first, each("1.2", "1.3"), [each("Tidy up.", "Fix CVE-1 with a.patch."), item])
+  outcome = verdict_after(
+    [each("Tidy up.", "Fix CVE-1 with a.patch."), item],
+    published,
+    own_code(each("1.2", "1.3")),
+  )
   expect outcome is :open(:reverted(revert)) and revert.patch == "b.patch"
 }
 
@@ -164,12 +150,13 @@ test "it's unknown in any version, until a later upload says Fix or drops the fi
 ) {
   upstream = each("1.2", "1.3")
   later = sequels.first_items(4)
-  outcome = judged(:first, upstream, [bare_revert[..]] + later.map(it => it.text))
+  outcome =
+    verdict_after([bare_revert[..]] + later.map(it => it.text), published, own_code(upstream))
   expect outcome is not :outside_ranges
   if not later.any(it => it.settles) { expect outcome is :unknown(:possible_revert(_)) }
 
   // An unclear item in an affected version is settled in the same way.
-  unclear = judged(:first, "1.2", [Sequel.mention.text] + later.map(it => it.text))
+  unclear = verdict_after([Sequel.mention.text] + later.map(it => it.text), published)
   expect status_of(outcome) == status_of(unclear)
 }
 
@@ -177,14 +164,15 @@ test "nothing else in the same upload settles it" {
   other = each(Sequel.all).text
   upload = each("{bare_revert} | {other}", "{other} | {bare_revert}")
   earlier = each("Tidy up.", "Fix CVE-1 with a.patch.")
-  expect judged(:first, each("1.2", "1.3"), [earlier, upload]) is :unknown(:possible_revert(_))
+  expect verdict_after([earlier, upload], published, own_code(each("1.2", "1.3")))
+    is :unknown(:possible_revert(_))
 }
 
 test "its reason is given even if the version can't be read" {
-  expect judged(:first, "trunk", [bare_revert]) is :unknown(:possible_revert(_))
+  expect verdict_after([bare_revert], published, own_code("trunk")) is :unknown(:possible_revert(_))
 }
 
-fn newer_status(item: Str) -> Text { status_of(judged(:first, "1.3", [item])) }
+fn newer_status(item: Str) -> Text { status_of(verdict_after([item], published, own_code("1.3"))) }
 
 // Only a phrase about that advisory, in its place, says what such a revert did.
 test newer_status {
@@ -203,8 +191,11 @@ test newer_status {
 }
 
 test "it may be in either of two bundles of one library" {
-  twin = bundled(has_twin: true)
-  outcome = judged(:first, each("1.2", "1.3"), ["Revert the fix for CVE-1 in bundled zlib."], twin)
+  outcome = verdict_after(
+    ["Revert the fix for CVE-1 in bundled zlib."],
+    published,
+    bundled(has_twin: true, upstream: each("1.2", "1.3")),
+  )
   expect outcome is :unknown(:possible_revert(_))
 }
 
@@ -216,8 +207,8 @@ table Place | words: Str {
   by_path   | " in the bundled deps/z"
 }
 
-fn Place.component(self, has_twin: Bool = false) -> Component {
-  if self is :own { own_code() } else { bundled("deps/z", has_twin) }
+fn Place.component(self, upstream: Str, has_twin: Bool) -> Component {
+  if self is :own { own_code(upstream) } else { bundled("deps/z", has_twin, upstream) }
 }
 
 fn Place.other(self) -> Place {
@@ -234,27 +225,33 @@ test "however a revert is laid out, its copy is open while its patch is publishe
   )
   ending = each(" with b.patch.", " using b.patch", "\n      + Add b.patch.", ":\n      + b.patch")
   item = "{heading}Revert the fix for CVE-1{place.words}{ending}"
-  outcome = judged(:first, each("1.2", "1.3"), [item], place.component(each(false, true)))
+  outcome = verdict_after([item], published, place.component(each("1.2", "1.3"), each(false, true)))
   expect outcome is :open(:reverted(revert))
 }
 
 test "a revert by its path counts under a fix that could be either bundle's" {
   revert = "Revert the fix for CVE-1 in bundled deps/z with b.patch."
   item = "Fix CVE-1 in bundled zlib with a.patch:\n    - {revert}"
-  expect judged(:first, "1.3", [item], bundled(has_twin: true)) is :open(:reverted(_))
+  expect verdict_after([item], published, bundled(has_twin: true, upstream: "1.3"))
+    is :open(:reverted(_))
 }
 
 test "a revert that names a bundle leaves the package's own code alone" {
   heading = each("", "Regressions:\n    - ")
   item = "{heading}Revert the fix for CVE-1 in bundled zlib{each(" with b.patch.", ".")}"
-  expect judged(:first, "1.3", [item]) == :outside_ranges
+  expect verdict_after([item], published, own_code("1.3")) == :outside_ranges
 }
 
 // ## Finding a revert's patch in the package
 
+fn published_in(folder: Str) -> List<Text> { published.map(name => "{folder}{name}") }
+
 test "a revert's patch is found though the log gives a longer path to it" {
-  expect judged(:first, "1.3", ["Revert the fix for CVE-1 with ./debian/patches/b.patch."])
-    is :open(:reverted(_))
+  expect verdict_after(
+    ["Revert the fix for CVE-1 with ./debian/patches/b.patch."],
+    published,
+    own_code("1.3"),
+  ) is :open(:reverted(_))
 }
 
 test "it's found if either of its paths is the end of the other, and not otherwise" {
@@ -265,13 +262,14 @@ test "it's found if either of its paths is the end of the other, and not otherwi
     later = restore.replace("_", folder)
     for written in folders {
       uploads: [Str] = ["Revert the fix for CVE-1 with {written}b.patch.", later]
-      expect judged(:first, upstream, uploads, folder: folder) is :open(:reverted(_))
+      expect verdict_after(uploads, published_in(folder), own_code(upstream)) is :open(:reverted(_))
     }
   }
 
   for other in ["x86/b.patch", "small/b.patch", "all/ab.patch"] {
     uploads: [Str] = ["Revert the fix for CVE-1 with {other}.", restore.replace("_", "all/")]
-    expect judged(:first, upstream, uploads, folder: "all/") is :fixed(_) | :outside_ranges
+    expect verdict_after(uploads, published_in("all/"), own_code(upstream)) is :fixed(_)
+      | :outside_ranges
   }
 }
 
@@ -281,9 +279,10 @@ const fix = "Fix CVE-1 with a.patch."
 
 test "a fix isn't closed while a patch that reverts one of its patches is published" {
   undo = "Add b.patch, reverting a.patch."
-  expect judged(:first, "1.2", ["{fix} | {undo}"]) is :open(_)
-  expect judged(:first, "1.2", [fix, undo, "Restore the fix for CVE-1 with a.patch."]) is :open(_)
-  expect judged(:first, "1.3", [fix, undo, "New upstream release."]) is :open(_)
+  expect verdict_after(["{fix} | {undo}"], published) is :open(_)
+  expect verdict_after([fix, undo, "Restore the fix for CVE-1 with a.patch."], published)
+    is :open(_)
+  expect verdict_after([fix, undo, "New upstream release."], published, own_code("1.3")) is :open(_)
 }
 
 test "it's undone by just a published patch that's read with a revert and a patch of its own" (
@@ -293,15 +292,15 @@ test "it's undone by just a published patch that's read with a revert and a patc
   is_undone =
     drawn.reverting().any(reading => files_in(reading).has(:a) and files_in(reading).has(:b))
   if_affected = if is_undone { "open" } else { "fixed" }
-  expect status_of(judged(:first, "1.2", ["{fix} | {item}"])) == if_affected
-  expect status_of(judged(:first, "1.2", [fix, item, fix])) == if_affected
-  expect status_of(judged(:first, "1.3", [fix, item]))
+  expect status_of(verdict_after(["{fix} | {item}"], published)) == if_affected
+  expect status_of(verdict_after([fix, item, fix], published)) == if_affected
+  expect status_of(verdict_after([fix, item], published, own_code("1.3")))
     == if is_undone { "open" } else { "not affected" }
 
   // It undoes a fix that's still to come too, but a later fix may list it as its own.
-  expect status_of(judged(:first, "1.2", [item, fix])) == if_affected
+  expect status_of(verdict_after([item, fix], published)) == if_affected
   for id in Id.all {
-    expect judged(:first, "1.2", [fix, item, "{fix} | Fix {id.text} with b.patch."]) is :fixed(_)
+    expect verdict_after([fix, item, "{fix} | Fix {id.text} with b.patch."], published) is :fixed(_)
   }
 }
 
@@ -313,10 +312,9 @@ const name_layouts: List<Text> = [
 ]
 
 // Returns the status in an affected version that has the fix, and in one that upstream fixed.
-fn statuses_after(item: Str, published: [Text]) -> List<Text> {
+fn statuses_if_fixed(item: Str, others: [Text]) -> List<Text> {
   ["1.2", "1.3"].map(upstream => {
-    uploads = [fix, item].map(it => ("{upstream}", "{it}"))
-    status_of(verdict_after(uploads, published + ["a.patch"]))
+    status_of(verdict_after([fix, item], others + ["a.patch"], own_code(upstream)))
   })
 }
 
@@ -330,13 +328,13 @@ test "any item that names such a patch reverts the fix, unless it opens by fixin
       "Work:\n    - b.patch\n    - `_`",
       "Fix CVE-2 with _.",
     ] {
-      expect statuses_after(item.replace("_", name), [name]) == ["open", "open"]
-      expect statuses_after(item.replace("_", name), ["b.patch"]) == ["open", "not affected"]
+      expect statuses_if_fixed(item.replace("_", name), [name]) == ["open", "open"]
+      expect statuses_if_fixed(item.replace("_", name), ["b.patch"]) == ["open", "not affected"]
     }
 
     for item in ["Fix CVE-1 with _.", "Complete the fix for GHSA-1:\n    - Add _."] {
-      expect statuses_after(item.replace("_", name), [name]) == ["fixed", "not affected"]
-      expect statuses_after(item.replace("_", name), []) == ["open", "not affected"]
+      expect statuses_if_fixed(item.replace("_", name), [name]) == ["fixed", "not affected"]
+      expect statuses_if_fixed(item.replace("_", name), []) == ["open", "not affected"]
     }
   }
 }
@@ -353,18 +351,16 @@ test "a name reverts nothing unless it has both the whole word and the whole id"
   )
   for layout in name_layouts.filter(it => not it.contains("ID-1")) {
     name = layout.replace("VERB", verb).replace("ID", id)
-    expect statuses_after("Add {name} and refresh a.patch.", [name]) == ["fixed", "not affected"]
+    expect statuses_if_fixed("Add {name} and refresh a.patch.", [name]) == ["fixed", "not affected"]
   }
 }
 
 test "such a patch is in the copy that its item or its sub-item reverts the fix in" {
   heading = each("", "Regressions:\n    - ")
   ending = each(" with revert-CVE-1.patch.", ":\n      + Add revert-CVE-1.patch.")
-  uploads: List<(Text, Text)> = [
-    ("1.3", "{heading}Revert the fix for CVE-1 in bundled zlib{ending}"),
-  ]
-  expect verdict_after(uploads, ["revert-CVE-1.patch"]) is :outside_ranges
-  expect verdict_after(uploads, ["revert-CVE-1.patch"], bundled()) is :open(:reverted(_))
+  item = "{heading}Revert the fix for CVE-1 in bundled zlib{ending}"
+  expect verdict_after([item], ["revert-CVE-1.patch"], own_code("1.3")) is :outside_ranges
+  expect verdict_after([item], ["revert-CVE-1.patch"], bundled()) is :open(:reverted(_))
 }
 
 // ## Whichever upload says so, and by whichever path
@@ -396,11 +392,9 @@ fn status_with_folders(
   exact: Folder,
   loose: Folder,
 ) -> Text {
-  uploads = steps.map(it => {
-    ("{upstream}", it.text.replace("FIX/", exact.path).replace("REVERT/", loose.path))
-  })
-
-  status_of(verdict_after(uploads, files.map(name => "{exact.path}{name}")))
+  uploads = steps.map(it => it.text.replace("FIX/", exact.path).replace("REVERT/", loose.path))
+  patches = files.map(name => "{exact.path}{name}")
+  status_of(verdict_after(uploads.map(it => it[..]), patches, own_code(upstream)))
 }
 
 fn check_in_any_order(steps: [Step], has_undo: Bool, upstream: Str, exact: Folder, loose: Folder) {
@@ -448,12 +442,12 @@ test "and so it does in every history of three uploads" {
 }
 
 // The log has " / " between its uploads, which are all in one version.
-fn status_after(log: Str, upstream: Str, published: Str) -> Text {
-  uploads = log.split_text(" / ").map(it => ("{upstream}", "{it}"))
-  status_of(verdict_after(uploads, published.words().map(it => "{it}")))
+fn status_in_version(log: Str, upstream: Str, patches: Str) -> Text {
+  uploads = log.split_text(" / ").list()
+  status_of(verdict_after(uploads, patches.words().map(it => "{it}"), own_code(upstream)))
 }
 
-test status_after {
+test status_in_version {
   // Before the fix, which patch reverts which is told as it is for a decision.
   "Revert u.patch with a.patch. / Fix CVE-1: a.patch", "1.2", "a.patch u.patch"                        => "fixed"
   "a.patch is reverted by u.patch. / Fix CVE-1: a.patch", "1.2", "a.patch u.patch"                     => "open"

@@ -1,9 +1,7 @@
 // Draws a package's history and the group's decisions, and compares the findings with what the
 // rules say in other terms.
-import ./advisory { Advisories, Change, Details, Range }
-import ./changelog
-import ./decision { BundleName, Decisions, Ruling }
-import ./helpers { date, log_of, version_of }
+import ./decision { BundleName, Ruling }
+import ./helpers { date, findings_in }
 import ./inventory { Bundle }
 import ./report { Basis, Finding, Status }
 
@@ -70,37 +68,13 @@ fn package_with(uploads: [Text], published: [File], upstream: Str = "1.2") -> Pa
   }
 }
 
-fn logs_of(package: Package, uploads: [Text]) -> Logs {
-  log = log_of("zlib", package.version.cut('-').0, uploads.map(it => it[..]))
-  ids: List<Text> = ["cve-1", "ghsa-1"]
-  Logs {
-    history: :readable(
-      history.notes_of(changelog.history_of("zlib", package.version, log), Set.of(ids))
-    ),
-  }
-}
-
-// Returns the findings on the package's own code, and then on its bundles.
-fn findings_in(package: Package, logs: Logs, decisions: [Decision]) -> List<Finding> {
-  range = Range { project: "zlib", introduced: none, end: :fixed_in(version_of("1.3")) }
-  details = Details { summary: "", aliases: ["GHSA-1"], ranges: [range] }
-  var advisories = Advisories()
-  advisories.apply(Change { id: "CVE-1", date: date("2026-01-01"), state: :active(details) })
-  shipped = helpers.shipped_with([package], [logs])
-  decided = Decisions(decisions, "lts", date("2027-01-08"))
-  :findings(findings) = report.assess("lts", advisories, :listed(shipped), decided).items[0].basis
-    else panic("it's active")
-  findings
-}
-
 fn findings_after(
   uploads: [Text],
   published: [File],
   decisions: [Decision],
   upstream: Str = "1.2",
 ) -> List<Finding> {
-  package = package_with(uploads, published, upstream)
-  findings_in(package, logs_of(package, uploads), decisions)
+  findings_in(package_with(uploads, published, upstream), uploads.map(it => it[..]), decisions)
 }
 
 // The kind of verdict, and the patches that it rests on.
@@ -191,13 +165,14 @@ test "it can tell apart two bundles that no item could" {
   uploads = log_with([], :own)
   bundles = ["1.1", "1.2"].map(it => Bundle { project: "zlib", version: "{it}", path: none })
   package = Package { ..package_with(uploads, [:a]), bundles }
-  findings = findings_in(package, logs_of(package, uploads), [decision_on(:bundle, 0, :fixed)])
+  findings = findings_in(package, [uploads[0]], [decision_on(:bundle, 0, :fixed)])
   expect findings.map(it => helpers.status_of(it.verdict)) == ["open", "open", "fixed"]
 }
 
 // ## Not affected, and deferred
 
-// The ticket's words, for a decision about the last upload of `before`.
+// A decision about the last upload of `before` lapses if a later one names the advisory, or reverts
+// a patch that was stated for its fix.
 fn has_lapsed(before: [Said], after: [Said]) -> Bool {
   log = before + after
   for at in before.size..log.size {

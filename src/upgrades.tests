@@ -1,8 +1,7 @@
 // A maintainer moves a package between upstream versions, copies the fix, and reverts it with no
 // patch to show for that. The model knows which fix each revert was made to, and never reads the
 // log.
-import ./helpers { bundled, own_code, status_of, verdict_after }
-import ./inventory { Component }
+import ./helpers { bundled, own_code, status_of, verdict_across }
 
 table Upstream | text: Str       | has_fix: Bool {
   older        | "1.2"           | false
@@ -40,7 +39,7 @@ fn check_against_model(steps: [(Upstream, Work)], published: Upstream) {
 
   var uploads = steps.map(((upstream, work)) => ("{upstream.text}", "{work.text}"))
   uploads.push((published.text, "New upstream version."))
-  outcome = verdict_after(uploads, if has_patch { ["a.patch"] } else { [] })
+  outcome = verdict_across(uploads, if has_patch { ["a.patch"] } else { [] })
   if published.has_fix and not is_upstream_reverted {
     expect outcome is :outside_ranges
   } else if is_copy_in_force {
@@ -69,8 +68,8 @@ test "and so it is for every history of three uploads" {
 
 test "if the version at the time isn't known, a revert is about the copied fix if there is one" {
   (component, place, upstream) = each(
-    (Component { ..bundled(), upstream: "1.3" }, " in bundled zlib", "1.2"),
-    (Component { ..bundled(), upstream: "1.3" }, " in bundled zlib", "1.3"),
+    (bundled(upstream: "1.3"), " in bundled zlib", "1.2"),
+    (bundled(upstream: "1.3"), " in bundled zlib", "1.3"),
     (own_code(), "", "trunk"),
   )
   (earlier, work, status) = each(
@@ -81,5 +80,5 @@ test "if the version at the time isn't known, a revert is about the copied fix i
   )
   var uploads = [earlier, work.text].map(it => ("{upstream}", it.replace("CVE-1", "CVE-1{place}")))
   uploads.push(("1.3", "New upstream version."))
-  expect status_of(verdict_after(uploads, [], component)) == status
+  expect status_of(verdict_across(uploads, [], component)) == status
 }

@@ -1,49 +1,41 @@
-import ./helpers { bundled, copies_with, notes_from, own_code, version_of }
-import ./inventory { Component }
-
-// The advisory is fixed upstream in 1.3. Each published patch carries a commit named after it.
-fn verdict(
-  uploads: [Str],
-  patches: Str,
-  component: Component = own_code(),
-  commits: List<Text> = [],
-) -> Verdict {
-  range = Range { project: "zlib", introduced: none, end: :fixed_in(version_of("1.3")), commits }
-  published =
-    patches.words().map(name => Patch { name: "{name}.patch", commits: [name.repeat(40)] })
-  found = Match { component, ranges: [range] }
-  notes = notes_from(uploads, component.upstream else "1")
-  judge(found, copies_with(component), ["cve-1"], :readable(notes), published)
-}
+// The advisory is fixed upstream in 1.3, and a.patch carries the commit aaaaaaa.
+import ./helpers { bundled, own_code, verdict_after }
 
 const fix_a = "Fix CVE-1: a.patch"
 const complete_b = "Complete the fix for CVE-1: b.patch"
 
 test "an old version is fixed only while every patch of the fix is published" {
-  expect verdict([], "a") == :open(:no_fix)
-  expect verdict([fix_a, complete_b], "a b") is :fixed([_, _])
-  expect verdict([fix_a, complete_b], "b")
+  expect verdict_after([], ["a.patch"]) == :open(:no_fix)
+  expect verdict_after([fix_a, complete_b], ["a.patch", "b.patch"]) is :fixed([_, _])
+  expect verdict_after([fix_a, complete_b], ["b.patch"])
     is :open(:missing_patch(Applied { patch: "a.patch", .. }))
-  expect verdict(["Partly fix CVE-1: a.patch"], "a") is :open(:partial(_))
-  expect verdict([fix_a, "Drop a.patch"], each("", "a")) is :open(:dropped(_))
+  expect verdict_after(["Partly fix CVE-1: a.patch"], ["a.patch"]) is :open(:partial(_))
+  expect verdict_after([fix_a, "Drop a.patch"], each<List<Text>>([], ["a.patch"]))
+    is :open(:dropped(_))
 }
 
 test "a commit that the advisory adds reopens the item until the fix carries it" {
-  expect verdict([fix_a], "a", commits: ["AAAAAAA"]) is :fixed(_)
-  expect verdict([fix_a], "a", commits: ["aaa"]) == :open(:missing_commit("aaa"))
-  expect verdict([fix_a], "a b", commits: ["aaaaaaa", "bbbbbbb"])
+  expect verdict_after([fix_a], ["a.patch"], commits: ["AAAAAAA"]) is :fixed(_)
+  expect verdict_after([fix_a], ["a.patch"], commits: ["aaa"]) == :open(:missing_commit("aaa"))
+  expect verdict_after([fix_a], ["a.patch", "b.patch"], commits: ["aaaaaaa", "bbbbbbb"])
     == :open(:missing_commit("bbbbbbb"))
-  expect verdict([fix_a, complete_b], "a b", commits: ["aaaaaaa", "bbbbbbb"]) is :fixed(_)
+  expect verdict_after([fix_a, complete_b], ["a.patch", "b.patch"], commits: ["aaaaaaa", "bbbbbbb"])
+    is :fixed(_)
 }
 
 test "a new version needs no patch, unless upstream's fix was reverted" {
   newer = own_code("1.3")
   revert = "Revert the fix for CVE-1: r.patch"
-  expect verdict([fix_a, "Drop a.patch | New release, fixes CVE-1"], "", newer) == :outside_ranges
-  expect verdict([revert], "r", newer) is :open(:reverted(_))
-  expect verdict([revert], "", newer) == :outside_ranges
-  expect verdict(["Revert the fix for CVE-1"], "", newer) is :open(:dropped(_))
-  expect verdict([revert, "Fix CVE-1: a.patch, on top of r.patch"], "a r", newer) is :fixed(_)
+  expect verdict_after([fix_a, "Drop a.patch | New release, fixes CVE-1"], [], newer)
+    == :outside_ranges
+  expect verdict_after([revert], ["r.patch"], newer) is :open(:reverted(_))
+  expect verdict_after([revert], [], newer) == :outside_ranges
+  expect verdict_after(["Revert the fix for CVE-1"], [], newer) is :open(:dropped(_))
+  expect verdict_after(
+    [revert, "Fix CVE-1: a.patch, on top of r.patch"],
+    ["a.patch", "r.patch"],
+    newer,
+  ) is :fixed(_)
 }
 
 test "a restored fix doesn't count while the patch that reverts it is published" {
@@ -52,33 +44,34 @@ test "a restored fix doesn't count while the patch that reverts it is published"
     "Revert the fix for CVE-1: r.patch",
     "Restore the fix for CVE-1: a.patch",
   ]
-  expect verdict(uploads, "a r") is :open(:reverted(_))
-  expect verdict(uploads, "a") is :fixed(_)
+  expect verdict_after(uploads, ["a.patch", "r.patch"]) is :open(:reverted(_))
+  expect verdict_after(uploads, ["a.patch"]) is :fixed(_)
 }
 
 test "a fix for one copy leaves the other open" {
-  expect verdict([fix_a], "a", bundled()) == :open(:no_fix)
-  expect verdict(["Fix CVE-1 in bundled zlib: a.patch"], "a") == :open(:no_fix)
+  expect verdict_after([fix_a], ["a.patch"], bundled()) == :open(:no_fix)
+  expect verdict_after(["Fix CVE-1 in bundled zlib: a.patch"], ["a.patch"]) == :open(:no_fix)
 }
 
 test "what can't be read is unknown" {
-  expect verdict([fix_a, "CVE-1 needs more work"], "a") is :unknown(:unclear_item(_))
-  expect verdict([], "", each(own_code(none), own_code("trunk"))) == :unknown(:unreadable_version)
-  expect verdict([fix_a], "a", own_code(none)) is :fixed(_)
+  expect verdict_after([fix_a, "CVE-1 needs more work"], ["a.patch"]) is :unknown(:unclear_item(_))
+  expect verdict_after([], [], each(own_code(none), own_code("trunk")))
+    == :unknown(:unreadable_version)
+  expect verdict_after([fix_a], ["a.patch"], own_code(none)) is :fixed(_)
   expect judge(Match { component: own_code("9"), ranges: [] }, [], [], :unreadable("gone"), [])
     == :unknown(:unreadable_history("gone"))
 }
 
 test "a revert in a bundled copy keeps it open, though its statement can't be placed" {
-  newer = Component { ..bundled(), upstream: "1.3" }
-  twin = Component { ..newer, has_twin: true }
+  newer = bundled(upstream: "1.3")
+  twin = bundled(has_twin: true, upstream: "1.3")
   under_fix = "{fix_a}\n    - Revert the fix for CVE-1 in bundled zlib with r.patch"
   (item, component) = each(
     ("Revert the fix for CVE-1 in bundled zlib using r.patch", newer),
     ("Revert the fix for CVE-1 in bundled zlib with r.patch", twin),
     (under_fix[..], newer),
   )
-  expect verdict([item], "a r", component) is :open(:reverted(_))
+  expect verdict_after([item], ["a.patch", "r.patch"], component) is :open(:reverted(_))
 }
 
 test "an item isn't lost on a bundled copy when other words run on around its name" {
@@ -86,14 +79,14 @@ test "an item isn't lost on a bundled copy when other words run on around its na
   phrase = each("Partly fix", "Complete the fix for", "Drop the fix for", "Fix")
   label = each("zlib using b.patch", "deps/z, for now", "`zlib`", "copy of zlib")
   item = "{phrase} CVE-1 in bundled {label}"
-  expect verdict([fixed, item], "a", bundled()) is :unknown(:unclear_item(_))
-  expect verdict([fix_a, item], "a") is :fixed(_)
+  expect verdict_after([fixed, item], ["a.patch"], bundled()) is :unknown(:unclear_item(_))
+  expect verdict_after([fix_a, item], ["a.patch"]) is :fixed(_)
 }
 
 test "a fix for a bundle with a space in its path leaves its twin alone" {
   upload = "Fix CVE-1 in bundled deps/z: a.patch | Fix CVE-1 in bundled third party/zlib: b.patch"
   twin = bundled(each("deps/z", "Third Party/zlib"), has_twin: true)
-  expect verdict([upload], "a b", twin) is :fixed([_])
+  expect verdict_after([upload], ["a.patch", "b.patch"], twin) is :fixed([_])
 }
 
 table Said      | text: Str {
@@ -115,11 +108,12 @@ table Said      | text: Str {
 test "no two items of an upload give another verdict in the other order" {
   earlier = each(Said.fix_a.text, "Partly fix CVE-1: a.patch | Complete the fix for CVE-1: b.patch")
   later = each("Tidy up", Said.complete_a.text, Said.fix_b.text)
-  (patches, component) = (each("a", "a b r"), own_code(each("1.2", "1.3")))
+  patches = each<List<Text>>(["a.patch"], ["a.patch", "b.patch", "r.patch"])
+  component = own_code(each("1.2", "1.3"))
   for at, one in Said.all {
     for other in Said.all[..at] {
-      expect verdict([earlier, "{one.text} | {other.text}", later], patches, component)
-        == verdict([earlier, "{other.text} | {one.text}", later], patches, component)
+      expect verdict_after([earlier, "{one.text} | {other.text}", later], patches, component)
+        == verdict_after([earlier, "{other.text} | {one.text}", later], patches, component)
     }
   }
 }
@@ -148,10 +142,13 @@ test "whatever words follow, a copy isn't fixed after its fix is called partial,
   tail = fillers.map(it => "{it.text}").join("")
   component = if place.is_empty() { own_code() } else { bundled() }
   fixed = "Fix CVE-1{place} with a.patch."
-  expect verdict([fixed], "a b", component) is :fixed(_)
+  expect verdict_after([fixed], ["a.patch", "b.patch"], component) is :fixed(_)
   for phrase in setbacks {
-    expect verdict([fixed, "{phrase} CVE-1{place}{tail}"], "a b", component) is :open(_)
-      | :unknown(_)
+    expect verdict_after(
+      [fixed, "{phrase} CVE-1{place}{tail}"],
+      ["a.patch", "b.patch"],
+      component,
+    ) is :open(_) | :unknown(_)
   }
 }
 
@@ -161,35 +158,42 @@ const setbacks: List<Text> = [
 ]
 
 test "punctuation hides neither a fix's patch nor a reverted advisory" {
-  expect verdict(["Fix CVE-1 with a.patch and “b.patch”"], "a")
+  expect verdict_after(["Fix CVE-1 with a.patch and “b.patch”"], ["a.patch"])
     is :open(:missing_patch(Applied { patch: "b.patch", .. }))
-  expect verdict([fix_a, "Revert CVE-1’s fix with r.patch"], "a r") is :open(:reverted(_))
+  expect verdict_after([fix_a, "Revert CVE-1’s fix with r.patch"], ["a.patch", "r.patch"])
+    is :open(:reverted(_))
 }
 
 test "a fix that calls itself incomplete is partial" {
-  expect verdict(["Fix CVE-1 with a.patch, which is incomplete."], "a") is :open(:partial(_))
+  expect verdict_after(["Fix CVE-1 with a.patch, which is incomplete."], ["a.patch"])
+    is :open(:partial(_))
 }
 
 test "the patch that undoes a fix may have the name that the fix once had" {
   uploads: [Str] = [fix_a, "New upstream release", "Revert the fix for CVE-1 with a.patch"]
-  expect verdict(uploads, "a", own_code("1.3")) is :open(:reverted(_))
-  expect verdict(uploads, "", own_code("1.3")) is :outside_ranges
+  expect verdict_after(uploads, ["a.patch"], own_code("1.3")) is :open(:reverted(_))
+  expect verdict_after(uploads, [], own_code("1.3")) is :outside_ranges
 }
 
 test "a completion needs no earlier part, and may follow a new first part" {
-  expect verdict([complete_b], "b") is :fixed([_])
-  expect verdict([fix_a, "Drop a.patch", "Partly fix CVE-1: c.patch", complete_b], "b c")
-    is :fixed([_, _])
+  expect verdict_after([complete_b], ["b.patch"]) is :fixed([_])
+  expect verdict_after(
+    [fix_a, "Drop a.patch", "Partly fix CVE-1: c.patch", complete_b],
+    ["b.patch", "c.patch"],
+  ) is :fixed([_, _])
 }
 
 test "a revert under a fix is a part of it" {
   item = "{fix_a}\n    - Revert the fix for CVE-1 with r.patch"
-  expect verdict([item], "a r") is :fixed([_, _])
-  expect verdict([item], "a") is :open(:missing_patch(_))
+  expect verdict_after([item], ["a.patch", "r.patch"]) is :fixed([_, _])
+  expect verdict_after([item], ["a.patch"]) is :open(:missing_patch(_))
 }
 
 test "the wording that README.md gives as a limit holds a copy open" {
-  expect verdict(["Fix CVE-1: Partially written files (a.patch)"], "a") is :open(:partial(_))
-  expect verdict([fix_a, "Revert a.patch, refresh docs.patch", fix_a], "a docs")
-    is :open(:reverted(_))
+  expect verdict_after(["Fix CVE-1: Partially written files (a.patch)"], ["a.patch"])
+    is :open(:partial(_))
+  expect verdict_after(
+    [fix_a, "Revert a.patch, refresh docs.patch", fix_a],
+    ["a.patch", "docs.patch"],
+  ) is :open(:reverted(_))
 }
