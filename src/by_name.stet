@@ -2,11 +2,14 @@
 import ./history { Event, Notes }
 import ./inventory { Match }
 import ./naming
+import ./patch_path { may_be_one_patch }
 import ./subject { Subject }
 import ./trail
 import ./undoing
 import ./verdict
-import ./wording { Action, Item, NamedPatch }
+import ./wording { Item, NamedPatch }
+import ./wording/patch_words { names_revert }
+import ./wording/statements { Action }
 
 spec fn says(notes: Notes, action: Action, names: [Text]) -> Bool {
   any item in notes.items {
@@ -36,7 +39,7 @@ spec fn has_its_patches(notes: Notes, it: Subject) -> Bool {
   every named in notes.named_patches {
     if named.advisories.any(id => it.names.has(id)) and naming.is_named_for(named.name, it.names) {
       not named.is_pattern
-        and any patch in it.package.patches { wording.may_be_one_patch(named.name, patch.name) }
+        and any patch in it.package.patches { may_be_one_patch(named.name, patch.name) }
     }
   }
 }
@@ -118,7 +121,7 @@ pub fn fix_of(it: Subject, uploads: [Notes]) -> List<Text>? {
     (every patch: Text { not trail.is_standing(happened, patch) })
       and verdict.published_revert(it.found, it.copies, it.names, uploads, it.package.patches)
         is none
-      and (every name in fix { not wording.names_revert(name) })
+      and (every name in fix { not names_revert(name) })
       and not undoing.is_any_undone(fix, uploads, it.package.patches, [])
   }
 
@@ -128,7 +131,7 @@ pub fn fix_of(it: Subject, uploads: [Notes]) -> List<Text>? {
   // If the log at most mentions the advisory, a package's only copy is fixed by its named patches.
   claim if found.size > 0
       and verdict.has_every_commit(found, it.found)
-      and (every patch in found { not wording.names_revert(patch.name) })
+      and (every patch in found { not names_revert(patch.name) })
       and it.copies.count(other => other.component.package == it.found.component.package) == 1
       and only_mentions(it, uploads) {
     result is not none
@@ -257,7 +260,7 @@ fn loses_a_part(item: Item, it: Subject) -> Bool {
 fn is_undone(fix: [Text], it: Subject, uploads: [Notes]) -> Bool {
   claim if undoing.is_any_undone(fix, uploads, it.package.patches, []) { result }
 
-  fix.any(patch => wording.names_revert(patch))
+  fix.any(patch => names_revert(patch))
     or undoing.reverting(fix, uploads)
       .any(revert => verdict.may_be_in_force(revert, it.package.patches))
     or verdict.published_revert(it.found, it.copies, it.names, uploads, it.package.patches)

@@ -3,8 +3,8 @@ import json { Json }
 import time
 import unicode
 import ./inventory { Bundle }
+import ./patch_path { patch_name }
 import ./service
-import ./wording
 
 pub table Ruling | label: Str {
   fixed          | "fixed"
@@ -99,9 +99,7 @@ pub fn read(contents: [u8]) -> List<Decision> {
 
 fn bad(at: Size, problem: Str) -> BadFile { BadFile { problem: "decision {at + 1}: {problem}" } }
 
-pub fn Decision.patch_names(self) -> List<Text> {
-  (@patches else []).map(path => wording.patch_name(path))
-}
+pub fn Decision.patch_names(self) -> List<Text> { (@patches else []).map(path => patch_name(path)) }
 
 // Returns whether it's about this bundled copy, or with none about the package's own code.
 pub fn Decision.is_about(self, bundle: Bundle?) -> Bool {

@@ -1,7 +1,12 @@
 // Picks out the events in a package's history that bear on one advisory in one copy of the code.
 import ./changelog { Entry, Upload }
 import ./inventory { Component, Match }
-import ./wording { Action, Group, Item, NamedPatch, Renaming, Reversal, Statement }
+import ./patch_path { may_be_one_patch }
+import ./wording { Item, NamedPatch }
+import ./wording/renamings { Renaming }
+import ./wording/reversals { Group, Reversal }
+import ./wording/statements { Action, Statement }
+import ./wording/words { words_of }
 
 // The items of one upload that name an advisory, or remove or rename a patch.
 pub data UploadNotes {
@@ -34,7 +39,7 @@ pub data Event {
 
 // A revert may give more or fewer leading folders than the fix did.
 pub fn Event.names_patch(self, patch: Str) -> Bool {
-  @patches.has(patch) or (@is_reverting and @patches.any(it => wording.may_be_one_patch(it, patch)))
+  @patches.has(patch) or (@is_reverting and @patches.any(it => may_be_one_patch(it, patch)))
 }
 
 type Scope = this_copy | another_copy | ambiguous
@@ -549,6 +554,6 @@ fn scope_by_label(stated: Statement, component: Component) -> Scope {
 
   // Other words may have run on around the bundle's name. A drop or a revert could then be in any.
   is_run_on = (stated.action is :drop | :revert and label.has(' '))
-    or wording.words_of(label).any(word => path == word or component.names.has(word))
+    or words_of(label).any(word => path == word or component.names.has(word))
   if is_run_on { :ambiguous } else { :another_copy }
 }

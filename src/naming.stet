@@ -1,7 +1,7 @@
 // Finds the published patches that are named for an advisory.
 import unicode
 import ./inventory { Package, Patch }
-import ./wording
+import ./wording/advisory_ids { advisories_in_name }
 
 // A package may have thousands of patches and of advisories, so each name is read just once. A key
 // is a package's position and an id, and its value has the positions of the patches.
@@ -25,7 +25,7 @@ pub fn Index.new(packages: [Package], known: Set<Text>) -> Index {
   var index = Index {}
   for position, package in packages {
     for at, patch in package.patches {
-      for id in wording.advisories_in_name(patch.name, known) {
+      for id in advisories_in_name(patch.name, known) {
         index.by_id.get_or_insert((position, id), []).push(at)
       }
     }

@@ -7,9 +7,9 @@ import ./changelog { Entry }
 import ./history { Logs }
 import ./inventory { Inventory, LogName, Name, Package, Rename, Renames }
 import ./naming
+import ./patch_path { patch_name }
 import ./report { Contents, Shipped }
 import ./service { Service, Unreadable }
-import ./wording
 
 pub data Release is Json { name: Name, supported_until: time.Date? }
 
@@ -109,7 +109,7 @@ spec fn is_as_listed(package: Package, listed: Package) -> Bool {
   package == Package { ..listed, patches: package.patches }
     and package.patches.size == listed.patches.size
     and every at, patch in package.patches {
-      patch.name == wording.patch_name(listed.patches[at].name)
+      patch.name == patch_name(listed.patches[at].name)
         and patch.commits == listed.patches[at].commits
     }
 }
@@ -125,7 +125,7 @@ fn make_patch_names_plain(edit package: Package) {
   claim if succeeds { is_as_listed(package, old package) }
 
   for edit patch in package.patches {
-    patch.name = Name.of(wording.patch_name(patch.name))
+    patch.name = Name.of(patch_name(patch.name))
       else fail Unreadable { problem: "{package.name} has a patch with no name" }
   }
 }

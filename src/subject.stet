@@ -7,11 +7,13 @@ import ./history { History, Logs, Notes, UploadNotes }
 import ./inventory { Match, Package, Patch }
 import ./lapse { Lapse }
 import ./naming
+import ./patch_path { may_be_one_patch }
 import ./trail { Applied, Revert }
 import ./undoing
 import ./verdict { Verdict }
 import ./version
-import ./wording { Action, Item, Statement }
+import ./wording { Item }
+import ./wording/statements { Action, Statement }
 
 // One advisory in one copy of the code. `found` is one of the advisory's `copies`, and `names` are
 // the advisory's.
@@ -243,7 +245,7 @@ fn revert_against(decided: Decision, uploads: [Notes], published: [Patch]) -> Re
   if listed.is_empty() { return none }
   for revert in undoing.reverting(listed, uploads) {
     name = revert.patch else continue
-    if published.any(it => wording.may_be_one_patch(name, it.name) and not listed.has(it.name)) {
+    if published.any(it => may_be_one_patch(name, it.name) and not listed.has(it.name)) {
       return revert
     }
   }

@@ -3,8 +3,11 @@
 // may be a revert's patch under a new name.
 import ./history { Event, Notes }
 import ./inventory { Patch }
+import ./patch_path { may_be_one_patch }
 import ./trail { Revert }
-import ./wording { Action, Group, Renaming, Reversal }
+import ./wording/renamings { Renaming }
+import ./wording/reversals { Group, Reversal }
+import ./wording/statements { Action }
 
 // No revert is read together with two patches, of which one may be a part of the fix.
 pub spec fn is_left_alone(uploads: [Notes], events: [Event]) -> Bool {
@@ -25,8 +28,7 @@ spec fn may_be_in_fix(name: Str, uploads: [Notes], events: [Event]) -> Bool {
 
 spec fn is_added_nearly(name: Str, events: [Event]) -> Bool {
   any event in events {
-    history.adds_patches(event)
-      and any patch in event.patches { wording.may_be_one_patch(name, patch) }
+    history.adds_patches(event) and any patch in event.patches { may_be_one_patch(name, patch) }
   }
 }
 
@@ -41,7 +43,7 @@ pub spec fn keeps_names(uploads: [Notes], events: [Event]) -> Bool {
 
 spec fn is_ever_renamed(patch: Str, uploads: [Notes]) -> Bool {
   any notes in uploads {
-    any renaming in notes.renamings { wording.may_be_one_patch(patch, renaming.from) }
+    any renaming in notes.renamings { may_be_one_patch(patch, renaming.from) }
   }
 }
 
@@ -68,7 +70,7 @@ spec fn is_stated(name: Str, uploads: [Notes], events: [Event]) -> Bool {
   any event in events {
     history.adds_patches(event)
       and not is_decided(event, uploads)
-      and any patch in event.patches { wording.may_be_one_patch(name, patch) }
+      and any patch in event.patches { may_be_one_patch(name, patch) }
   }
 }
 
@@ -81,7 +83,7 @@ spec fn is_unclaimed(
   published: [Patch],
 ) -> Bool {
   any patch in published {
-    wording.may_be_one_patch(name, patch.name)
+    may_be_one_patch(name, patch.name)
       and not is_claimed(name, position, uploads, events)
       and not is_claimed(patch.name, position, uploads, events)
   }
@@ -126,7 +128,7 @@ pub fn reverts_of(uploads: [Notes], events: [Event], published: [Patch]) -> List
   claim if is_fix_undone(uploads, events, published) {
     any revert in result {
       any patch in published {
-        revert.patch is some(name) and wording.may_be_one_patch(name, patch.name)
+        revert.patch is some(name) and may_be_one_patch(name, patch.name)
       }
     }
   }
@@ -243,15 +245,13 @@ fn stated_patches(uploads: [Notes], events: [Event]) -> List<Text> {
 // a.patch if the package has both, or might have both after a rename.
 fn is_listed(name: Str, fix: [Text], uploads: [Notes], published: [Patch]) -> Bool {
   claim every patch in published {
-    if result and wording.may_be_one_patch(name, patch.name) {
-      fix.has(name) or fix.has(patch.name)
-    }
+    if result and may_be_one_patch(name, patch.name) { fix.has(name) or fix.has(patch.name) }
   }
 
   if fix.has(name) { return true }
   is_among(name, fix)
-    and published.all(it => fix.has(it.name) or not wording.may_be_one_patch(name, it.name))
-    and not uploads.any(notes => notes.renamings.any(it => wording.may_be_one_patch(name, it.from)))
+    and published.all(it => fix.has(it.name) or not may_be_one_patch(name, it.name))
+    and not uploads.any(notes => notes.renamings.any(it => may_be_one_patch(name, it.from)))
 }
 
 // No revert that has a pattern is read together with a patch that may be a part of the fix.
@@ -410,7 +410,7 @@ pub fn reverting_by_pattern(patches: [Text], uploads: [Notes]) -> Revert? {
 }
 
 pub fn is_among(patch: Str, names: [Text]) -> Bool {
-  names.any(name => wording.may_be_one_patch(patch, name))
+  names.any(name => may_be_one_patch(patch, name))
 }
 
 // Returns these reverts under each name that the log goes on to give their patches.
@@ -501,7 +501,7 @@ fn renamed_by(notes: Notes, position: Size, reverts: [Revert]) -> List<Revert> {
 fn is_renamed(revert: Revert, renaming: Renaming, position: Size) -> Bool {
   revert.position <= position
     and revert.patch is some(name)
-    and wording.may_be_one_patch(name, renaming.from)
+    and may_be_one_patch(name, renaming.from)
 }
 
 fn was_added_by(position: Size, patch: Str, events: [Event]) -> Bool {

@@ -6,10 +6,12 @@ import ./changelog { Upload }
 import ./commit_id
 import ./history { Event, History, Notes }
 import ./inventory { Match, Patch }
+import ./patch_path { may_be_one_patch }
 import ./trail { Applied, Revert, Trail }
 import ./undoing
 import ./version
-import ./wording { Action, Item }
+import ./wording { Item }
+import ./wording/statements { Action }
 
 pub type Verdict =
   | outside_ranges
@@ -484,7 +486,7 @@ pub fn may_be_published(name: Str, published: [Patch]) -> Bool {
   published.any(patch => may_name(name, patch))
 }
 
-fn may_name(name: Str, patch: Patch) -> Bool { wording.may_be_one_patch(name, patch.name) }
+fn may_name(name: Str, patch: Patch) -> Bool { may_be_one_patch(name, patch.name) }
 
 // The revert's patch is published, and isn't one of the fix's own.
 fn is_outside_fix(revert: Revert, followed: Trail, published: [Patch]) -> Bool {

@@ -1,6 +1,7 @@
 // Finds the patches that come straight after the word "drop", wherever that is in an item.
-import ./changelog { Bullet }
-import ./wording
+import ../changelog { Bullet }
+import ./patch_words { is_patch, patterns_in, terms_of }
+import ./words { without_mark, words_of }
 
 // One bullet's text, in two parts.
 pub data Split {
@@ -9,6 +10,7 @@ pub data Split {
   opens_list: Bool = false,  // it ends with "drop:", so the bullets under it list them
 }
 
+const removal_words: List<Text> = ["drop", "dropped", "remove", "removed", "disable", "disabled"]
 const joiners: List<Text> = ["and", "&", "or", ","]
 
 // These may be said of a patch. A bare "revert" begins another clause.
@@ -21,11 +23,15 @@ pub fn split_each(bullets: [Bullet]) -> List<Split> {
   var splits = List<Split>()
   for at, bullet in bullets {
     is_in_list = bullet.parent is some(parent) and splits[parent].opens_list
-    is_removal = at == 0 and wording.opens_with_removal(bullet.text)
-    splits.push(split(wording.without_mark(bullet.text), is_in_list, is_removal))
+    is_removal = at == 0 and opens_with_removal(bullet.text)
+    splits.push(split(without_mark(bullet.text), is_in_list, is_removal))
   }
 
   splits
+}
+
+pub fn opens_with_removal(text: Str) -> Bool {
+  words_of(text).first() is some(first) and removal_words.has(first.lower_ascii())
 }
 
 // If `is_removal`, its first word counts as "drop".
@@ -33,7 +39,7 @@ fn split(text: Str, is_in_list: Bool, is_removal: Bool) -> Split {
   may_drop = is_in_list or is_removal or text.lower_ascii().contains("drop")
   if not may_drop { return Split { rest: text } }
 
-  terms = wording.terms_of(text)
+  terms = terms_of(text)
   last_revert = last_said_to_revert(terms) else 0
   var result = Split {}, is_listing = is_in_list
   for at, term in terms {
@@ -54,14 +60,14 @@ fn split(text: Str, is_in_list: Bool, is_removal: Bool) -> Split {
 
 // The patch in "avoid a packet drop (a.patch)" is an aside.
 fn is_name(term: Str) -> Bool {
-  opens_with_patch = wording.words_of(term).first() is some(word) and wording.is_patch(word)
-  not term.starts_with("(") and (opens_with_patch or not wording.patterns_in(term).is_empty())
+  opens_with_patch = words_of(term).first() is some(word) and is_patch(word)
+  not term.starts_with("(") and (opens_with_patch or not patterns_in(term).is_empty())
 }
 
 // No clause may end after the word. But one that's just "drop:" introduces a list, as "a packet
 // drop:" doesn't.
 fn is_verb(term: Str, before: [Text]) -> Bool {
-  words = wording.words_of(term.lower_ascii().replace(":", " ").replace("/", " "))
+  words = words_of(term.lower_ascii().replace(":", " ").replace("/", " "))
   if not (words.last() is some(last) and last.trim_chars("-") == "drop") { return false }
 
   marks = marks_after(term)
@@ -76,7 +82,7 @@ fn is_verb(term: Str, before: [Text]) -> Bool {
 // Finds the verb in "which reverted the fix", or the noun in "the revert of the fix".
 fn last_said_to_revert(terms: [Text]) -> Size? {
   for at in reverse 1..terms.size {
-    words = wording.words_of(terms[at].lower_ascii())
+    words = words_of(terms[at].lower_ascii())
     is_noun = words.has("revert") and terms[at - 1].trim_chars("(") == "the"
     if is_noun or words.any(word => reverting_forms.has(word)) { return at }
   }

@@ -1,6 +1,6 @@
 // Tells a link in a change log from a patch's name, though both may end in .patch.
 import unicode
-import ./wording
+import ./words { ends_as_patch, is_word_break }
 
 const mark = "://"
 
@@ -21,8 +21,8 @@ pub fn cut_short(text: Str) -> Text {
 fn end_of(address: Str) -> Size {
   var open_brackets = 0
   for (at, c) in unicode.char_indices(address) {
-    if not wording.is_word_break(c) { continue }
-    if wording.ends_as_patch(address[..at]) { return at }
+    if not is_word_break(c) { continue }
+    if ends_as_patch(address[..at]) { return at }
     match c {
       ',' | ';' | '\'' => {}
       '(' | '[' => open_brackets += 1

@@ -1,6 +1,6 @@
 // Draws a history in which items also drop patches, and compares it with the same history where
 // each drop is an item by itself.
-import ./helpers { own_code, status_of, verdict_across, verdict_after }
+import ../helpers { own_code, status_of, verdict_across, verdict_after }
 
 table File | text: Str {
   a        | "a.patch"

@@ -1,7 +1,7 @@
 // Draws an address, and compares an item that has it with the same item where a plain word stands
 // in its place.
-import ./changelog { Bullet }
-import ./wording { Item }
+import ../changelog { Bullet }
+import ../wording { Item }
 
 table Piece | text: Str {
   folder    | "commit/"
