@@ -175,7 +175,8 @@ fn gives_to_another(item: Item, it: Subject) -> Bool {
     and stated.advisories.any(id => it.names.has(id))
     and undoing.adds_to_fix(stated.action)
     and stated_in(item, it) is none
-    and (item.patches.is_empty() or item.patches.any(patch => naming.is_named_for(patch, it.names)))
+    and (item.fix_patches().is_empty()
+      or item.fix_patches().any(patch => naming.is_named_for(patch, it.names)))
 }
 
 // Returns whether the log shows that a part of the fix is lacking, or that it was reverted. Only a
@@ -251,7 +252,7 @@ fn loses_a_part(item: Item, it: Subject) -> Bool {
   if item.reverted.any(patch => naming.is_named_for(patch, it.names)) { return true }
   match said_in(item, it) {
     some(:drop | :revert) => true
-    some(_) => (item.patches + item.beside_pattern).any(patch => not is_published(patch, it))
+    some(_) => item.patches.any(patch => not is_published(patch, it))
     none => false
   }
 }

@@ -62,7 +62,7 @@ pub spec fn is_stated(history: [Notes], names: [Text], component: Component, eve
   history.get(event.position) is some(notes)
     and notes.upload == event.upload
     and any item in notes.items {
-      item.patches == event.patches and states(item, event.action, names, component)
+      item.fix_patches() == event.patches and states(item, event.action, names, component)
     }
 }
 
@@ -75,7 +75,7 @@ spec fn is_for(statement: Statement?, names: [Text]) -> Bool {
 }
 
 pub spec fn states_fix(item: Item, names: [Text], component: Component) -> Bool {
-  item.patches.size > 0 and states(item, :fix, names, component)
+  item.fix_patches().size > 0 and states(item, :fix, names, component)
 }
 
 pub spec fn names_advisory(item: Item, names: [Text]) -> Bool {
@@ -95,7 +95,7 @@ spec fn comes_from(event: Event, item: Item, names: [Text], component: Component
   (is_bare_revert or not event.has_pattern) and match event.action {
     :fix | :partial_fix | :completion => event.names_advisory
       and event.patches.size > 0
-      and event.patches == item.patches
+      and event.patches == item.fix_patches()
       and states(item, event.action, names, component)
     :drop => if event.names_advisory {
       states(item, :drop, names, component)
@@ -105,7 +105,7 @@ spec fn comes_from(event: Event, item: Item, names: [Text], component: Component
     :revert | :possible_revert => event.names_advisory and reverts_advisory(item, names)
     :unclear => event.names_advisory
       and names_advisory(item, names)
-      and not (item.patches.size > 0
+      and not (item.fix_patches().size > 0
         and item.statement is some(stated)
         and stated.action is :fix | :partial_fix | :completion
         and is_about(stated, names, component))
@@ -141,7 +141,7 @@ pub spec fn is_heard(
 ) -> Bool {
   is_stated_here = item.statement is some(stated) and is_about(stated, names, component)
   has_statement = if item.statement is some(stated) and is_stated_here {
-    is_clear = item.patches.size > 0 or stated.action is :drop | :revert
+    is_clear = item.fix_patches().size > 0 or stated.action is :drop | :revert
     has_event(events, position, if is_clear { stated.action } else { :unclear })
   } else {
     is_for(item.statement, names)
@@ -384,7 +384,7 @@ inline fn add_item(
       action: named,
       upload,
       position,
-      patches: item.patches,
+      patches: item.fix_patches(),
       names_advisory: true,
     })
   }
@@ -493,7 +493,7 @@ fn reach_of(own: Statement?, opening: Statement?, component: Component, copies: 
 // Returns what an item says of this advisory's fix in this copy, or none if it's about another.
 fn action_of(item: Item, names: [Text], component: Component, copies: [Match]) -> Action? {
   if item.statement is some(stated) and stated.advisories.any(id => names.has(id)) {
-    is_unverifiable = item.patches.is_empty() and stated.action is not :drop | :revert
+    is_unverifiable = item.fix_patches().is_empty() and stated.action is not :drop | :revert
     return match scope_of(stated, component, copies) {
       :another_copy => none
       :ambiguous => :unclear

@@ -186,7 +186,7 @@ fn with_fix(uploads: [Notes], at: Size, names: [Text], patches: [Text]) -> List<
     and second.statement is some(fixing)
     and fixing.action is :fix
     and fixing.advisories == names
-    and second.patches == patches
+    and second.fix_patches() == patches
 
   items: List<Item> = [decided_item(:drop, names, []), decided_item(:fix, names, patches)]
   added = UploadNotes {
@@ -205,16 +205,7 @@ fn with_fix(uploads: [Notes], at: Size, names: [Text], patches: [Text]) -> List<
 fn decided_item(action: Action, names: [Text], patches: [Text]) -> Item {
   Item {
     statement: Statement { action, advisories: names, bundle: none, is_decided: true },
-    opening: none,
     patches,
-    beside_pattern: [],
-    dropped: [],
-    reverted: [],
-    reversals: [],
-    reverted_together: [],
-    renamings: [],
-    named_patches: [],
-    mentions: [],
   }
 }
 

@@ -95,7 +95,9 @@ spec fn is_claimed(name: Str, position: Int, uploads: [Notes], events: [Event]) 
   })
     or any later, notes in uploads {
       later > position and any item in notes.items {
-        item.statement is some(stated) and adds_to_fix(stated.action) and item.patches.has(name)
+        item.statement is some(stated)
+          and adds_to_fix(stated.action)
+          and item.fix_patches().has(name)
       }
     }
 }
@@ -519,7 +521,7 @@ fn is_in_a_fix(patch: Str, notes: Notes, uploads: [Notes], published: [Patch]) -
   notes.items.any(item => {
     item.statement is some(stated)
       and adds_to_fix(stated.action)
-      and is_listed(patch, item.patches, uploads, published)
+      and is_listed(patch, item.fix_patches(), uploads, published)
   })
 }
 

@@ -2,28 +2,34 @@
 // of thing, and this puts those together.
 import ./changelog { Bullet }
 import ./wording/advisory_ids { advisories_in, advisories_in_name, possible_ids }
-import ./wording/drops { opens_with_removal }
-import ./wording/patch_words { is_patch, names_revert, patches_in, patterns_in, without }
-import ./wording/renamings { Renaming, rename_words, renamings_in }
-import ./wording/reversals { Group, Reversal, reversals_by_name, reversals_in, reverted_groups }
+import ./wording/drops { read_drops }
+import ./wording/patch_words { is_patch, patches_in, patterns_in, without }
+import ./wording/renamings { Renaming, read_renamings }
+import ./wording/reversals { Group, Reversal, read_reverts }
 import ./wording/statements { Statement, read_opening, read_statement }
-import ./wording/words { has_revert, words_of }
+import ./wording/words { words_of }
 
 // A patch that an item spells out, or a pattern that it drops, and the advisories in its name.
 pub data NamedPatch { name: Text, is_pattern: Bool, advisories: List<Text> }
 
 pub data Item {
-  statement: Statement?,
-  opening: Statement?,  // the same, whatever words follow its ids, so it mustn't close anything
-  patches: List<Text>,  // those that it doesn't drop, or none if a pattern leaves some unknown
-  beside_pattern: List<Text>,  // in that case, those that it does spell out
-  dropped: List<Text>,
-  reverted: List<Text>,  // the patches that are read with a revert
-  reversals: List<Reversal>,
-  reverted_together: List<Group>,
-  renamings: List<Renaming>,
-  named_patches: List<NamedPatch>,
-  mentions: List<Text>,  // advisories that it names outside its statement
+  statement: Statement? = none,
+  opening: Statement? = none,  // the same, whatever words follow, so it mustn't close anything
+  mentions: List<Text> = [],   // advisories that it names outside its statement
+  patches: List<Text> = [],    // those that it spells out and doesn't drop
+  has_pattern: Bool = false,   // it has other patches too, which can't be told
+  dropped: List<Text> = [],
+  reverted: List<Text> = [],  // the patches that are read with a revert
+  reversals: List<Reversal> = [],
+  reverted_together: List<Group> = [],
+  renamings: List<Renaming> = [],
+  named_patches: List<NamedPatch> = [],
+}
+
+// Returns the patches that it gives for a fix. With a pattern it gives none, since the rest would
+// pass for the whole fix.
+pub fn Item.fix_patches(self) -> [Text] {
+  if @has_pattern { [] } else { @patches }
 }
 
 // `known` has every advisory's id and aliases, in lower case.
@@ -49,42 +55,23 @@ pub fn read(bullets: [Bullet], known: Set<Text>) -> Item {
   lowered = text.lower_ascii()
   words = words_of(lowered)
   statement = read_statement(lowered, known)
-  mentions = advisories_in(words, known).filter(name => {
-    not (statement is some(stated) and stated.advisories.has(name))
-  })
-
-  // The published package shows a removal, however it's worded. It can't show a revert.
-  (patches, patterns) = (patches_in(text), patterns_in(text))
-  splits = drops.split_each(bullets)
-  dropping = if opens_with_removal(text) {
-    text
-  } else {
-    splits.map(it => it.dropped[..]).join(" ")
-  }
-
-  dropped = patches_in(dropping)
-  kept = without(patches, dropped)
-  has_pattern = splits.any(it => not patterns_in(it.rest).is_empty())
-  is_revert = has_revert(words)
-  in_words = if is_revert { reversals_in(bullets, splits, known) } else { [] }
-  reverted_together = if is_revert { reverted_groups(bullets, splits, known) } else { [] }
-  has_named_revert = (patches + patterns).any(name => names_revert(name))
-  by_name = if has_named_revert { reversals_by_name(bullets, splits, known) } else { [] }
-  has_rename = words.any(word => rename_words.has(word))
-  renamings = if has_rename { bullets.flat_map(bullet => renamings_in(bullet.text)) } else { [] }
+  patches = patches_in(text)
+  dropped = read_drops(text, bullets)
+  reverts = read_reverts(words, patches + patterns_in(text), bullets, dropped.splits, known)
   Item {
     statement,
     opening: read_opening(lowered, known),
-    patches: if has_pattern { [] } else { kept },
-    beside_pattern: if has_pattern { kept } else { [] },
-    dropped,
-    reverted: Set.of(in_words.flat_map(it => it.patches)).keys(),
-    reversals: in_words + by_name,
-    reverted_together,
-    renamings,
-    named_patches: named_among(patches, false, known)
-      + named_among(patterns_in(dropping), true, known),
-    mentions,
+    mentions: advisories_in(words, known).filter(name => {
+      not (statement is some(stated) and stated.advisories.has(name))
+    }),
+    patches: without(patches, dropped.patches),
+    has_pattern: dropped.splits.any(it => not patterns_in(it.rest).is_empty()),
+    dropped: dropped.patches,
+    reverted: reverts.patches,
+    reversals: reverts.reversals,
+    reverted_together: reverts.groups,
+    renamings: read_renamings(words, bullets),
+    named_patches: named_among(patches, false, known) + named_among(dropped.patterns, true, known),
   }
 }
 

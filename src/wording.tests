@@ -5,7 +5,7 @@ pub fn item(text: Str) -> Item {
 
 test "patches are found, and an id in a patch's name isn't a mention" {
   refresh = item("Refresh debian/patches/CVE-1.patch, `CVE-2/b.diff` and d/p/C.patch.")
-  expect refresh.patches == ["CVE-1.patch", "CVE-2/b.diff", "C.patch"]
+  expect refresh.fix_patches() == ["CVE-1.patch", "CVE-2/b.diff", "C.patch"]
   expect refresh.mentions.is_empty() and refresh.dropped.is_empty() and refresh.reverted.is_empty()
 }
 
@@ -59,5 +59,5 @@ test "an id is found in a longer word, but not in a longer id or a file's name" 
 
 test "a patch keeps the marks and letters in its own name" {
   name = each("_a.patch", "c++.patch", "Foo::Bar.patch", "--help.patch", "é.patch")
-  expect item("Add {name}.").patches == [name]
+  expect item("Add {name}.").fix_patches() == [name]
 }

@@ -100,10 +100,12 @@ pub proof fn plain_fix_is_recognized(
 ) {
   require not is_outside(found), at < uploads.size, uploads[at].items.has(fix)
   require history.states_fix(fix, names, found.component)
-  require every name in fix.patches { is_published(name, published) }
+  require every name in fix.fix_patches() { is_published(name, published) }
   require every range in found.ranges {
     every commit in range.commits {
-      any patch in published { fix.patches.has(patch.name) and is_carried_by(patch, commit) }
+      any patch in published {
+        fix.fix_patches().has(patch.name) and is_carried_by(patch, commit)
+      }
     }
   }
 
@@ -111,14 +113,14 @@ pub proof fn plain_fix_is_recognized(
     every item in notes.items {
       not history.reverts_advisory(item, names)
         and (item == fix or not history.names_advisory(item, names))
-        and (every name in item.dropped { not fix.patches.has(name) })
-        and every name in item.reverted { not undoing.is_among(name, fix.patches) }
+        and (every name in item.dropped { not fix.fix_patches().has(name) })
+        and every name in item.reverted { not undoing.is_among(name, fix.fix_patches()) }
     }
   }
 
   require every notes in uploads {
     every group in notes.reverted_together {
-      every name in group.patches { not undoing.may_become(name, fix.patches, uploads) }
+      every name in group.patches { not undoing.may_become(name, fix.fix_patches(), uploads) }
     }
   }
 
@@ -126,14 +128,17 @@ pub proof fn plain_fix_is_recognized(
 
   events = events_of(found, copies, names, uploads)
   prove every event in events {
-    (event.action is :fix and event.patches == fix.patches)
+    (event.action is :fix and event.patches == fix.fix_patches())
       or (event.action is :drop
         and not event.names_advisory
-        and every name in fix.patches { not event.names_patch(name) })
+        and every name in fix.fix_patches() { not event.names_patch(name) })
   }
 
   prove any event in events { event.action is :fix }
-  prove every name: Text { trail.is_standing(events, name) == fix.patches.has(name) }
+  prove every name: Text {
+    trail.is_standing(events, name) == fix.fix_patches().has(name)
+  }
+
   prove trail.ends_whole(events)
   prove undoing.is_left_alone(uploads, events)
   prove is_intact(events, found, published)

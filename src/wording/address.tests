@@ -48,7 +48,8 @@ test "an address is neither a patch nor a pattern, and hides none" (
 }
 
 test "one that ends as a patch does may have a patch straight after it" {
-  expect item("Add https://example.org/1.patch{each(",", ";", "(")}a.patch").patches == ["a.patch"]
+  expect item("Add https://example.org/1.patch{each(",", ";", "(")}a.patch").fix_patches()
+    == ["a.patch"]
 }
 
 test "nothing is renamed to one, or from one" {

@@ -1,7 +1,11 @@
-// Finds the patches that come straight after the word "drop", wherever that is in an item.
+// Finds the patches that an item drops. Those come straight after the word "drop", wherever that
+// is, or are anywhere in an item that opens with a word for a removal.
 import ../changelog { Bullet }
-import ./patch_words { is_patch, patterns_in, terms_of }
+import ./patch_words { is_patch, patches_in, patterns_in, terms_of }
 import ./words { without_mark, words_of }
+
+// What an item drops, and a split for each of its bullets.
+pub data Drops { patches: List<Text>, patterns: List<Text>, splits: List<Split> }
 
 // One bullet's text, in two parts.
 pub data Split {
@@ -19,19 +23,19 @@ const reverting_forms: List<Text> = ["reverts", "reverted", "reverting"]
 const clause_ends = ascii_set(".:;!?)")
 const non_letters = ascii_set_where(c => not c.is_letter())
 
-pub fn split_each(bullets: [Bullet]) -> List<Split> {
+// `text` is all of the bullets, joined.
+pub fn read_drops(text: Str, bullets: [Bullet]) -> Drops {
+  is_removal = words_of(text).first() is some(first) and removal_words.has(first.lower_ascii())
   var splits = List<Split>()
   for at, bullet in bullets {
     is_in_list = bullet.parent is some(parent) and splits[parent].opens_list
-    is_removal = at == 0 and opens_with_removal(bullet.text)
-    splits.push(split(without_mark(bullet.text), is_in_list, is_removal))
+    splits.push(split(without_mark(bullet.text), is_in_list, is_removal and at == 0))
   }
 
-  splits
-}
-
-pub fn opens_with_removal(text: Str) -> Bool {
-  words_of(text).first() is some(first) and removal_words.has(first.lower_ascii())
+  // A removal drops every patch that it names, since it's safe to take one for gone. But its splits
+  // set apart only the list after its first word, since another patch may be a revert's.
+  dropping = if is_removal { text } else { splits.map(it => it.dropped[..]).join(" ") }
+  Drops { patches: patches_in(dropping), patterns: patterns_in(dropping), splits }
 }
 
 // If `is_removal`, its first word counts as "drop".

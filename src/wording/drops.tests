@@ -126,7 +126,7 @@ test statuses_in_new_version {
 // Returns the patches of the fix that an item states.
 fn fix_in(description: Str) -> Text {
   notes = helpers.notes_from(["Fix CVE-1: {description}"])
-  notes[0].items[0].patches.map(it => it.trim_suffix(".patch")).join(" ")
+  notes[0].items[0].fix_patches().map(it => it.trim_suffix(".patch")).join(" ")
 }
 
 test fix_in {

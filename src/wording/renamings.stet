@@ -1,15 +1,22 @@
 // Reads the renames of patches in an item.
+import ../changelog { Bullet }
 import ../patch_path { patch_name }
 import ./address
 import ./words { without_mark, words_of }
 
 pub data Renaming { from: Text, to: Text }
 
-pub const rename_words: List<Text> = ["rename", "renamed"]
+const rename_words: List<Text> = ["rename", "renamed"]
+
+// `words` are the whole item's, in lower case.
+pub fn read_renamings(words: [Text], bullets: [Bullet]) -> List<Renaming> {
+  if not words.any(word => rename_words.has(word)) { return [] }
+  bullets.flat_map(bullet => renamings_in(bullet.text))
+}
 
 // Reads each "OLD to NEW" of a bullet that opens with "Rename". A patch may be given any name, so
 // these needn't end as patches do.
-pub fn renamings_in(bullet: Str) -> List<Renaming> {
+fn renamings_in(bullet: Str) -> List<Renaming> {
   words = words_of(without_mark(bullet))
   if not rename_words.has((words.first() else return []).lower_ascii()) { return [] }
 

@@ -20,8 +20,15 @@ pub data Reversal {
 // shows that those in `undone` are the ones reverted.
 pub data Group { patches: List<Text>, undone: List<Text> }
 
+// All that an item's reverts say. `patches` are those that are read with a word for a revert.
+pub data Reverts {
+  reversals: List<Reversal> = [],
+  patches: List<Text> = [],
+  groups: List<Group> = [],
+}
+
 // What one bullet's own words name. A patch or a pattern that it only drops is just in `dropped`.
-data Named {
+data BulletContents {
   is_revert: Bool,
   advisories: List<Text>,
   patches: List<Text>,
@@ -31,20 +38,41 @@ data Named {
   statement: Statement?,
 }
 
+// `words` are the whole item's, in lower case, and `names` are its patches and patterns. A revert
+// may be among either.
+pub fn read_reverts(
+  words: [Text],
+  names: [Text],
+  bullets: [Bullet],
+  splits: [Split],
+  known: Set<Text>,
+) -> Reverts {
+  (is_in_words, is_in_a_name) = (has_revert(words), names.any(name => names_revert(name)))
+  if not is_in_words and not is_in_a_name { return Reverts {} }
+
+  contents = List.filled_by(bullets.size, at => contents_of(bullets[at].text, splits[at], known))
+  in_words = if is_in_words { reversals_in_words(bullets, contents) } else { [] }
+  by_name = if is_in_a_name { reversals_by_name(bullets, contents, known) } else { [] }
+  Reverts {
+    patches: Set.of(in_words.flat_map(it => it.patches)).keys(),
+    reversals: in_words + by_name,
+    groups: if is_in_words { reverted_groups(bullets, contents) } else { [] },
+  }
+}
+
 // A bullet is read together with those that it's under, and never with a neighbor. So a revert
 // reaches up and down from its own bullet, but not sideways.
-pub fn reversals_in(bullets: [Bullet], splits: [Split], known: Set<Text>) -> List<Reversal> {
-  named = named_in_each(bullets, splits, known)
+fn reversals_in_words(bullets: [Bullet], contents: [BulletContents]) -> List<Reversal> {
   names_all = List.filled_by(bullets.size, at => {
     together = read_with(at, bullets)
-    together.any(it => not named[it].patches.is_empty())
-      and together.all(it => named[it].patterns.is_empty())
+    together.any(it => not contents[it].patches.is_empty())
+      and together.all(it => contents[it].patterns.is_empty())
   })
 
   var reversals = List<Reversal>()
-  for at, own in named {
+  for at, own in contents {
     above = changelog.above(at, bullets)
-    is_under_revert = above.any(outer => named[outer].is_revert)
+    is_under_revert = above.any(outer => contents[outer].is_revert)
     if not (own.is_revert or (is_under_revert and not own.advisories.is_empty())) { continue }
 
     // The bullets below that name an advisory get reversals of their own.
@@ -52,15 +80,15 @@ pub fn reversals_in(bullets: [Bullet], splits: [Split], known: Set<Text>) -> Lis
     together = read_with(at, bullets)
 
     // A bullet that names all of its own patches doesn't account for this one's pattern.
-    has_pattern = together.any(it => not named[it].patterns.is_empty())
+    has_pattern = together.any(it => not contents[it].patterns.is_empty())
     nearby = together.filter(it => not (has_pattern and names_all[it]))
-    patches = together.flat_map(it => named[it].patches)
+    patches = together.flat_map(it => contents[it].patches)
     reversal = Reversal {
-      advisories: naming.flat_map(it => named[it].advisories),
-      patches: without(patches, together.flat_map(it => named[it].dropped)),
+      advisories: naming.flat_map(it => contents[it].advisories),
+      patches: without(patches, together.flat_map(it => contents[it].dropped)),
       has_pattern,
       statement: own.statement,
-      stated_nearby: nearby.filter_map(it => named[it].statement).flat_map(it => it.advisories),
+      stated_nearby: nearby.filter_map(it => contents[it].statement).flat_map(it => it.advisories),
     }
 
     // A dropped patch can't show that the revert has ended, but it may show that it hasn't.
@@ -80,11 +108,14 @@ fn read_with(at: Size, bullets: [Bullet]) -> List<Size> {
 
 // A patch such as revert-CVE-1.patch says what it undoes, and nothing of the patches beside it. The
 // nearest "Revert the fix for" that it's under may say in which copy.
-pub fn reversals_by_name(bullets: [Bullet], splits: [Split], known: Set<Text>) -> List<Reversal> {
-  named = named_in_each(bullets, splits, known)
+fn reversals_by_name(
+  bullets: [Bullet],
+  contents: [BulletContents],
+  known: Set<Text>,
+) -> List<Reversal> {
   var reversals = List<Reversal>()
-  for at, own in named {
-    stated = (changelog.above(at, bullets) + [at]).filter_map(it => named[it].statement)
+  for at, own in contents {
+    stated = (changelog.above(at, bullets) + [at]).filter_map(it => contents[it].statement)
     dropped = own.dropped + own.dropped_patterns
     for name in (own.patches + own.patterns + dropped).filter(it => names_revert(it)) {
       has_pattern = own.patterns.has(name) or own.dropped_patterns.has(name)
@@ -103,13 +134,12 @@ pub fn reversals_by_name(bullets: [Bullet], splits: [Split], known: Set<Text>) -
 }
 
 // Returns the patches that each bullet is read with, where there are several and a revert.
-pub fn reverted_groups(bullets: [Bullet], splits: [Split], known: Set<Text>) -> List<Group> {
-  named = named_in_each(bullets, splits, known)
+fn reverted_groups(bullets: [Bullet], contents: [BulletContents]) -> List<Group> {
   var groups = List<Group>()
   for at in 0..bullets.size {
     together = changelog.above(at, bullets) + [at]
-    patches = together.flat_map(it => named[it].patches)
-    if patches.size > 1 and together.any(it => named[it].is_revert) {
+    patches = together.flat_map(it => contents[it].patches)
+    if patches.size > 1 and together.any(it => contents[it].is_revert) {
       groups.push(Group { patches, undone: together.flat_map(it => undone_in(bullets[it].text)) })
     }
   }
@@ -131,14 +161,10 @@ fn undone_in(bullet: Str) -> List<Text> {
   undone
 }
 
-fn named_in_each(bullets: [Bullet], splits: [Split], known: Set<Text>) -> List<Named> {
-  List.filled_by(bullets.size, at => named_in(bullets[at].text, splits[at], known))
-}
-
-fn named_in(text: Str, split: Split, known: Set<Text>) -> Named {
+fn contents_of(text: Str, split: Split, known: Set<Text>) -> BulletContents {
   lowered = without_mark(text).lower_ascii()
   words = words_of(lowered)
-  Named {
+  BulletContents {
     is_revert: has_revert(words),
     advisories: advisories_in(words, known),
     patches: patches_in(split.rest),
