@@ -1,17 +1,17 @@
 // Takes the patches that are named for an advisory as a copy's fix, where nothing says which are.
 import ./history { Event, Notes }
-import ./inventory { Match }
+import ./inventory { Match, is_published_folders_aside }
 import ./naming
 import ./patch_path { may_be_one_patch }
 import ./subject { Subject }
 import ./trail
 import ./undoing
 import ./verdict
-import ./wording { Item, NamedPatch }
+import ./wording { LogItem, NamedPatch }
 import ./wording/patch_words { names_revert }
 import ./wording/statements { Action }
 
-spec fn says(notes: Notes, action: Action, names: [Text]) -> Bool {
+spec fn states_for_any_copy(notes: Notes, action: Action, names: [Text]) -> Bool {
   any item in notes.items {
     item.statement is some(stated)
       and stated.action == action
@@ -23,9 +23,12 @@ spec fn says(notes: Notes, action: Action, names: [Text]) -> Bool {
 // named patch which isn't published. It or a completion follows each part.
 spec fn makes_up_for_setbacks(it: Subject, uploads: [Notes]) -> Bool {
   every at, notes in uploads {
-    is_fixed_later = any later, other in uploads { later > at and says(other, :fix, it.names) }
+    is_fixed_later = any later, other in uploads {
+      later > at and states_for_any_copy(other, :fix, it.names)
+    }
+
     is_completed = any later, other in uploads {
-      later >= at and says(other, :completion, it.names)
+      later >= at and states_for_any_copy(other, :completion, it.names)
     }
 
     is_fixed_later
@@ -44,7 +47,7 @@ spec fn has_its_patches(notes: Notes, it: Subject) -> Bool {
   }
 }
 
-spec fn is_harmless(item: Item, it: Subject, may_be_partial: Bool) -> Bool {
+spec fn is_harmless(item: LogItem, it: Subject, may_be_partial: Bool) -> Bool {
   not history.states(item, :drop, it.names, it.found.component)
     and not history.states(item, :revert, it.names, it.found.component)
     and (may_be_partial or not history.states(item, :partial_fix, it.names, it.found.component))
@@ -55,7 +58,7 @@ spec fn is_harmless(item: Item, it: Subject, may_be_partial: Bool) -> Bool {
     and has_no_named(item.reverted, it)
 }
 
-spec fn opens_with(item: Item, action: Action, names: [Text]) -> Bool {
+spec fn opens_with(item: LogItem, action: Action, names: [Text]) -> Bool {
   item.opening is some(opening)
     and opening.action == action
     and opening.advisories.any(id => names.has(id))
@@ -170,11 +173,11 @@ fn is_cleared(other: Match, it: Subject) -> Bool {
   verdict.judge(other, it.copies, it.names, it.logs.history, it.package.patches) is :outside_ranges
 }
 
-fn gives_to_another(item: Item, it: Subject) -> Bool {
+fn gives_to_another(item: LogItem, it: Subject) -> Bool {
   item.statement is some(stated)
     and stated.advisories.any(id => it.names.has(id))
     and undoing.adds_to_fix(stated.action)
-    and stated_in(item, it) is none
+    and stated_action(item, it) is none
     and (item.fix_patches().is_empty()
       or item.fix_patches().any(patch => naming.is_named_for(patch, it.names)))
 }
@@ -187,7 +190,7 @@ fn has_setback(it: Subject, uploads: [Notes], events: [Event]) -> Bool {
     any event in events { event.action is not :drop | :unclear }
   }
 
-  since = uploads.find_last_where(notes => states(notes, :fix, it)) else 0
+  since = uploads.find_last_where(notes => has_item_with(notes, :fix, it)) else 0
 
   // These are the reverts, and the stated patches, which have all been dropped by now.
   if events.any(event => event.position >= since and event.action is not :drop | :unclear) {
@@ -199,40 +202,43 @@ fn has_setback(it: Subject, uploads: [Notes], events: [Event]) -> Bool {
     invariant not is_partial or not only_mentions(it, uploads)
     invariant every earlier in since..at { has_its_patches(uploads[earlier], it) }
     invariant every earlier in since..at {
-      is_completed = any later in earlier..at { says(uploads[later], :completion, it.names) }
+      is_completed = any later in earlier..at {
+        states_for_any_copy(uploads[later], :completion, it.names)
+      }
+
       every item in uploads[earlier].items { is_harmless(item, it, is_partial or is_completed) }
     }
 
     notes = uploads[at]
     if notes.named_patches.any(patch => is_lost(patch, it)) { return true }
     if notes.items.any(item => loses_a_part(item, it)) { return true }
-    if states(notes, :partial_fix, it) { is_partial = true }
-    if states(notes, :completion, it) { is_partial = false }
+    if has_item_with(notes, :partial_fix, it) { is_partial = true }
+    if has_item_with(notes, :completion, it) { is_partial = false }
   }
 
   is_partial
 }
 
-fn states(notes: Notes, action: Action, it: Subject) -> Bool {
-  notes.items.any(item => said_in(item, it) == action)
+fn has_item_with(notes: Notes, action: Action, it: Subject) -> Bool {
+  notes.items.any(item => stated_or_opening_action(item, it) == action)
 }
 
-// This and `said_in` are inline because they run for each advisory on each item of its package.
-inline fn stated_in(item: Item, it: Subject) -> Action? {
+// This and the next are inline because they run for each advisory on each item of its package.
+inline fn stated_action(item: LogItem, it: Subject) -> Action? {
   history.may_state(item, it.names, it.found.component, it.copies)
 }
 
-// As `stated_in`, but a partial fix or a drop counts whatever words follow it, unless it's stated
-// for another of the package's copies.
-inline fn said_in(item: Item, it: Subject) -> Action? {
-  if stated_in(item, it) is some(action) { return action }
+// As `stated_action`, but a partial fix or a drop counts whatever words follow it, unless it's
+// stated for another of the package's copies.
+inline fn stated_or_opening_action(item: LogItem, it: Subject) -> Action? {
+  if stated_action(item, it) is some(action) { return action }
   is_setback = item.opening is some(opening)
     and opening.action is :partial_fix | :drop
     and opening.advisories.any(id => it.names.has(id))
   if is_setback and not is_stated_for_a_copy(item, it) { item.opening?.action } else { none }
 }
 
-fn is_stated_for_a_copy(item: Item, it: Subject) -> Bool {
+fn is_stated_for_a_copy(item: LogItem, it: Subject) -> Bool {
   it.copies.any(other => {
     other.component.package == it.found.component.package
       and history.may_state(item, it.names, other.component, it.copies) is not none
@@ -243,16 +249,16 @@ fn is_stated_for_a_copy(item: Item, it: Subject) -> Bool {
 fn is_lost(patch: NamedPatch, it: Subject) -> Bool {
   patch.advisories.any(id => it.names.has(id))
     and naming.is_named_for(patch.name, it.names)
-    and (patch.is_pattern or not is_published(patch.name, it))
+    and (patch.is_pattern or not is_published_folders_aside(patch.name, it.package.patches))
 }
 
 // The item drops the fix or a named patch, or ties a patch to the fix that isn't published.
-fn loses_a_part(item: Item, it: Subject) -> Bool {
+fn loses_a_part(item: LogItem, it: Subject) -> Bool {
   if item.dropped.any(patch => naming.is_named_for(patch, it.names)) { return true }
   if item.reverted.any(patch => naming.is_named_for(patch, it.names)) { return true }
-  match said_in(item, it) {
+  match stated_or_opening_action(item, it) {
     some(:drop | :revert) => true
-    some(_) => item.patches.any(patch => not is_published(patch, it))
+    some(_) => item.patches.any(patch => not is_published_folders_aside(patch, it.package.patches))
     none => false
   }
 }
@@ -266,8 +272,4 @@ fn is_undone(fix: [Text], it: Subject, uploads: [Notes]) -> Bool {
       .any(revert => verdict.may_be_in_force(revert, it.package.patches))
     or verdict.published_revert(it.found, it.copies, it.names, uploads, it.package.patches)
       is not none
-}
-
-fn is_published(patch: Str, it: Subject) -> Bool {
-  verdict.may_be_published(patch, it.package.patches)
 }

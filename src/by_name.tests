@@ -1,5 +1,6 @@
 import ./helpers { findings_in, status_of }
-import ./inventory { Bundle, Name, Package, Patch }
+import ./inventory { Bundle, Package, Patch }
+import ./name { Name }
 import ./report { Finding }
 
 fn zlib(patches: Str, upstream: Str = "1.2") -> Package {

@@ -3,6 +3,7 @@ import json { Json }
 import time
 import unicode
 import ./inventory { Bundle }
+import ./name { name_key }
 import ./patch_path { patch_name }
 import ./service
 
@@ -56,13 +57,16 @@ spec fn is_index(
 ) -> Bool {
   has_all = every at, it in listed {
     if it.release == release and it.date <= today {
-      by_id.get(key(it.id)) is some(positions) and positions.has(at)
+      by_id.get(name_key(it.id)) is some(positions) and positions.has(at)
     }
   }
 
   has_all and every id, positions in by_id {
     every at in positions {
-      listed.get(at) is some(it) and it.release == release and it.date <= today and key(it.id) == id
+      listed.get(at) is some(it)
+        and it.release == release
+        and it.date <= today
+        and name_key(it.id) == id
     }
   }
 }
@@ -105,14 +109,12 @@ pub fn Decision.patch_names(self) -> List<Text> { (@patches else []).map(path =>
 pub fn Decision.is_about(self, bundle: Bundle?) -> Bool {
   match (@bundle, bundle) {
     (none, none) => true
-    (some(named), some(it)) => key(named.project) == key(it.project)
+    (some(named), some(it)) => name_key(named.project) == name_key(it.project)
       and named.version == it.version
       and named.path == it.path
     else => false
   }
 }
-
-fn key(name: Str) -> Text { name.trim().lower_ascii() }
 
 pub fn Decisions.new(listed: [Decision], release: Str, today: time.Date) -> Decisions {
   claim result.listed == listed and result.release == release and result.today == today
@@ -121,7 +123,9 @@ pub fn Decisions.new(listed: [Decision], release: Str, today: time.Date) -> Deci
   for at, it in listed {
     invariant is_index(by_id, listed[..at], release, today)
 
-    if it.release == release and it.date <= today { by_id.get_or_insert(key(it.id), []).push(at) }
+    if it.release == release and it.date <= today {
+      by_id.get_or_insert(name_key(it.id), []).push(at)
+    }
   }
 
   Decisions { listed, release, today, by_id }

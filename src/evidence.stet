@@ -2,13 +2,13 @@
 import ./changelog { Upload }
 import ./decision { Decision }
 import ./lapse { Lapse }
-import ./report { Finding, Item }
+import ./report { Finding, ReportItem }
 import ./trail { Revert }
 import ./unused { Unused }
 import ./verdict { Doubt, Lack }
 
 // Returns a line for each copy of the code, or else one line for the whole item.
-pub fn lines(item: Item) -> List<Text> {
+pub fn lines(item: ReportItem) -> List<Text> {
   // No status is given without a reason.
   claim result.size > 0
   claim if item.basis is :findings(findings) {
@@ -24,7 +24,7 @@ pub fn lines(item: Item) -> List<Text> {
   }
 }
 
-fn projects_of(item: Item) -> List<Text> {
+fn projects_of(item: ReportItem) -> List<Text> {
   var projects = List<Text>()
   if item.advisory.state is :active(details) {
     for range in details.ranges { projects.push_unique(range.project) }

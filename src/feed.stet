@@ -2,6 +2,7 @@
 import json { Json }
 import time
 import ./advisory { Advisories, Change, Details, End, Range, State }
+import ./name { Name }
 import ./service { Service, Unreadable }
 import ./version { Version }
 
@@ -17,7 +18,6 @@ data Record is Json {
 }
 
 type Sequence = Size where it >= 1
-type Name = Text where not it.is_blank(), "can't be blank"
 
 data Body is Json { summary: Text = "", aliases: List<Name> = [], affected: List<Affected> = [] }
 

@@ -2,7 +2,7 @@
 import ./changelog { Entry, Upload }
 import ./inventory { Component, Match }
 import ./patch_path { may_be_one_patch }
-import ./wording { Item, NamedPatch }
+import ./wording { LogItem, NamedPatch }
 import ./wording/renamings { Renaming }
 import ./wording/reversals { Group, Reversal }
 import ./wording/statements { Action, Statement }
@@ -11,7 +11,7 @@ import ./wording/words { words_of }
 // The items of one upload that name an advisory, or remove or rename a patch.
 pub data UploadNotes {
   upload: Upload,
-  items: List<Item>,
+  items: List<LogItem>,
   reverted_together: List<Group>,   // those of all its items, which are seldom any
   renamings: List<Renaming>,        // likewise
   named_patches: List<NamedPatch>,  // those of every item, even one that's otherwise left out
@@ -66,7 +66,7 @@ pub spec fn is_stated(history: [Notes], names: [Text], component: Component, eve
     }
 }
 
-pub spec fn states(item: Item, action: Action, names: [Text], component: Component) -> Bool {
+pub spec fn states(item: LogItem, action: Action, names: [Text], component: Component) -> Bool {
   item.statement is some(stated) and stated.action == action and is_about(stated, names, component)
 }
 
@@ -74,15 +74,15 @@ spec fn is_for(statement: Statement?, names: [Text]) -> Bool {
   statement is some(stated) and stated.advisories.any(id => names.has(id))
 }
 
-pub spec fn states_fix(item: Item, names: [Text], component: Component) -> Bool {
+pub spec fn states_fix(item: LogItem, names: [Text], component: Component) -> Bool {
   item.fix_patches().size > 0 and states(item, :fix, names, component)
 }
 
-pub spec fn names_advisory(item: Item, names: [Text]) -> Bool {
+pub spec fn names_advisory(item: LogItem, names: [Text]) -> Bool {
   is_for(item.statement, names) or item.mentions.any(id => names.has(id))
 }
 
-pub spec fn reverts_advisory(item: Item, names: [Text]) -> Bool {
+pub spec fn reverts_advisory(item: LogItem, names: [Text]) -> Bool {
   (item.statement is some(stated)
       and stated.action is :revert | :possible_revert
       and is_for(stated, names))
@@ -90,7 +90,7 @@ pub spec fn reverts_advisory(item: Item, names: [Text]) -> Bool {
 }
 
 // An event is no more than its item says.
-spec fn comes_from(event: Event, item: Item, names: [Text], component: Component) -> Bool {
+spec fn comes_from(event: Event, item: LogItem, names: [Text], component: Component) -> Bool {
   is_bare_revert = event.action is :revert | :possible_revert and event.patches.size == 0
   (is_bare_revert or not event.has_pattern) and match event.action {
     :fix | :partial_fix | :completion => event.names_advisory
@@ -133,7 +133,7 @@ spec fn has_drop(events: [Event], position: Int, patches: [Text], is_reverting: 
 
 // All that an item says of this advisory and this copy is among the events.
 pub spec fn is_heard(
-  item: Item,
+  item: LogItem,
   position: Int,
   names: [Text],
   component: Component,
@@ -159,7 +159,12 @@ pub spec fn is_heard(
 
 // A revert's own bullet may place it in this copy, or its item may, or neither places it at all.
 // Under a fix for this copy, it's a part of that fix, unless the item drops it.
-pub spec fn bears_on(reversal: Reversal, item: Item, names: [Text], component: Component) -> Bool {
+pub spec fn bears_on(
+  reversal: Reversal,
+  item: LogItem,
+  names: [Text],
+  component: Component,
+) -> Bool {
   is_item_here = item.statement is some(stated) and is_about(stated, names, component)
   is_bullet_here = reversal.statement is some(stated) and is_about(stated, names, component)
   is_under_fix = is_item_here and item.statement?.action is not some(:drop | :revert)
@@ -242,7 +247,7 @@ fn notes_in(entry: Entry, known: Set<Text>) -> Notes {
   })
 }
 
-fn matters(item: Item) -> Bool {
+fn matters(item: LogItem) -> Bool {
   item.statement is not none
     or not item.mentions.is_empty()
     or not item.dropped.is_empty()
@@ -252,7 +257,7 @@ fn matters(item: Item) -> Bool {
 }
 
 // Returns whether an item names the advisory, for whichever copy.
-pub fn speaks_of(item: Item, names: [Text]) -> Bool {
+pub fn speaks_of(item: LogItem, names: [Text]) -> Bool {
   claim result == (names_advisory(item, names) or reverts_advisory(item, names))
 
   (item.statement is some(stated) and stated.advisories.any(id => names.has(id)))
@@ -326,7 +331,7 @@ inline fn add_upload(
 }
 
 proof fn is_still_heard(
-  item: Item,
+  item: LogItem,
   position: Int,
   names: [Text],
   component: Component,
@@ -353,7 +358,7 @@ pub spec fn are_from(
 
 inline fn add_item(
   edit events: List<Event>,
-  item: Item,
+  item: LogItem,
   upload: Upload,
   position: Size,
   names: [Text],
@@ -407,7 +412,7 @@ fn Event.turn(self) -> (Int, Bool, [Text]) {
 
 // Returns what an item's reverts do to this advisory's fix in this copy.
 fn reverts_in(
-  item: Item,
+  item: LogItem,
   upload: Upload,
   position: Size,
   names: [Text],
@@ -491,7 +496,7 @@ fn reach_of(own: Statement?, opening: Statement?, component: Component, copies: 
 }
 
 // Returns what an item says of this advisory's fix in this copy, or none if it's about another.
-fn action_of(item: Item, names: [Text], component: Component, copies: [Match]) -> Action? {
+fn action_of(item: LogItem, names: [Text], component: Component, copies: [Match]) -> Action? {
   if item.statement is some(stated) and stated.advisories.any(id => names.has(id)) {
     is_unverifiable = item.fix_patches().is_empty() and stated.action is not :drop | :revert
     return match scope_of(stated, component, copies) {
@@ -506,7 +511,7 @@ fn action_of(item: Item, names: [Text], component: Component, copies: [Match]) -
 
 // Returns what an item states of this advisory's fix, with or without patches, unless that's for
 // another copy. One that names no bundle is for a bundled copy if the package has no other kind.
-pub fn may_state(item: Item, names: [Text], component: Component, copies: [Match]) -> Action? {
+pub fn may_state(item: LogItem, names: [Text], component: Component, copies: [Match]) -> Action? {
   claim if result is some(action) {
     is_for(item.statement, names) and item.statement?.action == action
   }

@@ -4,9 +4,9 @@ part proofs/inventory
 
 import json { Json }
 import ./advisory { Range }
+import ./name { Name, name_key }
+import ./patch_path { may_be_one_patch }
 import ./version
-
-pub type Name = Text where not it.is_blank(), "can't be blank"
 
 pub data Rename is Json { from: Name, to: Name }
 
@@ -56,22 +56,22 @@ pub fn Renames.new(renames: [Rename]) -> Renames {
   for at, rename in renames {
     invariant has_just(neighbors, renames[..at])
 
-    neighbors.get_or_insert(key(rename.from), []).push(key(rename.to))
-    neighbors.get_or_insert(key(rename.to), []).push(key(rename.from))
+    neighbors.get_or_insert(name_key(rename.from), []).push(name_key(rename.to))
+    neighbors.get_or_insert(name_key(rename.to), []).push(name_key(rename.from))
   }
 
   Renames { neighbors, listed: proof_only(renames) }
 }
 
-fn key(name: Str) -> Text { name.trim().lower_ascii() }
-
 // No rename leads into or out of this group, so it has every name at the end of any chain of them.
 spec fn is_closed(group: [Text], renames: [Rename]) -> Bool {
-  every rename in renames { group.has(key(rename.from)) == group.has(key(rename.to)) }
+  every rename in renames {
+    group.has(name_key(rename.from)) == group.has(name_key(rename.to))
+  }
 }
 
 spec fn covers(group: [Text], names: [Text], renames: [Rename]) -> Bool {
-  is_closed(group, renames) and every name in names { group.has(key(name)) }
+  is_closed(group, renames) and every name in names { group.has(name_key(name)) }
 }
 
 // It's the smallest closed group that has these names.
@@ -87,9 +87,9 @@ spec fn is_family(family: [Text], names: [Text], renames: [Rename]) -> Bool {
 fn Renames.family(self, names: [Text]) -> List<Text> {
   claim is_family(result, names, @listed)
 
-  var pending = names.map(name => key(name)), family = Set<Text>()
+  var pending = names.map(name => name_key(name)), family = Set<Text>()
   while pending.pop() is some(name) {
-    invariant every given in names { family.has(key(given)) or pending.has(key(given)) }
+    invariant every given in names { family.has(name_key(given)) or pending.has(name_key(given)) }
     invariant every member in family {
       every other in @neighbors.get(member) else [] { family.has(other) or pending.has(other) }
     }
@@ -105,9 +105,11 @@ fn Renames.family(self, names: [Text]) -> List<Text> {
   }
 
   prove pending.is_empty()
-  prove every rename in @listed { family.has(key(rename.from)) == family.has(key(rename.to)) } by {
-    prove leads_to(@neighbors, key(rename.from), key(rename.to))
-    prove leads_to(@neighbors, key(rename.to), key(rename.from))
+  prove every rename in @listed {
+    family.has(name_key(rename.from)) == family.has(name_key(rename.to))
+  } by {
+    prove leads_to(@neighbors, name_key(rename.from), name_key(rename.to))
+    prove leads_to(@neighbors, name_key(rename.to), name_key(rename.from))
   }
 
   prove every name: Text { family.keys().has(name) == family.has(name) }
@@ -135,7 +137,7 @@ spec fn is_bundled(component: Component, package: Package, renames: [Rename]) ->
     and is_family(component.names, [bundle.project], renames)
     and component.upstream == bundle.version
     and component.has_twin
-      == (package.bundles.count(other => component.names.has(key(other.project))) > 1)
+      == (package.bundles.count(other => component.names.has(name_key(other.project))) > 1)
 }
 
 // There's a component for each package's own code and each of its bundles, and for nothing else.
@@ -187,7 +189,7 @@ fn components_of(position: Size, package: Package, renames: Renames) -> List<Com
     },
   ]
 
-  bundled = package.bundles.map(bundle => key(bundle.project))
+  bundled = package.bundles.map(bundle => name_key(bundle.project))
   for bundle in package.bundles {
     names = renames.family([bundle.project])
     has_twin = bundled.count(project => names.has(project)) > 1
@@ -236,7 +238,7 @@ pub fn Inventory.matches(self, ranges: [Range]) -> List<Match> {
     invariant has_only_named(found, @components, ranges)
     invariant has_all_named(found, @components, ranges[..done])
 
-    positions = @by_name.get(key(range.project)) else continue
+    positions = @by_name.get(name_key(range.project)) else continue
     for visited, position in positions {
       invariant has_only_named(found, @components, ranges)
       invariant has_all_named(found, @components, ranges[..done])
@@ -260,4 +262,14 @@ pub fn Package.logs(self) -> List<LogName> {
   var logs: List<LogName> = [LogName { name: @name, version: @version }]
   logs.extend(@earlier_logs)
   logs
+}
+
+// A fix has to give its patch's exact path.
+pub fn is_published_exactly(path: Str, published: [Patch]) -> Bool {
+  published.any(patch => patch.name == path)
+}
+
+// Anywhere else, a path may have more or fewer leading folders than the server's.
+pub fn is_published_folders_aside(path: Str, published: [Patch]) -> Bool {
+  published.any(patch => may_be_one_patch(path, patch.name))
 }

@@ -3,6 +3,7 @@ import time
 import ./changelog { Upload }
 import ./decision { Decision }
 import ./history { Notes }
+import ./inventory { is_published_exactly }
 import ./subject { Subject }
 import ./undoing
 import ./version
@@ -66,7 +67,7 @@ pub fn of(
 
   if in_later_upload(it, uploads, examined) is some(found) { return found }
   for name in decided.patch_names() {
-    if not it.package.patches.any(patch => patch.name == name) { return :missing_patch(name) }
+    if not is_published_exactly(name, it.package.patches) { return :missing_patch(name) }
   }
 
   if it.advisory.altered is some(day) and day >= decided.date { return :altered(day) }

@@ -1,4 +1,4 @@
-import ./inventory { Name }
+import ./name { Name }
 
 const names: List<Text> = ["cve-1", "dsa-77"]
 

@@ -5,7 +5,8 @@ import time
 import ./advisory { Advisories }
 import ./changelog { Entry }
 import ./history { Logs }
-import ./inventory { Inventory, LogName, Name, Package, Rename, Renames }
+import ./inventory { Inventory, LogName, Package, Rename, Renames }
+import ./name { Name }
 import ./naming
 import ./patch_path { patch_name }
 import ./report { Contents, Shipped }

@@ -35,10 +35,10 @@ pub type Basis =
   | unreadable_advisory(problem: Text)
   | unreadable_release(problem: Text)
 
-pub data Item { advisory: Advisory, basis: Basis }
+pub data ReportItem { advisory: Advisory, basis: Basis }
 
 // `unused` is none if there's no file of decisions.
-pub data Report { release: Text, items: List<Item>, unused: List<Unused>? }
+pub data Report { release: Text, items: List<ReportItem>, unused: List<Unused>? }
 
 // Returns the position of each package that holds code which an advisory names.
 pub fn packages_to_read(advisories: Advisories, inventory: Inventory) -> List<Size> {
@@ -71,7 +71,7 @@ pub fn assess(
   claim every item in result.items { item.basis == basis_for(item.advisory, contents, decisions) }
 
   items = advisories.by_id.values()
-    .map(it => Item { advisory: it, basis: basis_for(it, contents, decisions) })
+    .map(it => ReportItem { advisory: it, basis: basis_for(it, contents, decisions) })
   left_over = decisions.map(all => unused.among(all, items))
   Report { release, items, unused: left_over }
 }
@@ -271,12 +271,12 @@ pub fn Basis.status(self) -> Status {
 }
 
 // This is negative if the feed's date is after today.
-pub fn Item.age_in_days(self, today: time.Date) -> Int {
+pub fn ReportItem.age_in_days(self, today: time.Date) -> Int {
   time.days_between(@advisory.published, today)
 }
 
 // Returns the items that have this status, oldest first.
-pub fn Report.with_status(self, status: Status) -> List<Item> {
+pub fn Report.with_status(self, status: Status) -> List<ReportItem> {
   // No item is lost or repeated, or is listed under another status.
   claim every item in @items {
     result.count_of(item) == if item.basis.status() == status { @items.count_of(item) } else { 0 }

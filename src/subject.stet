@@ -12,7 +12,7 @@ import ./trail { Applied, Revert }
 import ./undoing
 import ./verdict { Verdict }
 import ./version
-import ./wording { Item }
+import ./wording { LogItem }
 import ./wording/statements { Action, Statement }
 
 // One advisory in one copy of the code. `found` is one of the advisory's `copies`, and `names` are
@@ -188,7 +188,7 @@ fn with_fix(uploads: [Notes], at: Size, names: [Text], patches: [Text]) -> List<
     and fixing.advisories == names
     and second.fix_patches() == patches
 
-  items: List<Item> = [decided_item(:drop, names, []), decided_item(:fix, names, patches)]
+  items: List<LogItem> = [decided_item(:drop, names, []), decided_item(:fix, names, patches)]
   added = UploadNotes {
     upload: uploads[at].upload,
     items,
@@ -202,8 +202,8 @@ fn with_fix(uploads: [Notes], at: Size, names: [Text], patches: [Text]) -> List<
   past
 }
 
-fn decided_item(action: Action, names: [Text], patches: [Text]) -> Item {
-  Item {
+fn decided_item(action: Action, names: [Text], patches: [Text]) -> LogItem {
+  LogItem {
     statement: Statement { action, advisories: names, bundle: none, is_decided: true },
     patches,
   }

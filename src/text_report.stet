@@ -2,7 +2,7 @@
 import printf
 import time
 import ./evidence
-import ./report { Item, Report, Status }
+import ./report { ReportItem, Report, Status }
 import ./unused { Unused }
 
 pub fn render(reports: [Report], today: time.Date) -> Text {
@@ -40,7 +40,7 @@ fn tally(release: Report) -> Text {
   line(0, "{release.release}: {counts.join(", ")}")
 }
 
-fn group(status: Status, items: [Item], today: time.Date) -> Text {
+fn group(status: Status, items: [ReportItem], today: time.Date) -> Text {
   // Each item is printed once, under the status's label.
   claim result.bytes
     == if items.size == 0 {
@@ -55,7 +55,7 @@ fn group(status: Status, items: [Item], today: time.Date) -> Text {
   text
 }
 
-fn entry(item: Item, today: time.Date) -> Text {
+fn entry(item: ReportItem, today: time.Date) -> Text {
   // An item is its heading, and then all of its evidence.
   claim result.bytes
     == line(4, heading(item, today)).bytes
@@ -77,7 +77,7 @@ fn unused_group(decisions: [Unused]) -> Text {
   text
 }
 
-fn heading(item: Item, today: time.Date) -> Text {
+fn heading(item: ReportItem, today: time.Date) -> Text {
   claim result.starts_with(item.advisory.id)
 
   var text = copy item.advisory.id

@@ -1,6 +1,6 @@
 // Finds the decisions that count for nothing in a release, and why.
 import ./decision { Decision, Decisions }
-import ./report { Basis, Item }
+import ./report { Basis, ReportItem }
 
 pub table Disuse      | text: Str {
   future              | "it's dated after today"
@@ -16,7 +16,7 @@ pub table Disuse      | text: Str {
 pub data Unused { position: Size, decision: Decision, why: Disuse }
 
 // `items` are the release's.
-pub fn among(decisions: Decisions, items: [Item]) -> List<Unused> {
+pub fn among(decisions: Decisions, items: [ReportItem]) -> List<Unused> {
   var used = Set<Size>(), reasons = Map<Size, Disuse>()
   for item in items {
     for at in decisions.about(item.advisory.names()) {

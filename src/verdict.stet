@@ -5,12 +5,12 @@ import ./advisory { Range }
 import ./changelog { Upload }
 import ./commit_id
 import ./history { Event, History, Notes }
-import ./inventory { Match, Patch }
+import ./inventory { Match, Patch, is_published_exactly, is_published_folders_aside }
 import ./patch_path { may_be_one_patch }
 import ./trail { Applied, Revert, Trail }
 import ./undoing
 import ./version
-import ./wording { Item }
+import ./wording { LogItem }
 import ./wording/statements { Action }
 
 pub type Verdict =
@@ -67,7 +67,7 @@ spec fn has_live_revert(events: [Event], published: [Patch]) -> Bool {
     event.action is :possible_revert
       or (event.action is :revert
         and (event.patches.size == 0
-          or any name in event.patches { may_be_published(name, published) }))
+          or any name in event.patches { is_published_folders_aside(name, published) }))
   }
 }
 
@@ -286,7 +286,7 @@ pub fn judge(
   prove if followed.stage is :complete { followed.applied.size > 0 }
   prove if is_intact(events, found, published) {
     followed.stage is :complete
-      and (every it in followed.applied { is_published(it.patch, published) })
+      and (every it in followed.applied { is_published_exactly(it.patch, published) })
       and lists_its_reverts(followed, published)
       and every range in found.ranges {
         every commit in range.commits {
@@ -421,7 +421,7 @@ fn judge_fix(
       and evidence == followed.applied
       and renamed.size == 0
       and indirect.size == 0
-      and every it in evidence { is_published(it.patch, published) }
+      and every it in evidence { is_published_exactly(it.patch, published) }
   }
 
   claim if followed.stage is :untouched and followed.reverts.size == 0 and renamed.size == 0 {
@@ -431,7 +431,7 @@ fn judge_fix(
   claim if followed.stage is :complete
       and renamed.size == 0
       and indirect.size == 0
-      and (every it in followed.applied { is_published(it.patch, published) })
+      and (every it in followed.applied { is_published_exactly(it.patch, published) })
       and lists_its_reverts(followed, published)
       and (every range in ranges {
         every commit in range.commits { carries(followed, commit, published) }
@@ -460,7 +460,8 @@ fn judge_fix(
   }
 
   if indirect.first() is some(revert) { return :open(:reverted(revert)) }
-  if followed.applied.first_where(it => not is_published(it.patch, published)) is some(missing) {
+  if followed.applied.first_where(it => not is_published_exactly(it.patch, published))
+      is some(missing) {
     return :open(:missing_patch(missing))
   }
 
@@ -474,16 +475,8 @@ fn judge_fix(
   :fixed(followed.applied)
 }
 
-fn is_published(name: Str, published: [Patch]) -> Bool {
-  published.any(patch => patch.name == name)
-}
-
 pub fn may_be_in_force(revert: Revert, published: [Patch]) -> Bool {
-  may_be_published(revert.patch else return true, published)
-}
-
-pub fn may_be_published(name: Str, published: [Patch]) -> Bool {
-  published.any(patch => may_name(name, patch))
+  is_published_folders_aside(revert.patch else return true, published)
 }
 
 fn may_name(name: Str, patch: Patch) -> Bool { may_be_one_patch(name, patch.name) }

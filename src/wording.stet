@@ -12,7 +12,7 @@ import ./wording/words { words_of }
 // A patch that an item spells out, or a pattern that it drops, and the advisories in its name.
 pub data NamedPatch { name: Text, is_pattern: Bool, advisories: List<Text> }
 
-pub data Item {
+pub data LogItem {
   statement: Statement? = none,
   opening: Statement? = none,  // the same, whatever words follow, so it mustn't close anything
   mentions: List<Text> = [],   // advisories that it names outside its statement
@@ -28,12 +28,12 @@ pub data Item {
 
 // Returns the patches that it gives for a fix. With a pattern it gives none, since the rest would
 // pass for the whole fix.
-pub fn Item.fix_patches(self) -> [Text] {
+pub fn LogItem.fix_patches(self) -> [Text] {
   if @has_pattern { [] } else { @patches }
 }
 
 // `known` has every advisory's id and aliases, in lower case.
-pub fn read(bullets: [Bullet], known: Set<Text>) -> Item {
+pub fn read(bullets: [Bullet], known: Set<Text>) -> LogItem {
   // However an item is worded, each advisory among its words is in its statement or is a mention.
   claim every word in words_of(bullets.map(bullet => bullet.text[..]).join(" ").lower_ascii()) {
     every name in possible_ids(word) {
@@ -58,7 +58,7 @@ pub fn read(bullets: [Bullet], known: Set<Text>) -> Item {
   patches = patches_in(text)
   dropped = read_drops(text, bullets)
   reverts = read_reverts(words, patches + patterns_in(text), bullets, dropped.splits, known)
-  Item {
+  LogItem {
     statement,
     opening: read_opening(lowered, known),
     mentions: advisories_in(words, known).filter(name => {

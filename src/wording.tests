@@ -1,4 +1,4 @@
-pub fn item(text: Str) -> Item {
+pub fn item(text: Str) -> LogItem {
   ids: List<Text> = ["cve-1", "cve-2", "cve-12", "rhsa-2026:7", "sa/7"]
   read([Bullet { text, indent: 2 }], Set.of(ids))
 }
@@ -12,7 +12,7 @@ test "patches are found, and an id in a patch's name isn't a mention" {
 test "a patch can be removed without naming its advisory" {
   expect item("Drop a.patch.").dropped == ["a.patch"]
   expect item("Printing broke, so b.patch reverts a.patch").reverted == ["b.patch", "a.patch"]
-  expect item("Refresh a.patch to remove fuzz") is Item { dropped: [], reverted: [], .. }
+  expect item("Refresh a.patch to remove fuzz") is LogItem { dropped: [], reverted: [], .. }
 }
 
 test "no text makes the reader panic" (text: Text) {

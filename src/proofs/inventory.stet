@@ -3,15 +3,15 @@ part of inventory
 
 spec fn has_just(neighbors: Map<Text, List<Text>>, renames: [Rename]) -> Bool {
   has_all = every rename in renames {
-    leads_to(neighbors, key(rename.from), key(rename.to))
-      and leads_to(neighbors, key(rename.to), key(rename.from))
+    leads_to(neighbors, name_key(rename.from), name_key(rename.to))
+      and leads_to(neighbors, name_key(rename.to), name_key(rename.from))
   }
 
   has_all and every name, others in neighbors {
     every other in others {
       any rename in renames {
-        (key(rename.from) == name and key(rename.to) == other)
-          or (key(rename.to) == name and key(rename.from) == other)
+        (name_key(rename.from) == name and name_key(rename.to) == other)
+          or (name_key(rename.to) == name and name_key(rename.from) == other)
       }
     }
   }

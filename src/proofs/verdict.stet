@@ -11,7 +11,7 @@ pub proof fn no_setback_is_overlooked(
   uploads: List<Notes>,
   published: [Patch],
   at: Size,
-  item: Item,
+  item: LogItem,
   setback: Action,
 ) {
   require at < uploads.size, uploads[at].items.has(item), setback is :partial_fix | :drop | :revert
@@ -96,11 +96,11 @@ pub proof fn plain_fix_is_recognized(
   uploads: List<Notes>,
   published: [Patch],
   at: Size,
-  fix: Item,
+  fix: LogItem,
 ) {
   require not is_outside(found), at < uploads.size, uploads[at].items.has(fix)
   require history.states_fix(fix, names, found.component)
-  require every name in fix.fix_patches() { is_published(name, published) }
+  require every name in fix.fix_patches() { is_published_exactly(name, published) }
   require every range in found.ranges {
     every commit in range.commits {
       any patch in published {

@@ -1,7 +1,7 @@
 // Draws an address, and compares an item that has it with the same item where a plain word stands
 // in its place.
 import ../changelog { Bullet }
-import ../wording { Item }
+import ../wording { LogItem }
 
 table Piece | text: Str {
   folder    | "commit/"
@@ -32,7 +32,7 @@ const items: List<Text> = [
   "Drop a.patch,% too",
 ]
 
-fn item(text: Str) -> Item {
+fn item(text: Str) -> LogItem {
   ids: List<Text> = ["cve-1", "cve-2"]
   wording.read([Bullet { text, indent: 2 }], Set.of(ids))
 }
