@@ -1,5 +1,6 @@
 // Takes the patches that are named for an advisory as a copy's fix, where nothing says which are.
-import ./history { Event, Notes }
+import ./event { Event }
+import ./history { Notes }
 import ./inventory { Match, is_published_folders_aside }
 import ./naming
 import ./patch_path { may_be_one_patch }
@@ -187,13 +188,15 @@ fn gives_to_another(item: LogItem, it: Subject) -> Bool {
 fn has_setback(it: Subject, uploads: [Notes], events: [Event]) -> Bool {
   claim result or makes_up_for_setbacks(it, uploads)
   claim if result and only_mentions(it, uploads) {
-    any event in events { event.action is not :drop | :unclear }
+    any event in events { event.effect is :adds(_, _) | :reverts_fix(_, _) }
   }
 
   since = uploads.find_last_where(notes => has_item_with(notes, :fix, it)) else 0
 
   // These are the reverts, and the stated patches, which have all been dropped by now.
-  if events.any(event => event.position >= since and event.action is not :drop | :unclear) {
+  if events.any(
+    event => event.position >= since and event.effect is :adds(_, _) | :reverts_fix(_, _)
+  ) {
     return true
   }
 

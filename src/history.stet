@@ -1,7 +1,7 @@
 // Picks out the events in a package's history that bear on one advisory in one copy of the code.
 import ./changelog { Entry, Upload }
+import ./event { Effect, Event, Means }
 import ./inventory { Component, Match }
-import ./patch_path { may_be_one_patch }
 import ./wording { LogItem, NamedPatch }
 import ./wording/renamings { Renaming }
 import ./wording/reversals { Group, Reversal }
@@ -26,25 +26,7 @@ pub type History = readable(List<Notes>) | unreadable(problem: Text)
 // All that a package's logs have. `gaps` are the uploads before which entries have been removed.
 pub data Logs { history: History, gaps: List<Upload> = [] }
 
-// If an event doesn't name the advisory, it's a drop of just these patches.
-pub data Event {
-  action: Action,
-  upload: Upload,
-  position: Size,  // the upload's, in the history
-  patches: List<Text>,
-  names_advisory: Bool,
-  has_pattern: Bool = false,   // it's a revert with no patch only because its patches can't be told
-  is_reverting: Bool = false,  // it's a drop of patches that are read with a revert
-}
-
-// A revert may give more or fewer leading folders than the fix did.
-pub fn Event.names_patch(self, patch: Str) -> Bool {
-  @patches.has(patch) or (@is_reverting and @patches.any(it => may_be_one_patch(it, patch)))
-}
-
 type Scope = this_copy | another_copy | ambiguous
-
-pub spec fn adds_patches(event: Event) -> Bool { event.action is :fix | :partial_fix | :completion }
 
 // The package's own code takes only statements that name no bundle, and a bundled copy only those
 // that name it.
@@ -59,10 +41,11 @@ pub spec fn is_about(stated: Statement, names: [Text], component: Component) -> 
 }
 
 pub spec fn is_stated(history: [Notes], names: [Text], component: Component, event: Event) -> Bool {
-  history.get(event.position) is some(notes)
+  event.effect is :adds(portion, patches)
+    and history.get(event.position) is some(notes)
     and notes.upload == event.upload
     and any item in notes.items {
-      item.fix_patches() == event.patches and states(item, event.action, names, component)
+      item.fix_patches() == patches and states(item, portion.action, names, component)
     }
 }
 
@@ -83,28 +66,21 @@ pub spec fn names_advisory(item: LogItem, names: [Text]) -> Bool {
 }
 
 pub spec fn reverts_advisory(item: LogItem, names: [Text]) -> Bool {
-  (item.statement is some(stated)
-      and stated.action is :revert | :possible_revert
-      and is_for(stated, names))
+  (item.statement is some(stated) and stated.action is :revert and is_for(stated, names))
     or any reversal in item.reversals { reversal.advisories.any(id => names.has(id)) }
 }
 
 // An event is no more than its item says.
 spec fn comes_from(event: Event, item: LogItem, names: [Text], component: Component) -> Bool {
-  is_bare_revert = event.action is :revert | :possible_revert and event.patches.size == 0
-  (is_bare_revert or not event.has_pattern) and match event.action {
-    :fix | :partial_fix | :completion => event.names_advisory
-      and event.patches.size > 0
-      and event.patches == item.fix_patches()
-      and states(item, event.action, names, component)
-    :drop => if event.names_advisory {
-      states(item, :drop, names, component)
-    } else {
-      event.patches == if event.is_reverting { item.reverted } else { item.dropped }
-    }
-    :revert | :possible_revert => event.names_advisory and reverts_advisory(item, names)
-    :unclear => event.names_advisory
-      and names_advisory(item, names)
+  match event.effect {
+    :adds(portion, patches) => patches.size > 0
+      and patches == item.fix_patches()
+      and states(item, portion.action, names, component)
+    :drops_fix => states(item, :drop, names, component)
+    :drops_patches(patches) => patches == item.dropped
+    :reverts_patches(patches) => patches == item.reverted
+    :reverts_fix(_, _) => reverts_advisory(item, names)
+    :unclear => names_advisory(item, names)
       and not (item.fix_patches().size > 0
         and item.statement is some(stated)
         and stated.action is :fix | :partial_fix | :completion
@@ -113,21 +89,21 @@ spec fn comes_from(event: Event, item: LogItem, names: [Text], component: Compon
 }
 
 // A revert takes the whole fix away, so it stands for whatever else its item says.
-spec fn has_event(events: [Event], position: Int, action: Action) -> Bool {
+spec fn has_effect(events: [Event], position: Int, effect: Effect) -> Bool {
   any event in events {
     event.position == position
-      and event.names_advisory
-      and (event.action == action or event.action is :revert)
+      and (event.effect == effect or event.effect is :reverts_fix(:certain, _))
   }
 }
 
-spec fn has_drop(events: [Event], position: Int, patches: [Text], is_reverting: Bool) -> Bool {
-  patches.size == 0 or any event in events {
-    event.position == position
-      and (event.action is :revert
-        or (event.action is :drop
-          and event.patches == patches
-          and event.is_reverting == is_reverting))
+spec fn has_action(events: [Event], position: Int, action: Action) -> Bool {
+  any event in events {
+    event.position == position and match event.effect {
+      :adds(portion, _) => portion.action == action
+      :drops_fix => action is :drop
+      :reverts_fix(:certain, _) => true
+      else => false
+    }
   }
 }
 
@@ -142,17 +118,23 @@ pub spec fn is_heard(
   is_stated_here = item.statement is some(stated) and is_about(stated, names, component)
   has_statement = if item.statement is some(stated) and is_stated_here {
     is_clear = item.fix_patches().size > 0 or stated.action is :drop | :revert
-    has_event(events, position, if is_clear { stated.action } else { :unclear })
+    if is_clear {
+      has_action(events, position, stated.action)
+    } else {
+      has_effect(events, position, :unclear)
+    }
   } else {
     is_for(item.statement, names)
       or not item.mentions.any(id => names.has(id))
-      or has_event(events, position, :unclear)
+      or has_effect(events, position, :unclear)
   }
 
-  has_removals = has_drop(events, position, item.dropped, false)
-    and (is_stated_here or has_drop(events, position, item.reverted, true))
+  has_dropped = item.dropped.size == 0 or has_effect(events, position, :drops_patches(item.dropped))
+  has_reverted = item.reverted.size == 0
+    or is_stated_here
+    or has_effect(events, position, :reverts_patches(item.reverted))
 
-  has_statement and has_removals and every reversal in item.reversals {
+  has_statement and has_dropped and has_reverted and every reversal in item.reversals {
     if bears_on(reversal, item, names, component) { has_revert(events, position, reversal, names) }
   }
 }
@@ -178,7 +160,9 @@ pub spec fn bears_on(
 spec fn has_revert(events: [Event], position: Int, reversal: Reversal, names: [Text]) -> Bool {
   has_patches = every patch in reversal.patches {
     any event in events {
-      event.position == position and event.action is :revert and event.patches.has(patch)
+      event.position == position
+        and event.effect is :reverts_fix(:certain, _)
+        and event.reverts_with(patch)
     }
   }
 
@@ -196,10 +180,8 @@ spec fn is_bare(reversal: Reversal, names: [Text]) -> Bool {
 spec fn has_bare_revert(events: [Event], position: Int, has_pattern: Bool) -> Bool {
   any event in events {
     event.position == position
-      and event.names_advisory
-      and event.action is :revert | :possible_revert
-      and event.patches.size == 0
-      and (event.has_pattern or not has_pattern)
+      and event.effect is :reverts_fix(_, means)
+      and (means is :pattern or (means is :no_patch and not has_pattern))
   }
 }
 
@@ -275,8 +257,8 @@ pub fn events_for(
 ) -> List<Event> {
   // Whatever counts toward a fix was stated for this advisory and this copy, and names a patch.
   claim every event in result {
-    if adds_patches(event) {
-      event.patches.size > 0 and is_stated(history, names, component, event)
+    if event.effect is :adds(_, patches) {
+      patches.size > 0 and is_stated(history, names, component, event)
     }
   }
 
@@ -374,40 +356,24 @@ inline fn add_item(
     }
   }
 
-  action = action_of(item, names, component, copies)
+  stated = effect_of(item, names, component, copies)
   if not item.reversals.is_empty() {
     reverts = reverts_in(item, upload, position, names, component, copies)
     events.extend(reverts)
 
     // A revert takes the whole fix away, so only a new fix has anything to add.
-    is_new_fix = action is some(:fix | :partial_fix | :completion)
-    if reverts.any(it => it.action is :revert) and not is_new_fix { return }
+    is_reverted = reverts.any(it => it.effect is :reverts_fix(:certain, _))
+    if is_reverted and stated is not some(:adds(_, _)) { return }
   }
 
-  if action is some(named) {
-    events.push(Event {
-      action: named,
-      upload,
-      position,
-      patches: item.fix_patches(),
-      names_advisory: true,
-    })
+  if stated is some(effect) { events.push(Event { effect, upload, position }) }
+  if not item.dropped.is_empty() {
+    events.push(Event { effect: :drops_patches(item.dropped), upload, position })
   }
 
-  if not item.dropped.is_empty() { events.push(drop_of(item.dropped, upload, position)) }
-  if not item.reverted.is_empty() and action is none | some(:unclear) {
-    events.push(Event { ..drop_of(item.reverted, upload, position), is_reverting: true })
+  if not item.reverted.is_empty() and stated is none | some(:unclear) {
+    events.push(Event { effect: :reverts_patches(item.reverted), upload, position })
   }
-}
-
-fn drop_of(patches: [Text], upload: Upload, position: Size) -> Event {
-  Event { action: :drop, upload, position, patches, names_advisory: false }
-}
-
-// Within an upload, a drop of the whole fix comes before a drop of patches, which would hide those
-// from it. Only drops of patches can tie, and they have one effect in any order.
-fn Event.turn(self) -> (Int, Bool, [Text]) {
-  (Int(@action), not @names_advisory, if @names_advisory { @patches[..] } else { [] })
 }
 
 // Returns what an item's reverts do to this advisory's fix in this copy.
@@ -426,10 +392,8 @@ fn reverts_in(
   claim every event in result {
     event.position == position
       and event.upload == upload
-      and event.names_advisory
-      and event.action is :revert | :possible_revert
+      and event.effect is :reverts_fix(_, _)
       and reverts_advisory(item, names)
-      and (event.patches.size == 0 or not event.has_pattern)
   }
 
   opening = about(names, item.statement)
@@ -470,14 +434,20 @@ fn reverts_in(
   }
 
   // A revert with no patch is kept apart, so that it doesn't end when a neighbor's patch goes.
-  bare = Event { action: :revert, upload, position, patches: [], names_advisory: true, has_pattern }
+  unnamed: Means = if has_pattern { :pattern } else { :no_patch }
   var events = List<Event>()
-  if is_certain { events.push(bare) }
-  if not undoing.is_empty() {
-    events.push(Event { ..bare, patches: undoing, has_pattern: false })
+  if is_certain {
+    events.push(Event { effect: :reverts_fix(:certain, unnamed), upload, position })
   }
 
-  if is_possible { events.push(Event { ..bare, action: :possible_revert }) }
+  if not undoing.is_empty() {
+    events.push(Event { effect: :reverts_fix(:certain, :patches(undoing)), upload, position })
+  }
+
+  if is_possible {
+    events.push(Event { effect: :reverts_fix(:possible, unnamed), upload, position })
+  }
+
   events
 }
 
@@ -496,17 +466,28 @@ fn reach_of(own: Statement?, opening: Statement?, component: Component, copies: 
 }
 
 // Returns what an item says of this advisory's fix in this copy, or none if it's about another.
-fn action_of(item: LogItem, names: [Text], component: Component, copies: [Match]) -> Action? {
+fn effect_of(item: LogItem, names: [Text], component: Component, copies: [Match]) -> Effect? {
   if item.statement is some(stated) and stated.advisories.any(id => names.has(id)) {
-    is_unverifiable = item.fix_patches().is_empty() and stated.action is not :drop | :revert
     return match scope_of(stated, component, copies) {
       :another_copy => none
       :ambiguous => :unclear
-      :this_copy => if is_unverifiable { :unclear } else { stated.action }
+      :this_copy => stated_effect(stated.action, item.fix_patches())
     }
   }
 
   if item.mentions.any(id => names.has(id)) { :unclear } else { none }
+}
+
+fn stated_effect(action: Action, patches: [Text]) -> Effect {
+  match action {
+    :drop => :drops_fix
+    :revert =>
+      :reverts_fix(:certain, if patches.is_empty() { :no_patch } else { :patches(patches) })
+    _ if patches.is_empty() => :unclear
+    :fix => :adds(:whole, patches)
+    :partial_fix => :adds(:part, patches)
+    :completion => :adds(:rest, patches)
+  }
 }
 
 // Returns what an item states of this advisory's fix, with or without patches, unless that's for

@@ -1,8 +1,20 @@
 import ./helpers { bundled, copies_with, notes_from, own_code }
 
+fn kind_of(effect: Effect) -> Str {
+  match effect {
+    :adds(portion, _) => portion.action.name
+    :drops_fix => "drop_fix"
+    :drops_patches(_) => "drop"
+    :reverts_patches(_) => "revert_patches"
+    :reverts_fix(:certain, _) => "revert"
+    :reverts_fix(:possible, _) => "possible_revert"
+    :unclear => "unclear"
+  }
+}
+
 fn events(uploads: [Str], component: Component = own_code()) -> Text {
   events_for(notes_from(uploads), ["cve-1", "ghsa-1"], component, copies_with(component))
-    .map(event => "{event.action.name} {event.upload.version}")
+    .map(event => "{kind_of(event.effect)} {event.upload.version}")
     .join(", ")
 }
 
@@ -38,8 +50,8 @@ test "prose, or a fix that names no patch, is unclear" {
 
 test "a fix has the patches of all its sub-items, even one that's a revert" {
   notes = notes_from(["Fix CVE-1:\n    - Add a.patch.\n    - Revert the fast path in b.patch."])
-  expect events_for(notes, ["cve-1"], own_code(), []).map(it => (it.action, it.patches))
-    == [(:fix, ["a.patch", "b.patch"])]
+  expect events_for(notes, ["cve-1"], own_code(), []).map(it => it.effect)
+    == [:adds(:whole, ["a.patch", "b.patch"])]
 }
 
 test "a revert counts however it's worded" {

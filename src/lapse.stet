@@ -88,7 +88,7 @@ fn in_later_upload(it: Subject, uploads: [Notes], examined: Size) -> Lapse? {
 
   if examined + 1 >= uploads.size { return none }
   fixes = history.events_for(uploads, it.names, it.found.component, it.copies)
-    .filter(event => undoing.adds_to_fix(event.action))
+    .filter(event => event.effect is :adds(_, _))
   for position in examined + 1..uploads.size {
     notes = uploads[position]
     for item in notes.items {

@@ -1,6 +1,6 @@
 // Follows a fix through a package's uploads, to what the change log says of it now.
 import ./changelog { Upload }
-import ./history { Event }
+import ./event { Event, Means, Portion }
 
 pub type Stage =
   | untouched
@@ -24,24 +24,23 @@ pub data Trail {
   reverts: List<Revert> = [],
 }
 
-spec fn is_dropped_after(events: [Event], at: Int) -> Bool {
-  any later in at + 1..events.size { later >= 0 and events[later].action is :drop | :revert }
-}
-
 // No event after the last possible revert states the fix, or drops or reverts any of it.
 pub spec fn ends_in_doubt(events: [Event]) -> Bool {
   any at, event in events {
-    event.action is :possible_revert and every later in at + 1..events.size {
-      events[later].action is not :fix | :drop | :revert or is_unrelated(events, events[later])
-    }
+    event.effect is :reverts_fix(:possible, _)
+      and every later in at + 1..events.size { not may_settle(events, events[later]) }
   }
+}
+
+spec fn may_settle(events: [Event], event: Event) -> Bool {
+  event.effect is :adds(:whole, _) | :drops_fix | :reverts_fix(:certain, _)
+    or (event.is_about_patches() and not is_unrelated(events, event))
 }
 
 // An event adds this patch, and no later one takes it or the whole fix away.
 pub spec fn is_standing(events: [Event], patch: Str) -> Bool {
   any at, event in events {
-    history.adds_patches(event)
-      and event.patches.has(patch)
+    event.adds(patch)
       and every later in at + 1..events.size { not takes_away(events[later], patch) }
   }
 }
@@ -49,28 +48,26 @@ pub spec fn is_standing(events: [Event], patch: Str) -> Bool {
 // A revert is done by the patches that it names beside the fix's own, or else by those.
 pub spec fn undoes(events: [Event], at: Int, patch: Str) -> Bool {
   events.get(at) is some(event)
-    and event.action is :revert
-    and event.patches.has(patch)
+    and event.effect is :reverts_fix(:certain, :patches(patches))
+    and patches.has(patch)
     and (not is_standing(events[..at], patch)
-      or every other in event.patches { is_standing(events[..at], other) })
+      or every other in patches { is_standing(events[..at], other) })
 }
 
 spec fn has_lost_a_part(events: [Event], end: Int) -> Bool {
   any at, event in events {
     at < end
-      and event.action is :drop
       and (any patch: Text {
-        event.names_patch(patch) and is_standing(events[..at], patch)
+        takes_away(event, patch) and is_standing(events[..at], patch)
       })
       and every later, other in events {
-        if at < later < end { other.action is not :fix | :completion }
+        if at < later < end { other.effect is not :adds(:whole | :rest, _) }
       }
   }
 }
 
 spec fn takes_away(event: Event, patch: Str) -> Bool {
-  event.action is :revert
-    or (event.action is :drop and (event.names_advisory or event.names_patch(patch)))
+  event.effect is :drops_fix | :reverts_fix(:certain, _) or event.removes(patch)
 }
 
 // A fix was stated, or was completed with no setback before that, and there's been none since.
@@ -80,25 +77,26 @@ pub spec fn ends_whole(events: [Event]) -> Bool {
 
 spec fn is_whole_from(events: [Event], at: Int, end: Int) -> Bool {
   0 <= at < end <= events.size
-    and (events[at].action is :fix or (events[at].action is :completion and only_adds(events, at)))
+    and (events[at].effect is :adds(:whole, _)
+      or (events[at].effect is :adds(:rest, _) and only_adds(events, at)))
     and every later, event in events {
       if at < later < end {
-        event.action is :fix | :completion or is_unrelated(events, event)
+        event.effect is :adds(:whole | :rest, _) or is_unrelated(events, event)
       }
     }
 }
 
 spec fn only_adds(events: [Event], end: Int) -> Bool {
   every at, event in events {
-    if at < end { history.adds_patches(event) or is_unrelated(events, event) }
+    if at < end { event.effect is :adds(_, _) or is_unrelated(events, event) }
   }
 }
 
-// It drops only patches that were never part of the fix.
+// It drops or reverts only patches that were never part of the fix.
 spec fn is_unrelated(events: [Event], event: Event) -> Bool {
-  event.action is :drop and not event.names_advisory and every other in events {
-    if history.adds_patches(other) {
-      every patch in other.patches { not event.names_patch(patch) }
+  event.is_about_patches() and every other in events {
+    if other.effect is :adds(_, patches) {
+      every patch in patches { not event.removes(patch) }
     }
   }
 }
@@ -106,36 +104,38 @@ spec fn is_unrelated(events: [Event], event: Event) -> Bool {
 // A revert that names no patch came before any copied fix, so it's upstream's fix that it's about.
 pub spec fn reverts_upstream(events: [Event]) -> Bool {
   any at, event in events {
-    event.action is :revert | :possible_revert
-      and event.patches.size == 0
-      and every earlier in 0..at { not history.adds_patches(events[earlier]) }
+    event.effect is :reverts_fix(_, :no_patch | :pattern)
+      and every earlier in 0..at { events[earlier].effect is not :adds(_, _) }
   }
 }
 
 pub spec fn is_from(revert: Revert, event: Event) -> Bool {
-  event.action is :revert | :possible_revert and match revert.patch {
-    none => event.patches.size == 0
-    some(patch) => event.patches.has(patch)
+  match revert.patch {
+    none => event.effect is :reverts_fix(_, :no_patch | :pattern)
+    some(patch) => event.reverts_with(patch)
+  }
+}
+
+spec fn remembers(reverts: [Revert], events: [Event], at: Int) -> Bool {
+  every patch: Text {
+    if undoes(events, at, patch) {
+      any revert in reverts {
+        revert.patch == patch and revert.position == events[at].position
+      }
+    }
   }
 }
 
 pub fn follow(events: [Event]) -> Trail {
-  // The fix has no patch that an event didn't add, and loses none unless a later event drops some.
+  // The fix is just the patches that still stand, and has none that an event didn't add.
+  claim every patch: Text { result.has_patch(patch) == is_standing(events, patch) }
   claim every it in result.applied {
-    any event in events {
-      history.adds_patches(event) and event.patches.has(it.patch) and event.upload == it.upload
-    }
-  }
-
-  claim every at, event in events {
-    if history.adds_patches(event) and not is_dropped_after(events, at) {
-      every patch in event.patches { result.has_patch(patch) }
-    }
+    any event in events { event.adds(it.patch) and event.upload == it.upload }
   }
 
   claim if result.stage is :complete
       and (every event in events {
-        if history.adds_patches(event) { event.patches.size > 0 }
+        if event.effect is :adds(_, patches) { patches.size > 0 }
       }) {
     result.applied.size > 0
   }
@@ -143,40 +143,27 @@ pub fn follow(events: [Event]) -> Trail {
   // A fix isn't complete if the last word on it was anything else.
   claim if result.stage is :complete {
     any at, event in events {
-      event.action is :fix | :completion
-        and every later in at + 1..events.size { not events[later].names_advisory }
+      event.effect is :adds(:whole | :rest, _)
+        and every later in at + 1..events.size { events[later].is_about_patches() }
     }
   }
+
+  // Once one of its patches is taken away, it isn't complete until a later event says so.
+  claim if result.stage is :complete { not has_lost_a_part(events, events.size) }
 
   // A patch that undoes the fix is remembered for good.
-  claim every at, event in events {
-    every patch in event.patches {
-      if undoes(events, at, patch) {
-        any revert in result.reverts { revert.patch == patch and revert.position == event.position }
-      }
-    }
-  }
-
+  claim every at in 0..events.size { remembers(result.reverts, events, at) }
   claim if reverts_upstream(events) {
     any revert in result.reverts { revert.patch is none }
   }
 
   claim if ends_in_doubt(events) { result.stage is :possibly_reverted(_) }
 
-  // The fix is just the patches that still stand.
-  claim every patch: Text { result.has_patch(patch) == is_standing(events, patch) }
-
-  // Once any of those is taken away, the fix isn't complete until a later event says so.
-  claim if result.stage is :complete { not has_lost_a_part(events, events.size) }
-
   // A whole fix is recognized, and no revert is made up.
   claim if ends_whole(events) { result.stage is :complete }
-  claim if every event in events { event.action is :drop and not event.names_advisory } {
-    result.stage is :untouched
-  }
-
+  claim if every event in events { event.is_about_patches() } { result.stage is :untouched }
   claim if result.stage is :possibly_reverted(_) {
-    any event in events { event.action is :possible_revert }
+    any event in events { event.effect is :reverts_fix(:possible, _) }
   }
 
   claim every revert in result.reverts {
@@ -186,18 +173,13 @@ pub fn follow(events: [Event]) -> Trail {
   var trail = Trail {}
   for at, event in events {
     invariant every it in trail.applied {
-      any earlier in events {
-        history.adds_patches(earlier)
-          and earlier.patches.has(it.patch)
-          and earlier.upload == it.upload
-      }
+      any earlier in events { earlier.adds(it.patch) and earlier.upload == it.upload }
     }
 
     invariant if trail.stage is :complete { not has_lost_a_part(events, at) }
     invariant every from in 0..at {
-      if events[from].action is :possible_revert and every later in from + 1..at {
-        events[later].action is not :fix | :drop | :revert or is_unrelated(events, events[later])
-      } {
+      if events[from].effect is :reverts_fix(:possible, _)
+          and every later in from + 1..at { not may_settle(events, events[later]) } {
         trail.stage is :possibly_reverted(_)
       }
     }
@@ -211,16 +193,7 @@ pub fn follow(events: [Event]) -> Trail {
     }
 
     invariant every patch: Text { trail.has_patch(patch) == is_standing(events[..at], patch) }
-
-    invariant every earlier in 0..at {
-      every patch in events[earlier].patches {
-        if undoes(events, earlier, patch) {
-          any revert in trail.reverts {
-            revert.patch == patch and revert.position == events[earlier].position
-          }
-        }
-      }
-    }
+    invariant every earlier in 0..at { remembers(trail.reverts, events, earlier) }
 
     trail.step(event)
   }
@@ -229,28 +202,25 @@ pub fn follow(events: [Event]) -> Trail {
 }
 
 spec fn stands(stood: Bool, event: Event, patch: Str) -> Bool {
-  (history.adds_patches(event) and event.patches.has(patch))
-    or (stood and not takes_away(event, patch))
+  event.adds(patch) or (stood and not takes_away(event, patch))
 }
 
 fn Trail.step(edit self, event: Event) {
-  claim if @stage is :complete and event.action is not :fix | :completion {
-    old @stage is :complete and every it in old @applied { not event.names_patch(it.patch) }
+  claim if @stage is :complete and event.effect is not :adds(:whole | :rest, _) {
+    old @stage is :complete and every it in old @applied { not takes_away(event, it.patch) }
   }
 
   claim every revert in @reverts { (old @reverts).has(revert) or is_from(revert, event) }
-  claim if event.action is :drop
-      and not event.names_advisory
-      and (every it in old @applied { not event.names_patch(it.patch) }) {
+  claim if event.is_about_patches() and (every it in old @applied { not event.removes(it.patch) }) {
     @stage == old @stage
   }
 
   claim (old @reverts).is_prefix_of(@reverts)
-  claim every patch in event.patches {
-    if event.action is :revert
-        and (not (old self).has_patch(patch)
-          or every other in event.patches { (old self).has_patch(other) }) {
-      any revert in @reverts { revert.patch == patch and revert.position == event.position }
+  claim if event.effect is :reverts_fix(:certain, :patches(patches)) {
+    every patch in patches {
+      if not (old self).has_patch(patch) or every other in patches { (old self).has_patch(other) } {
+        any revert in @reverts { revert.patch == patch and revert.position == event.position }
+      }
     }
   }
 
@@ -259,39 +229,39 @@ fn Trail.step(edit self, event: Event) {
   }
 
   upload = event.upload
-  match event.action {
-    :fix => {
-      @add(event)
+  match event.effect {
+    :adds(:whole, patches) => {
+      @add(:whole, patches, upload)
       @lost.clear()
       @stage = :complete
     }
-    :partial_fix => {
+    :adds(:part, patches) => {
       // With nothing left of the old fix, this begins a new one.
       if @applied.is_empty() { @lost.clear() }
-      @add(event)
+      @add(:part, patches, upload)
       if @stage is not :unclear(_) | :possibly_reverted(_) { @stage = :partial(upload) }
     }
-    :completion => {
-      @add(event)
+    :adds(:rest, patches) => {
+      @add(:rest, patches, upload)
       if @can_complete() {
         @lost.clear()
         @stage = :complete
       }
     }
-    :drop if not event.names_advisory => @remove(event)
-    :drop => @drop_all(upload)
-    :revert => {
-      @note_reverts(event)
+    :drops_patches(_) | :reverts_patches(_) => @remove(event)
+    :drops_fix => @drop_all(upload)
+    :reverts_fix(:certain, means) => {
+      @note_revert(means, upload, event.position)
       @drop_all(upload)
+    }
+    :reverts_fix(:possible, means) => {
+      @note_revert(means, upload, event.position)
+      @stage = :possibly_reverted(upload)
     }
     :unclear => {
       // "Drop a.patch, the CVE-1 fix" is clear enough.
       is_explained = @stage is :dropped(when) | :reduced(when) and when == upload
       if not is_explained and @stage is not :possibly_reverted(_) { @stage = :unclear(upload) }
-    }
-    :possible_revert => {
-      @note_reverts(event)
-      @stage = :possibly_reverted(upload)
     }
   }
 }
@@ -306,14 +276,11 @@ fn Trail.can_complete(self) -> Bool {
 }
 
 // Earlier patches stay part of the fix until the log drops them, so none can go missing unseen.
-fn Trail.add(edit self, event: Event) {
-  for patch in event.patches {
+fn Trail.add(edit self, portion: Portion, patches: [Text], upload: Upload) {
+  for patch in patches {
     if not @has_patch(patch) {
-      @applied.push(Applied {
-        patch,
-        upload: event.upload,
-        is_completion: event.action is :completion and not @lost.has(patch),
-      })
+      is_completion = portion is :rest and not @lost.has(patch)
+      @applied.push(Applied { patch, upload, is_completion })
     }
   }
 }
@@ -321,15 +288,15 @@ fn Trail.add(edit self, event: Event) {
 pub fn Trail.has_patch(self, patch: Str) -> Bool { @applied.any(it => it.patch == patch) }
 
 fn Trail.remove(edit self, event: Event) {
-  bases = @applied.filter(it => event.names_patch(it.patch) and not it.is_completion)
+  bases = @applied.filter(it => event.removes(it.patch) and not it.is_completion)
   if not bases.is_empty() {
     @lost.append(bases.map(it => it.patch))
     @stage = :dropped(event.upload)
-  } else if @applied.any(it => event.names_patch(it.patch)) and @stage is :complete | :partial(_) {
+  } else if @applied.any(it => event.removes(it.patch)) and @stage is :complete | :partial(_) {
     @stage = :reduced(event.upload)
   }
 
-  @applied.retain(it => not event.names_patch(it.patch))
+  @applied.retain(it => not event.removes(it.patch))
 }
 
 fn Trail.drop_all(edit self, upload: Upload) {
@@ -340,15 +307,14 @@ fn Trail.drop_all(edit self, upload: Upload) {
 
 // A patch that a revert names is either part of the fix, or the one that undoes it. If it names
 // only the fix's own, any that stays published may have been rewritten to undo it.
-fn Trail.note_reverts(edit self, event: Event) {
-  if event.patches.is_empty() and @applied.is_empty() {
-    @reverts.push(Revert { patch: none, upload: event.upload, position: event.position })
+fn Trail.note_revert(edit self, means: Means, upload: Upload, position: Size) {
+  :patches(patches) = means else {
+    if @applied.is_empty() { @reverts.push(Revert { patch: none, upload, position }) }
+    return
   }
 
-  names_only_own = event.patches.all(patch => @has_patch(patch))
-  for patch in event.patches {
-    if names_only_own or not @has_patch(patch) {
-      @reverts.push(Revert { patch, upload: event.upload, position: event.position })
-    }
+  names_only_own = patches.all(patch => @has_patch(patch))
+  for patch in patches {
+    if names_only_own or not @has_patch(patch) { @reverts.push(Revert { patch, upload, position }) }
   }
 }

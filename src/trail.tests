@@ -1,4 +1,5 @@
 import ./helpers { notes_from, own_code }
+import ./history
 
 fn trail_of(uploads: [Str]) -> Trail {
   follow(history.events_for(notes_from(uploads), ["cve-1"], own_code(), []))

@@ -1,7 +1,8 @@
 // Finds the patches that undo a fix though no event says so. One may revert a patch of the fix, as
 // in "Add undo.patch, reverting a.patch", where the events only show that a.patch is dropped. Or it
 // may be a revert's patch under a new name.
-import ./history { Event, Notes }
+import ./event { Event }
+import ./history { Notes }
 import ./inventory { Patch }
 import ./patch_path { may_be_one_patch }
 import ./trail { Revert }
@@ -28,15 +29,15 @@ spec fn may_be_in_fix(name: Str, uploads: [Notes], events: [Event]) -> Bool {
 
 spec fn is_added_nearly(name: Str, events: [Event]) -> Bool {
   any event in events {
-    history.adds_patches(event) and any patch in event.patches { may_be_one_patch(name, patch) }
+    event.effect is :adds(_, patches) and any patch in patches { may_be_one_patch(name, patch) }
   }
 }
 
 // No patch that a revert names is ever renamed.
 pub spec fn keeps_names(uploads: [Notes], events: [Event]) -> Bool {
   every event in events {
-    if event.action is :revert | :possible_revert {
-      every patch in event.patches { not is_ever_renamed(patch, uploads) }
+    if event.effect is :reverts_fix(_, :patches(patches)) {
+      every patch in patches { not is_ever_renamed(patch, uploads) }
     }
   }
 }
@@ -68,9 +69,9 @@ spec fn undoes_stated(name: Text, group: Group, uploads: [Notes], events: [Event
 
 spec fn is_stated(name: Str, uploads: [Notes], events: [Event]) -> Bool {
   any event in events {
-    history.adds_patches(event)
+    event.effect is :adds(_, patches)
       and not is_decided(event, uploads)
-      and any patch in event.patches { may_be_one_patch(name, patch) }
+      and any patch in patches { may_be_one_patch(name, patch) }
   }
 }
 
@@ -90,9 +91,7 @@ spec fn is_unclaimed(
 }
 
 spec fn is_claimed(name: Str, position: Int, uploads: [Notes], events: [Event]) -> Bool {
-  (any event in events {
-    history.adds_patches(event) and event.position <= position and event.patches.has(name)
-  })
+  (any event in events { event.position <= position and event.adds(name) })
     or any later, notes in uploads {
       later > position and any item in notes.items {
         item.statement is some(stated)
@@ -136,7 +135,7 @@ pub fn reverts_of(uploads: [Notes], events: [Event], published: [Patch]) -> List
   }
 
   var reverts = List<Revert>()
-  fixes = events.filter(it => adds_to_fix(it.action))
+  fixes = events.filter(it => it.effect is :adds(_, _))
   if fixes.is_empty() or uploads.all(notes => notes.reverted_together.is_empty()) { return reverts }
   stated = with_earlier_names(stated_patches(uploads, fixes), uploads)
   prove every name: Text {
@@ -171,7 +170,7 @@ pub fn reverts_of(uploads: [Notes], events: [Event], published: [Patch]) -> List
     }
 
     if notes.reverted_together.is_empty() { continue }
-    own = fixes.filter(it => it.position <= position).flat_map(it => it.patches)
+    own = fixes.filter(it => it.position <= position).flat_map(it => it.added())
     prove every name: Text {
       if is_among(name, own) { is_added_nearly(name, events) }
     }
@@ -229,18 +228,18 @@ fn undoers_in(group: Group, own: [Text], stated: [Text]) -> List<Text> {
 // earlier revert of those only overrules the decision.
 fn stated_patches(uploads: [Notes], events: [Event]) -> List<Text> {
   claim every patch in result {
-    any event in events { history.adds_patches(event) and event.patches.has(patch) }
+    any event in events { event.adds(patch) }
   }
 
   claim every event in events {
-    if history.adds_patches(event) and not is_decided(event, uploads) {
-      every patch in event.patches { result.has(patch) }
+    if event.effect is :adds(_, patches) and not is_decided(event, uploads) {
+      every patch in patches { result.has(patch) }
     }
   }
 
   events
-    .filter(it => adds_to_fix(it.action) and not is_decided(it, uploads))
-    .flat_map(it => it.patches)
+    .filter(it => it.effect is :adds(_, _) and not is_decided(it, uploads))
+    .flat_map(it => it.added())
 }
 
 // A fix may list a patch with other folders than the revert gave. But undo/a.patch isn't the fix's
@@ -270,16 +269,17 @@ pub spec fn escapes_patterns(uploads: [Notes], events: [Event]) -> Bool {
 
 // Returns a revert of the fix, or of one of its patches, that has a pattern.
 pub fn reverted_by_pattern(uploads: [Notes], events: [Event]) -> Revert? {
-  claim if any event in events { event.has_pattern } { result is not none }
-  claim if escapes_patterns(uploads, events) and every event in events { not event.has_pattern } {
+  claim if any event in events { event.effect is :reverts_fix(_, :pattern) } { result is not none }
+  claim if escapes_patterns(uploads, events)
+      and every event in events { event.effect is not :reverts_fix(_, :pattern) } {
     result is none
   }
 
-  if events.first_where(it => it.has_pattern) is some(event) {
+  if events.first_where(it => it.effect is :reverts_fix(_, :pattern)) is some(event) {
     return Revert { patch: none, upload: event.upload, position: event.position }
   }
 
-  if not events.any(it => adds_to_fix(it.action)) { return none }
+  if not events.any(it => it.effect is :adds(_, _)) { return none }
   for position, notes in uploads {
     for item in notes.items {
       if item.reversals.any(it => it.has_pattern and names_part_of_fix(it, position, events)) {
@@ -507,13 +507,11 @@ fn is_renamed(revert: Revert, renaming: Renaming, position: Size) -> Bool {
 }
 
 fn was_added_by(position: Size, patch: Str, events: [Event]) -> Bool {
-  events.any(
-    it => it.position <= position and adds_to_fix(it.action) and is_among(patch, it.patches)
-  )
+  events.any(it => it.position <= position and is_among(patch, it.added()))
 }
 
 pub fn is_added_since(position: Size, patch: Str, events: [Event]) -> Bool {
-  events.any(it => it.position >= position and adds_to_fix(it.action) and it.patches.has(patch))
+  events.any(it => it.position >= position and it.added().has(patch))
 }
 
 // Any advisory's fix counts, since "Revert a.patch and b.patch" may take away two that come back.

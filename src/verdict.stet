@@ -4,7 +4,8 @@ part proofs/verdict
 import ./advisory { Range }
 import ./changelog { Upload }
 import ./commit_id
-import ./history { Event, History, Notes }
+import ./event { Event }
+import ./history { History, Notes }
 import ./inventory { Match, Patch, is_published_exactly, is_published_folders_aside }
 import ./patch_path { may_be_one_patch }
 import ./trail { Applied, Revert, Trail }
@@ -64,17 +65,20 @@ pub spec fn is_outside(found: Match) -> Bool {
 // A revert may still be in force unless it names its patches, and none of them is published.
 spec fn has_live_revert(events: [Event], published: [Patch]) -> Bool {
   any event in events {
-    event.action is :possible_revert
-      or (event.action is :revert
-        and (event.patches.size == 0
-          or any name in event.patches { is_published_folders_aside(name, published) }))
+    match event.effect {
+      :reverts_fix(:certain, :patches(patches)) => any name in patches {
+        is_published_folders_aside(name, published)
+      }
+      :reverts_fix(_, _) => true
+      else => false
+    }
   }
 }
 
 // A revert takes away every patch of the fix, so one that stands was listed by a later fix.
 spec fn is_undone(events: [Event], published: [Patch]) -> Bool {
   any at, event in events {
-    any name in event.patches {
+    event.effect is :reverts_fix(_, :patches(patches)) and any name in patches {
       trail.undoes(events, at, name) and any patch in published {
         may_name(name, patch) and not trail.is_standing(events, patch.name)
       }
@@ -93,18 +97,16 @@ spec fn lists_its_reverts(followed: Trail, published: [Patch]) -> Bool {
 
 // The fix is whole and published, has the commits, and no other published patch reverts it.
 spec fn is_intact(events: [Event], found: Match, published: [Patch]) -> Bool {
-  is_all_published = every event in events {
-    every name in event.patches {
-      if trail.is_standing(events, name) {
-        any patch in published { patch.name == name }
-      }
+  is_all_published = every name: Text {
+    if trail.is_standing(events, name) {
+      any patch in published { patch.name == name }
     }
   }
 
   is_not_undone = every event in events {
     every patch in published {
-      if event.action is :revert | :possible_revert
-          and (any name in event.patches { may_name(name, patch) }) {
+      if event.effect is :reverts_fix(_, :patches(patches))
+          and (any name in patches { may_name(name, patch) }) {
         trail.is_standing(events, patch.name)
       }
     }
@@ -149,9 +151,7 @@ pub fn judge(
   claim if result is :fixed(evidence) and past is :readable(uploads) {
     evidence.size > 0 and every it in evidence {
       any event in history.events_for(uploads, names, found.component, copies) {
-        history.adds_patches(event)
-          and event.patches.has(it.patch)
-          and history.is_stated(uploads, names, found.component, event)
+        event.adds(it.patch) and history.is_stated(uploads, names, found.component, event)
       }
     }
   }
@@ -222,7 +222,7 @@ pub fn judge(
   // Nor does it once a revert has had a pattern, whatever the version was then.
   claim if result is :outside_ranges and past is :readable(uploads) {
     every event in history.events_for(uploads, names, found.component, copies) {
-      not event.has_pattern
+      event.effect is not :reverts_fix(_, :pattern)
     }
   }
 
@@ -277,9 +277,7 @@ pub fn judge(
 
   prove every it in followed.applied {
     any event in history.events_for(notes, names, found.component, copies) {
-      history.adds_patches(event)
-        and event.patches.has(it.patch)
-        and history.is_stated(notes, names, found.component, event)
+      event.adds(it.patch) and history.is_stated(notes, names, found.component, event)
     }
   }
 
@@ -348,11 +346,13 @@ pub fn published_revert(
   claim if result is none and published.size > 0 {
     (every revert in undoing.reverts_of(uploads, happened, published) {
       not may_be_in_force(revert, published)
-    }) and every event in happened { not event.has_pattern }
+    }) and every event in happened { event.effect is not :reverts_fix(_, :pattern) }
   }
 
   claim if published.size == 0 { result is none }
-  claim if (every event in happened { event.action is :drop | :unclear }) { result is none }
+  claim if (every event in happened { event.effect is not :adds(_, _) | :reverts_fix(_, _) }) {
+    result is none
+  }
 
   if published.is_empty() { return none }
   events = events_of(found, copies, names, uploads)
@@ -395,8 +395,10 @@ fn events_of(found: Match, copies: [Match], names: [Text], uploads: [Notes]) -> 
 // This is none unless the event is a revert with no patch or pattern, and the copy's version at
 // that upload is known. A change log doesn't give a bundle's.
 fn target_of(event: Event, found: Match) -> Target? {
-  is_bare_revert = event.action is :revert | :possible_revert and event.patches.is_empty()
-  if not is_bare_revert or event.has_pattern or found.component.bundle is not none { return none }
+  if event.effect is not :reverts_fix(_, :no_patch) or found.component.bundle is not none {
+    return none
+  }
+
   was_affected = try is_affected(version.upstream_of(event.upload.version), found)
   if was_affected { :copied_fix } else { :upstream_fix }
 }

@@ -32,11 +32,15 @@ pub proof fn no_setback_is_overlooked(
   all = history.events_for(uploads, names, found.component, copies)
   events = events_of(found, copies, names, uploads)
   prove any event in all {
-    event.position == at and event.names_advisory and event.action is not :fix | :completion
+    event.position == at
+      and not event.is_about_patches()
+      and event.effect is not :adds(:whole | :rest, _)
   }
 
   prove any event in events {
-    event.position == at and event.names_advisory and event.action is not :fix | :completion
+    event.position == at
+      and not event.is_about_patches()
+      and event.effect is not :adds(:whole | :rest, _)
   }
 }
 
@@ -83,7 +87,7 @@ pub proof fn silence_leaves_it_open(
   claim judge(found, copies, names, :readable(uploads), published) is :open(:no_fix)
 
   events = events_of(found, copies, names, uploads)
-  prove every event in events { event.action is :drop and not event.names_advisory }
+  prove every event in events { event.is_about_patches() }
   prove trail.follow(events).reverts.size == 0
 }
 
@@ -128,13 +132,11 @@ pub proof fn plain_fix_is_recognized(
 
   events = events_of(found, copies, names, uploads)
   prove every event in events {
-    (event.action is :fix and event.patches == fix.fix_patches())
-      or (event.action is :drop
-        and not event.names_advisory
-        and every name in fix.fix_patches() { not event.names_patch(name) })
+    (event.effect is :adds(:whole, patches) and patches == fix.fix_patches())
+      or (event.is_about_patches() and every name in fix.fix_patches() { not event.removes(name) })
   }
 
-  prove any event in events { event.action is :fix }
+  prove any event in events { event.effect is :adds(:whole, _) }
   prove every name: Text {
     trail.is_standing(events, name) == fix.fix_patches().has(name)
   }

@@ -3,8 +3,7 @@
 import ./advisory_ids { advisories_in, is_like_an_id }
 import ./words { punctuation, words_of }
 
-// The items of one upload are taken in this order, so the more doubtful has the last word.
-pub type Action = drop | revert | fix | partial_fix | completion | unclear | possible_revert
+pub type Action = fix | partial_fix | completion | drop | revert
 
 // `advisories` and `bundle` are in lower case. With no bundle, it's about the package's own code.
 pub data Statement {
