@@ -1,7 +1,8 @@
 // Takes the patches that are named for an advisory as a copy's fix, where nothing says which are.
 import ./event { Event }
+import ./exposure { answers_to, is_carried_by, is_outside }
 import ./history { Notes }
-import ./inventory { Match, is_published_folders_aside }
+import ./inventory { Match, Patch, is_published_folders_aside }
 import ./naming
 import ./patch_path { may_be_one_patch }
 import ./subject { Subject }
@@ -84,10 +85,18 @@ spec fn only_mentions(it: Subject, uploads: [Notes]) -> Bool {
   }
 }
 
+spec fn carries_its_commits(fix: [Patch], found: Match) -> Bool {
+  every range in found.ranges {
+    every commit in range.commits {
+      not answers_to(found, range) or any patch in fix { is_carried_by(patch, commit) }
+    }
+  }
+}
+
 spec fn copies_at_risk(it: Subject) -> Int {
   it.copies
     .filter(other => other.component.package == it.found.component.package)
-    .count(other => not verdict.is_outside(other))
+    .count(other => not is_outside(other))
 }
 
 // Returns those patches, or none if they don't close the copy. `uploads` are its history.
@@ -109,8 +118,8 @@ pub fn fix_of(it: Subject, uploads: [Notes]) -> List<Text>? {
   claim if result is some(fix) {
     every range in it.found.ranges {
       every commit in range.commits {
-        not verdict.answers_to(it.found, range) or any patch in it.package.patches {
-          fix.has(patch.name) and verdict.is_carried_by(patch, commit)
+        not answers_to(it.found, range) or any patch in it.package.patches {
+          fix.has(patch.name) and is_carried_by(patch, commit)
         }
       }
     }
@@ -134,7 +143,7 @@ pub fn fix_of(it: Subject, uploads: [Notes]) -> List<Text>? {
 
   // If the log at most mentions the advisory, a package's only copy is fixed by its named patches.
   claim if found.size > 0
-      and verdict.has_every_commit(found, it.found)
+      and carries_its_commits(found, it.found)
       and (every patch in found { not names_revert(patch.name) })
       and it.copies.count(other => other.component.package == it.found.component.package) == 1
       and only_mentions(it, uploads) {
@@ -142,7 +151,10 @@ pub fn fix_of(it: Subject, uploads: [Notes]) -> List<Text>? {
   }
 
   named = it.index.patches_for(it.found.component.package, it.package, it.names)
-  if named.is_empty() or not verdict.has_every_commit(named, it.found) { return none }
+  if named.is_empty() or exposure.missing_commit(it.found, named, _ => true) is not none {
+    return none
+  }
+
   fix = named.map(patch => "{patch.name}")
   if may_be_for_another(it, uploads) { return none }
 
@@ -169,7 +181,7 @@ fn may_be_for_another(it: Subject, uploads: [Notes]) -> Bool {
 }
 
 fn is_cleared(other: Match, it: Subject) -> Bool {
-  claim if result { verdict.is_outside(other) }
+  claim if result { is_outside(other) }
 
   verdict.judge(other, it.copies, it.names, it.logs.history, it.package.patches) is :outside_ranges
 }

@@ -1,10 +1,9 @@
 // Judges one copy of the code against one advisory.
 part proofs/verdict
 
-import ./advisory { Range }
 import ./changelog { Upload }
-import ./commit_id
 import ./event { Event }
+import ./exposure { answers_to, events_of, is_affected, is_carried_by, is_outside, target_of }
 import ./history { History, Notes }
 import ./inventory { Match, Patch, is_published_exactly, is_published_folders_aside }
 import ./patch_path { may_be_one_patch }
@@ -36,30 +35,15 @@ pub type Doubt =
   | possible_revert(Upload)
   | unreadable_version
 
-// What a revert with no patch is about.
-type Target = copied_fix | upstream_fix
-
-pub spec fn is_carried_by(patch: Patch, commit: Str) -> Bool {
-  any carried in patch.commits { commit_id.is_spelling_of(carried, commit) }
-}
-
-spec fn has_commits(fix: [Applied], range: Range, published: [Patch]) -> Bool {
-  every commit in range.commits {
-    any patch in published {
-      is_carried_by(patch, commit) and any it in fix { it.patch == patch.name }
+// The fix's own published patches carry every commit that the copy needs.
+spec fn has_its_commits(fix: [Applied], found: Match, published: [Patch]) -> Bool {
+  every range in found.ranges {
+    every commit in range.commits {
+      not answers_to(found, range) or any patch in published {
+        is_carried_by(patch, commit) and any it in fix { it.patch == patch.name }
+      }
     }
   }
-}
-
-// A fix answers to the ranges that hold the copy's version, or to all of them if none is known to.
-pub spec fn answers_to(found: Match, range: Range) -> Bool {
-  upstream = version.read(found.component.upstream else "") else return true
-  range.holds(upstream) or every other in found.ranges { not other.holds(upstream) }
-}
-
-pub spec fn is_outside(found: Match) -> Bool {
-  version.read(found.component.upstream else "") is some(upstream)
-    and every range in found.ranges { not range.holds(upstream) }
 }
 
 // A revert may still be in force unless it names its patches, and none of them is published.
@@ -156,12 +140,7 @@ pub fn judge(
     }
   }
 
-  // The fix's own published patches carry every commit that the advisory asks for.
-  claim if result is :fixed(evidence) {
-    every range in found.ranges {
-      if answers_to(found, range) { has_commits(evidence, range, published) }
-    }
-  }
+  claim if result is :fixed(evidence) { has_its_commits(evidence, found, published) }
 
   // A copy is never cleared by a version that's unknown, or that any of its ranges holds.
   claim if result is :outside_ranges {
@@ -286,38 +265,26 @@ pub fn judge(
     followed.stage is :complete
       and (every it in followed.applied { is_published_exactly(it.patch, published) })
       and lists_its_reverts(followed, published)
-      and every range in found.ranges {
-        every commit in range.commits {
-          not answers_to(found, range) or carries(followed, commit, published)
-        }
-      }
+      and has_its_commits(followed.applied, found, published)
   }
 
-  upstream = version.read(found.component.upstream else "") else {
-    // A whole fix closes the item whatever the version is.
-    verdict = judge_fix(followed, unlisted, indirect, found.ranges, published)
-    return if verdict is :fixed(_) | :unknown(:possible_revert(_)) {
-      verdict
-    } else {
-      :unknown(:unreadable_version)
-    }
-  }
-
-  holding = found.ranges.filter(range => range.holds(upstream))
-  has_upstream_fix = holding.is_empty()
+  affected = is_affected(found.component.upstream else "", found)
+  has_upstream_fix = affected is some(false)
     and followed.stage is not :possibly_reverted(_)
     and indirect.is_empty()
     and renamed.is_empty()
     and not followed.reverts.any(revert => may_be_in_force(revert, published))
     and not events.any(event => target_of(event, found) is some(:upstream_fix))
     and undoing.reverted_by_pattern(notes, events) is none
-
-  prove holding.is_empty() == is_outside(found)
-  prove every range in holding { found.ranges.has(range) and answers_to(found, range) }
-
   if has_upstream_fix { return :outside_ranges }
-  ranges = if holding.is_empty() { found.ranges } else { holding }
-  judge_fix(followed, unlisted, indirect, ranges, published)
+
+  // A whole fix closes the item whatever the version is.
+  outcome = judge_fix(followed, unlisted, indirect, found, published)
+  if affected is none and outcome is not :fixed(_) | :unknown(:possible_revert(_)) {
+    return :unknown(:unreadable_version)
+  }
+
+  outcome
 }
 
 // Returns a revert whose patch is published, whatever else the copy's verdict rests on. If it has
@@ -371,42 +338,6 @@ pub fn published_revert(
   undoing.reverted_by_pattern(uploads, events)
 }
 
-// Returns the events that bear on the published version. One that's outside the ranges has left
-// behind what was reverted, with no patch, while the copy was affected.
-fn events_of(found: Match, copies: [Match], names: [Text], uploads: [Notes]) -> List<Event> {
-  spec all = history.events_for(uploads, names, found.component, copies)
-  claim every event in result { all.has(event) }
-  claim every event in all {
-    result.has(event) or (is_outside(found) and target_of(event, found) is some(:copied_fix))
-  }
-
-  claim every at, event in result {
-    every later in at..result.size { event.position <= result[later].position }
-  }
-
-  var events = history.events_for(uploads, names, found.component, copies)
-  if is_affected(found.component.upstream else "", found) is some(false) {
-    events.retain(event => target_of(event, found) is not some(:copied_fix))
-  }
-
-  events
-}
-
-// This is none unless the event is a revert with no patch or pattern, and the copy's version at
-// that upload is known. A change log doesn't give a bundle's.
-fn target_of(event: Event, found: Match) -> Target? {
-  if event.effect is not :reverts_fix(_, :no_patch) or found.component.bundle is not none {
-    return none
-  }
-
-  was_affected = try is_affected(version.upstream_of(event.upload.version), found)
-  if was_affected { :copied_fix } else { :upstream_fix }
-}
-
-fn is_affected(upstream: Str, found: Match) -> Bool? {
-  version.read(upstream).map(it => found.ranges.any(range => range.holds(it)))
-}
-
 // Checks what the change log says of a fix against the published package. `renamed` are its
 // reverts' patches that are published under new names, and `indirect` are the published patches
 // that revert one of its own.
@@ -414,7 +345,7 @@ fn judge_fix(
   followed: Trail,
   renamed: [Revert],
   indirect: [Revert],
-  ranges: [Range],
+  found: Match,
   published: [Patch],
 ) -> Verdict {
   claim result is not :outside_ranges | :fixed_by_name(_) | :unknown(:unreadable_history(_))
@@ -435,16 +366,11 @@ fn judge_fix(
       and indirect.size == 0
       and (every it in followed.applied { is_published_exactly(it.patch, published) })
       and lists_its_reverts(followed, published)
-      and (every range in ranges {
-        every commit in range.commits { carries(followed, commit, published) }
-      }) {
+      and has_its_commits(followed.applied, found, published) {
     result is :fixed(_)
   }
 
-  claim if result is :fixed(evidence) {
-    every range in ranges { has_commits(evidence, range, published) }
-  }
-
+  claim if result is :fixed(evidence) { has_its_commits(evidence, found, published) }
   claim if result is :fixed(_) { lists_its_reverts(followed, published) }
 
   for revert in followed.reverts {
@@ -467,13 +393,8 @@ fn judge_fix(
     return :open(:missing_patch(missing))
   }
 
-  for range in ranges {
-    if range.commits.first_where(commit => not carries(followed, commit, published))
-        is some(commit) {
-      return :open(:missing_commit(commit))
-    }
-  }
-
+  lacking = exposure.missing_commit(found, published, patch => followed.has_patch(patch.name))
+  if lacking is some(commit) { return :open(:missing_commit(commit)) }
   :fixed(followed.applied)
 }
 
@@ -504,32 +425,5 @@ fn is_unlisted(renamed: Revert, followed: Trail, events: [Event], published: [Pa
     may_name(name, patch)
       and not (followed.has_patch(patch.name)
         and undoing.is_added_since(renamed.position, patch.name, events))
-  })
-}
-
-// Returns whether these patches carry all of the commits that the copy's fix needs.
-pub fn has_every_commit(fix: [Patch], found: Match) -> Bool {
-  claim result == every range in found.ranges {
-    every commit in range.commits {
-      not answers_to(found, range) or any patch in fix { is_carried_by(patch, commit) }
-    }
-  }
-
-  upstream = version.read(found.component.upstream else "")
-  holding = found.ranges.filter(range => upstream is some(it) and range.holds(it))
-  ranges = if holding.is_empty() { found.ranges } else { holding }
-  ranges.all(range => range.commits.all(commit => {
-    fix.any(patch => patch.commits.any(it => commit_id.is_same(it, commit)))
-  }))
-}
-
-// Only the fix's own patches count, since another may carry the commit into another copy.
-fn carries(followed: Trail, commit: Str, published: [Patch]) -> Bool {
-  claim result == any patch in published {
-    followed.has_patch(patch.name) and is_carried_by(patch, commit)
-  }
-
-  published.any(patch => {
-    followed.has_patch(patch.name) and patch.commits.any(it => commit_id.is_same(it, commit))
   })
 }
