@@ -5,9 +5,9 @@ import ./history { Notes }
 import ./inventory { Match, Patch, is_published_folders_aside }
 import ./naming
 import ./patch_path { may_be_one_patch }
+import ./patch_reverts
 import ./subject { Subject }
 import ./trail
-import ./undoing
 import ./verdict
 import ./wording { LogItem, NamedPatch }
 import ./wording/patch_words { names_revert }
@@ -135,7 +135,7 @@ pub fn fix_of(it: Subject, uploads: [Notes]) -> List<Text>? {
       and verdict.published_revert(it.found, it.copies, it.names, uploads, it.package.patches)
         is none
       and (every name in fix { not names_revert(name) })
-      and not undoing.is_any_undone(fix, uploads, it.package.patches, [])
+      and not patch_reverts.is_list_undone(fix, uploads, it.package.patches, [])
   }
 
   // Nor does it count after a setback that the log hasn't made up for.
@@ -189,7 +189,7 @@ fn is_cleared(other: Match, it: Subject) -> Bool {
 fn gives_to_another(item: LogItem, it: Subject) -> Bool {
   item.statement is some(stated)
     and stated.advisories.any(id => it.names.has(id))
-    and undoing.adds_to_fix(stated.action)
+    and stated.action.adds_to_fix()
     and stated_action(item, it) is none
     and (item.fix_patches().is_empty()
       or item.fix_patches().any(patch => naming.is_named_for(patch, it.names)))
@@ -280,10 +280,10 @@ fn loses_a_part(item: LogItem, it: Subject) -> Bool {
 
 // A published patch undoes the fix if its name says so, or if the log has ever said so.
 fn is_undone(fix: [Text], it: Subject, uploads: [Notes]) -> Bool {
-  claim if undoing.is_any_undone(fix, uploads, it.package.patches, []) { result }
+  claim if patch_reverts.is_list_undone(fix, uploads, it.package.patches, []) { result }
 
   fix.any(patch => names_revert(patch))
-    or undoing.reverting(fix, uploads)
+    or patch_reverts.undoers_of_list(fix, uploads)
       .any(revert => verdict.may_be_in_force(revert, it.package.patches))
     or verdict.published_revert(it.found, it.copies, it.names, uploads, it.package.patches)
       is not none

@@ -4,8 +4,8 @@ import ./changelog { Upload }
 import ./decision { Decision }
 import ./history { Notes }
 import ./inventory { is_published_exactly }
+import ./patch_reverts
 import ./subject { Subject }
-import ./undoing
 import ./version
 
 pub type Lapse =
@@ -93,7 +93,9 @@ fn in_later_upload(it: Subject, uploads: [Notes], examined: Size) -> Lapse? {
     notes = uploads[position]
     for item in notes.items {
       if history.speaks_of(item, it.names) { return :named_again(notes.upload) }
-      if item.reversals.any(reversal => undoing.names_part_of_fix(reversal, position, fixes)) {
+      if item.reversals.any(
+        reversal => patch_reverts.names_part_of_fix(reversal, position, fixes)
+      ) {
         return :reverted(notes.upload)
       }
     }

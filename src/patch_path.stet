@@ -12,3 +12,8 @@ pub fn may_be_one_patch(a: Str, b: Str) -> Bool { a == b or is_tail_of(a, b) or 
 fn is_tail_of(tail: Str, path: Str) -> Bool {
   path.strip_suffix(tail) is some(folder) and folder.ends_with("/")
 }
+
+// Returns whether it may be one of these patches, leading folders aside.
+pub fn is_among(patch: Str, names: [Text]) -> Bool {
+  names.any(name => may_be_one_patch(patch, name))
+}

@@ -8,8 +8,8 @@ import ./inventory { Match, Package, Patch }
 import ./lapse { Lapse }
 import ./naming
 import ./patch_path { may_be_one_patch }
+import ./patch_reverts
 import ./trail { Applied, Revert }
-import ./undoing
 import ./verdict { Verdict }
 import ./version
 import ./wording { LogItem }
@@ -222,7 +222,12 @@ pub spec fn is_in_force(decided: Decision, it: Subject, today: time.Date) -> Boo
 
 // Returns a revert of one of the decision's patches, by a published patch that it doesn't list.
 fn revert_against(decided: Decision, uploads: [Notes], published: [Patch]) -> Revert? {
-  claim if undoing.is_any_undone(decided.patch_names(), uploads, published, decided.patch_names()) {
+  claim if patch_reverts.is_list_undone(
+    decided.patch_names(),
+    uploads,
+    published,
+    decided.patch_names(),
+  ) {
     result is not none
   }
 
@@ -234,7 +239,7 @@ fn revert_against(decided: Decision, uploads: [Notes], published: [Patch]) -> Re
 
   listed = decided.patch_names()
   if listed.is_empty() { return none }
-  for revert in undoing.reverting(listed, uploads) {
+  for revert in patch_reverts.undoers_of_list(listed, uploads) {
     name = revert.patch else continue
     if published.any(it => may_be_one_patch(name, it.name) and not listed.has(it.name)) {
       return revert
@@ -242,7 +247,7 @@ fn revert_against(decided: Decision, uploads: [Notes], published: [Patch]) -> Re
   }
 
   if decided.verdict is :fixed or published.all(it => listed.has(it.name)) { return none }
-  undoing.reverting_by_pattern(listed, uploads)
+  patch_reverts.pattern_against_list(listed, uploads)
 }
 
 // Returns what becomes of a decision that fits this copy, which was judged to have this `outcome`.

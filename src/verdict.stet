@@ -7,8 +7,9 @@ import ./exposure { answers_to, events_of, is_affected, is_carried_by, is_outsid
 import ./history { History, Notes }
 import ./inventory { Match, Patch, is_published_exactly, is_published_folders_aside }
 import ./patch_path { may_be_one_patch }
+import ./patch_renames
+import ./patch_reverts
 import ./trail { Applied, Revert, Trail }
-import ./undoing
 import ./version
 import ./wording { LogItem }
 import ./wording/statements { Action }
@@ -162,12 +163,12 @@ pub fn judge(
   // Nor is it closed while such a patch is published under a new name that the fix doesn't list.
   claim if result is :fixed(_) | :outside_ranges and past is :readable(uploads) {
     happened = events_of(found, copies, names, uploads)
-    every revert in undoing.renamed(trail.follow(happened).reverts, uploads) {
+    every revert in patch_renames.later_names(trail.follow(happened).reverts, uploads) {
       every patch in published {
         if revert.patch is some(name) and may_name(name, patch) {
           result is :fixed(_)
             and trail.is_standing(happened, patch.name)
-            and undoing.is_added_since(revert.position, patch.name, happened)
+            and patch_reverts.is_added_since(revert.position, patch.name, happened)
         }
       }
     }
@@ -175,7 +176,7 @@ pub fn judge(
 
   // Nor is it closed while it publishes a patch that was found to revert one of the fix's.
   claim if result is :fixed(_) | :outside_ranges and past is :readable(uploads) {
-    every revert in undoing.reverts_of(
+    every revert in patch_reverts.undoers_of_logged_fix(
       uploads,
       events_of(found, copies, names, uploads),
       published,
@@ -186,7 +187,11 @@ pub fn judge(
 
   // None is missed, whichever upload says so, and with more or fewer leading folders.
   claim if result is :fixed(_) | :outside_ranges and past is :readable(uploads) {
-    not undoing.is_fix_undone(uploads, events_of(found, copies, names, uploads), published)
+    not patch_reverts.is_logged_fix_undone(
+      uploads,
+      events_of(found, copies, names, uploads),
+      published,
+    )
   }
 
   // Once upstream's fix may have been reverted with no patch to show it, no version clears the
@@ -207,17 +212,17 @@ pub fn judge(
 
   // There's no false alarm over a whole fix that's still published, or over a version that's safe.
   claim if past is :readable(uploads)
-      and undoing.is_left_alone(uploads, events_of(found, copies, names, uploads))
-      and undoing.keeps_names(uploads, events_of(found, copies, names, uploads))
+      and patch_reverts.is_left_alone(uploads, events_of(found, copies, names, uploads))
+      and patch_renames.keeps_names(uploads, events_of(found, copies, names, uploads))
       and is_intact(events_of(found, copies, names, uploads), found, published) {
     result is :fixed(_) or (result is :outside_ranges and is_outside(found))
   }
 
   claim if past is :readable(uploads)
       and is_outside(found)
-      and undoing.is_left_alone(uploads, events_of(found, copies, names, uploads))
-      and undoing.keeps_names(uploads, events_of(found, copies, names, uploads))
-      and undoing.escapes_patterns(uploads, events_of(found, copies, names, uploads))
+      and patch_reverts.is_left_alone(uploads, events_of(found, copies, names, uploads))
+      and patch_renames.keeps_names(uploads, events_of(found, copies, names, uploads))
+      and patch_reverts.escapes_patterns(uploads, events_of(found, copies, names, uploads))
       and not has_live_revert(events_of(found, copies, names, uploads), published) {
     result is :outside_ranges
   }
@@ -238,18 +243,19 @@ pub fn judge(
 
   events = events_of(found, copies, names, notes)
   followed = trail.follow(events)
-  indirect =
-    undoing.reverts_of(notes, events, published).filter(it => may_be_in_force(it, published))
-  renamed = undoing.renamed(followed.reverts, notes).filter(it => may_be_in_force(it, published))
+  indirect = patch_reverts.undoers_of_logged_fix(notes, events, published)
+    .filter(it => may_be_in_force(it, published))
+  renamed =
+    patch_renames.later_names(followed.reverts, notes).filter(it => may_be_in_force(it, published))
   unlisted = renamed.filter(it => is_unlisted(it, followed, events, published))
 
-  prove every revert in undoing.renamed(followed.reverts, notes) {
+  prove every revert in patch_renames.later_names(followed.reverts, notes) {
     every patch in published {
       if revert.patch is some(name) and may_name(name, patch) {
         renamed.has(revert)
           and (unlisted.has(revert)
             or (followed.has_patch(patch.name)
-              and undoing.is_added_since(revert.position, patch.name, events)))
+              and patch_reverts.is_added_since(revert.position, patch.name, events)))
       }
     }
   }
@@ -275,7 +281,7 @@ pub fn judge(
     and renamed.is_empty()
     and not followed.reverts.any(revert => may_be_in_force(revert, published))
     and not events.any(event => target_of(event, found) is some(:upstream_fix))
-    and undoing.reverted_by_pattern(notes, events) is none
+    and patch_reverts.pattern_against_logged_fix(notes, events) is none
   if has_upstream_fix { return :outside_ranges }
 
   // A whole fix closes the item whatever the version is.
@@ -300,18 +306,18 @@ pub fn published_revert(
   spec happened = events_of(found, copies, names, uploads)
   claim if result is none { not is_undone(happened, published) }
   claim if result is none {
-    every revert in undoing.renamed(trail.follow(happened).reverts, uploads) {
+    every revert in patch_renames.later_names(trail.follow(happened).reverts, uploads) {
       every patch in published {
         if revert.patch is some(name) and may_name(name, patch) {
           trail.is_standing(happened, patch.name)
-            and undoing.is_added_since(revert.position, patch.name, happened)
+            and patch_reverts.is_added_since(revert.position, patch.name, happened)
         }
       }
     }
   }
 
   claim if result is none and published.size > 0 {
-    (every revert in undoing.reverts_of(uploads, happened, published) {
+    (every revert in patch_reverts.undoers_of_logged_fix(uploads, happened, published) {
       not may_be_in_force(revert, published)
     }) and every event in happened { event.effect is not :reverts_fix(_, :pattern) }
   }
@@ -328,14 +334,14 @@ pub fn published_revert(
     return revert
   }
 
-  renamed = undoing.renamed(followed.reverts, uploads)
+  renamed = patch_renames.later_names(followed.reverts, uploads)
   if renamed.first_where(it => is_unlisted(it, followed, events, published)) is some(revert) {
     return revert
   }
 
-  indirect = undoing.reverts_of(uploads, events, published)
+  indirect = patch_reverts.undoers_of_logged_fix(uploads, events, published)
   if indirect.first_where(it => may_be_in_force(it, published)) is some(revert) { return revert }
-  undoing.reverted_by_pattern(uploads, events)
+  patch_reverts.pattern_against_logged_fix(uploads, events)
 }
 
 // Checks what the change log says of a fix against the published package. `renamed` are its
@@ -416,7 +422,7 @@ fn is_unlisted(renamed: Revert, followed: Trail, events: [Event], published: [Pa
   claim every patch in published {
     if not result and renamed.patch is some(it) and may_name(it, patch) {
       followed.has_patch(patch.name)
-        and undoing.is_added_since(renamed.position, patch.name, events)
+        and patch_reverts.is_added_since(renamed.position, patch.name, events)
     }
   }
 
@@ -424,6 +430,6 @@ fn is_unlisted(renamed: Revert, followed: Trail, events: [Event], published: [Pa
   published.any(patch => {
     may_name(name, patch)
       and not (followed.has_patch(patch.name)
-        and undoing.is_added_since(renamed.position, patch.name, events))
+        and patch_reverts.is_added_since(renamed.position, patch.name, events))
   })
 }

@@ -1,6 +1,8 @@
 // What a verdict is proved to be, in terms of the change log's items.
 part of verdict
 
+import ../patch_renames
+
 // A copy isn't fixed after an item that says its fix is partial, dropped or reverted, unless that
 // upload or a later one states a fix or a completion for it. This leaves out an upload that has a
 // revert and was affected, once the published version isn't.
@@ -54,11 +56,11 @@ pub proof fn safe_version_is_cleared(
   published: [Patch],
 ) {
   require is_outside(found)
-  require undoing.is_left_alone(
+  require patch_reverts.is_left_alone(
     uploads,
     history.events_for(uploads, names, found.component, copies),
   )
-  require undoing.escapes_patterns(
+  require patch_reverts.escapes_patterns(
     uploads,
     history.events_for(uploads, names, found.component, copies),
   )
@@ -118,13 +120,15 @@ pub proof fn plain_fix_is_recognized(
       not history.reverts_advisory(item, names)
         and (item == fix or not history.names_advisory(item, names))
         and (every name in item.dropped { not fix.fix_patches().has(name) })
-        and every name in item.reverted { not undoing.is_among(name, fix.fix_patches()) }
+        and every name in item.reverted { not patch_path.is_among(name, fix.fix_patches()) }
     }
   }
 
   require every notes in uploads {
     every group in notes.reverted_together {
-      every name in group.patches { not undoing.may_become(name, fix.fix_patches(), uploads) }
+      every name in group.patches {
+        not patch_renames.may_become(name, fix.fix_patches(), uploads)
+      }
     }
   }
 
@@ -142,6 +146,6 @@ pub proof fn plain_fix_is_recognized(
   }
 
   prove trail.ends_whole(events)
-  prove undoing.is_left_alone(uploads, events)
+  prove patch_reverts.is_left_alone(uploads, events)
   prove is_intact(events, found, published)
 }

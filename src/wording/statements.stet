@@ -5,6 +5,8 @@ import ./words { punctuation, words_of }
 
 pub type Action = fix | partial_fix | completion | drop | revert
 
+pub fn Action.adds_to_fix(self) -> Bool { self is :fix | :partial_fix | :completion }
+
 // `advisories` and `bundle` are in lower case. With no bundle, it's about the package's own code.
 pub data Statement {
   action: Action,
