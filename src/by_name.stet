@@ -8,6 +8,7 @@ import ./patch_path { may_be_one_patch }
 import ./patch_reverts
 import ./subject { Subject }
 import ./trail
+import ./undoing
 import ./verdict
 import ./wording { LogItem, NamedPatch }
 import ./wording/patch_words { names_revert }
@@ -132,8 +133,7 @@ pub fn fix_of(it: Subject, uploads: [Notes]) -> List<Text>? {
   claim if result is some(fix) {
     happened = history.events_for(uploads, it.names, it.found.component, it.copies)
     (every patch: Text { not trail.is_standing(happened, patch) })
-      and verdict.published_revert(it.found, it.copies, it.names, uploads, it.package.patches)
-        is none
+      and undoing.of_logged_fix(it.found, it.copies, it.names, uploads, it.package.patches) is none
       and (every name in fix { not names_revert(name) })
       and not patch_reverts.is_list_undone(fix, uploads, it.package.patches, [])
   }
@@ -160,11 +160,10 @@ pub fn fix_of(it: Subject, uploads: [Notes]) -> List<Text>? {
 
   events = history.events_for(uploads, it.names, it.found.component, it.copies)
   is_stated = not trail.follow(events).applied.is_empty()
-  if is_stated or has_setback(it, uploads, events) or is_undone(fix, it, uploads) {
-    none
-  } else {
-    fix
-  }
+  if is_stated or has_setback(it, uploads, events) { return none }
+  is_undone =
+    undoing.is_named_fix_undone(fix, it.found, it.copies, it.names, uploads, it.package.patches)
+  if is_undone { none } else { fix }
 }
 
 // A name doesn't say which of a package's copies its patch is for, so no other may need it.
@@ -276,15 +275,4 @@ fn loses_a_part(item: LogItem, it: Subject) -> Bool {
     some(_) => item.patches.any(patch => not is_published_folders_aside(patch, it.package.patches))
     none => false
   }
-}
-
-// A published patch undoes the fix if its name says so, or if the log has ever said so.
-fn is_undone(fix: [Text], it: Subject, uploads: [Notes]) -> Bool {
-  claim if patch_reverts.is_list_undone(fix, uploads, it.package.patches, []) { result }
-
-  fix.any(patch => names_revert(patch))
-    or patch_reverts.undoers_of_list(fix, uploads)
-      .any(revert => verdict.may_be_in_force(revert, it.package.patches))
-    or verdict.published_revert(it.found, it.copies, it.names, uploads, it.package.patches)
-      is not none
 }

@@ -3,7 +3,7 @@ import ./changelog { Upload }
 import ./decision { Decision }
 import ./lapse { Lapse }
 import ./report { Finding, ReportItem }
-import ./trail { Revert }
+import ./undoing { Undoing }
 import ./unused { Unused }
 import ./verdict { Doubt, Lack }
 
@@ -71,10 +71,9 @@ fn reason_for(finding: Finding) -> Text {
     :holds if decided.decision.verdict is :fixed => judged
     :holds => "{decided.decision.verdict.label}, by decision"
     :lapsed(why) => "{judged}. The decision has lapsed, since {lapse_text(why)}"
-    :undone(revert) =>
-      "{judged}. The decision is overruled, since {undoing_text(revert, "the fix")}"
-    :patch_undone(revert) =>
-      "{judged}. The decision is overruled, since {undoing_text(revert, "one of its patches")}"
+    :undone(how) => "{judged}. The decision is overruled, since {undoing_text(how, "the fix")}"
+    :patch_undone(how) =>
+      "{judged}. The decision is overruled, since {undoing_text(how, "one of its patches")}"
     :not_needed => "{judged}. The decision isn't needed"
     :overruled if finding.verdict is :unknown(:unreadable_version) =>
       "{judged}. The decision is overruled, since its fix isn't shown to be whole and published"
@@ -100,10 +99,12 @@ fn lapse_text(why: Lapse) -> Text {
   }
 }
 
-fn undoing_text(revert: Revert, undone: Str) -> Text {
-  patch = revert.patch
-    else return "{named(revert.upload)} reverts {undone} with patches that may still be published"
-  "{patch} reverts {undone} and is published"
+fn undoing_text(how: Undoing, undone: Str) -> Text {
+  match how {
+    :by_patch(undoer) => "{undoer.patch} reverts {undone} and is published"
+    :by_pattern(upload) =>
+      "{named(upload)} reverts {undone} with patches that may still be published"
+  }
 }
 
 fn verdict_text(finding: Finding) -> Text {
@@ -135,8 +136,7 @@ fn lack_text(lack: Lack, upstream: Str, ranges: Str) -> Text {
     :no_fix => "{upstream} is affected ({ranges}) and the change log has no fix for this copy"
     :partial(upload) => "the fix in {named(upload)} is partial"
     :dropped(upload) => "{named(upload)} dropped the fix, or a part of it"
-    :reverted(revert) =>
-      "{revert.patch else "a change"} from {named(revert.upload)} reverts the fix"
+    :reverted(undoer) => "{undoer.patch} from {named(undoer.upload)} reverts the fix"
     :missing_patch(it) => "{it.patch} from {named(it.upload)} isn't in the published package"
     :missing_commit(commit) => "no patch of the fix carries upstream's commit {commit}"
   }

@@ -4,7 +4,7 @@ import ./changelog { Upload }
 import ./decision { Decision }
 import ./history { Notes }
 import ./inventory { is_published_exactly }
-import ./patch_reverts
+import ./patch_reverts { was_added_by }
 import ./subject { Subject }
 import ./version
 
@@ -94,7 +94,7 @@ fn in_later_upload(it: Subject, uploads: [Notes], examined: Size) -> Lapse? {
     for item in notes.items {
       if history.speaks_of(item, it.names) { return :named_again(notes.upload) }
       if item.reversals.any(
-        reversal => patch_reverts.names_part_of_fix(reversal, position, fixes)
+        reversal => reversal.patches.any(patch => was_added_by(position, patch, fixes))
       ) {
         return :reverted(notes.upload)
       }

@@ -2,7 +2,7 @@
 import ./event { Event }
 import ./history { Notes }
 import ./patch_path { is_among, may_be_one_patch }
-import ./trail { Revert }
+import ./trail { Undoer }
 import ./wording/renamings { Renaming }
 
 // No patch that a revert names is ever renamed.
@@ -55,82 +55,78 @@ pub fn with_earlier_names(patches: [Text], uploads: [Notes]) -> List<Text> {
   names
 }
 
-// Returns these reverts under each name that the log goes on to give their patches.
-pub fn later_names(reverts: [Revert], uploads: [Notes]) -> List<Revert> {
+// Returns these patches under each name that the log goes on to give them.
+pub fn later_names(undoers: [Undoer], uploads: [Notes]) -> List<Undoer> {
   // No rename is missed, whether it's of a first name or of one that was found here.
   claim every position, notes in uploads {
-    are_followed(reverts, notes, position, result) and are_followed(result, notes, position, result)
+    are_followed(undoers, notes, position, result) and are_followed(result, notes, position, result)
   }
 
-  claim if every it in reverts {
-    not (it.patch is some(patch) and is_ever_renamed(patch, uploads))
-  } {
-    result.size == 0
-  }
+  claim if every it in undoers { not is_ever_renamed(it.patch, uploads) } { result.size == 0 }
 
-  var found = List<Revert>()
-  if reverts.is_empty() { return found }
+  var found = List<Undoer>()
+  if undoers.is_empty() { return found }
   for position, notes in uploads {
     if notes.renamings.is_empty() { continue }
-    found.append(later_names_in(notes, position, reverts) + later_names_in(notes, position, found))
+    found.append(later_names_in(notes, position, undoers) + later_names_in(notes, position, found))
   }
 
   found
 }
 
-spec fn are_followed(reverts: [Revert], notes: Notes, position: Size, found: [Revert]) -> Bool {
-  every revert in reverts { is_followed(revert, notes.renamings, position, found) }
+spec fn are_followed(undoers: [Undoer], notes: Notes, position: Size, found: [Undoer]) -> Bool {
+  every undoer in undoers { is_followed(undoer, notes.renamings, position, found) }
 }
 
 spec fn is_followed(
-  revert: Revert,
+  undoer: Undoer,
   renamings: [Renaming],
   position: Size,
-  found: [Revert],
+  found: [Undoer],
 ) -> Bool {
   every renaming in renamings {
-    if is_renamed(revert, renaming, position) {
+    if is_renamed(undoer, renaming, position) {
       any it in found { it.patch == renaming.to and it.position == position }
     }
   }
 }
 
-spec fn renames_any(notes: Notes, position: Size, reverts: [Revert]) -> Bool {
-  any revert in reverts {
-    any renaming in notes.renamings { is_renamed(revert, renaming, position) }
+spec fn renames_any(notes: Notes, position: Size, undoers: [Undoer]) -> Bool {
+  any undoer in undoers {
+    any renaming in notes.renamings { is_renamed(undoer, renaming, position) }
   }
 }
 
 // Follows the renames of one upload, in whatever order they're written.
-pub fn later_names_in(notes: Notes, position: Size, reverts: [Revert]) -> List<Revert> {
-  claim are_followed(reverts, notes, position, result)
+pub fn later_names_in(notes: Notes, position: Size, undoers: [Undoer]) -> List<Undoer> {
+  claim are_followed(undoers, notes, position, result)
   claim are_followed(result, notes, position, result)
   claim every it in result { it.position == position }
-  claim if result.size > 0 { renames_any(notes, position, reverts) }
+  claim if result.size > 0 { renames_any(notes, position, undoers) }
 
-  var found = List<Revert>()
+  var found = List<Undoer>()
   var pending =
-    reverts.filter(revert => notes.renamings.any(it => is_renamed(revert, it, position)))
-  while pending.pop() is some(revert) {
+    undoers.filter(undoer => notes.renamings.any(it => is_renamed(undoer, it, position)))
+  while pending.pop() is some(undoer) {
     invariant if found.size == 0 {
-      every it in pending { reverts.has(it) }
+      every it in pending { undoers.has(it) }
     } else {
-      renames_any(notes, position, reverts)
+      renames_any(notes, position, undoers)
     }
 
     for at, renaming in notes.renamings {
-      invariant every it in reverts {
-        it == revert or pending.has(it) or is_followed(it, notes.renamings, position, found)
+      invariant every it in undoers {
+        it == undoer or pending.has(it) or is_followed(it, notes.renamings, position, found)
       }
 
       invariant every it in found {
-        it == revert or pending.has(it) or is_followed(it, notes.renamings, position, found)
+        it == undoer or pending.has(it) or is_followed(it, notes.renamings, position, found)
       }
 
-      invariant is_followed(revert, notes.renamings[..at], position, found)
+      invariant is_followed(undoer, notes.renamings[..at], position, found)
 
-      if is_renamed(revert, renaming, position) and not found.any(it => it.patch == renaming.to) {
-        next = Revert { ..revert, patch: renaming.to, position }
+      if is_renamed(undoer, renaming, position) and not found.any(it => it.patch == renaming.to) {
+        next = Undoer { ..undoer, patch: renaming.to, position }
         found.push(next)
         pending.push(next)
       }
@@ -140,8 +136,6 @@ pub fn later_names_in(notes: Notes, position: Size, reverts: [Revert]) -> List<R
   found
 }
 
-fn is_renamed(revert: Revert, renaming: Renaming, position: Size) -> Bool {
-  revert.position <= position
-    and revert.patch is some(name)
-    and may_be_one_patch(name, renaming.from)
+fn is_renamed(undoer: Undoer, renaming: Renaming, position: Size) -> Bool {
+  undoer.position <= position and may_be_one_patch(undoer.patch, renaming.from)
 }

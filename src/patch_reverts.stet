@@ -4,6 +4,7 @@
 // It's asked about two kinds of fix. A logged fix is known by its events, so it has patches at some
 // uploads and not at others, and the log's fixes may take an undoing patch for their own. A list is
 // a decision's patches or the named ones, which have no place in the history.
+import ./changelog { Upload }
 import ./event { Event }
 import ./history { Notes }
 import ./inventory { Patch }
@@ -11,8 +12,8 @@ import ./patch_path { is_among, may_be_one_patch }
 import ./patch_renames {
   is_ever_renamed, later_names, later_names_in, may_become, with_earlier_names,
 }
-import ./trail { Revert }
-import ./wording/reversals { Group, Reversal }
+import ./trail { Undoer }
+import ./wording/reversals { Group }
 
 // ## The logged fix
 
@@ -93,7 +94,7 @@ spec fn is_claimed(name: Str, position: Int, uploads: [Notes], events: [Event]) 
 }
 
 spec fn has_undoers(
-  reverts: [Revert],
+  undoers: [Undoer],
   group: Group,
   position: Int,
   uploads: [Notes],
@@ -103,7 +104,7 @@ spec fn has_undoers(
   every name in group.patches {
     if undoes_stated(name, group, uploads, events)
         and is_unclaimed(name, position, uploads, events, published) {
-      any revert in reverts { revert.patch == name }
+      any undoer in undoers { undoer.patch == name }
     }
   }
 }
@@ -114,19 +115,17 @@ pub fn undoers_of_logged_fix(
   uploads: [Notes],
   events: [Event],
   published: [Patch],
-) -> List<Revert> {
+) -> List<Undoer> {
   claim if is_left_alone(uploads, events) { result.size == 0 }
   claim if is_logged_fix_undone(uploads, events, published) {
-    any revert in result {
-      any patch in published {
-        revert.patch is some(name) and may_be_one_patch(name, patch.name)
-      }
+    any undoer in result {
+      any patch in published { may_be_one_patch(undoer.patch, patch.name) }
     }
   }
 
-  var reverts = List<Revert>()
+  var undoers = List<Undoer>()
   fixes = events.filter(it => it.effect is :adds(_, _))
-  if fixes.is_empty() or uploads.all(notes => notes.reverted_together.is_empty()) { return reverts }
+  if fixes.is_empty() or uploads.all(notes => notes.reverted_together.is_empty()) { return undoers }
   stated = with_earlier_names(stated_patches(uploads, fixes), uploads)
   prove every name: Text {
     if is_among(name, stated) { may_be_in_fix(name, uploads, events) }
@@ -137,10 +136,10 @@ pub fn undoers_of_logged_fix(
   }
 
   for position, notes in uploads {
-    invariant if is_left_alone(uploads, events) { reverts.size == 0 }
+    invariant if is_left_alone(uploads, events) { undoers.size == 0 }
     invariant every earlier in 0..position {
       every group in uploads[earlier].reverted_together {
-        has_undoers(reverts, group, earlier, uploads, events, published)
+        has_undoers(undoers, group, earlier, uploads, events, published)
       }
     }
 
@@ -152,11 +151,9 @@ pub fn undoers_of_logged_fix(
       }
     }
 
-    if not reverts.is_empty() {
-      reverts.append(later_names_in(notes, position, reverts))
-      reverts.retain(
-        it => not (it.patch is some(patch) and is_in_a_fix(patch, notes, uploads, published))
-      )
+    if not undoers.is_empty() {
+      undoers.append(later_names_in(notes, position, undoers))
+      undoers.retain(it => not is_in_a_fix(it.patch, notes, uploads, published))
     }
 
     if notes.reverted_together.is_empty() { continue }
@@ -166,33 +163,33 @@ pub fn undoers_of_logged_fix(
     }
 
     prove every name in own { is_claimed(name, position, uploads, events) }
-    undoers = notes.reverted_together.flat_map(group => undoers_in(group, own, stated))
-    prove if is_left_alone(uploads, events) { undoers.size == 0 }
+    suspects = notes.reverted_together.flat_map(group => undoers_in(group, own, stated))
+    prove if is_left_alone(uploads, events) { suspects.size == 0 }
     prove every group in notes.reverted_together {
       every name in group.patches {
         if undoes_stated(name, group, uploads, events) {
-          is_said_to_undo(name, group, stated) and undoers.has(name)
+          is_said_to_undo(name, group, stated) and suspects.has(name)
         }
       }
     }
 
-    prove every name in undoers {
+    prove every name in suspects {
       if is_unclaimed(name, position, uploads, events, published) {
         not is_listed(name, own, uploads, published)
       }
     }
 
-    found = undoers
+    found = suspects
       .filter(patch => not is_listed(patch, own, uploads, published))
-      .map(patch => Revert { patch, upload: notes.upload, position })
+      .map(patch => Undoer { patch, upload: notes.upload, position })
     prove every group in notes.reverted_together {
       has_undoers(found, group, position, uploads, events, published)
     }
 
-    reverts.append(found + later_names_in(notes, position, found))
+    undoers.append(found + later_names_in(notes, position, found))
   }
 
-  reverts
+  undoers
 }
 
 // Returns the patches that the log ever gives for the fix. A decision's are left out, since an
@@ -240,15 +237,8 @@ fn is_listed(name: Str, fix: [Text], uploads: [Notes], published: [Patch]) -> Bo
     and not uploads.any(notes => notes.renamings.any(it => may_be_one_patch(name, it.from)))
 }
 
-pub fn is_added_since(position: Size, patch: Str, events: [Event]) -> Bool {
-  events.any(it => it.position >= position and it.added().has(patch))
-}
-
-pub fn names_part_of_fix(reversal: Reversal, position: Size, events: [Event]) -> Bool {
-  reversal.patches.any(patch => was_added_by(position, patch, events))
-}
-
-fn was_added_by(position: Size, patch: Str, events: [Event]) -> Bool {
+// Returns whether the fix had this patch by the upload at this position, leading folders aside.
+pub fn was_added_by(position: Size, patch: Str, events: [Event]) -> Bool {
   events.any(it => it.position <= position and is_among(patch, it.added()))
 }
 
@@ -276,25 +266,25 @@ pub spec fn is_list_undone(
 
 // Returns the patches that revert one of these, whichever upload says so, under each name that
 // they've had since.
-pub fn undoers_of_list(patches: [Text], uploads: [Notes]) -> List<Revert> {
+pub fn undoers_of_list(patches: [Text], uploads: [Notes]) -> List<Undoer> {
   claim if every notes in uploads { notes.reverted_together.size == 0 } { result.size == 0 }
   claim every notes in uploads {
     every group in notes.reverted_together {
       every patch in group.patches {
         if is_said_to_undo(patch, group, patches) {
-          any revert in result { revert.patch == patch }
+          any undoer in result { undoer.patch == patch }
         }
       }
     }
   }
 
-  var found = List<Revert>()
+  var found = List<Undoer>()
   if uploads.all(notes => notes.reverted_together.is_empty()) { return found }
   names = with_earlier_names(patches, uploads)
   for position, notes in uploads {
     for group in notes.reverted_together {
       for patch in undoers_in(group, own: [], stated: names) {
-        found.push(Revert { patch, upload: notes.upload, position })
+        found.push(Undoer { patch, upload: notes.upload, position })
       }
     }
   }
@@ -342,8 +332,8 @@ pub spec fn escapes_patterns(uploads: [Notes], events: [Event]) -> Bool {
   }
 }
 
-// Returns a revert of the fix, or of one of its patches, that has a pattern.
-pub fn pattern_against_logged_fix(uploads: [Notes], events: [Event]) -> Revert? {
+// Returns an upload that reverts the fix, or one of its patches, with a pattern.
+pub fn pattern_against_logged_fix(uploads: [Notes], events: [Event]) -> Upload? {
   claim if any event in events { event.effect is :reverts_fix(_, :pattern) } { result is not none }
   claim if escapes_patterns(uploads, events)
       and every event in events { event.effect is not :reverts_fix(_, :pattern) } {
@@ -351,23 +341,16 @@ pub fn pattern_against_logged_fix(uploads: [Notes], events: [Event]) -> Revert? 
   }
 
   if events.first_where(it => it.effect is :reverts_fix(_, :pattern)) is some(event) {
-    return Revert { patch: none, upload: event.upload, position: event.position }
+    return event.upload
   }
 
   if not events.any(it => it.effect is :adds(_, _)) { return none }
-  for position, notes in uploads {
-    for item in notes.items {
-      if item.reversals.any(it => it.has_pattern and names_part_of_fix(it, position, events)) {
-        return Revert { patch: none, upload: notes.upload, position }
-      }
-    }
-  }
-
-  pattern_against_list(stated_patches(uploads, events), uploads)
+  first_pattern(uploads, (position, patch) => was_added_by(position, patch, events))
+    else pattern_against_list(stated_patches(uploads, events), uploads)
 }
 
-// Returns a revert that has a pattern, and is read together with one of these patches.
-pub fn pattern_against_list(patches: [Text], uploads: [Notes]) -> Revert? {
+// Returns an upload that reverts one of these patches with a pattern.
+pub fn pattern_against_list(patches: [Text], uploads: [Notes]) -> Upload? {
   claim if result is not none {
     any notes in uploads {
       any item in notes.items {
@@ -380,12 +363,17 @@ pub fn pattern_against_list(patches: [Text], uploads: [Notes]) -> Revert? {
   }
 
   names = with_earlier_names(patches, uploads)
+  first_pattern(uploads, (_, patch) => is_among(patch, names))
+}
+
+// `is_in_fix` is given an upload's position, and a patch that's read with a revert there.
+fn first_pattern(uploads: [Notes], is_in_fix: fn(Size, Str) -> Bool) -> Upload? {
   for position, notes in uploads {
     for item in notes.items {
       if item.reversals.any(
-        it => it.has_pattern and it.patches.any(name => is_among(name, names))
+        it => it.has_pattern and it.patches.any(patch => is_in_fix(position, patch))
       ) {
-        return Revert { patch: none, upload: notes.upload, position }
+        return notes.upload
       }
     }
   }

@@ -7,9 +7,8 @@ import ./history { History, Logs, Notes, UploadNotes }
 import ./inventory { Match, Package, Patch }
 import ./lapse { Lapse }
 import ./naming
-import ./patch_path { may_be_one_patch }
-import ./patch_reverts
-import ./trail { Applied, Revert }
+import ./trail { Applied, Undoer }
+import ./undoing { Undoing }
 import ./verdict { Verdict }
 import ./version
 import ./wording { LogItem }
@@ -29,10 +28,10 @@ pub data Subject {
 
 pub type Standing =
   | holds
-  | not_needed            // The copy is closed on other grounds.
-  | overruled             // The copy's verdict says why.
-  | undone(Revert)        // It's overruled by this revert of the fix, whatever the verdict says.
-  | patch_undone(Revert)  // Or by this revert of one of its own patches.
+  | not_needed             // The copy is closed on other grounds.
+  | overruled              // The copy's verdict says why.
+  | undone(Undoing)        // It's overruled by this revert of the fix, whatever the verdict says.
+  | patch_undone(Undoing)  // Or by this revert of one of its own patches.
   | lapsed(Lapse)
 
 // Returns whether a decision about this advisory is about this copy. If the history can't be read,
@@ -93,7 +92,7 @@ pub fn Subject.judge(self, decided: Decision?) -> Verdict {
       and @logs.history is :readable(uploads)
       and examined_in(uploads, it) is some(at) {
     outcome = @judge_by(:readable(with_fix(uploads, at, @names, it.patch_names())))
-    if outcome is :fixed(_) and revert_against(it, uploads, @package.patches) is not none {
+    if outcome is :fixed(_) and undoing.of_decision(it, uploads, @package.patches) is not none {
       result is :open(_) | :unknown(_)
         or (result is :fixed(_) and result == @judge_by(@logs.history))
     } else {
@@ -139,8 +138,8 @@ pub fn Subject.judge(self, decided: Decision?) -> Verdict {
     past = with_fix(uploads, at, @names, it.patch_names())
     outcome = @judge_by(:readable(past))
     if outcome is :fixed(applied)
-        and revert_against(it, uploads, @package.patches) is some(revert) {
-      return @overrule(applied, revert)
+        and undoing.of_decision(it, uploads, @package.patches) is some(:by_patch(undoer)) {
+      return @overrule(applied, undoer)
     }
 
     return outcome
@@ -163,14 +162,14 @@ fn Subject.judge_by(self, past: History) -> Verdict {
 }
 
 // A decision that's overruled closes nothing, so its fix stands only if the log has all of it too.
-fn Subject.overrule(self, fix: [Applied], revert: Revert) -> Verdict {
+fn Subject.overrule(self, fix: [Applied], undoer: Undoer) -> Verdict {
   logged = @judge_by(@logs.history)
   if logged is :fixed(stated) and fix.all(part => stated.any(it => it.patch == part.patch)) {
     return logged
   }
 
   has_version = version.read(@found.component.upstream else "") is not none
-  if has_version { :open(:reverted(revert)) } else { :unknown(:unreadable_version) }
+  if has_version { :open(:reverted(undoer)) } else { :unknown(:unreadable_version) }
 }
 
 // Returns the history as if an upload straight after this one had dropped the fix, and said "Fix"
@@ -215,39 +214,8 @@ pub spec fn is_in_force(decided: Decision, it: Subject, today: time.Date) -> Boo
     and examined_in(uploads, decided) is some(at)
     and not lapse.has_lapsed(decided, it, uploads, at, today)
     and (decided.verdict is :deferred
-      or (verdict.published_revert(it.found, it.copies, it.names, uploads, it.package.patches)
-          is none
-        and revert_against(decided, uploads, it.package.patches) is none))
-}
-
-// Returns a revert of one of the decision's patches, by a published patch that it doesn't list.
-fn revert_against(decided: Decision, uploads: [Notes], published: [Patch]) -> Revert? {
-  claim if patch_reverts.is_list_undone(
-    decided.patch_names(),
-    uploads,
-    published,
-    decided.patch_names(),
-  ) {
-    result is not none
-  }
-
-  // There's none if it lists no patch, or lists all that are published.
-  claim if result is not none {
-    decided.patch_names().size > 0
-      and any patch in published { not decided.patch_names().has(patch.name) }
-  }
-
-  listed = decided.patch_names()
-  if listed.is_empty() { return none }
-  for revert in patch_reverts.undoers_of_list(listed, uploads) {
-    name = revert.patch else continue
-    if published.any(it => may_be_one_patch(name, it.name) and not listed.has(it.name)) {
-      return revert
-    }
-  }
-
-  if decided.verdict is :fixed or published.all(it => listed.has(it.name)) { return none }
-  patch_reverts.pattern_against_list(listed, uploads)
+      or (undoing.of_logged_fix(it.found, it.copies, it.names, uploads, it.package.patches) is none
+        and undoing.of_decision(decided, uploads, it.package.patches) is none))
 }
 
 // Returns what becomes of a decision that fits this copy, which was judged to have this `outcome`.
@@ -261,7 +229,7 @@ pub fn Subject.weigh(self, decided: Decision, outcome: Verdict, today: time.Date
   claim if result is :holds and decided.verdict is :fixed {
     outcome is :fixed(_)
       and @logs.history is :readable(uploads)
-      and revert_against(decided, uploads, @package.patches) is none
+      and undoing.of_decision(decided, uploads, @package.patches) is none
   }
 
   claim if decided.verdict is not :fixed and is_waivable and is_in_force(decided, self, today) {
@@ -281,12 +249,12 @@ pub fn Subject.weigh(self, decided: Decision, outcome: Verdict, today: time.Date
   if lapse.of(decided, self, uploads, examined, today) is some(why) { return :lapsed(why) }
   if outcome is :fixed(_) | :fixed_by_name(_) | :outside_ranges { return :not_needed }
   if decided.verdict is :deferred { return :holds }
-  if verdict.published_revert(@found, @copies, @names, uploads, @package.patches) is some(revert) {
-    return :undone(revert)
+  if undoing.of_logged_fix(@found, @copies, @names, uploads, @package.patches) is some(how) {
+    return :undone(how)
   }
 
-  if revert_against(decided, uploads, @package.patches) is some(revert) {
-    return :patch_undone(revert)
+  if undoing.of_decision(decided, uploads, @package.patches) is some(how) {
+    return :patch_undone(how)
   }
 
   :holds
@@ -301,7 +269,7 @@ fn weigh_fix(
   match outcome {
     :fixed(applied)
       if decided.patch_names().all(name => applied.any(it => it.patch == name))
-        and revert_against(decided, uploads, published) is none => :holds
+        and undoing.of_decision(decided, uploads, published) is none => :holds
     :fixed(_) | :fixed_by_name(_) | :outside_ranges => :not_needed
     :open(_) | :unknown(_) => :overruled
   }

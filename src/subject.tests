@@ -81,7 +81,7 @@ fn findings_after(
 fn gist(outcome: Verdict) -> Text {
   match outcome {
     :fixed(applied) => "fixed by {applied.map(it => it.patch)}"
-    :open(:reverted(revert)) => "undone by {revert.patch else "a change"}"
+    :open(:reverted(undoer)) => "undone by {undoer.patch}"
     else => helpers.status_of(outcome)
   }
 }

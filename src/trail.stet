@@ -13,15 +13,18 @@ pub type Stage =
 
 pub data Applied { patch: Text, upload: Upload, is_completion: Bool }
 
-// With no patch, upstream's own fix may be gone in a way that the published package can't show.
-// `position` is that of the upload since which the patch has had this name.
-pub data Revert { patch: Text?, upload: Upload, position: Size }
+// A patch that undoes a fix, and the upload that says so. `position` is that of the upload since
+// which the patch has had this name.
+pub data Undoer { patch: Text, upload: Upload, position: Size }
 
 pub data Trail {
   stage: Stage = :untouched,
   applied: List<Applied> = [],
   lost: List<Text> = [],  // the patches that a dropped fix needs back
-  reverts: List<Revert> = [],
+  undoers: List<Undoer> = [],
+
+  // Upstream's own fix may be gone, in a way that the published package can't show.
+  is_upstream_reverted: Bool = false,
 }
 
 // No event after the last possible revert states the fix, or drops or reverts any of it.
@@ -109,18 +112,11 @@ pub spec fn reverts_upstream(events: [Event]) -> Bool {
   }
 }
 
-pub spec fn is_from(revert: Revert, event: Event) -> Bool {
-  match revert.patch {
-    none => event.effect is :reverts_fix(_, :no_patch | :pattern)
-    some(patch) => event.reverts_with(patch)
-  }
-}
-
-spec fn remembers(reverts: [Revert], events: [Event], at: Int) -> Bool {
+spec fn remembers(undoers: [Undoer], events: [Event], at: Int) -> Bool {
   every patch: Text {
     if undoes(events, at, patch) {
-      any revert in reverts {
-        revert.patch == patch and revert.position == events[at].position
+      any undoer in undoers {
+        undoer.patch == patch and undoer.position == events[at].position
       }
     }
   }
@@ -152,11 +148,8 @@ pub fn follow(events: [Event]) -> Trail {
   claim if result.stage is :complete { not has_lost_a_part(events, events.size) }
 
   // A patch that undoes the fix is remembered for good.
-  claim every at in 0..events.size { remembers(result.reverts, events, at) }
-  claim if reverts_upstream(events) {
-    any revert in result.reverts { revert.patch is none }
-  }
-
+  claim every at in 0..events.size { remembers(result.undoers, events, at) }
+  claim if reverts_upstream(events) { result.is_upstream_reverted }
   claim if ends_in_doubt(events) { result.stage is :possibly_reverted(_) }
 
   // A whole fix is recognized, and no revert is made up.
@@ -166,8 +159,12 @@ pub fn follow(events: [Event]) -> Trail {
     any event in events { event.effect is :reverts_fix(:possible, _) }
   }
 
-  claim every revert in result.reverts {
-    any event in events { is_from(revert, event) }
+  claim every undoer in result.undoers {
+    any event in events { event.reverts_with(undoer.patch) }
+  }
+
+  claim if result.is_upstream_reverted {
+    any event in events { event.effect is :reverts_fix(_, :no_patch | :pattern) }
   }
 
   var trail = Trail {}
@@ -193,7 +190,7 @@ pub fn follow(events: [Event]) -> Trail {
     }
 
     invariant every patch: Text { trail.has_patch(patch) == is_standing(events[..at], patch) }
-    invariant every earlier in 0..at { remembers(trail.reverts, events, earlier) }
+    invariant every earlier in 0..at { remembers(trail.undoers, events, earlier) }
 
     trail.step(event)
   }
@@ -210,16 +207,22 @@ fn Trail.step(edit self, event: Event) {
     old @stage is :complete and every it in old @applied { not takes_away(event, it.patch) }
   }
 
-  claim every revert in @reverts { (old @reverts).has(revert) or is_from(revert, event) }
+  claim every undoer in @undoers {
+    (old @undoers).has(undoer) or event.reverts_with(undoer.patch)
+  }
+
+  claim @is_upstream_reverted
+    == (old @is_upstream_reverted
+      or (event.effect is :reverts_fix(_, :no_patch | :pattern) and (old @applied).size == 0))
   claim if event.is_about_patches() and (every it in old @applied { not event.removes(it.patch) }) {
     @stage == old @stage
   }
 
-  claim (old @reverts).is_prefix_of(@reverts)
+  claim (old @undoers).is_prefix_of(@undoers)
   claim if event.effect is :reverts_fix(:certain, :patches(patches)) {
     every patch in patches {
       if not (old self).has_patch(patch) or every other in patches { (old self).has_patch(other) } {
-        any revert in @reverts { revert.patch == patch and revert.position == event.position }
+        any undoer in @undoers { undoer.patch == patch and undoer.position == event.position }
       }
     }
   }
@@ -309,12 +312,12 @@ fn Trail.drop_all(edit self, upload: Upload) {
 // only the fix's own, any that stays published may have been rewritten to undo it.
 fn Trail.note_revert(edit self, means: Means, upload: Upload, position: Size) {
   :patches(patches) = means else {
-    if @applied.is_empty() { @reverts.push(Revert { patch: none, upload, position }) }
+    if @applied.is_empty() { @is_upstream_reverted = true }
     return
   }
 
   names_only_own = patches.all(patch => @has_patch(patch))
   for patch in patches {
-    if names_only_own or not @has_patch(patch) { @reverts.push(Revert { patch, upload, position }) }
+    if names_only_own or not @has_patch(patch) { @undoers.push(Undoer { patch, upload, position }) }
   }
 }

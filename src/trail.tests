@@ -57,10 +57,12 @@ test "an unclear item stands until the whole fix is stated or dropped" {
 }
 
 test "a revert remembers the patch that undoes the fix" {
-  patches = trail_of([fix_a, "Revert the fix for CVE-1: r.patch undoes a.patch"]).reverts
-  expect patches.map(it => it.patch else "?") == ["r.patch"]
-  expect trail_of([fix_a, "Revert the fix for CVE-1"]).reverts.is_empty()
-  expect trail_of(["Revert the fix for CVE-1"]).reverts.size == 1
+  undone = trail_of([fix_a, "Revert the fix for CVE-1: r.patch undoes a.patch"])
+  expect undone.undoers.map(it => it.patch) == ["r.patch"] and not undone.is_upstream_reverted
+  expect trail_of([fix_a, "Revert the fix for CVE-1"])
+    is Trail { undoers: [], is_upstream_reverted: false, .. }
+  expect trail_of(["Revert the fix for CVE-1"])
+    is Trail { undoers: [], is_upstream_reverted: true, .. }
 }
 
 test "one more part doesn't let a completion close a fix that has lost its first" {

@@ -9,7 +9,8 @@ import ./inventory { Match, Patch, is_published_exactly, is_published_folders_as
 import ./patch_path { may_be_one_patch }
 import ./patch_renames
 import ./patch_reverts
-import ./trail { Applied, Revert, Trail }
+import ./trail { Applied, Trail, Undoer }
+import ./undoing { Undoers }
 import ./version
 import ./wording { LogItem }
 import ./wording/statements { Action }
@@ -25,7 +26,7 @@ pub type Lack =
   | no_fix
   | partial(Upload)
   | dropped(Upload)
-  | reverted(Revert)
+  | reverted(Undoer)
   | missing_patch(Applied)
   | missing_commit(Text)
 
@@ -60,26 +61,6 @@ spec fn has_live_revert(events: [Event], published: [Patch]) -> Bool {
   }
 }
 
-// A revert takes away every patch of the fix, so one that stands was listed by a later fix.
-spec fn is_undone(events: [Event], published: [Patch]) -> Bool {
-  any at, event in events {
-    event.effect is :reverts_fix(_, :patches(patches)) and any name in patches {
-      trail.undoes(events, at, name) and any patch in published {
-        may_name(name, patch) and not trail.is_standing(events, patch.name)
-      }
-    }
-  }
-}
-
-// Each published patch that a revert names is now one of the fix's own.
-spec fn lists_its_reverts(followed: Trail, published: [Patch]) -> Bool {
-  every revert in followed.reverts {
-    every patch in published {
-      if revert.patch is some(name) and may_name(name, patch) { followed.has_patch(patch.name) }
-    }
-  }
-}
-
 // The fix is whole and published, has the commits, and no other published patch reverts it.
 spec fn is_intact(events: [Event], found: Match, published: [Patch]) -> Bool {
   is_all_published = every name: Text {
@@ -91,7 +72,7 @@ spec fn is_intact(events: [Event], found: Match, published: [Patch]) -> Bool {
   is_not_undone = every event in events {
     every patch in published {
       if event.effect is :reverts_fix(_, :patches(patches))
-          and (any name in patches { may_name(name, patch) }) {
+          and (any name in patches { may_be_one_patch(name, patch.name) }) {
         trail.is_standing(events, patch.name)
       }
     }
@@ -153,7 +134,7 @@ pub fn judge(
   // Whatever its version, a copy isn't closed while it publishes a patch that undoes the fix and no
   // later fix lists, nor while a possible revert is unsettled.
   claim if result is :fixed(_) | :outside_ranges and past is :readable(uploads) {
-    not is_undone(events_of(found, copies, names, uploads), published)
+    not undoing.has_unlisted_undoer(events_of(found, copies, names, uploads), published)
   }
 
   claim if result is :fixed(_) | :outside_ranges and past is :readable(uploads) {
@@ -163,26 +144,18 @@ pub fn judge(
   // Nor is it closed while such a patch is published under a new name that the fix doesn't list.
   claim if result is :fixed(_) | :outside_ranges and past is :readable(uploads) {
     happened = events_of(found, copies, names, uploads)
-    every revert in patch_renames.later_names(trail.follow(happened).reverts, uploads) {
-      every patch in published {
-        if revert.patch is some(name) and may_name(name, patch) {
-          result is :fixed(_)
-            and trail.is_standing(happened, patch.name)
-            and patch_reverts.is_added_since(revert.position, patch.name, happened)
-        }
-      }
-    }
+    renamed = patch_renames.later_names(trail.follow(happened).undoers, uploads)
+    undoing.are_listed_since(renamed, happened, published)
+      and (result is :fixed(_) or undoing.are_unpublished(renamed, published))
   }
 
   // Nor is it closed while it publishes a patch that was found to revert one of the fix's.
   claim if result is :fixed(_) | :outside_ranges and past is :readable(uploads) {
-    every revert in patch_reverts.undoers_of_logged_fix(
-      uploads,
-      events_of(found, copies, names, uploads),
+    happened = events_of(found, copies, names, uploads)
+    undoing.are_unpublished(
+      patch_reverts.undoers_of_logged_fix(uploads, happened, published),
       published,
-    ) {
-      not may_be_in_force(revert, published)
-    }
+    )
   }
 
   // None is missed, whichever upload says so, and with more or fewer leading folders.
@@ -232,7 +205,7 @@ pub fn judge(
       and version.read(found.component.upstream else "") is not none
       and not is_outside(found)
       and trail.follow(events_of(found, copies, names, uploads))
-        is Trail { stage: :untouched, reverts: [], .. } {
+        is Trail { stage: :untouched, undoers: [], is_upstream_reverted: false, .. } {
     result is :open(:no_fix)
   }
 
@@ -243,22 +216,7 @@ pub fn judge(
 
   events = events_of(found, copies, names, notes)
   followed = trail.follow(events)
-  indirect = patch_reverts.undoers_of_logged_fix(notes, events, published)
-    .filter(it => may_be_in_force(it, published))
-  renamed =
-    patch_renames.later_names(followed.reverts, notes).filter(it => may_be_in_force(it, published))
-  unlisted = renamed.filter(it => is_unlisted(it, followed, events, published))
-
-  prove every revert in patch_renames.later_names(followed.reverts, notes) {
-    every patch in published {
-      if revert.patch is some(name) and may_name(name, patch) {
-        renamed.has(revert)
-          and (unlisted.has(revert)
-            or (followed.has_patch(patch.name)
-              and patch_reverts.is_added_since(revert.position, patch.name, events)))
-      }
-    }
-  }
+  undoers = undoing.published_undoers(followed, events, notes, published)
 
   prove every it in followed.applied {
     any event in history.events_for(notes, names, found.component, copies) {
@@ -270,22 +228,20 @@ pub fn judge(
   prove if is_intact(events, found, published) {
     followed.stage is :complete
       and (every it in followed.applied { is_published_exactly(it.patch, published) })
-      and lists_its_reverts(followed, published)
       and has_its_commits(followed.applied, found, published)
   }
 
   affected = is_affected(found.component.upstream else "", found)
   has_upstream_fix = affected is some(false)
     and followed.stage is not :possibly_reverted(_)
-    and indirect.is_empty()
-    and renamed.is_empty()
-    and not followed.reverts.any(revert => may_be_in_force(revert, published))
+    and not followed.is_upstream_reverted
+    and not undoers.is_any_published
     and not events.any(event => target_of(event, found) is some(:upstream_fix))
     and patch_reverts.pattern_against_logged_fix(notes, events) is none
   if has_upstream_fix { return :outside_ranges }
 
   // A whole fix closes the item whatever the version is.
-  outcome = judge_fix(followed, unlisted, indirect, found, published)
+  outcome = judge_fix(followed, undoers, found, published)
   if affected is none and outcome is not :fixed(_) | :unknown(:possible_revert(_)) {
     return :unknown(:unreadable_version)
   }
@@ -293,97 +249,18 @@ pub fn judge(
   outcome
 }
 
-// Returns a revert whose patch is published, whatever else the copy's verdict rests on. If it has
-// no patch it had a pattern, which any published patch could fit.
-pub fn published_revert(
-  found: Match,
-  copies: [Match],
-  names: [Text],
-  uploads: [Notes],
-  published: [Patch],
-) -> Revert? {
-  // It misses none of the patches that keep `judge` from closing a copy.
-  spec happened = events_of(found, copies, names, uploads)
-  claim if result is none { not is_undone(happened, published) }
-  claim if result is none {
-    every revert in patch_renames.later_names(trail.follow(happened).reverts, uploads) {
-      every patch in published {
-        if revert.patch is some(name) and may_name(name, patch) {
-          trail.is_standing(happened, patch.name)
-            and patch_reverts.is_added_since(revert.position, patch.name, happened)
-        }
-      }
-    }
-  }
-
-  claim if result is none and published.size > 0 {
-    (every revert in patch_reverts.undoers_of_logged_fix(uploads, happened, published) {
-      not may_be_in_force(revert, published)
-    }) and every event in happened { event.effect is not :reverts_fix(_, :pattern) }
-  }
-
-  claim if published.size == 0 { result is none }
-  claim if (every event in happened { event.effect is not :adds(_, _) | :reverts_fix(_, _) }) {
-    result is none
-  }
-
-  if published.is_empty() { return none }
-  events = events_of(found, copies, names, uploads)
-  followed = trail.follow(events)
-  if followed.reverts.first_where(it => is_outside_fix(it, followed, published)) is some(revert) {
-    return revert
-  }
-
-  renamed = patch_renames.later_names(followed.reverts, uploads)
-  if renamed.first_where(it => is_unlisted(it, followed, events, published)) is some(revert) {
-    return revert
-  }
-
-  indirect = patch_reverts.undoers_of_logged_fix(uploads, events, published)
-  if indirect.first_where(it => may_be_in_force(it, published)) is some(revert) { return revert }
-  patch_reverts.pattern_against_logged_fix(uploads, events)
-}
-
-// Checks what the change log says of a fix against the published package. `renamed` are its
-// reverts' patches that are published under new names, and `indirect` are the published patches
-// that revert one of its own.
-fn judge_fix(
-  followed: Trail,
-  renamed: [Revert],
-  indirect: [Revert],
-  found: Match,
-  published: [Patch],
-) -> Verdict {
+// Checks what the change log says of a fix against the published package.
+fn judge_fix(followed: Trail, undoers: Undoers, found: Match, published: [Patch]) -> Verdict {
   claim result is not :outside_ranges | :fixed_by_name(_) | :unknown(:unreadable_history(_))
-  claim if result is :fixed(evidence) {
-    followed.stage is :complete
-      and evidence == followed.applied
-      and renamed.size == 0
-      and indirect.size == 0
-      and every it in evidence { is_published_exactly(it.patch, published) }
-  }
-
-  claim if followed.stage is :untouched and followed.reverts.size == 0 and renamed.size == 0 {
-    result is :open(:no_fix)
-  }
-
-  claim if followed.stage is :complete
-      and renamed.size == 0
-      and indirect.size == 0
+  claim if result is :fixed(evidence) { evidence == followed.applied }
+  claim (result is :fixed(_))
+    == (followed.stage is :complete
+      and undoers is Undoers { of_advisory: none, of_patch: none, .. }
       and (every it in followed.applied { is_published_exactly(it.patch, published) })
-      and lists_its_reverts(followed, published)
-      and has_its_commits(followed.applied, found, published) {
-    result is :fixed(_)
-  }
+      and has_its_commits(followed.applied, found, published))
+  claim if followed.stage is :untouched and undoers.of_advisory is none { result is :open(:no_fix) }
 
-  claim if result is :fixed(evidence) { has_its_commits(evidence, found, published) }
-  claim if result is :fixed(_) { lists_its_reverts(followed, published) }
-
-  for revert in followed.reverts {
-    if is_outside_fix(revert, followed, published) { return :open(:reverted(revert)) }
-  }
-
-  if renamed.first() is some(revert) { return :open(:reverted(revert)) }
+  if undoers.of_advisory is some(undoer) { return :open(:reverted(undoer)) }
   match followed.stage {
     :untouched => return :open(:no_fix)
     :partial(upload) => return :open(:partial(upload))
@@ -393,43 +270,10 @@ fn judge_fix(
     :complete => {}
   }
 
-  if indirect.first() is some(revert) { return :open(:reverted(revert)) }
-  if followed.applied.first_where(it => not is_published_exactly(it.patch, published))
-      is some(missing) {
-    return :open(:missing_patch(missing))
-  }
-
+  if undoers.of_patch is some(undoer) { return :open(:reverted(undoer)) }
+  missing = followed.applied.first_where(it => not is_published_exactly(it.patch, published))
+  if missing is some(part) { return :open(:missing_patch(part)) }
   lacking = exposure.missing_commit(found, published, patch => followed.has_patch(patch.name))
   if lacking is some(commit) { return :open(:missing_commit(commit)) }
   :fixed(followed.applied)
-}
-
-pub fn may_be_in_force(revert: Revert, published: [Patch]) -> Bool {
-  is_published_folders_aside(revert.patch else return true, published)
-}
-
-fn may_name(name: Str, patch: Patch) -> Bool { may_be_one_patch(name, patch.name) }
-
-// The revert's patch is published, and isn't one of the fix's own.
-fn is_outside_fix(revert: Revert, followed: Trail, published: [Patch]) -> Bool {
-  revert.patch is some(name)
-    and published.any(patch => may_name(name, patch) and not followed.has_patch(patch.name))
-}
-
-// A fix has to list the patch under its new name, and not before it had that, since the rename may
-// have replaced one of the fix's own.
-fn is_unlisted(renamed: Revert, followed: Trail, events: [Event], published: [Patch]) -> Bool {
-  claim every patch in published {
-    if not result and renamed.patch is some(it) and may_name(it, patch) {
-      followed.has_patch(patch.name)
-        and patch_reverts.is_added_since(renamed.position, patch.name, events)
-    }
-  }
-
-  name = renamed.patch else return false
-  published.any(patch => {
-    may_name(name, patch)
-      and not (followed.has_patch(patch.name)
-        and patch_reverts.is_added_since(renamed.position, patch.name, events))
-  })
 }

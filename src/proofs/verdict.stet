@@ -90,7 +90,7 @@ pub proof fn silence_leaves_it_open(
 
   events = events_of(found, copies, names, uploads)
   prove every event in events { event.is_about_patches() }
-  prove trail.follow(events).reverts.size == 0
+  prove trail.follow(events) is Trail { undoers: [], is_upstream_reverted: false, .. }
 }
 
 // An affected copy is fixed if one item says "Fix", and its patches are published and have the
