@@ -173,10 +173,21 @@ fn may_be_for_another(it: Subject, uploads: [Notes]) -> Bool {
   neighbors = it.copies.filter(other => other.component.package == it.found.component.package)
   if neighbors.size > 1 {
     cleared = neighbors.map(other => is_cleared(other, it))
+    proof no_more_are_at_risk(neighbors, cleared)
     if cleared.count(is_safe => not is_safe) > 1 { return true }
   }
 
   uploads.any(notes => notes.items.any(item => gives_to_another(item, it)))
+}
+
+proof fn no_more_are_at_risk(copies: [Match], cleared: [Bool]) {
+  require cleared.size == copies.size,
+    every at, other in copies { is_outside(other) or not cleared[at] }
+  claim copies.count(other => not is_outside(other)) <= cleared.count(is_safe => not is_safe)
+
+  if copies.size > 0 {
+    no_more_are_at_risk(copies[..copies.size - 1], cleared[..copies.size - 1])
+  }
 }
 
 fn is_cleared(other: Match, it: Subject) -> Bool {

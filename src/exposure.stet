@@ -27,7 +27,8 @@ pub spec fn is_carried_by(patch: Patch, commit: Str) -> Bool {
 
 // This is none if the version can't be read.
 pub fn is_affected(upstream: Str, found: Match) -> Bool? {
-  version.read(upstream).map(it => found.ranges.any(range => range.holds(it)))
+  candidate = try version.read(upstream)
+  found.ranges.any(range => range.holds(candidate))
 }
 
 // Returns the events that bear on the published version. One that's outside the ranges has left
@@ -72,17 +73,30 @@ pub fn missing_commit(found: Match, published: [Patch], is_in_fix: fn(Patch) -> 
     }
   }
 
-  upstream = version.read(found.component.upstream else "")
-  holding = found.ranges.filter(range => upstream is some(it) and range.holds(it))
-  for range in if holding.is_empty() { found.ranges } else { holding } {
-    for commit in range.commits {
-      is_carried = published.any(patch => {
-        is_in_fix(patch) and patch.commits.any(it => commit_id.is_same(it, commit))
-      })
+  for range in ranges_to_answer(found) {
+    lacking = range.commits.first_where(commit => {
+      not published.any(patch => is_in_fix(patch) and carries(patch, commit))
+    })
 
-      if not is_carried { return commit }
-    }
+    if lacking is not none { return lacking }
   }
 
   none
+}
+
+fn ranges_to_answer(found: Match) -> List<Range> {
+  claim every range in result { found.ranges.has(range) and answers_to(found, range) }
+  claim every range in found.ranges {
+    if answers_to(found, range) { result.has(range) }
+  }
+
+  upstream = version.read(found.component.upstream else "")
+  holding = found.ranges.filter(range => upstream is some(it) and range.holds(it))
+  if holding.is_empty() { found.ranges } else { holding }
+}
+
+fn carries(patch: Patch, commit: Str) -> Bool {
+  claim result == is_carried_by(patch, commit)
+
+  patch.commits.any(it => commit_id.is_same(it, commit))
 }

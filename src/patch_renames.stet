@@ -124,6 +124,7 @@ pub fn later_names_in(notes: Notes, position: Size, undoers: [Undoer]) -> List<U
       }
 
       invariant is_followed(undoer, notes.renamings[..at], position, found)
+      invariant every it in found { it.position == position }
 
       if is_renamed(undoer, renaming, position) and not found.any(it => it.patch == renaming.to) {
         next = Undoer { ..undoer, patch: renaming.to, position }

@@ -282,11 +282,19 @@ pub fn undoers_of_list(patches: [Text], uploads: [Notes]) -> List<Undoer> {
   if uploads.all(notes => notes.reverted_together.is_empty()) { return found }
   names = with_earlier_names(patches, uploads)
   for position, notes in uploads {
-    for group in notes.reverted_together {
-      for patch in undoers_in(group, own: [], stated: names) {
-        found.push(Undoer { patch, upload: notes.upload, position })
+    invariant every earlier in uploads[..position] {
+      every group in earlier.reverted_together {
+        every patch in group.patches {
+          if is_said_to_undo(patch, group, names) {
+            any it in found { it.patch == patch }
+          }
+        }
       }
     }
+
+    if notes.reverted_together.is_empty() { continue }
+    suspects = notes.reverted_together.flat_map(group => undoers_in(group, own: [], stated: names))
+    found.append(suspects.map(patch => Undoer { patch, upload: notes.upload, position }))
   }
 
   found + later_names(found, uploads)

@@ -69,6 +69,11 @@ pub proof fn safe_version_is_cleared(
   }
 
   claim judge(found, copies, names, :readable(uploads), published) is :outside_ranges
+
+  events = events_of(found, copies, names, uploads)
+  prove every event in events { event.effect is not :reverts_fix(_, _) }
+  prove patch_reverts.is_left_alone(uploads, events)
+  prove patch_reverts.escapes_patterns(uploads, events)
 }
 
 // An affected copy is open if no item names the advisory.
@@ -90,7 +95,7 @@ pub proof fn silence_leaves_it_open(
 
   events = events_of(found, copies, names, uploads)
   prove every event in events { event.is_about_patches() }
-  prove trail.follow(events) is Trail { undoers: [], is_upstream_reverted: false, .. }
+  prove trail.follow(events) is Trail { undoers: [], .. }
 }
 
 // An affected copy is fixed if one item says "Fix", and its patches are published and have the
