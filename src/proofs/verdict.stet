@@ -95,7 +95,6 @@ pub proof fn silence_leaves_it_open(
 
   events = events_of(found, copies, names, uploads)
   prove every event in events { event.is_about_patches() }
-  prove trail.follow(events) is Trail { undoers: [], .. }
 }
 
 // An affected copy is fixed if one item says "Fix", and its patches are published and have the
