@@ -89,8 +89,8 @@ Limit 8 has the versions that these rules misread.
 - The patches or patterns after "drop" may be joined by commas, "and", "or" or "&". The list ends at any
   other word, at the end of a sentence or clause, and at a "(". So "avoid a packet drop (a.patch)" drops
   nothing. A clause that's just "drop:" drops the patches after it, or that open the sub-items under it.
-- A dropped patch is no part of its item's fix even if the item names it elsewhere too. A drop has to
-  give the exact path of the fix's patch.
+- A dropped patch is no part of its item's fix even if the item names it elsewhere too.
+- A fix has to give its patch's exact path in the package, and a drop has to give the fix's.
 
 ## Which copy an item is about
 - If a package bundles a library twice, an item has to name the copy by its path, as in "in bundled

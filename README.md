@@ -100,8 +100,8 @@ can say which patch that is in any of these ways:
 
 It's followed through each item or sub-item that begins with "Rename OLD to NEW" or "Renamed OLD to NEW".
 
-A revert that names no patch takes the fix away too, if it begins with "Revert the fix for". In other
-words it may itself be the fix, as in `Revert "add a fast path" (CVE-1)`. That's a *possible revert*, and
+A revert that names no patch takes the fix away too, if it begins with "Revert the fix for". With looser
+wording, as in `Revert "add a fast path" (CVE-1)`, it may itself be the fix. That's a *possible revert*, and
 the copy is unknown until a later upload says "Fix" or drops the fix.
 
 A line that begins with "- ", "+ " or a further indented "* " starts a sub-item. It's read together with
@@ -225,19 +225,21 @@ lists the ways in which it's known to go wrong.
   bundled copy is never the standalone library's stated fix, nor the other way round.
 - **A version clears a copy only if it can be read and is outside every range.**
 - **A setback reopens a copy.** Once the log states that a copy's fix is partial, dropped or reverted, or
-  drops one of its patches, the copy isn't fixed until a fix or a completion is stated, in that upload or a
-  later one. This leaves out a revert with no patch that a version which upstream fixed has left behind.
-- **A published revert keeps a copy from closing.** Nothing closes a copy while it publishes a patch that the
-  log says undoes the advisory's fix, or a patch that the log states for that fix, unless a fix lists the
-  undoing patch as its own. The first kind is followed through renames too.
+  drops one of its patches, the copy isn't fixed until a fix or a completion is stated or decided, in that
+  upload or a later one. This leaves out a revert in an affected version, once a newer one is published
+  that upstream fixed.
+- **A published revert keeps a copy from closing.** If the log says that a patch undoes the advisory's fix,
+  nothing closes the copy while that patch is published, even under a new name, unless a fix lists it as
+  its own. The same goes, renames aside, for a patch that undoes one which the log states for the fix.
 - **Names count only for their own advisory.** A copy that's fixed by name shows each patch that this rests
   on, and each has the advisory's whole id or alias. Names close nothing if two copies in a package may be
   affected, or if the log spells out a named patch that isn't published and no later upload says "Fix".
-- **A decision bears only on its own copy,** and only the last one in the file does. A `not affected` or
-  `deferred` changes nothing once it has lapsed.
-- **Plain cases give no false alarm,** if the history is readable. An affected copy is fixed if one item says
-  "Fix" with published patches that carry the commits, no other item names the advisory, and nothing drops
-  or reverts those patches. A version outside every range is not affected if the log has no revert.
+- **A decision bears only on its own copy,** and of several, only the last in the file does. A `not affected`
+  or `deferred` changes nothing once it has lapsed.
+- **Plain cases give no false alarm,** where the history is readable and whole, the log has no revert and
+  there's no `fixed` decision. A version outside every range is then not affected. An affected copy is
+  fixed if one item says "Fix" with published patches that carry the commits, no other item names the
+  advisory, and none drops those patches.
 
 Everything else is only tested, mostly against simple models of a package on generated histories:
 - Reading JSON, change logs, their wording and the file of decisions is only tested. So is telling whether
