@@ -264,18 +264,20 @@ pub spec fn is_list_undone(
   }
 }
 
+spec fn has_undoers_of(patches: [Text], group: Group, undoers: [Undoer]) -> Bool {
+  every patch in group.patches {
+    if is_said_to_undo(patch, group, patches) {
+      any it in undoers { it.patch == patch }
+    }
+  }
+}
+
 // Returns the patches that revert one of these, whichever upload says so, under each name that
 // they've had since.
 pub fn undoers_of_list(patches: [Text], uploads: [Notes]) -> List<Undoer> {
   claim if every notes in uploads { notes.reverted_together.size == 0 } { result.size == 0 }
   claim every notes in uploads {
-    every group in notes.reverted_together {
-      every patch in group.patches {
-        if is_said_to_undo(patch, group, patches) {
-          any undoer in result { undoer.patch == patch }
-        }
-      }
-    }
+    every group in notes.reverted_together { has_undoers_of(patches, group, result) }
   }
 
   var found = List<Undoer>()
@@ -283,18 +285,18 @@ pub fn undoers_of_list(patches: [Text], uploads: [Notes]) -> List<Undoer> {
   names = with_earlier_names(patches, uploads)
   for position, notes in uploads {
     invariant every earlier in uploads[..position] {
-      every group in earlier.reverted_together {
-        every patch in group.patches {
-          if is_said_to_undo(patch, group, names) {
-            any it in found { it.patch == patch }
-          }
-        }
-      }
+      every group in earlier.reverted_together { has_undoers_of(names, group, found) }
     }
 
-    if notes.reverted_together.is_empty() { continue }
-    suspects = notes.reverted_together.flat_map(group => undoers_in(group, own: [], stated: names))
-    found.append(suspects.map(patch => Undoer { patch, upload: notes.upload, position }))
+    for at, group in notes.reverted_together {
+      invariant every earlier in notes.reverted_together[..at] {
+        has_undoers_of(names, earlier, found)
+      }
+
+      suspects = undoers_in(group, own: [], stated: names)
+      if suspects.is_empty() { continue }
+      found.append(suspects.map(patch => Undoer { patch, upload: notes.upload, position }))
+    }
   }
 
   found + later_names(found, uploads)
@@ -308,8 +310,9 @@ spec fn is_said_to_undo(patch: Text, group: Group, names: [Text]) -> Bool {
 }
 
 // Any patch that's read with one that the fix had by then, its `own`, is taken to revert it. With
-// one that's only `stated` at some time, the wording may show that it's the other way round.
-fn undoers_in(group: Group, own: [Text], stated: [Text]) -> List<Text> {
+// one that's only `stated` at some time, the wording may show that it's the other way round. It's
+// inline because it runs for each advisory on each revert of its package.
+inline fn undoers_in(group: Group, own: [Text], stated: [Text]) -> List<Text> {
   claim if result.size > 0 {
     any patch in group.patches { is_among(patch, own) or is_among(patch, stated) }
   }
@@ -317,6 +320,9 @@ fn undoers_in(group: Group, own: [Text], stated: [Text]) -> List<Text> {
   claim every patch in group.patches {
     if is_said_to_undo(patch, group, stated) { result.has(patch) }
   }
+
+  // Most groups are about some other fix.
+  if not group.patches.any(patch => is_among(patch, stated) or is_among(patch, own)) { return [] }
 
   in_fix = group.patches.filter(patch => is_among(patch, own))
   at_some_time = group.patches.filter(patch => is_among(patch, stated))

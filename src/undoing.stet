@@ -26,7 +26,7 @@ pub type Undoing = by_patch(Undoer) | by_pattern(Upload)
 // The published patches that the log says undo its fix.
 pub data Undoers {
   of_advisory: Undoer?,    // the first that reverts the advisory, unless the fix lists it
-  of_patch: Undoer?,       // the first that reverts one of the fix's patches
+  of_patch: Undoer?,       // failing that, the first that reverts one of the fix's patches
   is_any_published: Bool,  // even one that the fix lists, which still undoes upstream's fix
 }
 
@@ -76,7 +76,10 @@ pub fn published_undoers(
         not is_unlisted_since_rename(it, followed, events, published)
       })
 
-  claim (result.of_patch is none) == are_unpublished(of_patches, published)
+  claim if result.of_advisory is none {
+    (result.of_patch is none) == are_unpublished(of_patches, published)
+  }
+
   claim result.is_any_published
     == not (are_unpublished(followed.undoers, published)
       and are_unpublished(new_names, published)
@@ -84,11 +87,16 @@ pub fn published_undoers(
 
   named = published_among(followed.undoers, published)
   renamed = published_among(later_names(followed.undoers, uploads), published)
+  of_advisory = named.first_where(it => is_unlisted(it, followed, published))
+    else renamed.first_where(it => is_unlisted_since_rename(it, followed, events, published))
+  if of_advisory is not none {
+    return Undoers { of_advisory, of_patch: none, is_any_published: true }
+  }
+
   indirect =
     published_among(patch_reverts.undoers_of_logged_fix(uploads, events, published), published)
   Undoers {
-    of_advisory: named.first_where(it => is_unlisted(it, followed, published))
-      else renamed.first_where(it => is_unlisted_since_rename(it, followed, events, published)),
+    of_advisory: none,
     of_patch: indirect.first(),
     is_any_published: not (named.is_empty() and renamed.is_empty() and indirect.is_empty()),
   }
