@@ -252,8 +252,8 @@ Everything else is only tested, mostly against simple models of a package on gen
   same, or on a later revert that names only a patch.
 - Retries, unused decisions, the words of each reason, ages, counts, the order of items, and exit codes 2
   and 3 are only tested. With simulated faults, a failing server closes nothing.
-- 45,000 advisories against 40,000 packages take about 10 seconds and 230 MB for each release, or 13
-  seconds and 280 MB with a decision about each advisory.
+- 45,000 advisories against 40,000 packages take 10 to 25 seconds for each release, depending on the
+  machine, and 230 MB. With a decision about each advisory, it's a third longer, and 280 MB.
 
 Nothing checks what a patch does. The change log, the server's list of patches, their names and the
 group's decisions are taken at their word.
